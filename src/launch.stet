@@ -1,0 +1,68 @@
+// How a starting position and direction become a path's constants and first state.
+//
+// Speeds and directions are those measured by an observer who hovers there with no angular
+// momentum. There's one at every point outside the horizon, even in the ergosphere.
+import vectors { Vec3 }
+import ./kerr { Constants, Hole, State }
+
+// A place that paths start from. Its radius is in units of the hole's mass, its inclination is in
+// degrees from the north pole, and its speed is 1 for light.
+pub data Source { radius: F64, inclination: F64, speed: F64 }
+
+// A direction on the source's sky, in degrees. The hole is at the origin, north is up, and the
+// distance from the origin is the angle from the hole.
+pub data Aim { x: F64, y: F64 }
+
+pub Aim is vector
+
+pub data Launch { source: Source, aim: Aim }
+
+data Velocity { inward: F64, south: F64, east: F64 }
+
+// A camera's rays run backward in time, which mirrors east and west. So a path that's aimed to the
+// right leaves westward, and the captured aims then form the shadow as a camera would see it.
+fn Launch.velocity(self) -> Velocity {
+  angle = @aim.x.hypot(@aim.y).to_radians()
+  around = @aim.y.atan2(@aim.x)
+  sideways = @source.speed * angle.sin()
+  Velocity {
+    inward: @source.speed * angle.cos(),
+    south: -sideways * around.sin(),
+    east: -sideways * around.cos(),
+  }
+}
+
+// The path is scaled so that the hovering observer measures its energy as 1.
+pub fn Launch.start(self, hole: Hole) -> (Constants, State) {
+  u = 1.0 / @source.radius
+  inclination = @source.inclination.to_radians()
+  (sine, cosine) = (inclination.sin(), inclination.cos())
+
+  // These are the metric's Δ/r², Σ/r² and A/r⁴, as in Bardeen, Press and Teukolsky (1972).
+  spin_term = (hole.spin * u).powi(2)
+  delta = hole.delta(u)
+  sigma = 1.0 + spin_term * cosine * cosine
+  area = (1.0 + spin_term).powi(2) - spin_term * delta * sine * sine
+  lapse = (sigma * delta / area).sqrt()
+  frame_rotation = 2.0 * hole.spin * u.powi(3) / area
+
+  velocity = @velocity()
+  southward = velocity.south * @source.radius * sigma.sqrt()
+  eastward = velocity.east * @source.radius * (area / sigma).sqrt()
+
+  rest_mass = ((1.0 - @source.speed) * (1.0 + @source.speed)).sqrt()
+  angular_momentum = eastward * sine
+  energy = lapse + frame_rotation * angular_momentum
+  carter = southward * southward
+    + cosine * cosine * (hole.flattening(rest_mass, energy) + eastward * eastward)
+
+  state = State {
+    u,
+    u_rate: velocity.inward * (sigma * delta).sqrt(),
+    bearing: Vec3 { x: sine, y: 0.0, z: cosine },
+    bearing_rate: Vec3 { x: southward * cosine, y: eastward, z: -southward * sine },
+    swept: 0.0,
+  }
+
+  (Constants { rest_mass, energy, angular_momentum, carter }, state)
+}

@@ -1,0 +1,47 @@
+import random
+import ./samples { any_hole, any_launch, equatorial }
+
+test "the innermost stable circular orbit of a hole with no spin has its textbook constants" {
+  (constants, state) = equatorial(6.0, -90.0, speed: 0.5).start(Hole(0.0))
+  expect (constants.energy / constants.rest_mass).is_near((8.0 / 9.0).sqrt(), 1e-14)
+  expect (constants.angular_momentum / constants.rest_mass).is_near(12.0.sqrt(), 1e-14)
+  expect kerr.rates(Hole(0.0), constants, state).u_rate.abs() < 1e-14
+}
+
+test "light circles against an extreme spin at a radius of 4, with an impact parameter of -7" {
+  (constants, state) = equatorial(4.0, 90.0).start(Hole(1.0))
+  expect (constants.angular_momentum / constants.energy).is_near(-7.0, 1e-13)
+  expect kerr.rates(Hole(1.0), constants, state).u_rate.abs() < 1e-14
+}
+
+test "light that's sent against the spin has negative energy only inside the ergosphere" {
+  expect equatorial(1.99, 90.0).start(Hole(0.9)).0.energy < 0.0
+  expect equatorial(2.01, 90.0).start(Hole(0.9)).0.energy > 0.0
+}
+
+test "a path's first state agrees with its constants" (seed: u64) {
+  var rng = random.new(seed)
+  hole = any_hole(edit rng)
+  launch = any_launch(edit rng, hole)
+  (constants, state) = launch.start(hole)
+  expect kerr.drift(hole, constants, state, 1.0 / launch.source.radius).is_within(1e-13)
+}
+
+test "an error in any part of the position or the velocity shows as drift" {
+  source = Source { radius: 4.0, inclination: 50.0, speed: 0.8 }
+  (constants, state) = Launch { source, aim: Aim { x: 30.0, y: 40.0 } }.start(Hole(0.9))
+  var wrong = copy state
+  slip = each(1e-4, F64.nan())
+  match each(0..8) {
+    0 => wrong.u += slip
+    1 => wrong.u_rate += slip
+    2 => wrong.bearing.x += slip
+    3 => wrong.bearing.y += slip
+    4 => wrong.bearing.z += slip
+    5 => wrong.bearing_rate.x += slip
+    6 => wrong.bearing_rate.y += slip
+    else => wrong.bearing_rate.z += slip
+  }
+
+  expect not kerr.drift(Hole(0.9), constants, wrong, 0.25).is_within(1e-6)
+}

@@ -1,0 +1,33 @@
+// Generated holes and launches, for the tests of several modules.
+import random
+import ./kerr { Hole }
+import ./launch { Aim, Launch, Source }
+
+fn between(edit rng: random.Rng, low: F64, high: F64) -> F64 { low + (high - low) * rng.float() }
+
+// Half of the values are an end of the range or its middle, where the special cases are.
+fn often_special(edit rng: random.Rng, low: F64, high: F64) -> F64 {
+  match rng.below(6) {
+    0 => low
+    1 => high
+    2 => (low + high) / 2.0
+    else => between(edit rng, low, high)
+  }
+}
+
+pub fn any_hole(edit rng: random.Rng) -> Hole { Hole(often_special(edit rng, -1.0, 1.0)) }
+
+// Light or a particle, from anywhere between the depths of the ergosphere and 50 masses away.
+pub fn any_launch(edit rng: random.Rng, hole: Hole) -> Launch {
+  radius = 1.0 / hole.horizon_u + between(edit rng, -2.0, 4.0).exp()
+  inclination = often_special(edit rng, 0.0, 180.0)
+  speed = if rng.below(2) == 0 { 1.0 } else { often_special(edit rng, 0.0, 1.0) }
+  x = often_special(edit rng, -180.0, 180.0)
+  y = often_special(edit rng, -90.0, 90.0)
+  Launch { source: Source { radius, inclination, speed }, aim: Aim { x, y } }
+}
+
+// A launch from the equator.
+pub fn equatorial(radius: F64, x: F64, y: F64 = 0.0, speed: F64 = 1.0) -> Launch {
+  Launch { source: Source { radius, inclination: 90.0, speed }, aim: Aim { x, y } }
+}
