@@ -115,3 +115,11 @@ pub inline fn drift(hole: Hole, constants: Constants, state: State, per_momentum
 pub inline fn Drift.is_within(self, tolerance: F64) -> Bool {
   @energy <= tolerance and @angular_momentum <= tolerance and @carter <= tolerance
 }
+
+pub inline fn Drift.worst(self, other: Drift) -> Drift {
+  Drift {
+    energy: max(@energy, other.energy),
+    angular_momentum: max(@angular_momentum, other.angular_momentum),
+    carter: max(@carter, other.carter),
+  }
+}

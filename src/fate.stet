@@ -1,0 +1,87 @@
+// When a path ends, and what may be said about it. Only this module can make a Fate.
+import math { tau }
+import ./flight { Flight, Limits }
+import ./kerr { Constants, Drift }
+
+pub type Outcome =
+  | captured
+  | escaped
+  | unfinished  // It ran out of steps, so nothing is known about where it ends.
+  | unreliable  // It drifted beyond the tolerance in every attempt.
+
+// Returns how an attempt has ended, or none if it has to go on.
+pub inline fn ending(flight: Flight, limits: Limits) -> Outcome? {
+  Flight { hole, course, progress } = flight
+  is_unbound = course.constants.energy >= course.constants.rest_mass
+  if not progress.drift.is_within(limits.tolerance) {
+    :unreliable
+  } else if progress.state.u >= hole.horizon_u {
+    :captured
+  } else if is_unbound and progress.state.u <= course.escape_u {
+    :escaped
+  } else if progress.steps >= limits.max_steps {
+    :unfinished
+  } else {
+    none
+  }
+}
+
+// What became of a path, in its last attempt.
+pub type Fate {
+  pub readonly outcome: Outcome,
+  pub readonly constants: Constants,
+  pub readonly turns: F64,
+  pub readonly last_u: F64,
+  pub readonly drift: Drift,
+  pub readonly steps: Int,
+  pub readonly retries: u8,
+}
+
+pub fn Fate.whole_orbits(self) -> Int {
+  @turns.floor().to_int() else panic("a step that's accepted sweeps a finite angle")
+}
+
+pub type Verdict = go_on | retry | done(Fate)
+
+// Decides what to do with an attempt, after `retries` earlier ones have failed.
+pub fn judge(flight: Flight, limits: Limits, retries: u8) -> Verdict {
+  // Drift beyond the tolerance leads to a retry while there's one left, and is then marked.
+  spec has_drifted = not (flight.progress.drift.energy <= limits.tolerance
+    and flight.progress.drift.angular_momentum <= limits.tolerance
+    and flight.progress.drift.carter <= limits.tolerance)
+  claim (result is :retry) == (has_drifted and retries < limits.retries)
+  claim ends_as(result, :unreliable) == (has_drifted and retries >= limits.retries)
+
+  // Capture depends on reaching the horizon, and not on how many steps were taken.
+  claim ends_as(result, :captured)
+    == (not has_drifted and flight.progress.state.u >= flight.hole.horizon_u)
+
+  // A bound particle never escapes, however far out it goes.
+  claim if result is :done(fate) and fate.outcome is :escaped {
+    fate.constants.energy >= fate.constants.rest_mass and fate.last_u <= flight.course.escape_u
+  }
+
+  // A path gets all of its steps, and no more.
+  claim if flight.progress.steps < limits.max_steps {
+    not ends_as(result, :unfinished)
+  } else {
+    result is not :go_on
+  }
+
+  outcome = ending(flight, limits) else return :go_on
+  if outcome is :unreliable and retries < limits.retries { return :retry }
+
+  :done(Fate {
+    outcome,
+    constants: flight.course.constants,
+    turns: flight.progress.state.swept / tau,
+    last_u: flight.progress.state.u,
+    drift: flight.progress.drift,
+    steps: flight.progress.steps,
+    retries,
+  })
+}
+
+pub spec fn ends_as(verdict: Verdict, outcome: Outcome) -> Bool {
+  verdict is :done(fate) and fate.outcome == outcome
+}

@@ -1,0 +1,137 @@
+// One attempt at integrating one path, with an adaptive Runge-Kutta step.
+//
+// `advance` and all that it calls only choose between values, and never skip work or call out of
+// line. That's what lets the compiler turn a loop over many flights into vector code.
+import ./kerr { Constants, Drift, Hole, State }
+import ./launch { Launch }
+
+pub type Tolerance = F64 where 0.0 < it < 1.0, "has to be above 0 and below 1"
+pub type MaxSteps = Int where it >= 1, "has to be at least 1"
+
+pub data Limits {
+  tolerance: Tolerance = 1e-8,   // The most that a conserved quantity may drift.
+  max_steps: MaxSteps = 10_000,  // For each attempt, counting the steps that are rejected.
+  retries: u8 = 3,
+}
+
+// Errors add up along a path, so each step gets only this share of the tolerance.
+const step_share = 0.01
+
+// A step's error goes as the fifth power of its size, so this halves the steps of each retry.
+const retry_tightening = 32.0
+
+// An unbound path has escaped once it's this many times as far away as it started.
+const escape_factor = 1e6
+
+// How far past the horizon a path's last step aims, in u.
+const horizon_margin = 1e-9
+
+// What stays the same for a whole attempt.
+pub data Course {
+  constants: Constants,
+  escape_u: F64,
+  momentum: F64,  // The scale of this path's angular momentum.
+  per_momentum: F64,
+  per_allowed_error: F64,
+}
+
+// What each step changes.
+pub data Progress {
+  state: State,
+  step_size: F64,
+  steps: Int,
+  drift: Drift,  // The worst so far.
+}
+
+pub data Flight { hole: Hole, course: Course, progress: Progress }
+
+// `retries` is how many attempts at this path have already failed.
+pub fn Flight.new(hole: Hole, launch: Launch, tolerance: Tolerance, retries: u8) -> Flight {
+  (constants, state) = launch.start(hole)
+  momentum = (1.0 + state.bearing_rate.length_squared()).sqrt()
+  course = Course {
+    constants,
+    escape_u: state.u / escape_factor,
+    momentum,
+    per_momentum: 1.0 / momentum,
+    per_allowed_error: retry_tightening.powi(retries) / (tolerance * step_share),
+  }
+
+  drift = kerr.drift(hole, constants, state, course.per_momentum)
+  step_size = 0.02 * course.per_momentum * 0.5.powi(retries)
+  Flight { hole, course, progress: Progress { state, step_size, steps: 0, drift } }
+}
+
+// Cash and Karp's fifth-order step. Returns the new state and an estimate of its error.
+inline fn Flight.cash_karp(self, size: F64) -> (State, State) {
+  (hole, constants, start) = (@hole, @course.constants, @progress.state)
+  k1 = kerr.rates(hole, constants, start)
+  k2 = kerr.rates(hole, constants, start + k1 * (size * 0.2))
+  k3 = kerr.rates(hole, constants, start + k1 * (size * 0.075) + k2 * (size * 0.225))
+  at4 = start + k1 * (size * 0.3) - k2 * (size * 0.9) + k3 * (size * 1.2)
+  k4 = kerr.rates(hole, constants, at4)
+  at5 = start
+    - k1 * (size * (11.0 / 54.0))
+    + k2 * (size * 2.5)
+    - k3 * (size * (70.0 / 27.0))
+    + k4 * (size * (35.0 / 27.0))
+  k5 = kerr.rates(hole, constants, at5)
+  at6 = start
+    + k1 * (size * (1631.0 / 55296.0))
+    + k2 * (size * (175.0 / 512.0))
+    + k3 * (size * (575.0 / 13824.0))
+    + k4 * (size * (44275.0 / 110592.0))
+    + k5 * (size * (253.0 / 4096.0))
+  k6 = kerr.rates(hole, constants, at6)
+
+  slope = k1 * (37.0 / 378.0) + k3 * (250.0 / 621.0) + k4 * (125.0 / 594.0) + k6 * (512.0 / 1771.0)
+  slope_error = k1 * (-277.0 / 64512.0)
+    + k3 * (6925.0 / 370944.0)
+    - k4 * (6925.0 / 202752.0)
+    - k5 * (277.0 / 14336.0)
+    + k6 * (277.0 / 7084.0)
+  (start + slope * size, slope_error * size)
+}
+
+// The square of a step's error, as a multiple of what's allowed.
+inline fn Course.squared_error(self, error: State) -> F64 {
+  radius_error = error.u * @momentum
+  total = radius_error * radius_error
+    + error.u_rate * error.u_rate
+    + error.swept * error.swept
+    + error.bearing.length_squared()
+    + (error.bearing_rate * @per_momentum).length_squared()
+  total * (@per_allowed_error * @per_allowed_error)
+}
+
+// Shortens a step that would pass the horizon or infinity, so that the path closes in on its end,
+// and the angle that it has swept doesn't depend on where its last step happened to land.
+inline fn Flight.next_step_size(self) -> F64 {
+  State { u, u_rate, .. } = @progress.state
+  room = if u_rate > 0.0 { 0.98 * (@hole.horizon_u - u) + horizon_margin } else { 0.98 * u }
+  longest = room / u_rate.abs()
+  if longest < @progress.step_size { longest } else { @progress.step_size }
+}
+
+// What to multiply a step's size by. The fourth root of the error stands in for the usual fifth,
+// which has no vector instruction. An error that isn't a number shrinks the step.
+inline fn growth(squared_error: F64) -> F64 {
+  ideal = 0.85 / squared_error.sqrt().sqrt().sqrt()
+  if ideal > 4.0 { 4.0 } else if ideal > 0.2 { ideal } else { 0.2 }
+}
+
+// Tries one step. If its error is too large, the path stays put, and the next step is smaller.
+pub inline fn Flight.advance(self) -> Progress {
+  size = @next_step_size()
+  (next, error) = @cash_karp(size)
+  is_in_bounds = (next.u > 0.0) & (next.u <= @hole.horizon_u + 2.0 * horizon_margin)
+  squared_error = if is_in_bounds { @course.squared_error(error) } else { F64.infinity() }
+  state = if squared_error <= 1.0 { next } else { @progress.state }
+
+  Progress {
+    state,
+    step_size: size * growth(squared_error),
+    steps: @progress.steps + 1,
+    drift: @progress.drift.worst(kerr.drift(@hole, @course.constants, state, @course.per_momentum)),
+  }
+}

@@ -1,0 +1,82 @@
+import math { pi, tau }
+import ./launch { Aim, Source }
+import ./samples { equatorial }
+
+// Synge's formula for the angular radius of the shadow of a hole with no spin, in degrees.
+fn shadow_angle(radius: F64) -> F64 {
+  ((27.0 * (1.0 - 2.0 / radius)).sqrt() / radius).asin().to_degrees()
+}
+
+test "light is captured just inside the critical angle, and escapes just outside it" {
+  radius = each(3.5, 10.0, 1000.0)
+  edge = shadow_angle(radius)
+  expect follow(Hole(0.0), equatorial(radius, edge * 0.999_999), Limits {}).outcome is :captured
+  expect follow(Hole(0.0), equatorial(radius, edge * 1.000_001), Limits {}).outcome is :escaped
+}
+
+test "light that passes e^2π times closer to the critical angle makes one more orbit" {
+  limits = Limits { tolerance: 1e-11 }
+  near = follow(Hole(0.0), equatorial(50.0, shadow_angle(50.0) + 1e-3), limits)
+  nearer = follow(Hole(0.0), equatorial(50.0, shadow_angle(50.0) + 1e-3 / tau.exp()), limits)
+  expect (near.whole_orbits(), nearer.whole_orbits()) == (1, 2)
+  expect (nearer.turns - near.turns).is_near(1.0, 1e-3)
+}
+
+test "distant light is bent by Einstein's angle" {
+  fate = follow(Hole(0.0), equatorial(1e9, 1e-6.to_degrees()), Limits {})
+  impact = 1000.0
+  bending = 4.0 / impact + 15.0 * pi / (4.0 * impact.powi(2)) + 128.0 / (3.0 * impact.powi(3))
+  expect (fate.turns * tau).is_near(pi - 1e-6 + bending, 1e-8)
+}
+
+test "light along the axis goes straight in or straight out" {
+  hole = Hole(each(0.0, 0.9, 1.0))
+  source = Source { radius: 10.0, inclination: each(0.0, 180.0), speed: 1.0 }
+  inward = follow(hole, Launch { source, aim: Aim { x: 0.0, y: 0.0 } }, Limits {})
+  outward = follow(hole, Launch { source, aim: Aim { x: 180.0, y: 0.0 } }, Limits {})
+  expect inward.outcome is :captured and inward.turns < 1e-12
+  expect inward.last_u.is_near(hole.horizon_u, 2e-9)
+  expect outward.outcome is :escaped and outward.turns < 1e-12
+}
+
+test "a particle that's thrown straight up escapes only from the escape speed up" {
+  expect follow(Hole(0.0), equatorial(8.0, 180.0, speed: 0.5 + 1e-9), Limits {}).outcome is :escaped
+
+  // This one goes over a million times as far out before it falls back.
+  expect follow(Hole(0.0), equatorial(8.0, 180.0, speed: 0.5 - 1e-7), Limits {}).outcome
+    is :captured
+}
+
+test "a stable circular orbit is only reported as unfinished" {
+  fate = follow(Hole(0.0), equatorial(11.0, 90.0, speed: 1.0 / 3.0), Limits { max_steps: 1000 })
+  expect fate.outcome is :unfinished and fate.steps == 1000 and fate.whole_orbits() > 3
+  expect fate.last_u.is_near(1.0 / 11.0, 1e-9)
+}
+
+test "a path that's one step short of its end is unfinished" {
+  launch = equatorial(20.0, each(5.0, 40.0))
+  whole = follow(Hole(0.9), launch, Limits {})
+  expect whole.outcome is :captured | :escaped
+  expect follow(Hole(0.9), launch, Limits { max_steps: whole.steps }) == whole
+  expect follow(Hole(0.9), launch, Limits { max_steps: whole.steps - 1 }).outcome is :unfinished
+}
+
+test "a path that drifts is retried with smaller steps, or else marked unreliable" {
+  launch = equatorial(12.0, -70.0, 30.0, speed: 0.3)
+  once = follow(Hole(0.9), launch, Limits { max_steps: 20_000, retries: 0 })
+  expect once.outcome is :unreliable and not once.drift.is_within(1e-8)
+
+  retried = follow(Hole(0.9), launch, Limits { max_steps: 20_000 })
+  expect retried.outcome is :unfinished and retried.retries == 1 and retried.drift.is_within(1e-8)
+  expect (retried.turns / F64(retried.steps) / (once.turns / F64(once.steps))).is_near(0.5, 0.05)
+}
+
+test "a tolerance that rounding can't meet uses up the retries" {
+  fate = follow(Hole(0.9), equatorial(20.0, 5.0, 5.0), Limits { tolerance: 1e-18, retries: 255 })
+  expect fate.outcome is :unreliable and fate.retries == 255
+}
+
+test "a path whose numbers overflow is unreliable" {
+  fate = follow(Hole(0.9), equatorial(1e200, 5.0, 5.0), Limits {})
+  expect fate.outcome is :unreliable and fate.whole_orbits() == 0
+}
