@@ -1,6 +1,8 @@
 import math { pi, tau }
+import random
 import ./launch { Aim, Source }
-import ./samples { equatorial }
+import ./model
+import ./samples { any_hole, any_launch, equatorial }
 
 // Synge's formula for the angular radius of the shadow of a hole with no spin, in degrees.
 fn shadow_angle(radius: F64) -> F64 {
@@ -79,4 +81,32 @@ test "a tolerance that rounding can't meet uses up the retries" {
 test "a path whose numbers overflow is unreliable" {
   fate = follow(Hole(0.9), equatorial(1e200, 5.0, 5.0), Limits {})
   expect fate.outcome is :unreliable and fate.whole_orbits() == 0
+}
+
+fn expect_as_in_model(hole: Hole, launch: Launch) {
+  fate = follow(hole, launch, Limits { max_steps: 800 })
+  max_turns = fate.turns + if fate.outcome is :unfinished { -0.01 } else { 0.01 }
+  (outcome, turns) = model.follow(hole.spin, launch, max_turns)
+  expect fate.outcome == outcome
+  if outcome is :unfinished { return }
+
+  // The model is only this accurate, so it can't settle a count that's so near a whole number.
+  slack = 1e-4
+  expect fate.turns.is_near(turns, slack)
+  expect (turns - slack).floor() <= F64(fate.whole_orbits()) <= (turns + slack).floor()
+}
+
+test "any path's outcome and orbits match an independent model's" (seed: u64) {
+  var rng = random.new(seed)
+  hole = any_hole(edit rng)
+  expect_as_in_model(hole, any_launch(edit rng, hole))
+}
+
+test "paths that wind around the hole at the shadow's edge match the model's" {
+  expect_as_in_model(Hole(0.9), equatorial(20.0, each(-7.6, -7.66, -7.68, -7.7, -8.0), 2.0))
+}
+
+test "a path that winds 21 times into an extreme hole matches the model's" {
+  source = Source { radius: 1.142_067, inclination: 65.882, speed: 1.0 }
+  expect_as_in_model(Hole(-1.0), Launch { source, aim: Aim { x: 43.795_26, y: -48.189_045 } })
 }
