@@ -18,3 +18,7 @@ pub fn follow(hole: Hole, launch: Launch, limits: Limits) -> Fate {
     }
   }
 }
+
+pub fn follow_all(hole: Hole, launches: [Launch], limits: Limits) -> List<Fate> {
+  launches.map(launch => follow(hole, launch, limits))
+}

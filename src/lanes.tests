@@ -1,0 +1,42 @@
+import random
+import ./fate { Outcome }
+import ./samples { any_hole, any_launch, equatorial }
+
+type PathCount = Int where 0 <= it <= 70
+type FewSteps = Int where 1 <= it <= 300
+type Digits = Int where 1 <= it <= 17
+type FewRetries = u8 where it <= 3
+
+test "the lanes give exactly the plain integrator's fates" (
+  seed: u64,
+  count: PathCount,
+  digits: Digits,
+  max_steps: FewSteps,
+  retries: FewRetries,
+) {
+  var rng = random.new(seed)
+  hole = any_hole(edit rng)
+  launches = List.filled_by(count, _ => any_launch(edit rng, hole))
+  limits = Limits { tolerance: 0.1.powi(digits), max_steps, retries }
+  expect follow_all(hole, launches, limits) == plain.follow_all(hole, launches, limits)
+}
+
+test "paths of every outcome, and retries, share the lanes without affecting each other" {
+  var rng = random.new(1)
+  hole = Hole(1.0)
+  var launches = List.filled_by(301, _ => any_launch(edit rng, hole))
+  launches[100] = equatorial(20.0, -5.438)  // This one grazes the horizon, and drifts twice.
+  launches[200] = equatorial(20.0, -5.42)   // This one needs a second attempt.
+  limits = Limits { max_steps: 600, retries: 1 }
+  fates = follow_all(hole, launches, limits)
+  expect fates == plain.follow_all(hole, launches, limits)
+  expect Outcome.all.all(outcome => fates.any(fate => fate.outcome == outcome))
+  expect fates.any(fate => fate.retries == 1 and fate.outcome is not :unreliable)
+}
+
+test "a lane whose numbers overflow leaves its neighbors alone" {
+  good = equatorial(20.0, 30.0)
+  fates = follow_all(Hole(0.9), [good, equatorial(1e200, 5.0, 5.0), good], Limits {})
+  alone = plain.follow(Hole(0.9), good, Limits {})
+  expect fates[0] == alone and fates[1].outcome is :unreliable and fates[2] == alone
+}
