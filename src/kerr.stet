@@ -8,12 +8,18 @@
 import vectors { Vec3 }
 
 pub type Spin = F64 where -1.0 <= it <= 1.0, "has to be from -1 to 1"
+pub type Mass = F64 where it > 0.0 and it.is_finite(), "has to be above 0"
 
-pub type Hole { pub readonly spin: F64, pub readonly horizon_u: F64 }
+// The mass only converts the user's lengths to and from the equations' units.
+pub type Hole { pub readonly mass: F64, pub readonly spin: F64, pub readonly horizon_u: F64 }
 
-pub fn Hole.new(spin: Spin) -> Hole { Hole { spin, horizon_u: 1.0 / horizon_radius(spin) } }
+pub fn Hole.new(spin: Spin, mass: Mass = 1.0) -> Hole {
+  Hole { mass, spin, horizon_u: 1.0 / (1.0 + (1.0 - spin * spin).sqrt()) }
+}
 
-pub fn horizon_radius(spin: Spin) -> F64 { 1.0 + (1.0 - spin * spin).sqrt() }
+pub fn Hole.horizon_radius(self) -> F64 { @mass / @horizon_u }
+
+pub fn Hole.is_outside(self, radius: F64) -> Bool { radius > 0.0 and @mass / radius < @horizon_u }
 
 // The metric's Δ/r², which is 0 at the horizon. This form keeps its digits when the spin is near 1.
 pub inline fn Hole.delta(self, u: F64) -> F64 {

@@ -5,8 +5,8 @@
 import vectors { Vec3 }
 import ./kerr { Constants, Hole, State }
 
-// A place that paths start from. Its radius is in units of the hole's mass, its inclination is in
-// degrees from the north pole, and its speed is 1 for light.
+// A place that paths start from. Its radius is in the same unit as the hole's mass, its inclination
+// is in degrees from the north pole, and its speed is 1 for light.
 pub data Source { radius: F64, inclination: F64, speed: F64 }
 
 // A direction on the source's sky, in degrees. The hole is at the origin, north is up, and the
@@ -34,7 +34,7 @@ fn Launch.velocity(self) -> Velocity {
 
 // The path is scaled so that the hovering observer measures its energy as 1.
 pub fn Launch.start(self, hole: Hole) -> (Constants, State) {
-  u = 1.0 / @source.radius
+  u = hole.mass / @source.radius
   inclination = @source.inclination.to_radians()
   (sine, cosine) = (inclination.sin(), inclination.cos())
 
@@ -47,8 +47,8 @@ pub fn Launch.start(self, hole: Hole) -> (Constants, State) {
   frame_rotation = 2.0 * hole.spin * u.powi(3) / area
 
   velocity = @velocity()
-  southward = velocity.south * @source.radius * sigma.sqrt()
-  eastward = velocity.east * @source.radius * (area / sigma).sqrt()
+  southward = velocity.south * sigma.sqrt() / u
+  eastward = velocity.east * (area / sigma).sqrt() / u
 
   rest_mass = ((1.0 - @source.speed) * (1.0 + @source.speed)).sqrt()
   angular_momentum = eastward * sine

@@ -45,3 +45,8 @@ test "an error in any part of the position or the velocity shows as drift" {
 
   expect not kerr.drift(Hole(0.9), constants, wrong, 0.25).is_within(1e-6)
 }
+
+test "the mass only sets the unit of length" {
+  expect equatorial(80.0, 10.0, 5.0).start(Hole(0.7, mass: 4.0))
+    == equatorial(20.0, 10.0, 5.0).start(Hole(0.7))
+}

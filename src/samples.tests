@@ -1,5 +1,6 @@
 // Generated holes and launches, for the tests of several modules.
 import random
+import ./grid { Count, Plan, Span }
 import ./kerr { Hole }
 import ./launch { Aim, Launch, Source }
 
@@ -30,4 +31,15 @@ pub fn any_launch(edit rng: random.Rng, hole: Hole) -> Launch {
 // A launch from the equator.
 pub fn equatorial(radius: F64, x: F64, y: F64 = 0.0, speed: F64 = 1.0) -> Launch {
   Launch { source: Source { radius, inclination: 90.0, speed }, aim: Aim { x, y } }
+}
+
+// A square field that's fitted to the shadow from one source.
+pub fn one_view(source: Source, count: Count) -> Plan {
+  Plan {
+    radius: Span.single(source.radius),
+    inclination: Span.single(source.inclination),
+    speed: Span.single(source.speed),
+    x: :fitted(count),
+    y: :fitted(count),
+  }
 }

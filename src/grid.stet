@@ -1,0 +1,128 @@
+// The grid of launches: every combination of a radius, an inclination, a speed and a direction.
+import ./kerr { Hole }
+import ./launch { Aim, Launch, Source }
+
+pub type Count = Int where it >= 1, "has to be at least 1"
+
+// Evenly spaced values, including both ends.
+pub data Span { first: F64, last: F64, count: Count }
+
+pub fn Span.single(value: F64) -> Span { Span { first: value, last: value, count: 1 } }
+
+fn Span.at(self, index: Int) -> F64 {
+  if index == @count - 1 { return @last }
+  @first + (@last - @first) * (F64(index) / F64(@count - 1))
+}
+
+fn Span.lies_in(self, low: F64, high: F64) -> Bool {
+  low <= @first <= high and low <= @last <= high
+}
+
+Span is Shown {
+  fn text(self) -> Text {
+    if @count == 1 { "{@last}" } else { "{@first}:{@last}:{@count}" }
+  }
+}
+
+pub Span is FromText {
+  misfit = "has to be a number, or FIRST:LAST:COUNT with enough values to reach both ends"
+
+  fn read(text: Str) -> Span? {
+    span = match text.split(':').list() {
+      [value] => Span.single(try value.to_float())
+      [first, last, count] => Span {
+        first: try first.to_float(),
+        last: try last.to_float(),
+        count: try Count.of(try count.to_int()),
+      }
+      else => return none
+    }
+
+    reaches_both_ends = span.count > 1 or span.first == span.last
+    if reaches_both_ends and (span.last - span.first).is_finite() { span } else { none }
+  }
+}
+
+// The directions along one side of a source's sky.
+pub type Field = given(Span) | fitted(Count)
+
+fn Field.count(self) -> Count {
+  match self {
+    :given(span) => span.count
+    :fitted(count) => count
+  }
+}
+
+fn Field.span(self, hole: Hole, source: Source) -> Span {
+  match self {
+    :given(span) => span
+    :fitted(1) => Span.single(0.0)
+    :fitted(count) => {
+      angle = shadow_reach(hole, source)
+      Span { first: -angle, last: angle, count }
+    }
+  }
+}
+
+// An angle from the hole, in degrees, that takes in the whole shadow with room to spare.
+fn shadow_reach(hole: Hole, source: Source) -> F64 {
+  radius = source.radius / hole.mass
+
+  // The hole captures an angular momentum of up to 7 for light, and 4.83 for a slow particle.
+  widest_captured = (27.0 + 22.0 * source.speed.powi(2)).sqrt()
+  sine = 1.15 * widest_captured / (radius * source.speed)
+  may_fall_back = source.speed.powi(2) * radius <= 2.1
+  if may_fall_back or sine >= 1.0 { 180.0 } else { sine.asin().to_degrees() }
+}
+
+pub table Problem | message: LogLine {
+  inside_horizon  | "--radius has to be outside the horizon, and is in the same unit as --mass"
+  bad_inclination | "--inclination has to be from 0 to 180"
+  bad_speed       | "--speed has to be from 0 to 1"
+  too_many_paths  | "the grid has more paths than any memory could hold"
+}
+
+pub data Plan { radius: Span, inclination: Span, speed: Span, x: Field, y: Field }
+
+// Launches are numbered with x changing fastest, and then y, speed, inclination and radius. So the
+// launches from one source, which make up a view, are next to each other.
+pub type Grid {
+  pub readonly launches: List<Launch>,
+  pub readonly columns: Count,
+  pub readonly rows: Count,
+}
+
+pub fn Grid.new(hole: Hole, plan: Plan) -> Grid {
+  Plan { radius, inclination, speed, x, y } = plan
+  if not (hole.is_outside(radius.first) and hole.is_outside(radius.last)) {
+    fail Problem.inside_horizon
+  }
+
+  if not inclination.lies_in(0.0, 180.0) { fail Problem.bad_inclination }
+  if not speed.lies_in(0.0, 1.0) { fail Problem.bad_speed }
+
+  var size: Size = 1
+  for count in [x.count(), y.count(), speed.count, inclination.count, radius.count] {
+    product = size.checked_mul(count) else fail Problem.too_many_paths
+    size = Size.of(product) else fail Problem.too_many_paths
+  }
+
+  var launches = List<Launch>()
+  launches.reserve(size)
+  for view in 0..speed.count * inclination.count * radius.count {
+    source = Source {
+      radius: radius.at(view / speed.count / inclination.count),
+      inclination: inclination.at(view / speed.count % inclination.count),
+      speed: speed.at(view % speed.count),
+    }
+
+    (xs, ys) = (x.span(hole, source), y.span(hole, source))
+    for row in 0..ys.count {
+      for column in 0..xs.count {
+        launches.push(Launch { source, aim: Aim { x: xs.at(column), y: ys.at(row) } })
+      }
+    }
+  }
+
+  Grid { launches, columns: x.count(), rows: y.count() }
+}
