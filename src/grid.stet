@@ -76,7 +76,7 @@ fn shadow_reach(hole: Hole, source: Source) -> F64 {
 }
 
 pub table Problem | message: LogLine {
-  inside_horizon  | "--radius has to be outside the horizon, and is in the same unit as --mass"
+  inside_horizon  | "--radius has to be finite and outside the horizon, in the same unit as --mass"
   bad_inclination | "--inclination has to be from 0 to 180"
   bad_speed       | "--speed has to be from 0 to 1"
   too_many_paths  | "the grid has more paths than any memory could hold"

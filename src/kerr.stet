@@ -19,7 +19,7 @@ pub fn Hole.new(spin: Spin, mass: Mass = 1.0) -> Hole {
 
 pub fn Hole.horizon_radius(self) -> F64 { @mass / @horizon_u }
 
-pub fn Hole.is_outside(self, radius: F64) -> Bool { radius > 0.0 and @mass / radius < @horizon_u }
+pub fn Hole.is_outside(self, radius: F64) -> Bool { 0.0 < @mass / radius < @horizon_u }
 
 // The metric's Δ/r², which is 0 at the horizon. This form keeps its digits when the spin is near 1.
 pub inline fn Hole.delta(self, u: F64) -> F64 {

@@ -1,0 +1,103 @@
+// The survey's CSV files. README.md explains their columns.
+import csv
+import io
+import parallel
+import ./fate { Outcome }
+import ./survey { Survey }
+
+// Formatting a path takes longer than following it, so a table is formatted on all cores, a block
+// of rows at a time.
+const rows_per_block = 65_536
+const rows_per_task = 512
+
+fn new_writer() -> csv.Writer { csv.Writer.for_programs(',', line_ending: :lf) }
+
+fn format_rows<Row: csv.Csv>(rows: [Row]) -> Text {
+  var writer = new_writer()
+  writer.use_header(csv.column_names<Row>())
+  for row in rows {
+    writer.write_record(row) catch _ { panic("a row fits its own header") }
+  }
+
+  writer.take_text()
+}
+
+fn write_table<Row: csv.Csv + Plain>(
+  count: Size,
+  row: fn(Int) -> Row,
+  add: fn([u8]) fails io.Error,
+) {
+  add("{csv.column_names<Row>().join(",")}\n")
+  for first in 0..count by rows_per_block {
+    block = List.filled_by(min(rows_per_block, count - first), offset => row(first + offset))
+    for text in parallel.map(block.chunks(rows_per_task).list(), rows => format_rows(rows)) {
+      add(text)
+    }
+  }
+}
+
+data PathRow {
+  path: Int,
+  radius: F64,
+  inclination: F64,
+  speed: F64,
+  x: F64,
+  y: F64,
+  outcome: Outcome,
+  orbits: Int,
+  turns: F64,
+  last_radius: F64,
+  energy: F64,
+  angular_momentum: F64,
+  carter: F64,
+  energy_drift: F64,
+  angular_momentum_drift: F64,
+  carter_drift: F64,
+  steps: Int,
+  retries: u8,
+}
+
+PathRow is csv.Csv
+
+fn path_row(survey: Survey, path: Int) -> PathRow {
+  (launch, fate) = (survey.paths[path].launch, survey.paths[path].fate)
+
+  // By convention, a particle's constants are given per unit of its rest mass.
+  unit = if fate.constants.rest_mass > 0.0 { fate.constants.rest_mass } else { 1.0 }
+  PathRow {
+    path,
+    radius: launch.source.radius,
+    inclination: launch.source.inclination,
+    speed: launch.source.speed,
+    x: launch.aim.x,
+    y: launch.aim.y,
+    outcome: fate.outcome,
+    orbits: fate.whole_orbits(),
+    turns: fate.turns,
+    last_radius: survey.hole.mass / fate.last_u,
+    energy: fate.constants.energy / unit,
+    angular_momentum: fate.constants.angular_momentum / unit,
+    carter: fate.constants.carter / (unit * unit),
+    energy_drift: fate.drift.energy,
+    angular_momentum_drift: fate.drift.angular_momentum,
+    carter_drift: fate.drift.carter,
+    steps: fate.steps,
+    retries: fate.retries,
+  }
+}
+
+pub fn write_paths(survey: Survey, add: fn([u8]) fails io.Error) {
+  write_table(survey.paths.size, path => path_row(survey, path), add)
+}
+
+// The paths that were retried, ran out of steps or are unreliable.
+pub fn write_errors(survey: Survey, add: fn([u8]) fails io.Error) {
+  var doubtful = List<Int>()
+  for number, path in survey.paths {
+    if path.fate.retries > 0 or path.fate.outcome is :unfinished | :unreliable {
+      doubtful.push(number)
+    }
+  }
+
+  write_table(doubtful.size, index => path_row(survey, doubtful[index]), add)
+}
