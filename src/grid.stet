@@ -90,6 +90,7 @@ pub type Grid {
   pub readonly launches: List<Launch>,
   pub readonly columns: Count,
   pub readonly rows: Count,
+  counts: [Count; 5],  // Along each axis, in that order.
 }
 
 pub fn Grid.new(hole: Hole, plan: Plan) -> Grid {
@@ -101,8 +102,9 @@ pub fn Grid.new(hole: Hole, plan: Plan) -> Grid {
   if not inclination.lies_in(0.0, 180.0) { fail Problem.bad_inclination }
   if not speed.lies_in(0.0, 1.0) { fail Problem.bad_speed }
 
+  counts: [Count; 5] = [x.count(), y.count(), speed.count, inclination.count, radius.count]
   var size: Size = 1
-  for count in [x.count(), y.count(), speed.count, inclination.count, radius.count] {
+  for count in counts {
     product = size.checked_mul(count) else fail Problem.too_many_paths
     size = Size.of(product) else fail Problem.too_many_paths
   }
@@ -124,5 +126,17 @@ pub fn Grid.new(hole: Hole, plan: Plan) -> Grid {
     }
   }
 
-  Grid { launches, columns: x.count(), rows: y.count() }
+  Grid { launches, columns: x.count(), rows: y.count(), counts }
+}
+
+// Visits each pair of launches that are next to each other along any one axis.
+pub fn Grid.each_neighbors(self, visit: fn(Int, Int)) {
+  var stride = 1
+  for count in @counts {
+    for index in 0..@launches.size {
+      if index / stride % count < count - 1 { visit(index, index + stride) }
+    }
+
+    stride *= count
+  }
 }

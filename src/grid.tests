@@ -47,3 +47,22 @@ test "a fitted field is the whole sky, or has nothing captured on its border" (s
     expect (plain.follow(hole, launch, Limits {}).outcome is :captured) == (index == 4)
   }
 }
+
+test "neighbors are the launches that are one notch apart on just one axis" {
+  grid = Grid(Hole(0.5), five_axes)
+  var expected = List<(Int, Int)>()
+  for one, a in grid.launches {
+    for other, b in grid.launches {
+      notches = (a.source.radius - b.source.radius).abs() / 10.0
+        + (a.source.inclination - b.source.inclination).abs() / 90.0
+        + (a.source.speed - b.source.speed).abs() / 0.9
+        + (a.aim.x - b.aim.x).abs()
+        + (a.aim.y - b.aim.y).abs()
+      if one < other and notches.is_near(1.0, 1e-9) { expected.push((one, other)) }
+    }
+  }
+
+  var visited = List<(Int, Int)>()
+  grid.each_neighbors((one, other) => visited.push((one, other)))
+  expect visited.sorted() == expected
+}

@@ -13,9 +13,14 @@ pub data Source { radius: F64, inclination: F64, speed: F64 }
 // distance from the origin is the angle from the hole.
 pub data Aim { x: F64, y: F64 }
 
-pub Aim is vector
-
 pub data Launch { source: Source, aim: Aim }
+
+Source is vector
+Aim is vector
+Launch is vector
+
+// Whatever the two launches have in common stays exactly as it is.
+pub fn Launch.halfway_to(self, other: Launch) -> Launch { self + (other - self) * 0.5 }
 
 data Velocity { inward: F64, south: F64, east: F64 }
 

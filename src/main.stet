@@ -19,6 +19,7 @@ data Options {
   x: Span?,  // directions to the right of the hole, or else enough to take in its shadow
   y: Span?,  // the same, above the hole
   resolution: Count = 65,  // how many directions to try where -x or -y is left out
+  refine: u8 = Method {}.halvings,  // how many times to halve the gap between different outcomes
   tolerance: Tolerance = Limits {}.tolerance,  // the relative drift allowed in a conserved quantity
   max_steps: MaxSteps = Limits {}.max_steps,  // the steps allowed in one attempt at a path
   retries: u8 = Limits {}.retries,  // how many times to retry a path that drifts
@@ -49,7 +50,7 @@ fn Options.plan(self) -> Plan {
 
 fn Options.method(self) -> Method {
   limits = Limits { tolerance: @tolerance, max_steps: @max_steps, retries: @retries }
-  Method { limits, integrator: @integrator }
+  Method { limits, integrator: @integrator, halvings: @refine }
 }
 
 fn save_reports(survey: Survey, folder: Path) {
@@ -57,6 +58,7 @@ fn save_reports(survey: Survey, folder: Path) {
   _lock = io.lock("{folder}/")
   io.save_with("{folder}/paths.csv", add => tables.write_paths(survey, add))
   io.save_with("{folder}/errors.csv", add => tables.write_errors(survey, add))
+  io.save_with("{folder}/boundary.csv", add => tables.write_boundary(survey, add))
 }
 
 fn run(hole: Hole, take grid: Grid, method: Method, folder: Path) {

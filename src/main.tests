@@ -25,7 +25,7 @@ fn numbers(name: Str, heading: Str) -> List<F64> {
 
 test "each path of the grid gets a row" with scenarios {
   with_tool(() => {
-    survey_with("--spin 0.9 --radius 20 -x -10:20:4 -y 2")
+    survey_with("--spin 0.9 --radius 20 -x -10:20:4 -y 2 --refine 0")
     expect column("paths.csv", "x") == ["-10", "0", "10", "20"]
     expect column("paths.csv", "outcome") == ["escaped", "captured", "captured", "escaped"]
     expect column("errors.csv", "path").is_empty()
@@ -62,6 +62,18 @@ test "a path whose numbers overflow is reported as unreliable" with scenarios {
   with_tool(() => {
     survey_with("--spin 0.5 --radius 1e200 -x 5 -y 5")
     expect column("errors.csv", "outcome") == ["unreliable"]
+  })
+}
+
+test "the paths that refine a boundary are listed after the grid's" with scenarios {
+  with_tool(() => {
+    survey_with("--spin 0 --radius 6 -x 0:80:2 -y 0 --refine 2")  // The shadow ends at 45 degrees.
+    expect column("paths.csv", "x") == ["0", "80", "40", "60"]
+    expect column("paths.csv", "stage") == ["grid", "grid", "refinement", "refinement"]
+    expect report("boundary.csv").lines() == [
+      "radius,inclination,speed,x,y,inner,outer,inner_path,outer_path",
+      "6,90,1,50,0,captured,escaped,2,3",
+    ]
   })
 }
 

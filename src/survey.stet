@@ -1,4 +1,5 @@
-// Follows every path of a grid.
+// Follows every path of a grid, and then more paths along the boundaries between their outcomes.
+import ./boundary { Bracket, Side }
 import ./fate { Fate }
 import ./flight { Limits }
 import ./grid { Grid }
@@ -9,7 +10,7 @@ import ./plain
 
 pub type Integrator = lanes | plain
 
-pub data Method { limits: Limits = Limits {}, integrator: Integrator = :lanes }
+pub data Method { limits: Limits = Limits {}, integrator: Integrator = :lanes, halvings: u8 = 16 }
 
 pub data Geodesic { launch: Launch, fate: Fate }
 
@@ -17,12 +18,40 @@ pub type Survey {
   pub readonly hole: Hole,
   pub readonly grid: Grid,
   pub readonly method: Method,
-  pub readonly paths: List<Geodesic> = [],  // A path's number is its index here.
+  pub readonly paths: List<Geodesic>,  // By number. The grid's come first, in its own order.
+  pub readonly brackets: List<Bracket>,
 }
 
 pub fn Survey.run(hole: Hole, take grid: Grid, method: Method) -> Survey {
-  paths = method.follow(hole, grid.launches)
-  Survey { hole, grid, method, paths }
+  var paths = method.follow(hole, grid.launches)
+  var brackets = List<Bracket>()
+  grid.each_neighbors((one, other) => {
+    if Bracket.between(side(paths, one), side(paths, other)) is some(bracket) {
+      brackets.push(bracket)
+    }
+  })
+
+  for _ in 0..method.halvings { method.halve(hole, edit paths, edit brackets) }
+
+  Survey { hole, grid, method, paths, brackets }
+}
+
+fn side(paths: [Geodesic], path: Int) -> Side { Side { path, outcome: paths[path].fate.outcome } }
+
+// Follows the middle of every bracket at once, so that there are enough paths to fill the lanes.
+fn Method.halve(self, hole: Hole, edit paths: List<Geodesic>, edit brackets: [Bracket]) {
+  var halved = List<Int>(), middles = List<Launch>()
+  for index, bracket in brackets {
+    (inner, outer) = (paths[bracket.inner.path].launch, paths[bracket.outer.path].launch)
+    middle = inner.halfway_to(outer)
+    if middle == inner or middle == outer { continue }  // No float lies between them.
+    halved.push(index)
+    middles.push(middle)
+  }
+
+  first = paths.size
+  paths.append(@follow(hole, middles))
+  for offset, index in halved { brackets[index].narrow(side(paths, first + offset)) }
 }
 
 fn Method.follow(self, hole: Hole, launches: [Launch]) -> List<Geodesic> {
@@ -32,4 +61,9 @@ fn Method.follow(self, hole: Hole, launches: [Launch]) -> List<Geodesic> {
   }
 
   List.filled_by(launches.size, index => Geodesic { launch: launches[index], fate: fates[index] })
+}
+
+// The best estimate of where the boundary is.
+pub fn Survey.middle_of(self, bracket: Bracket) -> Launch {
+  @paths[bracket.inner.path].launch.halfway_to(@paths[bracket.outer.path].launch)
 }

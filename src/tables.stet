@@ -2,6 +2,7 @@
 import csv
 import io
 import parallel
+import ./boundary { Bracket }
 import ./fate { Outcome }
 import ./survey { Survey }
 
@@ -36,8 +37,11 @@ fn write_table<Row: csv.Csv + Plain>(
   }
 }
 
+type Stage = grid | refinement
+
 data PathRow {
   path: Int,
+  stage: Stage,
   radius: F64,
   inclination: F64,
   speed: F64,
@@ -66,6 +70,7 @@ fn path_row(survey: Survey, path: Int) -> PathRow {
   unit = if fate.constants.rest_mass > 0.0 { fate.constants.rest_mass } else { 1.0 }
   PathRow {
     path,
+    stage: if path < survey.grid.launches.size { :grid } else { :refinement },
     radius: launch.source.radius,
     inclination: launch.source.inclination,
     speed: launch.source.speed,
@@ -100,4 +105,37 @@ pub fn write_errors(survey: Survey, add: fn([u8]) fails io.Error) {
   }
 
   write_table(doubtful.size, index => path_row(survey, doubtful[index]), add)
+}
+
+data BoundaryRow {
+  radius: F64,
+  inclination: F64,
+  speed: F64,
+  x: F64,
+  y: F64,
+  inner: Outcome,
+  outer: Outcome,
+  inner_path: Int,
+  outer_path: Int,
+}
+
+BoundaryRow is csv.Csv
+
+fn boundary_row(survey: Survey, bracket: Bracket) -> BoundaryRow {
+  middle = survey.middle_of(bracket)
+  BoundaryRow {
+    radius: middle.source.radius,
+    inclination: middle.source.inclination,
+    speed: middle.source.speed,
+    x: middle.aim.x,
+    y: middle.aim.y,
+    inner: bracket.inner.outcome,
+    outer: bracket.outer.outcome,
+    inner_path: bracket.inner.path,
+    outer_path: bracket.outer.path,
+  }
+}
+
+pub fn write_boundary(survey: Survey, add: fn([u8]) fails io.Error) {
+  write_table(survey.brackets.size, index => boundary_row(survey, survey.brackets[index]), add)
 }

@@ -1,0 +1,46 @@
+// A point on the boundary between outcomes, held as the two paths on either side of it.
+import ./fate { Outcome }
+
+pub data Side { path: Int, outcome: Outcome }
+
+// Where two outcomes meet, the bracket follows the edge of the one that's further in.
+table depth(outcome: Outcome) -> Int {
+  :captured   => 3
+  :unfinished => 2
+  :unreliable => 1
+  :escaped    => 0
+}
+
+pub type Bracket {
+  pub readonly inner: Side,
+  pub readonly outer: Side,
+  pub readonly grid_paths: (Int, Int),  // The inner and outer paths that it started with.
+}
+  claim @inner.outcome != @outer.outcome
+
+pub fn Bracket.between(one: Side, other: Side) -> Bracket? {
+  claim (result is none) == (one.outcome == other.outcome)
+  claim if result is some(bracket) {
+    (bracket.inner, bracket.outer) == (one, other) or (bracket.inner, bracket.outer) == (other, one)
+  }
+
+  claim if result is some(bracket) { bracket.outer.outcome is not :captured }
+
+  if one.outcome == other.outcome { return none }
+  (inner, outer) = if depth(one.outcome) > depth(other.outcome) {
+    (one, other)
+  } else {
+    (other, one)
+  }
+
+  Bracket { inner, outer, grid_paths: (inner.path, outer.path) }
+}
+
+// Replaces one side with the path that's halfway between them. A third outcome goes on the outer
+// side, so a path that ran out of steps can never widen the shadow.
+pub fn Bracket.narrow(edit self, middle: Side) {
+  claim @inner.outcome == old @inner.outcome
+  claim (@inner, @outer) == (middle, old @outer) or (@inner, @outer) == (old @inner, middle)
+
+  if middle.outcome == @inner.outcome { @inner = middle } else { @outer = middle }
+}
