@@ -140,3 +140,16 @@ pub fn Grid.each_neighbors(self, visit: fn(Int, Int)) {
     stride *= count
   }
 }
+
+pub fn Grid.view_size(self) -> Count { @columns * @rows }
+pub fn Grid.view_count(self) -> Int { @launches.size / @view_size() }
+pub fn Grid.view_of(self, index: Int) -> Int { index / @view_size() }
+
+// Visits each cell of each view, with its four corners in order around it.
+pub fn Grid.each_cell(self, visit: fn([Int; 4])) {
+  for index in 0..@launches.size {
+    if index % @columns < @columns - 1 and index / @columns % @rows < @rows - 1 {
+      visit([index, index + 1, index + @columns + 1, index + @columns])
+    }
+  }
+}

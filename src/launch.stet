@@ -71,3 +71,17 @@ pub fn Launch.start(self, hole: Hole) -> (Constants, State) {
 
   (Constants { rest_mass, energy, angular_momentum, carter }, state)
 }
+
+// Bardeen's coordinates for a distant observer's sky, as lengths. They point as an Aim's x and y
+// do.
+pub data Impact { alpha: F64, beta: F64 }
+
+// Returns none for a path that has no momentum at infinity.
+pub fn Launch.impact(self, hole: Hole) -> Impact? {
+  (constants, state) = @start(hole)
+  if not constants.energy > constants.rest_mass { return none }
+
+  scale = hole.mass / (constants.energy.powi(2) - constants.rest_mass.powi(2)).sqrt()
+  (eastward, southward) = (state.bearing_rate.y, state.bearing.cross(state.bearing_rate).y)
+  Impact { alpha: -eastward * scale, beta: -southward * scale }
+}

@@ -4,6 +4,7 @@ import io
 import ./flight { Limits, MaxSteps, Tolerance }
 import ./grid { Count, Field, Grid, Plan, Span }
 import ./kerr { Hole, Mass, Spin }
+import ./outline
 import ./survey { Integrator, Method, Survey }
 import ./tables
 
@@ -54,11 +55,14 @@ fn Options.method(self) -> Method {
 }
 
 fn save_reports(survey: Survey, folder: Path) {
+  curves = outline.curves(survey.grid, survey.brackets)
+
   // Runs that share a folder take turns, so that its files are all from one of them.
   _lock = io.lock("{folder}/")
   io.save_with("{folder}/paths.csv", add => tables.write_paths(survey, add))
   io.save_with("{folder}/errors.csv", add => tables.write_errors(survey, add))
   io.save_with("{folder}/boundary.csv", add => tables.write_boundary(survey, add))
+  io.save_with("{folder}/outline.csv", add => tables.write_outline(survey, curves, add))
 }
 
 fn run(hole: Hole, take grid: Grid, method: Method, folder: Path) {

@@ -77,6 +77,26 @@ test "the paths that refine a boundary are listed after the grid's" with scenari
   })
 }
 
+test "the outline goes once around the shadow, and says how sure each point is" with scenarios {
+  with_tool(() => {
+    survey_with("--spin 0 --radius 6 -x -80:80:3 -y -80:80:3 --refine 3")
+    expect column("outline.csv", "x") == ["-45", "0", "45", "0", "-45"]
+    expect column("outline.csv", "y") == ["0", "-45", "0", "45", "0"]
+    expect column("outline.csv", "gap").all(gap => gap == "10")
+    expect column("outline.csv", "outer").all(outer => outer == "escaped")
+    expect numbers("outline.csv", "alpha")[0].is_near(-(27.0.sqrt()), 1e-12)
+    expect numbers("outline.csv", "beta")[1].is_near(-(27.0.sqrt()), 1e-12)
+  })
+}
+
+test "with too few steps for any path, there's no shadow" with scenarios {
+  with_tool(() => {
+    survey_with("--spin 0.9 --resolution 3 --max-steps 1")
+    expect column("paths.csv", "outcome") == List.filled(9, "unfinished")
+    expect column("outline.csv", "x").is_empty()
+  })
+}
+
 table Mistake       | arguments: Str                      | complaint: Str {
   no_spin           | ""                                  | "--spin is needed"
   naked_singularity | "--spin 1.01"                       | "from -1 to 1"

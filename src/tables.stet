@@ -4,6 +4,7 @@ import io
 import parallel
 import ./boundary { Bracket }
 import ./fate { Outcome }
+import ./outline { Curve }
 import ./survey { Survey }
 
 // Formatting a path takes longer than following it, so a table is formatted on all cores, a block
@@ -138,4 +139,46 @@ fn boundary_row(survey: Survey, bracket: Bracket) -> BoundaryRow {
 
 pub fn write_boundary(survey: Survey, add: fn([u8]) fails io.Error) {
   write_table(survey.brackets.size, index => boundary_row(survey, survey.brackets[index]), add)
+}
+
+data OutlineRow {
+  radius: F64,
+  inclination: F64,
+  speed: F64,
+  curve: Int,
+  x: F64,
+  y: F64,
+  alpha: F64?,
+  beta: F64?,
+  gap: F64,
+  outer: Outcome,
+}
+
+OutlineRow is csv.Csv
+
+fn outline_row(survey: Survey, curve: Int, point: Bracket) -> OutlineRow {
+  middle = survey.middle_of(point)
+  impact = middle.impact(survey.hole)
+  (inner, outer) = (survey.paths[point.inner.path].launch, survey.paths[point.outer.path].launch)
+  OutlineRow {
+    radius: middle.source.radius,
+    inclination: middle.source.inclination,
+    speed: middle.source.speed,
+    curve,
+    x: middle.aim.x,
+    y: middle.aim.y,
+    alpha: impact?.alpha,
+    beta: impact?.beta,
+    gap: (outer.aim.x - inner.aim.x).hypot(outer.aim.y - inner.aim.y),
+    outer: point.outer.outcome,
+  }
+}
+
+pub fn write_outline(survey: Survey, curves: [Curve], add: fn([u8]) fails io.Error) {
+  var rows = List<OutlineRow>()
+  for number, curve in curves {
+    for point in curve.points { rows.push(outline_row(survey, number, point)) }
+  }
+
+  write_table(rows.size, index => rows[index], add)
 }

@@ -1,0 +1,95 @@
+import ./boundary { Side }
+import ./grid { Plan, Span }
+import ./kerr { Hole }
+import ./launch { Impact, Source }
+import ./samples { one_view }
+import ./survey { Method, Survey }
+
+type Few = Int where 1 <= it <= 5
+
+test "for any pattern of capture, the curves pass each edge of it once, in order" (
+  columns: Few,
+  rows: Few,
+  pattern: [Bool; 50],
+) {
+  light = one_view(Source { radius: 50.0, inclination: 90.0, speed: 1.0 }, columns)
+  grid = Grid(Hole(0.0), Plan {
+    ..light,
+    y: :fitted(rows),
+    radius: Span { first: 50.0, last: 60.0, count: 2 },
+  })
+
+  sides = List.filled_by(50, path => Side {
+    path,
+    outcome: if pattern[path] { :captured } else if path % 3 == 0 { :unfinished } else { :escaped },
+  })
+
+  var brackets = List<Bracket>(), edges = List<Crossing>()
+  grid.each_neighbors((one, other) => {
+    if Bracket.between(sides[one], sides[other]) is some(bracket) { brackets.push(bracket) }
+    if pattern[one] != pattern[other] and grid.launches[one].source == grid.launches[other].source {
+      edges.push(if pattern[one] { (one, other) } else { (other, one) })
+    }
+  })
+
+  var passed = List<Crossing>()
+  for curve in curves(grid, brackets) {
+    crossings = curve.points.map(point => point.grid_paths)
+    is_closed = crossings.size > 1 and crossings.first() == crossings.last()
+    passed.extend(crossings[Int(is_closed)..])
+
+    // Each crossing's middle, in half cells.
+    places = crossings.map(
+      ((a, b)) => (a % columns + b % columns, a / columns % rows + b / columns % rows)
+    )
+    for at in 1..places.size {
+      expect (places[at].0 - places[at - 1].0).abs() + (places[at].1 - places[at - 1].1).abs() == 2
+    }
+
+    for (x, y) in [places[0], places[places.size - 1]] {
+      expect is_closed or x == 0 or y == 0 or x == 2 * (columns - 1) or y == 2 * (rows - 1)
+    }
+  }
+
+  expect passed.sorted() == edges.sorted()
+}
+
+fn shadow(hole: Hole, inclination: F64) -> List<Impact> {
+  grid = Grid(hole, one_view(Source { radius: 1000.0, inclination, speed: 1.0 }, 7))
+  survey = Survey.run(hole, grid, Method { halvings: 18 })
+  found = curves(survey.grid, survey.brackets)
+  expect found.size == 1 and found[0].points.size > 10
+  expect found[0].points.first() == found[0].points.last()
+  found[0].points.map(point => survey.middle_of(point).impact(hole) else panic("light is unbound"))
+}
+
+test "with no spin, the shadow is a circle of √27 masses" {
+  for point in shadow(Hole(0.0, mass: 2.0), 33.0) {
+    expect point.alpha.hypot(point.beta).is_near(2.0 * 27.0.sqrt(), 2e-5)
+  }
+}
+
+// Bardeen's exact criterion: light is turned back if its radial potential has a root outside the
+// horizon.
+fn is_turned_back(spin: F64, inclination: F64, alpha: F64, beta: F64) -> Bool {
+  xi = -alpha * inclination.to_radians().sin()
+  eta = beta * beta + (alpha * alpha - spin * spin) * inclination.to_radians().cos().powi(2)
+  radii = List.filled_by(3000, n => 1.0 + (1.0 - spin * spin).sqrt() + F64(n) / 1000.0)
+  radii.any(
+    r => (r * r + spin * (spin - xi)).powi(2)
+      < (r * r - 2.0 * r + spin * spin) * (eta + (xi - spin).powi(2))
+  )
+}
+
+test "with spin, the shadow is Bardeen's" {
+  (spin, inclination) = each((0.9, 90.0), (-0.7, 120.0), (0.98, 17.0), (1.0, 0.0))
+  for point in shadow(Hole(spin), inclination) {
+    expect is_turned_back(spin, inclination, point.alpha * 1.000_01, point.beta * 1.000_01)
+    expect not is_turned_back(spin, inclination, point.alpha * 0.999_99, point.beta * 0.999_99)
+  }
+}
+
+test "an extreme hole's shadow has a flat side, 2 masses from its center" {
+  flat_side = shadow(Hole(1.0), 90.0).filter(point => point.alpha < 0.0 and point.beta.abs() < 1.7)
+  expect not flat_side.is_empty() and flat_side.all(point => point.alpha.is_near(-2.0, 2e-3))
+}
