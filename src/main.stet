@@ -4,7 +4,8 @@ import io
 import ./flight { Limits, MaxSteps, Tolerance }
 import ./grid { Count, Field, Grid, Plan, Span }
 import ./kerr { Hole, Mass, Spin }
-import ./outline
+import ./outline { Curve }
+import ./summary { describe }
 import ./survey { Integrator, Method, Survey }
 import ./tables
 
@@ -54,21 +55,27 @@ fn Options.method(self) -> Method {
   Method { limits, integrator: @integrator, halvings: @refine }
 }
 
-fn save_reports(survey: Survey, folder: Path) {
-  curves = outline.curves(survey.grid, survey.brackets)
-
+// The summary is removed first and saved last, so a folder that has one holds a whole set of
+// reports.
+fn save_reports(survey: Survey, curves: [Curve], summary: Str, folder: Path) {
   // Runs that share a folder take turns, so that its files are all from one of them.
   _lock = io.lock("{folder}/")
+  io.remove("{folder}/summary.txt")
   io.save_with("{folder}/paths.csv", add => tables.write_paths(survey, add))
   io.save_with("{folder}/errors.csv", add => tables.write_errors(survey, add))
   io.save_with("{folder}/boundary.csv", add => tables.write_boundary(survey, add))
   io.save_with("{folder}/outline.csv", add => tables.write_outline(survey, curves, add))
+  io.save_with("{folder}/orbits.csv", add => tables.write_orbits(survey, add))
+  io.save("{folder}/summary.txt", summary)
 }
 
 fn run(hole: Hole, take grid: Grid, method: Method, folder: Path) {
   io.make_folders(folder)  // If this fails, it's better to find out before the work than after it.
   survey = Survey.run(hole, grid, method)
-  save_reports(survey, folder)
+  curves = outline.curves(survey.grid, survey.brackets)
+  summary = describe(survey, curves)
+  save_reports(survey, curves, summary, folder)
+  io.write_stdout(summary)
 }
 
 fn main() -> u8 {

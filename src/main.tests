@@ -1,6 +1,6 @@
 // These tests run the real main on a simulated machine.
 import csv
-import server/scenarios { check_concurrent, read_file, run_command }
+import server/scenarios { check_concurrent, read_file, run_command, write_file }
 
 fn with_tool(scene: fn()) {
   scenarios.run(main, autostart: false, files: [("file", "")], scene)
@@ -94,6 +94,49 @@ test "with too few steps for any path, there's no shadow" with scenarios {
     survey_with("--spin 0.9 --resolution 3 --max-steps 1")
     expect column("paths.csv", "outcome") == List.filled(9, "unfinished")
     expect column("outline.csv", "x").is_empty()
+  })
+}
+
+test "orbits are counted for each source and outcome" with scenarios {
+  with_tool(() => {
+    // The widest make 2.03 turns.
+    survey_with("--spin 0 --radius 6:600:2 -x -45.001:45.001:5 -y 0")
+    expect report("orbits.csv").lines() == [
+      "radius,inclination,speed,outcome,orbits,paths",
+      "6,90,1,captured,0,3",
+      "6,90,1,escaped,2,2",
+      "600,90,1,captured,0,1",
+      "600,90,1,escaped,0,4",
+    ]
+  })
+}
+
+test "the summary is printed and saved, and its counts are those of the paths" with scenarios {
+  with_tool(() => {
+    printed = run_command("-o o --spin 1 --radius 20 -x -20:20:3 -y 0 --retries 0").stdout
+    expect printed == report("summary.txt")
+    expect printed.contains("Shadow outline: 2 points")
+    expect printed.contains("may be larger at 1 of them") and printed.contains("runs off the side")
+
+    (stages, outcomes) = (column("paths.csv", "stage"), column("paths.csv", "outcome"))
+    for line in printed.lines()[3..7] {
+      words = line.words().list()
+      for at, stage in ["grid", "refinement"] {
+        rows =
+          List.filled_by(stages.size, row => stages[row] == stage and outcomes[row] == words[0])
+        expect words[at + 1] == "{rows.count(matches => matches)}"
+      }
+    }
+  })
+}
+
+test "a run that can't save all of its reports leaves no summary" with scenarios {
+  with_tool(() => {
+    write_file("o/summary.txt", "from an earlier run")
+    write_file("o/orbits.csv/in-the-way", "")
+    run = run_command("-o o --spin 0 -x 0 -y 0")
+    expect run.exit_code == 1 and run.stderr.contains("orbits.csv") and run.stdout == ""
+    expect read_file("o/summary.txt") is none
   })
 }
 

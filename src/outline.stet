@@ -5,6 +5,9 @@ import ./grid { Grid }
 // A closed curve ends with its first point again. An open one runs off the side of the grid.
 pub data Curve { view: Int, points: List<Bracket> }
 
+pub fn Curve.is_closed(self) -> Bool { @points.size > 1 and @points.first() == @points.last() }
+pub fn Curve.distinct_points(self) -> [Bracket] { @points[Int(@is_closed())..] }
+
 // An edge of the grid, from a captured path to one that isn't.
 type Crossing = (Int, Int)
 

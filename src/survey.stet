@@ -67,3 +67,11 @@ fn Method.follow(self, hole: Hole, launches: [Launch]) -> List<Geodesic> {
 pub fn Survey.middle_of(self, bracket: Bracket) -> Launch {
   @paths[bracket.inner.path].launch.halfway_to(@paths[bracket.outer.path].launch)
 }
+
+pub fn Survey.grid_paths(self) -> [Geodesic] { @paths[..@grid.launches.size] }
+pub fn Survey.refining_paths(self) -> [Geodesic] { @paths[@grid.launches.size..] }
+
+// The grid's paths from one source.
+pub fn Survey.view(self, view: Int) -> [Geodesic] {
+  @paths[view * @grid.view_size()..(view + 1) * @grid.view_size()]
+}

@@ -4,6 +4,7 @@ import io
 import parallel
 import ./boundary { Bracket }
 import ./fate { Outcome }
+import ./launch { Source }
 import ./outline { Curve }
 import ./survey { Survey }
 
@@ -178,6 +179,38 @@ pub fn write_outline(survey: Survey, curves: [Curve], add: fn([u8]) fails io.Err
   var rows = List<OutlineRow>()
   for number, curve in curves {
     for point in curve.points { rows.push(outline_row(survey, number, point)) }
+  }
+
+  write_table(rows.size, index => rows[index], add)
+}
+
+data OrbitRow {
+  radius: F64,
+  inclination: F64,
+  speed: F64,
+  outcome: Outcome,
+  orbits: Int,
+  paths: Int,
+}
+
+OrbitRow is csv.Csv
+
+// Only the grid's paths are counted. The others crowd around the boundary, and would skew the
+// counts.
+pub fn write_orbits(survey: Survey, add: fn([u8]) fails io.Error) {
+  var rows = List<OrbitRow>()
+  for view in 0..survey.grid.view_count() {
+    paths = survey.view(view)
+    var counts = Map<(Outcome, Int), Int>()
+    for path in paths {
+      counts.increment((path.fate.outcome, path.fate.whole_orbits()))
+    }
+
+    Source { radius, inclination, speed } = paths[0].launch.source
+    for entry in counts.entry_list().sorted_by(count => (Int(count.key.0), count.key.1)) {
+      (outcome, orbits) = entry.key
+      rows.push(OrbitRow { radius, inclination, speed, outcome, orbits, paths: entry.value })
+    }
   }
 
   write_table(rows.size, index => rows[index], add)
