@@ -36,6 +36,7 @@ pub type Fate {
   pub readonly steps: Int,
   pub readonly retries: u8,
 }
+  claim @outcome is not :escaped or @constants.energy >= @constants.rest_mass
 
 pub fn Fate.whole_orbits(self) -> Int {
   @turns.floor().to_int() else panic("a step that's accepted sweeps a finite angle")
