@@ -1,0 +1,31 @@
+#!/bin/sh
+# A survey of 90,000 rays around an extreme hole, which spans many batches and blocks of rows.
+set -e
+
+"$PROGRAM" --spin 1 --resolution 300 --out lanes > /dev/null
+"$PROGRAM" --spin 1 --resolution 300 --out plain --integrator plain > /dev/null
+diff -rq lanes plain
+
+# Checks the rules on every row, and prints the rows that belong in the error report.
+awk -F, '
+  function refuse(why) { print why ": " $0 > "/dev/stderr"; exit 1 }
+  function cell(name) { return $(column[name]) }
+  NR == 1 { for (at = 1; at <= NF; at++) column[$at] = at; print; next }
+  { outcome = cell("outcome"); seen[outcome]++; seen[cell("stage")]++ }
+  cell("path") != NR - 2 { refuse("out of order") }
+  (outcome == "captured") != (cell("last_radius") <= 1) && outcome != "unreliable" {
+    refuse("capture and the horizon disagree")
+  }
+  outcome == "unfinished" && cell("steps") != 10000 { refuse("stopped early") }
+  {
+    drifted = cell("energy_drift") > 1e-8 || cell("angular_momentum_drift") > 1e-8 ||
+      cell("carter_drift") > 1e-8
+    if (drifted != (outcome == "unreliable")) refuse("drift and outcome disagree")
+  }
+  outcome == "unfinished" || outcome == "unreliable" || cell("retries") > 0 { print }
+  END {
+    if (seen["grid"] != 90000) refuse("paths are missing")
+    if (!seen["unfinished"] || !seen["unreliable"]) refuse("an outcome was never tried")
+  }
+' lanes/paths.csv > doubtful.csv
+cmp doubtful.csv lanes/errors.csv
