@@ -11,3 +11,15 @@
 4. A particle without the energy to get away is never reported as escaped.
 5. Each point of the shadow's outline lies between a path that was captured and one that wasn't.
 6. No path goes missing: each one that I asked for is in the reports once, and each doubtful one is in the error report.
+
+## Other rules
+- A path has escaped once it's unbound and a million times as far out as it started. Its turns are counted up to there.
+- Turns are measured in ingoing Kerr coordinates, since in Boyer-Lindquist ones a captured path winds forever at the horizon.
+- An orbit count is the whole part of the computed turns, even if those are within rounding of a whole number. An unfinished or unreliable path's count is only up to where it stopped.
+- Energy drift is the relative error in the energy that Carter's observer measures, as the radial velocity implies it. Drift in angular momentum is relative to J, and in Carter's constant to J², where J² is the starting angular momentum's total square plus (mass × launch energy)².
+- An attempt stops as soon as it drifts. A retry starts again with steps about half as long, and with all of `--max-steps`, which counts rejected steps too.
+- If a third outcome turns up inside a boundary, refining keeps to the edge of the inner one. From the inside, the order is captured, unfinished, unreliable and escaped.
+- A feature that fits between two neighbors of the grid is missed.
+- Without `-x` or `-y`, each position and speed gets a field that takes in its shadow. Near the hole, or for a particle that may be bound, that's the whole sky, from -180 to 180. Its corners then go past straight outward and repeat other directions, and are still counted.
+- The grid's size is limited only by memory, at about 250 bytes for a path.
+- A run replaces the reports in its folder. Runs that share a folder take turns to write.
