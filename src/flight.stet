@@ -24,7 +24,7 @@ const retry_tightening = 32.0
 const escape_factor = 1e6
 
 // How far past the horizon a path's last step aims, in u.
-const horizon_margin = 1e-9
+pub const horizon_margin = 1e-9
 
 // What stays the same for a whole attempt.
 pub data Course {
@@ -106,7 +106,7 @@ inline fn Course.squared_error(self, error: State) -> F64 {
 
 // Shortens a step that would pass the horizon or infinity, so that the path closes in on its end,
 // and the angle that it has swept doesn't depend on where its last step happened to land.
-inline fn Flight.next_step_size(self) -> F64 {
+pub inline fn Flight.next_step_size(self) -> F64 {
   State { u, u_rate, .. } = @progress.state
   room = if u_rate > 0.0 { 0.98 * (@hole.horizon_u - u) + horizon_margin } else { 0.98 * u }
   longest = room / u_rate.abs()

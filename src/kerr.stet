@@ -46,9 +46,9 @@ pub inline fn Hole.flattening(self, rest_mass: F64, energy: F64) -> F64 {
 }
 
 // The radial equation is u_rate² = drive(u)² - delta(u) * inertia(u).
-data Radial { energy: F64, drive_slope: F64, mass_squared: F64, carter_k: F64 }
+pub data Radial { energy: F64, drive_slope: F64, mass_squared: F64, carter_k: F64 }
 
-inline fn Radial.new(hole: Hole, constants: Constants) -> Radial {
+pub inline fn Radial.new(hole: Hole, constants: Constants) -> Radial {
   lag = hole.spin * constants.energy - constants.angular_momentum
   Radial {
     energy: constants.energy,
@@ -59,9 +59,9 @@ inline fn Radial.new(hole: Hole, constants: Constants) -> Radial {
 }
 
 // This is positive all along any path outside the horizon, even one whose energy is negative.
-inline fn Radial.drive(self, u: F64) -> F64 { @energy + @drive_slope * (u * u) }
+pub inline fn Radial.drive(self, u: F64) -> F64 { @energy + @drive_slope * (u * u) }
 
-inline fn Radial.inertia(self, u: F64) -> F64 { @mass_squared + @carter_k * (u * u) }
+pub inline fn Radial.inertia(self, u: F64) -> F64 { @mass_squared + @carter_k * (u * u) }
 
 // The derivative of each part of the state with respect to Mino time.
 pub inline fn rates(hole: Hole, constants: Constants, state: State) -> State {

@@ -1,0 +1,312 @@
+// A flight in each SIMD lane. A lane does the arithmetic of `Flight.advance` with the same
+// roundings, so the two agree to the last bit, even on a path that rounding could tip either way. A
+// fused multiply-add or a regrouped sum would break that.
+//
+// A step has two halves. *Trying* it moves each path whose error is small enough. *Settling* it
+// measures the drift and sizes the next step, which is mostly waiting for square roots and
+// divisions. So banks work in pairs, and each tries a step while the other settles one.
+import vectors { Vec3 }
+import ./flight { Course, Flight, Limits, Progress, horizon_margin }
+import ./kerr { Constants, Drift, Hole, Radial, State }
+import ./row { Lane, LaneSet, Row, lane_count, only }
+import ./stages { Change, Motion, Stages, stage_count }
+
+// The terms of the radial equation, at one radius.
+data Terms { drive: Row = Row {}, inertia: Row = Row {}, delta: Row = Row {} }
+
+pub type Bank {
+  // Each flight's course.
+  rest_mass: Row = Row {},
+  energy: Row = Row {},
+  angular_momentum: Row = Row {},
+  carter: Row = Row {},
+  escape_u: Row = Row {},
+  momentum: Row = Row {},
+  per_momentum: Row = Row {},
+  per_allowed_error: Row = Row {},
+
+  // What follows from that, and would otherwise be worked out again in each step.
+  drive_slope: Row = Row {},
+  twice_drive_slope: Row = Row {},
+  mass_squared: Row = Row {},
+  carter_k: Row = Row {},
+  flattening: Row = Row {},
+  twice_flattening: Row = Row {},
+  total_momentum_squared: Row = Row {},
+  per_momentum_squared: Row = Row {},
+  per_allowed_error_squared: Row = Row {},
+  farthest_u: Row = Row {},  // It's below any u for a path that can't escape.
+
+  // Each flight's progress. x, y and z are its bearing.
+  u: Motion = Motion {},
+  x: Motion = Motion {},
+  y: Motion = Motion {},
+  z: Motion = Motion {},
+  swept: Row = Row {},
+  step_size: Row = Row {},
+  energy_drift: Row = Row {},
+  angular_momentum_drift: Row = Row {},
+  carter_drift: Row = Row {},
+  started: [Int; lane_count] = [0; lane_count],  // What `clock` was when it had taken no steps.
+
+  // What each half of a step leaves for the other.
+  squared_error: Row = Row {},
+  next_step_size: Row = Row {},
+  terms: Terms = Terms {},
+
+  // These are the same in every lane.
+  spin: Row,
+  spin_squared: Row,
+  spin_deficit: Row,
+  horizon_u: Row,
+  deepest_u: Row,
+  tolerance: Row,
+  max_steps: Int,
+  clock: Int = 0,  // The steps that the bank has settled.
+}
+
+pub fn Bank.new(hole: Hole, limits: Limits) -> Bank {
+  Bank {
+    spin: Row.of(_ => hole.spin),
+    spin_squared: Row.of(_ => hole.spin * hole.spin),
+    spin_deficit: Row.of(_ => 1.0 - hole.spin * hole.spin),
+    horizon_u: Row.of(_ => hole.horizon_u),
+    deepest_u: Row.of(_ => hole.horizon_u + 2.0 * horizon_margin),
+    tolerance: Row.of(_ => limits.tolerance),
+    max_steps: limits.max_steps,
+  }
+}
+
+// Lanes can only be read and loaded while the bank is settled.
+pub inline fn Bank.flight(self, hole: Hole, lane: Lane) -> Flight {
+  course = Course {
+    constants: Constants {
+      rest_mass: @rest_mass.at[lane],
+      energy: @energy.at[lane],
+      angular_momentum: @angular_momentum.at[lane],
+      carter: @carter.at[lane],
+    },
+    escape_u: @escape_u.at[lane],
+    momentum: @momentum.at[lane],
+    per_momentum: @per_momentum.at[lane],
+    per_allowed_error: @per_allowed_error.at[lane],
+  }
+
+  progress = Progress {
+    state: State {
+      u: @u.value.at[lane],
+      u_rate: @u.rate.at[lane],
+      bearing: Vec3 { x: @x.value.at[lane], y: @y.value.at[lane], z: @z.value.at[lane] },
+      bearing_rate: Vec3 { x: @x.rate.at[lane], y: @y.rate.at[lane], z: @z.rate.at[lane] },
+      swept: @swept.at[lane],
+    },
+    step_size: @step_size.at[lane],
+    steps: @clock - @started[lane],
+    drift: Drift {
+      energy: @energy_drift.at[lane],
+      angular_momentum: @angular_momentum_drift.at[lane],
+      carter: @carter_drift.at[lane],
+    },
+  }
+
+  Flight { hole, course, progress }
+}
+
+pub fn Bank.load(edit self, lane: Lane, flight: Flight) {
+  // The lane holds all of the new flight, with nothing left from the last, and no other changes.
+  tested claim identical(@flight(flight.hole, lane), flight)
+  tested claim every other in 0..lane_count {
+    other == lane or identical(@flight(flight.hole, other), (old self).flight(flight.hole, other))
+  }
+
+  Flight { hole, course, progress } = flight
+  Constants { rest_mass, energy, angular_momentum, carter } = course.constants
+  @rest_mass.at[lane] = rest_mass
+  @energy.at[lane] = energy
+  @angular_momentum.at[lane] = angular_momentum
+  @carter.at[lane] = carter
+  @escape_u.at[lane] = course.escape_u
+  @momentum.at[lane] = course.momentum
+  @per_momentum.at[lane] = course.per_momentum
+  @per_allowed_error.at[lane] = course.per_allowed_error
+
+  radial = Radial(hole, course.constants)
+  flattening = hole.flattening(rest_mass, energy)
+  @drive_slope.at[lane] = radial.drive_slope
+  @twice_drive_slope.at[lane] = 2.0 * radial.drive_slope
+  @mass_squared.at[lane] = radial.mass_squared
+  @carter_k.at[lane] = radial.carter_k
+  @flattening.at[lane] = flattening
+  @twice_flattening.at[lane] = 2.0 * flattening
+  @total_momentum_squared.at[lane] = carter + angular_momentum * angular_momentum
+  @per_momentum_squared.at[lane] = course.per_momentum * course.per_momentum
+  @per_allowed_error_squared.at[lane] = course.per_allowed_error * course.per_allowed_error
+  @farthest_u.at[lane] = if energy >= rest_mass { course.escape_u } else { -F64.infinity() }
+
+  State { u, u_rate, bearing, bearing_rate, swept } = progress.state
+  @u.set(lane, u, u_rate)
+  @x.set(lane, bearing.x, bearing_rate.x)
+  @y.set(lane, bearing.y, bearing_rate.y)
+  @z.set(lane, bearing.z, bearing_rate.z)
+  @swept.at[lane] = swept
+  @step_size.at[lane] = progress.step_size
+  @energy_drift.at[lane] = progress.drift.energy
+  @angular_momentum_drift.at[lane] = progress.drift.angular_momentum
+  @carter_drift.at[lane] = progress.drift.carter
+  @started[lane] = @clock - progress.steps
+
+  @next_step_size.at[lane] = flight.next_step_size()
+  @terms.drive.at[lane] = radial.drive(u)
+  @terms.inertia.at[lane] = radial.inertia(u)
+  @terms.delta.at[lane] = hole.delta(u)
+}
+
+// An idle lane is still stepped. If it moved, it could reach subnormal numbers, which are slow.
+pub fn Bank.park(edit self, lane: Lane) { @next_step_size.at[lane] = F64.nan() }
+
+inline fn Bank.terms_at(self, u: Row) -> Terms {
+  Terms {
+    drive: @energy + @drive_slope * u.squared(),
+    inertia: @mass_squared + @carter_k * u.squared(),
+    delta: (1.0 - u).squared() - @spin_deficit * u.squared(),
+  }
+}
+
+inline fn Bank.u_acceleration(self, u: Row, terms: Terms) -> Row {
+  (@twice_drive_slope * terms.drive - @carter_k * terms.delta) * u
+    + (1.0 - @spin_squared * u) * terms.inertia
+}
+
+// The fraction in the frame dragging, in whichever of its two forms is regular.
+inline fn Terms.fraction(self, u_rate: Row) -> Row {
+  u_rate.if_positive(@inertia, @drive - u_rate) / u_rate.if_positive(@drive + u_rate, @delta)
+}
+
+inline fn Bank.sweep(self, fraction: Row, x: Motion, y: Motion, z_rate: Row) -> Row {
+  dragging = @spin * (fraction - @energy)
+  across = (x.rate - dragging * y.value).squared() + (y.rate + dragging * x.value).squared()
+  (across + z_rate.squared()).sqrt()
+}
+
+// Tries a step in each of this bank's lanes, and settles the one that `partner` has tried. Returns
+// the partner's lanes whose flights may have ended.
+//
+// The order is chosen for speed. u and z depend on nothing else, so they go first, which leaves
+// fewer rows to hold in registers. Each root and division comes well before its first use.
+pub simd fn Bank.step(edit self, edit partner: Bank) -> LaneSet {
+  size = @next_step_size
+  var us = Stages {}, zs = Stages {}, root = partner.squared_error
+  var fractions = [Row {}; stage_count], tensions = [Row {}; stage_count]
+  for stage in 0..stage_count {
+    var terms = @terms
+    u = us.add(stage, @u, size, value => {
+      if stage > 0 { terms = @terms_at(value) }
+      @u_acceleration(value, terms)
+    })
+
+    _ = zs.add(stage, @z, size, value => {
+      tensions[stage] = @twice_flattening * value * value - @total_momentum_squared
+      value * (tensions[stage] - @flattening)
+    })
+
+    fractions[stage] = terms.fraction(u.rate)
+    if stage % 2 == 1 { root = root.sqrt() }
+  }
+
+  (du, du_rate) = (Change(us.rates, size), Change(us.accelerations, size))
+  (dz, dz_rate) = (Change(zs.rates, size), Change(zs.accelerations, size))
+
+  var xs = Stages {}, ys = Stages {}, sweeps = [Row {}; stage_count]
+  for stage in 0..stage_count {
+    x = xs.add(stage, @x, size, value => value * tensions[stage])
+    y = ys.add(stage, @y, size, value => value * tensions[stage])
+    sweeps[stage] = @sweep(fractions[stage], x, y, zs.rates[stage])
+  }
+
+  (dx, dx_rate) = (Change(xs.rates, size), Change(xs.accelerations, size))
+  (dy, dy_rate) = (Change(ys.rates, size), Change(ys.accelerations, size))
+  dswept = Change(sweeps, size)
+  total = (du.error * @momentum).squared()
+    + du_rate.error.squared()
+    + dswept.error.squared()
+    + (dx.error.squared() + dy.error.squared() + dz.error.squared())
+    + (
+      (dx_rate.error * @per_momentum).squared() + (dy_rate.error * @per_momentum).squared()
+        + (dz_rate.error * @per_momentum).squared()
+    )
+
+  ended = partner.settle_with(root)
+
+  (next_u, scaled) = (@u.value + du.amount, total * @per_allowed_error_squared)
+  error = Row.of(lane => {
+    is_in_bounds = (next_u.at[lane] > 0.0) & (next_u.at[lane] <= @deepest_u.at[lane])
+    if is_in_bounds { scaled.at[lane] } else { F64.infinity() }
+  })
+
+  @squared_error = error
+  accept(edit @u.value, du, error)
+  accept(edit @u.rate, du_rate, error)
+  accept(edit @x.value, dx, error)
+  accept(edit @x.rate, dx_rate, error)
+  accept(edit @y.value, dy, error)
+  accept(edit @y.rate, dy_rate, error)
+  accept(edit @z.value, dz, error)
+  accept(edit @z.rate, dz_rate, error)
+  accept(edit @swept, dswept, error)
+  ended
+}
+
+inline fn accept(edit row: Row, change: Change, squared_error: Row) {
+  moved = row + change.amount
+  row = Row.of(lane => if squared_error.at[lane] <= 1.0 { moved.at[lane] } else { row.at[lane] })
+}
+
+// Settles a step, for a bank whose partner has nothing to try.
+pub simd fn Bank.settle(edit self) -> LaneSet { @settle_with(@squared_error.sqrt().sqrt().sqrt()) }
+
+// `root` is the eighth root of the squared error.
+inline fn Bank.settle_with(edit self, root: Row) -> LaneSet {
+  ideal_growth = Row.of(_ => 0.85) / root
+  room = @u.rate.if_positive((@horizon_u - @u.value) * 0.98 + horizon_margin, @u.value * 0.98)
+  longest = room / @u.rate.abs()
+  @terms = @terms_at(@u.value)
+  @measure_drift()
+  @step_size = @next_step_size * ideal_growth.larger(Row.of(_ => 0.2)).smaller(Row.of(_ => 4.0))
+  @next_step_size = longest.smaller(@step_size)
+  @clock += 1
+  @ended()
+}
+
+// A flight ends as soon as a drift isn't a number, so only the new drift can be one that isn't.
+inline fn Bank.measure_drift(edit self) {
+  drive_squared = @terms.drive.squared()
+  implied = @u.rate.squared() + @terms.delta * @terms.inertia
+  energy_drift = (implied - drive_squared).abs() / (drive_squared * 2.0)
+
+  about_x = @y.value * @z.rate - @z.value * @y.rate
+  about_y = @z.value * @x.rate - @x.value * @z.rate
+  about_z = @x.value * @y.rate - @y.value * @x.rate
+  carter = about_x.squared() + about_y.squared() + @flattening * @z.value * @z.value
+  @angular_momentum_drift =
+    @angular_momentum_drift.larger((about_z - @angular_momentum).abs() * @per_momentum)
+  @carter_drift = @carter_drift.larger((carter - @carter).abs() * @per_momentum_squared)
+  @energy_drift = @energy_drift.larger(energy_drift)
+}
+
+// This only picks out the lanes for `fate.judge` to look at, and has to include all that it would
+// end.
+inline fn Bank.ended(self) -> LaneSet {
+  too_early = @clock - @max_steps
+  var going: LaneSet = 0
+  for lane in 0..lane_count {
+    goes_on = (@energy_drift.at[lane] <= @tolerance.at[lane])
+      & (@angular_momentum_drift.at[lane] <= @tolerance.at[lane])
+      & (@carter_drift.at[lane] <= @tolerance.at[lane])
+      & (@u.value.at[lane] < @horizon_u.at[lane])
+      & (@u.value.at[lane] > @farthest_u.at[lane])
+      & (@started[lane] > too_early)
+    going |= if goes_on { only(lane) } else { 0 }
+  }
+
+  ~going
+}
