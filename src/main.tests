@@ -1,6 +1,9 @@
 // These tests run the real main on a simulated machine.
 import csv
+import random
 import server/scenarios { check_concurrent, read_file, run_command, write_file }
+import ./reference/reports { plain_reports }
+import ./samples { any_hole, any_plan }
 
 fn with_tool(scene: fn()) {
   scenarios.run(main, autostart: false, files: [("file", "")], scene)
@@ -175,4 +178,48 @@ test "two surveys that share a folder don't mix their reports" with scenarios {
   with_tool(
     () => check_concurrent("-o o --spin 0 -x 0 -y 0", "-o o --spin 0 -x 9 -y 0 --max-steps 1")
   )
+}
+
+fn field_option(name: Str, field: Field) -> Text {
+  match field {
+    :given(span) => "{name} {span}"
+    :fitted(count) => "--resolution {count}"
+  }
+}
+
+fn expect_plain_reports(hole: Hole, plan: Plan, method: Method) {
+  Method { limits, integrator, halvings } = method
+  options: List<Text> = [
+    "--spin {hole.spin} --mass {hole.mass}",
+    "--radius {plan.radius} --inclination {plan.inclination} --speed {plan.speed}",
+    "--tolerance {limits.tolerance} --max-steps {limits.max_steps} --retries {limits.retries}",
+    "--integrator {integrator} --refine {halvings}",
+    field_option("-x", plan.x),
+    field_option("-y", plan.y),
+  ]
+
+  with_tool(() => {
+    survey_with(Set.of(options).keys().join(" "))
+    for (name, contents) in plain_reports(hole, plan, limits, halvings) {
+      expect (name, report(name)) == (name, contents)
+    }
+  })
+}
+
+type FewSteps = Int where 1 <= it <= 150
+type Digits = Int where 1 <= it <= 9
+type Few = u8 where it <= 3
+
+test "every report of any survey is the plain version's, to the byte" (
+  seed: u64,
+  max_steps: FewSteps,
+  digits: Digits,
+  retries: Few,
+  halvings: Few,
+  integrator: Integrator,
+) with scenarios {
+  var rng = random.new(seed)
+  hole = Hole(any_hole(edit rng).spin, mass: [1.0, 3e-9, 7e22][rng.below(3)])
+  limits = Limits { tolerance: 0.1.powi(digits), max_steps, retries }
+  expect_plain_reports(hole, any_plan(edit rng, hole), Method { limits, integrator, halvings })
 }

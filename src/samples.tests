@@ -1,6 +1,6 @@
 // Generated holes and launches, for the tests of several modules.
 import random
-import ./grid { Count, Plan, Span }
+import ./grid { Count, Field, Plan, Span }
 import ./kerr { Hole }
 import ./launch { Aim, Launch, Source }
 
@@ -41,5 +41,28 @@ pub fn one_view(source: Source, count: Count) -> Plan {
     speed: Span.single(source.speed),
     x: :fitted(count),
     y: :fitted(count),
+  }
+}
+
+fn any_span(edit rng: random.Rng, low: F64, high: F64, max_count: Int) -> Span {
+  (first, last) = (often_special(edit rng, low, high), often_special(edit rng, low, high))
+  count = 1 + rng.below(max_count)
+  if count == 1 { Span.single(last) } else { Span { first, last, count } }
+}
+
+fn any_field(edit rng: random.Rng, resolution: Count) -> Field {
+  if rng.below(2) == 0 { return :fitted(resolution) }
+  :given(any_span(edit rng, -90.0, 90.0, 5))
+}
+
+// A small grid. Any axis may run backward, have one value, or repeat a value.
+pub fn any_plan(edit rng: random.Rng, hole: Hole) -> Plan {
+  resolution = 1 + rng.below(5)
+  Plan {
+    radius: any_span(edit rng, 2.1 * hole.mass, 12.0 * hole.mass, 2),
+    inclination: any_span(edit rng, 0.0, 180.0, 2),
+    speed: any_span(edit rng, 0.0, 1.0, 2),
+    x: any_field(edit rng, resolution),
+    y: any_field(edit rng, resolution),
   }
 }

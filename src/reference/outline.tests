@@ -1,0 +1,73 @@
+// Joins the brackets around each view's captured paths into curves, by marching squares.
+import /src/boundary { Bracket }
+import /src/grid { Grid }
+
+// A closed curve ends with its first point again. An open one runs off the side of the grid.
+pub data Curve { view: Int, points: List<Bracket> }
+
+pub fn Curve.is_closed(self) -> Bool { @points.size > 1 and @points.first() == @points.last() }
+pub fn Curve.distinct_points(self) -> [Bracket] { @points[Int(@is_closed())..] }
+
+// An edge of the grid, from a captured path to one that isn't.
+type Crossing = (Int, Int)
+
+pub fn curves(grid: Grid, brackets: [Bracket]) -> List<Curve> {
+  var points = Map<Crossing, Bracket>()
+  for bracket in brackets {
+    (inner, outer) = bracket.grid_paths
+    if bracket.inner.outcome is :captured and grid.view_of(inner) == grid.view_of(outer) {
+      points[(inner, outer)] = bracket
+    }
+  }
+
+  // An open curve has to be walked from its first point, which is one that no other leads to.
+  next = successors(grid, points)
+  led_to = Set.of(next.values())
+  starts = points.keys().sorted_by(crossing => (grid.view_of(crossing.0), led_to.has(crossing)))
+
+  var found = List<Curve>()
+  for start in starts {
+    if points.has(start) {
+      found.push(Curve { view: grid.view_of(start.0), points: walk(start, next, edit points) })
+    }
+  }
+
+  found
+}
+
+// In each cell, joins the crossing after a run of captured corners to the one before that run. So
+// two captured corners that only meet diagonally stay apart.
+fn successors(grid: Grid, points: Map<Crossing, Bracket>) -> Map<Crossing, Crossing> {
+  var next = Map<Crossing, Crossing>()
+  grid.each_cell(corners => {
+    for corner in 0..4 {
+      after = (corners[corner], corners[(corner + 1) % 4])
+      if not points.has(after) { continue }
+      for back in 0..3 {
+        before = (corners[(corner - back).floor_mod(4)], corners[(corner - back - 1).floor_mod(4)])
+        if points.has(before) {
+          next[after] = before
+          break
+        }
+      }
+    }
+  })
+
+  next
+}
+
+// Takes one curve's points out of `unused`.
+fn walk(
+  start: Crossing,
+  next: Map<Crossing, Crossing>,
+  edit unused: Map<Crossing, Bracket>,
+) -> List<Bracket> {
+  var curve = List<Bracket>(), at = start
+  while unused.swap_remove(at) is some(point) {
+    curve.push(point)
+    at = next.get(at) else return curve
+  }
+
+  curve.push(curve[0])
+  curve
+}

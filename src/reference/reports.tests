@@ -1,0 +1,23 @@
+import /src/flight { Limits }
+import /src/grid { Grid, Plan }
+import /src/kerr { Hole }
+import ./outline
+import ./picture
+import ./summary
+import ./survey { Method, Survey }
+import ./tables
+
+// Each report's name and contents.
+pub fn plain_reports(hole: Hole, plan: Plan, limits: Limits, halvings: u8) -> List<(Text, Text)> {
+  survey = Survey.run(hole, Grid(hole, plan), Method { limits, halvings })
+  curves = outline.curves(survey.grid, survey.brackets)
+  [
+    ("paths.csv", tables.format_paths(survey)),
+    ("errors.csv", tables.format_errors(survey)),
+    ("boundary.csv", tables.format_boundary(survey)),
+    ("outline.csv", tables.format_outline(survey, curves)),
+    ("orbits.csv", tables.format_orbits(survey)),
+    ("shadow.svg", picture.draw(survey, curves).text()),
+    ("summary.txt", summary.describe(survey, curves)),
+  ]
+}

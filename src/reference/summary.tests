@@ -1,0 +1,84 @@
+// The few lines that tell a person how the survey went, and what in it to doubt.
+import printf
+import /src/fate { Outcome }
+import /src/kerr { Drift }
+import ./outline { Curve }
+import ./survey { Survey }
+
+table meaning(outcome: Outcome) -> Str {
+  :captured   => "reached the horizon"
+  :escaped    => "left for infinity"
+  :unfinished => "ran out of steps, fate unknown"
+  :unreliable => "drifted in every attempt"
+}
+
+pub fn describe(survey: Survey, curves: [Curve]) -> Text {
+  hole = survey.hole
+  heading =
+    "Mass {hole.mass}, spin {hole.spin}, horizon at radius {rounded(hole.horizon_radius(), 6)}"
+  "{heading}\n\n{outcomes(survey)}\n{conservation(survey)}{shadow(curves)}"
+}
+
+fn rounded(value: F64, digits: Size) -> Text { printf.format_double(value, 'g', digits) }
+
+fn outcomes(survey: Survey) -> Text {
+  var text = "outcome          grid  refining  most orbits\n"
+  for outcome in Outcome.all {
+    on_grid = survey.grid_paths().count(path => path.fate.outcome == outcome)
+    refining = survey.refining_paths().count(path => path.fate.outcome == outcome)
+    orbits = survey.paths.filter_map(path => if path.fate.outcome == outcome {
+      some(path.fate.whole_orbits())
+    } else {
+      none
+    })
+
+    most: Text = if orbits.max() is some(count) { "{count}" } else { "-" }
+    text.add("{outcome.name.pad_end(10)} {"{on_grid}".pad_start(10)} {"{refining}".pad_start(9)}")
+    text.add(" {most.pad_start(12)}  {meaning(outcome)}\n")
+  }
+
+  text
+}
+
+fn conservation(survey: Survey) -> Text {
+  var worst = Drift { energy: 0.0, angular_momentum: 0.0, carter: 0.0 }, reliable = 0
+  for path in survey.paths {
+    if path.fate.outcome is :unreliable { continue }
+    worst = worst.worst(path.fate.drift)
+    reliable += 1
+  }
+
+  retried = survey.paths.count(path => path.fate.retries > 0)
+  var text =
+    "Tolerance: {survey.method.limits.tolerance}. Paths retried with smaller steps: {retried}.\n"
+  if reliable > 0 {
+    text.add("Worst drift on a reliable path: energy {rounded(worst.energy, 2)}, ")
+    text.add("angular momentum {rounded(worst.angular_momentum, 2)}, ")
+    text.add("Carter {rounded(worst.carter, 2)}.\n")
+  }
+
+  text
+}
+
+fn shadow(curves: [Curve]) -> Text {
+  if curves.is_empty() {
+    return "Shadow outline: none, as no view has both captured paths and others.\n"
+  }
+
+  points = curves.sum(curve => curve.distinct_points().size)
+  var text = "Shadow outline: {points.with_noun("point", "points")} on {curves.size.with_noun("curve", "curves")}.\n"
+
+  doubtful =
+    curves.sum(curve => curve.distinct_points().count(point => point.outer.outcome is not :escaped))
+  if doubtful > 0 {
+    text.add(
+      "The shadow may be larger at {doubtful.with_commas()} of them, where the next path is unfinished or unreliable.\n"
+    )
+  }
+
+  if curves.any(curve => not curve.is_closed()) {
+    text.add("The outline runs off the side of the grid.\n")
+  }
+
+  text
+}

@@ -1,0 +1,69 @@
+// The modules in this folder are the plain version of the whole survey, which the tests compare
+// with the program's. It keeps every path in memory, and makes each report from that list.
+import /src/boundary { Bracket, Side }
+import /src/fate { Fate }
+import /src/flight { Limits }
+import /src/grid { Grid }
+import /src/kerr { Hole }
+import /src/launch { Launch }
+import /src/plain
+
+pub data Method { limits: Limits, halvings: u8 }
+
+pub data Geodesic { launch: Launch, fate: Fate }
+
+pub type Survey {
+  pub readonly hole: Hole,
+  pub readonly grid: Grid,
+  pub readonly method: Method,
+  pub readonly paths: List<Geodesic>,  // By number. The grid's come first, in its own order.
+  pub readonly brackets: List<Bracket>,
+}
+
+pub fn Survey.run(hole: Hole, take grid: Grid, method: Method) -> Survey {
+  var paths = method.follow(hole, grid.launches)
+  var brackets = List<Bracket>()
+  grid.each_neighbors((one, other) => {
+    if Bracket.between(side(paths, one), side(paths, other)) is some(bracket) {
+      brackets.push(bracket)
+    }
+  })
+
+  for _ in 0..method.halvings { method.halve(hole, edit paths, edit brackets) }
+
+  Survey { hole, grid, method, paths, brackets }
+}
+
+fn side(paths: [Geodesic], path: Int) -> Side { Side { path, outcome: paths[path].fate.outcome } }
+
+fn Method.halve(self, hole: Hole, edit paths: List<Geodesic>, edit brackets: [Bracket]) {
+  var halved = List<Int>(), middles = List<Launch>()
+  for index, bracket in brackets {
+    (inner, outer) = (paths[bracket.inner.path].launch, paths[bracket.outer.path].launch)
+    middle = inner.halfway_to(outer)
+    if middle == inner or middle == outer { continue }  // No float lies between them.
+    halved.push(index)
+    middles.push(middle)
+  }
+
+  first = paths.size
+  paths.append(@follow(hole, middles))
+  for offset, index in halved { brackets[index].narrow(side(paths, first + offset)) }
+}
+
+fn Method.follow(self, hole: Hole, launches: [Launch]) -> List<Geodesic> {
+  launches.map(launch => Geodesic { launch, fate: plain.follow(hole, launch, @limits) })
+}
+
+// The best estimate of where the boundary is.
+pub fn Survey.middle_of(self, bracket: Bracket) -> Launch {
+  @paths[bracket.inner.path].launch.halfway_to(@paths[bracket.outer.path].launch)
+}
+
+pub fn Survey.grid_paths(self) -> [Geodesic] { @paths[..@grid.launches.size] }
+pub fn Survey.refining_paths(self) -> [Geodesic] { @paths[@grid.launches.size..] }
+
+// The grid's paths from one source.
+pub fn Survey.view(self, view: Int) -> [Geodesic] {
+  @paths[view * @grid.view_size()..(view + 1) * @grid.view_size()]
+}
