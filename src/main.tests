@@ -3,7 +3,8 @@ import csv
 import random
 import server/scenarios { check_concurrent, read_file, run_command, write_file }
 import ./reference/reports { plain_reports }
-import ./samples { any_hole, any_plan }
+import ./launch { Source }
+import ./samples { any_hole, any_plan, one_view }
 
 fn with_tool(scene: fn()) {
   scenarios.run(main, autostart: false, files: [("file", "")], scene)
@@ -222,4 +223,11 @@ test "every report of any survey is the plain version's, to the byte" (
   hole = Hole(any_hole(edit rng).spin, mass: [1.0, 3e-9, 7e22][rng.below(3)])
   limits = Limits { tolerance: 0.1.powi(digits), max_steps, retries }
   expect_plain_reports(hole, any_plan(edit rng, hole), Method { limits, integrator, halvings })
+}
+
+test "infinities, NaNs and negative zeros are written as the plain version writes them"
+    with scenarios {
+  plan = one_view(Source { radius: 1e200, inclination: 90.0, speed: 1.0 }, 1)
+  x = Span { first: 0.0, last: 5.0, count: 2 }
+  expect_plain_reports(Hole(0.5), Plan { ..plan, x: :given(x) }, Method {})
 }

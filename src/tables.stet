@@ -1,100 +1,68 @@
 // The survey's CSV files. README.md explains their columns.
-import csv
 import io
 import parallel
-import ./boundary { Bracket }
 import ./fate { Outcome }
 import ./launch { Source }
 import ./outline { Curve }
+import ./sheet { Sheet }
 import ./survey { Survey }
 
-// Formatting a path takes longer than following it, so a table is formatted on all cores, a block
-// of rows at a time.
+// A long table is formatted on all cores, a block of rows at a time.
 const rows_per_block = 65_536
 const rows_per_task = 512
 
-fn new_writer() -> csv.Writer { csv.Writer.for_programs(',', line_ending: :lf) }
+fn write_rows(count: Size, row: pure fn(edit Sheet, Int), add: fn([u8]) fails io.Error) {
+  for block in 0..count by rows_per_block {
+    tasks = min(rows_per_block, count - block).ceil_div(rows_per_task)
+    sheets = parallel.filled_by(tasks, task => {
+      first = block + task * rows_per_task
+      var sheet = Sheet()
+      for index in first..min(first + rows_per_task, count) { row(edit sheet, index) }
+      sheet
+    })
 
-fn format_rows<Row: csv.Csv>(rows: [Row]) -> Text {
-  var writer = new_writer()
-  writer.use_header(csv.column_names<Row>())
-  for row in rows {
-    writer.write_record(row) catch _ { panic("a row fits its own header") }
-  }
-
-  writer.take_text()
-}
-
-fn write_table<Row: csv.Csv + Plain>(
-  count: Size,
-  row: fn(Int) -> Row,
-  add: fn([u8]) fails io.Error,
-) {
-  add("{csv.column_names<Row>().join(",")}\n")
-  for first in 0..count by rows_per_block {
-    block = List.filled_by(min(rows_per_block, count - first), offset => row(first + offset))
-    for text in parallel.map(block.chunks(rows_per_task).list(), rows => format_rows(rows)) {
-      add(text)
-    }
+    for sheet in sheets { add(sheet.text) }
   }
 }
 
-type Stage = grid | refinement
-
-data PathRow {
-  path: Int,
-  stage: Stage,
-  radius: F64,
-  inclination: F64,
-  speed: F64,
-  x: F64,
-  y: F64,
-  outcome: Outcome,
-  orbits: Int,
-  turns: F64,
-  last_radius: F64,
-  energy: F64,
-  angular_momentum: F64,
-  carter: F64,
-  energy_drift: F64,
-  angular_momentum_drift: F64,
-  carter_drift: F64,
-  steps: Int,
-  retries: u8,
+fn add_source(edit sheet: Sheet, source: Source) {
+  sheet.float(source.radius)
+  sheet.float(source.inclination)
+  sheet.float(source.speed)
 }
 
-PathRow is csv.Csv
+const path_heading: Text =
+  "path,stage,radius,inclination,speed,x,y,outcome,orbits,turns,last_radius,"
+    + "energy,angular_momentum,carter,energy_drift,angular_momentum_drift,carter_drift,steps,retries\n"
 
-fn path_row(survey: Survey, path: Int) -> PathRow {
+fn add_path(edit sheet: Sheet, survey: Survey, path: Int) {
   (launch, fate) = (survey.paths[path].launch, survey.paths[path].fate)
 
   // By convention, a particle's constants are given per unit of its rest mass.
   unit = if fate.constants.rest_mass > 0.0 { fate.constants.rest_mass } else { 1.0 }
-  PathRow {
-    path,
-    stage: if path < survey.grid.launches.size { :grid } else { :refinement },
-    radius: launch.source.radius,
-    inclination: launch.source.inclination,
-    speed: launch.source.speed,
-    x: launch.aim.x,
-    y: launch.aim.y,
-    outcome: fate.outcome,
-    orbits: fate.whole_orbits(),
-    turns: fate.turns,
-    last_radius: survey.hole.mass / fate.last_u,
-    energy: fate.constants.energy / unit,
-    angular_momentum: fate.constants.angular_momentum / unit,
-    carter: fate.constants.carter / (unit * unit),
-    energy_drift: fate.drift.energy,
-    angular_momentum_drift: fate.drift.angular_momentum,
-    carter_drift: fate.drift.carter,
-    steps: fate.steps,
-    retries: fate.retries,
-  }
+  sheet.int(path)
+  sheet.word(if path < survey.grid.launches.size { "grid" } else { "refinement" })
+  add_source(edit sheet, launch.source)
+  sheet.float(launch.aim.x)
+  sheet.float(launch.aim.y)
+  sheet.word(fate.outcome.name)
+  sheet.int(fate.whole_orbits())
+  sheet.float(fate.turns)
+  sheet.float(survey.hole.mass / fate.last_u)
+  sheet.float(fate.constants.energy / unit)
+  sheet.float(fate.constants.angular_momentum / unit)
+  sheet.float(fate.constants.carter / (unit * unit))
+  sheet.float(fate.drift.energy)
+  sheet.float(fate.drift.angular_momentum)
+  sheet.float(fate.drift.carter)
+  sheet.int(fate.steps)
+  sheet.int(fate.retries)
+  sheet.end_row()
 }
 
 pub fn write_paths(survey: Survey, add: fn([u8]) fails io.Error) {
-  write_table(survey.paths.size, path => path_row(survey, path), add)
+  add(path_heading)
+  write_rows(survey.paths.size, (edit sheet, path) => add_path(edit sheet, survey, path), add)
 }
 
 // The paths that were retried, ran out of steps or are unreliable.
@@ -106,112 +74,72 @@ pub fn write_errors(survey: Survey, add: fn([u8]) fails io.Error) {
     }
   }
 
-  write_table(doubtful.size, index => path_row(survey, doubtful[index]), add)
-}
-
-data BoundaryRow {
-  radius: F64,
-  inclination: F64,
-  speed: F64,
-  x: F64,
-  y: F64,
-  inner: Outcome,
-  outer: Outcome,
-  inner_path: Int,
-  outer_path: Int,
-}
-
-BoundaryRow is csv.Csv
-
-fn boundary_row(survey: Survey, bracket: Bracket) -> BoundaryRow {
-  middle = survey.middle_of(bracket)
-  BoundaryRow {
-    radius: middle.source.radius,
-    inclination: middle.source.inclination,
-    speed: middle.source.speed,
-    x: middle.aim.x,
-    y: middle.aim.y,
-    inner: bracket.inner.outcome,
-    outer: bracket.outer.outcome,
-    inner_path: bracket.inner.path,
-    outer_path: bracket.outer.path,
-  }
+  add(path_heading)
+  write_rows(doubtful.size, (edit sheet, row) => add_path(edit sheet, survey, doubtful[row]), add)
 }
 
 pub fn write_boundary(survey: Survey, add: fn([u8]) fails io.Error) {
-  write_table(survey.brackets.size, index => boundary_row(survey, survey.brackets[index]), add)
-}
-
-data OutlineRow {
-  radius: F64,
-  inclination: F64,
-  speed: F64,
-  curve: Int,
-  x: F64,
-  y: F64,
-  alpha: F64?,
-  beta: F64?,
-  gap: F64,
-  outer: Outcome,
-}
-
-OutlineRow is csv.Csv
-
-fn outline_row(survey: Survey, curve: Int, point: Bracket) -> OutlineRow {
-  middle = survey.middle_of(point)
-  impact = middle.impact(survey.hole)
-  (inner, outer) = (survey.paths[point.inner.path].launch, survey.paths[point.outer.path].launch)
-  OutlineRow {
-    radius: middle.source.radius,
-    inclination: middle.source.inclination,
-    speed: middle.source.speed,
-    curve,
-    x: middle.aim.x,
-    y: middle.aim.y,
-    alpha: impact?.alpha,
-    beta: impact?.beta,
-    gap: (outer.aim.x - inner.aim.x).hypot(outer.aim.y - inner.aim.y),
-    outer: point.outer.outcome,
-  }
+  add("radius,inclination,speed,x,y,inner,outer,inner_path,outer_path\n")
+  write_rows(survey.brackets.size, (edit sheet, row) => {
+    bracket = survey.brackets[row]
+    middle = survey.middle_of(bracket)
+    add_source(edit sheet, middle.source)
+    sheet.float(middle.aim.x)
+    sheet.float(middle.aim.y)
+    sheet.word(bracket.inner.outcome.name)
+    sheet.word(bracket.outer.outcome.name)
+    sheet.int(bracket.inner.path)
+    sheet.int(bracket.outer.path)
+    sheet.end_row()
+  }, add)
 }
 
 pub fn write_outline(survey: Survey, curves: [Curve], add: fn([u8]) fails io.Error) {
-  var rows = List<OutlineRow>()
+  add("radius,inclination,speed,curve,x,y,alpha,beta,gap,outer\n")
   for number, curve in curves {
-    for point in curve.points { rows.push(outline_row(survey, number, point)) }
+    var sheet = Sheet()
+    for point in curve.points {
+      middle = survey.middle_of(point)
+      impact = middle.impact(survey.hole)
+      (inner, outer) =
+        (survey.paths[point.inner.path].launch, survey.paths[point.outer.path].launch)
+      add_source(edit sheet, middle.source)
+      sheet.int(number)
+      sheet.float(middle.aim.x)
+      sheet.float(middle.aim.y)
+      for length in [impact?.alpha, impact?.beta] {
+        if length is some(known) { sheet.float(known) } else { sheet.word("") }
+      }
+
+      sheet.float((outer.aim.x - inner.aim.x).hypot(outer.aim.y - inner.aim.y))
+      sheet.word(point.outer.outcome.name)
+      sheet.end_row()
+    }
+
+    add(sheet.text)
   }
-
-  write_table(rows.size, index => rows[index], add)
 }
-
-data OrbitRow {
-  radius: F64,
-  inclination: F64,
-  speed: F64,
-  outcome: Outcome,
-  orbits: Int,
-  paths: Int,
-}
-
-OrbitRow is csv.Csv
 
 // Only the grid's paths are counted. The others crowd around the boundary, and would skew the
 // counts.
 pub fn write_orbits(survey: Survey, add: fn([u8]) fails io.Error) {
-  var rows = List<OrbitRow>()
+  add("radius,inclination,speed,outcome,orbits,paths\n")
   for view in 0..survey.grid.view_count() {
     paths = survey.view(view)
-    var counts = Map<(Outcome, Int), Int>()
+    var counts = Map<(Outcome, Int), Int>(), sheet = Sheet()
     for path in paths {
       counts.increment((path.fate.outcome, path.fate.whole_orbits()))
     }
 
-    Source { radius, inclination, speed } = paths[0].launch.source
     for entry in counts.entry_list().sorted_by(count => (Int(count.key.0), count.key.1)) {
       (outcome, orbits) = entry.key
-      rows.push(OrbitRow { radius, inclination, speed, outcome, orbits, paths: entry.value })
+      add_source(edit sheet, paths[0].launch.source)
+      sheet.word(outcome.name)
+      sheet.int(orbits)
+      sheet.int(entry.value)
+      sheet.end_row()
     }
-  }
 
-  write_table(rows.size, index => rows[index], add)
+    add(sheet.text)
+  }
 }
