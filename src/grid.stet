@@ -84,10 +84,14 @@ pub table Problem | message: LogLine {
 
 pub data Plan { radius: Span, inclination: Span, speed: Span, x: Field, y: Field }
 
+// The launches from one source.
+pub data View { source: Source, xs: Span, ys: Span }
+
 // Launches are numbered with x changing fastest, and then y, speed, inclination and radius. So the
-// launches from one source, which make up a view, are next to each other.
+// launches of a view are next to each other.
 pub type Grid {
-  pub readonly launches: List<Launch>,
+  pub readonly views: List<View>,
+  pub readonly size: Size,
   pub readonly columns: Count,
   pub readonly rows: Count,
   counts: [Count; 5],  // Along each axis, in that order.
@@ -109,31 +113,34 @@ pub fn Grid.new(hole: Hole, plan: Plan) -> Grid {
     size = Size.of(product) else fail Problem.too_many_paths
   }
 
-  var launches = List<Launch>()
-  launches.reserve(size)
-  for view in 0..speed.count * inclination.count * radius.count {
+  views = List.filled_by(speed.count * inclination.count * radius.count, view => {
     source = Source {
       radius: radius.at(view / speed.count / inclination.count),
       inclination: inclination.at(view / speed.count % inclination.count),
       speed: speed.at(view % speed.count),
     }
 
-    (xs, ys) = (x.span(hole, source), y.span(hole, source))
-    for row in 0..ys.count {
-      for column in 0..xs.count {
-        launches.push(Launch { source, aim: Aim { x: xs.at(column), y: ys.at(row) } })
-      }
-    }
-  }
+    View { source, xs: x.span(hole, source), ys: y.span(hole, source) }
+  })
 
-  Grid { launches, columns: x.count(), rows: y.count(), counts }
+  Grid { views, size, columns: x.count(), rows: y.count(), counts }
+}
+
+pub fn Grid.launch(self, index: Int) -> Launch {
+  (line, column) = (index / @columns, index % @columns)
+  View { source, xs, ys } = @views[line / @rows]
+  Launch { source, aim: Aim { x: xs.at(column), y: ys.at(line % @rows) } }
+}
+
+pub fn Grid.launches(self, first: Int, count: Size) -> List<Launch> {
+  List.filled_by(count, offset => @launch(first + offset))
 }
 
 // Visits each pair of launches that are next to each other along any one axis.
 pub fn Grid.each_neighbors(self, visit: fn(Int, Int)) {
   var stride = 1
   for count in @counts {
-    for index in 0..@launches.size {
+    for index in 0..@size {
       if index / stride % count < count - 1 { visit(index, index + stride) }
     }
 
@@ -142,14 +149,15 @@ pub fn Grid.each_neighbors(self, visit: fn(Int, Int)) {
 }
 
 pub fn Grid.view_size(self) -> Count { @columns * @rows }
-pub fn Grid.view_count(self) -> Int { @launches.size / @view_size() }
 pub fn Grid.view_of(self, index: Int) -> Int { index / @view_size() }
 
-// Visits each cell of each view, with its four corners in order around it.
-pub fn Grid.each_cell(self, visit: fn([Int; 4])) {
-  for index in 0..@launches.size {
-    if index % @columns < @columns - 1 and index / @columns % @rows < @rows - 1 {
-      visit([index, index + 1, index + @columns + 1, index + @columns])
-    }
-  }
+// The corners of the cell that's on the left of the way from a launch to its neighbor in the same
+// view. They go counterclockwise from `from`. Returns none at the side of the view.
+pub fn Grid.cell_beside(self, from: Int, to: Int) -> [Int; 4]? {
+  (right, up) = (to % @columns - from % @columns, to / @columns - from / @columns)
+  (column, row) = (from % @columns - up, from / @columns % @rows + right)
+  if not (0 <= column < @columns and 0 <= row < @rows) { return none }
+
+  aside = right * @columns - up
+  [from, to, to + aside, from + aside]
 }

@@ -34,7 +34,8 @@ test "a grid has each combination once, in order" {
     }
   }
 
-  expect Grid(Hole(0.5), five_axes).launches == expected
+  grid = Grid(Hole(0.5), five_axes)
+  expect grid.launches(0, grid.size) == expected
 }
 
 test "a fitted field is the whole sky, or has nothing captured on its border" (seed: u64) {
@@ -42,8 +43,8 @@ test "a fitted field is the whole sky, or has nothing captured on its border" (s
   hole = any_hole(edit rng)
   near = any_launch(edit rng, hole).source
   grid = Grid(hole, one_view(Source { ..near, radius: near.radius * each(1.0, 5.0, 1000.0) }, 3))
-  if grid.launches[0].aim.x == -180.0 { return }
-  for index, launch in grid.launches {
+  if grid.launch(0).aim.x == -180.0 { return }
+  for index, launch in grid.launches(0, grid.size) {
     expect (plain.follow(hole, launch, Limits {}).outcome is :captured) == (index == 4)
   }
 }
@@ -51,8 +52,8 @@ test "a fitted field is the whole sky, or has nothing captured on its border" (s
 test "neighbors are the launches that are one notch apart on just one axis" {
   grid = Grid(Hole(0.5), five_axes)
   var expected = List<(Int, Int)>()
-  for one, a in grid.launches {
-    for other, b in grid.launches {
+  for one, a in grid.launches(0, grid.size) {
+    for other, b in grid.launches(0, grid.size) {
       notches = (a.source.radius - b.source.radius).abs() / 10.0
         + (a.source.inclination - b.source.inclination).abs() / 90.0
         + (a.source.speed - b.source.speed).abs() / 0.9

@@ -39,19 +39,11 @@ pub fn curves(grid: Grid, brackets: [Bracket]) -> List<Curve> {
 // two captured corners that only meet diagonally stay apart.
 fn successors(grid: Grid, points: Map<Crossing, Bracket>) -> Map<Crossing, Crossing> {
   var next = Map<Crossing, Crossing>()
-  grid.each_cell(corners => {
-    for corner in 0..4 {
-      after = (corners[corner], corners[(corner + 1) % 4])
-      if not points.has(after) { continue }
-      for back in 0..3 {
-        before = (corners[(corner - back).floor_mod(4)], corners[(corner - back - 1).floor_mod(4)])
-        if points.has(before) {
-          next[after] = before
-          break
-        }
-      }
-    }
-  })
+  for after, _ in points {
+    [first, second, third, fourth] = grid.cell_beside(after.0, after.1) else continue
+    sides = [(first, fourth), (fourth, third), (third, second)]
+    if sides.first_where(side => points.has(side)) is some(before) { next[after] = before }
+  }
 
   next
 }

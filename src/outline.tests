@@ -27,7 +27,7 @@ test "for any pattern of capture, the curves pass each edge of it once, in order
   var brackets = List<Bracket>(), edges = List<Crossing>()
   grid.each_neighbors((one, other) => {
     if Bracket.between(sides[one], sides[other]) is some(bracket) { brackets.push(bracket) }
-    if pattern[one] != pattern[other] and grid.launches[one].source == grid.launches[other].source {
+    if pattern[one] != pattern[other] and grid.launch(one).source == grid.launch(other).source {
       edges.push(if pattern[one] { (one, other) } else { (other, one) })
     }
   })

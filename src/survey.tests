@@ -57,7 +57,7 @@ test "each side of a bracket is a path that really has that outcome" (
   grid = Grid(hole, one_view(any_launch(edit rng, hole).source, 3))
   limits = Limits { max_steps }
   survey = Survey.run(hole, grid, Method { limits, halvings: 3 })
-  expect survey.paths[..9].map(path => path.launch) == grid.launches
+  expect survey.paths[..9].map(path => path.launch) == grid.launches(0, grid.size)
   expect survey.paths.size == 9 + 3 * survey.brackets.size
   for bracket in survey.brackets {
     for end in [bracket.inner, bracket.outer] {

@@ -41,7 +41,7 @@ fn add_path(edit sheet: Sheet, survey: Survey, path: Int) {
   // By convention, a particle's constants are given per unit of its rest mass.
   unit = if fate.constants.rest_mass > 0.0 { fate.constants.rest_mass } else { 1.0 }
   sheet.int(path)
-  sheet.word(if path < survey.grid.launches.size { "grid" } else { "refinement" })
+  sheet.word(if path < survey.grid.size { "grid" } else { "refinement" })
   add_source(edit sheet, launch.source)
   sheet.float(launch.aim.x)
   sheet.float(launch.aim.y)
@@ -124,7 +124,7 @@ pub fn write_outline(survey: Survey, curves: [Curve], add: fn([u8]) fails io.Err
 // counts.
 pub fn write_orbits(survey: Survey, add: fn([u8]) fails io.Error) {
   add("radius,inclination,speed,outcome,orbits,paths\n")
-  for view in 0..survey.grid.view_count() {
+  for view in 0..survey.grid.views.size {
     paths = survey.view(view)
     var counts = Map<(Outcome, Int), Int>(), sheet = Sheet()
     for path in paths {

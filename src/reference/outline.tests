@@ -39,7 +39,7 @@ pub fn curves(grid: Grid, brackets: [Bracket]) -> List<Curve> {
 // two captured corners that only meet diagonally stay apart.
 fn successors(grid: Grid, points: Map<Crossing, Bracket>) -> Map<Crossing, Crossing> {
   var next = Map<Crossing, Crossing>()
-  grid.each_cell(corners => {
+  each_cell(grid, corners => {
     for corner in 0..4 {
       after = (corners[corner], corners[(corner + 1) % 4])
       if not points.has(after) { continue }
@@ -70,4 +70,14 @@ fn walk(
 
   curve.push(curve[0])
   curve
+}
+
+// Visits each cell of each view, with its four corners in order around it.
+fn each_cell(grid: Grid, visit: fn([Int; 4])) {
+  for index in 0..grid.size {
+    if index % grid.columns < grid.columns - 1
+        and index / grid.columns % grid.rows < grid.rows - 1 {
+      visit([index, index + 1, index + grid.columns + 1, index + grid.columns])
+    }
+  }
 }

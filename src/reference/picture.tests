@@ -159,7 +159,7 @@ fn header(survey: Survey) -> List<Html> {
 
 // `curves` are in order of their views.
 pub fn draw(survey: Survey, curves: [Curve]) -> Html {
-  views = survey.grid.view_count()
+  views = survey.grid.views.size
   panels = List.filled_by(views, view => {
     first = curves.partition_point(curve => curve.view < view)
     end = curves.partition_point(curve => curve.view <= view)

@@ -21,7 +21,7 @@ pub type Survey {
 }
 
 pub fn Survey.run(hole: Hole, take grid: Grid, method: Method) -> Survey {
-  var paths = method.follow(hole, grid.launches)
+  var paths = method.follow(hole, grid.launches(0, grid.size))
   var brackets = List<Bracket>()
   grid.each_neighbors((one, other) => {
     if Bracket.between(side(paths, one), side(paths, other)) is some(bracket) {
@@ -60,8 +60,8 @@ pub fn Survey.middle_of(self, bracket: Bracket) -> Launch {
   @paths[bracket.inner.path].launch.halfway_to(@paths[bracket.outer.path].launch)
 }
 
-pub fn Survey.grid_paths(self) -> [Geodesic] { @paths[..@grid.launches.size] }
-pub fn Survey.refining_paths(self) -> [Geodesic] { @paths[@grid.launches.size..] }
+pub fn Survey.grid_paths(self) -> [Geodesic] { @paths[..@grid.size] }
+pub fn Survey.refining_paths(self) -> [Geodesic] { @paths[@grid.size..] }
 
 // The grid's paths from one source.
 pub fn Survey.view(self, view: Int) -> [Geodesic] {

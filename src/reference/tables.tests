@@ -49,7 +49,7 @@ fn path_row(survey: Survey, path: Int) -> PathRow {
   unit = if fate.constants.rest_mass > 0.0 { fate.constants.rest_mass } else { 1.0 }
   PathRow {
     path,
-    stage: if path < survey.grid.launches.size { :grid } else { :refinement },
+    stage: if path < survey.grid.size { :grid } else { :refinement },
     radius: launch.source.radius,
     inclination: launch.source.inclination,
     speed: launch.source.speed,
@@ -176,7 +176,7 @@ OrbitRow is csv.Csv
 // counts.
 pub fn format_orbits(survey: Survey) -> Text {
   var rows = List<OrbitRow>()
-  for view in 0..survey.grid.view_count() {
+  for view in 0..survey.grid.views.size {
     paths = survey.view(view)
     var counts = Map<(Outcome, Int), Int>()
     for path in paths {
