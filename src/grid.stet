@@ -94,7 +94,7 @@ pub type Grid {
   pub readonly size: Size,
   pub readonly columns: Count,
   pub readonly rows: Count,
-  counts: [Count; 5],  // Along each axis, in that order.
+  pub readonly counts: [Count; 5],  // Along each axis, in that order.
 }
 
 pub fn Grid.new(hole: Hole, plan: Plan) -> Grid {
@@ -136,16 +136,20 @@ pub fn Grid.launches(self, first: Int, count: Size) -> List<Launch> {
   List.filled_by(count, offset => @launch(first + offset))
 }
 
-// Visits each pair of launches that are next to each other along any one axis.
-pub fn Grid.each_neighbors(self, visit: fn(Int, Int)) {
-  var stride = 1
-  for count in @counts {
-    for index in 0..@size {
-      if index / stride % count < count - 1 { visit(index, index + stride) }
-    }
+// A launch's neighbor along an axis comes `stride` launches after it.
+pub data Axis { stride: Count, count: Count }
 
+pub fn Axis.has_next(self, index: Int) -> Bool { index / @stride % @count < @count - 1 }
+
+// The axes that have more than one value.
+pub fn Grid.axes(self) -> List<Axis> {
+  var axes = List<Axis>(), stride = 1
+  for count in @counts {
+    if count > 1 { axes.push(Axis { stride, count }) }
     stride *= count
   }
+
+  axes
 }
 
 pub fn Grid.view_size(self) -> Count { @columns * @rows }

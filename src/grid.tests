@@ -1,6 +1,7 @@
 import random
 import ./flight { Limits }
 import ./plain
+import ./reference/survey as plain_survey { each_neighbors }
 import ./samples { any_hole, any_launch, one_view }
 
 test "a span is one number, or its two ends and a count" {
@@ -64,6 +65,6 @@ test "neighbors are the launches that are one notch apart on just one axis" {
   }
 
   var visited = List<(Int, Int)>()
-  grid.each_neighbors((one, other) => visited.push((one, other)))
+  each_neighbors(grid, (one, other) => visited.push((one, other)))
   expect visited.sorted() == expected
 }

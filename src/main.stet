@@ -67,7 +67,7 @@ fn save_reports(survey: Survey, curves: [Curve], summary: Str, folder: Path) {
   io.save_with("{folder}/boundary.csv", add => tables.write_boundary(survey, add))
   io.save_with("{folder}/outline.csv", add => tables.write_outline(survey, curves, add))
   io.save_with("{folder}/orbits.csv", add => tables.write_orbits(survey, add))
-  io.save("{folder}/shadow.svg", picture.draw(survey, curves).text())
+  io.save_with("{folder}/shadow.svg", add => picture.draw(survey, curves, add))
   io.save("{folder}/summary.txt", summary)
 }
 

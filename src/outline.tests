@@ -2,6 +2,7 @@ import ./boundary { Side }
 import ./grid { Plan, Span }
 import ./kerr { Hole }
 import ./launch { Impact, Source }
+import ./reference/survey as plain_survey { each_neighbors }
 import ./samples { one_view }
 import ./survey { Method, Survey }
 
@@ -25,7 +26,7 @@ test "for any pattern of capture, the curves pass each edge of it once, in order
   })
 
   var brackets = List<Bracket>(), edges = List<Crossing>()
-  grid.each_neighbors((one, other) => {
+  each_neighbors(grid, (one, other) => {
     if Bracket.between(sides[one], sides[other]) is some(bracket) { brackets.push(bracket) }
     if pattern[one] != pattern[other] and grid.launch(one).source == grid.launch(other).source {
       edges.push(if pattern[one] { (one, other) } else { (other, one) })

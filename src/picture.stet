@@ -1,10 +1,12 @@
 // Draws each view as a panel of an SVG: the grid's outcomes, with the shadow's outline over them.
 import markup
 import printf
-import ./fate { Fate, Outcome }
+import ./chart { Reader, max_shade }
+import ./fate { Outcome }
+import ./grid { Grid }
 import ./launch { Aim }
 import ./outline { Curve }
-import ./survey { Geodesic, Survey }
+import ./survey { Survey }
 
 // In pixels.
 const plot_size = 480.0
@@ -14,10 +16,6 @@ const header_height = 80.0
 
 const max_panels_across = 3
 
-// A path is drawn lighter for each sixteenth of a turn that it makes, up to two turns.
-const shades_per_turn = 16.0
-const max_shade = 32
-
 table color(outcome: Outcome, shade: Int) -> Text {
   :captured   | _ => "hsl(270,35%,{shade}%)"
   :escaped    | _ => "hsl(210,60%,{12 + 5 * shade / 2}%)"
@@ -25,9 +23,9 @@ table color(outcome: Outcome, shade: Int) -> Text {
   :unreliable | _ => "hsl(0,85%,55%)"
 }
 
-fn cell_color(fate: Fate) -> Text {
-  color(fate.outcome, (fate.turns * shades_per_turn).to_int_clamped(0, max_shade))
-}
+// By outcome, and then by shade.
+const colors =
+  Outcome.all.map(outcome => List.filled_by(max_shade + 1, shade => color(outcome, shade)))
 
 fn pixels(length: F64) -> Text { length.to_fixed(2) }
 fn short(value: F64) -> Text { printf.format_double(value, 'g', 5) }
@@ -45,7 +43,17 @@ data Axis { first: F64, last: F64, count: Int, length: F64 = plot_size }
 
 fn Axis.degrees(self) -> F64 { (@last - @first).abs() }
 fn Axis.cell(self) -> F64 { @length / F64(@count) }
-fn Axis.edge(self, index: Int) -> F64 { (F64(index) * @cell()).round_to(2) }
+
+// In hundredths of a pixel.
+fn Axis.edge(self, index: Int) -> Int {
+  (F64(index) * @cell() * 100.0).round().to_int() else panic("an axis has a finite length")
+}
+
+fn add_hundredths(edit text: Text, attribute: Str, length: Int) {
+  text.add(" {attribute}='{length / 100}.")
+  text.add_padded(length % 100, 2)
+  text.push('\'')
+}
 
 // Each direction of the grid is at the middle of its cell.
 fn Axis.place(self, angle: F64) -> F64 {
@@ -55,10 +63,11 @@ fn Axis.place(self, angle: F64) -> F64 {
 
 data Plot { across: Axis, up: Axis }
 
-fn Plot.new(paths: [Geodesic], columns: Int) -> Plot {
-  (first, last) = (paths[0].launch.aim, paths[paths.size - 1].launch.aim)
-  var across = Axis { first: first.x, last: last.x, count: columns }
-  var up = Axis { first: first.y, last: last.y, count: paths.size / columns }
+fn Plot.new(grid: Grid, view: Int) -> Plot {
+  first = grid.launch(view * grid.view_size()).aim
+  last = grid.launch((view + 1) * grid.view_size() - 1).aim
+  var across = Axis { first: first.x, last: last.x, count: grid.columns }
+  var up = Axis { first: first.y, last: last.y, count: grid.rows }
 
   // Both axes get the same scale, so that a round shadow looks round.
   if across.degrees() > 0.0 and up.degrees() > 0.0 {
@@ -75,40 +84,47 @@ fn Plot.point(self, aim: Aim) -> Text {
 }
 
 // A run of cells with the same color is drawn as one box.
-fn Plot.cells(self, paths: [Geodesic]) -> List<Html> {
-  var boxes = List<Html>()
+fn Plot.draw_cells<E>(self, edit chart: Reader, add: fn([u8]) fails E) {
+  var boxes = ""
   for row in 0..@up.count {
     (top, bottom) = (@up.edge(@up.count - row - 1), @up.edge(@up.count - row))
-    colors = paths[row * @across.count..][..@across.count].map(path => cell_color(path.fate))
-    var start = 0
-    for end in 1..=colors.size {
-      if end < colors.size and colors[end] == colors[start] { continue }
-      (left, right) = (@across.edge(start), @across.edge(end))
-      boxes.push(box(left, top, right - left, bottom - top, colors[start]))
-      start = end
+    var column = 0
+    while column < @across.count {
+      (look, count) = chart.next_alike(@across.count - column)
+      (left, right) = (@across.edge(column), @across.edge(column + count))
+      boxes.add("<rect")
+      add_hundredths(edit boxes, "x", left)
+      add_hundredths(edit boxes, "y", top)
+      add_hundredths(edit boxes, "width", right - left)
+      add_hundredths(edit boxes, "height", bottom - top)
+      boxes.add(" fill='{colors[Int(look.outcome)][look.shade]}'/>\n")
+      column += count
     }
-  }
 
-  boxes
+    add(boxes)
+    boxes.clear()
+  }
 }
 
-fn Plot.outline(self, survey: Survey, curve: Curve) -> List<Html> {
-  var lines = List<Html>()
+fn Plot.draw_outline<E>(self, survey: Survey, curve: Curve, add: fn([u8]) fails E) {
   for index, point in curve.points {
     // The first line has no length, so that a curve of one point shows as a dot.
     ends = [curve.points[max(index - 1, 0)], point]
     stroke = if ends.all(end => end.outer.outcome is :escaped) { "gold" } else { "white" }
     points = ends.map(end => @point(survey.middle_of(end).aim)).join(" ")
-    lines.push("<polyline points='{points}' stroke='{stroke}'/>\n")
+    add("<polyline points='{points}' stroke='{stroke}'/>\n")
   }
-
-  lines
 }
 
-fn panel(survey: Survey, view: Int, curves: [Curve]) -> Html {
-  paths = survey.view(view)
-  source = paths[0].launch.source
-  plot = Plot(paths, survey.grid.columns)
+fn draw_panel<E>(
+  survey: Survey,
+  view: Int,
+  edit chart: Reader,
+  curves: [Curve],
+  add: fn([u8]) fails E,
+) {
+  source = survey.grid.views[view].source
+  plot = Plot(survey.grid, view)
   Plot { across, up } = plot
   place = "radius {short(source.radius)}, inclination {short(source.inclination)}°"
   kind: Text = if source.speed == 1.0 { "light" } else { "speed {short(source.speed)}" }
@@ -120,15 +136,15 @@ fn panel(survey: Survey, view: Int, curves: [Curve]) -> Html {
     label(-4.0, 12.0, "end", "{short(up.last)}°"),
   ]
 
-  lines = curves.flat_map(curve => plot.outline(survey, curve))
   left = F64(view % max_panels_across) * panel_size + margin
   top = F64(view / max_panels_across) * panel_size + margin + header_height
-  """
-    <g transform='translate({left},{top})'>
-    <g shape-rendering='crispEdges'>{plot.cells(paths)}</g>
-    <g stroke-width='1.5' stroke-linecap='round'>{lines}</g>
-    {labels}</g>
-    """
+  add("<g transform='translate({left},{top})'>\n<g shape-rendering='crispEdges'>")
+  plot.draw_cells(edit chart, add)
+  add("</g>\n<g stroke-width='1.5' stroke-linecap='round'>")
+  for curve in curves { plot.draw_outline(survey, curve, add) }
+  add("</g>\n")
+  for part in labels { add(part.text()) }
+  add("</g>")
 }
 
 fn header(survey: Survey) -> List<Html> {
@@ -158,20 +174,21 @@ fn header(survey: Survey) -> List<Html> {
 }
 
 // `curves` are in order of their views.
-pub fn draw(survey: Survey, curves: [Curve]) -> Html {
+pub fn draw<E>(survey: Survey, curves: [Curve], add: fn([u8]) fails E) {
   views = survey.grid.views.size
-  panels = List.filled_by(views, view => {
-    first = curves.partition_point(curve => curve.view < view)
-    end = curves.partition_point(curve => curve.view <= view)
-    panel(survey, view, curves[first..end])
-  })
-
   width = F64(min(views, max_panels_across)) * panel_size
   height = F64(views.ceil_div(max_panels_across)) * panel_size + header_height
-  """
-    <svg xmlns='http://www.w3.org/2000/svg' width='{width}' height='{height}' font-family='sans-serif' font-size='12'>
-    {box(0.0, 0.0, width, height, "white")}{header(survey)}{panels}
-    </svg>
+  add("<svg xmlns='http://www.w3.org/2000/svg' width='{width}' height='{height}'")
+  add(" font-family='sans-serif' font-size='12'>\n")
+  add(box(0.0, 0.0, width, height, "white").text())
+  for part in header(survey) { add(part.text()) }
 
-    """
+  var chart = survey.chart.reader()
+  for view in 0..views {
+    first = curves.partition_point(curve => curve.view < view)
+    end = curves.partition_point(curve => curve.view <= view)
+    draw_panel(survey, view, edit chart, curves[first..end], add)
+  }
+
+  add("\n</svg>\n")
 }

@@ -12,7 +12,9 @@ fn drawn(radius: Span, x: Span, y: Span) -> Text {
   }
 
   survey = Survey.run(Hole(0.0), Grid(Hole(0.0), plan), Method { halvings: 3 })
-  draw(survey, outline.curves(survey.grid, survey.brackets)).text()
+  var svg = ""
+  draw(survey, outline.curves(survey.grid, survey.brackets), part => svg.add(part.utf8_lossy()))
+  svg
 }
 
 test "north is up, and the outline lies between the cells that it divides" {

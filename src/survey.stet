@@ -1,5 +1,6 @@
 // Follows every path of a grid, and then more paths along the boundaries between their outcomes.
 import ./boundary { Bracket, Side }
+import ./chart { Chart, Look }
 import ./fate { Fate }
 import ./flight { Limits }
 import ./grid { Grid }
@@ -19,21 +20,18 @@ pub type Survey {
   pub readonly grid: Grid,
   pub readonly method: Method,
   pub readonly paths: List<Geodesic>,  // By number. The grid's come first, in its own order.
+  pub readonly chart: Chart,
   pub readonly brackets: List<Bracket>,
 }
 
 pub fn Survey.run(hole: Hole, take grid: Grid, method: Method) -> Survey {
   var paths = method.follow(hole, grid.launches(0, grid.size))
-  var brackets = List<Bracket>()
-  grid.each_neighbors((one, other) => {
-    if Bracket.between(side(paths, one), side(paths, other)) is some(bracket) {
-      brackets.push(bracket)
-    }
-  })
-
+  var chart = Chart(), brackets = List<Bracket>()
+  for path in paths { chart.push(Look.of(path.fate)) }
+  chart.each_bracket(grid, bracket => brackets.push(bracket))
   for _ in 0..method.halvings { method.halve(hole, edit paths, edit brackets) }
 
-  Survey { hole, grid, method, paths, brackets }
+  Survey { hole, grid, method, paths, chart, brackets }
 }
 
 fn side(paths: [Geodesic], path: Int) -> Side { Side { path, outcome: paths[path].fate.outcome } }

@@ -23,7 +23,7 @@ pub type Survey {
 pub fn Survey.run(hole: Hole, take grid: Grid, method: Method) -> Survey {
   var paths = method.follow(hole, grid.launches(0, grid.size))
   var brackets = List<Bracket>()
-  grid.each_neighbors((one, other) => {
+  each_neighbors(grid, (one, other) => {
     if Bracket.between(side(paths, one), side(paths, other)) is some(bracket) {
       brackets.push(bracket)
     }
@@ -32,6 +32,18 @@ pub fn Survey.run(hole: Hole, take grid: Grid, method: Method) -> Survey {
   for _ in 0..method.halvings { method.halve(hole, edit paths, edit brackets) }
 
   Survey { hole, grid, method, paths, brackets }
+}
+
+// Visits each pair of launches that are next to each other along any one axis.
+pub fn each_neighbors(grid: Grid, visit: fn(Int, Int)) {
+  var stride = 1
+  for count in grid.counts {
+    for index in 0..grid.size {
+      if index / stride % count < count - 1 { visit(index, index + stride) }
+    }
+
+    stride *= count
+  }
 }
 
 fn side(paths: [Geodesic], path: Int) -> Side { Side { path, outcome: paths[path].fate.outcome } }
