@@ -1,7 +1,7 @@
 // The few lines that tell a person how the survey went, and what in it to doubt.
 import printf
+import ./census { Total }
 import ./fate { Outcome }
-import ./kerr { Drift }
 import ./outline { Curve }
 import ./survey { Survey }
 
@@ -24,15 +24,9 @@ fn rounded(value: F64, digits: Size) -> Text { printf.format_double(value, 'g', 
 fn outcomes(survey: Survey) -> Text {
   var text = "outcome          grid  refining  most orbits\n"
   for outcome in Outcome.all {
-    on_grid = survey.grid_paths().count(path => path.fate.outcome == outcome)
-    refining = survey.refining_paths().count(path => path.fate.outcome == outcome)
-    orbits = survey.paths.filter_map(path => if path.fate.outcome == outcome {
-      some(path.fate.whole_orbits())
-    } else {
-      none
-    })
-
-    most: Text = if orbits.max() is some(count) { "{count}" } else { "-" }
+    total = survey.census.total(outcome)
+    Total { on_grid, refining, most_orbits } = total
+    most: Text = if total.paths() > 0 { "{most_orbits}" } else { "-" }
     text.add("{outcome.name.pad_end(10)} {"{on_grid}".pad_start(10)} {"{refining}".pad_start(9)}")
     text.add(" {most.pad_start(12)}  {meaning(outcome)}\n")
   }
@@ -41,17 +35,12 @@ fn outcomes(survey: Survey) -> Text {
 }
 
 fn conservation(survey: Survey) -> Text {
-  var worst = Drift { energy: 0.0, angular_momentum: 0.0, carter: 0.0 }, reliable = 0
-  for path in survey.paths {
-    if path.fate.outcome is :unreliable { continue }
-    worst = worst.worst(path.fate.drift)
-    reliable += 1
-  }
-
-  retried = survey.paths.count(path => path.fate.retries > 0)
+  (worst, retried) = (survey.census.worst_reliable_drift, survey.census.retried)
   var text =
     "Tolerance: {survey.method.limits.tolerance}. Paths retried with smaller steps: {retried}.\n"
-  if reliable > 0 {
+  if Outcome.all.any(
+    outcome => outcome is not :unreliable and survey.census.total(outcome).paths() > 0
+  ) {
     text.add("Worst drift on a reliable path: energy {rounded(worst.energy, 2)}, ")
     text.add("angular momentum {rounded(worst.angular_momentum, 2)}, ")
     text.add("Carter {rounded(worst.carter, 2)}.\n")

@@ -1,5 +1,6 @@
 // Follows every path of a grid, and then more paths along the boundaries between their outcomes.
 import ./boundary { Bracket, Side }
+import ./census { Census }
 import ./chart { Chart, Look }
 import ./fate { Fate }
 import ./flight { Limits }
@@ -20,6 +21,7 @@ pub type Survey {
   pub readonly grid: Grid,
   pub readonly method: Method,
   pub readonly paths: List<Geodesic>,  // By number. The grid's come first, in its own order.
+  pub readonly census: Census,
   pub readonly chart: Chart,
   pub readonly brackets: List<Bracket>,
 }
@@ -31,7 +33,16 @@ pub fn Survey.run(hole: Hole, take grid: Grid, method: Method) -> Survey {
   chart.each_bracket(grid, bracket => brackets.push(bracket))
   for _ in 0..method.halvings { method.halve(hole, edit paths, edit brackets) }
 
-  Survey { hole, grid, method, paths, chart, brackets }
+  var census = Census()
+  for view in 0..grid.views.size {
+    census.add_grid(
+      view,
+      paths[view * grid.view_size()..][..grid.view_size()].map(path => path.fate),
+    )
+  }
+
+  census.add_refining(paths[grid.size..].map(path => path.fate))
+  Survey { hole, grid, method, paths, census, chart, brackets }
 }
 
 fn side(paths: [Geodesic], path: Int) -> Side { Side { path, outcome: paths[path].fate.outcome } }
@@ -64,12 +75,4 @@ fn Method.follow(self, hole: Hole, launches: [Launch]) -> List<Geodesic> {
 // The best estimate of where the boundary is.
 pub fn Survey.middle_of(self, bracket: Bracket) -> Launch {
   @paths[bracket.inner.path].launch.halfway_to(@paths[bracket.outer.path].launch)
-}
-
-pub fn Survey.grid_paths(self) -> [Geodesic] { @paths[..@grid.size] }
-pub fn Survey.refining_paths(self) -> [Geodesic] { @paths[@grid.size..] }
-
-// The grid's paths from one source.
-pub fn Survey.view(self, view: Int) -> [Geodesic] {
-  @paths[view * @grid.view_size()..(view + 1) * @grid.view_size()]
 }

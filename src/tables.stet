@@ -1,7 +1,6 @@
 // The survey's CSV files. README.md explains their columns.
 import io
 import parallel
-import ./fate { Outcome }
 import ./launch { Source }
 import ./outline { Curve }
 import ./sheet { Sheet }
@@ -124,22 +123,13 @@ pub fn write_outline(survey: Survey, curves: [Curve], add: fn([u8]) fails io.Err
 // counts.
 pub fn write_orbits(survey: Survey, add: fn([u8]) fails io.Error) {
   add("radius,inclination,speed,outcome,orbits,paths\n")
-  for view in 0..survey.grid.views.size {
-    paths = survey.view(view)
-    var counts = Map<(Outcome, Int), Int>(), sheet = Sheet()
-    for path in paths {
-      counts.increment((path.fate.outcome, path.fate.whole_orbits()))
-    }
-
-    for entry in counts.entry_list().sorted_by(count => (Int(count.key.0), count.key.1)) {
-      (outcome, orbits) = entry.key
-      add_source(edit sheet, paths[0].launch.source)
-      sheet.word(outcome.name)
-      sheet.int(orbits)
-      sheet.int(entry.value)
-      sheet.end_row()
-    }
-
+  for (class, paths) in survey.census.orbit_counts() {
+    var sheet = Sheet()
+    add_source(edit sheet, survey.grid.views[class.view].source)
+    sheet.word(class.outcome.name)
+    sheet.int(class.orbits)
+    sheet.int(paths)
+    sheet.end_row()
     add(sheet.text)
   }
 }

@@ -1,0 +1,72 @@
+// The totals that the summary and the orbit counts need, added up as the paths go by.
+import ./fate { Fate, Outcome }
+import ./kerr { Drift }
+
+// The paths with one outcome.
+pub data Total { on_grid: Int = 0, refining: Int = 0, most_orbits: Int = 0 }
+
+pub fn Total.paths(self) -> Int { @on_grid + @refining }
+
+// The paths of the grid that share a row of orbits.csv.
+pub data OrbitClass { view: Int, outcome: Outcome, orbits: Int }
+
+pub type Census {
+  totals: [Total; Outcome.all.size] = [Total {}; Outcome.all.size],
+  pub readonly retried: Int = 0,
+  pub readonly worst_reliable_drift: Drift = Drift {
+    energy: 0.0,
+    angular_momentum: 0.0,
+    carter: 0.0,
+  },
+  class_sizes: Map<OrbitClass, Int> = Map(),
+}
+
+pub fn Census.new() -> Census { Census {} }
+
+// The fates are all from one view.
+pub fn Census.add_grid(edit self, view: Int, fates: [Fate]) {
+  // Neighbors are usually in the same class, so the map is only updated where that changes.
+  var class = OrbitClass { view, outcome: :captured, orbits: 0 }, count = 0
+  for fate in fates {
+    next = OrbitClass { view, outcome: fate.outcome, orbits: fate.whole_orbits() }
+    if next != class {
+      @add_to_class(class, count)
+      (class, count) = (next, 0)
+    }
+
+    count += 1
+    @totals[Int(fate.outcome)].on_grid += 1
+    @add(fate)
+  }
+
+  @add_to_class(class, count)
+}
+
+fn Census.add_to_class(edit self, class: OrbitClass, count: Int) {
+  if count > 0 { @class_sizes.get_or_insert(class, 0) += count }
+}
+
+pub fn Census.add_refining(edit self, fates: [Fate]) {
+  for fate in fates {
+    @totals[Int(fate.outcome)].refining += 1
+    @add(fate)
+  }
+}
+
+fn Census.add(edit self, fate: Fate) {
+  edit total = @totals[Int(fate.outcome)]
+  total.most_orbits = max(total.most_orbits, fate.whole_orbits())
+  @retried += Int(fate.retries > 0)
+  if fate.outcome is not :unreliable {
+    @worst_reliable_drift = @worst_reliable_drift.worst(fate.drift)
+  }
+}
+
+pub fn Census.total(self, outcome: Outcome) -> Total { @totals[Int(outcome)] }
+
+// In order of view, outcome and orbits.
+pub fn Census.orbit_counts(self) -> List<(OrbitClass, Int)> {
+  var counts = @class_sizes.map((class, size) => (class, size))
+  counts.sort_by(((class, _)) => (class.view, Int(class.outcome), class.orbits))
+  counts
+}
