@@ -74,7 +74,7 @@ fn save_reports(survey: Survey, curves: [Curve], summary: Str, folder: Path) {
 fn run(hole: Hole, take grid: Grid, method: Method, folder: Path) {
   io.make_folders(folder)  // If this fails, it's better to find out before the work than after it.
   survey = Survey.run(hole, grid, method)
-  curves = outline.curves(survey.grid, survey.brackets)
+  curves = outline.curves(survey.grid, survey.stretches)
   summary = describe(survey, curves)
   save_reports(survey, curves, summary, folder)
   io.write_stdout(summary)

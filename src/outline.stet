@@ -1,22 +1,36 @@
 // Joins the brackets around each view's captured paths into curves, by marching squares.
-import ./boundary { Bracket }
+import ./fate { Outcome }
 import ./grid { Grid }
-
-// A closed curve ends with its first point again. An open one runs off the side of the grid.
-pub data Curve { view: Int, points: List<Bracket> }
-
-pub fn Curve.is_closed(self) -> Bool { @points.size > 1 and @points.first() == @points.last() }
-pub fn Curve.distinct_points(self) -> [Bracket] { @points[Int(@is_closed())..] }
+import ./launch { Launch }
+import ./stretch { Gap, Stretch }
 
 // An edge of the grid, from a captured path to one that isn't.
 type Crossing = (Int, Int)
 
-pub fn curves(grid: Grid, brackets: [Bracket]) -> List<Curve> {
-  var points = Map<Crossing, Bracket>()
-  for bracket in brackets {
-    (inner, outer) = bracket.grid_paths
-    if bracket.inner.outcome is :captured and grid.view_of(inner) == grid.view_of(outer) {
-      points[(inner, outer)] = bracket
+// `gap` is the angle between the paths on either side, and `outer` is the outcome that isn't
+// capture.
+pub data Point { crossing: Crossing, middle: Launch, gap: F64, outer: Outcome }
+
+// A closed curve ends with its first point again. An open one runs off the side of the grid.
+pub data Curve { view: Int, points: List<Point> }
+
+pub fn Curve.is_closed(self) -> Bool {
+  @points.size > 1 and @points.first()?.crossing == @points.last()?.crossing
+}
+
+pub fn Curve.distinct_points(self) -> [Point] { @points[Int(@is_closed())..] }
+
+pub fn curves(grid: Grid, stretches: [Stretch]) -> List<Curve> {
+  var points = Map<Crossing, Point>()
+  for stretch in stretches {
+    for Gap { bracket, inner, outer } in stretch.gaps(grid) {
+      crossing = bracket.grid_paths
+      if bracket.inner.outcome is :captured
+          and grid.view_of(crossing.0) == grid.view_of(crossing.1) {
+        gap = (outer.aim.x - inner.aim.x).hypot(outer.aim.y - inner.aim.y)
+        middle = inner.halfway_to(outer)
+        points[crossing] = Point { crossing, middle, gap, outer: bracket.outer.outcome }
+      }
     }
   }
 
@@ -37,7 +51,7 @@ pub fn curves(grid: Grid, brackets: [Bracket]) -> List<Curve> {
 
 // In each cell, joins the crossing after a run of captured corners to the one before that run. So
 // two captured corners that only meet diagonally stay apart.
-fn successors(grid: Grid, points: Map<Crossing, Bracket>) -> Map<Crossing, Crossing> {
+fn successors(grid: Grid, points: Map<Crossing, Point>) -> Map<Crossing, Crossing> {
   var next = Map<Crossing, Crossing>()
   for after, _ in points {
     [first, second, third, fourth] = grid.cell_beside(after.0, after.1) else continue
@@ -52,9 +66,9 @@ fn successors(grid: Grid, points: Map<Crossing, Bracket>) -> Map<Crossing, Cross
 fn walk(
   start: Crossing,
   next: Map<Crossing, Crossing>,
-  edit unused: Map<Crossing, Bracket>,
-) -> List<Bracket> {
-  var curve = List<Bracket>(), at = start
+  edit unused: Map<Crossing, Point>,
+) -> List<Point> {
+  var curve = List<Point>(), at = start
   while unused.swap_remove(at) is some(point) {
     curve.push(point)
     at = next.get(at) else return curve

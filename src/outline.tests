@@ -1,4 +1,4 @@
-import ./boundary { Side }
+import ./boundary { Bracket, Side }
 import ./grid { Plan, Span }
 import ./kerr { Hole }
 import ./launch { Impact, Source }
@@ -25,17 +25,17 @@ test "for any pattern of capture, the curves pass each edge of it once, in order
     outcome: if pattern[path] { :captured } else if path % 3 == 0 { :unfinished } else { :escaped },
   })
 
-  var brackets = List<Bracket>(), edges = List<Crossing>()
+  var stretch = Stretch(), edges = List<Crossing>()
   each_neighbors(grid, (one, other) => {
-    if Bracket.between(sides[one], sides[other]) is some(bracket) { brackets.push(bracket) }
+    if Bracket.between(sides[one], sides[other]) is some(bracket) { stretch.push(bracket) }
     if pattern[one] != pattern[other] and grid.launch(one).source == grid.launch(other).source {
       edges.push(if pattern[one] { (one, other) } else { (other, one) })
     }
   })
 
   var passed = List<Crossing>()
-  for curve in curves(grid, brackets) {
-    crossings = curve.points.map(point => point.grid_paths)
+  for curve in curves(grid, [stretch]) {
+    crossings = curve.points.map(point => point.crossing)
     is_closed = crossings.size > 1 and crossings.first() == crossings.last()
     passed.extend(crossings[Int(is_closed)..])
 
@@ -58,10 +58,10 @@ test "for any pattern of capture, the curves pass each edge of it once, in order
 fn shadow(hole: Hole, inclination: F64) -> List<Impact> {
   grid = Grid(hole, one_view(Source { radius: 1000.0, inclination, speed: 1.0 }, 7))
   survey = Survey.run(hole, grid, Method { halvings: 18 })
-  found = curves(survey.grid, survey.brackets)
+  found = curves(survey.grid, survey.stretches)
   expect found.size == 1 and found[0].points.size > 10
   expect found[0].points.first() == found[0].points.last()
-  found[0].points.map(point => survey.middle_of(point).impact(hole) else panic("light is unbound"))
+  found[0].points.map(point => point.middle.impact(hole) else panic("light is unbound"))
 }
 
 test "with no spin, the shadow is a circle of √27 masses" {

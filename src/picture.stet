@@ -106,12 +106,12 @@ fn Plot.draw_cells<E>(self, edit chart: Reader, add: fn([u8]) fails E) {
   }
 }
 
-fn Plot.draw_outline<E>(self, survey: Survey, curve: Curve, add: fn([u8]) fails E) {
+fn Plot.draw_outline<E>(self, curve: Curve, add: fn([u8]) fails E) {
   for index, point in curve.points {
     // The first line has no length, so that a curve of one point shows as a dot.
     ends = [curve.points[max(index - 1, 0)], point]
-    stroke = if ends.all(end => end.outer.outcome is :escaped) { "gold" } else { "white" }
-    points = ends.map(end => @point(survey.middle_of(end).aim)).join(" ")
+    stroke = if ends.all(end => end.outer is :escaped) { "gold" } else { "white" }
+    points = ends.map(end => @point(end.middle.aim)).join(" ")
     add("<polyline points='{points}' stroke='{stroke}'/>\n")
   }
 }
@@ -141,7 +141,7 @@ fn draw_panel<E>(
   add("<g transform='translate({left},{top})'>\n<g shape-rendering='crispEdges'>")
   plot.draw_cells(edit chart, add)
   add("</g>\n<g stroke-width='1.5' stroke-linecap='round'>")
-  for curve in curves { plot.draw_outline(survey, curve, add) }
+  for curve in curves { plot.draw_outline(curve, add) }
   add("</g>\n")
   for part in labels { add(part.text()) }
   add("</g>")

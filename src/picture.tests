@@ -13,7 +13,7 @@ fn drawn(radius: Span, x: Span, y: Span) -> Text {
 
   survey = Survey.run(Hole(0.0), Grid(Hole(0.0), plan), Method { halvings: 3 })
   var svg = ""
-  draw(survey, outline.curves(survey.grid, survey.brackets), part => svg.add(part.utf8_lossy()))
+  draw(survey, outline.curves(survey.grid, survey.stretches), part => svg.add(part.utf8_lossy()))
   svg
 }
 

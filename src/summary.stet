@@ -58,7 +58,7 @@ fn shadow(curves: [Curve]) -> Text {
   var text = "Shadow outline: {points.with_noun("point", "points")} on {curves.size.with_noun("curve", "curves")}.\n"
 
   doubtful =
-    curves.sum(curve => curve.distinct_points().count(point => point.outer.outcome is not :escaped))
+    curves.sum(curve => curve.distinct_points().count(point => point.outer is not :escaped))
   if doubtful > 0 {
     text.add(
       "The shadow may be larger at {doubtful.with_commas()} of them, where the next path is unfinished or unreliable.\n"

@@ -1,5 +1,4 @@
 // Follows every path of a grid, and then more paths along the boundaries between their outcomes.
-import ./boundary { Bracket, Side }
 import ./census { Census }
 import ./chart { Chart, Look }
 import ./fate { Fate }
@@ -9,6 +8,7 @@ import ./kerr { Hole }
 import ./lanes
 import ./launch { Launch }
 import ./plain
+import ./stretch { Stretch, max_stretch_size }
 
 pub type Integrator = lanes | plain
 
@@ -23,15 +23,24 @@ pub type Survey {
   pub readonly paths: List<Geodesic>,  // By number. The grid's come first, in its own order.
   pub readonly census: Census,
   pub readonly chart: Chart,
-  pub readonly brackets: List<Bracket>,
+  pub readonly stretches: List<Stretch>,
 }
 
 pub fn Survey.run(hole: Hole, take grid: Grid, method: Method) -> Survey {
   var paths = method.follow(hole, grid.launches(0, grid.size))
-  var chart = Chart(), brackets = List<Bracket>()
+  var chart = Chart()
   for path in paths { chart.push(Look.of(path.fate)) }
-  chart.each_bracket(grid, bracket => brackets.push(bracket))
-  for _ in 0..method.halvings { method.halve(hole, edit paths, edit brackets) }
+
+  var stretches = List<Stretch>()
+  chart.each_bracket(grid, bracket => {
+    if stretches.is_empty() or stretches[stretches.size - 1].size == max_stretch_size {
+      stretches.push(Stretch())
+    }
+
+    stretches[stretches.size - 1].push(bracket)
+  })
+
+  for _ in 0..method.halvings { method.halve(hole, grid, edit paths, edit stretches) }
 
   var census = Census()
   for view in 0..grid.views.size {
@@ -42,25 +51,24 @@ pub fn Survey.run(hole: Hole, take grid: Grid, method: Method) -> Survey {
   }
 
   census.add_refining(paths[grid.size..].map(path => path.fate))
-  Survey { hole, grid, method, paths, census, chart, brackets }
+  Survey { hole, grid, method, paths, census, chart, stretches }
 }
 
-fn side(paths: [Geodesic], path: Int) -> Side { Side { path, outcome: paths[path].fate.outcome } }
-
 // Follows the middle of every bracket at once, so that there are enough paths to fill the lanes.
-fn Method.halve(self, hole: Hole, edit paths: List<Geodesic>, edit brackets: [Bracket]) {
-  var halved = List<Int>(), middles = List<Launch>()
-  for index, bracket in brackets {
-    (inner, outer) = (paths[bracket.inner.path].launch, paths[bracket.outer.path].launch)
-    middle = inner.halfway_to(outer)
-    if middle == inner or middle == outer { continue }  // No float lies between them.
-    halved.push(index)
-    middles.push(middle)
+fn Method.halve(
+  self,
+  hole: Hole,
+  grid: Grid,
+  edit paths: List<Geodesic>,
+  edit stretches: [Stretch],
+) {
+  batches = stretches.map(stretch => stretch.middles(grid))
+  var first = paths.size
+  paths.append(@follow(hole, batches.join([])))
+  for index, batch in batches {
+    stretches[index].halve(first, paths[first..][..batch.size].map(path => path.fate))
+    first += batch.size
   }
-
-  first = paths.size
-  paths.append(@follow(hole, middles))
-  for offset, index in halved { brackets[index].narrow(side(paths, first + offset)) }
 }
 
 fn Method.follow(self, hole: Hole, launches: [Launch]) -> List<Geodesic> {
@@ -70,9 +78,4 @@ fn Method.follow(self, hole: Hole, launches: [Launch]) -> List<Geodesic> {
   }
 
   List.filled_by(launches.size, index => Geodesic { launch: launches[index], fate: fates[index] })
-}
-
-// The best estimate of where the boundary is.
-pub fn Survey.middle_of(self, bracket: Bracket) -> Launch {
-  @paths[bracket.inner.path].launch.halfway_to(@paths[bracket.outer.path].launch)
 }

@@ -1,6 +1,9 @@
 import random
 import ./grid { Plan, Span }
 import ./samples { any_hole, any_launch, equatorial, one_view }
+import ./stretch { Gap }
+
+fn Survey.gaps(self) -> List<Gap> { @stretches.flat_map(stretch => stretch.gaps(@grid)) }
 
 // Launches in the equatorial plane.
 fn in_plane(radius: Span, speed: Span, x: Span) -> Plan {
@@ -12,28 +15,28 @@ test "refining over the starting radius finds the circular orbits of light" {
   radii = Span { first: 2.05, last: 4.6, count: 3 }
   plan = in_plane(radii, Span.single(1.0), Span.single(-90.0))
   survey = Survey.run(Hole(spin), Grid(Hole(spin), plan), Method { halvings: 24 })
-  expect survey.brackets.size == 1
+  expect survey.gaps().size == 1
 
   exact = 2.0 * (1.0 + (2.0 / 3.0 * (-spin).acos()).cos())
-  expect survey.middle_of(survey.brackets[0]).source.radius.is_near(exact, 1e-6)
+  expect survey.gaps()[0].middle().source.radius.is_near(exact, 1e-6)
 }
 
 test "refining over the speed finds where orbits give way to escape" {
   plan = in_plane(Span.single(8.0), Span { first: 0.42, last: 0.9, count: 2 }, Span.single(90.0))
   survey =
     Survey.run(Hole(0.0), Grid(Hole(0.0), plan), Method { limits: Limits { max_steps: 500 } })
-  expect survey.brackets.size == 1
+  expect survey.gaps().size == 1
 
-  bracket = survey.brackets[0]
+  bracket = survey.gaps()[0].bracket
   expect bracket.inner.outcome is :unfinished and bracket.outer.outcome is :escaped
-  expect survey.middle_of(bracket).source.speed.is_near(0.5, 1e-5)
+  expect survey.gaps()[0].middle().source.speed.is_near(0.5, 1e-5)
 }
 
 test "refining stops when no number lies between the two sides" {
   plan = in_plane(Span.single(6.0), Span.single(1.0), Span { first: 32.0, last: 64.0, count: 2 })
   survey = Survey.run(Hole(0.0), Grid(Hole(0.0), plan), Method { halvings: 255 })
   expect survey.paths.size == 2 + 52
-  expect survey.middle_of(survey.brackets[0]).aim.x.is_near(45.0, 1e-7)
+  expect survey.gaps()[0].middle().aim.x.is_near(45.0, 1e-7)
 }
 
 test "paths that run out of steps near the edge stay out of the shadow, and the boundary says so" {
@@ -41,9 +44,9 @@ test "paths that run out of steps near the edge stay out of the shadow, and the 
   survey = Survey.run(Hole(0.0), Grid(Hole(0.0), plan), Method { limits: Limits { max_steps: 70 } })
   expect survey.paths[1].fate.outcome is :escaped
 
-  bracket = survey.brackets[0]
+  bracket = survey.gaps()[0].bracket
   expect bracket.inner.outcome is :captured and bracket.outer.outcome is :unfinished
-  expect survey.middle_of(bracket).aim.x < 45.0
+  expect survey.gaps()[0].middle().aim.x < 45.0
 }
 
 type FewSteps = Int where 1 <= it <= 200
@@ -58,9 +61,10 @@ test "each side of a bracket is a path that really has that outcome" (
   limits = Limits { max_steps }
   survey = Survey.run(hole, grid, Method { limits, halvings: 3 })
   expect survey.paths[..9].map(path => path.launch) == grid.launches(0, grid.size)
-  expect survey.paths.size == 9 + 3 * survey.brackets.size
-  for bracket in survey.brackets {
-    for end in [bracket.inner, bracket.outer] {
+  expect survey.paths.size == 9 + 3 * survey.gaps().size
+  for Gap { bracket, inner, outer } in survey.gaps() {
+    for (end, launch) in [(bracket.inner, inner), (bracket.outer, outer)] {
+      expect survey.paths[end.path].launch == launch
       expect plain.follow(hole, survey.paths[end.path].launch, limits).outcome == end.outcome
     }
   }

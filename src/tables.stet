@@ -79,18 +79,22 @@ pub fn write_errors(survey: Survey, add: fn([u8]) fails io.Error) {
 
 pub fn write_boundary(survey: Survey, add: fn([u8]) fails io.Error) {
   add("radius,inclination,speed,x,y,inner,outer,inner_path,outer_path\n")
-  write_rows(survey.brackets.size, (edit sheet, row) => {
-    bracket = survey.brackets[row]
-    middle = survey.middle_of(bracket)
-    add_source(edit sheet, middle.source)
-    sheet.float(middle.aim.x)
-    sheet.float(middle.aim.y)
-    sheet.word(bracket.inner.outcome.name)
-    sheet.word(bracket.outer.outcome.name)
-    sheet.int(bracket.inner.path)
-    sheet.int(bracket.outer.path)
-    sheet.end_row()
-  }, add)
+  for stretch in survey.stretches {
+    var sheet = Sheet()
+    for gap in stretch.gaps(survey.grid) {
+      (bracket, middle) = (gap.bracket, gap.middle())
+      add_source(edit sheet, middle.source)
+      sheet.float(middle.aim.x)
+      sheet.float(middle.aim.y)
+      sheet.word(bracket.inner.outcome.name)
+      sheet.word(bracket.outer.outcome.name)
+      sheet.int(bracket.inner.path)
+      sheet.int(bracket.outer.path)
+      sheet.end_row()
+    }
+
+    add(sheet.text)
+  }
 }
 
 pub fn write_outline(survey: Survey, curves: [Curve], add: fn([u8]) fails io.Error) {
@@ -98,10 +102,8 @@ pub fn write_outline(survey: Survey, curves: [Curve], add: fn([u8]) fails io.Err
   for number, curve in curves {
     var sheet = Sheet()
     for point in curve.points {
-      middle = survey.middle_of(point)
+      middle = point.middle
       impact = middle.impact(survey.hole)
-      (inner, outer) =
-        (survey.paths[point.inner.path].launch, survey.paths[point.outer.path].launch)
       add_source(edit sheet, middle.source)
       sheet.int(number)
       sheet.float(middle.aim.x)
@@ -110,8 +112,8 @@ pub fn write_outline(survey: Survey, curves: [Curve], add: fn([u8]) fails io.Err
         if length is some(known) { sheet.float(known) } else { sheet.word("") }
       }
 
-      sheet.float((outer.aim.x - inner.aim.x).hypot(outer.aim.y - inner.aim.y))
-      sheet.word(point.outer.outcome.name)
+      sheet.float(point.gap)
+      sheet.word(point.outer.name)
       sheet.end_row()
     }
 
