@@ -90,7 +90,7 @@ pub data View { source: Source, xs: Span, ys: Span }
 // Launches are numbered with x changing fastest, and then y, speed, inclination and radius. So the
 // launches of a view are next to each other.
 pub type Grid {
-  pub readonly views: List<View>,
+  pub readonly views: Frozen<List<View>>,
   pub readonly size: Size,
   pub readonly columns: Count,
   pub readonly rows: Count,
@@ -123,7 +123,7 @@ pub fn Grid.new(hole: Hole, plan: Plan) -> Grid {
     View { source, xs: x.span(hole, source), ys: y.span(hole, source) }
   })
 
-  Grid { views, size, columns: x.count(), rows: y.count(), counts }
+  Grid { views: Frozen.of(views), size, columns: x.count(), rows: y.count(), counts }
 }
 
 pub fn Grid.launch(self, index: Int) -> Launch {

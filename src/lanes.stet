@@ -1,12 +1,11 @@
 // The fast integrator. Each SIMD lane follows one path with its own step size, and takes the next
 // path as soon as that one ends, even if it's from a later batch.
 import masks
-import parallel
 import ./bank { Bank }
 import ./fate { Fate, judge }
 import ./flight { Flight, Limits }
 import ./kerr { Hole }
-import ./launch { Launch }
+import ./launch { Batch, Launch }
 import ./plain
 import ./row { Lane, LaneSet, all_lanes, lane_count, only }
 
@@ -19,59 +18,66 @@ data Job { batch: Int = 0, index: Int = 0, retries: u8 = 0 }
 
 data Team { bank: Bank, jobs: [Job; lane_count] = [Job {}; lane_count], busy: LaneSet = 0 }
 
-type Batch {
-  launches: List<Launch>,
+type Entry {
+  batch: Batch,
   fates: List<Fate?> = [],  // One for each launch that has started, which is none until it ends.
   ended: Int = 0,
 }
 
 // One core's lanes, and the batches that are on their way through them.
-pub type Lanes {
+type Lanes {
   hole: Hole,
   limits: Limits,
   settled: Team,
   unsettled: Team,
-  batches: Deque<Batch> = Deque(),
+  entries: Deque<Entry> = Deque(),
   collected: Int = 0,  // How many batches have left.
   started: Int = 0,    // How many batches have had all of their launches started.
 }
 
-pub fn Lanes.new(hole: Hole, limits: Limits) -> Lanes {
+fn Lanes.new(hole: Hole, limits: Limits) -> Lanes {
   team = Team { bank: Bank(hole, limits) }
   Lanes { hole, limits, settled: team, unsettled: team }
 }
 
-pub fn Lanes.add(edit self, take launches: List<Launch>) {
-  require not launches.is_empty()
+fn Lanes.add(edit self, take batch: Batch) {
+  require not batch.launches.is_empty()
 
-  var batch = Batch { launches }
-  batch.fates.reserve(batch.launches.size)
-  @batches.push_back(batch)
+  var entry = Entry { batch }
+  entry.fates.reserve(entry.batch.launches.size)
+  @entries.push_back(entry)
 }
 
 // Whether any launch is still waiting for a lane.
-pub fn Lanes.has_waiting(self) -> Bool { @started < @collected + @batches.size }
+fn Lanes.has_waiting(self) -> Bool { @started < @collected + @entries.size }
 
-// Removes the oldest batch if all of its paths have ended, and returns its launches and their
-// fates.
-pub fn Lanes.collect(edit self) -> (List<Launch>, List<Fate>)? {
-  if not (@batches.first() is some(oldest) and oldest.ended == oldest.launches.size) { return none }
+// Whether a lane is idle, with no launch to give it.
+fn Lanes.has_room(self) -> Bool { @has_room_in(@settled, @unsettled) }
 
-  Batch { launches, fates, .. } = try @batches.pop_front()
-  @collected += 1
-  (launches, fates.map(fate => fate else panic("a path that has ended has a fate")))
+inline fn Lanes.has_room_in(self, one: Team, other: Team) -> Bool {
+  (one.busy & other.busy) != all_lanes and not @has_waiting()
 }
 
-// Steps the lanes for a while. It returns early once the last waiting launch has started, so that
-// the caller can add more before a lane stands idle.
-pub simd fn Lanes.fly(edit self) {
+// Removes the oldest batch if all of its paths have ended, and returns it with their fates.
+fn Lanes.collect(edit self) -> (Batch, List<Fate>)? {
+  oldest = try @entries.first()
+  if oldest.ended < oldest.batch.launches.size { return none }
+
+  Entry { batch, fates, .. } = @entries.remove(0)
+  @collected += 1
+  (batch, fates.map(fate => fate else panic("a path that has ended has a fate")))
+}
+
+// Steps the lanes for a while. It returns early when they run out of launches, so that the caller
+// can add more.
+simd fn Lanes.fly(edit self) {
   // Only a `simd fn`'s own variables are aligned to cache lines, which makes a step 4% faster.
   var one = copy @settled, other = copy @unsettled
-  had_waiting = @has_waiting()
+  had_room = @has_room()
   for _ in 0..steps_per_call {
     @take_turn(edit one, edit other)
     @take_turn(edit other, edit one)
-    if (one.busy | other.busy) == 0 or had_waiting != @has_waiting() { break }
+    if (one.busy | other.busy) == 0 or had_room != @has_room_in(one, other) { break }
   }
 
   (@settled, @unsettled) = (one, other)
@@ -105,9 +111,9 @@ fn Lanes.serve(edit self, edit team: Team, lane: Lane) {
       :go_on => return
       :retry => @start(edit team, lane, Job { ..job, retries: job.retries + 1 })
       :done(fate) => {
-        edit batch = @batches[job.batch - @collected]
-        batch.fates[job.index] = fate
-        batch.ended += 1
+        edit entry = @entries[job.batch - @collected]
+        entry.fates[job.index] = fate
+        entry.ended += 1
         team.busy &= ~only(lane)
       }
     }
@@ -117,37 +123,65 @@ fn Lanes.serve(edit self, edit team: Team, lane: Lane) {
 }
 
 fn Lanes.next_job(edit self) -> Job {
-  edit batch = @batches[@started - @collected]
-  job = Job { batch: @started, index: batch.fates.size }
-  batch.fates.push(none)
-  if batch.fates.size == batch.launches.size { @started += 1 }
+  edit entry = @entries[@started - @collected]
+  job = Job { batch: @started, index: entry.fates.size }
+  entry.fates.push(none)
+  if entry.fates.size == entry.batch.launches.size { @started += 1 }
   job
 }
 
 fn Lanes.start(self, edit team: Team, lane: Lane, job: Job) {
-  launch = @batches[job.batch - @collected].launches[job.index]
+  launch = @entries[job.batch - @collected].batch.launches[job.index]
   team.bank.load(lane, Flight(@hole, launch, @limits.tolerance, job.retries))
   team.jobs[lane] = job
   team.busy |= only(lane)
 }
 
-fn follow_batch(hole: Hole, launches: [Launch], limits: Limits) -> List<Fate> {
+// Follows the batches that `next` gives, and passes each to `finish` with its fates, in order.
+// `next` is told whether all the lanes are idle, and if it then gives none, this returns.
+pub fn follow<E>(
+  hole: Hole,
+  limits: Limits,
+  next: fn(Bool) -> Batch?,
+  finish: fn(Batch, take List<Fate>) fails E,
+) {
   var lanes = Lanes(hole, limits)
-  lanes.add(launches)
   loop {
+    if lanes.has_room() {
+      match next(lanes.entries.is_empty()) {
+        some(batch) => lanes.add(batch)
+        none => if lanes.entries.is_empty() { return }
+      }
+    }
+
     lanes.fly()
-    if lanes.collect() is some((_, fates)) { return fates }
+    while lanes.collect() is some((batch, fates)) { finish(batch, fates) }
   }
 }
 
-// Lanes stand idle at the end of each batch, so a batch has to be several times their number.
-const min_batch_size = 8 * lane_count
-const max_batches = 64
+pub type BatchSize = Size where it >= 1
 
-// Returns each launch's fate, in order. It uses all of the processor's cores.
-pub fn follow_all(hole: Hole, launches: [Launch], limits: Limits) -> List<Fate> {
+// Returns each launch's fate, in order. It states what `follow` does, however the work is cut up.
+pub fn follow_all(
+  hole: Hole,
+  launches: [Launch],
+  limits: Limits,
+  batch_size: BatchSize,
+) -> List<Fate> {
   tested claim same as plain.follow_all
 
-  batches = launches.chunks(max(min_batch_size, launches.size.ceil_div(max_batches))).list()
-  parallel.map(batches, batch => follow_batch(hole, batch, limits)).join([])
+  var fates = List<Fate>(), first_path = 0
+  follow(
+    hole,
+    limits,
+    _ => {
+      if first_path == launches.size { return none }
+      batch = Batch { first_path, launches: launches[first_path..].first_items(batch_size) }
+      first_path += batch.launches.size
+      batch
+    },
+    (_, take ended) => fates.append(ended),
+  )
+
+  fates
 }

@@ -18,7 +18,8 @@ test "the lanes give exactly the plain integrator's fates" (
   hole = any_hole(edit rng)
   launches = List.filled_by(count, _ => any_launch(edit rng, hole))
   limits = Limits { tolerance: 0.1.powi(digits), max_steps, retries }
-  expect follow_all(hole, launches, limits) == plain.follow_all(hole, launches, limits)
+  expect follow_all(hole, launches, limits, 1 + rng.below(40))
+    == plain.follow_all(hole, launches, limits)
 }
 
 test "paths of every outcome, and retries, share the lanes without affecting each other" {
@@ -28,7 +29,7 @@ test "paths of every outcome, and retries, share the lanes without affecting eac
   launches[100] = equatorial(20.0, -5.438)  // This one grazes the horizon, and drifts twice.
   launches[200] = equatorial(20.0, -5.42)   // This one needs a second attempt.
   limits = Limits { max_steps: 600, retries: 1 }
-  fates = follow_all(hole, launches, limits)
+  fates = follow_all(hole, launches, limits, 20)
   expect fates == plain.follow_all(hole, launches, limits)
   expect Outcome.all.all(outcome => fates.any(fate => fate.outcome == outcome))
   expect fates.any(fate => fate.retries == 1 and fate.outcome is not :unreliable)
@@ -36,7 +37,7 @@ test "paths of every outcome, and retries, share the lanes without affecting eac
 
 test "a lane whose numbers overflow leaves its neighbors alone" {
   good = equatorial(20.0, 30.0)
-  fates = follow_all(Hole(0.9), [good, equatorial(1e200, 5.0, 5.0), good], Limits {})
+  fates = follow_all(Hole(0.9), [good, equatorial(1e200, 5.0, 5.0), good], Limits {}, 3)
   alone = plain.follow(Hole(0.9), good, Limits {})
   expect fates[0] == alone and fates[1].outcome is :unreliable and fates[2] == alone
 }

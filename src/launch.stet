@@ -15,6 +15,9 @@ pub data Aim { x: F64, y: F64 }
 
 pub data Launch { source: Source, aim: Aim }
 
+// The launches of some paths that are numbered in a row.
+pub data Batch { first_path: Int, launches: List<Launch> }
+
 Source is vector
 Aim is vector
 Launch is vector

@@ -4,11 +4,8 @@ import io
 import ./flight { Limits, MaxSteps, Tolerance }
 import ./grid { Count, Field, Grid, Plan, Span }
 import ./kerr { Hole, Mass, Spin }
-import ./outline { Curve }
-import ./picture
-import ./summary { describe }
+import ./reports
 import ./survey { Integrator, Method, Survey }
-import ./tables
 
 // Follows light rays and particles around a spinning black hole, and maps which are captured.
 // A SPAN is one number, or FIRST:LAST:COUNT. Angles are in degrees, and G = c = 1.
@@ -56,30 +53,6 @@ fn Options.method(self) -> Method {
   Method { limits, integrator: @integrator, halvings: @refine }
 }
 
-// The summary is removed first and saved last, so a folder that has one holds a whole set of
-// reports.
-fn save_reports(survey: Survey, curves: [Curve], summary: Str, folder: Path) {
-  // Runs that share a folder take turns, so that its files are all from one of them.
-  _lock = io.lock("{folder}/")
-  io.remove("{folder}/summary.txt")
-  io.save_with("{folder}/paths.csv", add => tables.write_paths(survey, add))
-  io.save_with("{folder}/errors.csv", add => tables.write_errors(survey, add))
-  io.save_with("{folder}/boundary.csv", add => tables.write_boundary(survey, add))
-  io.save_with("{folder}/outline.csv", add => tables.write_outline(survey, curves, add))
-  io.save_with("{folder}/orbits.csv", add => tables.write_orbits(survey, add))
-  io.save_with("{folder}/shadow.svg", add => picture.draw(survey, curves, add))
-  io.save("{folder}/summary.txt", summary)
-}
-
-fn run(hole: Hole, take grid: Grid, method: Method, folder: Path) {
-  io.make_folders(folder)  // If this fails, it's better to find out before the work than after it.
-  survey = Survey.run(hole, grid, method)
-  curves = outline.curves(survey.grid, survey.stretches)
-  summary = describe(survey, curves)
-  save_reports(survey, curves, summary, folder)
-  io.write_stdout(summary)
-}
-
 fn main() -> u8 {
   options = cli.read<Options>("geodesics") catch e { return cli.report(e) }
   hole = Hole(options.spin, options.mass)
@@ -87,7 +60,8 @@ fn main() -> u8 {
     return cli.report(cli.invalid("geodesics", problem.message))
   }
 
-  run(hole, grid, options.method(), options.out.path()) catch e {
+  survey = Survey(hole, grid, options.method())
+  io.write_stdout(reports.save(survey, options.out.path())) catch e {
     return io.report(1, "geodesics: {e}")
   }
 

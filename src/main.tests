@@ -2,7 +2,7 @@
 import csv
 import random
 import server/scenarios { check_concurrent, read_file, run_command, write_file }
-import ./reference/reports { plain_reports }
+import ./reference/reports as reference { plain_reports }
 import ./launch { Source }
 import ./samples { any_hole, any_plan, one_view }
 

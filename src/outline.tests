@@ -3,7 +3,7 @@ import ./grid { Plan, Span }
 import ./kerr { Hole }
 import ./launch { Impact, Source }
 import ./reference/survey as plain_survey { each_neighbors }
-import ./samples { one_view }
+import ./samples { one_view, surveyed }
 import ./survey { Method, Survey }
 
 type Few = Int where 1 <= it <= 5
@@ -57,7 +57,7 @@ test "for any pattern of capture, the curves pass each edge of it once, in order
 
 fn shadow(hole: Hole, inclination: F64) -> List<Impact> {
   grid = Grid(hole, one_view(Source { radius: 1000.0, inclination, speed: 1.0 }, 7))
-  survey = Survey.run(hole, grid, Method { halvings: 18 })
+  (survey, _) = surveyed(hole, grid, Method { halvings: 18 })
   found = curves(survey.grid, survey.stretches)
   expect found.size == 1 and found[0].points.size > 10
   expect found[0].points.first() == found[0].points.last()

@@ -1,5 +1,6 @@
 import ./grid { Grid, Plan, Span }
 import ./kerr { Hole }
+import ./samples { surveyed }
 import ./survey { Method }
 
 fn drawn(radius: Span, x: Span, y: Span) -> Text {
@@ -11,7 +12,7 @@ fn drawn(radius: Span, x: Span, y: Span) -> Text {
     y: :given(y),
   }
 
-  survey = Survey.run(Hole(0.0), Grid(Hole(0.0), plan), Method { halvings: 3 })
+  (survey, _) = surveyed(Hole(0.0), Grid(Hole(0.0), plan), Method { halvings: 3 })
   var svg = ""
   draw(survey, outline.curves(survey.grid, survey.stretches), part => svg.add(part.utf8_lossy()))
   svg

@@ -1,8 +1,11 @@
 // Generated holes and launches, for the tests of several modules.
 import random
-import ./grid { Count, Field, Plan, Span }
+import ./fate { Fate }
+import ./grid { Count, Field, Grid, Plan, Span }
 import ./kerr { Hole }
-import ./launch { Aim, Launch, Source }
+import ./lanes
+import ./launch { Aim, Batch, Launch, Source }
+import ./survey { Method, Survey }
 
 fn between(edit rng: random.Rng, low: F64, high: F64) -> F64 { low + (high - low) * rng.float() }
 
@@ -65,4 +68,24 @@ pub fn any_plan(edit rng: random.Rng, hole: Hole) -> Plan {
     x: any_field(edit rng, resolution),
     y: any_field(edit rng, resolution),
   }
+}
+
+pub data Geodesic { launch: Launch, fate: Fate }
+
+// Carries out a survey, with as many batches out at once as it allows. Returns its paths too.
+pub fn surveyed(hole: Hole, take grid: Grid, method: Method) -> (Survey, List<Geodesic>) {
+  var survey = Survey(hole, grid, method), paths = List<Geodesic>()
+  while not survey.is_complete() {
+    var batches = List<Batch>()
+    while survey.next_batch() is some(batch) { batches.push(batch) }
+
+    for Batch { first_path, launches } in batches {
+      expect first_path == paths.size
+      fates = lanes.follow_all(hole, launches, method.limits, launches.size)
+      survey.record(fates)
+      for index, fate in fates { paths.push(Geodesic { launch: launches[index], fate }) }
+    }
+  }
+
+  (survey, paths)
 }

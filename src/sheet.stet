@@ -2,7 +2,13 @@
 
 pub type Sheet { pub readonly text: Text = "" }
 
-pub fn Sheet.new() -> Sheet { Sheet {} }
+pub fn Sheet.new(expected_bytes: Size = 0) -> Sheet {
+  var sheet = Sheet {}
+  sheet.text.reserve(expected_bytes)
+  sheet
+}
+
+pub fn Sheet.into_text(take self) -> Text { take @text }
 
 // Each cell is followed by a comma, until `end_row` replaces the last one.
 pub fn Sheet.word(edit self, word: Str) { @text.add("{word},") }

@@ -1,81 +1,110 @@
-// Follows every path of a grid, and then more paths along the boundaries between their outcomes.
+// Decides which paths to follow: those of the grid, and then more along the boundaries between
+// their outcomes. It hands them out in batches, and keeps what the reports need of their fates.
 import ./census { Census }
 import ./chart { Chart, Look }
 import ./fate { Fate }
 import ./flight { Limits }
 import ./grid { Grid }
 import ./kerr { Hole }
-import ./lanes
-import ./launch { Launch }
-import ./plain
+import ./launch { Batch, Launch }
 import ./stretch { Stretch, max_stretch_size }
 
 pub type Integrator = lanes | plain
 
 pub data Method { limits: Limits = Limits {}, integrator: Integrator = :lanes, halvings: u8 = 16 }
 
-pub data Geodesic { launch: Launch, fate: Fate }
+// A batch should fill a core's lanes, and there should be enough for the cores to share evenly.
+fn batch_size(paths: Int) -> Size { (paths / 512).clamp(16, max_stretch_size) }
 
 pub type Survey {
   pub readonly hole: Hole,
   pub readonly grid: Grid,
   pub readonly method: Method,
-  pub readonly paths: List<Geodesic>,  // By number. The grid's come first, in its own order.
-  pub readonly census: Census,
-  pub readonly chart: Chart,
-  pub readonly stretches: List<Stretch>,
+  pub readonly census: Census = Census(),
+  pub readonly chart: Chart = Chart(),
+  pub readonly stretches: List<Stretch> = [],  // There are none until the whole grid is recorded.
+  pub readonly handed_out: Int = 0,            // In paths.
+  pub readonly recorded: Int = 0,
+  turns: Int = 0,                 // The stretches take turns to be halved.
+  awaited: Deque<Int> = Deque(),  // The stretches whose batches are out, oldest first.
 }
 
-pub fn Survey.run(hole: Hole, take grid: Grid, method: Method) -> Survey {
-  var paths = method.follow(hole, grid.launches(0, grid.size))
-  var chart = Chart()
-  for path in paths { chart.push(Look.of(path.fate)) }
+pub fn Survey.new(hole: Hole, take grid: Grid, method: Method) -> Survey {
+  Survey { hole, grid, method }
+}
 
-  var stretches = List<Stretch>()
-  chart.each_bracket(grid, bracket => {
-    if stretches.is_empty() or stretches[stretches.size - 1].size == max_stretch_size {
-      stretches.push(Stretch())
+// Paths are numbered in the order that they're handed out, so the grid's come first. Returns none
+// if there are no more, or if the next depends on fates that aren't recorded yet.
+pub fn Survey.next_batch(edit self) -> Batch? {
+  first_path = @handed_out
+  launches = if first_path < @grid.size {
+    @grid.launches(first_path, min(batch_size(@grid.size), @grid.size - first_path))
+  } else {
+    try @next_middles()
+  }
+
+  @handed_out += launches.size
+  Batch { first_path, launches }
+}
+
+// A stretch only waits for its own last halving, so the cores needn't stop between rounds.
+fn Survey.next_middles(edit self) -> List<Launch>? {
+  while @has_turns_left() {
+    stretch = @turns % @stretches.size
+    if @awaited.first() == stretch { return none }
+
+    @turns += 1
+    middles = @stretches[stretch].middles(@grid)
+    if not middles.is_empty() {
+      @awaited.push_back(stretch)
+      return middles
     }
+  }
 
-    stretches[stretches.size - 1].push(bracket)
+  none
+}
+
+fn Survey.has_turns_left(self) -> Bool { @turns < @stretches.size * @method.halvings }
+
+pub fn Survey.is_complete(self) -> Bool {
+  @recorded == @handed_out and @recorded >= @grid.size and not @has_turns_left()
+}
+
+// Takes the fates of the oldest batch that's out.
+pub fn Survey.record(edit self, fates: [Fate]) {
+  if @awaited.pop_front() is some(stretch) {
+    @census.add_refining(fates)
+    @stretches[stretch].halve(@recorded, fates)
+  } else {
+    @record_grid(fates)
+  }
+
+  @recorded += fates.size
+  if @recorded == @grid.size { @stretches = find_stretches(@grid, @chart) }
+}
+
+fn Survey.record_grid(edit self, fates: [Fate]) {
+  for fate in fates { @chart.push(Look.of(fate)) }
+
+  var start = 0
+  while start < fates.size {
+    view = @grid.view_of(@recorded + start)
+    end = min(fates.size, (view + 1) * @grid.view_size() - @recorded)
+    @census.add_grid(view, fates[start..end])
+    start = end
+  }
+}
+
+fn find_stretches(grid: Grid, chart: Chart) -> List<Stretch> {
+  var count = 0
+  chart.each_bracket(grid, _ => { count += 1 })
+
+  size = batch_size(count)
+  var stretches = List.filled(count.ceil_div(size), Stretch()), index = 0
+  chart.each_bracket(grid, bracket => {
+    stretches[index / size].push(bracket)
+    index += 1
   })
 
-  for _ in 0..method.halvings { method.halve(hole, grid, edit paths, edit stretches) }
-
-  var census = Census()
-  for view in 0..grid.views.size {
-    census.add_grid(
-      view,
-      paths[view * grid.view_size()..][..grid.view_size()].map(path => path.fate),
-    )
-  }
-
-  census.add_refining(paths[grid.size..].map(path => path.fate))
-  Survey { hole, grid, method, paths, census, chart, stretches }
-}
-
-// Follows the middle of every bracket at once, so that there are enough paths to fill the lanes.
-fn Method.halve(
-  self,
-  hole: Hole,
-  grid: Grid,
-  edit paths: List<Geodesic>,
-  edit stretches: [Stretch],
-) {
-  batches = stretches.map(stretch => stretch.middles(grid))
-  var first = paths.size
-  paths.append(@follow(hole, batches.join([])))
-  for index, batch in batches {
-    stretches[index].halve(first, paths[first..][..batch.size].map(path => path.fate))
-    first += batch.size
-  }
-}
-
-fn Method.follow(self, hole: Hole, launches: [Launch]) -> List<Geodesic> {
-  fates = match @integrator {
-    :lanes => lanes.follow_all(hole, launches, @limits)
-    :plain => plain.follow_all(hole, launches, @limits)
-  }
-
-  List.filled_by(launches.size, index => Geodesic { launch: launches[index], fate: fates[index] })
+  stretches
 }

@@ -1,6 +1,7 @@
 import random
 import ./grid { Plan, Span }
-import ./samples { any_hole, any_launch, equatorial, one_view }
+import ./plain
+import ./samples { any_hole, any_launch, equatorial, one_view, surveyed }
 import ./stretch { Gap }
 
 fn Survey.gaps(self) -> List<Gap> { @stretches.flat_map(stretch => stretch.gaps(@grid)) }
@@ -14,7 +15,7 @@ test "refining over the starting radius finds the circular orbits of light" {
   spin = each(0.0, 0.6, -0.9)
   radii = Span { first: 2.05, last: 4.6, count: 3 }
   plan = in_plane(radii, Span.single(1.0), Span.single(-90.0))
-  survey = Survey.run(Hole(spin), Grid(Hole(spin), plan), Method { halvings: 24 })
+  (survey, _) = surveyed(Hole(spin), Grid(Hole(spin), plan), Method { halvings: 24 })
   expect survey.gaps().size == 1
 
   exact = 2.0 * (1.0 + (2.0 / 3.0 * (-spin).acos()).cos())
@@ -23,8 +24,8 @@ test "refining over the starting radius finds the circular orbits of light" {
 
 test "refining over the speed finds where orbits give way to escape" {
   plan = in_plane(Span.single(8.0), Span { first: 0.42, last: 0.9, count: 2 }, Span.single(90.0))
-  survey =
-    Survey.run(Hole(0.0), Grid(Hole(0.0), plan), Method { limits: Limits { max_steps: 500 } })
+  (survey, _) =
+    surveyed(Hole(0.0), Grid(Hole(0.0), plan), Method { limits: Limits { max_steps: 500 } })
   expect survey.gaps().size == 1
 
   bracket = survey.gaps()[0].bracket
@@ -34,15 +35,16 @@ test "refining over the speed finds where orbits give way to escape" {
 
 test "refining stops when no number lies between the two sides" {
   plan = in_plane(Span.single(6.0), Span.single(1.0), Span { first: 32.0, last: 64.0, count: 2 })
-  survey = Survey.run(Hole(0.0), Grid(Hole(0.0), plan), Method { halvings: 255 })
-  expect survey.paths.size == 2 + 52
+  (survey, paths) = surveyed(Hole(0.0), Grid(Hole(0.0), plan), Method { halvings: 255 })
+  expect paths.size == 2 + 52
   expect survey.gaps()[0].middle().aim.x.is_near(45.0, 1e-7)
 }
 
 test "paths that run out of steps near the edge stay out of the shadow, and the boundary says so" {
   plan = in_plane(Span.single(6.0), Span.single(1.0), Span { first: 0.0, last: 180.0, count: 2 })
-  survey = Survey.run(Hole(0.0), Grid(Hole(0.0), plan), Method { limits: Limits { max_steps: 70 } })
-  expect survey.paths[1].fate.outcome is :escaped
+  (survey, paths) =
+    surveyed(Hole(0.0), Grid(Hole(0.0), plan), Method { limits: Limits { max_steps: 70 } })
+  expect paths[1].fate.outcome is :escaped
 
   bracket = survey.gaps()[0].bracket
   expect bracket.inner.outcome is :captured and bracket.outer.outcome is :unfinished
@@ -59,13 +61,13 @@ test "each side of a bracket is a path that really has that outcome" (
   hole = any_hole(edit rng)
   grid = Grid(hole, one_view(any_launch(edit rng, hole).source, 3))
   limits = Limits { max_steps }
-  survey = Survey.run(hole, grid, Method { limits, halvings: 3 })
-  expect survey.paths[..9].map(path => path.launch) == grid.launches(0, grid.size)
-  expect survey.paths.size == 9 + 3 * survey.gaps().size
+  (survey, paths) = surveyed(hole, grid, Method { limits, halvings: 3 })
+  expect paths[..9].map(path => path.launch) == grid.launches(0, grid.size)
+  expect paths.size == 9 + 3 * survey.gaps().size
   for Gap { bracket, inner, outer } in survey.gaps() {
     for (end, launch) in [(bracket.inner, inner), (bracket.outer, outer)] {
-      expect survey.paths[end.path].launch == launch
-      expect plain.follow(hole, survey.paths[end.path].launch, limits).outcome == end.outcome
+      expect paths[end.path].launch == launch
+      expect plain.follow(hole, paths[end.path].launch, limits).outcome == end.outcome
     }
   }
 }

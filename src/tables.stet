@@ -1,28 +1,11 @@
 // The survey's CSV files. README.md explains their columns.
 import io
-import parallel
-import ./launch { Source }
+import ./fate { Fate }
+import ./kerr { Hole }
+import ./launch { Batch, Launch, Source }
 import ./outline { Curve }
 import ./sheet { Sheet }
 import ./survey { Survey }
-
-// A long table is formatted on all cores, a block of rows at a time.
-const rows_per_block = 65_536
-const rows_per_task = 512
-
-fn write_rows(count: Size, row: pure fn(edit Sheet, Int), add: fn([u8]) fails io.Error) {
-  for block in 0..count by rows_per_block {
-    tasks = min(rows_per_block, count - block).ceil_div(rows_per_task)
-    sheets = parallel.filled_by(tasks, task => {
-      first = block + task * rows_per_task
-      var sheet = Sheet()
-      for index in first..min(first + rows_per_task, count) { row(edit sheet, index) }
-      sheet
-    })
-
-    for sheet in sheets { add(sheet.text) }
-  }
-}
 
 fn add_source(edit sheet: Sheet, source: Source) {
   sheet.float(source.radius)
@@ -30,24 +13,20 @@ fn add_source(edit sheet: Sheet, source: Source) {
   sheet.float(source.speed)
 }
 
-const path_heading: Text =
+pub const path_heading: Text =
   "path,stage,radius,inclination,speed,x,y,outcome,orbits,turns,last_radius,"
     + "energy,angular_momentum,carter,energy_drift,angular_momentum_drift,carter_drift,steps,retries\n"
 
-fn add_path(edit sheet: Sheet, survey: Survey, path: Int) {
-  (launch, fate) = (survey.paths[path].launch, survey.paths[path].fate)
-
+fn add_path(edit sheet: Sheet, hole: Hole, launch: Launch, fate: Fate) {
   // By convention, a particle's constants are given per unit of its rest mass.
   unit = if fate.constants.rest_mass > 0.0 { fate.constants.rest_mass } else { 1.0 }
-  sheet.int(path)
-  sheet.word(if path < survey.grid.size { "grid" } else { "refinement" })
   add_source(edit sheet, launch.source)
   sheet.float(launch.aim.x)
   sheet.float(launch.aim.y)
   sheet.word(fate.outcome.name)
   sheet.int(fate.whole_orbits())
   sheet.float(fate.turns)
-  sheet.float(survey.hole.mass / fate.last_u)
+  sheet.float(hole.mass / fate.last_u)
   sheet.float(fate.constants.energy / unit)
   sheet.float(fate.constants.angular_momentum / unit)
   sheet.float(fate.constants.carter / (unit * unit))
@@ -59,22 +38,24 @@ fn add_path(edit sheet: Sheet, survey: Survey, path: Int) {
   sheet.end_row()
 }
 
-pub fn write_paths(survey: Survey, add: fn([u8]) fails io.Error) {
-  add(path_heading)
-  write_rows(survey.paths.size, (edit sheet, path) => add_path(edit sheet, survey, path), add)
-}
+const usual_row_bytes = 288
 
-// The paths that were retried, ran out of steps or are unreliable.
-pub fn write_errors(survey: Survey, add: fn([u8]) fails io.Error) {
-  var doubtful = List<Int>()
-  for number, path in survey.paths {
-    if path.fate.retries > 0 or path.fate.outcome is :unfinished | :unreliable {
-      doubtful.push(number)
+// One batch's part of paths.csv and of errors.csv.
+pub data PathRows { count: Size, all: Text, doubtful: Text }
+
+pub fn path_rows(hole: Hole, grid_size: Size, batch: Batch, fates: [Fate]) -> PathRows {
+  var sheet = Sheet(fates.size * usual_row_bytes), doubtful = ""
+  for index, fate in fates {
+    (path, start) = (batch.first_path + index, sheet.text.size)
+    sheet.int(path)
+    sheet.word(if path < grid_size { "grid" } else { "refinement" })
+    add_path(edit sheet, hole, batch.launches[index], fate)
+    if fate.retries > 0 or fate.outcome is :unfinished | :unreliable {
+      doubtful.add(sheet.text[start..])
     }
   }
 
-  add(path_heading)
-  write_rows(doubtful.size, (edit sheet, row) => add_path(edit sheet, survey, doubtful[row]), add)
+  PathRows { count: fates.size, all: sheet.into_text(), doubtful }
 }
 
 pub fn write_boundary(survey: Survey, add: fn([u8]) fails io.Error) {

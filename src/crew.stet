@@ -1,0 +1,112 @@
+// Runs a survey on all cores. Each one follows batches and formats their rows, and the batches are
+// then recorded and saved in order. So the reports don't depend on which core did what, and only
+// the paths that are under way are in memory.
+import cores
+import tasks
+import ./fate { Fate }
+import ./kerr { Hole }
+import ./lanes
+import ./launch { Batch }
+import ./plain
+import ./row { lane_count }
+import ./survey { Method, Survey }
+import ./tables { PathRows }
+
+// How far the cores may get ahead of a slow path or a slow disk, in paths for each core.
+const default_lead_per_core = 2048
+
+const changed = tasks.Notify.new()
+
+data Finished { fates: List<Fate>, rows: PathRows }
+
+type Agenda {
+  survey: Survey,
+  max_lead: Int,
+  early: Map<Int, Finished> = Map(),  // By first path. Each is waiting for an earlier batch.
+  unsaved: Deque<PathRows> = Deque(),
+  saved: Int = 0,  // In paths, counting those that are being saved now.
+  is_saving: Bool = false,
+}
+
+locked port Board = Agenda { next_batch, is_complete, hand_in, next_to_save, take_survey }
+
+fn Agenda.next_batch(edit self) -> Batch? {
+  if @survey.handed_out - @saved >= @max_lead { none } else { @survey.next_batch() }
+}
+
+fn Agenda.is_complete(self) -> Bool { @survey.is_complete() }
+
+// Returns true if it's now the caller's turn to save. Only one core saves at a time, and the others
+// leave their rows for it and carry on.
+fn Agenda.hand_in(edit self, first_path: Int, take finished: Finished) -> Bool {
+  @early[first_path] = finished
+  while @early.swap_remove(@survey.recorded) is some(next) {
+    Finished { fates, rows } = take next
+    @survey.record(fates)
+    @unsaved.push_back(rows)
+  }
+
+  changed.wake_all()
+  not replace(edit @is_saving, true)
+}
+
+// The caller's turn ends when this returns none.
+fn Agenda.next_to_save(edit self) -> PathRows? {
+  @is_saving = not @unsaved.is_empty()
+  rows = try @unsaved.pop_front()
+  @saved += rows.count
+  changed.wake_all()
+  rows
+}
+
+fn Agenda.take_survey(edit self) -> Survey {
+  replace(edit @survey, Survey(@survey.hole, @survey.grid, @survey.method))
+}
+
+// Returns none once the survey is complete, or has been canceled.
+fn wait_for_batch() -> Batch? {
+  var batch: Batch? = none
+  _ = changed.wait_until(() => {
+    batch = Board.next_batch()
+    batch is not none or Board.is_complete()
+  })
+
+  batch
+}
+
+fn follow_batches<E>(hole: Hole, method: Method, finish: fn(Batch, take List<Fate>) fails E) {
+  match method.integrator {
+    :lanes => lanes.follow(
+      hole,
+      method.limits,
+      is_idle => if is_idle { wait_for_batch() } else { Board.next_batch() },
+      finish,
+    )
+    :plain => while wait_for_batch() is some(batch) {
+      finish(batch, plain.follow_all(hole, batch.launches, method.limits))
+    }
+  }
+}
+
+// Follows all of a survey's paths, and passes their rows to `save`, in order and one call at a
+// time.
+pub fn complete<E: Copy>(
+  edit survey: Survey,
+  max_cores: Int,
+  lead_per_core: Int = default_lead_per_core,
+  save: concurrent fn(PathRows) fails E,
+) {
+  (hole, method, grid_size) = (survey.hole, survey.method, survey.grid.size)
+  core_count = min(max_cores, grid_size.ceil_div(lane_count))
+  with Board = Agenda { survey: copy survey, max_lead: core_count * lead_per_core } {
+    cores.each(core_count, _ => follow_batches(hole, method, (batch, take fates) => {
+      rows = tables.path_rows(hole, grid_size, batch, fates)
+      if Board.hand_in(batch.first_path, Finished { fates, rows }) {
+        while Board.next_to_save() is some(next) { save(next) }
+      }
+    }))
+
+    if not Board.is_complete() { panic("only a failure stops the cores early") }
+    survey = Board.take_survey()
+  }
+}
