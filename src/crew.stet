@@ -104,6 +104,8 @@ pub fn complete<E: Copy>(
       if Board.hand_in(batch.first_path, Finished { fates, rows }) {
         while Board.next_to_save() is some(next) { save(next) }
       }
+
+      _ = tasks.yield_now()  // The caller's other tasks share the first core.
     }))
 
     if not Board.is_complete() { panic("only a failure stops the cores early") }

@@ -1,13 +1,17 @@
 // Saves a survey's reports in a folder.
 import cores
 import file_changes { Writer }
+import file_trees
 import io
+import tasks
 import ./crew
-import ./outline
+import ./outline { Curve }
 import ./picture
 import ./summary { describe }
 import ./survey { Survey }
 import ./tables { PathRows }
+
+const sync_interval = 50ms
 
 type PathWriters { paths: Writer, errors: Writer }
 
@@ -29,6 +33,49 @@ fn write_paths(edit survey: Survey, edit paths: Writer, edit errors: Writer) {
   }
 }
 
+// The disk would otherwise sit idle during the survey, and then get all of paths.csv at once. This
+// doesn't replace the sync that ends each save.
+fn sync_drafts_until_canceled(folder: Path) {
+  while tasks.sleep(sync_interval) is :woke {
+    for name in io.list_names(folder) {
+      if not file_trees.is_unfinished(name) { continue }
+      io.sync("{folder}/{name}") catch io.Error { reason: :denied, .. } {}  // It's another user's.
+    }
+  }
+}
+
+fn while_syncing_drafts(folder: Path, work: fn() fails io.Error) {
+  (work_error, sync_error) = tasks.race(
+    () => error_of(work),
+    () => {
+      error = error_of(() => sync_drafts_until_canceled(folder))
+      _ = tasks.sleep(forever)  // Ending first would cancel the work.
+      error
+    },
+  )
+
+  if work_error is some(error) { fail error }
+  if sync_error is some(error) and error.reason is not :canceled { fail error }
+}
+
+fn error_of(work: fn() fails io.Error) -> io.Error? {
+  work() catch error { return error }
+  none
+}
+
+// The reports that can only be made once the survey is complete, longest first.
+type Late = boundary | picture | outline | orbits
+
+fn save_late(report: Late, survey: Survey, curves: [Curve], folder: Path) {
+  match report {
+    :boundary => io.save_with("{folder}/boundary.csv", add => tables.write_boundary(survey, add))
+    :picture => io.save_with("{folder}/shadow.svg", add => picture.draw(survey, curves, add))
+    :outline =>
+      io.save_with("{folder}/outline.csv", add => tables.write_outline(survey, curves, add))
+    :orbits => io.save_with("{folder}/orbits.csv", add => tables.write_orbits(survey, add))
+  }
+}
+
 // Carries out the survey, and returns its summary.
 //
 // Paths are written to drafts as they end, so the old reports stay until the last one has. Then the
@@ -40,7 +87,7 @@ pub fn save(take survey: Survey, folder: Path) -> Text {
   var lock: io.Lock? = none
   file_changes.save_by_writer("{folder}/paths.csv", paths => {
     file_changes.save_by_writer("{folder}/errors.csv", errors => {
-      write_paths(edit survey, edit paths, edit errors)
+      while_syncing_drafts(folder, () => write_paths(edit survey, edit paths, edit errors))
       lock = io.lock("{folder}/")
       io.remove("{folder}/summary.txt")
     })
@@ -48,10 +95,7 @@ pub fn save(take survey: Survey, folder: Path) -> Text {
 
   curves = outline.curves(survey.grid, survey.stretches)
   summary = describe(survey, curves)
-  io.save_with("{folder}/boundary.csv", add => tables.write_boundary(survey, add))
-  io.save_with("{folder}/outline.csv", add => tables.write_outline(survey, curves, add))
-  io.save_with("{folder}/orbits.csv", add => tables.write_orbits(survey, add))
-  io.save_with("{folder}/shadow.svg", add => picture.draw(survey, curves, add))
+  _ = cores.map(Late.all, report => save_late(report, survey, curves, folder))
   io.save("{folder}/summary.txt", summary)
   _ = take lock
   summary
