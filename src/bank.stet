@@ -67,12 +67,12 @@ pub type Bank {
 
 pub fn Bank.new(hole: Hole, limits: Limits) -> Bank {
   Bank {
-    spin: Row.of(_ => hole.spin),
-    spin_squared: Row.of(_ => hole.spin * hole.spin),
-    spin_deficit: Row.of(_ => 1.0 - hole.spin * hole.spin),
-    horizon_u: Row.of(_ => hole.horizon_u),
-    deepest_u: Row.of(_ => hole.horizon_u + 2.0 * horizon_margin),
-    tolerance: Row.of(_ => limits.tolerance),
+    spin: Row.all(hole.spin),
+    spin_squared: Row.all(hole.spin * hole.spin),
+    spin_deficit: Row.all(1.0 - hole.spin * hole.spin),
+    horizon_u: Row.all(hole.horizon_u),
+    deepest_u: Row.all(hole.horizon_u + 2.0 * horizon_margin),
+    tolerance: Row.all(limits.tolerance),
     max_steps: limits.max_steps,
   }
 }
@@ -266,12 +266,12 @@ pub simd fn Bank.settle(edit self) -> LaneSet { @settle_with(@squared_error.sqrt
 
 // `root` is the eighth root of the squared error.
 inline fn Bank.settle_with(edit self, root: Row) -> LaneSet {
-  ideal_growth = Row.of(_ => 0.85) / root
+  ideal_growth = Row.all(0.85) / root
   room = @u.rate.if_positive((@horizon_u - @u.value) * 0.98 + horizon_margin, @u.value * 0.98)
   longest = room / @u.rate.abs()
   @terms = @terms_at(@u.value)
   @measure_drift()
-  @step_size = @next_step_size * ideal_growth.larger(Row.of(_ => 0.2)).smaller(Row.of(_ => 4.0))
+  @step_size = @next_step_size * ideal_growth.larger(Row.all(0.2)).smaller(Row.all(4.0))
   @next_step_size = longest.smaller(@step_size)
   @clock += 1
   @ended()

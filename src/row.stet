@@ -15,11 +15,18 @@ pub inline fn Row.of(value: fn(Lane) -> F64) -> Row {
   row
 }
 
+pub inline fn Row.all(value: F64) -> Row { Row.of(_ => value) }
+
 pub inline fn Row.times(self, other: Row) -> Row { Row.of(lane => @at[lane] * other.at[lane]) }
 pub inline fn Row.over(self, other: Row) -> Row { Row.of(lane => @at[lane] / other.at[lane]) }
 pub inline fn Row.squared(self) -> Row { self * self }
 pub inline fn Row.sqrt(self) -> Row { Row.of(lane => @at[lane].sqrt()) }
 pub inline fn Row.abs(self) -> Row { Row.of(lane => @at[lane].abs()) }
+pub inline fn Row.floor(self) -> Row { Row.of(lane => @at[lane].floor()) }
+
+pub inline fn Row.mul_add(self, by: Row, plus: Row) -> Row {
+  Row.of(lane => @at[lane].mul_add(by.at[lane], plus.at[lane]))
+}
 
 // If either isn't a number, these give `other`. That takes one instruction, and `max` takes three.
 pub inline fn Row.larger(self, other: Row) -> Row {

@@ -17,71 +17,87 @@ pub const path_heading: Text =
   "path,stage,radius,inclination,speed,x,y,outcome,orbits,turns,last_radius,"
     + "energy,angular_momentum,carter,energy_drift,angular_momentum_drift,carter_drift,steps,retries\n"
 
-fn add_path(edit sheet: Sheet, hole: Hole, launch: Launch, fate: Fate) {
+fn path_floats(hole: Hole, launch: Launch, fate: Fate) -> [F64; 13] {
   // By convention, a particle's constants are given per unit of its rest mass.
   unit = if fate.constants.rest_mass > 0.0 { fate.constants.rest_mass } else { 1.0 }
-  add_source(edit sheet, launch.source)
-  sheet.float(launch.aim.x)
-  sheet.float(launch.aim.y)
-  sheet.word(fate.outcome.name)
-  sheet.int(fate.whole_orbits())
-  sheet.float(fate.turns)
-  sheet.float(hole.mass / fate.last_u)
-  sheet.float(fate.constants.energy / unit)
-  sheet.float(fate.constants.angular_momentum / unit)
-  sheet.float(fate.constants.carter / (unit * unit))
-  sheet.float(fate.drift.energy)
-  sheet.float(fate.drift.angular_momentum)
-  sheet.float(fate.drift.carter)
-  sheet.int(fate.steps)
-  sheet.int(fate.retries)
-  sheet.end_row()
+  [
+    launch.source.radius,
+    launch.source.inclination,
+    launch.source.speed,
+    launch.aim.x,
+    launch.aim.y,
+    fate.turns,
+    hole.mass / fate.last_u,
+    fate.constants.energy / unit,
+    fate.constants.angular_momentum / unit,
+    fate.constants.carter / (unit * unit),
+    fate.drift.energy,
+    fate.drift.angular_momentum,
+    fate.drift.carter,
+  ]
 }
 
 const usual_row_bytes = 288
 
 // One batch's part of paths.csv and of errors.csv.
-pub data PathRows { count: Size, all: Text, doubtful: Text }
+pub data PathRows { count: Size, all: List<u8>, doubtful: List<u8> }
 
 pub fn path_rows(hole: Hole, grid_size: Size, batch: Batch, fates: [Fate]) -> PathRows {
-  var sheet = Sheet(fates.size * usual_row_bytes), doubtful = ""
-  for index, fate in fates {
-    (path, start) = (batch.first_path + index, sheet.text.size)
-    sheet.int(path)
-    sheet.word(if path < grid_size { "grid" } else { "refinement" })
-    add_path(edit sheet, hole, batch.launches[index], fate)
-    if fate.retries > 0 or fate.outcome is :unfinished | :unreliable {
-      doubtful.add(sheet.text[start..])
-    }
-  }
+  var rows = Sheet(fates.size * usual_row_bytes), doubtful = List<u8>()
+  rows.add_rows(
+    fates.size,
+    row => path_floats(hole, batch.launches[row], fates[row]),
+    (edit sheet, row) => {
+      (path, fate, start) = (batch.first_path + row, fates[row], sheet.bytes.size)
+      sheet.int(path)
+      sheet.word(if path < grid_size { "grid" } else { "refinement" })
+      sheet.next_floats(5)
+      sheet.word(fate.outcome.name)
+      sheet.int(fate.whole_orbits())
+      sheet.next_floats(8)
+      sheet.int(fate.steps)
+      sheet.int(fate.retries)
+      sheet.end_row()
+      if fate.retries > 0 or fate.outcome is :unfinished | :unreliable {
+        doubtful.extend(sheet.bytes[start..])
+      }
+    },
+  )
 
-  PathRows { count: fates.size, all: sheet.into_text(), doubtful }
+  PathRows { count: fates.size, all: rows.take_bytes(), doubtful }
+}
+
+fn launch_floats(launch: Launch) -> [F64; 5] {
+  [launch.source.radius, launch.source.inclination, launch.source.speed, launch.aim.x, launch.aim.y]
 }
 
 pub fn write_boundary(survey: Survey, add: fn([u8]) fails io.Error) {
   add("radius,inclination,speed,x,y,inner,outer,inner_path,outer_path\n")
   for stretch in survey.stretches {
-    var sheet = Sheet()
-    for gap in stretch.gaps(survey.grid) {
-      (bracket, middle) = (gap.bracket, gap.middle())
-      add_source(edit sheet, middle.source)
-      sheet.float(middle.aim.x)
-      sheet.float(middle.aim.y)
-      sheet.word(bracket.inner.outcome.name)
-      sheet.word(bracket.outer.outcome.name)
-      sheet.int(bracket.inner.path)
-      sheet.int(bracket.outer.path)
-      sheet.end_row()
-    }
+    gaps = stretch.gaps(survey.grid)
+    var rows = Sheet()
+    rows.add_rows(
+      gaps.size,
+      row => launch_floats(gaps[row].middle()),
+      (edit sheet, row) => {
+        bracket = gaps[row].bracket
+        sheet.next_floats(5)
+        sheet.word(bracket.inner.outcome.name)
+        sheet.word(bracket.outer.outcome.name)
+        sheet.int(bracket.inner.path)
+        sheet.int(bracket.outer.path)
+        sheet.end_row()
+      },
+    )
 
-    add(sheet.text)
+    add(rows.bytes)
   }
 }
 
 pub fn write_outline(survey: Survey, curves: [Curve], add: fn([u8]) fails io.Error) {
   add("radius,inclination,speed,curve,x,y,alpha,beta,gap,outer\n")
+  var sheet = Sheet()
   for number, curve in curves {
-    var sheet = Sheet()
     for point in curve.points {
       middle = point.middle
       impact = middle.impact(survey.hole)
@@ -96,9 +112,8 @@ pub fn write_outline(survey: Survey, curves: [Curve], add: fn([u8]) fails io.Err
       sheet.float(point.gap)
       sheet.word(point.outer.name)
       sheet.end_row()
+      add(sheet.take_bytes())
     }
-
-    add(sheet.text)
   }
 }
 
@@ -106,13 +121,13 @@ pub fn write_outline(survey: Survey, curves: [Curve], add: fn([u8]) fails io.Err
 // counts.
 pub fn write_orbits(survey: Survey, add: fn([u8]) fails io.Error) {
   add("radius,inclination,speed,outcome,orbits,paths\n")
+  var sheet = Sheet()
   for (class, paths) in survey.census.orbit_counts() {
-    var sheet = Sheet()
     add_source(edit sheet, survey.grid.views[class.view].source)
     sheet.word(class.outcome.name)
     sheet.int(class.orbits)
     sheet.int(paths)
     sheet.end_row()
-    add(sheet.text)
+    add(sheet.take_bytes())
   }
 }
