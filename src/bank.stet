@@ -6,8 +6,9 @@
 // measures the drift and sizes the next step, which is mostly waiting for square roots and
 // divisions. So banks work in pairs, and each tries a step while the other settles one.
 import vectors { Vec3 }
-import ./flight { Course, Flight, Limits, Progress, horizon_margin }
+import ./flight { Course, Flight, Limits, Progress, Tolerance, horizon_margin }
 import ./kerr { Constants, Drift, Hole, Radial, State }
+import ./launch { Aim, Launch, Source }
 import ./row { Lane, LaneSet, Row, lane_count, only }
 import ./stages { Change, Motion, Stages, stage_count }
 
@@ -119,6 +120,10 @@ pub fn Bank.load(edit self, lane: Lane, flight: Flight) {
     other == lane or identical(@flight(flight.hole, other), (old self).flight(flight.hole, other))
   }
 
+  @store(lane, flight)
+}
+
+inline fn Bank.store(edit self, lane: Lane, flight: Flight) {
   Flight { hole, course, progress } = flight
   Constants { rest_mass, energy, angular_momentum, carter } = course.constants
   @rest_mass.at[lane] = rest_mass
@@ -159,6 +164,33 @@ pub fn Bank.load(edit self, lane: Lane, flight: Flight) {
   @terms.drive.at[lane] = radial.drive(u)
   @terms.inertia.at[lane] = radial.inertia(u)
   @terms.delta.at[lane] = hole.delta(u)
+}
+
+// Loads each lane with the first attempt at a launch, all at once. Any spare lanes repeat the last.
+pub simd fn Bank.load_launches(edit self, hole: Hole, tolerance: Tolerance, launches: [Launch]) {
+  require not launches.is_empty()
+
+  var radius = Row {}, inclination = Row {}, speed = Row {}, x = Row {}, y = Row {}
+  for lane in 0..lane_count {
+    Launch { source, aim } = launches[min(lane, launches.size - 1)]
+    radius.at[lane] = source.radius
+    inclination.at[lane] = source.inclination
+    speed.at[lane] = source.speed
+    (x.at[lane], y.at[lane]) = (aim.x, aim.y)
+  }
+
+  for lane in 0..lane_count {
+    launch = Launch {
+      source: Source {
+        radius: radius.at[lane],
+        inclination: inclination.at[lane],
+        speed: speed.at[lane],
+      },
+      aim: Aim { x: x.at[lane], y: y.at[lane] },
+    }
+
+    @store(lane, Flight(hole, launch, tolerance, 0))
+  }
 }
 
 // An idle lane is still stepped. If it moved, it could reach subnormal numbers, which are slow.

@@ -46,7 +46,7 @@ pub data Progress {
 pub data Flight { hole: Hole, course: Course, progress: Progress }
 
 // `retries` is how many attempts at this path have already failed.
-pub fn Flight.new(hole: Hole, launch: Launch, tolerance: Tolerance, retries: u8) -> Flight {
+pub inline fn Flight.new(hole: Hole, launch: Launch, tolerance: Tolerance, retries: u8) -> Flight {
   (constants, state) = launch.start(hole)
   momentum = (1.0 + state.bearing_rate.length_squared()).sqrt()
   course = Course {

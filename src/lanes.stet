@@ -30,6 +30,7 @@ type Lanes {
   limits: Limits,
   settled: Team,
   unsettled: Team,
+  next_up: Bank,  // First attempts are worked out here, a row at a time, and wait for their lanes.
   entries: Deque<Entry> = Deque(),
   collected: Int = 0,  // How many batches have left.
   started: Int = 0,    // How many batches have had all of their launches started.
@@ -37,7 +38,7 @@ type Lanes {
 
 fn Lanes.new(hole: Hole, limits: Limits) -> Lanes {
   team = Team { bank: Bank(hole, limits) }
-  Lanes { hole, limits, settled: team, unsettled: team }
+  Lanes { hole, limits, settled: team, unsettled: team, next_up: team.bank }
 }
 
 fn Lanes.add(edit self, take batch: Batch) {
@@ -103,13 +104,13 @@ fn Lanes.serve(edit self, edit team: Team, lane: Lane) {
   loop {
     if (team.busy & only(lane)) == 0 {
       if not @has_waiting() { break }
-      @start(edit team, lane, @next_job())
+      @start_next(edit team, lane)
     }
 
     job = team.jobs[lane]
     match judge(team.bank.flight(@hole, lane), @limits, job.retries) {
       :go_on => return
-      :retry => @start(edit team, lane, Job { ..job, retries: job.retries + 1 })
+      :retry => @retry(edit team, lane)
       :done(fate) => {
         edit entry = @entries[job.batch - @collected]
         entry.fates[job.index] = fate
@@ -122,19 +123,25 @@ fn Lanes.serve(edit self, edit team: Team, lane: Lane) {
   team.bank.park(lane)
 }
 
-fn Lanes.next_job(edit self) -> Job {
+fn Lanes.start_next(edit self, edit team: Team, lane: Lane) {
   edit entry = @entries[@started - @collected]
-  job = Job { batch: @started, index: entry.fates.size }
+  index = entry.fates.size
+  if index % lane_count == 0 {
+    @next_up.load_launches(@hole, @limits.tolerance, entry.batch.launches[index..])
+  }
+
+  team.bank.load(lane, @next_up.flight(@hole, index % lane_count))
+  team.jobs[lane] = Job { batch: @started, index }
+  team.busy |= only(lane)
   entry.fates.push(none)
   if entry.fates.size == entry.batch.launches.size { @started += 1 }
-  job
 }
 
-fn Lanes.start(self, edit team: Team, lane: Lane, job: Job) {
+fn Lanes.retry(self, edit team: Team, lane: Lane) {
+  edit job = team.jobs[lane]
+  job.retries += 1
   launch = @entries[job.batch - @collected].batch.launches[job.index]
   team.bank.load(lane, Flight(@hole, launch, @limits.tolerance, job.retries))
-  team.jobs[lane] = job
-  team.busy |= only(lane)
 }
 
 // Follows the batches that `next` gives, and passes each to `finish` with its fates, in order.

@@ -29,7 +29,7 @@ data Velocity { inward: F64, south: F64, east: F64 }
 
 // A camera's rays run backward in time, which mirrors east and west. So a path that's aimed to the
 // right leaves westward, and the captured aims then form the shadow as a camera would see it.
-fn Launch.velocity(self) -> Velocity {
+inline fn Launch.velocity(self) -> Velocity {
   angle = @aim.x.hypot(@aim.y).to_radians()
   around = @aim.y.atan2(@aim.x)
   sideways = @source.speed * angle.sin()
@@ -41,7 +41,7 @@ fn Launch.velocity(self) -> Velocity {
 }
 
 // The path is scaled so that the hovering observer measures its energy as 1.
-pub fn Launch.start(self, hole: Hole) -> (Constants, State) {
+pub inline fn Launch.start(self, hole: Hole) -> (Constants, State) {
   u = hole.mass / @source.radius
   inclination = @source.inclination.to_radians()
   (sine, cosine) = (inclination.sin(), inclination.cos())
