@@ -3,6 +3,7 @@ import ./fate { Outcome }
 import ./grid { Grid }
 import ./launch { Launch }
 import ./stretch { Gap, Stretch }
+import ./boundary { Bracket }
 
 // An edge of the grid, from a captured path to one that isn't.
 type Crossing = (Int, Int)
@@ -20,29 +21,51 @@ pub fn Curve.is_closed(self) -> Bool {
 
 pub fn Curve.distinct_points(self) -> [Point] { @points[Int(@is_closed())..] }
 
+fn is_on_outline(grid: Grid, bracket: Bracket) -> Bool {
+  (inner, outer) = bracket.grid_paths
+  bracket.inner.outcome is :captured and grid.view_of(inner) == grid.view_of(outer)
+}
+
+fn Point.new(gap: Gap) -> Point {
+  Gap { bracket, inner, outer } = gap
+  Point {
+    crossing: bracket.grid_paths,
+    middle: gap.middle(),
+    gap: (outer.aim.x - inner.aim.x).hypot(outer.aim.y - inner.aim.y),
+    outer: bracket.outer.outcome,
+  }
+}
+
+// In order of their views.
 pub fn curves(grid: Grid, stretches: [Stretch]) -> List<Curve> {
-  var points = Map<Crossing, Point>()
+  var by_view = Map<Int, List<Point>>()
   for stretch in stretches {
-    for Gap { bracket, inner, outer } in stretch.gaps(grid) {
-      crossing = bracket.grid_paths
-      if bracket.inner.outcome is :captured
-          and grid.view_of(crossing.0) == grid.view_of(crossing.1) {
-        gap = (outer.aim.x - inner.aim.x).hypot(outer.aim.y - inner.aim.y)
-        middle = inner.halfway_to(outer)
-        points[crossing] = Point { crossing, middle, gap, outer: bracket.outer.outcome }
-      }
+    if not stretch.first_brackets().any(bracket => is_on_outline(grid, bracket)) { continue }
+    for gap in stretch.gaps(grid) {
+      if not is_on_outline(grid, gap.bracket) { continue }
+      by_view.get_or_insert(grid.view_of(gap.bracket.grid_paths.0), []).push(Point(gap))
     }
   }
 
+  var found = List<Curve>()
+  for view in by_view.keys().sorted() {
+    points = by_view.swap_remove(view) else panic("each key is removed once")
+    found.append(join(grid, view, Map.of(points, point => (point.crossing, point))))
+  }
+
+  found
+}
+
+fn join(grid: Grid, view: Int, take points: Map<Crossing, Point>) -> List<Curve> {
   // An open curve has to be walked from its first point, which is one that no other leads to.
   next = successors(grid, points)
   led_to = Set.of(next.values())
-  starts = points.keys().sorted_by(crossing => (grid.view_of(crossing.0), led_to.has(crossing)))
+  starts = points.keys().sorted_by(crossing => led_to.has(crossing))
 
   var found = List<Curve>()
   for start in starts {
     if points.has(start) {
-      found.push(Curve { view: grid.view_of(start.0), points: walk(start, next, edit points) })
+      found.push(Curve { view, points: walk(start, next, edit points) })
     }
   }
 

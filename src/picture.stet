@@ -9,7 +9,8 @@ import ./outline { Curve }
 import ./survey { Survey }
 
 // In pixels.
-const plot_size = 480.0
+const plot_pixels = 480
+const plot_size = F64(plot_pixels)
 const margin = 60.0
 const panel_size = plot_size + 2.0 * margin
 const header_height = 80.0
@@ -49,11 +50,11 @@ fn Axis.edge(self, index: Int) -> Int {
   (F64(index) * @cell() * 100.0).round().to_int() else panic("an axis has a finite length")
 }
 
-fn add_hundredths(edit text: Text, attribute: Str, length: Int) {
-  text.add(" {attribute}='{length / 100}.")
-  text.add_padded(length % 100, 2)
-  text.push('\'')
-}
+// A large picture has 100,000 boxes, so their lengths are looked up and not formatted.
+const whole_pixels: List<Text> = List.filled_by(plot_pixels + 1, whole => "{whole}")
+const fractions: List<Text> = List.filled_by(100, part => ".{part.zero_pad(2)}")
+
+fn hundredths(length: Int) -> Text { "{whole_pixels[length / 100]}{fractions[length % 100]}" }
 
 // Each direction of the grid is at the middle of its cell.
 fn Axis.place(self, angle: F64) -> F64 {
@@ -88,17 +89,17 @@ fn Plot.draw_cells<E>(self, edit chart: Reader, add: fn([u8]) fails E) {
   var boxes = ""
   for row in 0..@up.count {
     (top, bottom) = (@up.edge(@up.count - row - 1), @up.edge(@up.count - row))
-    var column = 0
+    after_x = "' y='{hundredths(top)}' width='"
+    after_width = "' height='{hundredths(bottom - top)}' fill='"
+    var column = 0, left = 0
     while column < @across.count {
       (look, count) = chart.next_alike(@across.count - column)
-      (left, right) = (@across.edge(column), @across.edge(column + count))
-      boxes.add("<rect")
-      add_hundredths(edit boxes, "x", left)
-      add_hundredths(edit boxes, "y", top)
-      add_hundredths(edit boxes, "width", right - left)
-      add_hundredths(edit boxes, "height", bottom - top)
-      boxes.add(" fill='{colors[Int(look.outcome)][look.shade]}'/>\n")
       column += count
+      width = @across.edge(column) - left
+      boxes.add("<rect x='{whole_pixels[left / 100]}{fractions[left % 100]}{after_x}")
+      boxes.add("{whole_pixels[width / 100]}{fractions[width % 100]}{after_width}")
+      boxes.add("{colors[Int(look.outcome)][look.shade]}'/>\n")
+      left += width
     }
 
     add(boxes)
@@ -107,12 +108,13 @@ fn Plot.draw_cells<E>(self, edit chart: Reader, add: fn([u8]) fails E) {
 }
 
 fn Plot.draw_outline<E>(self, curve: Curve, add: fn([u8]) fails E) {
-  for index, point in curve.points {
-    // The first line has no length, so that a curve of one point shows as a dot.
-    ends = [curve.points[max(index - 1, 0)], point]
-    stroke = if ends.all(end => end.outer is :escaped) { "gold" } else { "white" }
-    points = ends.map(end => @point(end.middle.aim)).join(" ")
-    add("<polyline points='{points}' stroke='{stroke}'/>\n")
+  // The first line has no length, so that a curve of one point shows as a dot.
+  var from = @point(curve.points[0].middle.aim), last_outer = curve.points[0].outer
+  for point in curve.points {
+    to = @point(point.middle.aim)
+    stroke = if last_outer is :escaped and point.outer is :escaped { "gold" } else { "white" }
+    add("<polyline points='{from} {to}' stroke='{stroke}'/>\n")
+    (from, last_outer) = (to, point.outer)
   }
 }
 

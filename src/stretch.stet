@@ -15,10 +15,13 @@ pub data Gap { bracket: Bracket, inner: Launch, outer: Launch }
 // The best estimate of where the boundary is.
 pub fn Gap.middle(self) -> Launch { @inner.halfway_to(@outer) }
 
-// Returns none if no float lies between the two sides.
-inline fn Gap.next_launch(self) -> Launch? {
-  middle = @middle()
-  if middle == @inner or middle == @outer { none } else { middle }
+// A bracket's inner and outer launches, in an array so that replacing one takes no branch.
+data Ends { launches: [Launch; 2], inner_outcome: Outcome }
+
+// Returns none if no float lies between the two.
+inline fn Ends.middle(self) -> Launch? {
+  middle = @launches[0].halfway_to(@launches[1])
+  if middle == @launches[0] or middle == @launches[1] { none } else { middle }
 }
 
 // `count` brackets, each with the paths that come just after the last one's.
@@ -31,7 +34,7 @@ fn Seam.sides(self, offset: Int) -> (Side, Side) {
 // One batch of middles. Each has two bits for its outcome.
 data Halving { first_path: Int, bits: [u8; max_stretch_size / 4] = [0; max_stretch_size / 4] }
 
-fn Halving.side(self, index: Size) -> Side {
+inline fn Halving.side(self, index: Size) -> Side {
   code = (@bits[index / 4] >> (index % 4 * 2)) & 3
   Side { path: @first_path + index, outcome: Outcome.all[code] }
 }
@@ -55,35 +58,56 @@ pub fn Stretch.push(edit self, bracket: Bracket) {
   }
 }
 
-// The brackets as they are after the halvings so far.
-pub fn Stretch.gaps(self, grid: Grid) -> List<Gap> {
-  var gaps = List<Gap>()
-  gaps.reserve(@size)
+// The brackets before any halving.
+pub fn Stretch.first_brackets(self) -> List<Bracket> {
+  var brackets = List<Bracket>()
+  brackets.reserve(@size)
   for seam in @seams {
     for offset in 0..seam.count {
       (inner, outer) = seam.sides(offset)
-      bracket = Bracket.between(inner, outer) else panic("a seam's sides have different outcomes")
-      gaps.push(Gap { bracket, inner: grid.launch(inner.path), outer: grid.launch(outer.path) })
+      brackets.push(
+        Bracket.between(inner, outer) else panic("a seam's sides have different outcomes")
+      )
     }
   }
+
+  brackets
+}
+
+// Goes through the halvings so far, and passes `narrow` each bracket's index and its middle path.
+inline fn Stretch.replay(self, grid: Grid, narrow: fn(Int, Side)) -> List<Ends> {
+  var all_ends = @first_brackets().map(bracket => Ends {
+    launches: [grid.launch(bracket.inner.path), grid.launch(bracket.outer.path)],
+    inner_outcome: bracket.inner.outcome,
+  })
 
   for halving in @halvings {
-    var index: Size = 0
-    for edit gap in gaps {
-      launch = gap.next_launch() else continue
-      side = halving.side(index)
-      gap.bracket.narrow(side)
-      if gap.bracket.inner.path == side.path { gap.inner = launch } else { gap.outer = launch }
-      index += 1
+    var halved: Size = 0
+    for index, edit ends in all_ends {
+      middle = ends.middle() else continue
+      side = halving.side(halved)
+      ends.launches[Int(side.outcome != ends.inner_outcome)] = middle
+      narrow(index, side)
+      halved += 1
     }
   }
 
-  gaps
+  all_ends
+}
+
+// The brackets as they are now.
+pub fn Stretch.gaps(self, grid: Grid) -> List<Gap> {
+  var brackets = @first_brackets()
+  ends = @replay(grid, (index, middle) => brackets[index].narrow(middle))
+  List.filled_by(ends.size, index => {
+    [inner, outer] = ends[index].launches
+    Gap { bracket: brackets[index], inner, outer }
+  })
 }
 
 // The launches for the next halving.
 pub fn Stretch.middles(self, grid: Grid) -> List<Launch> {
-  @gaps(grid).filter_map(gap => gap.next_launch())
+  @replay(grid, (_, _) => {}).filter_map(ends => ends.middle())
 }
 
 // `fates` are those of the middles, whose paths are numbered from `first_path`.
