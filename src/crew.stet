@@ -26,15 +26,29 @@ type Agenda {
   unsaved: Deque<PathRows> = Deque(),
   saved: Int = 0,  // In paths, counting those that are being saved now.
   is_saving: Bool = false,
+
+  // Each core has its own heap, so without these each would grow to hold the whole lead.
+  spare_buffers: List<List<u8>> = [],
 }
 
-locked port Board = Agenda { next_batch, is_complete, hand_in, next_to_save, take_survey }
+locked port Board = Agenda {
+  next_batch,
+  is_complete,
+  spare_buffer,
+  recycle,
+  hand_in,
+  next_to_save,
+  take_survey,
+}
 
 fn Agenda.next_batch(edit self) -> Batch? {
   if @survey.handed_out - @saved >= @max_lead { none } else { @survey.next_batch() }
 }
 
 fn Agenda.is_complete(self) -> Bool { @survey.is_complete() }
+
+fn Agenda.spare_buffer(edit self) -> List<u8> { @spare_buffers.pop() else [] }
+fn Agenda.recycle(edit self, take rows: PathRows) { @spare_buffers.push(take rows.bytes) }
 
 // Returns true if it's now the caller's turn to save. Only one core saves at a time, and the others
 // leave their rows for it and carry on.
@@ -100,9 +114,12 @@ pub fn complete<E: Copy>(
   core_count = min(max_cores, grid_size.ceil_div(lane_count))
   with Board = Agenda { survey: copy survey, max_lead: core_count * lead_per_core } {
     cores.each(core_count, _ => follow_batches(hole, method, (batch, take fates) => {
-      rows = tables.path_rows(hole, grid_size, batch, fates)
+      rows = tables.path_rows(hole, grid_size, batch, fates, Board.spare_buffer())
       if Board.hand_in(batch.first_path, Finished { fates, rows }) {
-        while Board.next_to_save() is some(next) { save(next) }
+        while Board.next_to_save() is some(next) {
+          save(next)
+          Board.recycle(next)
+        }
       }
 
       _ = tasks.yield_now()  // The caller's other tasks share the first core.

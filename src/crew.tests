@@ -14,7 +14,7 @@ fn Tape.contents(self) -> Text { @text }
 fn Tape.add(edit self, rows: PathRows) fails TapeFull {
   if @room == 0 { fail TapeFull {} }
   @room -= 1
-  @text.add(rows.all.utf8_lossy())
+  @text.add(rows.bytes.utf8_lossy())
 }
 
 // The grid and each round of refining take several batches.

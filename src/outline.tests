@@ -25,16 +25,16 @@ test "for any pattern of capture, the curves pass each edge of it once, in order
     outcome: if pattern[path] { :captured } else if path % 3 == 0 { :unfinished } else { :escaped },
   })
 
-  var stretch = Stretch(), edges = List<Crossing>()
+  var brackets = List<Bracket>(), edges = List<Crossing>()
   each_neighbors(grid, (one, other) => {
-    if Bracket.between(sides[one], sides[other]) is some(bracket) { stretch.push(bracket) }
+    if Bracket.between(sides[one], sides[other]) is some(bracket) { brackets.push(bracket) }
     if pattern[one] != pattern[other] and grid.launch(one).source == grid.launch(other).source {
       edges.push(if pattern[one] { (one, other) } else { (other, one) })
     }
   })
 
   var passed = List<Crossing>()
-  for curve in curves(grid, [stretch]) {
+  for curve in curves(grid, [Stretch(brackets, 0)]) {
     crossings = curve.points.map(point => point.crossing)
     is_closed = crossings.size > 1 and crossings.first() == crossings.last()
     passed.extend(crossings[Int(is_closed)..])

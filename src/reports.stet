@@ -18,8 +18,8 @@ type PathWriters { paths: Writer, errors: Writer }
 locked port PathFiles = PathWriters { add, release }
 
 fn PathWriters.add(edit self, rows: PathRows) fails io.Error {
-  @paths.add(rows.all)
-  @errors.add(rows.doubtful)
+  @paths.add(rows.bytes)
+  for (start, end) in rows.doubtful { @errors.add(rows.bytes[start..end]) }
 }
 
 fn PathWriters.release(edit self) -> (Writer, Writer) { (@paths.take(), @errors.take()) }

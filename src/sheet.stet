@@ -8,11 +8,8 @@ pub type Sheet {
   next_slot: Int = 0,
 }
 
-pub fn Sheet.new(expected_bytes: Size = 0) -> Sheet {
-  var sheet = Sheet {}
-  sheet.bytes.reserve(expected_bytes)
-  sheet
-}
+// The rows are added to the end of `bytes`.
+pub fn Sheet.new(take bytes: List<u8> = []) -> Sheet { Sheet { bytes } }
 
 // Returns the rows so far, and starts again.
 pub fn Sheet.take_bytes(edit self) -> List<u8> { replace(edit @bytes, []) }

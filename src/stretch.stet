@@ -1,13 +1,12 @@
 // A stretch of the boundary, whose brackets are halved together, as one batch of paths.
 //
 // It only keeps where the brackets started and the outcome of each halving, and works the rest out
-// again when it's needed. That takes a tenth of the memory, and far less time than one path does.
+// again when it's needed. That takes a few bytes for each bracket, and far less time than one path
+// does.
 import ./boundary { Bracket, Side }
 import ./fate { Fate, Outcome }
 import ./grid { Grid }
 import ./launch { Launch }
-
-pub const max_stretch_size = 256
 
 // A bracket, and the launches of its two paths.
 pub data Gap { bracket: Bracket, inner: Launch, outer: Launch }
@@ -25,36 +24,57 @@ inline fn Ends.middle(self) -> Launch? {
 }
 
 // `count` brackets, each with the paths that come just after the last one's.
-data Seam { inner: Side, outer: Side, count: Int }
+data Seam { inner_path: Int, outer_path: Int, count: u32, inner: Outcome, outer: Outcome }
 
 fn Seam.sides(self, offset: Int) -> (Side, Side) {
-  (Side { ..@inner, path: @inner.path + offset }, Side { ..@outer, path: @outer.path + offset })
+  (
+    Side { path: @inner_path + offset, outcome: @inner },
+    Side { path: @outer_path + offset, outcome: @outer },
+  )
 }
 
-// One batch of middles. Each has two bits for its outcome.
-data Halving { first_path: Int, bits: [u8; max_stretch_size / 4] = [0; max_stretch_size / 4] }
+// A list of outcomes, at two bits each.
+type Outcomes { bits: List<u8> = [], size: Size = 0 }
 
-inline fn Halving.side(self, index: Size) -> Side {
-  code = (@bits[index / 4] >> (index % 4 * 2)) & 3
-  Side { path: @first_path + index, outcome: Outcome.all[code] }
+fn Outcomes.push(edit self, outcome: Outcome) {
+  if @size % 4 == 0 { @bits.push(0) }
+  @bits[@size / 4] |= u8(Int(outcome)) << (@size % 4 * 2)
+  @size += 1
+}
+
+inline fn Outcomes.at(self, index: Size) -> Outcome {
+  Outcome.all[(@bits[index / 4] >> (index % 4 * 2)) & 3]
 }
 
 pub type Stretch {
-  pub readonly size: Int = 0,
+  size: Size,
   seams: List<Seam> = [],
-  halvings: List<Halving> = [],
+  first_paths: List<Int> = [],       // Of each halving.
+  outcomes: Outcomes = Outcomes {},  // Of every halving's paths.
 }
 
-pub fn Stretch.new() -> Stretch { Stretch {} }
+// `halvings` is how many to make room for.
+pub fn Stretch.new(brackets: [Bracket], halvings: u8) -> Stretch {
+  var stretch = Stretch { size: brackets.size }
+  for bracket in brackets { stretch.push(bracket.inner, bracket.outer) }
 
-pub fn Stretch.push(edit self, bracket: Bracket) {
-  require @size < max_stretch_size
+  stretch.seams.shrink_to_fit()
+  stretch.first_paths.reserve(halvings)
+  stretch.outcomes.bits.reserve((brackets.size * halvings).ceil_div(4))
+  stretch
+}
 
-  @size += 1
-  if edit @seams.last() is some(seam) and seam.sides(seam.count) == (bracket.inner, bracket.outer) {
+fn Stretch.push(edit self, inner: Side, outer: Side) {
+  if edit @seams.last() is some(seam) and seam.sides(seam.count) == (inner, outer) {
     seam.count += 1
   } else {
-    @seams.push(Seam { inner: bracket.inner, outer: bracket.outer, count: 1 })
+    @seams.push(Seam {
+      inner_path: inner.path,
+      outer_path: outer.path,
+      count: 1,
+      inner: inner.outcome,
+      outer: outer.outcome,
+    })
   }
 }
 
@@ -81,14 +101,16 @@ inline fn Stretch.replay(self, grid: Grid, narrow: fn(Int, Side)) -> List<Ends> 
     inner_outcome: bracket.inner.outcome,
   })
 
-  for halving in @halvings {
-    var halved: Size = 0
+  var passed: Size = 0
+  for first_path in @first_paths {
+    var path = first_path
     for index, edit ends in all_ends {
       middle = ends.middle() else continue
-      side = halving.side(halved)
+      side = Side { path, outcome: @outcomes.at(passed) }
       ends.launches[Int(side.outcome != ends.inner_outcome)] = middle
       narrow(index, side)
-      halved += 1
+      path += 1
+      passed += 1
     }
   }
 
@@ -112,10 +134,6 @@ pub fn Stretch.middles(self, grid: Grid) -> List<Launch> {
 
 // `fates` are those of the middles, whose paths are numbered from `first_path`.
 pub fn Stretch.halve(edit self, first_path: Int, fates: [Fate]) {
-  var halving = Halving { first_path }
-  for index, fate in fates {
-    halving.bits[index / 4] |= u8(Int(fate.outcome)) << (index % 4 * 2)
-  }
-
-  @halvings.push(halving)
+  @first_paths.push(first_path)
+  for fate in fates { @outcomes.push(fate.outcome) }
 }

@@ -7,14 +7,19 @@ import ./flight { Limits }
 import ./grid { Grid }
 import ./kerr { Hole }
 import ./launch { Batch, Launch }
-import ./stretch { Stretch, max_stretch_size }
+import ./stretch { Stretch }
+import ./boundary { Bracket }
 
 pub type Integrator = lanes | plain
 
 pub data Method { limits: Limits = Limits {}, integrator: Integrator = :lanes, halvings: u8 = 16 }
 
-// A batch should fill a core's lanes, and there should be enough for the cores to share evenly.
-fn batch_size(paths: Int) -> Size { (paths / 512).clamp(16, max_stretch_size) }
+// A batch should fill a core's lanes. Larger ones are no faster, and take more memory.
+const min_batch_size = 16
+const max_batch_size = 128
+
+// There should be enough batches for the cores to share evenly.
+fn batch_size(paths: Int) -> Size { (paths / 512).clamp(min_batch_size, max_batch_size) }
 
 pub type Survey {
   pub readonly hole: Hole,
@@ -80,7 +85,7 @@ pub fn Survey.record(edit self, fates: [Fate]) {
   }
 
   @recorded += fates.size
-  if @recorded == @grid.size { @stretches = find_stretches(@grid, @chart) }
+  if @recorded == @grid.size { @stretches = find_stretches(@grid, @chart, @method.halvings) }
 }
 
 fn Survey.record_grid(edit self, fates: [Fate]) {
@@ -95,16 +100,20 @@ fn Survey.record_grid(edit self, fates: [Fate]) {
   }
 }
 
-fn find_stretches(grid: Grid, chart: Chart) -> List<Stretch> {
+fn find_stretches(grid: Grid, chart: Chart, halvings: u8) -> List<Stretch> {
   var count = 0
   chart.each_bracket(grid, _ => { count += 1 })
 
   size = batch_size(count)
-  var stretches = List.filled(count.ceil_div(size), Stretch()), index = 0
+  var stretches = List<Stretch>(), brackets = List<Bracket>()
+  stretches.reserve(count.ceil_div(size))
   chart.each_bracket(grid, bracket => {
-    stretches[index / size].push(bracket)
-    index += 1
+    brackets.push(bracket)
+    if brackets.size == size {
+      stretches.push(Stretch(replace(edit brackets, []), halvings))
+    }
   })
 
+  if not brackets.is_empty() { stretches.push(Stretch(brackets, halvings)) }
   stretches
 }

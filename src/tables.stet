@@ -39,11 +39,19 @@ fn path_floats(hole: Hole, launch: Launch, fate: Fate) -> [F64; 13] {
 
 const usual_row_bytes = 288
 
-// One batch's part of paths.csv and of errors.csv.
-pub data PathRows { count: Size, all: List<u8>, doubtful: List<u8> }
+// One batch's part of paths.csv, and the start and end of each row that goes in errors.csv too.
+pub data PathRows { count: Size, bytes: List<u8>, doubtful: List<(Size, Size)> }
 
-pub fn path_rows(hole: Hole, grid_size: Size, batch: Batch, fates: [Fate]) -> PathRows {
-  var rows = Sheet(fates.size * usual_row_bytes), doubtful = List<u8>()
+pub fn path_rows(
+  hole: Hole,
+  grid_size: Size,
+  batch: Batch,
+  fates: [Fate],
+  take buffer: List<u8>,
+) -> PathRows {
+  buffer.clear()
+  buffer.reserve(fates.size * usual_row_bytes)
+  var rows = Sheet(buffer), doubtful = List<(Size, Size)>()
   rows.add_rows(
     fates.size,
     row => path_floats(hole, batch.launches[row], fates[row]),
@@ -59,12 +67,12 @@ pub fn path_rows(hole: Hole, grid_size: Size, batch: Batch, fates: [Fate]) -> Pa
       sheet.int(fate.retries)
       sheet.end_row()
       if fate.retries > 0 or fate.outcome is :unfinished | :unreliable {
-        doubtful.extend(sheet.bytes[start..])
+        doubtful.push((start, sheet.bytes.size))
       }
     },
   )
 
-  PathRows { count: fates.size, all: rows.take_bytes(), doubtful }
+  PathRows { count: fates.size, bytes: rows.take_bytes(), doubtful }
 }
 
 fn launch_floats(launch: Launch) -> [F64; 5] {
