@@ -12,8 +12,11 @@ import ./row { lane_count }
 import ./survey { Method, Survey }
 import ./tables { PathRows }
 
-// How far the cores may get ahead of a slow path or a slow disk, in paths for each core.
-const default_lead_per_core = 2048
+// How many paths may wait for the disk, for each core.
+const default_backlog_per_core = 2048
+
+// While one path takes this many steps, a core's other lanes finish about one ordinary path.
+const steps_per_overtaking = 5
 
 const changed = tasks.Notify.new()
 
@@ -21,7 +24,8 @@ data Finished { fates: List<Fate>, rows: PathRows }
 
 type Agenda {
   survey: Survey,
-  max_lead: Int,
+  max_backlog: Int,
+  max_lead: Int,                      // How many paths may start after one that isn't saved yet.
   early: Map<Int, Finished> = Map(),  // By first path. Each is waiting for an earlier batch.
   unsaved: Deque<PathRows> = Deque(),
   saved: Int = 0,  // In paths, counting those that are being saved now.
@@ -42,7 +46,8 @@ locked port Board = Agenda {
 }
 
 fn Agenda.next_batch(edit self) -> Batch? {
-  if @survey.handed_out - @saved >= @max_lead { none } else { @survey.next_batch() }
+  (lead, backlog) = (@survey.handed_out - @survey.recorded, @survey.recorded - @saved)
+  if lead + backlog >= @max_lead or backlog >= @max_backlog { none } else { @survey.next_batch() }
 }
 
 fn Agenda.is_complete(self) -> Bool { @survey.is_complete() }
@@ -107,12 +112,15 @@ fn follow_batches<E>(hole: Hole, method: Method, finish: fn(Batch, take List<Fat
 pub fn complete<E: Copy>(
   edit survey: Survey,
   max_cores: Int,
-  lead_per_core: Int = default_lead_per_core,
+  backlog_per_core: Int = default_backlog_per_core,
   save: concurrent fn(PathRows) fails E,
 ) {
   (hole, method, grid_size) = (survey.hole, survey.method, survey.grid.size)
   core_count = min(max_cores, grid_size.ceil_div(lane_count))
-  with Board = Agenda { survey: copy survey, max_lead: core_count * lead_per_core } {
+  max_backlog = core_count * backlog_per_core
+  max_lead =
+    max(max_backlog, core_count.saturating_mul(method.limits.max_steps / steps_per_overtaking))
+  with Board = Agenda { survey: copy survey, max_backlog, max_lead } {
     cores.each(core_count, _ => follow_batches(hole, method, (batch, take fates) => {
       rows = tables.path_rows(hole, grid_size, batch, fates, Board.spare_buffer())
       if Board.hand_in(batch.first_path, Finished { fates, rows }) {

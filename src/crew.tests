@@ -24,10 +24,10 @@ const method = Method { limits: Limits { tolerance: 0.01, max_steps: 40 }, halvi
 
 test "paths are saved once each and in order, however the cores take turns" {
   expected = plain_reports(hole, plan, method.limits, method.halvings)[0].1
-  lead = each(1, 8, 1000)
+  backlog = each(1, 16, 1000)
   var survey = Survey(hole, Grid(hole, plan), method)
   with Saved = Tape {} {
-    simulate(only: [], () => complete(edit survey, 3, lead, rows => Saved.add(rows)))
+    simulate(only: [], () => complete(edit survey, 3, backlog, rows => Saved.add(rows)))
     expect Saved.contents() == expected
   }
 
