@@ -115,8 +115,8 @@ pub inline fn Bank.flight(self, hole: Hole, lane: Lane) -> Flight {
 
 pub fn Bank.load(edit self, lane: Lane, flight: Flight) {
   // The lane holds all of the new flight, with nothing left from the last, and no other changes.
-  tested claim identical(@flight(flight.hole, lane), flight)
-  tested claim every other in 0..lane_count {
+  claim identical(@flight(flight.hole, lane), flight)
+  claim every other in 0..lane_count {
     other == lane or identical(@flight(flight.hole, other), (old self).flight(flight.hole, other))
   }
 

@@ -231,3 +231,11 @@ test "infinities, NaNs and negative zeros are written as the plain version write
   x = Span { first: 0.0, last: 5.0, count: 2 }
   expect_plain_reports(Hole(0.5), Plan { ..plan, x: :given(x) }, Method {})
 }
+
+test "a survey whose brackets stop being halved at different times matches the plain version"
+    with scenarios {
+  plan = one_view(Source { radius: 6.0, inclination: 70.0, speed: 1.0 }, 1)
+  field = Field.given(Span { first: -70.0, last: 70.0, count: 9 })
+  method = Method { limits: Limits { tolerance: 0.1, max_steps: 12 }, halvings: 60 }
+  expect_plain_reports(Hole(0.9), Plan { ..plan, x: field, y: field }, method)
+}

@@ -29,3 +29,16 @@ awk -F, '
   }
 ' lanes/paths.csv > doubtful.csv
 cmp doubtful.csv lanes/errors.csv
+
+# The reports don't depend on how many cores share the work.
+for cores in 1 13; do
+  STET_CORES=$cores "$PROGRAM" --spin 1 --resolution 300 --out lanes > /dev/null
+  diff -rq lanes plain
+done
+
+# A survey that runs out of room partway stops, and leaves the earlier reports as they were.
+status=0
+(trap '' XFSZ; ulimit -f 4000; "$PROGRAM" --spin 0 --resolution 300 --out lanes) 2> complaint || status=$?
+test "$status" = 1
+grep -q paths.csv complaint
+diff -rq lanes plain
