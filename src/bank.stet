@@ -230,19 +230,13 @@ pub simd fn Bank.step(edit self, edit partner: Bank) -> LaneSet {
   var us = Stages {}, zs = Stages {}, root = partner.squared_error
   var fractions = [Row {}; stage_count], tensions = [Row {}; stage_count]
   for stage in 0..stage_count {
-    var terms = @terms
-    u = us.add(stage, @u, size, value => {
-      if stage > 0 { terms = @terms_at(value) }
-      @u_acceleration(value, terms)
-    })
-
-    _ = zs.add(stage, @z, size, value => {
-      tensions[stage] = @twice_flattening * value * value - @total_momentum_squared
-      value * (tensions[stage] - @flattening)
-    })
-
-    fractions[stage] = terms.fraction(u.rate)
+    (u, z) = (us.at(stage, @u, size), zs.at(stage, @z, size))
     if stage % 2 == 1 { root = root.sqrt() }
+    terms = if stage == 0 { @terms } else { @terms_at(u.value) }
+    tensions[stage] = @twice_flattening * z.value * z.value - @total_momentum_squared
+    fractions[stage] = terms.fraction(u.rate)
+    us.set(stage, u.rate, @u_acceleration(u.value, terms))
+    zs.set(stage, z.rate, z.value * (tensions[stage] - @flattening))
   }
 
   (du, du_rate) = (Change(us.rates, size), Change(us.accelerations, size))
@@ -250,8 +244,9 @@ pub simd fn Bank.step(edit self, edit partner: Bank) -> LaneSet {
 
   var xs = Stages {}, ys = Stages {}, sweeps = [Row {}; stage_count]
   for stage in 0..stage_count {
-    x = xs.add(stage, @x, size, value => value * tensions[stage])
-    y = ys.add(stage, @y, size, value => value * tensions[stage])
+    (x, y) = (xs.at(stage, @x, size), ys.at(stage, @y, size))
+    xs.set(stage, x.rate, x.value * tensions[stage])
+    ys.set(stage, y.rate, y.value * tensions[stage])
     sweeps[stage] = @sweep(fractions[stage], x, y, zs.rates[stage])
   }
 

@@ -28,15 +28,9 @@ inline fn Stages.part(self, stage: Stage, time: Row) -> Motion {
   Motion { value: @rates[stage], rate: @accelerations[stage] }.scaled(time)
 }
 
-// Works out the next stage, and returns where the motion is at it.
-pub inline fn Stages.add(
-  edit self,
-  stage: Stage,
-  start: Motion,
-  size: Row,
-  acceleration: fn(Row) -> Row,
-) -> Motion {
-  here = match stage {
+// Where the motion is at a stage, once all the earlier ones have been set.
+pub inline fn Stages.at(self, stage: Stage, start: Motion, size: Row) -> Motion {
+  match stage {
     0 => start
     1 => start + @part(0, size * 0.2)
     2 => start + @part(0, size * 0.075) + @part(1, size * 0.225)
@@ -53,10 +47,11 @@ pub inline fn Stages.add(
       + @part(3, size * (44275.0 / 110592.0))
       + @part(4, size * (253.0 / 4096.0))
   }
+}
 
-  @rates[stage] = here.rate
-  @accelerations[stage] = acceleration(here.value)
-  here
+pub inline fn Stages.set(edit self, stage: Stage, rate: Row, acceleration: Row) {
+  @rates[stage] = rate
+  @accelerations[stage] = acceleration
 }
 
 // How much a quantity changes over the whole step, and an estimate of the error in that.
