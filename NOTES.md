@@ -21,5 +21,6 @@
 - If a third outcome turns up inside a boundary, refining keeps to the edge of the inner one. From the inside, the order is captured, unfinished, unreliable and escaped.
 - A feature that fits between two neighbors of the grid is missed.
 - Without `-x` or `-y`, each position and speed gets a field that takes in its shadow. Near the hole, or for a particle that may be bound, that's the whole sky, from -180 to 180. Its corners then go past straight outward and repeat other directions, and are still counted.
-- The grid's size is limited only by memory, at about 250 bytes for a path.
-- A run replaces the reports in its folder. Runs that share a folder take turns to write.
+- The grid's size has no limit. A path takes about 250 bytes of disk, and a survey that fills the disk stops with an error.
+- A run replaces the reports in its folder once its last path has ended. Runs that share a folder take turns to do that.
+- A run that's killed leaves hidden drafts in its folder, which may be large. The next run there removes them.

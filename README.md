@@ -15,7 +15,7 @@
 
 `--help` lists the options. It exits with 2 for a wrong option, and with 1 if it can't write a report. Doubtful paths don't change the exit code.
 
-On four cores with AVX-512, the first example's 6,753 paths take 0.03 s. A million take 2 s and 250 MB, or 22 s with `--integrator plain`, which follows one path at a time on one core.
+On four cores with AVX-512, the first example's 6,753 paths take 0.03 s. A million take 1.1 s and 7 MB, or 6 s with `--integrator plain`, which follows one path at a time on each core. test/unchanged.sh has two larger surveys: 3.5 million rays take about 5 s, and 430,000 particles, a sixth of which run out of steps, take about 7.5 s. Each needs about 10 MB.
 
 ## The grid
 The grid is every combination of five options, each of which is a number or `FIRST:LAST:COUNT`. Angles are in degrees, and G = c = 1, so the mass is a length.
@@ -46,14 +46,20 @@ Both integrators get each outcome from one function. These are proved of it:
 - A path is only unfinished if it has used all of its steps.
 - A path whose energy is below its rest mass is never escaped.
 
-It's also proved that the two sides of a boundary point have different outcomes, and that loading a path into a lane leaves the other lanes alone.
+It's also proved that the two sides of a boundary point have different outcomes, and that loading a path into a lane leaves the other lanes' constants, positions and progress alone. The terms that a lane works out ahead from those are only tested.
 
 These are only tested:
-- The lanes match the plain integrator to the last bit, in generated batches and in the built program's reports. The two share their formulas.
+- The lanes match the plain integrator to the last bit, in generated batches and in the built program's reports. That includes stopping at the same step. The two share the code that starts a path, and each has its own for a step.
 - The plain integrator's outcomes match those of an independent one in Kerr-Schild coordinates, and its turns agree to 0.0001.
 - The equations and the measure of drift. The tests use exact results: Bardeen's shadow, the circular orbits of light, and Einstein's bending.
 - A retry takes smaller steps.
-- Laying out the grid, choosing the paths that refine it, joining the outline and writing the reports.
+- Laying out the grid, choosing the paths that refine it, joining the outline and writing the reports. Every report is compared, to the byte, with that of a plain version of the whole survey, and is the same on any number of cores.
 
 ## The code
-In src/, kerr and launch have the physics, flight takes a step, and fate decides how a path ends. plain and lanes are the two integrators. grid, survey, boundary and outline make the map, and tables, summary and picture write it out.
+In src/:
+- kerr and launch have the physics, flight takes a step, and fate decides how a path ends.
+- plain and lanes are the two integrators. The lanes' step is in bank, stages and row.
+- survey hands out batches of paths, first from the grid and then from each stretch of the boundary. It keeps only a chart, a census and two bits for each refining path.
+- crew runs the batches on all cores, and reports saves their rows as they come.
+- outline, tables, summary and picture make the reports. sheet and decimals format the CSV.
+- reference/ is the plain version of the whole survey, for the tests.
