@@ -5,6 +5,8 @@
 // A step has two halves. *Trying* it moves each path whose error is small enough. *Settling* it
 // measures the drift and sizes the next step, which is mostly waiting for square roots and
 // divisions. So banks work in pairs, and each tries a step while the other settles one.
+part bank_spec
+
 import vectors { Vec3 }
 import ./flight { Course, Flight, Limits, Progress, Tolerance, horizon_margin }
 import ./kerr { Constants, Drift, Hole, Radial, State }
@@ -64,7 +66,19 @@ pub type Bank {
   tolerance: Row,
   max_steps: Int,
   clock: Int = 0,  // The steps that the bank has settled.
+
+  pub readonly hole: ProofOnly<Hole>,
+  pub readonly limits: ProofOnly<Limits>,
 }
+  claim @max_steps == @limits.max_steps
+  claim every lane in 0..lane_count {
+    identical(@spin.at[lane], @hole.spin)
+      and identical(@spin_squared.at[lane], @hole.spin * @hole.spin)
+      and identical(@spin_deficit.at[lane], 1.0 - @hole.spin * @hole.spin)
+      and identical(@horizon_u.at[lane], @hole.horizon_u)
+      and identical(@deepest_u.at[lane], @hole.horizon_u + 2.0 * horizon_margin)
+      and identical(@tolerance.at[lane], @limits.tolerance)
+  }
 
 pub fn Bank.new(hole: Hole, limits: Limits) -> Bank {
   Bank {
@@ -75,11 +89,15 @@ pub fn Bank.new(hole: Hole, limits: Limits) -> Bank {
     deepest_u: Row.all(hole.horizon_u + 2.0 * horizon_margin),
     tolerance: Row.all(limits.tolerance),
     max_steps: limits.max_steps,
+    hole: proof_only(hole),
+    limits: proof_only(limits),
   }
 }
 
 // Lanes can only be read and loaded while the bank is settled.
 pub inline fn Bank.flight(self, hole: Hole, lane: Lane) -> Flight {
+  claim identical(result.hole, hole) and @slot(lane).shows(result)
+
   course = Course {
     constants: Constants {
       rest_mass: @rest_mass.at[lane],
@@ -116,14 +134,16 @@ pub inline fn Bank.flight(self, hole: Hole, lane: Lane) -> Flight {
 pub fn Bank.load(edit self, lane: Lane, flight: Flight) {
   // The lane holds all of the new flight, with nothing left from the last, and no other changes.
   claim identical(@flight(flight.hole, lane), flight)
-  claim every other in 0..lane_count {
-    other == lane or identical(@flight(flight.hole, other), (old self).flight(flight.hole, other))
-  }
+  claim @slot(lane).holds(flight)
+  claim @differs_only_in(lane, old self)
 
   @store(lane, flight)
 }
 
 inline fn Bank.store(edit self, lane: Lane, flight: Flight) {
+  claim @slot(lane).holds(flight)
+  claim @differs_only_in(lane, old self)
+
   Flight { hole, course, progress } = flight
   Constants { rest_mass, energy, angular_momentum, carter } = course.constants
   @rest_mass.at[lane] = rest_mass
@@ -169,9 +189,21 @@ inline fn Bank.store(edit self, lane: Lane, flight: Flight) {
 // Loads each lane with the first attempt at a launch, all at once. Any spare lanes repeat the last.
 pub simd fn Bank.load_launches(edit self, hole: Hole, tolerance: Tolerance, launches: [Launch]) {
   require not launches.is_empty()
+  claim every lane in 0..min(lane_count, launches.size) {
+    @slot(lane).holds(Flight(hole, launches[lane], tolerance, 0))
+  }
 
   var radius = Row {}, inclination = Row {}, speed = Row {}, x = Row {}, y = Row {}
   for lane in 0..lane_count {
+    invariant every done in 0..min(lane, launches.size) {
+      Launch { source, aim } = launches[done]
+      identical(radius.at[done], source.radius)
+        and identical(inclination.at[done], source.inclination)
+        and identical(speed.at[done], source.speed)
+        and identical(x.at[done], aim.x)
+        and identical(y.at[done], aim.y)
+    }
+
     Launch { source, aim } = launches[min(lane, launches.size - 1)]
     radius.at[lane] = source.radius
     inclination.at[lane] = source.inclination
@@ -180,6 +212,10 @@ pub simd fn Bank.load_launches(edit self, hole: Hole, tolerance: Tolerance, laun
   }
 
   for lane in 0..lane_count {
+    invariant every done in 0..min(lane, launches.size) {
+      @slot(done).holds(Flight(hole, launches[done], tolerance, 0))
+    }
+
     launch = Launch {
       source: Source {
         radius: radius.at[lane],
@@ -189,12 +225,17 @@ pub simd fn Bank.load_launches(edit self, hole: Hole, tolerance: Tolerance, laun
       aim: Aim { x: x.at[lane], y: y.at[lane] },
     }
 
+    prove if lane < launches.size { identical(launch, launches[lane]) }
     @store(lane, Flight(hole, launch, tolerance, 0))
   }
 }
 
 // An idle lane is still stepped. If it moved, it could reach subnormal numbers, which are slow.
-pub fn Bank.park(edit self, lane: Lane) { @next_step_size.at[lane] = F64.nan() }
+pub fn Bank.park(edit self, lane: Lane) {
+  claim @differs_only_in(lane, old self)
+
+  @next_step_size.at[lane] = F64.nan()
+}
 
 inline fn Bank.terms_at(self, u: Row) -> Terms {
   Terms {
