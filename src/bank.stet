@@ -5,14 +5,15 @@
 // A step has two halves. *Trying* it moves each path whose error is small enough. *Settling* it
 // measures the drift and sizes the next step, which is mostly waiting for square roots and
 // divisions. So banks work in pairs, and each tries a step while the other settles one.
-part bank_spec
+part bank_spec, bank_lemmas
 
 import vectors { Vec3 }
+import ./fate { ending }
 import ./flight { Course, Flight, Limits, Progress, Tolerance, horizon_margin }
 import ./kerr { Constants, Drift, Hole, Radial, State }
 import ./launch { Aim, Launch, Source }
-import ./row { Lane, LaneSet, Row, lane_count, only }
-import ./stages { Change, Motion, Stages, stage_count }
+import ./row { Lane, LaneSet, Row, lane_count, only, sum_of_squares }
+import ./stages { Change, Motion, Stage, Stages, slope_error_of, slope_of, stage_count, value_at }
 
 // The terms of the radial equation, at one radius.
 data Terms { drive: Row = Row {}, inertia: Row = Row {}, delta: Row = Row {} }
@@ -238,6 +239,10 @@ pub fn Bank.park(edit self, lane: Lane) {
 }
 
 inline fn Bank.terms_at(self, u: Row) -> Terms {
+  claim every lane in 0..lane_count {
+    if @has_derived_terms(lane) { result.are_at(lane, @hole, @slot(lane).course, u.at[lane]) }
+  }
+
   Terms {
     drive: @energy + @drive_slope * u.squared(),
     inertia: @mass_squared + @carter_k * u.squared(),
@@ -246,16 +251,41 @@ inline fn Bank.terms_at(self, u: Row) -> Terms {
 }
 
 inline fn Bank.u_acceleration(self, u: Row, terms: Terms) -> Row {
+  claim every lane in 0..lane_count {
+    course = @slot(lane).course
+    if @has_derived_terms(lane) and terms.are_at(lane, @hole, course, u.at[lane]) {
+      identical(result.at[lane], u_acceleration_at(@hole, course, u.at[lane]))
+    }
+  }
+
   (@twice_drive_slope * terms.drive - @carter_k * terms.delta) * u
     + (1.0 - @spin_squared * u) * terms.inertia
 }
 
 // The fraction in the frame dragging, in whichever of its two forms is regular.
 inline fn Terms.fraction(self, u_rate: Row) -> Row {
+  claim every lane in 0..lane_count {
+    identical(
+      result.at[lane],
+      fraction_of(@drive.at[lane], @inertia.at[lane], @delta.at[lane], u_rate.at[lane]),
+    )
+  }
+
   u_rate.if_positive(@inertia, @drive - u_rate) / u_rate.if_positive(@drive + u_rate, @delta)
 }
 
 inline fn Bank.sweep(self, fraction: Row, x: Motion, y: Motion, z_rate: Row) -> Row {
+  claim every lane in 0..lane_count {
+    dragging = @hole.spin * (fraction.at[lane] - @energy.at[lane])
+    sweep = Vec3 {
+      x: x.rate.at[lane] - dragging * y.value.at[lane],
+      y: y.rate.at[lane] + dragging * x.value.at[lane],
+      z: z_rate.at[lane],
+    }
+
+    identical(result.at[lane], sweep.length())
+  }
+
   dragging = @spin * (fraction - @energy)
   across = (x.rate - dragging * y.value).squared() + (y.rate + dragging * x.value).squared()
   (across + z_rate.squared()).sqrt()
@@ -267,13 +297,37 @@ inline fn Bank.sweep(self, fraction: Row, x: Motion, y: Motion, z_rate: Row) -> 
 // The order is chosen for speed. u and z depend on nothing else, so they go first, which leaves
 // fewer rows to hold in registers. Each root and division comes well before its first use.
 pub simd fn Bank.step(edit self, edit partner: Bank) -> LaneSet {
+  claim every lane in 0..lane_count {
+    if (old self).is_settled(lane) { @slot(lane).has_tried((old self).flight_in(lane)) }
+  }
+
+  claim partner.has_settled(old partner, result)
+
   size = @next_step_size
   var us = Stages {}, zs = Stages {}, root = partner.squared_error
   var fractions = [Row {}; stage_count], tensions = [Row {}; stage_count]
   for stage in 0..stage_count {
+    invariant @follows(:u, us, stage) and @follows(:z, zs, stage)
+    invariant every lane in 0..lane_count {
+      identical(root.at[lane], roots_of(partner.squared_error.at[lane], stage / 2))
+    }
+
+    invariant @has_couplings(tensions, fractions, stage)
+
     (u, z) = (us.at(stage, @u, size), zs.at(stage, @z, size))
+    proof {
+      stage_is_plain(self, :u, us, stage)
+      stage_is_plain(self, :z, zs, stage)
+    }
+
     if stage % 2 == 1 { root = root.sqrt() }
     terms = if stage == 0 { @terms } else { @terms_at(u.value) }
+    prove every lane in 0..lane_count {
+      if @is_settled(lane) {
+        terms.are_at(lane, @hole, @slot(lane).course, u.value.at[lane])
+      }
+    }
+
     tensions[stage] = @twice_flattening * z.value * z.value - @total_momentum_squared
     fractions[stage] = terms.fraction(u.rate)
     us.set(stage, u.rate, @u_acceleration(u.value, terms))
@@ -285,7 +339,15 @@ pub simd fn Bank.step(edit self, edit partner: Bank) -> LaneSet {
 
   var xs = Stages {}, ys = Stages {}, sweeps = [Row {}; stage_count]
   for stage in 0..stage_count {
+    invariant @follows(:x, xs, stage) and @follows(:y, ys, stage)
+    invariant @has_sweeps(sweeps, stage)
+
     (x, y) = (xs.at(stage, @x, size), ys.at(stage, @y, size))
+    proof {
+      stage_is_plain(self, :x, xs, stage)
+      stage_is_plain(self, :y, ys, stage)
+    }
+
     xs.set(stage, x.rate, x.value * tensions[stage])
     ys.set(stage, y.rate, y.value * tensions[stage])
     sweeps[stage] = @sweep(fractions[stage], x, y, zs.rates[stage])
@@ -294,14 +356,30 @@ pub simd fn Bank.step(edit self, edit partner: Bank) -> LaneSet {
   (dx, dx_rate) = (Change(xs.rates, size), Change(xs.accelerations, size))
   (dy, dy_rate) = (Change(ys.rates, size), Change(ys.accelerations, size))
   dswept = Change(sweeps, size)
-  total = (du.error * @momentum).squared()
-    + du_rate.error.squared()
-    + dswept.error.squared()
-    + (dx.error.squared() + dy.error.squared() + dz.error.squared())
-    + (
-      (dx_rate.error * @per_momentum).squared() + (dy_rate.error * @per_momentum).squared()
-        + (dz_rate.error * @per_momentum).squared()
+  proof {
+    change_is_plain(self, :u, us)
+    change_is_plain(self, :x, xs)
+    change_is_plain(self, :y, ys)
+    change_is_plain(self, :z, zs)
+    swept_is_plain(self, sweeps)
+  }
+
+  total = sum_of_squares(du.error * @momentum, du_rate.error, dswept.error)
+    + sum_of_squares(dx.error, dy.error, dz.error)
+    + sum_of_squares(
+      dx_rate.error * @per_momentum,
+      dy_rate.error * @per_momentum,
+      dz_rate.error * @per_momentum,
     )
+
+  prove every lane in 0..lane_count {
+    if @is_settled(lane) {
+      identical(
+        total.at[lane] * @per_allowed_error_squared.at[lane],
+        @slot(lane).course.squared_error(step_of(@flight_in(lane)).1),
+      )
+    }
+  }
 
   ended = partner.settle_with(root)
 
@@ -310,6 +388,12 @@ pub simd fn Bank.step(edit self, edit partner: Bank) -> LaneSet {
     is_in_bounds = (next_u.at[lane] > 0.0) & (next_u.at[lane] <= @deepest_u.at[lane])
     if is_in_bounds { scaled.at[lane] } else { F64.infinity() }
   })
+
+  prove every lane in 0..lane_count {
+    if @is_settled(lane) { identical(error.at[lane], @flight_in(lane).try_step().1) }
+  } by {
+    unfold step_of(@flight_in(lane))
+  }
 
   @squared_error = error
   accept(edit @u.value, du, error)
@@ -325,15 +409,33 @@ pub simd fn Bank.step(edit self, edit partner: Bank) -> LaneSet {
 }
 
 inline fn accept(edit row: Row, change: Change, squared_error: Row) {
+  claim every lane in 0..lane_count {
+    before = (old row).at[lane]
+    identical(
+      row.at[lane],
+      if squared_error.at[lane] <= 1.0 { before + change.amount.at[lane] } else { before },
+    )
+  }
+
   moved = row + change.amount
   row = Row.of(lane => if squared_error.at[lane] <= 1.0 { moved.at[lane] } else { row.at[lane] })
 }
 
 // Settles a step, for a bank whose partner has nothing to try.
-pub simd fn Bank.settle(edit self) -> LaneSet { @settle_with(@squared_error.sqrt().sqrt().sqrt()) }
+pub simd fn Bank.settle(edit self) -> LaneSet {
+  claim @has_settled(old self, result)
+
+  @settle_with(@squared_error.sqrt().sqrt().sqrt())
+}
 
 // `root` is the eighth root of the squared error.
 inline fn Bank.settle_with(edit self, root: Row) -> LaneSet {
+  proved require every lane in 0..lane_count {
+    identical(root.at[lane], roots_of(@squared_error.at[lane], 3))
+  }
+
+  claim @has_settled(old self, result)
+
   ideal_growth = Row.all(0.85) / root
   room = @u.rate.if_positive((@horizon_u - @u.value) * 0.98 + horizon_margin, @u.value * 0.98)
   longest = room / @u.rate.abs()
@@ -342,11 +444,24 @@ inline fn Bank.settle_with(edit self, root: Row) -> LaneSet {
   @step_size = @next_step_size * ideal_growth.larger(Row.all(0.2)).smaller(Row.all(4.0))
   @next_step_size = longest.smaller(@step_size)
   @clock += 1
-  @ended()
+  prove every lane in 0..lane_count {
+    if (old self).has_derived_terms(lane) {
+      identical(@slot(lane), (old self).slot(lane).settled(@hole, root.at[lane]))
+    }
+  }
+
+  ended = @ended()
+  proof settling_is_plain(old self, self, ended)
+  ended
 }
 
 // A flight ends as soon as a drift isn't a number, so only the new drift can be one that isn't.
 inline fn Bank.measure_drift(edit self) {
+  claim every lane in 0..lane_count {
+    before = (old self).slot(lane)
+    identical(@slot(lane), Slot { ..before, drift: before.measured_drift() })
+  }
+
   drive_squared = @terms.drive.squared()
   implied = @u.rate.squared() + @terms.delta * @terms.inertia
   energy_drift = (implied - drive_squared).abs() / (drive_squared * 2.0)
@@ -364,9 +479,15 @@ inline fn Bank.measure_drift(edit self) {
 // This only picks out the lanes for `fate.judge` to look at, and has to include all that it would
 // end.
 inline fn Bank.ended(self) -> LaneSet {
+  claim every lane in 0..lane_count { has_bit(result, lane) != @slot(lane).goes_on(@hole, @limits) }
+
   too_early = @clock - @max_steps
   var going: LaneSet = 0
   for lane in 0..lane_count {
+    invariant every other in 0..lane_count {
+      has_bit(going, other) == (other < lane and @slot(other).goes_on(@hole, @limits))
+    }
+
     goes_on = (@energy_drift.at[lane] <= @tolerance.at[lane])
       & (@angular_momentum_drift.at[lane] <= @tolerance.at[lane])
       & (@carter_drift.at[lane] <= @tolerance.at[lane])

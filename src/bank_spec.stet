@@ -119,3 +119,47 @@ pub spec fn Slot.holds(self, flight: Flight) -> Bool {
     and identical(@inertia, radial.inertia(u))
     and identical(@delta, flight.hole.delta(u))
 }
+
+// The lane is halfway through this flight's next step.
+pub spec fn Slot.has_tried(self, flight: Flight) -> Bool {
+  (state, squared_error) = flight.try_step()
+  identical(@course, flight.course)
+    and identical(@derived, derived_from(flight.hole, flight.course))
+    and identical(@next_step_size, flight.next_step_size())
+    and identical(@drift, flight.progress.drift)
+    and @steps == flight.progress.steps
+    and identical(@squared_error, squared_error)
+    and identical(@state, state)
+}
+
+// The flight that a lane shows.
+pub spec fn Bank.flight_in(self, lane: Lane) -> Flight {
+  Slot { course, state, step_size, drift, steps, .. } = @slot(lane)
+  progress = Progress {
+    state,
+    step_size,
+    drift,
+    steps: max(min(steps, Int.max_value()), Int.min_value()),
+  }
+
+  Flight { hole: @hole, course, progress }
+}
+
+pub spec fn Bank.is_settled(self, lane: Lane) -> Bool { @slot(lane).holds(@flight_in(lane)) }
+
+// Each lane that was halfway through a flight's step in `before` now holds what the plain step
+// makes of that flight. If the flight has ended, its lane is in `ended`.
+pub spec fn Bank.has_settled(self, before: Bank, ended: LaneSet) -> Bool {
+  every lane in 0..lane_count {
+    every flight: Flight {
+      if before.slot(lane).has_tried(flight) and is_under_way(flight, @hole, @limits) {
+        next = Flight { ..flight, progress: flight.advance() }
+        @slot(lane).holds(next) and (has_bit(ended, lane) or ending(next, @limits) is none)
+      }
+    }
+  }
+}
+
+pub spec fn is_under_way(flight: Flight, hole: Hole, limits: Limits) -> Bool {
+  identical(flight.hole, hole) and flight.course.has_scale() and ending(flight, limits) is none
+}

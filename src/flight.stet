@@ -35,6 +35,19 @@ pub data Course {
   per_allowed_error: F64,
 }
 
+// The scale has no minus sign, even if it has overflowed. So neither has a drift.
+pub spec fn Course.has_scale(self) -> Bool { has_no_sign(@per_momentum) }
+
+spec fn has_no_sign(number: F64) -> Bool { not number < 0.0 and not identical(number, -0.0) }
+
+proof fn scale_has_no_sign(state: State) {
+  spec square = state.bearing_rate.length_squared()
+  claim has_no_sign(1.0 / (1.0 + square).sqrt())
+
+  prove not square < 0.0
+  prove not (1.0 + square).sqrt() <= 0.0
+}
+
 // What each step changes.
 pub data Progress {
   state: State,
@@ -47,8 +60,11 @@ pub data Flight { hole: Hole, course: Course, progress: Progress }
 
 // `retries` is how many attempts at this path have already failed.
 pub inline fn Flight.new(hole: Hole, launch: Launch, tolerance: Tolerance, retries: u8) -> Flight {
+  claim result.course.has_scale()
+
   (constants, state) = launch.start(hole)
   momentum = (1.0 + state.bearing_rate.length_squared()).sqrt()
+  proof scale_has_no_sign(state)
   course = Course {
     constants,
     escape_u: state.u / escape_factor,
@@ -62,8 +78,8 @@ pub inline fn Flight.new(hole: Hole, launch: Launch, tolerance: Tolerance, retri
   Flight { hole, course, progress: Progress { state, step_size, steps: 0, drift } }
 }
 
-// Cash and Karp's fifth-order step. Returns the new state and an estimate of its error.
-inline fn Flight.cash_karp(self, size: F64) -> (State, State) {
+// The state's derivative at each stage of Cash and Karp's step.
+pub inline fn Flight.slopes(self, size: F64) -> [State; 6] {
   (hole, constants, start) = (@hole, @course.constants, @progress.state)
   k1 = kerr.rates(hole, constants, start)
   k2 = kerr.rates(hole, constants, start + k1 * (size * 0.2))
@@ -83,18 +99,23 @@ inline fn Flight.cash_karp(self, size: F64) -> (State, State) {
     + k4 * (size * (44275.0 / 110592.0))
     + k5 * (size * (253.0 / 4096.0))
   k6 = kerr.rates(hole, constants, at6)
+  [k1, k2, k3, k4, k5, k6]
+}
 
+// Cash and Karp's fifth-order step. Returns the new state and an estimate of its error.
+pub inline fn Flight.cash_karp(self, size: F64) -> (State, State) {
+  [k1, _, k3, k4, k5, k6] = @slopes(size)
   slope = k1 * (37.0 / 378.0) + k3 * (250.0 / 621.0) + k4 * (125.0 / 594.0) + k6 * (512.0 / 1771.0)
   slope_error = k1 * (-277.0 / 64512.0)
     + k3 * (6925.0 / 370944.0)
     - k4 * (6925.0 / 202752.0)
     - k5 * (277.0 / 14336.0)
     + k6 * (277.0 / 7084.0)
-  (start + slope * size, slope_error * size)
+  (@progress.state + slope * size, slope_error * size)
 }
 
 // The square of a step's error, as a multiple of what's allowed.
-inline fn Course.squared_error(self, error: State) -> F64 {
+pub inline fn Course.squared_error(self, error: State) -> F64 {
   radius_error = error.u * @momentum
   total = radius_error * radius_error
     + error.u_rate * error.u_rate
@@ -120,17 +141,20 @@ inline fn growth(squared_error: F64) -> F64 {
   if ideal > 4.0 { 4.0 } else if ideal > 0.2 { ideal } else { 0.2 }
 }
 
-// Tries one step. If its error is too large, the path stays put, and the next step is smaller.
-pub inline fn Flight.advance(self) -> Progress {
-  size = @next_step_size()
-  (next, error) = @cash_karp(size)
+// Where a step leaves a path, and its squared error. If that's too large, the path stays put.
+pub inline fn Flight.try_step(self) -> (State, F64) {
+  (next, error) = @cash_karp(@next_step_size())
   is_in_bounds = (next.u > 0.0) & (next.u <= @hole.horizon_u + 2.0 * horizon_margin)
   squared_error = if is_in_bounds { @course.squared_error(error) } else { F64.infinity() }
-  state = if squared_error <= 1.0 { next } else { @progress.state }
+  (if squared_error <= 1.0 { next } else { @progress.state }, squared_error)
+}
 
+// Tries one step, and sizes the next by its error.
+pub inline fn Flight.advance(self) -> Progress {
+  (state, squared_error) = @try_step()
   Progress {
     state,
-    step_size: size * growth(squared_error),
+    step_size: @next_step_size() * growth(squared_error),
     steps: @progress.steps + 1,
     drift: @progress.drift.worst(kerr.drift(@hole, @course.constants, state, @course.per_momentum)),
   }

@@ -10,6 +10,8 @@ pub data Row { at: [F64; lane_count] = [0.0; lane_count] }
 pub Row is vector
 
 pub inline fn Row.of(value: fn(Lane) -> F64) -> Row {
+  claim every lane in 0..lane_count { identical(result.at[lane], value(lane)) }
+
   var row = Row {}
   for lane in 0..lane_count { row.at[lane] = value(lane) }
   row
@@ -23,6 +25,15 @@ pub inline fn Row.squared(self) -> Row { self * self }
 pub inline fn Row.sqrt(self) -> Row { Row.of(lane => @at[lane].sqrt()) }
 pub inline fn Row.abs(self) -> Row { Row.of(lane => @at[lane].abs()) }
 pub inline fn Row.floor(self) -> Row { Row.of(lane => @at[lane].floor()) }
+
+pub inline fn sum_of_squares(x: Row, y: Row, z: Row) -> Row {
+  claim every lane in 0..lane_count {
+    (a, b, c) = (x.at[lane], y.at[lane], z.at[lane])
+    identical(result.at[lane], a * a + b * b + c * c)
+  }
+
+  x.squared() + y.squared() + z.squared()
+}
 
 pub inline fn Row.mul_add(self, by: Row, plus: Row) -> Row {
   Row.of(lane => @at[lane].mul_add(by.at[lane], plus.at[lane]))
