@@ -62,12 +62,31 @@ pub fn judge(flight: Flight, limits: Limits, retries: u8) -> Verdict {
     fate.constants.energy >= fate.constants.rest_mass and fate.last_u <= flight.course.escape_u
   }
 
+  // An unbound path escapes as soon as it's beyond the escape radius, even on its last step.
+  spec u = flight.progress.state.u
+  claim ends_as(result, :escaped)
+    == (not has_drifted
+      and flight.course.constants.energy >= flight.course.constants.rest_mass
+      and u <= flight.course.escape_u
+      and not u >= flight.hole.horizon_u)
+
   // A path gets all of its steps, and no more.
   claim if flight.progress.steps < limits.max_steps {
     not ends_as(result, :unfinished)
   } else {
     result is not :go_on
   }
+
+  // The fate describes this attempt.
+  claim if result is :done(fate) {
+    identical(fate.constants, flight.course.constants)
+      and identical(fate.turns, flight.progress.state.swept / tau)
+      and identical(fate.last_u, u)
+      and identical(fate.drift, flight.progress.drift)
+      and (fate.steps, fate.retries) == (flight.progress.steps, retries)
+  }
+
+  claim (result is :go_on) == (ending(flight, limits) is none)
 
   outcome = ending(flight, limits) else return :go_on
   if outcome is :unreliable and retries < limits.retries { return :retry }

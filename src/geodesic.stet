@@ -1,0 +1,154 @@
+// What it means to follow a path, and the rules that its fate then keeps. Both integrators are
+// proved against this. None of it is compiled.
+import ./fate { Fate, judge }
+import ./flight { Flight, Limits }
+import ./kerr { Hole }
+import ./launch { Launch }
+
+pub spec data Geodesic { hole: Hole, launch: Launch, limits: Limits }
+
+pub spec fn Geodesic.attempt(self, retries: u8) -> Flight {
+  Flight(@hole, @launch, @limits.tolerance, retries)
+}
+
+// The flight and the count of retries after some moves, each of which is a step or a retry.
+spec fn Geodesic.after(self, moves: Int) -> (Flight, u8) {
+  decreases moves
+  claim identical(result.0.hole, @hole) and result.0.course.has_scale()
+  claim identical(result.0.course, @attempt(result.1).course)
+  claim result.0.progress.steps <= @limits.max_steps and result.1 <= @limits.retries
+
+  if moves <= 0 { return (@attempt(0), 0) }
+  (flight, retries) = @after(moves - 1)
+  match judge(flight, @limits, retries) {
+    :go_on => (Flight { ..flight, progress: flight.advance() }, retries)
+    :retry => (@attempt(retries + 1), retries + 1)
+    :done(_) => (flight, retries)
+  }
+}
+
+spec data Moves { count: Int }
+
+pub spec fn Geodesic.reaches(self, flight: Flight, retries: u8) -> Bool {
+  opaque
+  any moves: Moves {
+    moves.count >= 0 and identical(@after(moves.count), (flight, retries))
+  }
+}
+
+spec fn Geodesic.has_ended_in(self, fate: Fate, moves: Int) -> Bool {
+  (flight, retries) = @after(moves)
+  moves >= 0 and judge(flight, @limits, retries) is :done(found) and identical(found, fate)
+}
+
+pub spec fn Geodesic.ends_in(self, fate: Fate) -> Bool {
+  opaque
+  any moves: Moves { @has_ended_in(fate, moves.count) }
+}
+
+pub spec fn are_fates_of(fates: [Fate], hole: Hole, launches: [Launch], limits: Limits) -> Bool {
+  fates.size == launches.size
+    and every index, launch in launches { Geodesic { hole, launch, limits }.ends_in(fates[index]) }
+}
+
+pub proof fn fate_keeps_the_rules(path: Geodesic, fate: Fate) {
+  require path.ends_in(fate)
+
+  // Any answer that isn't marked unreliable has its drift within the tolerance, and one that is has
+  // had every retry.
+  spec tolerance = path.limits.tolerance
+  claim (fate.outcome is not :unreliable)
+    == (fate.drift.energy <= tolerance
+      and fate.drift.angular_momentum <= tolerance
+      and fate.drift.carter <= tolerance)
+  claim if fate.outcome is :unreliable { fate.retries == path.limits.retries }
+
+  // Whatever is captured has reached the horizon, and whatever is unfinished has had every step.
+  claim if fate.outcome is :captured { fate.last_u >= path.hole.horizon_u }
+  claim if fate.outcome is :unfinished { fate.steps == path.limits.max_steps }
+
+  // Whatever has escaped was launched with the energy to get away.
+  spec constants = path.launch.start(path.hole).0
+  claim if fate.outcome is :escaped { constants.energy >= constants.rest_mass }
+
+  // And a reliable path that has that energy is escaped if it ends a million times as far out as it
+  // began, outside the horizon.
+  spec is_far = fate.last_u <= path.hole.mass / path.launch.source.radius / 1e6
+  claim if fate.outcome is not :unreliable and fate.last_u < path.hole.horizon_u {
+    (fate.outcome is :escaped) == (constants.energy >= constants.rest_mass and is_far)
+  }
+
+  unfold path.ends_in(fate)
+}
+
+pub proof fn has_one_fate(path: Geodesic, one: Fate, other: Fate) {
+  require path.ends_in(one), path.ends_in(other)
+  claim identical(one, other)
+
+  unfold path.ends_in(one)
+  unfold path.ends_in(other)
+  prove every a: Moves {
+    every b: Moves {
+      if path.has_ended_in(one, a.count) and path.has_ended_in(other, b.count) {
+        identical(one, other)
+      }
+    }
+  } by {
+    stays_ended(path, one, a.count, max(a.count, b.count))
+    stays_ended(path, other, b.count, max(a.count, b.count))
+  }
+}
+
+proof fn stays_ended(path: Geodesic, fate: Fate, moves: Int, later: Int) {
+  require path.has_ended_in(fate, moves), moves <= later
+  decreases later - moves
+  claim path.has_ended_in(fate, later)
+
+  if moves < later { stays_ended(path, fate, moves, later - 1) }
+}
+
+// An integrator's proof needs only these two lemmas.
+pub proof fn path_starts(path: Geodesic) {
+  claim path.reaches(path.attempt(0), 0)
+
+  reaches_after(path, Moves { count: 0 })
+}
+
+pub proof fn path_moves(path: Geodesic, flight: Flight, retries: u8) {
+  require path.reaches(flight, retries)
+  claim path.moves_from(flight, retries)
+
+  unfold path.reaches(flight, retries)
+  prove every moves: Moves {
+    if moves.count >= 0 and identical(path.after(moves.count), (flight, retries)) {
+      path.moves_from(flight, retries)
+    }
+  } by {
+    reaches_after(path, moves)
+    reaches_after(path, Moves { count: moves.count + 1 })
+  }
+}
+
+pub spec fn Geodesic.moves_from(self, flight: Flight, retries: u8) -> Bool {
+  identical(flight.hole, @hole)
+    and flight.course.has_scale()
+    and match judge(flight, @limits, retries) {
+      :go_on => @reaches(Flight { ..flight, progress: flight.advance() }, retries)
+      :retry => @reaches(@attempt(retries + 1), retries + 1)
+      :done(fate) => @ends_in(fate)
+    }
+}
+
+proof fn reaches_after(path: Geodesic, moves: Moves) {
+  require moves.count >= 0
+
+  spec (flight, retries) = (path.after(moves.count).0, path.after(moves.count).1)
+  claim path.reaches(flight, retries)
+  claim if judge(flight, path.limits, retries) is :done(fate) { path.ends_in(fate) }
+
+  unfold path.reaches(flight, retries)
+  if judge(flight, path.limits, retries) is :done(fate) {
+    prove path.has_ended_in(fate, moves.count)
+    unfold path.ends_in(fate)
+  }
+}
