@@ -133,8 +133,10 @@ pub spec fn Slot.has_tried(self, flight: Flight) -> Bool {
 }
 
 // The flight that a lane shows.
-pub spec fn Bank.flight_in(self, lane: Lane) -> Flight {
-  Slot { course, state, step_size, drift, steps, .. } = @slot(lane)
+pub spec fn Bank.flight_in(self, lane: Lane) -> Flight { @slot(lane).flight(@hole) }
+
+pub spec fn Slot.flight(self, hole: Hole) -> Flight {
+  Slot { course, state, step_size, drift, steps, .. } = self
   progress = Progress {
     state,
     step_size,
@@ -142,7 +144,7 @@ pub spec fn Bank.flight_in(self, lane: Lane) -> Flight {
     steps: max(min(steps, Int.max_value()), Int.min_value()),
   }
 
-  Flight { hole: @hole, course, progress }
+  Flight { hole, course, progress }
 }
 
 pub spec fn Bank.is_settled(self, lane: Lane) -> Bool { @slot(lane).holds(@flight_in(lane)) }

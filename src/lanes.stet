@@ -1,9 +1,12 @@
 // The fast integrator. Each SIMD lane follows one path with its own step size, and takes the next
 // path as soon as that one ends, even if it's from a later batch.
+part lanes_spec
+
 import masks
-import ./bank { Bank }
-import ./fate { Fate, judge }
+import ./bank { Bank, Slot }
+import ./fate { Fate, ending, judge }
 import ./flight { Flight, Limits }
+import ./geodesic { Geodesic, are_fates_of, path_moves, path_starts }
 import ./kerr { Hole }
 import ./launch { Batch, Launch }
 import ./plain
@@ -34,7 +37,24 @@ type Lanes {
   entries: Deque<Entry> = Deque(),
   collected: Int = 0,  // How many batches have left.
   started: Int = 0,    // How many batches have had all of their launches started.
+  added: ProofOnly<List<Batch>> = proof_only([]),
 }
+  // The entries are the batches that have been added and haven't left, in order.
+  claim @started >= 0 and @collected >= 0 and @collected + @entries.size == @added.size
+  claim every index, entry in @entries { identical(entry.batch, @added[@collected + index]) }
+  claim every index, entry in @entries {
+    if @collected + index >= @started { entry.fates.size < entry.batch.launches.size }
+  }
+  claim every index, entry in @entries {
+    if @collected + index > @started { entry.fates.is_empty() }
+  }
+  claim @started <= @added.size
+  claim if @entries.get(@started - @collected) is some(entry) {
+    entry.is_lined_up(@next_up, @hole, @limits)
+  }
+  claim every entry in @entries { entry.has_true_fates(@hole, @limits) }
+  claim Work { hole: @hole, limits: @limits, added: @added }.is_settled(@settled)
+  claim Work { hole: @hole, limits: @limits, added: @added }.is_unsettled(@unsettled)
 
 fn Lanes.new(hole: Hole, limits: Limits) -> Lanes {
   team = Team { bank: Bank(hole, limits) }
@@ -43,7 +63,10 @@ fn Lanes.new(hole: Hole, limits: Limits) -> Lanes {
 
 fn Lanes.add(edit self, take batch: Batch) {
   require not batch.launches.is_empty()
+  claim identical(@added, old @added + [batch])
 
+  proof adding_keeps_teams(@work(), batch, @settled, @unsettled)
+  @added = proof_only(@added + [batch])
   var entry = Entry { batch }
   entry.fates.reserve(entry.batch.launches.size)
   @entries.push_back(entry)
@@ -61,12 +84,21 @@ inline fn Lanes.has_room_in(self, one: Team, other: Team) -> Bool {
 
 // Removes the oldest batch if all of its paths have ended, and returns it with their fates.
 fn Lanes.collect(edit self) -> (Batch, List<Fate>)? {
+  claim @collected == old @collected + Int(result is not none)
+  claim if result is some((batch, fates)) {
+    identical(batch, @added[old @collected]) and are_fates_of(fates, @hole, batch.launches, @limits)
+  }
+
   oldest = try @entries.first()
   if oldest.ended < oldest.batch.launches.size { return none }
 
   Entry { batch, fates, .. } = @entries.remove(0)
   @collected += 1
-  (batch, fates.map(fate => fate else panic("a path that has ended has a fate")))
+  ended = List.filled_by(
+    batch.launches.size,
+    index => fates[index] else panic("a path that has ended has a fate"),
+  )
+  (batch, ended)
 }
 
 // Steps the lanes for a while. It returns early when they run out of launches, so that the caller
@@ -76,6 +108,8 @@ simd fn Lanes.fly(edit self) {
   var one = copy @settled, other = copy @unsettled
   had_room = @has_room()
   for _ in 0..steps_per_call {
+    invariant @work().is_settled(one) and @work().is_unsettled(other)
+
     @take_turn(edit one, edit other)
     @take_turn(edit other, edit one)
     if (one.busy | other.busy) == 0 or had_room != @has_room_in(one, other) { break }
@@ -85,14 +119,24 @@ simd fn Lanes.fly(edit self) {
 }
 
 inline fn Lanes.take_turn(edit self, edit trying: Team, edit settling: Team) {
+  proved require @work().is_settled(trying) and @work().is_unsettled(settling)
+  claim @work().is_unsettled(trying) and @work().is_settled(settling)
+
   ended = if trying.busy == 0 {
     settling.bank.settle()
   } else {
     trying.bank.step(edit settling.bank)
   }
 
+  proof {
+    trying_unsettles(@work(), old trying, trying)
+    settling_moves_on(@work(), old settling, settling, ended)
+  }
+
   var due = (ended & settling.busy) | if @has_waiting() { all_lanes & ~settling.busy } else { 0 }
   while due != 0 {
+    invariant @work().is_settled_but_for(settling, due)
+
     @serve(edit settling, masks.first_set_bit(due))
     due = masks.clear_first_set_bit(due)
   }
@@ -101,20 +145,25 @@ inline fn Lanes.take_turn(edit self, edit trying: Team, edit settling: Team) {
 // Leaves a lane with a flight that needs another step, or else idle because no launch is waiting. A
 // new flight is judged too, since it may be over before its first step.
 fn Lanes.serve(edit self, edit team: Team, lane: Lane) {
+  proved require @work().is_on_course(team.seat(lane))
+  claim @work().is_ready(team.seat(lane)) and team.differs_only_in(lane, old team)
+
   loop {
+    invariant @work().is_on_course(team.seat(lane)) and team.differs_only_in(lane, old team)
+
     if (team.busy & only(lane)) == 0 {
       if not @has_waiting() { break }
       @start_next(edit team, lane)
     }
 
     job = team.jobs[lane]
-    match judge(team.bank.flight(@hole, lane), @limits, job.retries) {
+    flight = team.bank.flight(@hole, lane)
+    proof seat_moves(@work(), team.seat(lane), flight)
+    match judge(flight, @limits, job.retries) {
       :go_on => return
       :retry => @retry(edit team, lane)
       :done(fate) => {
-        edit entry = @entries[job.batch - @collected]
-        entry.fates[job.index] = fate
-        entry.ended += 1
+        @record(job, fate)
         team.busy &= ~only(lane)
       }
     }
@@ -123,13 +172,26 @@ fn Lanes.serve(edit self, edit team: Team, lane: Lane) {
   team.bank.park(lane)
 }
 
+fn Lanes.record(edit self, job: Job, fate: Fate) {
+  proved require @work().path(job) is some(path) and path.ends_in(fate)
+
+  edit entry = @entries[job.batch - @collected]
+  entry.fates[job.index] = fate
+  entry.ended += 1
+}
+
 fn Lanes.start_next(edit self, edit team: Team, lane: Lane) {
+  claim team.seat(lane).is_busy and @work().is_on_course(team.seat(lane))
+  claim team.differs_only_in(lane, old team)
+
   edit entry = @entries[@started - @collected]
   index = entry.fates.size
   if index % lane_count == 0 {
     @next_up.load_launches(@hole, @limits.tolerance, entry.batch.launches[index..])
   }
 
+  spec path = Geodesic { hole: @hole, launch: entry.batch.launches[index], limits: @limits }
+  proof path_starts(path)
   team.bank.load(lane, @next_up.flight(@hole, index % lane_count))
   team.jobs[lane] = Job { batch: @started, index }
   team.busy |= only(lane)
@@ -138,6 +200,9 @@ fn Lanes.start_next(edit self, edit team: Team, lane: Lane) {
 }
 
 fn Lanes.retry(self, edit team: Team, lane: Lane) {
+  proved require @work().may_retry(team.jobs[lane])
+  claim @work().is_on_course(team.seat(lane)) and team.differs_only_in(lane, old team)
+
   edit job = team.jobs[lane]
   job.retries += 1
   launch = @entries[job.batch - @collected].batch.launches[job.index]
@@ -152,23 +217,56 @@ pub fn follow<E>(
   next: fn(Bool) -> Batch?,
   finish: fn(Batch, take List<Fate>) fails E,
 ) {
+  // Each fate is the one that the plain integrator gives that launch, whatever ran beside it.
+  claim before deliver(batch, fates, _) { are_fates_of(fates, hole, batch.launches, limits) }
+
+  // Each batch is delivered once, in the order that it was given.
+  claim before deliver(batch, _, _) {
+    batches_given().get(deliver.calls.size) is some(given) and identical(batch, given)
+  }
+
+  claim if succeeds { deliver.calls.size == batches_given().size }
+
   var lanes = Lanes(hole, limits)
   loop {
+    invariant identical(lanes.work(), Work { hole, limits, added: batches_given() })
+    invariant lanes.collected == deliver.calls.size
+
     if lanes.has_room() {
-      match next(lanes.entries.is_empty()) {
+      match ask(next, lanes.entries.is_empty()) {
         some(batch) => lanes.add(batch)
         none => if lanes.entries.is_empty() { return }
       }
     }
 
     lanes.fly()
-    while lanes.collect() is some((batch, fates)) { finish(batch, fates) }
+    while lanes.collect() is some((batch, fates)) {
+      invariant lanes.collected == deliver.calls.size
+
+      deliver(batch, fates, finish)
+    }
   }
+}
+
+// A claim can't name a closure's calls, so `follow` has to make them through these two.
+inline fn ask(next: fn(Bool) -> Batch?, is_idle: Bool) -> Batch? { next(is_idle) }
+
+inline fn deliver<E>(
+  batch: Batch,
+  take fates: List<Fate>,
+  finish: fn(Batch, take List<Fate>) fails E,
+) {
+  finish(batch, fates)
+}
+
+spec fn batches_given() -> [Batch] {
+  ask.calls.flat_map(call => if call.result is some(some(batch)) { [batch] } else { [] })
 }
 
 pub type BatchSize = Size where it >= 1
 
-// Returns each launch's fate, in order. It states what `follow` does, however the work is cut up.
+// Returns each launch's fate, in order. Its claim tests what `follow`'s leave out, which is that
+// the lanes never stall or panic.
 pub fn follow_all(
   hole: Hole,
   launches: [Launch],
