@@ -43,6 +43,7 @@ spec fn has_no_sign(number: F64) -> Bool { not number < 0.0 and not identical(nu
 proof fn scale_has_no_sign(state: State) {
   spec square = state.bearing_rate.length_squared()
   claim has_no_sign(1.0 / (1.0 + square).sqrt())
+  claim not (1.0 + square).sqrt() < 1.0
 
   prove not square < 0.0
   prove not (1.0 + square).sqrt() <= 0.0
@@ -158,4 +159,42 @@ pub inline fn Flight.advance(self) -> Progress {
     steps: @progress.steps + 1,
     drift: @progress.drift.worst(kerr.drift(@hole, @course.constants, state, @course.per_momentum)),
   }
+}
+
+// A retry starts from the same place, with a step that's half as long, and allows each step a 32nd
+// of the error. The prover needs these ranges to follow the rounding.
+pub proof fn retry_is_more_careful(hole: Hole, launch: Launch, tolerance: Tolerance, retries: u8) {
+  spec failed = Flight(hole, launch, tolerance, retries)
+  spec retry = Flight(hole, launch, tolerance, retries + 1)
+
+  require retries < 20, tolerance >= 1e-20, failed.course.momentum <= 1e20
+
+  claim identical(retry.progress.state, failed.progress.state) and retry.progress.steps == 0
+  claim 0.0 < retry.progress.step_size < 0.501 * failed.progress.step_size
+  claim retry.course.per_allowed_error > 31.9 * failed.course.per_allowed_error > 0.0
+
+  powers_go_on(retries)
+  scale_has_no_sign(failed.progress.state)
+  first_step_halves(failed.course.momentum, 0.5.powi(retries), 0.5.powi(retries + 1))
+  allowance_shrinks(tolerance, retry_tightening.powi(retries), retry_tightening.powi(retries + 1))
+}
+
+proof fn powers_go_on(count: u8) {
+  require count < 20
+
+  spec (small, large) = (0.5.powi(count), retry_tightening.powi(count))
+  claim 1e-10 <= small <= 1.0 and 0.5.powi(count + 1) == small * 0.5 by { cases count }
+  claim 1.0 <= large <= 1e30 and retry_tightening.powi(count + 1) == large * 32.0 by { cases count }
+}
+
+proof fn first_step_halves(momentum: F64, power: F64, next: F64) {
+  require 1.0 <= momentum <= 1e20, 1e-10 <= power <= 1.0, next == power * 0.5
+
+  spec first = 0.02 * (1.0 / momentum)
+  claim 0.0 < first * next < 0.501 * (first * power)
+}
+
+proof fn allowance_shrinks(tolerance: Tolerance, power: F64, next: F64) {
+  require tolerance >= 1e-20, 1.0 <= power <= 1e30, next == power * 32.0
+  claim next / (tolerance * step_share) > 31.9 * (power / (tolerance * step_share)) > 0.0
 }
