@@ -18,13 +18,20 @@ pub type Bracket {
 }
   claim @inner.outcome != @outer.outcome
 
+// It's just as `between` made it.
+pub spec fn Bracket.is_fresh(self) -> Bool {
+  depth(@inner.outcome) > depth(@outer.outcome) and @grid_paths == (@inner.path, @outer.path)
+}
+
 pub fn Bracket.between(one: Side, other: Side) -> Bracket? {
   claim (result is none) == (one.outcome == other.outcome)
   claim if result is some(bracket) {
     (bracket.inner, bracket.outer) == (one, other) or (bracket.inner, bracket.outer) == (other, one)
   }
 
-  claim if result is some(bracket) { bracket.outer.outcome is not :captured }
+  claim if result is some(bracket) {
+    bracket.outer.outcome is not :captured and bracket.is_fresh()
+  }
 
   if one.outcome == other.outcome { return none }
   (inner, outer) = if depth(one.outcome) > depth(other.outcome) {

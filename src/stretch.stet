@@ -7,6 +7,8 @@ import ./boundary { Bracket, Side }
 import ./fate { Fate, Outcome }
 import ./grid { Grid }
 import ./launch { Launch }
+import ./outcomes { Outcomes }
+import ./seams { Seams }
 
 // A bracket, and the launches of its two paths.
 pub data Gap { bracket: Bracket, inner: Launch, outer: Launch }
@@ -23,76 +25,27 @@ inline fn Ends.middle(self) -> Launch? {
   if middle == @launches[0] or middle == @launches[1] { none } else { middle }
 }
 
-// `count` brackets, each with the paths that come just after the last one's.
-data Seam { inner_path: Int, outer_path: Int, count: u32, inner: Outcome, outer: Outcome }
-
-fn Seam.sides(self, offset: Int) -> (Side, Side) {
-  (
-    Side { path: @inner_path + offset, outcome: @inner },
-    Side { path: @outer_path + offset, outcome: @outer },
-  )
-}
-
-// A list of outcomes, at two bits each.
-type Outcomes { bits: List<u8> = [], size: Size = 0 }
-
-fn Outcomes.push(edit self, outcome: Outcome) {
-  if @size % 4 == 0 { @bits.push(0) }
-  @bits[@size / 4] |= u8(Int(outcome)) << (@size % 4 * 2)
-  @size += 1
-}
-
-inline fn Outcomes.at(self, index: Size) -> Outcome {
-  Outcome.all[(@bits[index / 4] >> (index % 4 * 2)) & 3]
-}
-
 pub type Stretch {
-  size: Size,
-  seams: List<Seam> = [],
-  first_paths: List<Int> = [],       // Of each halving.
-  outcomes: Outcomes = Outcomes {},  // Of every halving's paths.
+  seams: Seams,
+  first_paths: List<Int> = [],  // Of each halving.
+  outcomes: Outcomes,           // Of every halving's paths.
 }
 
 // `halvings` is how many to make room for.
 pub fn Stretch.new(brackets: [Bracket], halvings: u8) -> Stretch {
-  var stretch = Stretch { size: brackets.size }
-  for bracket in brackets { stretch.push(bracket.inner, bracket.outer) }
+  proved require every bracket in brackets { bracket.is_fresh() }
 
-  stretch.seams.shrink_to_fit()
+  var stretch = Stretch {
+    seams: Seams(brackets),
+    outcomes: Outcomes.with_room_for(brackets.size * halvings),
+  }
+
   stretch.first_paths.reserve(halvings)
-  stretch.outcomes.bits.reserve((brackets.size * halvings).ceil_div(4))
   stretch
 }
 
-fn Stretch.push(edit self, inner: Side, outer: Side) {
-  if edit @seams.last() is some(seam) and seam.sides(seam.count) == (inner, outer) {
-    seam.count += 1
-  } else {
-    @seams.push(Seam {
-      inner_path: inner.path,
-      outer_path: outer.path,
-      count: 1,
-      inner: inner.outcome,
-      outer: outer.outcome,
-    })
-  }
-}
-
 // The brackets before any halving.
-pub fn Stretch.first_brackets(self) -> List<Bracket> {
-  var brackets = List<Bracket>()
-  brackets.reserve(@size)
-  for seam in @seams {
-    for offset in 0..seam.count {
-      (inner, outer) = seam.sides(offset)
-      brackets.push(
-        Bracket.between(inner, outer) else panic("a seam's sides have different outcomes")
-      )
-    }
-  }
-
-  brackets
-}
+pub fn Stretch.first_brackets(self) -> List<Bracket> { @seams.unpack() }
 
 // Goes through the halvings so far, and passes `narrow` each bracket's index and its middle path.
 inline fn Stretch.replay(self, grid: Grid, narrow: fn(Int, Side)) -> List<Ends> {
