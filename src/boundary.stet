@@ -19,8 +19,13 @@ pub type Bracket {
   claim @inner.outcome != @outer.outcome
 
 // It's just as `between` made it.
-pub spec fn Bracket.is_fresh(self) -> Bool {
+pub fn Bracket.is_fresh(self) -> Bool {
   depth(@inner.outcome) > depth(@outer.outcome) and @grid_paths == (@inner.path, @outer.path)
+}
+
+// `outcomes` are by path number.
+pub spec fn Bracket.agrees_with(self, outcomes: [Outcome]) -> Bool {
+  outcomes.get(@inner.path) == @inner.outcome and outcomes.get(@outer.path) == @outer.outcome
 }
 
 pub fn Bracket.between(one: Side, other: Side) -> Bracket? {

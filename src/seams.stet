@@ -29,7 +29,6 @@ spec fn Seam.all_sides(self) -> [(Int, Outcome, Int, Outcome)] {
 }
 
 pub fn Seams.new(brackets: [Bracket]) -> Seams {
-  proved require every bracket in brackets { bracket.is_fresh() }
   claim result.brackets == brackets
 
   var seams = Seams { size: brackets.size }
@@ -44,7 +43,7 @@ pub fn Seams.new(brackets: [Bracket]) -> Seams {
 }
 
 fn Seams.push(edit self, bracket: Bracket) {
-  proved require bracket.is_fresh()
+  require bracket.is_fresh()
   claim @brackets == old @brackets + [bracket]
 
   (inner, outer) = (bracket.inner, bracket.outer)

@@ -33,8 +33,6 @@ pub type Stretch {
 
 // `halvings` is how many to make room for.
 pub fn Stretch.new(brackets: [Bracket], halvings: u8) -> Stretch {
-  proved require every bracket in brackets { bracket.is_fresh() }
-
   var stretch = Stretch {
     seams: Seams(brackets),
     outcomes: Outcomes.with_room_for(brackets.size * halvings),
