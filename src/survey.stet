@@ -7,6 +7,7 @@ import ./flight { Limits }
 import ./grid { Grid }
 import ./kerr { Hole }
 import ./launch { Batch, Launch }
+import ./ledger { Ledger }
 import ./stretch { Stretch }
 import ./boundary { Bracket }
 
@@ -21,6 +22,9 @@ const max_batch_size = 128
 // There should be enough batches for the cores to share evenly.
 fn batch_size(paths: Int) -> Size { (paths / 512).clamp(min_batch_size, max_batch_size) }
 
+// A batch that's out. `turn` is none for one of the grid's.
+data Awaited { first_path: Int, size: Size, turn: Int? }
+
 pub type Survey {
   pub readonly hole: Hole,
   pub readonly grid: Grid,
@@ -30,8 +34,41 @@ pub type Survey {
   pub readonly stretches: List<Stretch> = [],  // There are none until the whole grid is recorded.
   pub readonly handed_out: Int = 0,            // In paths.
   pub readonly recorded: Int = 0,
-  turns: Int = 0,                 // The stretches take turns to be halved.
-  awaited: Deque<Int> = Deque(),  // The stretches whose batches are out, oldest first.
+  turns: Int = 0,                     // The stretches take turns to be halved.
+  awaited: Deque<Awaited> = Deque(),  // Oldest first.
+  pub readonly ledger: ProofOnly<Ledger> = proof_only(Ledger {}),
+}
+  claim @ledger.launches.size == @handed_out and @ledger.outcomes.size == @recorded
+
+  // The first paths are the grid's, once each and in its order.
+  claim every path in 0..min(@ledger.launches.size, @grid.size) {
+    identical(@ledger.launches[path], @grid.launch(path))
+  }
+
+  // Each path that has been handed out is either recorded, or in one batch that's out.
+  claim @recorded <= @handed_out and start_of(@awaited, 0, @handed_out) == @recorded
+  claim every index, batch in @awaited {
+    batch.first_path + batch.size == start_of(@awaited, index + 1, @handed_out)
+      and @recorded <= batch.first_path < batch.first_path + batch.size <= @handed_out
+  }
+  claim every later in 0..@awaited.size {
+    every index in 0..later {
+      @awaited[index].first_path + @awaited[index].size <= @awaited[later].first_path
+    }
+  }
+  claim every batch in @awaited {
+    if batch.turn is none {
+      batch.first_path + batch.size <= @grid.size
+    } else {
+      @recorded >= @grid.size
+    }
+  }
+
+  claim @chart.outcomes() == @ledger.outcomes.first_items(@grid.size)
+  claim @stretches.is_empty() or @recorded >= @grid.size
+
+spec fn start_of(awaited: Deque<Awaited>, index: Int, handed_out: Int) -> Int {
+  awaited.get(index)?.first_path else handed_out
 }
 
 pub fn Survey.new(hole: Hole, take grid: Grid, method: Method) -> Survey {
@@ -41,61 +78,101 @@ pub fn Survey.new(hole: Hole, take grid: Grid, method: Method) -> Survey {
 // Paths are numbered in the order that they're handed out, so the grid's come first. Returns none
 // if there are no more, or if the next depends on fates that aren't recorded yet.
 pub fn Survey.next_batch(edit self) -> Batch? {
-  first_path = @handed_out
-  launches = if first_path < @grid.size {
-    @grid.launches(first_path, min(batch_size(@grid.size), @grid.size - first_path))
-  } else {
-    try @next_middles()
+  // A batch has the next path numbers, and nothing holds up the grid's.
+  claim match result {
+    some(batch) => batch.first_path == old @handed_out
+      and not batch.launches.is_empty()
+      and identical(@ledger.launches, old @ledger.launches + batch.launches)
+    none => identical(@ledger.launches, old @ledger.launches) and @handed_out >= @grid.size
   }
 
-  @handed_out += launches.size
-  Batch { first_path, launches }
-}
+  claim @ledger.outcomes == old @ledger.outcomes
 
-// A stretch only waits for its own last halving, so the cores needn't stop between rounds.
-fn Survey.next_middles(edit self) -> List<Launch>? {
+  first_path = @handed_out
+  if first_path < @grid.size {
+    size = min(batch_size(@grid.size), @grid.size - first_path)
+    return @hand_out(@grid.launches(first_path, size), none)
+  }
+
+  // A stretch only waits for its own last halving, so the cores needn't stop between rounds.
   while @has_turns_left() {
-    stretch = @turns % @stretches.size
-    if @awaited.first() == stretch { return none }
+    turn = @turns
+    if @awaited.first() is some(oldest) and oldest.turn == turn - @stretches.size { return none }
 
+    middles = @stretches[turn % @stretches.size].middles(@grid)
     @turns += 1
-    middles = @stretches[stretch].middles(@grid)
-    if not middles.is_empty() {
-      @awaited.push_back(stretch)
-      return middles
-    }
+    if not middles.is_empty() { return @hand_out(middles, turn) }
   }
 
   none
 }
 
+fn Survey.hand_out(edit self, take launches: List<Launch>, turn: Int?) -> Batch {
+  proved require not launches.is_empty() and @are_next(launches, turn)
+  claim result.first_path == old @handed_out and identical(result.launches, launches)
+  claim identical(@ledger, Ledger { ..old @ledger, launches: old @ledger.launches + launches })
+
+  first_path = @handed_out
+  @awaited.push_back(Awaited { first_path, size: launches.size, turn })
+  @handed_out += launches.size
+  @ledger = proof_only(Ledger { ..@ledger, launches: @ledger.launches + launches })
+  Batch { first_path, launches }
+}
+
+spec fn Survey.are_next(self, launches: [Launch], turn: Int?) -> Bool {
+  match turn {
+    none => @handed_out + launches.size <= @grid.size
+      and every offset, launch in launches { identical(launch, @grid.launch(@handed_out + offset)) }
+    some(_) => not @stretches.is_empty()
+  }
+}
+
 fn Survey.has_turns_left(self) -> Bool { @turns < @stretches.size * @method.halvings }
 
 pub fn Survey.is_complete(self) -> Bool {
+  claim if result {
+    @awaited.is_empty()
+      and @grid.size <= @ledger.outcomes.size
+      and @ledger.outcomes.size == @ledger.launches.size
+  }
+
   @recorded == @handed_out and @recorded >= @grid.size and not @has_turns_left()
 }
 
 // Takes the fates of the oldest batch that's out.
 pub fn Survey.record(edit self, fates: [Fate]) {
-  if @awaited.pop_front() is some(stretch) {
+  claim @ledger.outcomes == old @ledger.outcomes + fates.map(fate => fate.outcome)
+  claim identical(@ledger.launches, old @ledger.launches)
+
+  batch = @awaited.pop_front() else panic("only a batch that's out has fates")
+  if fates.size != batch.size { panic("a batch has a fate for each launch") }
+
+  if batch.turn is some(turn) {
     @census.add_refining(fates)
-    @stretches[stretch].halve(@recorded, fates)
+    @stretches[turn % @stretches.size].halve(@recorded, fates)
   } else {
-    @record_grid(fates)
+    add_to_chart(edit @chart, fates)
+    add_to_census(edit @census, @grid, @recorded, fates)
   }
 
   @recorded += fates.size
+  @ledger =
+    proof_only(Ledger { ..@ledger, outcomes: @ledger.outcomes + fates.map(fate => fate.outcome) })
   if @recorded == @grid.size { @stretches = find_stretches(@grid, @chart, @method.halvings) }
 }
 
-fn Survey.record_grid(edit self, fates: [Fate]) {
-  for fate in fates { @chart.push(Look.of(fate)) }
+fn add_to_chart(edit chart: Chart, fates: [Fate]) {
+  claim chart.outcomes() == (old chart).outcomes() + fates.map(fate => fate.outcome)
 
+  for fate in fates { chart.push(Look.of(fate)) }
+}
+
+fn add_to_census(edit census: Census, grid: Grid, first_path: Int, fates: [Fate]) {
   var start = 0
   while start < fates.size {
-    view = @grid.view_of(@recorded + start)
-    end = min(fates.size, (view + 1) * @grid.view_size() - @recorded)
-    @census.add_grid(view, fates[start..end])
+    view = grid.view_of(first_path + start)
+    end = min(fates.size, (view + 1) * grid.view_size() - first_path)
+    census.add_grid(view, fates[start..end])
     start = end
   }
 }
