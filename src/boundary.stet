@@ -49,10 +49,14 @@ pub fn Bracket.between(one: Side, other: Side) -> Bracket? {
 }
 
 // Replaces one side with the path that's halfway between them. A third outcome goes on the outer
-// side, so a path that ran out of steps can never widen the shadow.
-pub fn Bracket.narrow(edit self, middle: Side) {
-  claim @inner.outcome == old @inner.outcome
-  claim (@inner, @outer) == (middle, old @outer) or (@inner, @outer) == (old @inner, middle)
+// side, so a path that ran out of steps can never widen the shadow. Returns whether it replaced the
+// outer side.
+pub inline fn Bracket.narrow(edit self, middle: Side) -> ignorable Bool {
+  claim @inner.outcome == old @inner.outcome and @grid_paths == old @grid_paths
+  claim result == (middle.outcome != @inner.outcome)
+  claim (@inner, @outer) == if result { (old @inner, middle) } else { (middle, old @outer) }
 
-  if middle.outcome == @inner.outcome { @inner = middle } else { @outer = middle }
+  is_outer = middle.outcome != @inner.outcome
+  if is_outer { @outer = middle } else { @inner = middle }
+  is_outer
 }

@@ -38,6 +38,8 @@ fn Point.new(gap: Gap) -> Point {
 
 // In order of their views.
 pub fn curves(grid: Grid, stretches: [Stretch]) -> List<Curve> {
+  proved require every stretch in stretches { stretch.starts_on(grid) }
+
   var by_view = Map<Int, List<Point>>()
   for stretch in stretches {
     if not stretch.first_brackets().any(bracket => is_on_outline(grid, bracket)) { continue }

@@ -2,6 +2,7 @@ import ./boundary { Bracket, Side }
 import ./grid { Plan, Span }
 import ./kerr { Hole }
 import ./launch { Impact, Source }
+import ./ledger { Ledger }
 import ./reference/survey as plain_survey { each_neighbors }
 import ./samples { one_view, surveyed }
 import ./survey { Method, Survey }
@@ -34,7 +35,7 @@ test "for any pattern of capture, the curves pass each edge of it once, in order
   })
 
   var passed = List<Crossing>()
-  for curve in curves(grid, [Stretch(brackets, 0)]) {
+  for curve in curves(grid, [Stretch(brackets, 0, proof_only(Ledger {}))]) {
     crossings = curve.points.map(point => point.crossing)
     is_closed = crossings.size > 1 and crossings.first() == crossings.last()
     passed.extend(crossings[Int(is_closed)..])

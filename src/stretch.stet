@@ -7,6 +7,7 @@ import ./boundary { Bracket, Side }
 import ./fate { Fate, Outcome }
 import ./grid { Grid }
 import ./launch { Launch }
+import ./ledger { Halving, Ledger, Pair, Sample, middles_are_in_order, middles_of }
 import ./outcomes { Outcomes }
 import ./seams { Seams }
 
@@ -16,75 +17,191 @@ pub data Gap { bracket: Bracket, inner: Launch, outer: Launch }
 // The best estimate of where the boundary is.
 pub fn Gap.middle(self) -> Launch { @inner.halfway_to(@outer) }
 
-// A bracket's inner and outer launches, in an array so that replacing one takes no branch.
-data Ends { launches: [Launch; 2], inner_outcome: Outcome }
+pub spec fn Gap.pair(self) -> Pair {
+  Pair { inner: Sample.of(@bracket.inner, @inner), outer: Sample.of(@bracket.outer, @outer) }
+}
+
+// A gap, with its launches in an array so that replacing one takes no branch.
+data Ends { bracket: Bracket, launches: [Launch; 2] }
+
+inline fn Ends.gap(self) -> Gap {
+  Gap { bracket: @bracket, inner: @launches[0], outer: @launches[1] }
+}
 
 // Returns none if no float lies between the two.
 inline fn Ends.middle(self) -> Launch? {
+  claim identical(result, @gap().pair().middle())
+
   middle = @launches[0].halfway_to(@launches[1])
   if middle == @launches[0] or middle == @launches[1] { none } else { middle }
+}
+
+inline fn Ends.narrow(edit self, side: Side, launch: Launch) {
+  claim identical(@gap().pair(), (old self).gap().pair().narrowed(Sample.of(side, launch)))
+
+  is_outer = @bracket.narrow(side)
+  @launches[Int(is_outer)] = launch
 }
 
 pub type Stretch {
   seams: Seams,
   first_paths: List<Int> = [],  // Of each halving.
   outcomes: Outcomes,           // Of every halving's paths.
+
+  // What that stands for: the pairs of paths as they are now, and as each halving found them.
+  pub readonly pairs: ProofOnly<List<Pair>>,
+  pub readonly first_pairs: ProofOnly<List<Pair>>,
+  halvings: ProofOnly<List<Halving>> = proof_only([]),
+}
+  claim @halvings.size == @first_paths.size
+  claim @first_pairs.size == @seams.brackets.size
+  claim every index, bracket in @seams.brackets {
+    @first_pairs[index].inner.is_at(bracket.inner)
+      and @first_pairs[index].outer.is_at(bracket.outer)
+  }
+  claim identical(pairs_before(0, @halvings, @pairs), @first_pairs)
+  claim @outcomes.items == outcomes_of(@halvings)
+  claim every round, halving in @halvings {
+    halving.is_whole()
+      and halving.first_path == @first_paths[round]
+      and identical(pairs_before(round + 1, @halvings, @pairs), halving.after())
+  }
+
+spec fn pairs_before(round: Int, halvings: [Halving], last: [Pair]) -> [Pair] {
+  if 0 <= round < halvings.size { halvings[round].before } else { last }
+}
+
+spec fn outcomes_of(halvings: [Halving]) -> [Outcome] {
+  halvings.flat_map(halving => halving.outcomes)
 }
 
 // `halvings` is how many to make room for.
-pub fn Stretch.new(brackets: [Bracket], halvings: u8) -> Stretch {
-  var stretch = Stretch {
-    seams: Seams(brackets),
-    outcomes: Outcomes.with_room_for(brackets.size * halvings),
-  }
+pub fn Stretch.new(brackets: [Bracket], halvings: u8, ledger: ProofOnly<Ledger>) -> Stretch {
+  spec pairs = brackets.map(bracket => ledger.pair(bracket))
+  claim identical(result.first_pairs, pairs) and identical(result.pairs, pairs)
 
-  stretch.first_paths.reserve(halvings)
-  stretch
+  var first_paths = List<Int>()
+  first_paths.reserve(halvings)
+  outcomes = Outcomes.with_room_for(brackets.size * halvings)
+  Stretch {
+    seams: Seams(brackets),
+    first_paths,
+    outcomes,
+    pairs: proof_only(pairs),
+    first_pairs: proof_only(pairs),
+  }
+}
+
+// The stretch's first paths are this grid's.
+pub spec fn Stretch.starts_on(self, grid: Grid) -> Bool {
+  every pair in @first_pairs { pair.inner.is_on(grid) and pair.outer.is_on(grid) }
 }
 
 // The brackets before any halving.
 pub fn Stretch.first_brackets(self) -> List<Bracket> { @seams.unpack() }
 
-// Goes through the halvings so far, and passes `narrow` each bracket's index and its middle path.
-inline fn Stretch.replay(self, grid: Grid, narrow: fn(Int, Side)) -> List<Ends> {
+spec fn stand_for(all_ends: [Ends], pairs: [Pair]) -> Bool {
+  all_ends.size == pairs.size
+    and every index, ends in all_ends { identical(ends.gap().pair(), pairs[index]) }
+}
+
+// Goes through the halvings so far.
+fn Stretch.replay(self, grid: Grid) -> List<Ends> {
+  proved require @starts_on(grid)
+  claim stand_for(result, @pairs)
+
   var all_ends = @first_brackets().map(bracket => Ends {
+    bracket,
     launches: [grid.launch(bracket.inner.path), grid.launch(bracket.outer.path)],
-    inner_outcome: bracket.inner.outcome,
   })
 
   var passed: Size = 0
-  for first_path in @first_paths {
-    var path = first_path
-    for index, edit ends in all_ends {
-      middle = ends.middle() else continue
-      side = Side { path, outcome: @outcomes.at(passed) }
-      ends.launches[Int(side.outcome != ends.inner_outcome)] = middle
-      narrow(index, side)
-      path += 1
-      passed += 1
-    }
+  for round in 0..@first_paths.size {
+    invariant stand_for(all_ends, pairs_before(round, @halvings, @pairs))
+    invariant passed == outcomes_of(@halvings[..round]).size
+
+    passed += @replay_halving(edit all_ends, round, passed)
   }
 
   all_ends
 }
 
+// `start` is where the halving's outcomes begin. Returns how many it has.
+inline fn Stretch.replay_halving(self, edit all_ends: [Ends], round: Size, start: Size) -> Size {
+  spec halving = @halvings[round]
+  proved require round < @halvings.size
+    and start == outcomes_of(@halvings[..round]).size
+    and stand_for(all_ends, halving.before)
+  claim stand_for(all_ends, halving.after()) and result == halving.outcomes.size
+
+  prove @outcomes.items
+    == outcomes_of(@halvings[..round]) + halving.outcomes + outcomes_of(@halvings[round + 1..])
+  first_path = @first_paths[round]
+  var count: Size = 0
+  for index in 0..all_ends.size {
+    invariant count == middles_of(halving.before[..index]).size
+    invariant every at, ends in all_ends {
+      identical(
+        ends.gap().pair(),
+        if at < index { halving.pair_after(at) } else { halving.before[at] },
+      )
+    }
+
+    proof middles_are_in_order(halving.before, index)
+    edit ends = all_ends[index]
+    middle = ends.middle() else continue
+    ends.narrow(Side { path: first_path + count, outcome: @outcomes.at(start + count) }, middle)
+    count += 1
+  }
+
+  count
+}
+
 // The brackets as they are now.
 pub fn Stretch.gaps(self, grid: Grid) -> List<Gap> {
-  var brackets = @first_brackets()
-  ends = @replay(grid, (index, middle) => brackets[index].narrow(middle))
-  List.filled_by(ends.size, index => {
-    [inner, outer] = ends[index].launches
-    Gap { bracket: brackets[index], inner, outer }
-  })
+  proved require @starts_on(grid)
+  claim result.size == @pairs.size
+  claim every index, gap in result { identical(gap.pair(), @pairs[index]) }
+
+  @replay(grid).map(ends => ends.gap())
 }
 
 // The launches for the next halving.
 pub fn Stretch.middles(self, grid: Grid) -> List<Launch> {
-  @replay(grid, (_, _) => {}).filter_map(ends => ends.middle())
+  proved require @starts_on(grid)
+  claim identical(result, middles_of(@pairs))
+
+  all_ends = @replay(grid)
+  var middles = List<Launch>()
+  middles.reserve(all_ends.size)
+  for index, ends in all_ends {
+    invariant identical(middles, middles_of(@pairs[..index]))
+
+    proof middles_are_in_order(@pairs, index)
+    if ends.middle() is some(middle) { middles.push(middle) }
+  }
+
+  middles
 }
 
 // `fates` are those of the middles, whose paths are numbered from `first_path`.
 pub fn Stretch.halve(edit self, first_path: Int, fates: [Fate]) {
+  spec halving = Halving {
+    before: old @pairs,
+    first_path,
+    outcomes: fates.map(fate => fate.outcome),
+  }
+
+  proved require fates.size == middles_of(@pairs).size
+  claim identical(@pairs, halving.after())
+
   @first_paths.push(first_path)
-  for fate in fates { @outcomes.push(fate.outcome) }
+  for done, fate in fates {
+    invariant @outcomes.items == old @outcomes.items + halving.outcomes[..done]
+
+    @outcomes.push(fate.outcome)
+  }
+
+  @halvings = proof_only(@halvings + [halving])
+  @pairs = proof_only(halving.after())
 }

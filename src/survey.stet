@@ -7,7 +7,7 @@ import ./flight { Limits }
 import ./grid { Grid }
 import ./kerr { Hole }
 import ./launch { Batch, Launch }
-import ./ledger { Ledger }
+import ./ledger { Halving, Ledger, halving_keeps_to_the_ledger, middles_of }
 import ./stretch { Stretch }
 import ./boundary { Bracket }
 
@@ -67,6 +67,34 @@ pub type Survey {
   claim @chart.outcomes() == @ledger.outcomes.first_items(@grid.size)
   claim @stretches.is_empty() or @recorded >= @grid.size
 
+  // Each side of each point of the boundary is a path that was followed, with its own launch and
+  // outcome.
+  claim every stretch in @stretches { stretch.starts_on(@grid) and @ledger.has_all(stretch.pairs) }
+
+  // A refining batch has one stretch's middles, and no stretch has two batches out.
+  claim @turns >= 0
+  claim every batch in @awaited {
+    if batch.turn is some(turn) {
+      0 <= turn < @turns
+        and @turns - turn <= @stretches.size
+        and batch.halves(@stretches[turn % @stretches.size], @ledger)
+    }
+  }
+  claim every later in 0..@awaited.size {
+    every index in 0..later {
+      if @awaited[index].turn is some(one) and @awaited[later].turn is some(other) { one < other }
+    }
+  }
+
+spec fn Awaited.halves(self, stretch: Stretch, ledger: Ledger) -> Bool {
+  @size == middles_of(stretch.pairs).size and ledger.has_middles(stretch.pairs, @first_path)
+}
+
+proof fn turns_go_round(turn: Int, count: Int) {
+  require turn >= 0, count > 0
+  claim every later in turn + 1..turn + count { later % count != turn % count }
+}
+
 spec fn start_of(awaited: Deque<Awaited>, index: Int, handed_out: Int) -> Int {
   awaited.get(index)?.first_path else handed_out
 }
@@ -96,15 +124,19 @@ pub fn Survey.next_batch(edit self) -> Batch? {
 
   // A stretch only waits for its own last halving, so the cores needn't stop between rounds.
   while @has_turns_left() {
-    turn = @turns
-    if @awaited.first() is some(oldest) and oldest.turn == turn - @stretches.size { return none }
+    if @is_waiting() { return none }
 
-    middles = @stretches[turn % @stretches.size].middles(@grid)
+    middles = @stretches[@turns % @stretches.size].middles(@grid)
+    if not middles.is_empty() { return @hand_out(middles, @turns) }
     @turns += 1
-    if not middles.is_empty() { return @hand_out(middles, turn) }
   }
 
   none
+}
+
+// Whether the stretch whose turn is next still has a batch out.
+fn Survey.is_waiting(self) -> Bool {
+  @awaited.first() is some(oldest) and oldest.turn == @turns - @stretches.size
 }
 
 fn Survey.hand_out(edit self, take launches: List<Launch>, turn: Int?) -> Batch {
@@ -115,6 +147,7 @@ fn Survey.hand_out(edit self, take launches: List<Launch>, turn: Int?) -> Batch 
   first_path = @handed_out
   @awaited.push_back(Awaited { first_path, size: launches.size, turn })
   @handed_out += launches.size
+  if turn is not none { @turns += 1 }
   @ledger = proof_only(Ledger { ..@ledger, launches: @ledger.launches + launches })
   Batch { first_path, launches }
 }
@@ -123,7 +156,10 @@ spec fn Survey.are_next(self, launches: [Launch], turn: Int?) -> Bool {
   match turn {
     none => @handed_out + launches.size <= @grid.size
       and every offset, launch in launches { identical(launch, @grid.launch(@handed_out + offset)) }
-    some(_) => not @stretches.is_empty()
+    some(next) => next == @turns
+      and not @stretches.is_empty()
+      and not @is_waiting()
+      and identical(launches, middles_of(@stretches[next % @stretches.size].pairs))
   }
 }
 
@@ -141,7 +177,8 @@ pub fn Survey.is_complete(self) -> Bool {
 
 // Takes the fates of the oldest batch that's out.
 pub fn Survey.record(edit self, fates: [Fate]) {
-  claim @ledger.outcomes == old @ledger.outcomes + fates.map(fate => fate.outcome)
+  spec outcomes = fates.map(fate => fate.outcome)
+  claim @ledger.outcomes == old @ledger.outcomes + outcomes
   claim identical(@ledger.launches, old @ledger.launches)
 
   batch = @awaited.pop_front() else panic("only a batch that's out has fates")
@@ -149,6 +186,12 @@ pub fn Survey.record(edit self, fates: [Fate]) {
 
   if batch.turn is some(turn) {
     @census.add_refining(fates)
+    proof {
+      turns_go_round(turn, @stretches.size)
+      before = @stretches[turn % @stretches.size].pairs
+      halving_keeps_to_the_ledger(@ledger, Halving { before, first_path: @recorded, outcomes })
+    }
+
     @stretches[turn % @stretches.size].halve(@recorded, fates)
   } else {
     add_to_chart(edit @chart, fates)
@@ -156,9 +199,10 @@ pub fn Survey.record(edit self, fates: [Fate]) {
   }
 
   @recorded += fates.size
-  @ledger =
-    proof_only(Ledger { ..@ledger, outcomes: @ledger.outcomes + fates.map(fate => fate.outcome) })
-  if @recorded == @grid.size { @stretches = find_stretches(@grid, @chart, @method.halvings) }
+  @ledger = proof_only(Ledger { ..@ledger, outcomes: @ledger.outcomes + outcomes })
+  if @recorded == @grid.size {
+    @stretches = find_stretches(@grid, @chart, @method.halvings, @ledger)
+  }
 }
 
 fn add_to_chart(edit chart: Chart, fates: [Fate]) {
@@ -177,7 +221,18 @@ fn add_to_census(edit census: Census, grid: Grid, first_path: Int, fates: [Fate]
   }
 }
 
-fn find_stretches(grid: Grid, chart: Chart, halvings: u8) -> List<Stretch> {
+fn find_stretches(
+  grid: Grid,
+  chart: Chart,
+  halvings: u8,
+  ledger: ProofOnly<Ledger>,
+) -> List<Stretch> {
+  proved require chart.outcomes() == ledger.outcomes
+    and ledger.outcomes.size == grid.size
+    and grid.size <= ledger.launches.size
+  proved require every path in 0..grid.size { identical(ledger.launches[path], grid.launch(path)) }
+  claim every stretch in result { stretch.starts_on(grid) and ledger.has_all(stretch.pairs) }
+
   var count = 0
   chart.each_bracket(grid, _ => { count += 1 })
 
@@ -185,12 +240,17 @@ fn find_stretches(grid: Grid, chart: Chart, halvings: u8) -> List<Stretch> {
   var stretches = List<Stretch>(), brackets = List<Bracket>()
   stretches.reserve(count.ceil_div(size))
   chart.each_bracket(grid, bracket => {
+    invariant every each in brackets { each.agrees_with(ledger.outcomes) }
+    invariant every stretch in stretches {
+      stretch.starts_on(grid) and ledger.has_all(stretch.pairs)
+    }
+
     brackets.push(bracket)
     if brackets.size == size {
-      stretches.push(Stretch(replace(edit brackets, []), halvings))
+      stretches.push(Stretch(replace(edit brackets, []), halvings, ledger))
     }
   })
 
-  if not brackets.is_empty() { stretches.push(Stretch(brackets, halvings)) }
+  if not brackets.is_empty() { stretches.push(Stretch(brackets, halvings, ledger)) }
   stretches
 }
