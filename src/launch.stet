@@ -23,7 +23,44 @@ Aim is vector
 Launch is vector
 
 // Whatever the two launches have in common stays exactly as it is.
-pub fn Launch.halfway_to(self, other: Launch) -> Launch { self + (other - self) * 0.5 }
+pub fn Launch.halfway_to(self, other: Launch) -> Launch {
+  claim is_mean(result.source.radius, @source.radius, other.source.radius)
+    and is_mean(result.source.inclination, @source.inclination, other.source.inclination)
+    and is_mean(result.source.speed, @source.speed, other.source.speed)
+    and is_mean(result.aim.x, @aim.x, other.aim.x)
+    and is_mean(result.aim.y, @aim.y, other.aim.y)
+
+  proof {
+    half_the_way_is_the_mean(@source.radius, other.source.radius)
+    half_the_way_is_the_mean(@source.inclination, other.source.inclination)
+    half_the_way_is_the_mean(@source.speed, other.source.speed)
+    half_the_way_is_the_mean(@aim.x, other.aim.x)
+    half_the_way_is_the_mean(@aim.y, other.aim.y)
+  }
+
+  self + (other - self) * 0.5
+}
+
+// To within rounding, and unless an end is too large for the prover to follow.
+spec fn is_mean(middle: F64, one: F64, other: F64) -> Bool {
+  opaque
+
+  if one.abs() <= 1e50 and other.abs() <= 1e50 {
+    (middle - (one + other) / 2.0).abs() <= 1e-14 * (one.abs() + other.abs()) + 1e-30
+  }
+}
+
+proof fn half_the_way_is_the_mean(one: F64, other: F64) {
+  spec middle = one + (other - one) * 0.5
+  claim is_mean(middle, one, other)
+
+  unfold is_mean(middle, one, other)
+  if one.abs() <= 1e50 and other.abs() <= 1e50 {
+    prove (middle - (one + other) / 2.0).abs() <= 1e-14 * (one.abs() + other.abs()) + 1e-30 by {
+      cases one >= 0.0, other >= 0.0
+    }
+  }
+}
 
 data Velocity { inward: F64, south: F64, east: F64 }
 

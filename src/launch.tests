@@ -50,3 +50,22 @@ test "the mass only sets the unit of length" {
   expect equatorial(80.0, 10.0, 5.0).start(Hole(0.7, mass: 4.0))
     == equatorial(20.0, 10.0, 5.0).start(Hole(0.7))
 }
+
+fn expect_halfway_inside(one: F64, other: F64) {
+  if not (other - one).is_finite() { return }  // A span that's so wide is refused.
+  middle = equatorial(6.0, one).halfway_to(equatorial(6.0, other))
+  expect min(one, other) <= middle.aim.x <= max(one, other)
+  expect middle == equatorial(6.0, middle.aim.x)
+}
+
+test "halfway is never beyond either end, even if they're neighboring floats" (
+  one: F64,
+  other: F64,
+) {
+  expect_halfway_inside(one, other)
+  for distance in 0..4 {
+    near = F64.from_bits(one.bits() +% u64(distance))
+    expect_halfway_inside(one, near)
+    expect_halfway_inside(near, one)
+  }
+}

@@ -2,6 +2,7 @@
 import ./fate { Outcome }
 import ./grid { Grid }
 import ./launch { Launch }
+import ./ledger { Ledger }
 import ./stretch { Gap, Stretch }
 import ./boundary { Bracket }
 
@@ -21,6 +22,27 @@ pub fn Curve.is_closed(self) -> Bool {
 
 pub fn Curve.distinct_points(self) -> [Point] { @points[Int(@is_closed())..] }
 
+// The point is halfway between the launches of a path that was captured and one that wasn't.
+spec fn Point.edges_the_shadow(self, ledger: Ledger) -> Bool {
+  opaque
+
+  count = min(ledger.launches.size, ledger.outcomes.size)
+  any inner in 0..count {
+    any outer in 0..count {
+      ledger.outcomes[inner] is :captured
+        and ledger.outcomes[outer] is not :captured
+        and ledger.outcomes[outer] == @outer
+        and identical(@middle, ledger.launches[inner].halfway_to(ledger.launches[outer]))
+    }
+  }
+}
+
+pub spec fn edge_the_shadow(curves: [Curve], ledger: Ledger) -> Bool {
+  every curve in curves {
+    every point in curve.points { point.edges_the_shadow(ledger) }
+  }
+}
+
 fn is_on_outline(grid: Grid, bracket: Bracket) -> Bool {
   (inner, outer) = bracket.grid_paths
   bracket.inner.outcome is :captured and grid.view_of(inner) == grid.view_of(outer)
@@ -37,28 +59,56 @@ fn Point.new(gap: Gap) -> Point {
 }
 
 // In order of their views.
-pub fn curves(grid: Grid, stretches: [Stretch]) -> List<Curve> {
-  proved require every stretch in stretches { stretch.starts_on(grid) }
+pub fn curves(grid: Grid, stretches: [Stretch], ledger: ProofOnly<Ledger>) -> List<Curve> {
+  proved require every stretch in stretches {
+    stretch.starts_on(grid) and ledger.has_all(stretch.pairs)
+  }
+
+  claim edge_the_shadow(result, ledger)
 
   var by_view = Map<Int, List<Point>>()
   for stretch in stretches {
+    invariant every _, points in by_view {
+      every point in points { point.edges_the_shadow(ledger) }
+    }
+
     if not stretch.first_brackets().any(bracket => is_on_outline(grid, bracket)) { continue }
     for gap in stretch.gaps(grid) {
+      invariant every _, points in by_view {
+        every point in points { point.edges_the_shadow(ledger) }
+      }
+
       if not is_on_outline(grid, gap.bracket) { continue }
-      by_view.get_or_insert(grid.view_of(gap.bracket.grid_paths.0), []).push(Point(gap))
+      point = Point(gap)
+      prove ledger.has(gap.pair().inner) and ledger.has(gap.pair().outer)
+      prove point.edges_the_shadow(ledger) by { unfold point.edges_the_shadow(ledger) }
+      by_view.get_or_insert(grid.view_of(gap.bracket.grid_paths.0), []).push(point)
     }
   }
 
   var found = List<Curve>()
   for view in by_view.keys().sorted() {
+    invariant edge_the_shadow(found, ledger)
+    invariant every _, points in by_view {
+      every point in points { point.edges_the_shadow(ledger) }
+    }
+
     points = by_view.swap_remove(view) else panic("each key is removed once")
-    found.append(join(grid, view, Map.of(points, point => (point.crossing, point))))
+    found.append(join(grid, view, Map.of(points, point => (point.crossing, point)), ledger))
   }
 
   found
 }
 
-fn join(grid: Grid, view: Int, take points: Map<Crossing, Point>) -> List<Curve> {
+fn join(
+  grid: Grid,
+  view: Int,
+  take points: Map<Crossing, Point>,
+  ledger: ProofOnly<Ledger>,
+) -> List<Curve> {
+  proved require every _, point in points { point.edges_the_shadow(ledger) }
+  claim edge_the_shadow(result, ledger)
+
   // An open curve has to be walked from its first point, which is one that no other leads to.
   next = successors(grid, points)
   led_to = Set.of(next.values())
@@ -66,6 +116,9 @@ fn join(grid: Grid, view: Int, take points: Map<Crossing, Point>) -> List<Curve>
 
   var found = List<Curve>()
   for start in starts {
+    invariant edge_the_shadow(found, ledger)
+    invariant every _, point in points { point.edges_the_shadow(ledger) }
+
     if points.has(start) {
       found.push(Curve { view, points: walk(start, next, edit points) })
     }
@@ -93,6 +146,12 @@ fn walk(
   next: Map<Crossing, Crossing>,
   edit unused: Map<Crossing, Point>,
 ) -> List<Point> {
+  claim every point in result {
+    any _, given in old unused { identical(point, given) }
+  }
+
+  claim every crossing, point in unused { identical((old unused).get(crossing), some(point)) }
+
   var curve = List<Point>(), at = start
   while unused.swap_remove(at) is some(point) {
     curve.push(point)

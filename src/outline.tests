@@ -35,7 +35,8 @@ test "for any pattern of capture, the curves pass each edge of it once, in order
   })
 
   var passed = List<Crossing>()
-  for curve in curves(grid, [Stretch(brackets, 0, proof_only(Ledger {}))]) {
+  ledger: ProofOnly<Ledger> = proof_only(Ledger {})
+  for curve in curves(grid, [Stretch(brackets, 0, ledger)], ledger) {
     crossings = curve.points.map(point => point.crossing)
     is_closed = crossings.size > 1 and crossings.first() == crossings.last()
     passed.extend(crossings[Int(is_closed)..])
@@ -59,7 +60,7 @@ test "for any pattern of capture, the curves pass each edge of it once, in order
 fn shadow(hole: Hole, inclination: F64) -> List<Impact> {
   grid = Grid(hole, one_view(Source { radius: 1000.0, inclination, speed: 1.0 }, 7))
   (survey, _) = surveyed(hole, grid, Method { halvings: 18 })
-  found = curves(survey.grid, survey.stretches)
+  found = curves(survey.grid, survey.stretches, survey.ledger)
   expect found.size == 1 and found[0].points.size > 10
   expect found[0].points.first() == found[0].points.last()
   found[0].points.map(point => point.middle.impact(hole) else panic("light is unbound"))

@@ -14,7 +14,11 @@ fn drawn(radius: Span, x: Span, y: Span) -> Text {
 
   (survey, _) = surveyed(Hole(0.0), Grid(Hole(0.0), plan), Method { halvings: 3 })
   var svg = ""
-  draw(survey, outline.curves(survey.grid, survey.stretches), part => svg.add(part.utf8_lossy()))
+  draw(
+    survey,
+    outline.curves(survey.grid, survey.stretches, survey.ledger),
+    part => svg.add(part.utf8_lossy()),
+  )
   svg
 }
 

@@ -67,6 +67,8 @@ fn error_of(work: fn() fails io.Error) -> io.Error? {
 type Late = boundary | picture | outline | orbits
 
 fn save_late(report: Late, survey: Survey, curves: [Curve], folder: Path) {
+  proved require outline.edge_the_shadow(curves, survey.ledger)
+
   match report {
     :boundary => io.save_with("{folder}/boundary.csv", add => tables.write_boundary(survey, add))
     :picture => io.save_with("{folder}/shadow.svg", add => picture.draw(survey, curves, add))
@@ -93,7 +95,7 @@ pub fn save(take survey: Survey, folder: Path) -> Text {
     })
   })
 
-  curves = outline.curves(survey.grid, survey.stretches)
+  curves = outline.curves(survey.grid, survey.stretches, survey.ledger)
   summary = describe(survey, curves)
   _ = cores.map(Late.all, report => save_late(report, survey, curves, folder))
   io.save("{folder}/summary.txt", summary)

@@ -3,7 +3,7 @@ import io
 import ./fate { Fate }
 import ./kerr { Hole }
 import ./launch { Batch, Launch, Source }
-import ./outline { Curve }
+import ./outline { Curve, edge_the_shadow }
 import ./sheet { Sheet }
 import ./survey { Survey }
 
@@ -103,6 +103,8 @@ pub fn write_boundary(survey: Survey, add: fn([u8]) fails io.Error) {
 }
 
 pub fn write_outline(survey: Survey, curves: [Curve], add: fn([u8]) fails io.Error) {
+  proved require edge_the_shadow(curves, survey.ledger)
+
   add("radius,inclination,speed,curve,x,y,alpha,beta,gap,outer\n")
   var sheet = Sheet()
   for number, curve in curves {
