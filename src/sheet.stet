@@ -15,16 +15,22 @@ pub fn Sheet.new(take bytes: List<u8> = []) -> Sheet { Sheet { bytes } }
 pub fn Sheet.take_bytes(edit self) -> List<u8> { replace(edit @bytes, []) }
 
 pub inline fn Sheet.word(edit self, word: Str) {
+  claim @bytes == old @bytes + word.bytes + [',']
+
   @bytes.extend(word)
   @bytes.push(',')
 }
 
 pub inline fn Sheet.int(edit self, number: Int) {
+  claim @bytes == old @bytes + signed_decimal(number) + [',']
+
   if 0 <= number <= 9 { @bytes.push('0' + u8(number)) } else { @bytes.extend_number(number, 10) }
   @bytes.push(',')
 }
 
 pub fn Sheet.float(edit self, number: F64) {
+  claim (old @bytes).is_prefix_of(@bytes)
+
   if number != 0.0 {
     @word("{number}")
   } else {
@@ -34,30 +40,27 @@ pub fn Sheet.float(edit self, number: F64) {
 
 pub fn Sheet.end_row(edit self) { @bytes[@bytes.size - 1] = '\n' }
 
-// Adds `count` rows, about twice as fast as by calling `float`. `floats` gives each row's floats
-// ahead of time, and `write_row` then places them, in that order, by calling `next_floats`.
-pub simd fn Sheet.add_rows<n>(
-  edit self,
-  count: Size,
-  floats: fn(Int) -> [F64; n],
-  write_row: fn(edit Sheet, Int),
-) {
-  for first in 0..count by capacity / n {
-    end = min(first + capacity / n, count)
-    for row in first..end {
-      for column, float in floats(row) { @prepared.set((row - first) * n + column, float) }
-    }
+// Call this before each of `count` rows, and `next_floats` then places what `floats` gives for that
+// row, in order. It works on several rows at a time, which is about twice as fast as `float`.
+pub simd fn Sheet.prepare_row<n>(edit self, row: Int, count: Size, floats: fn(Int) -> [F64; n]) {
+  if row % (capacity / n) != 0 { return }
 
-    @prepared.find()
-    @next_slot = 0
-    for row in first..end { write_row(edit self, row) }
+  for ahead in 0..min(capacity / n, count - row) {
+    for column, float in floats(row + ahead) { @prepared.set(ahead * n + column, float) }
   }
+
+  @prepared.find()
+  @next_slot = 0
 }
 
 pub inline fn Sheet.next_floats(edit self, count: Size) {
+  claim (old @bytes).is_prefix_of(@bytes)
+
   var size = @bytes.size
   @bytes.grow_by(count * spelling_room, 0)
   for slot in @next_slot..@next_slot + count {
+    invariant old @bytes.size <= size and (old @bytes).is_prefix_of(@bytes)
+
     if @prepared.spell(slot, edit @bytes[size..][..spelling_room]) is some(length) {
       @bytes[size + length] = ','
       size += length + 1

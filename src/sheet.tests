@@ -2,16 +2,13 @@ import random
 
 fn expect_as_printed(numbers: [F64]) {
   var fast = Sheet(), slow = Sheet()
-  fast.add_rows(
-    numbers.size,
-    row => [numbers[row], -numbers[row]],
-    (edit sheet, row) => {
-      sheet.next_floats(2)
-      slow.float(numbers[row])
-      slow.float(-numbers[row])
-      expect sheet.take_bytes().utf8_lossy() == slow.take_bytes().utf8_lossy()
-    },
-  )
+  for row, number in numbers {
+    fast.prepare_row(row, numbers.size, at => [numbers[at], -numbers[at]])
+    fast.next_floats(2)
+    slow.float(number)
+    slow.float(-number)
+    expect fast.take_bytes().utf8_lossy() == slow.take_bytes().utf8_lossy()
+  }
 }
 
 fn with_neighbors(numbers: [F64]) -> List<F64> {

@@ -5,6 +5,7 @@ import ./kerr { Hole }
 import ./launch { Batch, Launch, Source }
 import ./outline { Curve, edge_the_shadow }
 import ./sheet { Sheet }
+import ./stretch { Gap }
 import ./survey { Survey }
 
 fn add_source(edit sheet: Sheet, source: Source) {
@@ -40,39 +41,92 @@ fn path_floats(hole: Hole, launch: Launch, fate: Fate) -> [F64; 13] {
 const usual_row_bytes = 288
 
 // One batch's part of paths.csv, and the start and end of each row that goes in errors.csv too.
-pub data PathRows { count: Size, bytes: List<u8>, doubtful: List<(Size, Size)> }
+pub data PathRows {
+  first_path: Int,
+  count: Size,
+  bytes: List<u8>,
+  doubtful: List<(Size, Size)>,
+  starts: ProofOnly<List<Size>>,  // Of each row, and then where the last one ends.
+}
 
-pub fn path_rows(
+// The bytes are cut at `starts` into a row for each path, which begins with its number.
+spec fn are_rows(bytes: [u8], starts: [Size], first_path: Int) -> Bool {
+  starts.first() == 0 and starts.last() == bytes.size and every row in 0..starts.size - 1 {
+    is_row(bytes, starts[row], starts[row + 1], first_path + row)
+  }
+}
+
+spec fn is_row(bytes: [u8], start: Int, end: Int, path: Int) -> Bool {
+  0 <= start < end <= bytes.size
+    and appears_at(bytes, signed_decimal(path) + [','], start)
+    and bytes[end - 1] == '\n'
+}
+
+// A path is only beyond doubt if its first attempt was captured or escaped.
+spec fn is_sure(fate: Fate) -> Bool { fate.retries == 0 and fate.outcome is :captured | :escaped }
+
+spec fn doubtful_rows(fates: [Fate], starts: [Size]) -> [(Size, Size)] {
+  require fates.size < starts.size
+
+  fate = fates.last() else return []
+  row = fates.size - 1
+  earlier = doubtful_rows(fates[..row], starts[..row + 1])
+  if is_sure(fate) { earlier } else { earlier + [(starts[row], starts[row + 1])] }
+}
+
+inline fn add_path(edit sheet: Sheet, path: Int, grid_size: Size, fate: Fate) {
+  claim (old sheet.bytes).is_prefix_of(sheet.bytes)
+  claim is_row(sheet.bytes, old sheet.bytes.size, sheet.bytes.size, path)
+
+  sheet.int(path)
+  spec numbered = sheet.bytes
+  sheet.word(if path < grid_size { "grid" } else { "refinement" })
+  sheet.next_floats(5)
+  sheet.word(fate.outcome.name)
+  sheet.int(fate.whole_orbits())
+  sheet.next_floats(8)
+  sheet.int(fate.steps)
+  sheet.int(fate.retries)
+  sheet.end_row()
+  prove numbered.is_prefix_of(sheet.bytes)
+}
+
+pub simd fn path_rows(
   hole: Hole,
   grid_size: Size,
   batch: Batch,
   fates: [Fate],
   take buffer: List<u8>,
 ) -> PathRows {
+  claim result.first_path == batch.first_path and result.count == fates.size
+  claim result.starts.size == fates.size + 1
+    and are_rows(result.bytes, result.starts, batch.first_path)
+  claim result.doubtful == doubtful_rows(fates, result.starts)
+
   buffer.clear()
   buffer.reserve(fates.size * usual_row_bytes)
-  var rows = Sheet(buffer), doubtful = List<(Size, Size)>()
-  rows.add_rows(
-    fates.size,
-    row => path_floats(hole, batch.launches[row], fates[row]),
-    (edit sheet, row) => {
-      (path, fate, start) = (batch.first_path + row, fates[row], sheet.bytes.size)
-      sheet.int(path)
-      sheet.word(if path < grid_size { "grid" } else { "refinement" })
-      sheet.next_floats(5)
-      sheet.word(fate.outcome.name)
-      sheet.int(fate.whole_orbits())
-      sheet.next_floats(8)
-      sheet.int(fate.steps)
-      sheet.int(fate.retries)
-      sheet.end_row()
-      if fate.retries > 0 or fate.outcome is :unfinished | :unreliable {
-        doubtful.push((start, sheet.bytes.size))
-      }
-    },
-  )
+  var sheet = Sheet(buffer), doubtful = List<(Size, Size)>()
+  var starts: ProofOnly<List<Size>> = proof_only([0])
+  for row, fate in fates {
+    invariant starts.size == row + 1 and doubtful == doubtful_rows(fates[..row], starts)
+    invariant are_rows(sheet.bytes, starts, batch.first_path)
 
-  PathRows { count: fates.size, bytes: rows.take_bytes(), doubtful }
+    start = sheet.bytes.size
+    sheet.prepare_row(row, fates.size, at => path_floats(hole, batch.launches[at], fates[at]))
+    add_path(edit sheet, batch.first_path + row, grid_size, fate)
+    starts = proof_only(starts + [sheet.bytes.size])
+    if fate.retries > 0 or fate.outcome is :unfinished | :unreliable {
+      doubtful.push((start, sheet.bytes.size))
+    }
+  }
+
+  PathRows {
+    first_path: batch.first_path,
+    count: fates.size,
+    bytes: sheet.take_bytes(),
+    doubtful,
+    starts,
+  }
 }
 
 fn launch_floats(launch: Launch) -> [F64; 5] {
@@ -83,22 +137,18 @@ pub fn write_boundary(survey: Survey, add: fn([u8]) fails io.Error) {
   add("radius,inclination,speed,x,y,inner,outer,inner_path,outer_path\n")
   for stretch in survey.stretches {
     gaps = stretch.gaps(survey.grid)
-    var rows = Sheet()
-    rows.add_rows(
-      gaps.size,
-      row => launch_floats(gaps[row].middle()),
-      (edit sheet, row) => {
-        bracket = gaps[row].bracket
-        sheet.next_floats(5)
-        sheet.word(bracket.inner.outcome.name)
-        sheet.word(bracket.outer.outcome.name)
-        sheet.int(bracket.inner.path)
-        sheet.int(bracket.outer.path)
-        sheet.end_row()
-      },
-    )
+    var sheet = Sheet()
+    for row, Gap { bracket, .. } in gaps {
+      sheet.prepare_row(row, gaps.size, at => launch_floats(gaps[at].middle()))
+      sheet.next_floats(5)
+      sheet.word(bracket.inner.outcome.name)
+      sheet.word(bracket.outer.outcome.name)
+      sheet.int(bracket.inner.path)
+      sheet.int(bracket.outer.path)
+      sheet.end_row()
+    }
 
-    add(rows.bytes)
+    add(sheet.bytes)
   }
 }
 
