@@ -4,6 +4,7 @@
 import cores
 import tasks
 import ./fate { Fate }
+import ./geodesic { are_fates_of }
 import ./kerr { Hole }
 import ./lanes
 import ./launch { Batch }
@@ -20,7 +21,7 @@ const steps_per_overtaking = 5
 
 const changed = tasks.Notify.new()
 
-data Finished { fates: List<Fate>, rows: PathRows }
+data Finished { fates: List<Fate>, rows: PathRows } where fates.size == rows.count
 
 type Agenda {
   survey: Survey,
@@ -33,6 +34,21 @@ type Agenda {
 
   // Each core has its own heap, so without these each would grow to hold the whole lead.
   spare_buffers: List<List<u8>> = [],
+}
+  // Each path that has been recorded has either been given out to save, or is waiting its turn.
+  claim first_unsaved(@unsaved, 0, @survey) == @saved
+  claim every index, rows in @unsaved {
+    rows.first_path + rows.count == first_unsaved(@unsaved, index + 1, @survey)
+  }
+  claim every first_path, finished in @early { finished.rows.first_path == first_path }
+
+  claim every method except [next_to_save, take_survey] { @saved == old @saved }
+
+  // Rows only wait while some core has the turn to save.
+  claim @is_saving or @unsaved.is_empty()
+
+spec fn first_unsaved(unsaved: Deque<PathRows>, index: Int, survey: Survey) -> Int {
+  unsaved.get(index)?.first_path else survey.recorded
 }
 
 locked port Board = Agenda {
@@ -57,7 +73,11 @@ fn Agenda.recycle(edit self, take rows: PathRows) { @spare_buffers.push(take row
 
 // Returns true if it's now the caller's turn to save. Only one core saves at a time, and the others
 // leave their rows for it and carry on.
-fn Agenda.hand_in(edit self, first_path: Int, take finished: Finished) -> Bool {
+fn Agenda.hand_in(edit self, take finished: Finished) -> Bool {
+  claim @is_saving and result == not old @is_saving
+
+  was_saving = replace(edit @is_saving, true)
+  first_path = finished.rows.first_path
   @early[first_path] = finished
   while @early.swap_remove(@survey.recorded) is some(next) {
     Finished { fates, rows } = take next
@@ -66,11 +86,17 @@ fn Agenda.hand_in(edit self, first_path: Int, take finished: Finished) -> Bool {
   }
 
   changed.wake_all()
-  not replace(edit @is_saving, true)
+  not was_saving
 }
 
 // The caller's turn ends when this returns none.
 fn Agenda.next_to_save(edit self) -> PathRows? {
+  // So each path's row is given out once, in order, and a turn lasts until none is left.
+  claim match result {
+    some(rows) => @is_saving and rows.first_path == old @saved and @saved == old @saved + rows.count
+    none => not @is_saving and @saved == old @saved and @saved == @survey.recorded
+  }
+
   @is_saving = not @unsaved.is_empty()
   rows = try @unsaved.pop_front()
   @saved += rows.count
@@ -79,6 +105,10 @@ fn Agenda.next_to_save(edit self) -> PathRows? {
 }
 
 fn Agenda.take_survey(edit self) -> Survey {
+  claim result.recorded == old @saved and result.is_complete()
+
+  if not @survey.is_complete() or @is_saving { panic("only a failure stops the cores early") }
+  @saved = 0
   replace(edit @survey, Survey(@survey.hole, @survey.grid, @survey.method))
 }
 
@@ -107,6 +137,27 @@ fn follow_batches<E>(hole: Hole, method: Method, finish: fn(Batch, take List<Fat
   }
 }
 
+// One core's share of a survey.
+fn work<E>(hole: Hole, method: Method, grid_size: Size, save: fn(PathRows) fails E) {
+  // With either integrator, each row is made from its own launch's fate, as `plain.follow` gives
+  // it.
+  claim before tables.path_rows(_, _, batch, fates, _) {
+    are_fates_of(fates, hole, batch.launches, method.limits)
+  }
+
+  follow_batches(hole, method, (batch, take fates) => {
+    rows = tables.path_rows(hole, grid_size, batch, fates, Board.spare_buffer())
+    if Board.hand_in(Finished { fates, rows }) {
+      while Board.next_to_save() is some(next) {
+        save(next)
+        Board.recycle(next)
+      }
+    }
+
+    _ = tasks.yield_now()  // The caller's other tasks share the first core.
+  })
+}
+
 // Follows all of a survey's paths, and passes their rows to `save`, in order and one call at a
 // time.
 pub fn complete<E: Copy>(
@@ -115,25 +166,15 @@ pub fn complete<E: Copy>(
   backlog_per_core: Int = default_backlog_per_core,
   save: concurrent fn(PathRows) fails E,
 ) {
+  require survey.handed_out == 0
+
   (hole, method, grid_size) = (survey.hole, survey.method, survey.grid.size)
   core_count = min(max_cores, grid_size.ceil_div(lane_count))
   max_backlog = core_count * backlog_per_core
   max_lead =
     max(max_backlog, core_count.saturating_mul(method.limits.max_steps / steps_per_overtaking))
   with Board = Agenda { survey: copy survey, max_backlog, max_lead } {
-    cores.each(core_count, _ => follow_batches(hole, method, (batch, take fates) => {
-      rows = tables.path_rows(hole, grid_size, batch, fates, Board.spare_buffer())
-      if Board.hand_in(batch.first_path, Finished { fates, rows }) {
-        while Board.next_to_save() is some(next) {
-          save(next)
-          Board.recycle(next)
-        }
-      }
-
-      _ = tasks.yield_now()  // The caller's other tasks share the first core.
-    }))
-
-    if not Board.is_complete() { panic("only a failure stops the cores early") }
+    cores.each(core_count, _ => work(hole, method, grid_size, save))
     survey = Board.take_survey()
   }
 }

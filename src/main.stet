@@ -1,11 +1,13 @@
 // Reads the command line, runs the survey and saves its reports.
 import cli
 import io
+import ./crew
 import ./flight { Limits, MaxSteps, Tolerance }
 import ./grid { Count, Field, Grid, Plan, Span }
 import ./kerr { Hole, Mass, Spin }
 import ./reports
 import ./survey { Integrator, Method, Survey }
+import ./tables
 
 // Follows light rays and particles around a spinning black hole, and maps which are captured.
 // A SPAN is one number, or FIRST:LAST:COUNT. Angles are in degrees, and G = c = 1.
@@ -54,6 +56,9 @@ fn Options.method(self) -> Method {
 }
 
 fn main() -> u8 {
+  // No row is made except where the crew's claims cover it.
+  claim never uses tables.path_rows except [crew.work]
+
   options = cli.read<Options>("geodesics") catch e { return cli.report(e) }
   hole = Hole(options.spin, options.mass)
   grid = Grid(hole, options.plan()) catch problem {

@@ -13,23 +13,43 @@ import ./tables { PathRows }
 
 const sync_interval = 50ms
 
-type PathWriters { paths: Writer, errors: Writer }
+type PathWriters { paths: Writer, errors: Writer, written: Int = 0 }
 
 locked port PathFiles = PathWriters { add, release }
 
 fn PathWriters.add(edit self, rows: PathRows) fails io.Error {
+  require rows.first_path == @written
+
+  // The rows go in paths.csv, each doubtful one goes in errors.csv, and nothing else is written.
+  claim if succeeds {
+    was_added(@paths, rows.bytes)
+      and Writer.add.calls.size == 1 + rows.doubtful.size
+      and every (start, end) in rows.doubtful {
+        start <= end <= rows.bytes.size and was_added(@errors, rows.bytes[start..end])
+      }
+  }
+
   @paths.add(rows.bytes)
   for (start, end) in rows.doubtful { @errors.add(rows.bytes[start..end]) }
+  @written += rows.count
 }
 
-fn PathWriters.release(edit self) -> (Writer, Writer) { (@paths.take(), @errors.take()) }
+spec fn was_added(writer: Writer, bytes: [u8]) -> Bool {
+  any Writer.add(to, data) returned _ { to.name == writer.name and data == bytes }
+}
+
+fn PathWriters.release(edit self, path_count: Int) -> (Writer, Writer) {
+  require @written == path_count
+
+  (@paths.take(), @errors.take())
+}
 
 fn write_paths(edit survey: Survey, edit paths: Writer, edit errors: Writer) {
   paths.add(tables.path_heading)
   errors.add(tables.path_heading)
   with PathFiles = PathWriters { paths: paths.take(), errors: errors.take() } {
     crew.complete(edit survey, cores.count(), rows => PathFiles.add(rows))
-    (paths, errors) = PathFiles.release()
+    (paths, errors) = PathFiles.release(survey.handed_out)
   }
 }
 
