@@ -233,6 +233,7 @@ pub simd fn Bank.load_launches(edit self, hole: Hole, tolerance: Tolerance, laun
 
 // An idle lane is still stepped. If it moved, it could reach subnormal numbers, which are slow.
 pub fn Bank.park(edit self, lane: Lane) {
+  claim identical(@slot(lane), Slot { ..(old self).slot(lane), next_step_size: F64.nan() })
   claim @differs_only_in(lane, old self)
 
   @next_step_size.at[lane] = F64.nan()

@@ -152,6 +152,14 @@ pub inline fn Flight.try_step(self) -> (State, F64) {
 
 // Tries one step, and sizes the next by its error.
 pub inline fn Flight.advance(self) -> Progress {
+  // Every step counts, and no drift is missed or forgotten, even one that isn't a number.
+  claim result.steps == @progress.steps + 1
+  claim every tolerance: F64 {
+    measured = kerr.drift(@hole, @course.constants, result.state, @course.per_momentum)
+    result.drift.is_within(tolerance)
+      == (@progress.drift.is_within(tolerance) and measured.is_within(tolerance))
+  }
+
   (state, squared_error) = @try_step()
   Progress {
     state,

@@ -123,6 +123,10 @@ pub inline fn Drift.is_within(self, tolerance: F64) -> Bool {
 }
 
 pub inline fn Drift.worst(self, other: Drift) -> Drift {
+  claim every tolerance: F64 {
+    result.is_within(tolerance) == (@is_within(tolerance) and other.is_within(tolerance))
+  }
+
   Drift {
     energy: max(@energy, other.energy),
     angular_momentum: max(@angular_momentum, other.angular_momentum),
