@@ -41,3 +41,30 @@ test "a lane whose numbers overflow leaves its neighbors alone" {
   alone = plain.follow(Hole(0.9), good, Limits {})
   expect fates[0] == alone and fates[1].outcome is :unreliable and fates[2] == alone
 }
+
+test "the lanes finish every batch, even if work runs dry while some are busy" (
+  seed: u64,
+  count: PathCount,
+) {
+  var rng = random.new(seed)
+  hole = any_hole(edit rng)
+  launches = List.filled_by(count, _ => any_launch(edit rng, hole))
+  limits = Limits { tolerance: 1e-3, max_steps: 30 }
+  var fates = List<Fate>(), first_path = 0
+  follow(
+    hole,
+    limits,
+    is_idle => {
+      if first_path == count or (not is_idle and rng.below(2) == 0) { return none }
+      batch = Batch { first_path, launches: launches[first_path..].first_items(1 + rng.below(20)) }
+      first_path += batch.launches.size
+      batch
+    },
+    (batch, take ended) => {
+      expect batch.first_path == fates.size
+      fates.append(ended)
+    },
+  )
+
+  expect fates == plain.follow_all(hole, launches, limits)
+}
