@@ -226,7 +226,6 @@ pub simd fn Bank.load_launches(edit self, hole: Hole, tolerance: Tolerance, laun
       aim: Aim { x: x.at[lane], y: y.at[lane] },
     }
 
-    prove if lane < launches.size { identical(launch, launches[lane]) }
     @store(lane, Flight(hole, launch, tolerance, 0))
   }
 }
@@ -298,6 +297,7 @@ inline fn Bank.sweep(self, fraction: Row, x: Motion, y: Motion, z_rate: Row) -> 
 // The order is chosen for speed. u and z depend on nothing else, so they go first, which leaves
 // fewer rows to hold in registers. Each root and division comes well before its first use.
 pub simd fn Bank.step(edit self, edit partner: Bank) -> LaneSet {
+  // Both halves are the plain step's, to the last bit.
   claim every lane in 0..lane_count {
     if (old self).is_settled(lane) { @slot(lane).has_tried((old self).flight_in(lane)) }
   }

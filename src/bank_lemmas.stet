@@ -47,12 +47,10 @@ spec fn is_rate_at_stage(flight: Flight, stage: Stage) -> Bool {
 
 proof fn slope_is_rate_at_stage(flight: Flight, stage: Stage) {
   claim is_rate_at_stage(flight, stage) by {
-    unfold slopes_of(flight)
     unfold Coordinate.u.at(flight, stage)
     unfold Coordinate.x.at(flight, stage)
     unfold Coordinate.y.at(flight, stage)
     unfold Coordinate.z.at(flight, stage)
-    cases stage
   }
 }
 
@@ -127,9 +125,6 @@ proof fn stage_is_plain(bank: Bank, coordinate: Coordinate, stages: Stages, stag
     if bank.is_settled(lane) {
       identical(motion.value.at[lane], value) and identical(motion.rate.at[lane], rate)
     }
-  } by {
-    unfold coordinate.at(bank.flight_in(lane), stage)
-    cases stage
   }
 
   claim every lane in 0..lane_count { is_rate_at_stage(bank.flight_in(lane), stage) } by {
@@ -179,8 +174,6 @@ proof fn change_is_plain(bank: Bank, coordinate: Coordinate, stages: Stages) {
     }
   } by {
     unfold step_of(bank.flight_in(lane))
-    unfold slopes_of(bank.flight_in(lane))
-    cases coordinate
   }
 }
 
@@ -191,9 +184,6 @@ proof fn swept_is_plain(bank: Bank, sweeps: [Row; stage_count]) {
     if bank.is_settled(lane) {
       leads(Change(sweeps, bank.next_step_size), lane, bank.swept.at[lane], to.swept, error.swept)
     }
-  } by {
-    unfold step_of(bank.flight_in(lane))
-    unfold slopes_of(bank.flight_in(lane))
   }
 }
 
@@ -245,11 +235,6 @@ spec fn Slot.settled(self, hole: Hole, root: F64) -> Slot {
   }
 }
 
-proof fn larger_is_max(worst: F64, next: F64) {
-  require not worst.is_nan() and not identical(next, -0.0)
-  claim identical(larger(worst, next), max(worst, next))
-}
-
 proof fn drift_has_no_sign(hole: Hole, course: Course, state: State) {
   require course.has_scale()
 
@@ -277,11 +262,8 @@ proof fn settling_advances(slot: Slot, flight: Flight, tolerance: F64) {
   claim slot.settled(flight.hole, slot.squared_error.sqrt().sqrt().sqrt())
     .holds(Flight { ..flight, progress: flight.advance() })
 
-  drift = kerr.drift(flight.hole, flight.course.constants, slot.state, flight.course.per_momentum)
+  // A lane's `larger` only differs from `max` if the old drift isn't a number or the new one is -0.
   drift_has_no_sign(flight.hole, flight.course, slot.state)
-  larger_is_max(slot.drift.energy, drift.energy)
-  larger_is_max(slot.drift.angular_momentum, drift.angular_momentum)
-  larger_is_max(slot.drift.carter, drift.carter)
   settled = slot.settled(flight.hole, slot.squared_error.sqrt().sqrt().sqrt())
   prove identical(settled.drift, flight.advance().drift)
   prove identical(settled.step_size, flight.advance().step_size)

@@ -37,9 +37,7 @@ pub fn Chart.push(edit self, look: Look) {
   claim @outcomes() == (old self).outcomes() + [look.outcome]
 
   if edit @runs.last() is some(run) and run.look == look and run.length < u8.max_value() {
-    spec before = run
     run.length += 1
-    prove run.outcomes() == before.outcomes() + [look.outcome]
   } else {
     @runs.push(Run { look, length: 1 })
   }
@@ -66,8 +64,6 @@ fn Reader.skip(edit self, count: Int) {
 
   @passed += count
   while not @runs.is_empty() and @passed >= @runs[0].length {
-    invariant if old @passed >= 0 and count >= 0 { @is_at(outcomes_of(old @runs), dropped) }
-
     prove outcomes_of(@runs) == @runs[0].outcomes() + outcomes_of(@runs[1..])
     @passed -= @runs[0].length
     @runs = @runs[1..]

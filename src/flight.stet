@@ -45,7 +45,6 @@ proof fn scale_has_no_sign(state: State) {
   claim has_no_sign(1.0 / (1.0 + square).sqrt())
   claim not (1.0 + square).sqrt() < 1.0
 
-  prove not square < 0.0
   prove not (1.0 + square).sqrt() <= 0.0
 }
 

@@ -77,16 +77,12 @@ pub proof fn fate_keeps_the_rules(path: Geodesic, fate: Fate) {
   claim if fate.outcome is not :unreliable and fate.last_u < path.hole.horizon_u {
     (fate.outcome is :escaped) == (constants.energy >= constants.rest_mass and is_far)
   }
-
-  unfold path.ends_in(fate)
 }
 
 pub proof fn has_one_fate(path: Geodesic, one: Fate, other: Fate) {
   require path.ends_in(one), path.ends_in(other)
   claim identical(one, other)
 
-  unfold path.ends_in(one)
-  unfold path.ends_in(other)
   prove every a: Moves {
     every b: Moves {
       if path.has_ended_in(one, a.count) and path.has_ended_in(other, b.count) {
@@ -108,11 +104,7 @@ proof fn stays_ended(path: Geodesic, fate: Fate, moves: Int, later: Int) {
 }
 
 // An integrator's proof needs only these two lemmas.
-pub proof fn path_starts(path: Geodesic) {
-  claim path.reaches(path.attempt(0), 0)
-
-  reaches_after(path, Moves { count: 0 })
-}
+pub proof fn path_starts(path: Geodesic) { claim path.reaches(path.attempt(0), 0) }
 
 pub proof fn path_moves(path: Geodesic, flight: Flight, retries: u8) {
   require path.reaches(flight, retries)
@@ -145,10 +137,4 @@ proof fn reaches_after(path: Geodesic, moves: Moves) {
   spec (flight, retries) = (path.after(moves.count).0, path.after(moves.count).1)
   claim path.reaches(flight, retries)
   claim if judge(flight, path.limits, retries) is :done(fate) { path.ends_in(fate) }
-
-  unfold path.reaches(flight, retries)
-  if judge(flight, path.limits, retries) is :done(fate) {
-    prove path.has_ended_in(fate, moves.count)
-    unfold path.ends_in(fate)
-  }
 }

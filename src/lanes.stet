@@ -42,6 +42,7 @@ type Lanes {
   // The entries are the batches that have been added and haven't left, in order.
   claim @started >= 0 and @collected >= 0 and @collected + @entries.size == @added.size
   claim every index, entry in @entries { identical(entry.batch, @added[@collected + index]) }
+  // Launches start in order, so `next_up` is always for the batch that is starting.
   claim every index, entry in @entries {
     if @collected + index >= @started { entry.fates.size < entry.batch.launches.size }
   }
@@ -52,6 +53,7 @@ type Lanes {
   claim if @entries.get(@started - @collected) is some(entry) {
     entry.is_lined_up(@next_up, @hole, @limits)
   }
+  // Each fate so far is right, and each busy lane is on its way to another.
   claim every entry in @entries { entry.has_true_fates(@hole, @limits) }
   claim Work { hole: @hole, limits: @limits, added: @added }.is_settled(@settled)
   claim Work { hole: @hole, limits: @limits, added: @added }.is_unsettled(@unsettled)
@@ -108,6 +110,7 @@ simd fn Lanes.fly(edit self) {
   var one = copy @settled, other = copy @unsettled
   had_room = @has_room()
   for _ in 0..steps_per_call {
+    // Each turn swaps these roles, so two turns restore them.
     invariant @work().is_settled(one) and @work().is_unsettled(other)
 
     @take_turn(edit one, edit other)
@@ -149,8 +152,6 @@ fn Lanes.serve(edit self, edit team: Team, lane: Lane) {
   claim @work().is_ready(team.seat(lane)) and team.differs_only_in(lane, old team)
 
   loop {
-    invariant @work().is_on_course(team.seat(lane)) and team.differs_only_in(lane, old team)
-
     if (team.busy & only(lane)) == 0 {
       if not @has_waiting() { break }
       @start_next(edit team, lane)

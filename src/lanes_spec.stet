@@ -105,8 +105,6 @@ proof fn seat_moves(work: Work, seat: Seat, flight: Flight) {
   claim identical(flight, seat.slot.flight(work.hole))
   claim work.path(seat.job) is some(path) and path.moves_from(flight, seat.job.retries)
 
-  prove identical(flight, seat.slot.flight(work.hole))
-
   if work.path(seat.job) is some(path) { path_moves(path, flight, seat.job.retries) }
 }
 

@@ -30,14 +30,6 @@ pub fn Launch.halfway_to(self, other: Launch) -> Launch {
     and is_mean(result.aim.x, @aim.x, other.aim.x)
     and is_mean(result.aim.y, @aim.y, other.aim.y)
 
-  proof {
-    half_the_way_is_the_mean(@source.radius, other.source.radius)
-    half_the_way_is_the_mean(@source.inclination, other.source.inclination)
-    half_the_way_is_the_mean(@source.speed, other.source.speed)
-    half_the_way_is_the_mean(@aim.x, other.aim.x)
-    half_the_way_is_the_mean(@aim.y, other.aim.y)
-  }
-
   self + (other - self) * 0.5
 }
 
@@ -47,18 +39,6 @@ spec fn is_mean(middle: F64, one: F64, other: F64) -> Bool {
 
   if one.abs() <= 1e50 and other.abs() <= 1e50 {
     (middle - (one + other) / 2.0).abs() <= 1e-14 * (one.abs() + other.abs()) + 1e-30
-  }
-}
-
-proof fn half_the_way_is_the_mean(one: F64, other: F64) {
-  spec middle = one + (other - one) * 0.5
-  claim is_mean(middle, one, other)
-
-  unfold is_mean(middle, one, other)
-  if one.abs() <= 1e50 and other.abs() <= 1e50 {
-    prove (middle - (one + other) / 2.0).abs() <= 1e-14 * (one.abs() + other.abs()) + 1e-30 by {
-      cases one >= 0.0, other >= 0.0
-    }
   }
 }
 

@@ -97,8 +97,6 @@ pub proof fn middles_are_in_order(pairs: [Pair], index: Int) {
       and identical(all[earlier.size], launch)
     none => identical(middles_of(pairs[..index + 1]), earlier)
   }
-
-  prove identical(all, middles_of(pairs[..index + 1]) + middles_of(pairs[index + 1..]))
 }
 
 // The paths from `first_path` on were launched at these pairs' middles.
@@ -121,7 +119,5 @@ pub proof fn halving_keeps_to_the_ledger(ledger: Ledger, halving: Halving) {
 
   prove every index in 0..halving.before.size {
     later.has(halving.pair_after(index).inner) and later.has(halving.pair_after(index).outer)
-  } by {
-    middles_are_in_order(halving.before, index)
   }
 }

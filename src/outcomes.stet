@@ -22,8 +22,6 @@ proof fn packing_keeps_other_codes(byte: u8, place: Int, code: u8) {
   claim every other in 0..4 {
     code_in(byte | (code << (place * 2)), other)
       == if other == place { code } else { code_in(byte, other) }
-  } by {
-    cases place, other
   }
 }
 

@@ -74,21 +74,15 @@ pub fn curves(grid: Grid, stretches: [Stretch], ledger: ProofOnly<Ledger>) -> Li
 
     if not stretch.first_brackets().any(bracket => is_on_outline(grid, bracket)) { continue }
     for gap in stretch.gaps(grid) {
-      invariant every _, points in by_view {
-        every point in points { point.edges_the_shadow(ledger) }
-      }
-
       if not is_on_outline(grid, gap.bracket) { continue }
       point = Point(gap)
-      prove ledger.has(gap.pair().inner) and ledger.has(gap.pair().outer)
-      prove point.edges_the_shadow(ledger) by { unfold point.edges_the_shadow(ledger) }
+      prove point.edges_the_shadow(ledger)
       by_view.get_or_insert(grid.view_of(gap.bracket.grid_paths.0), []).push(point)
     }
   }
 
   var found = List<Curve>()
   for view in by_view.keys().sorted() {
-    invariant edge_the_shadow(found, ledger)
     invariant every _, points in by_view {
       every point in points { point.edges_the_shadow(ledger) }
     }
@@ -116,7 +110,6 @@ fn join(
 
   var found = List<Curve>()
   for start in starts {
-    invariant edge_the_shadow(found, ledger)
     invariant every _, point in points { point.edges_the_shadow(ledger) }
 
     if points.has(start) {

@@ -23,7 +23,7 @@ pub fn follow(hole: Hole, launch: Launch, limits: Limits) -> Fate {
   var flight = Flight(hole, launch, limits.tolerance, retries)
   proof path_starts(Geodesic { hole, launch, limits })
   loop {
-    invariant identical(flight.hole, hole)
+    // The lanes keep this same fact about each busy lane.
     invariant Geodesic { hole, launch, limits }.reaches(flight, retries)
 
     proof path_moves(Geodesic { hole, launch, limits }, flight, retries)

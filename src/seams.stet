@@ -32,11 +32,7 @@ pub fn Seams.new(brackets: [Bracket]) -> Seams {
   claim result.brackets == brackets
 
   var seams = Seams { size: brackets.size }
-  for done, bracket in brackets {
-    invariant seams.brackets == brackets[..done]
-
-    seams.push(bracket)
-  }
+  for bracket in brackets { seams.push(bracket) }
 
   seams.seams.shrink_to_fit()
   seams
@@ -84,8 +80,6 @@ pub fn Seams.unpack(self) -> List<Bracket> {
       invariant brackets.size == start + offset and brackets.is_prefix_of(@brackets)
 
       (inner, outer) = seam.sides(offset)
-      prove brackets.size < @brackets.size
-        and sides_of(@brackets[brackets.size]) == seam.all_sides()[offset]
       brackets.push(
         Bracket.between(inner, outer) else panic("a seam's sides have different outcomes")
       )

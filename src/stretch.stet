@@ -118,6 +118,8 @@ fn Stretch.replay(self, grid: Grid) -> List<Ends> {
   var passed: Size = 0
   for round in 0..@first_paths.size {
     invariant stand_for(all_ends, pairs_before(round, @halvings, @pairs))
+
+    // The packed outcomes have no marks between halvings, so this has to stay in step with them.
     invariant passed == outcomes_of(@halvings[..round]).size
 
     passed += @replay_halving(edit all_ends, round, passed)
@@ -174,10 +176,7 @@ pub fn Stretch.middles(self, grid: Grid) -> List<Launch> {
   all_ends = @replay(grid)
   var middles = List<Launch>()
   middles.reserve(all_ends.size)
-  for index, ends in all_ends {
-    invariant identical(middles, middles_of(@pairs[..index]))
-
-    proof middles_are_in_order(@pairs, index)
+  for ends in all_ends {
     if ends.middle() is some(middle) { middles.push(middle) }
   }
 

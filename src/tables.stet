@@ -79,7 +79,6 @@ inline fn add_path(edit sheet: Sheet, path: Int, grid_size: Size, fate: Fate) {
   claim is_row(sheet.bytes, old sheet.bytes.size, sheet.bytes.size, path)
 
   sheet.int(path)
-  spec numbered = sheet.bytes
   sheet.word(if path < grid_size { "grid" } else { "refinement" })
   sheet.next_floats(5)
   sheet.word(fate.outcome.name)
@@ -88,7 +87,6 @@ inline fn add_path(edit sheet: Sheet, path: Int, grid_size: Size, fate: Fate) {
   sheet.int(fate.steps)
   sheet.int(fate.retries)
   sheet.end_row()
-  prove numbered.is_prefix_of(sheet.bytes)
 }
 
 pub simd fn path_rows(
