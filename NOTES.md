@@ -18,7 +18,7 @@
 - An orbit count is the whole part of the computed turns, even if those are within rounding of a whole number. An unfinished or unreliable path's count is only up to where it stopped.
 - Energy drift is the relative error in the energy that Carter's observer measures, as the radial velocity implies it. Drift in angular momentum is relative to J, and in Carter's constant to J², where J² is the starting angular momentum's total square plus (mass × launch energy)².
 - An attempt stops as soon as it drifts. A retry starts again with steps about half as long, and with all of `--max-steps`, which counts rejected steps too.
-- If a third outcome turns up inside a boundary, refining keeps to the edge of the inner one. From the inside, the order is captured, unfinished, unreliable and escaped.
+- If a third outcome turns up inside a boundary, refining keeps to the edge of the inner one. From the inside, the order is captured, unfinished, unreliable and escaped. The third goes on the outer side, even if it's `captured`, and then adds no point to the outline.
 - A feature that fits between two neighbors of the grid is missed.
 - Without `-x` or `-y`, each position and speed gets a field that takes in its shadow. Near the hole, or for a particle that may be bound, that's the whole sky, from -180 to 180. Its corners then go past straight outward and repeat other directions, and are still counted.
 - The grid's size has no limit. A path takes about 250 bytes of disk, and a survey that fills the disk stops with an error.

@@ -40,26 +40,43 @@ A path is `captured`, `escaped`, `unfinished` (it ran out of steps) or `unreliab
 | errors.csv | The rows of paths.csv that were retried, unfinished or unreliable. |
 
 ## What's proved, and what's tested
-Both integrators get each outcome from one function. These are proved of it:
-- If the measured drift is beyond the tolerance, or isn't a number, the path is retried while there's a retry left, and is then marked unreliable.
-- A path is captured exactly when it has reached the horizon with its drift in tolerance, however many steps it took. There's no outcome for a stable orbit.
-- A path is only unfinished if it has used all of its steps.
-- A path whose energy is below its rest mass is never escaped.
+The numbers are those of the rules in NOTES.md.
 
-It's also proved that the two sides of a boundary point have different outcomes, and that loading a path into a lane leaves the other lanes' constants, positions and progress alone. The terms that a lane works out ahead from those are only tested.
+### Proved
+1. **The lanes match the plain integrator.** With either one, each row is made from the fate that the plain integrator gives that launch, to the last bit, whichever paths ran beside it. Loading a lane sets every term that its step depends on, and changes no other lane. A lane's step is the plain one, and a path that has ended is judged before it takes another. (`crew.work`, `lanes.follow`, `plain.fate_is_plain`, and `Bank`'s methods)
+2. **Drift is retried or marked.** Drift is measured at every step, and none is forgotten. A path is unreliable exactly when its last attempt's drift is beyond the tolerance, or isn't a number, and it has then had every retry. A retry's first step is at most about half as long as the last attempt's, and its allowance for error is at most about a 32nd. That last part is proved for the first 20 retries, a tolerance of at least 1e-20 and an angular momentum of up to 1e20. (`fate_keeps_the_rules`, `judge`, `Flight.advance`, `retry_is_more_careful`)
+3. **Running out of steps isn't capture.** A path is captured exactly when it has reached the horizon with its drift in tolerance, however many steps it took. It's only unfinished if it has used all of its steps. There's no outcome for a stable orbit. (`fate_keeps_the_rules`, `judge`)
+4. **Only an unbound path escapes.** A path whose energy at launch is below its rest mass is never escaped. Any other is escaped exactly when it ends outside the horizon and a million times as far out as it began, with its drift in tolerance. (the same two)
+5. **The outline lies between a captured path and another.** Each of its points is halfway, to within rounding, between the launches of a path that was recorded as captured and one that wasn't. The arithmetic of that is proved for coordinates of up to 1e50. The two sides of any boundary point have different outcomes, and each has its own path's number, launch and recorded outcome. (`outline.curves`, `Survey`, `Stretch.gaps`, `Launch.halfway_to`)
+6. **No path goes missing.** A survey that completes has handed out each path of the grid once, in order, and has recorded every path that it handed out. The lanes return each batch once. Each path gets a row that starts with its number, and each row is given out for saving once, in order. Saving a batch adds its rows to paths.csv, and adds just those that were retried, unfinished or unreliable to errors.csv. (`Survey`, `lanes.follow`, `tables.path_rows`, `Agenda`, `PathWriters.add`)
 
-These are only tested:
-- The lanes match the plain integrator to the last bit, in generated batches and in the built program's reports. That includes stopping at the same step. The two share the code that starts a path, and each has its own for a step.
+### Where the proofs stop
+- They're about runs that finish, so they don't rule out a panic or a stall. They take it that `Flight.advance`, `Bank.flight` and `Grid.launch` return, which they do unless a count overflows or an index is wrong.
+- They start from the hole, the limits and the grid's numbered launches, and not from the command line.
+- Both integrators start a path with the same code. The equations and the measure of drift are proved to be the same in both, and not to be right.
+- No one claim follows a batch from the survey to a core and back. The fates are proved to be the batch's, and the survey's account is proved for the outcomes that it's given.
+- Of the reports' text, they only cover the number at the start of a path's row and the newline at its end.
+
+### Checked as it runs
+The program panics, before it replaces any report, if a batch comes back with the wrong number of fates, if rows reach the writer out of order, or if any are missing at the end.
+
+### Only tested
 - The plain integrator's outcomes match those of an independent one in Kerr-Schild coordinates, and its turns agree to 0.0001.
 - The equations and the measure of drift. The tests use exact results: Bardeen's shadow, the circular orbits of light, and Einstein's bending.
-- A retry takes smaller steps.
-- Laying out the grid, choosing the paths that refine it, joining the outline and writing the reports. Every report is compared, to the byte, with that of a plain version of the whole survey, and is the same on any number of cores.
+- The lanes and the cores always finish, and the built program's vector instructions give the plain integrator's reports.
+- A retry's later steps are shorter too, and the first step halves in all 255 retries.
+- Laying out the grid, finding every pair of neighbors that differ, and joining the outline's points in order.
+- Recording each fate against its own path, adding up the counts and writing the reports. Every report is compared, to the byte, with that of a plain version of the whole survey, and is the same on any number of cores. test/rules.sh checks rules 2 to 6 on the written files, with none of the program's code.
+
+To check it all, run `stet prove --thorough` and `stet test --thorough --scripts`. Without `--thorough`, the scripts get an unoptimized build, on which test/unchanged.sh takes many minutes.
 
 ## The code
 In src/:
 - kerr and launch have the physics, flight takes a step, and fate decides how a path ends.
 - plain and lanes are the two integrators. The lanes' step is in bank, stages and row.
 - survey hands out batches of paths, first from the grid and then from each stretch of the boundary. It keeps only a chart, a census and two bits for each refining path.
+- stretch halves the boundary's brackets, and packs them with seams and outcomes.
 - crew runs the batches on all cores, and reports saves their rows as they come.
 - outline, tables, summary and picture make the reports. sheet and decimals format the CSV.
+- geodesic, ledger, bank_spec and lanes_spec define the words that the claims use, and bank_lemmas guides the prover. None of them is compiled.
 - reference/ is the plain version of the whole survey, for the tests.
