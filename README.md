@@ -44,7 +44,7 @@ The numbers are those of the rules in NOTES.md.
 
 ### Proved
 1. **The lanes match the plain integrator.** With either one, each row is made from the fate that the plain integrator gives that launch, to the last bit, whichever paths ran beside it. Loading a lane sets every term that its step depends on, and changes no other lane. A lane's step is the plain one, and a path that has ended is judged before it takes another. (`crew.work`, `lanes.follow`, `plain.fate_is_plain`, and `Bank`'s methods)
-2. **Drift is retried or marked.** Drift is measured at every step, and none is forgotten. A path is unreliable exactly when its last attempt's drift is beyond the tolerance, or isn't a number, and it has then had every retry. A retry's first step is at most about half as long as the last attempt's, and its allowance for error is at most about a 32nd. That last part is proved for the first 20 retries, a tolerance of at least 1e-20 and an angular momentum of up to 1e20. (`fate_keeps_the_rules`, `judge`, `Flight.advance`, `retry_is_more_careful`)
+2. **Drift is retried or marked.** Drift is measured at every step, and an attempt forgets none of it. A path is unreliable exactly when its last attempt's drift is beyond the tolerance, or isn't a number, and it has then had every retry. A retry's first step is at most about half as long as the last attempt's, and its allowance for error is at most about a 32nd. That last part is proved for the first 20 retries, a tolerance of at least 1e-20 and an angular momentum of up to 1e20. (`fate_keeps_the_rules`, `judge`, `Flight.advance`, `retry_is_more_careful`)
 3. **Running out of steps isn't capture.** A path is captured exactly when it has reached the horizon with its drift in tolerance, however many steps it took. It's only unfinished if it has used all of its steps. There's no outcome for a stable orbit. (`fate_keeps_the_rules`, `judge`)
 4. **Only an unbound path escapes.** A path whose energy at launch is below its rest mass is never escaped. Any other is escaped exactly when it ends outside the horizon and a million times as far out as it began, with its drift in tolerance. (the same two)
 5. **The outline lies between a captured path and another.** Each of its points is halfway, to within rounding, between the launches of a path that was recorded as captured and one that wasn't. The arithmetic of that is proved for coordinates of up to 1e50. The two sides of any boundary point have different outcomes, and each has its own path's number, launch and recorded outcome. (`outline.curves`, `Survey`, `Stretch.gaps`, `Launch.halfway_to`)
@@ -65,8 +65,8 @@ The program panics, before it replaces any report, if a batch comes back with th
 - The equations and the measure of drift. The tests use exact results: Bardeen's shadow, the circular orbits of light, and Einstein's bending.
 - The lanes and the cores always finish, and the built program's vector instructions give the plain integrator's reports.
 - A retry's later steps are shorter too, and the first step halves in all 255 retries.
-- Laying out the grid, finding every pair of neighbors that differ, and joining the outline's points in order.
-- Recording each fate against its own path, adding up the counts and writing the reports. Every report is compared, to the byte, with that of a plain version of the whole survey, and is the same on any number of cores. test/rules.sh checks rules 2 to 6 on the written files, with none of the program's code.
+- Laying out the grid, finding every pair of neighbors that differ, and joining the outline's points in order, with none left out.
+- Recording each fate against its own path, adding up the counts and writing the reports. Every report is compared, to the byte, with that of a plain version of the whole survey, and is the same on any number of cores. test/rules.sh checks the outcomes, the outline and the error report in the written files, with none of the program's code.
 
 To check it all, run `stet prove --thorough` and `stet test --thorough --scripts`. Without `--thorough`, the scripts get an unoptimized build, on which test/unchanged.sh takes many minutes.
 

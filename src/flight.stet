@@ -62,6 +62,13 @@ pub data Flight { hole: Hole, course: Course, progress: Progress }
 pub inline fn Flight.new(hole: Hole, launch: Launch, tolerance: Tolerance, retries: u8) -> Flight {
   claim result.course.has_scale()
 
+  // Each attempt gets all of its steps, and its drift is measured before the first.
+  claim result.progress.steps == 0
+  claim identical(
+    result.progress.drift,
+    kerr.drift(hole, result.course.constants, result.progress.state, result.course.per_momentum),
+  )
+
   (constants, state) = launch.start(hole)
   momentum = (1.0 + state.bearing_rate.length_squared()).sqrt()
   proof scale_has_no_sign(state)
