@@ -48,6 +48,27 @@ test "a particle in a stable orbit is in the error report as unfinished" with sc
   })
 }
 
+test "a distant particle that's just short of the escape speed falls back" with scenarios {
+  with_tool(() => {
+    survey_with("--spin 0 --radius 5e11 --speed 0.0000019999995 -x 180 -y 0")  // It needs 0.000002.
+    expect column("paths.csv", "outcome") == ["captured"]
+  })
+}
+
+test "a particle that has exactly the escape speed escapes" with scenarios {
+  with_tool(() => {
+    survey_with("--spin 0 --radius 312.5 --speed 0.08 -x 90 -y 0")
+    expect column("paths.csv", "outcome") == ["escaped"]
+  })
+}
+
+test "a very slow particle's shadow has an impact parameter of 4 over its speed" with scenarios {
+  with_tool(() => {
+    survey_with("--spin 0 --radius 1e24 --speed 1e-8 -x 0:1e-13:2 -y 0 --refine 24")
+    expect numbers("outline.csv", "alpha")[0].is_near(4e8, 1e3)
+  })
+}
+
 test "a path that drifts is in the error report, whether or not a retry saves it" with scenarios {
   with_tool(() => {
     survey_with("--spin 1 --radius 20 -x 0:-5.42:2 -y 0")
