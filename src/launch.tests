@@ -1,5 +1,5 @@
 import random
-import ./samples { any_hole, any_launch, equatorial }
+import ./samples { any_far_particle, any_hole, any_launch, equatorial }
 
 test "the innermost stable circular orbit of a hole with no spin has its textbook constants" {
   (constants, state) = equatorial(6.0, -90.0, speed: 0.5).start(Hole(0.0))
@@ -17,6 +17,36 @@ test "light circles against an extreme spin at a radius of 4, with an impact par
 test "light that's sent against the spin has negative energy only inside the ergosphere" {
   expect equatorial(1.99, 90.0).start(Hole(0.9)).0.energy < 0.0
   expect equatorial(2.01, 90.0).start(Hole(0.9)).0.energy > 0.0
+}
+
+test "at any distance, a particle is unbound just if it's above the escape speed" (seed: u64) {
+  var rng = random.new(seed)
+  hole = any_hole(edit rng)
+  excess = each(-1.0, 1.0) * 0.1.powi(1 + rng.below(13))
+  (constants, _) = any_far_particle(edit rng, excess).start(hole)
+  expect (constants.energy >= constants.rest_mass) == (excess > 0.0)
+}
+
+test "at any distance, a particle at exactly the escape speed is unbound, with no impact parameter" {
+  scale = each(1.0, 0.1, 1e-5, 1e-12)
+  for divisor in 2..2000 {
+    launch = equatorial(2.0 * (F64(divisor) / scale).powi(2), 30.0, speed: scale / F64(divisor))
+    (constants, _) = launch.start(Hole(0.0))
+    expect constants.energy >= constants.rest_mass and launch.impact(Hole(0.0)) is none
+  }
+}
+
+test "at any distance, a particle's impact parameters are Newton's" (seed: u64) {
+  var rng = random.new(seed)
+  hole = any_hole(edit rng)
+  excess = each(0.01, 1.0, 100.0)
+  launch = any_far_particle(edit rng, excess)
+  Impact { alpha, beta } = launch.impact(hole) else panic("it's above the escape speed")
+
+  // Its angular momentum, over the speed that it has left at infinity.
+  sine = launch.aim.x.hypot(launch.aim.y).to_radians().sin().abs()
+  widest = launch.source.radius / (1.0 - 1.0 / (1.0 + excess).powi(2)).sqrt()
+  expect alpha.hypot(beta).is_near(widest * sine, widest * 1e-8)
 }
 
 test "a path's first state agrees with its constants" (seed: u64) {

@@ -31,6 +31,16 @@ pub fn any_launch(edit rng: random.Rng, hole: Hole) -> Launch {
   Launch { source: Source { radius, inclination, speed }, aim: Aim { x, y } }
 }
 
+// A particle whose speed is `1 + excess` times Newton's escape speed. It's so far from a hole of mass
+// 1 that relativity changes that speed by less than a part in 1e14.
+pub fn any_far_particle(edit rng: random.Rng, excess: F64) -> Launch {
+  radius = 10.0.pow(between(edit rng, 10.0, 40.0))
+  inclination = often_special(edit rng, 0.0, 180.0)
+  speed = (2.0 / radius).sqrt() * (1.0 + excess)
+  aim = Aim { x: often_special(edit rng, -180.0, 180.0), y: often_special(edit rng, -90.0, 90.0) }
+  Launch { source: Source { radius, inclination, speed }, aim }
+}
+
 // A launch from the equator.
 pub fn equatorial(radius: F64, x: F64, y: F64 = 0.0, speed: F64 = 1.0) -> Launch {
   Launch { source: Source { radius, inclination: 90.0, speed }, aim: Aim { x, y } }
