@@ -13,6 +13,7 @@
 6. No path goes missing: each one that I asked for is in the reports once, and each doubtful one is in the error report.
 
 ## Other rules
+- A particle at exactly the escape speed is unbound. So is one whose kinetic energy falls short by under 2 parts in 1e15, which is only rounding.
 - A path has escaped once it's unbound and a million times as far out as it started. Its turns are counted up to there.
 - Turns are measured in ingoing Kerr coordinates, since in Boyer-Lindquist ones a captured path winds forever at the horizon.
 - An orbit count is the whole part of the computed turns, even if those are within rounding of a whole number. An unfinished or unreliable path's count is only up to where it stopped.

@@ -33,7 +33,7 @@ A path is `captured`, `escaped`, `unfinished` (it ran out of steps) or `unreliab
 |-|-|
 | summary.txt | The totals, which are also printed. It's only there if the other files are complete. |
 | shadow.svg | A map of the outcomes and the outline, for each position and speed. |
-| outline.csv | The shadow's curves, a point at a time. `alpha` and `beta` are Bardeen's impact parameters, and are empty for a bound particle. `gap` is the angle between the paths on either side, and `outer` is the outcome of the one that wasn't captured. Unless that's `escaped`, the shadow may be larger there. |
+| outline.csv | The shadow's curves, a point at a time. `alpha` and `beta` are Bardeen's impact parameters, and are empty for a particle that isn't above the escape speed. `gap` is the angle between the paths on either side, and `outer` is the outcome of the one that wasn't captured. Unless that's `escaped`, the shadow may be larger there. |
 | boundary.csv | Each place where the outcome changes along any axis of the grid, and the two paths that it lies between. |
 | orbits.csv | How many of the grid's paths made each number of whole orbits. |
 | paths.csv | Every path, and how its last attempt went. `turns` is the angle that it swept around the hole, and `orbits` is the whole part of that. The constants are in units of the hole's mass, and per unit of rest mass, or for light, of its energy at launch. Each drift is the worst relative error along the path. |

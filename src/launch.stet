@@ -57,8 +57,16 @@ inline fn Launch.velocity(self) -> Velocity {
   }
 }
 
+// `surplus` is the energy less the rest mass. For a slow particle those two round to about the same
+// number, so it can't be found by subtracting them.
+data Departure { constants: Constants, state: State, surplus: F64 }
+
+// A surplus that's within this share of the kinetic energy is only rounding, of the launch's own
+// numbers or here. That particle has exactly the escape speed.
+const tie_share = 2e-15
+
 // The path is scaled so that the hovering observer measures its energy as 1.
-pub inline fn Launch.start(self, hole: Hole) -> (Constants, State) {
+inline fn Launch.departure(self, hole: Hole) -> Departure {
   u = hole.mass / @source.radius
   inclination = @source.inclination.to_radians()
   (sine, cosine) = (inclination.sin(), inclination.cos())
@@ -77,7 +85,11 @@ pub inline fn Launch.start(self, hole: Hole) -> (Constants, State) {
 
   rest_mass = ((1.0 - @source.speed) * (1.0 + @source.speed)).sqrt()
   angular_momentum = eastward * sine
-  energy = lapse + frame_rotation * angular_momentum
+  kinetic = @source.speed * @source.speed / (1.0 + rest_mass)     // 1 - rest_mass
+  binding = 2.0 * u * (1.0 + spin_term) / (area * (1.0 + lapse))  // 1 - lapse
+  balance = kinetic - binding + frame_rotation * angular_momentum
+  surplus = if balance.abs() <= tie_share * kinetic { 0.0 } else { balance }
+  energy = on_its_side(lapse + frame_rotation * angular_momentum, rest_mass, surplus)
   carter = southward * southward
     + cosine * cosine * (hole.flattening(rest_mass, energy) + eastward * eastward)
 
@@ -89,7 +101,22 @@ pub inline fn Launch.start(self, hole: Hole) -> (Constants, State) {
     swept: 0.0,
   }
 
-  (Constants { rest_mass, energy, angular_momentum, carter }, state)
+  Departure { constants: Constants { rest_mass, energy, angular_momentum, carter }, state, surplus }
+}
+
+// Undoes any rounding that took an energy across the rest mass.
+inline fn on_its_side(energy: F64, rest_mass: F64, surplus: F64) -> F64 {
+  if surplus < 0.0 {
+    min(energy, rest_mass * (1.0 - F64.epsilon()))
+  } else {
+    max(energy, rest_mass)
+  }
+}
+
+// The energy is below the rest mass just if the path is bound, however little they differ.
+pub inline fn Launch.start(self, hole: Hole) -> (Constants, State) {
+  Departure { constants, state, .. } = @departure(hole)
+  (constants, state)
 }
 
 // Bardeen's coordinates for a distant observer's sky, as lengths. They point as an Aim's x and y
@@ -98,10 +125,10 @@ pub data Impact { alpha: F64, beta: F64 }
 
 // Returns none for a path that has no momentum at infinity.
 pub fn Launch.impact(self, hole: Hole) -> Impact? {
-  (constants, state) = @start(hole)
-  if not constants.energy > constants.rest_mass { return none }
+  Departure { constants, state, surplus } = @departure(hole)
+  if not surplus > 0.0 { return none }
 
-  scale = hole.mass / (constants.energy.powi(2) - constants.rest_mass.powi(2)).sqrt()
+  scale = hole.mass / (surplus * (constants.energy + constants.rest_mass)).sqrt()
   (eastward, southward) = (state.bearing_rate.y, state.bearing.cross(state.bearing_rate).y)
   Impact { alpha: -eastward * scale, beta: -southward * scale }
 }

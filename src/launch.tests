@@ -49,6 +49,13 @@ test "at any distance, a particle's impact parameters are Newton's" (seed: u64) 
   expect alpha.hypot(beta).is_near(widest * sine, widest * 1e-8)
 }
 
+test "near the hole too, the surplus is the energy less the rest mass" (seed: u64) {
+  var rng = random.new(seed)
+  hole = any_hole(edit rng)
+  Departure { constants, surplus, .. } = any_launch(edit rng, hole).departure(hole)
+  expect surplus.is_near(constants.energy - constants.rest_mass, 1e-14)
+}
+
 test "a path's first state agrees with its constants" (seed: u64) {
   var rng = random.new(seed)
   hole = any_hole(edit rng)

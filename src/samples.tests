@@ -31,8 +31,8 @@ pub fn any_launch(edit rng: random.Rng, hole: Hole) -> Launch {
   Launch { source: Source { radius, inclination, speed }, aim: Aim { x, y } }
 }
 
-// A particle whose speed is `1 + excess` times Newton's escape speed. It's so far from a hole of mass
-// 1 that relativity changes that speed by less than a part in 1e14.
+// A particle whose speed is `1 + excess` times Newton's escape speed. It's so far from a hole of
+// mass 1 that relativity changes that speed by less than a part in 1e14.
 pub fn any_far_particle(edit rng: random.Rng, excess: F64) -> Launch {
   radius = 10.0.pow(between(edit rng, 10.0, 40.0))
   inclination = often_special(edit rng, 0.0, 180.0)

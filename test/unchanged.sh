@@ -1,5 +1,5 @@
 #!/bin/sh
-# Two full-size surveys give the reports that they gave before the program was tuned, to the byte.
+# Two full-size surveys give the reports that they gave before, to the byte.
 # A change that's meant to alter the reports has to replace these checksums.
 set -e
 
@@ -13,14 +13,14 @@ diff - sums <<END
 4265041738 7094794 light/boundary.csv
 2615148984 167 light/errors.csv
 846491678 1190 light/orbits.csv
-4240480008 958789 light/outline.csv
+2213825763 958781 light/outline.csv
 4141650177 885563514 light/paths.csv
 201744149 10690207 light/shadow.svg
 904793799 556 light/summary.txt
 675442563 2012728 particles/boundary.csv
 47904035 17628894 particles/errors.csv
 3839201801 7215 particles/orbits.csv
-1083671675 374683 particles/outline.csv
+2176581856 374671 particles/outline.csv
 2523973308 104317368 particles/paths.csv
 4237977008 2556107 particles/shadow.svg
 3687055990 693 particles/summary.txt
