@@ -62,6 +62,14 @@ test "a particle that has exactly the escape speed escapes" with scenarios {
   })
 }
 
+test "a distant particle that barely escapes passes the hole only once" with scenarios {
+  with_tool(() => {
+    survey_with("--spin 0 --radius 2e14 --speed 1e-7 -x 4e-5:1e-4:8 -y 0 --tolerance 1e-13")
+    expect column("paths.csv", "outcome") == List.filled(8, "escaped")
+    expect column("paths.csv", "orbits") == List.filled(8, "1")
+  })
+}
+
 test "a very slow particle's shadow has an impact parameter of 4 over its speed" with scenarios {
   with_tool(() => {
     survey_with("--spin 0 --radius 1e24 --speed 1e-8 -x 0:1e-13:2 -y 0 --refine 24")
