@@ -2,7 +2,7 @@ import math { pi, tau }
 import random
 import ./launch { Aim, Source }
 import ./model
-import ./samples { any_hole, any_launch, equatorial }
+import ./samples { any_far_particle, any_hole, any_launch, equatorial }
 
 // Synge's formula for the angular radius of the shadow of a hole with no spin, in degrees.
 fn shadow_angle(radius: F64) -> F64 {
@@ -47,6 +47,28 @@ test "a particle that's thrown straight up escapes only from the escape speed up
   // This one goes over a million times as far out before it falls back.
   expect follow(Hole(0.0), equatorial(8.0, 180.0, speed: 0.5 - 1e-7), Limits {}).outcome
     is :captured
+}
+
+test "from any distance and at any tolerance, an unbound particle sweeps Kepler's angle" (
+  seed: u64,
+) {
+  var rng = random.new(seed)
+  hole = any_hole(edit rng)
+  excess = [0.0, 1e-12, 1e-6, 0.5, 1000.0][rng.below(5)]
+  source = any_far_particle(edit rng, excess).source
+
+  // It passes near enough for rounding to matter, and too far out for relativity to.
+  momentum = 10.0.pow(2.0 + 2.0 * rng.float())
+  angle = (momentum / (source.radius * source.speed)).asin().to_degrees()
+  around = tau * rng.float()
+  launch = Launch { source, aim: Aim { x: angle * around.cos(), y: angle * around.sin() } }
+  fate = follow(hole, launch, Limits { tolerance: each(1e-7, 1e-10, 1e-13) })
+  expect fate.outcome is :escaped
+
+  eccentricity = 1.0.hypot(momentum * (2.0 / source.radius * excess * (2.0 + excess)).sqrt())
+  falling = ((momentum.powi(2) / source.radius - 1.0) / eccentricity).acos()
+  leaving = (-1.0 / eccentricity).acos()
+  expect fate.turns.is_near((falling + leaving) / tau, 1e-3)
 }
 
 test "a stable circular orbit is only reported as unfinished" {
