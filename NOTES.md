@@ -14,7 +14,7 @@
 
 ## Other rules
 - A particle at exactly the escape speed is unbound. So is one whose kinetic energy falls short by under 2 parts in 1e15, which is only rounding.
-- A path has escaped once it's unbound and a million times as far out as it started. Its turns are counted up to there.
+- A path has escaped once it's unbound and a million times as far out as it started. Its turns are counted up to there. A particle with under 1e-10 of its energy to spare may escape sooner, once it's heading out beyond 1e10 masses with a few millionths of a turn left to make.
 - Turns are measured in ingoing Kerr coordinates, since in Boyer-Lindquist ones a captured path winds forever at the horizon.
 - An orbit count is the whole part of the computed turns, even if those are within rounding of a whole number. An unfinished or unreliable path's count is only up to where it stopped.
 - Energy drift is the relative error in the energy that Carter's observer measures, as the radial velocity implies it. Drift in angular momentum is relative to J, and in Carter's constant to J², where J² is the starting angular momentum's total square plus (mass × launch energy)².

@@ -46,7 +46,7 @@ The numbers are those of the rules in NOTES.md.
 1. **The lanes match the plain integrator.** With either one, each row is made from the fate that the plain integrator gives that launch, to the last bit, whichever paths ran beside it. Loading a lane sets every term that its step depends on, and changes no other lane. A lane's step is the plain one, and a path that has ended is judged before it takes another. (`crew.work`, `lanes.follow`, `plain.fate_is_plain`, and `Bank`'s methods)
 2. **Drift is retried or marked.** Drift is measured at every step, and an attempt forgets none of it. A path is unreliable exactly when its last attempt's drift is beyond the tolerance, or isn't a number, and it has then had every retry. A retry's first step is at most about half as long as the last attempt's, and its allowance for error is at most about a 32nd. That last part is proved for the first 20 retries, a tolerance of at least 1e-20 and an angular momentum of up to 1e20. (`fate_keeps_the_rules`, `judge`, `Flight.advance`, `retry_is_more_careful`)
 3. **Running out of steps isn't capture.** A path is captured exactly when it has reached the horizon with its drift in tolerance, however many steps it took. It's only unfinished if it has used all of its steps. There's no outcome for a stable orbit. (`fate_keeps_the_rules`, `judge`)
-4. **Only an unbound path escapes.** A path whose energy at launch is below its rest mass is never escaped. Any other is escaped exactly when it ends outside the horizon and a million times as far out as it began, with its drift in tolerance. (the same two)
+4. **Only an unbound path escapes.** A path whose energy at launch is below its rest mass is never escaped. Any other is escaped if it ends outside the horizon and a million times as far out as it began, with its drift in tolerance. The only paths that escape sooner are barely unbound, and are heading out beyond 1e10 masses. (the same two)
 5. **The outline lies between a captured path and another.** Each of its points is halfway, to within rounding, between the launches of a path that was recorded as captured and one that wasn't. The arithmetic of that is proved for coordinates of up to 1e50. The two sides of any boundary point have different outcomes, and each has its own path's number, launch and recorded outcome. (`outline.curves`, `Survey`, `Stretch.gaps`, `Launch.halfway_to`)
 6. **No path goes missing.** A survey that completes has handed out each path of the grid once, in order, and has recorded every path that it handed out. The lanes return each batch once. Each path gets a row that starts with its number, and each row is given out for saving once, in order. Saving a batch adds its rows to paths.csv, and adds just those that were retried, unfinished or unreliable to errors.csv. (`Survey`, `lanes.follow`, `tables.path_rows`, `Agenda`, `PathWriters.add`)
 

@@ -167,7 +167,7 @@ inline fn Bank.store(edit self, lane: Lane, flight: Flight) {
   @total_momentum_squared.at[lane] = carter + angular_momentum * angular_momentum
   @per_momentum_squared.at[lane] = course.per_momentum * course.per_momentum
   @per_allowed_error_squared.at[lane] = course.per_allowed_error * course.per_allowed_error
-  @farthest_u.at[lane] = if energy >= rest_mass { course.escape_u } else { -F64.infinity() }
+  @farthest_u.at[lane] = course.farthest_u()
 
   State { u, u_rate, bearing, bearing_rate, swept } = progress.state
   @u.set(lane, u, u_rate)

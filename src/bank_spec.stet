@@ -95,7 +95,7 @@ spec fn derived_from(hole: Hole, course: Course) -> Derived {
     total_momentum_squared: carter + angular_momentum * angular_momentum,
     per_momentum_squared: course.per_momentum * course.per_momentum,
     per_allowed_error_squared: course.per_allowed_error * course.per_allowed_error,
-    farthest_u: if energy >= rest_mass { course.escape_u } else { -F64.infinity() },
+    farthest_u: course.farthest_u(),
   }
 }
 

@@ -12,12 +12,11 @@ pub type Outcome =
 // Returns how an attempt has ended, or none if it has to go on.
 pub inline fn ending(flight: Flight, limits: Limits) -> Outcome? {
   Flight { hole, course, progress } = flight
-  is_unbound = course.constants.energy >= course.constants.rest_mass
   if not progress.drift.is_within(limits.tolerance) {
     :unreliable
   } else if progress.state.u >= hole.horizon_u {
     :captured
-  } else if is_unbound and progress.state.u <= course.escape_u {
+  } else if course.has_escaped(progress.state) {
     :escaped
   } else if progress.steps >= limits.max_steps {
     :unfinished
@@ -36,6 +35,7 @@ pub type Fate {
   pub readonly steps: Int,
   pub readonly retries: u8,
 }
+  // A bound particle never escapes, however far out it goes.
   claim @outcome is not :escaped or @constants.energy >= @constants.rest_mass
 
 pub fn Fate.whole_orbits(self) -> Int {
@@ -57,17 +57,17 @@ pub fn judge(flight: Flight, limits: Limits, retries: u8) -> Verdict {
   claim ends_as(result, :captured)
     == (not has_drifted and flight.progress.state.u >= flight.hole.horizon_u)
 
-  // A bound particle never escapes, however far out it goes.
-  claim if result is :done(fate) and fate.outcome is :escaped {
-    fate.constants.energy >= fate.constants.rest_mass and fate.last_u <= flight.course.escape_u
-  }
-
-  // An unbound path escapes as soon as it's beyond the escape radius, even on its last step.
+  // An unbound path escapes as soon as it's beyond the escape radius, even on its last step. One
+  // that's barely unbound may do so sooner, but only on its way out. No other path does.
   spec u = flight.progress.state.u
+  spec course = flight.course
+  spec is_early = course.constants.energy - course.constants.rest_mass <= 1e-10
+    and flight.progress.state.u_rate < 0.0
+    and u <= 1e-10 * (course.per_momentum * course.per_momentum)
   claim ends_as(result, :escaped)
     == (not has_drifted
-      and flight.course.constants.energy >= flight.course.constants.rest_mass
-      and u <= flight.course.escape_u
+      and course.constants.energy >= course.constants.rest_mass
+      and (u <= course.escape_u or is_early)
       and not u >= flight.hole.horizon_u)
 
   // A path gets all of its steps, and no more.

@@ -23,6 +23,10 @@ const retry_tightening = 32.0
 // An unbound path has escaped once it's this many times as far away as it started.
 const escape_factor = 1e6
 
+// Rounding near the hole leaves an error of about 1e-15 / momentum² in a path's energy. A particle
+// needs far more than that to spare, or the error could turn it back before it's that far away.
+const scant_energy = 1e-10
+
 // How far past the horizon a path's last step aims, in u.
 pub const horizon_margin = 1e-9
 
@@ -35,6 +39,27 @@ pub data Course {
   per_allowed_error: F64,
 }
 
+inline fn Course.is_unbound(self) -> Bool { @constants.energy >= @constants.rest_mass }
+
+inline fn Course.has_scant_energy(self) -> Bool {
+  @constants.energy - @constants.rest_mass <= scant_energy
+}
+
+// A particle with scant energy to spare is only followed out to here. Nothing can really turn it
+// back from there, and it has about 2e-6 of a turn left to make.
+inline fn Course.early_escape_u(self) -> F64 { scant_energy * (@per_momentum * @per_momentum) }
+
+pub inline fn Course.has_escaped(self, state: State) -> Bool {
+  is_early = @has_scant_energy() and state.u_rate < 0.0 and state.u <= @early_escape_u()
+  @is_unbound() and (state.u <= @escape_u or is_early)
+}
+
+// No path escapes while its u is above this.
+pub inline fn Course.farthest_u(self) -> F64 {
+  if not @is_unbound() { return -F64.infinity() }
+  if @has_scant_energy() { max(@escape_u, @early_escape_u()) } else { @escape_u }
+}
+
 // The scale has no minus sign, even if it has overflowed. So neither has a drift.
 pub spec fn Course.has_scale(self) -> Bool { has_no_sign(@per_momentum) }
 
@@ -43,7 +68,7 @@ spec fn has_no_sign(number: F64) -> Bool { not number < 0.0 and not identical(nu
 proof fn scale_has_no_sign(state: State) {
   spec square = state.bearing_rate.length_squared()
   claim has_no_sign(1.0 / (1.0 + square).sqrt())
-  claim not (1.0 + square).sqrt() < 1.0
+  claim not (1.0 + square).sqrt() < 1.0 and not 1.0 / (1.0 + square).sqrt() > 1.0
 
   prove not (1.0 + square).sqrt() <= 0.0
 }
@@ -60,7 +85,7 @@ pub data Flight { hole: Hole, course: Course, progress: Progress }
 
 // `retries` is how many attempts at this path have already failed.
 pub inline fn Flight.new(hole: Hole, launch: Launch, tolerance: Tolerance, retries: u8) -> Flight {
-  claim result.course.has_scale()
+  claim result.course.has_scale() and not result.course.per_momentum > 1.0
 
   // Each attempt gets all of its steps, and its drift is measured before the first.
   claim result.progress.steps == 0

@@ -72,11 +72,22 @@ pub proof fn fate_keeps_the_rules(path: Geodesic, fate: Fate) {
   claim if fate.outcome is :escaped { constants.energy >= constants.rest_mass }
 
   // And a reliable path that has that energy is escaped if it ends a million times as far out as it
-  // began, outside the horizon.
+  // began, outside the horizon. The only others are barely unbound, and 1e10 masses out.
   spec is_far = fate.last_u <= path.hole.mass / path.launch.source.radius / 1e6
   claim if fate.outcome is not :unreliable and fate.last_u < path.hole.horizon_u {
-    (fate.outcome is :escaped) == (constants.energy >= constants.rest_mass and is_far)
+    if constants.energy >= constants.rest_mass and is_far { fate.outcome is :escaped }
   }
+
+  claim if fate.outcome is :escaped {
+    is_far or (constants.energy - constants.rest_mass <= 1e-10 and fate.last_u <= 1e-10)
+  }
+
+  square_is_small(path.attempt(fate.retries).course.per_momentum)
+}
+
+proof fn square_is_small(scale: F64) {
+  require not scale < 0.0, not scale > 1.0
+  claim not 1e-10 * (scale * scale) > 1e-10
 }
 
 pub proof fn has_one_fate(path: Geodesic, one: Fate, other: Fate) {

@@ -71,6 +71,13 @@ test "from any distance and at any tolerance, an unbound particle sweeps Kepler'
   expect fate.turns.is_near((falling + leaving) / tau, 1e-3)
 }
 
+test "however far out a barely unbound particle starts, it only escapes on its way out" {
+  radius = each(2e8, 2e14, 2e30)
+  speed = (2.0 / radius).sqrt()
+  expect follow(Hole(0.0), equatorial(radius, 0.0, speed: speed), Limits {}).outcome is :captured
+  expect follow(Hole(0.0), equatorial(radius, 180.0, speed: speed), Limits {}).outcome is :escaped
+}
+
 test "a stable circular orbit is only reported as unfinished" {
   fate = follow(Hole(0.0), equatorial(11.0, 90.0, speed: 1.0 / 3.0), Limits { max_steps: 1000 })
   expect fate.outcome is :unfinished and fate.steps == 1000 and fate.whole_orbits() > 3
