@@ -29,6 +29,20 @@ test "north is up, and the outline lies between the cells that it divides" {
   expect svg.contains("<polyline points='255.00,360.00 120.00,225.00' stroke='gold'/>")
 }
 
+test "a round shadow is drawn round, even with more columns than rows" {
+  x = Span { first: -80.0, last: 80.0, count: 5 }
+  svg = drawn(Span.single(6.0), x, Span { ..x, count: 3 })
+  ends = svg.split_text("points='").list()[1..].map(line => line.cut(' ').0.cut(','))
+  xs = ends.filter_map(end => end.0.to_float())
+  ys = ends.filter_map(end => end.1?.to_float())
+  expect extent(xs).is_near(extent(ys), 0.1 * extent(xs))  // Three halvings leave it this rough.
+}
+
+fn extent(places: [F64]) -> F64 {
+  sorted = places.sorted_by(place => place)
+  sorted[sorted.size - 1] - sorted[0]
+}
+
 test "each view gets a panel, even with one row of directions or one direction" {
   x = each(Span.single(0.0), Span { first: 0.0, last: 80.0, count: 2 })
   svg = drawn(Span { first: 6.0, last: 9.0, count: 4 }, x, Span.single(0.0))
