@@ -1,6 +1,8 @@
-import ./grid { Grid, Plan, Span }
+import random
+import ./grid { Field, Grid, Plan, Span }
 import ./kerr { Hole }
-import ./samples { surveyed }
+import ./launch { Source }
+import ./samples { one_view, surveyed }
 import ./survey { Method }
 
 fn drawn(radius: Span, x: Span, y: Span) -> Text {
@@ -41,6 +43,22 @@ test "a round shadow is drawn round, even with more columns than rows" {
 fn extent(places: [F64]) -> F64 {
   sorted = places.sorted_by(place => place)
   sorted[sorted.size - 1] - sorted[0]
+}
+
+fn any_side(edit rng: random.Rng) -> Field {
+  first = 180.0 * rng.float() - 90.0
+  width = (1.0 + 9.0 * rng.float()) * [-10.0, 0.01, 1.0, 10.0][rng.below(4)]
+  :given(Span { first, last: first + width, count: 2 + rng.below([3, 300][rng.below(2)]) })
+}
+
+test "on any grid, a degree is as long across as it is up, and the plot just fits" (seed: u64) {
+  var rng = random.new(seed)
+  light = one_view(Source { radius: 6.0, inclination: 90.0, speed: 1.0 }, 1)
+  plan = Plan { ..light, x: any_side(edit rng), y: any_side(edit rng) }
+  Plot { across, up } = Plot(Grid(Hole(0.0), plan), 0)
+  degree = (across.place(1.0) - across.place(0.0)).abs()
+  expect (up.place(1.0) - up.place(0.0)).abs().is_near(degree, 1e-9 * degree)
+  expect max(across.length, up.length) == plot_size
 }
 
 test "each view gets a panel, even with one row of directions or one direction" {
