@@ -53,6 +53,9 @@ fn Axis.place(self, angle: F64) -> F64 {
   @cell() / 2.0 + share * (@length - @cell())
 }
 
+// So the cells reach half a cell past each end, and cover this many times the axis's degrees.
+fn Axis.overhang(self) -> F64 { F64(@count) / F64(@count - 1) }
+
 data Plot { across: Axis, up: Axis }
 
 fn Plot.new(paths: [Geodesic], columns: Int) -> Plot {
@@ -62,9 +65,8 @@ fn Plot.new(paths: [Geodesic], columns: Int) -> Plot {
 
   // Both axes get the same scale, so that a round shadow looks round.
   if across.degrees() > 0.0 and up.degrees() > 0.0 {
-    widest = max(across.degrees(), up.degrees())
-    across.length *= across.degrees() / widest
-    up.length *= up.degrees() / widest
+    shape = across.degrees() / up.degrees() * (across.overhang() / up.overhang())
+    if shape > 1.0 { up.length /= shape } else { across.length *= shape }
   }
 
   Plot { across, up }
