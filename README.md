@@ -33,8 +33,8 @@ A path is `captured`, `escaped`, `unfinished` (it ran out of steps) or `unreliab
 |-|-|
 | summary.txt | The totals, which are also printed. It's only there if the other files are complete. |
 | shadow.svg | A map of the outcomes and the outline, for each position and speed. |
-| outline.csv | The shadow's curves, a point at a time. `alpha` and `beta` are Bardeen's impact parameters, and are empty for a particle that isn't above the escape speed. `gap` is the angle between the paths on either side, and `outer` is the outcome of the one that wasn't captured. Unless that's `escaped`, the shadow may be larger there. |
-| boundary.csv | Each place where the outcome changes along any axis of the grid, and the two paths that it lies between. |
+| outline.csv | The shadow's curves, a point at a time. `alpha` and `beta` are Bardeen's impact parameters, and are empty for a particle that isn't above the escape speed. `gap` is the distance in x and y between the paths on either side, and `outer` is the outcome of the one that wasn't captured. Unless that's `escaped`, the shadow may be larger there. `gap` leaves out the paths' own error, so after 30 halvings or so, only a smaller `--tolerance` makes a point more exact. |
+| boundary.csv | For each two neighbors on any axis of the grid whose outcomes differ, one place between them where the outcome changes, and the two paths that it lies between. |
 | orbits.csv | How many of the grid's paths made each number of whole orbits. |
 | paths.csv | Every path, and how its last attempt went. `turns` is the angle that it swept around the hole, and `orbits` is the whole part of that. The constants are in units of the hole's mass, and per unit of rest mass, or for light, of its energy at launch. Each drift is the worst relative error along the path. |
 | errors.csv | The rows of paths.csv that were retried, unfinished or unreliable. |
@@ -53,7 +53,7 @@ The numbers are those of the rules in NOTES.md.
 ### Where the proofs stop
 - They're about runs that finish, so they don't rule out a panic or a stall. They take it that `Flight.advance`, `Bank.flight` and `Grid.launch` return, which they do unless a count overflows or an index is wrong.
 - They start from the hole, the limits and the grid's numbered launches, and not from the command line.
-- Both integrators start a path with the same code. The equations and the measure of drift are proved to be the same in both, and not to be right.
+- Both integrators start a path with the same code. Its energy, the equations and the measure of drift are proved to be the same in both, and not to be right.
 - No one claim follows a batch from the survey to a core and back. The fates are proved to be the batch's, and the survey's account is proved for the outcomes that it's given.
 - Of the reports' text, they only cover the number at the start of a path's row and the newline at its end.
 
@@ -61,7 +61,8 @@ The numbers are those of the rules in NOTES.md.
 The program panics, before it replaces any report, if a batch comes back with the wrong number of fates, if rows reach the writer out of order, or if any are missing at the end.
 
 ### Only tested
-- The plain integrator's outcomes match those of an independent one in Kerr-Schild coordinates, and its turns agree to 0.0001.
+- The plain integrator's outcomes match those of an independent one in Kerr-Schild coordinates, and its turns agree to 0.0001, for paths from within 60 masses. A path that's very near the shadow's edge has less exact turns, even with its drift in tolerance.
+- Whether a particle is bound. From 1e10 to 1e40 masses, that, its impact parameters and its turns are compared with Newton's.
 - The equations and the measure of drift. The tests use exact results: Bardeen's shadow, the circular orbits of light, and Einstein's bending.
 - The lanes and the cores always finish, and the built program's vector instructions give the plain integrator's reports.
 - A retry's later steps are shorter too, and the first step halves in all 255 retries.
