@@ -406,6 +406,14 @@ pub simd fn Bank.step(edit self, edit partner: Bank) -> LaneSet {
   accept(edit @z.value, dz, error)
   accept(edit @z.rate, dz_rate, error)
   accept(edit @swept, dswept, error)
+  prove every lane in 0..lane_count {
+    if (old self).is_settled(lane) {
+      identical(@slot(lane).state, (old self).flight_in(lane).try_step().0)
+    }
+  } by {
+    unfold step_of((old self).flight_in(lane))
+  }
+
   ended
 }
 
