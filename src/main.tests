@@ -163,6 +163,91 @@ test "the summary is printed and saved, and its counts are those of the paths" w
   })
 }
 
+fn expect_summary(arguments: Str, summary: Str) {
+  with_tool(() => {
+    run = run_command("--out o {arguments}")
+    expect (run.exit_code, run.stdout) == (0, "{summary}\n")
+  })
+}
+
+test "a whole-sky survey finds one round shadow, and counts no repeats" with scenarios {
+  set_time_limit(120s)
+  summary = """
+    Mass 1, spin 0, horizon at radius 2
+
+    outcome          grid  refining  most orbits
+    captured         1229      1352            2  reached the horizon
+    escaped          1980      1400            2  left for infinity
+    unfinished          0         0            -  ran out of steps, fate unknown
+    unreliable          0         0            -  drifted in every attempt
+
+    Tolerance: 1e-8. Paths retried with smaller steps: 0.
+    Worst drift on a reliable path: energy 4.6e-11, angular momentum 3.8e-10, Carter 6.6e-10.
+    Shadow outline: 156 points on 1 curve.
+    Repeated directions left out of the grid's counts: 1,016.
+    """
+  expect_summary("--spin 0 --radius 2.5", summary)
+}
+
+test "retries and drifts still cover the repeats" with scenarios {
+  set_time_limit(120s)
+  summary = """
+    Mass 1, spin 0.9, horizon at radius 1.43589
+
+    outcome          grid  refining  most orbits
+    captured           71       170            6  reached the horizon
+    escaped             0         0            -  left for infinity
+    unfinished         10       182           93  ran out of steps, fate unknown
+    unreliable          0         0            -  drifted in every attempt
+
+    Tolerance: 1e-8. Paths retried with smaller steps: 66.
+    Worst drift on a reliable path: energy 3.5e-10, angular momentum 7.9e-09, Carter 1e-08.
+    Shadow outline: 18 points on 1 curve.
+    The shadow may be larger at 18 of them, where the next path is unfinished or unreliable.
+    Repeated directions left out of the grid's counts: 40.
+    """
+  expect_summary("--spin 0.9 --radius 10 --speed 0.3 --resolution 11", summary)
+}
+
+test "an outline that crosses into the repeats is cut there" with scenarios {
+  set_time_limit(120s)
+  summary = """
+    Mass 1, spin 0, horizon at radius 2
+
+    outcome          grid  refining  most orbits
+    captured         3133      3420            2  reached the horizon
+    escaped            76      3812            2  left for infinity
+    unfinished          0         0            -  ran out of steps, fate unknown
+    unreliable          0         0            -  drifted in every attempt
+
+    Tolerance: 1e-8. Paths retried with smaller steps: 0.
+    Worst drift on a reliable path: energy 4.9e-10, angular momentum 3.5e-11, Carter 5.6e-12.
+    Shadow outline: 244 points on 8 curves.
+    The outline runs off the side of the grid.
+    Repeated directions left out of the grid's counts: 1,016.
+    """
+  expect_summary("--spin 0 --radius 2.0005", summary)
+}
+
+test "a field that's given has no repeats" with scenarios {
+  set_time_limit(120s)
+  summary = """
+    Mass 1, spin 0, horizon at radius 2
+
+    outcome          grid  refining  most orbits
+    captured         1241      1352            2  reached the horizon
+    escaped          2984      1400            2  left for infinity
+    unfinished          0         0            -  ran out of steps, fate unknown
+    unreliable          0         0            -  drifted in every attempt
+
+    Tolerance: 1e-8. Paths retried with smaller steps: 0.
+    Worst drift on a reliable path: energy 4.6e-11, angular momentum 3.8e-10, Carter 6.6e-10.
+    Shadow outline: 172 points on 5 curves.
+    The outline runs off the side of the grid.
+    """
+  expect_summary("--spin 0 --radius 2.5 -x -180:180:65 -y -180:180:65", summary)
+}
+
 test "a run that can't save all of its reports leaves no summary" with scenarios {
   with_tool(() => {
     write_file("o/summary.txt", "from an earlier run")
