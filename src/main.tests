@@ -4,7 +4,7 @@ import random
 import server/scenarios { check_concurrent, read_file, run_command, write_file }
 import ./reference/reports as reference { plain_reports }
 import ./launch { Source }
-import ./samples { any_hole, any_plan, one_view }
+import ./samples { any_hole, any_launch, any_plan, one_view }
 
 fn with_tool(scene: fn()) {
   scenarios.run(main, autostart: false, files: [("file", "")], scene)
@@ -337,6 +337,47 @@ test "every report of any survey is the plain version's, to the byte" (
   hole = Hole(any_hole(edit rng).spin, mass: [1.0, 3e-9, 7e22][rng.below(3)])
   limits = Limits { tolerance: 0.1.powi(digits), max_steps, retries }
   expect_plain_reports(hole, any_plan(edit rng, hole), Method { limits, integrator, halvings })
+}
+
+type Resolution = Int where 1 <= it <= 14
+
+test "from any distance, the grid counts each direction once and says how many it left out" (
+  seed: u64,
+  resolution: Resolution,
+) with scenarios {
+  var rng = random.new(seed)
+  Source { radius, speed, .. } = any_launch(edit rng, Hole(0.0)).source
+  with_tool(() => {
+    survey_with(
+      "--spin 0 --radius {radius} --speed {speed} --resolution {resolution} --max-steps 1"
+    )
+    (xs, ys) = (numbers("paths.csv", "x"), numbers("paths.csv", "y"))
+    stages = column("paths.csv", "stage")
+    for path, stage in stages {
+      // A path that has gone past straight outward leaves on the other side from its aim.
+      is_past = xs[path].hypot(ys[path]).to_radians().sin() < -1e-9
+      expect stage == if is_past { "repeat" } else { "grid" }
+    }
+
+    counted = stages.count(stage => stage == "grid")
+    left_out = resolution * resolution - counted
+    summary = report("summary.txt")
+    expect numbers("orbits.csv", "paths").sum() == F64(counted)
+    expect summary.lines()[5].words().list()[..4] == ["unfinished", "{counted}", "0", "0"]
+    expect summary.contains("grid's counts: {left_out}.") == (left_out > 0)
+  })
+}
+
+test "a whole sky's reports are the plain version's, however near its edge the shadow comes" (
+  seed: u64,
+  halvings: Few,
+) with scenarios {
+  var rng = random.new(seed)
+  hole = any_hole(edit rng)
+  radius = hole.horizon_radius() + 0.1.pow(3.0 * rng.float())
+  plan = one_view(Source { ..any_launch(edit rng, hole).source, radius }, 2 + rng.below(7))
+  limits = Limits { tolerance: 1e-3, max_steps: 60, retries: 0 }
+  expect_plain_reports(hole, plan, Method { limits, halvings })
 }
 
 test "infinities, NaNs and negative zeros are written as the plain version writes them"

@@ -1,5 +1,6 @@
+import random
 import ./boundary { Bracket, Side }
-import ./grid { Plan, Span }
+import ./grid { Field, Plan, Span }
 import ./kerr { Hole }
 import ./launch { Impact, Source }
 import ./ledger { Ledger }
@@ -55,6 +56,50 @@ test "for any pattern of capture, the curves pass each edge of it once, in order
   }
 
   expect passed.sorted() == edges.sorted()
+}
+
+fn curves_around(pattern: [Bool], plan: Plan) -> List<Curve> {
+  grid = Grid(Hole(0.0), plan)
+  sides = List.filled_by(grid.size, path => Side {
+    path,
+    outcome: if pattern[path] { :captured } else { :escaped },
+  })
+
+  var brackets = List<Bracket>()
+  each_neighbors(grid, (one, other) => {
+    if Bracket.between(sides[one], sides[other]) is some(bracket) { brackets.push(bracket) }
+  })
+
+  ledger: ProofOnly<Ledger> = proof_only(Ledger {})
+  curves(grid, [Stretch(brackets, 0, ledger)], ledger)
+}
+
+fn Curve.crossings(self) -> List<Crossing> { @distinct_points().map(point => point.crossing) }
+
+fn Curve.links(self) -> List<(Crossing, Crossing)> {
+  List.filled_by(@points.size - 1, at => (@points[at].crossing, @points[at + 1].crossing))
+}
+
+test "for any pattern on a whole sky, the curves lose just the repeats and their links" (
+  seed: u64,
+) {
+  var rng = random.new(seed)
+  count = 2 + rng.below(9)
+  pattern = List.filled_by(count * count, _ => rng.below(2) == 0)
+  sky = one_view(Source { radius: 2.5, inclination: 90.0, speed: 1.0 }, count)
+  found = curves_around(pattern, sky)
+
+  // Giving either side makes the same grid, with no repeats.
+  side = Field.given(Span { first: -180.0, last: 180.0, count })
+  square = curves_around(pattern, each(Plan { ..sky, x: side }, Plan { ..sky, y: side }))
+  kept = square.flat_map(
+    curve => curve.distinct_points()
+      .filter(point => point.middle.aim.x.hypot(point.middle.aim.y) < 180.001)
+      .map(point => point.crossing)
+  )
+  links = square.flat_map(curve => curve.links()).filter(((a, b)) => kept.has(a) and kept.has(b))
+  expect found.flat_map(curve => curve.crossings()).sorted() == kept.sorted()
+  expect found.flat_map(curve => curve.links()).sorted() == links.sorted()
 }
 
 fn shadow(hole: Hole, inclination: F64) -> List<Impact> {

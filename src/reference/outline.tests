@@ -1,8 +1,9 @@
 // Joins the brackets around each view's captured paths into curves, by marching squares.
 import /src/boundary { Bracket }
 import /src/grid { Grid }
+import ./survey { Survey }
 
-// A closed curve ends with its first point again. An open one runs off the side of the grid.
+// A closed curve ends with its first point again.
 pub data Curve { view: Int, points: List<Bracket> }
 
 pub fn Curve.is_closed(self) -> Bool { @points.size > 1 and @points.first() == @points.last() }
@@ -33,6 +34,29 @@ pub fn curves(grid: Grid, brackets: [Bracket]) -> List<Curve> {
   }
 
   found
+}
+
+// Finds each point that starts a run, and goes on from there until a repeat or the curve's end.
+pub fn without_repeats(survey: Survey, curve: Curve) -> List<Curve> {
+  points = curve.distinct_points()
+  kept = points.map(point => not survey.is_repeat(survey.middle_of(point)))
+  if not kept.has(false) { return [curve] }
+
+  var runs = List<Curve>()
+  for start in 0..points.size {
+    follows_one = (start > 0 or curve.is_closed()) and kept[(start - 1).floor_mod(points.size)]
+    if follows_one or not kept[start] { continue }
+
+    var run = List<Bracket>(), at = start
+    while kept.get(at) == true {
+      run.push(points[at])
+      at = if curve.is_closed() { (at + 1) % points.size } else { at + 1 }
+    }
+
+    runs.push(Curve { view: curve.view, points: run })
+  }
+
+  runs
 }
 
 // In each cell, joins the crossing after a run of captured corners to the one before that run. So

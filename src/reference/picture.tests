@@ -77,16 +77,21 @@ fn Plot.point(self, aim: Aim) -> Text {
 }
 
 // A run of cells with the same color is drawn as one box.
-fn Plot.cells(self, paths: [Geodesic]) -> List<Html> {
+fn Plot.cells(self, survey: Survey, paths: [Geodesic]) -> List<Html> {
   var boxes = List<Html>()
   for row in 0..@up.count {
     (top, bottom) = (@up.edge(@up.count - row - 1), @up.edge(@up.count - row))
-    colors = paths[row * @across.count..][..@across.count].map(path => cell_color(path.fate))
+    colors = paths[row * @across.count..][..@across.count].map(
+      path => if survey.is_repeat(path.launch) { none } else { some(cell_color(path.fate)) }
+    )
     var start = 0
     for end in 1..=colors.size {
       if end < colors.size and colors[end] == colors[start] { continue }
       (left, right) = (@across.edge(start), @across.edge(end))
-      boxes.push(box(left, top, right - left, bottom - top, colors[start]))
+      if colors[start] is some(fill) {
+        boxes.push(box(left, top, right - left, bottom - top, fill))
+      }
+
       start = end
     }
   }
@@ -127,7 +132,7 @@ fn panel(survey: Survey, view: Int, curves: [Curve]) -> Html {
   top = F64(view / max_panels_across) * panel_size + margin + header_height
   """
     <g transform='translate({left},{top})'>
-    <g shape-rendering='crispEdges'>{plot.cells(paths)}</g>
+    <g shape-rendering='crispEdges'>{plot.cells(survey, paths)}</g>
     <g stroke-width='1.5' stroke-linecap='round'>{lines}</g>
     {labels}</g>
     """

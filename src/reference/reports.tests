@@ -1,5 +1,5 @@
 import /src/flight { Limits }
-import /src/grid { Grid, Plan }
+import /src/grid { Plan }
 import /src/kerr { Hole }
 import ./outline
 import ./picture
@@ -9,8 +9,9 @@ import ./tables
 
 // Each report's name and contents.
 pub fn plain_reports(hole: Hole, plan: Plan, limits: Limits, halvings: u8) -> List<(Text, Text)> {
-  survey = Survey.run(hole, Grid(hole, plan), Method { limits, halvings })
+  survey = Survey.run(hole, plan, Method { limits, halvings })
   curves = outline.curves(survey.grid, survey.brackets)
+    .flat_map(curve => outline.without_repeats(survey, curve))
   [
     ("paths.csv", tables.format_paths(survey)),
     ("errors.csv", tables.format_errors(survey)),

@@ -16,7 +16,7 @@ pub fn describe(survey: Survey, curves: [Curve]) -> Text {
   hole = survey.hole
   heading =
     "Mass {hole.mass}, spin {hole.spin}, horizon at radius {rounded(hole.horizon_radius(), 6)}"
-  "{heading}\n\n{outcomes(survey)}\n{conservation(survey)}{shadow(curves)}"
+  "{heading}\n\n{outcomes(survey)}\n{conservation(survey)}{shadow(curves)}{repeats(survey)}"
 }
 
 fn rounded(value: F64, digits: Size) -> Text { printf.format_double(value, 'g', digits) }
@@ -24,7 +24,8 @@ fn rounded(value: F64, digits: Size) -> Text { printf.format_double(value, 'g', 
 fn outcomes(survey: Survey) -> Text {
   var text = "outcome          grid  refining  most orbits\n"
   for outcome in Outcome.all {
-    on_grid = survey.grid_paths().count(path => path.fate.outcome == outcome)
+    on_grid = survey.grid_paths()
+      .count(path => path.fate.outcome == outcome and not survey.is_repeat(path.launch))
     refining = survey.refining_paths().count(path => path.fate.outcome == outcome)
     orbits = survey.paths.filter_map(path => if path.fate.outcome == outcome {
       some(path.fate.whole_orbits())
@@ -81,4 +82,10 @@ fn shadow(curves: [Curve]) -> Text {
   }
 
   text
+}
+
+fn repeats(survey: Survey) -> Text {
+  count = survey.grid_paths().count(path => survey.is_repeat(path.launch))
+  if count == 0 { return "" }
+  "Repeated directions left out of the grid's counts: {count.with_commas()}.\n"
 }

@@ -3,7 +3,7 @@
 import /src/boundary { Bracket, Side }
 import /src/fate { Fate }
 import /src/flight { Limits }
-import /src/grid { Grid }
+import /src/grid { Grid, Plan }
 import /src/kerr { Hole }
 import /src/launch { Launch }
 import /src/plain
@@ -14,13 +14,15 @@ pub data Geodesic { launch: Launch, fate: Fate }
 
 pub type Survey {
   pub readonly hole: Hole,
+  plan: Plan,
   pub readonly grid: Grid,
   pub readonly method: Method,
   pub readonly paths: List<Geodesic>,  // By number. The grid's come first, in its own order.
   pub readonly brackets: List<Bracket>,
 }
 
-pub fn Survey.run(hole: Hole, take grid: Grid, method: Method) -> Survey {
+pub fn Survey.run(hole: Hole, plan: Plan, method: Method) -> Survey {
+  grid = Grid(hole, plan)
   var paths = method.follow(hole, grid.launches(0, grid.size))
   var brackets = List<Bracket>()
   each_neighbors(grid, (one, other) => {
@@ -31,7 +33,7 @@ pub fn Survey.run(hole: Hole, take grid: Grid, method: Method) -> Survey {
 
   for _ in 0..method.halvings { method.halve(hole, edit paths, edit brackets) }
 
-  Survey { hole, grid, method, paths, brackets }
+  Survey { hole, plan, grid, method, paths, brackets }
 }
 
 // Visits each pair of launches that are next to each other along any one axis.
@@ -70,6 +72,11 @@ fn Method.follow(self, hole: Hole, launches: [Launch]) -> List<Geodesic> {
 // The best estimate of where the boundary is.
 pub fn Survey.middle_of(self, bracket: Bracket) -> Launch {
   @paths[bracket.inner.path].launch.halfway_to(@paths[bracket.outer.path].launch)
+}
+
+pub fn Survey.is_repeat(self, launch: Launch) -> Bool {
+  if @plan.x is :given(_) or @plan.y is :given(_) { return false }
+  launch.aim.x.hypot(launch.aim.y) > 180.0 + 1e-9
 }
 
 pub fn Survey.grid_paths(self) -> [Geodesic] { @paths[..@grid.size] }

@@ -16,7 +16,7 @@ fn table_of<Row: csv.Csv + Plain>(count: Size, row: fn(Int) -> Row) -> Text {
   "{csv.column_names<Row>().join(",")}\n{writer.take_text()}"
 }
 
-type Stage = grid | refinement
+type Stage = grid | repeat | refinement
 
 data PathRow {
   path: Int,
@@ -49,7 +49,13 @@ fn path_row(survey: Survey, path: Int) -> PathRow {
   unit = if fate.constants.rest_mass > 0.0 { fate.constants.rest_mass } else { 1.0 }
   PathRow {
     path,
-    stage: if path < survey.grid.size { :grid } else { :refinement },
+    stage: if path >= survey.grid.size {
+      :refinement
+    } else if survey.is_repeat(launch) {
+      :repeat
+    } else {
+      :grid
+    },
     radius: launch.source.radius,
     inclination: launch.source.inclination,
     speed: launch.source.speed,
@@ -180,6 +186,7 @@ pub fn format_orbits(survey: Survey) -> Text {
     paths = survey.view(view)
     var counts = Map<(Outcome, Int), Int>()
     for path in paths {
+      if survey.is_repeat(path.launch) { continue }
       counts.increment((path.fate.outcome, path.fate.whole_orbits()))
     }
 
