@@ -26,6 +26,8 @@ The grid is every combination of five options, each of which is a number or `FIR
 
 Speeds and directions are as measured by an observer who hovers at the start with no angular momentum.
 
+If both `-x` and `-y` are left out, the field may be the whole sky, from -180 to 180. Its corners then go past straight outward, and a direction that's more than 180 + 1e-9 degrees from the hole is a *repeat*. Repeats are followed and refined like any other path. They're left out of orbits.csv, the summary's `grid` column, the picture and the outline, which may cut a curve into open ones. The summary says how many of the grid's paths are repeats. If you give either option, nothing is a repeat.
+
 ## The reports
 A path is `captured`, `escaped`, `unfinished` (it ran out of steps) or `unreliable` (it drifted in every attempt).
 
@@ -35,8 +37,8 @@ A path is `captured`, `escaped`, `unfinished` (it ran out of steps) or `unreliab
 | shadow.svg | A map of the outcomes and the outline, for each position and speed. |
 | outline.csv | The shadow's curves, a point at a time. `alpha` and `beta` are Bardeen's impact parameters, and are empty for a particle that isn't above the escape speed. `gap` is the distance in x and y between the paths on either side, and `outer` is the outcome of the one that wasn't captured. Unless that's `escaped`, the shadow may be larger there. `gap` leaves out the paths' own error, so after 30 halvings or so, only a smaller `--tolerance` makes a point more exact. |
 | boundary.csv | For each two neighbors on any axis of the grid whose outcomes differ, one place between them where the outcome changes, and the two paths that it lies between. |
-| orbits.csv | How many of the grid's paths made each number of whole orbits. |
-| paths.csv | Every path, and how its last attempt went. `turns` is the angle that it swept around the hole, and `orbits` is the whole part of that. The constants are in units of the hole's mass, and per unit of rest mass, or for light, of its energy at launch. Each drift is the worst relative error along the path. |
+| orbits.csv | How many of the grid's paths, other than repeats, made each number of whole orbits. |
+| paths.csv | Every path, and how its last attempt went. `stage` is `grid`, `repeat` or `refinement`. `turns` is the angle that it swept around the hole, and `orbits` is the whole part of that. The constants are in units of the hole's mass, and per unit of rest mass, or for light, of its energy at launch. Each drift is the worst relative error along the path. |
 | errors.csv | The rows of paths.csv that were retried, unfinished or unreliable. |
 
 ## What's proved, and what's tested

@@ -1,11 +1,12 @@
 // The totals that the summary and the orbit counts need, added up as the paths go by.
 import ./fate { Fate, Outcome }
+import ./grid { Grid }
 import ./kerr { Drift }
 
-// The paths with one outcome.
-pub data Total { on_grid: Int = 0, refining: Int = 0, most_orbits: Int = 0 }
+// The paths with one outcome. `on_grid` leaves out the repeats.
+pub data Total { on_grid: Int = 0, repeats: Int = 0, refining: Int = 0, most_orbits: Int = 0 }
 
-pub fn Total.paths(self) -> Int { @on_grid + @refining }
+pub fn Total.paths(self) -> Int { @on_grid + @repeats + @refining }
 
 // The paths of the grid that share a row of orbits.csv.
 pub data OrbitClass { view: Int, outcome: Outcome, orbits: Int }
@@ -24,10 +25,18 @@ pub type Census {
 pub fn Census.new() -> Census { Census {} }
 
 // The fates are all from one view.
-pub fn Census.add_grid(edit self, view: Int, fates: [Fate]) {
+pub fn Census.add_grid(edit self, grid: Grid, first_path: Int, fates: [Fate]) {
+  view = grid.view_of(first_path)
+
   // Neighbors are usually in the same class, so the map is only updated where that changes.
   var class = OrbitClass { view, outcome: :captured, orbits: 0 }, count = 0
-  for fate in fates {
+  for offset, fate in fates {
+    @add(fate)
+    if grid.repeats_at(first_path + offset) {
+      @totals[Int(fate.outcome)].repeats += 1
+      continue
+    }
+
     next = OrbitClass { view, outcome: fate.outcome, orbits: fate.whole_orbits() }
     if next != class {
       @add_to_class(class, count)
@@ -36,7 +45,6 @@ pub fn Census.add_grid(edit self, view: Int, fates: [Fate]) {
 
     count += 1
     @totals[Int(fate.outcome)].on_grid += 1
-    @add(fate)
   }
 
   @add_to_class(class, count)
@@ -63,6 +71,8 @@ fn Census.add(edit self, fate: Fate) {
 }
 
 pub fn Census.total(self, outcome: Outcome) -> Total { @totals[Int(outcome)] }
+
+pub fn Census.repeats(self) -> Int { @totals.sum(total => total.repeats) }
 
 // In order of view, outcome and orbits.
 pub fn Census.orbit_counts(self) -> List<(OrbitClass, Int)> {

@@ -57,7 +57,7 @@ spec fn Reader.is_at(self, outcomes: [Outcome], path: Int) -> Bool {
 
 fn Reader.left_in_run(self) -> Int { @runs[0].length - @passed }
 
-fn Reader.skip(edit self, count: Int) {
+pub fn Reader.skip(edit self, count: Int) {
   spec dropped = old @passed + count
   claim if old @passed >= 0 and count >= 0 { @is_at(outcomes_of(old @runs), dropped) }
   claim @is_in_run()

@@ -5,6 +5,7 @@ import cores
 import tasks
 import ./fate { Fate }
 import ./geodesic { are_fates_of }
+import ./grid { Grid }
 import ./kerr { Hole }
 import ./lanes
 import ./launch { Batch }
@@ -138,7 +139,7 @@ fn follow_batches<E>(hole: Hole, method: Method, finish: fn(Batch, take List<Fat
 }
 
 // One core's share of a survey.
-fn work<E>(hole: Hole, method: Method, grid_size: Size, save: fn(PathRows) fails E) {
+fn work<E>(hole: Hole, method: Method, grid: Grid, save: fn(PathRows) fails E) {
   // With either integrator, each row is made from its own launch's fate, as `plain.follow` gives
   // it.
   claim before tables.path_rows(_, _, batch, fates, _) {
@@ -146,7 +147,7 @@ fn work<E>(hole: Hole, method: Method, grid_size: Size, save: fn(PathRows) fails
   }
 
   follow_batches(hole, method, (batch, take fates) => {
-    rows = tables.path_rows(hole, grid_size, batch, fates, Board.spare_buffer())
+    rows = tables.path_rows(hole, grid, batch, fates, Board.spare_buffer())
     if Board.hand_in(Finished { fates, rows }) {
       while Board.next_to_save() is some(next) {
         save(next)
@@ -168,13 +169,13 @@ pub fn complete<E: Copy>(
 ) {
   require survey.handed_out == 0
 
-  (hole, method, grid_size) = (survey.hole, survey.method, survey.grid.size)
-  core_count = min(max_cores, grid_size.ceil_div(lane_count))
+  (hole, method, grid) = (survey.hole, survey.method, survey.grid)
+  core_count = min(max_cores, grid.size.ceil_div(lane_count))
   max_backlog = core_count * backlog_per_core
   max_lead =
     max(max_backlog, core_count.saturating_mul(method.limits.max_steps / steps_per_overtaking))
   with Board = Agenda { survey: copy survey, max_backlog, max_lead } {
-    cores.each(core_count, _ => work(hole, method, grid_size, save))
+    cores.each(core_count, _ => work(hole, method, grid, save))
     survey = Board.take_survey()
   }
 }

@@ -95,6 +95,7 @@ pub type Grid {
   pub readonly columns: Count,
   pub readonly rows: Count,
   pub readonly counts: [Count; 5],  // Along each axis, in that order.
+  is_fitted: Bool,                  // Neither x nor y was given.
 }
 
 pub fn Grid.new(hole: Hole, plan: Plan) -> Grid {
@@ -123,7 +124,8 @@ pub fn Grid.new(hole: Hole, plan: Plan) -> Grid {
     View { source, xs: x.span(hole, source), ys: y.span(hole, source) }
   })
 
-  Grid { views: Frozen.of(views), size, columns: x.count(), rows: y.count(), counts }
+  is_fitted = x is :fitted(_) and y is :fitted(_)
+  Grid { views: Frozen.of(views), size, columns: x.count(), rows: y.count(), counts, is_fitted }
 }
 
 pub fn Grid.launch(self, index: Int) -> Launch {
@@ -134,6 +136,24 @@ pub fn Grid.launch(self, index: Int) -> Launch {
 
 pub fn Grid.launches(self, first: Int, count: Size) -> List<Launch> {
   List.filled_by(count, offset => @launch(first + offset))
+}
+
+// Straight outward, with room for rounding.
+const sky_edge = 180.0 + 1e-9
+
+// A field that's fitted to the whole sky is a square, so its corners repeat other directions.
+pub fn Grid.is_repeat(self, aim: Aim) -> Bool { @is_fitted and aim.x.hypot(aim.y) > sky_edge }
+
+pub fn Grid.repeats_at(self, index: Int) -> Bool { @is_repeat(@launch(index).aim) }
+
+// A row's repeats are at its two ends. Returns the start and end of the columns between them.
+pub fn Grid.columns_on_sky(self, view: Int, row: Int) -> (Int, Int) {
+  first = view * @view_size() + row * @columns
+  var start = 0, end: Int = @columns
+  while start < end and @repeats_at(first + start) { start += 1 }
+  while start < end and @repeats_at(first + end - 1) { end -= 1 }
+
+  (start, end)
 }
 
 // A launch's neighbor along an axis comes `stride` launches after it.

@@ -13,7 +13,8 @@ type Crossing = (Int, Int)
 // capture.
 pub data Point { crossing: Crossing, middle: Launch, gap: F64, outer: Outcome }
 
-// A closed curve ends with its first point again. An open one runs off the side of the grid.
+// A closed curve ends with its first point again. An open one runs off the side of the grid, or
+// into its repeats.
 pub data Curve { view: Int, points: List<Point> }
 
 pub fn Curve.is_closed(self) -> Bool {
@@ -113,11 +114,36 @@ fn join(
     invariant every _, point in points { point.edges_the_shadow(ledger) }
 
     if points.has(start) {
-      found.push(Curve { view, points: walk(start, next, edit points) })
+      curve = Curve { view, points: walk(start, next, edit points) }
+      found.append(curve.without_repeats(grid))
     }
   }
 
   found
+}
+
+// Each unbroken run of points that aren't repeats is a curve.
+fn Curve.without_repeats(self, grid: Grid) -> List<Curve> {
+  var runs = List<Curve>(), run = List<Point>()
+  for point in @opened(grid) {
+    if not grid.is_repeat(point.middle.aim) {
+      run.push(point)
+    } else if not run.is_empty() {
+      runs.push(Curve { view: @view, points: replace(edit run, []) })
+    }
+  }
+
+  if not run.is_empty() { runs.push(Curve { view: @view, points: run }) }
+  runs
+}
+
+// A closed curve that has a repeat is opened there, so that no run is broken where it began.
+fn Curve.opened(self, grid: Grid) -> List<Point> {
+  if @is_closed() and @points.find_where(point => grid.is_repeat(point.middle.aim)) is some(cut) {
+    return @points[cut + 1..] + @points[1..cut + 1]
+  }
+
+  @points
 }
 
 // In each cell, joins the crossing after a run of captured corners to the one before that run. So

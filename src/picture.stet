@@ -86,16 +86,18 @@ fn Plot.point(self, aim: Aim) -> Text {
   "{pixels(@across.place(aim.x))},{pixels(@up.length - @up.place(aim.y))}"
 }
 
-// A run of cells with the same color is drawn as one box.
-fn Plot.draw_cells<E>(self, edit chart: Reader, add: fn([u8]) fails E) {
+// A run of cells with the same color is drawn as one box. The repeats are left blank.
+fn Plot.draw_cells<E>(self, grid: Grid, view: Int, edit chart: Reader, add: fn([u8]) fails E) {
   var boxes = ""
   for row in 0..@up.count {
     (top, bottom) = (@up.edge(@up.count - row - 1), @up.edge(@up.count - row))
     after_x = "' y='{hundredths(top)}' width='"
     after_width = "' height='{hundredths(bottom - top)}' fill='"
-    var column = 0, left = 0
-    while column < @across.count {
-      (look, count) = chart.next_alike(@across.count - column)
+    (start, end) = grid.columns_on_sky(view, row)
+    var column = start, left = @across.edge(start)
+    chart.skip(start)
+    while column < end {
+      (look, count) = chart.next_alike(end - column)
       column += count
       width = @across.edge(column) - left
       boxes.add("<rect x='{whole_pixels[left / 100]}{fractions[left % 100]}{after_x}")
@@ -104,6 +106,7 @@ fn Plot.draw_cells<E>(self, edit chart: Reader, add: fn([u8]) fails E) {
       left += width
     }
 
+    chart.skip(@across.count - end)
     add(boxes)
     boxes.clear()
   }
@@ -143,7 +146,7 @@ fn draw_panel<E>(
   left = F64(view % max_panels_across) * panel_size + margin
   top = F64(view / max_panels_across) * panel_size + margin + header_height
   add("<g transform='translate({left},{top})'>\n<g shape-rendering='crispEdges'>")
-  plot.draw_cells(edit chart, add)
+  plot.draw_cells(survey.grid, view, edit chart, add)
   add("</g>\n<g stroke-width='1.5' stroke-linecap='round'>")
   for curve in curves { plot.draw_outline(curve, add) }
   add("</g>\n")

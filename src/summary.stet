@@ -16,7 +16,7 @@ pub fn describe(survey: Survey, curves: [Curve]) -> Text {
   hole = survey.hole
   heading =
     "Mass {hole.mass}, spin {hole.spin}, horizon at radius {rounded(hole.horizon_radius(), 6)}"
-  "{heading}\n\n{outcomes(survey)}\n{conservation(survey)}{shadow(curves)}"
+  "{heading}\n\n{outcomes(survey)}\n{conservation(survey)}{shadow(curves)}{repeats(survey)}"
 }
 
 fn rounded(value: F64, digits: Size) -> Text { printf.format_double(value, 'g', digits) }
@@ -25,7 +25,7 @@ fn outcomes(survey: Survey) -> Text {
   var text = "outcome          grid  refining  most orbits\n"
   for outcome in Outcome.all {
     total = survey.census.total(outcome)
-    Total { on_grid, refining, most_orbits } = total
+    Total { on_grid, repeats: _, refining, most_orbits } = total
     most: Text = if total.paths() > 0 { "{most_orbits}" } else { "-" }
     text.add("{outcome.name.pad_end(10)} {"{on_grid}".pad_start(10)} {"{refining}".pad_start(9)}")
     text.add(" {most.pad_start(12)}  {meaning(outcome)}\n")
@@ -70,4 +70,10 @@ fn shadow(curves: [Curve]) -> Text {
   }
 
   text
+}
+
+fn repeats(survey: Survey) -> Text {
+  count = survey.census.repeats()
+  if count == 0 { return "" }
+  "Repeated directions left out of the grid's counts: {count.with_commas()}.\n"
 }

@@ -216,7 +216,7 @@ fn add_to_census(edit census: Census, grid: Grid, first_path: Int, fates: [Fate]
   while start < fates.size {
     view = grid.view_of(first_path + start)
     end = min(fates.size, (view + 1) * grid.view_size() - first_path)
-    census.add_grid(view, fates[start..end])
+    census.add_grid(grid, first_path + start, fates[start..end])
     start = end
   }
 }

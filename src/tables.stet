@@ -1,6 +1,7 @@
 // The survey's CSV files. README.md explains their columns.
 import io
 import ./fate { Fate }
+import ./grid { Grid }
 import ./kerr { Hole }
 import ./launch { Batch, Launch, Source }
 import ./outline { Curve, edge_the_shadow }
@@ -74,12 +75,18 @@ spec fn doubtful_rows(fates: [Fate], starts: [Size]) -> [(Size, Size)] {
   if is_sure(fate) { earlier } else { earlier + [(starts[row], starts[row + 1])] }
 }
 
-inline fn add_path(edit sheet: Sheet, path: Int, grid_size: Size, fate: Fate) {
+type Stage = grid | repeat | refinement
+
+fn Stage.of(grid: Grid, path: Int, launch: Launch) -> Stage {
+  if path >= grid.size { :refinement } else if grid.is_repeat(launch.aim) { :repeat } else { :grid }
+}
+
+inline fn add_path(edit sheet: Sheet, path: Int, stage: Stage, fate: Fate) {
   claim (old sheet.bytes).is_prefix_of(sheet.bytes)
   claim is_row(sheet.bytes, old sheet.bytes.size, sheet.bytes.size, path)
 
   sheet.int(path)
-  sheet.word(if path < grid_size { "grid" } else { "refinement" })
+  sheet.word(stage.name)
   sheet.next_floats(5)
   sheet.word(fate.outcome.name)
   sheet.int(fate.whole_orbits())
@@ -91,7 +98,7 @@ inline fn add_path(edit sheet: Sheet, path: Int, grid_size: Size, fate: Fate) {
 
 pub simd fn path_rows(
   hole: Hole,
-  grid_size: Size,
+  grid: Grid,
   batch: Batch,
   fates: [Fate],
   take buffer: List<u8>,
@@ -111,7 +118,8 @@ pub simd fn path_rows(
 
     start = sheet.bytes.size
     sheet.prepare_row(row, fates.size, at => path_floats(hole, batch.launches[at], fates[at]))
-    add_path(edit sheet, batch.first_path + row, grid_size, fate)
+    path = batch.first_path + row
+    add_path(edit sheet, path, Stage.of(grid, path, batch.launches[row]), fate)
     starts = proof_only(starts + [sheet.bytes.size])
     if fate.retries > 0 or fate.outcome is :unfinished | :unreliable {
       doubtful.push((start, sheet.bytes.size))

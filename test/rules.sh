@@ -12,6 +12,7 @@ awk -F, '
   function is_between(middle, one, other) {
     return one == other ? middle == one : (middle - one) * (other - middle) > 0
   }
+  function is_repeat() { return sqrt(cell("x") ^ 2 + cell("y") ^ 2) > 180 + 1e-9 }
   function place(  at, text) {
     for (at = 1; at <= 5; at++) text = text "," cell(axes[at])
     return text
@@ -26,7 +27,12 @@ awk -F, '
     seen[outcome]++
     for (at = 1; at <= 5; at++) launches[path, at] = cell(axes[at]) + 0
     if (path != FNR - 2) refuse("out of order")
-    if (cell("stage") == "grid" && !on_grid[place()]++) grid_size++
+    if (cell("stage") != "refinement") {
+      if (cell("stage") != (is_repeat() ? "repeat" : "grid")) refuse("wrong stage")
+      if (!on_grid[place()]++) grid_size++
+      seen[cell("stage")]++
+    }
+
     if (cell("orbits") != int(cell("turns"))) refuse("orbits and turns disagree")
 
     drifted = cell("energy_drift") > 1e-8 || cell("angular_momentum_drift") > 1e-8 ||
@@ -59,11 +65,16 @@ awk -F, '
       }
     }
 
+    is_in_view = 1
+    for (at = 1; at <= 3; at++) if (launches[inner, at] != launches[outer, at]) is_in_view = 0
     if (cell("inner") == "captured") shadow_edge[place(), cell("outer")] = 1
+    if (cell("inner") == "captured" && is_in_view && !is_repeat()) unoutlined[place()] = 1
   }
 
   FILENAME == "outline.csv" {
     if (!shadow_edge[place(), cell("outer")]) refuse("not beside a captured path")
+    if (is_repeat()) refuse("a repeat")
+    delete unoutlined[place()]
     outline_size++
   }
 
@@ -74,6 +85,8 @@ awk -F, '
       refuse("an outcome was never tried")
     }
 
+    if (!seen["repeat"]) refuse("no field was the whole sky")
     if (!outline_size) refuse("there is no outline")
+    for (point in unoutlined) refuse("the outline has lost " point)
   }
 ' paths.csv errors.csv boundary.csv outline.csv

@@ -18,10 +18,10 @@ diff - sums <<END
 201744149 10690207 light/shadow.svg
 904793799 556 light/summary.txt
 675442563 2012728 particles/boundary.csv
-47904035 17628894 particles/errors.csv
-3839201801 7215 particles/orbits.csv
-2176581856 374671 particles/outline.csv
-2523973308 104317368 particles/paths.csv
-4237977008 2556107 particles/shadow.svg
-3687055990 693 particles/summary.txt
+1313681141 17629486 particles/errors.csv
+3928026260 6996 particles/orbits.csv
+3275339706 356567 particles/outline.csv
+1251118050 104327880 particles/paths.csv
+3478708851 2280433 particles/shadow.svg
+3412150813 706 particles/summary.txt
 END
