@@ -248,6 +248,62 @@ test "a field that's given has no repeats" with scenarios {
   expect_summary("--spin 0 --radius 2.5 -x -180:180:65 -y -180:180:65", summary)
 }
 
+test "the summary warns of an edge that refining passed over" with scenarios {
+  summary = """
+    Mass 1, spin 0, horizon at radius 2
+
+    outcome          grid  refining  most orbits
+    captured            1         2           14  reached the horizon
+    escaped             1         1            0  left for infinity
+    unfinished          0        13           61  ran out of steps, fate unknown
+    unreliable          0         0            -  drifted in every attempt
+
+    Tolerance: 1e-8. Paths retried with smaller steps: 0.
+    Worst drift on a reliable path: energy 8.2e-11, angular momentum 8.7e-09, Carter 6.3e-41.
+    Shadow outline: none found on this grid.
+    Pairs of neighbors with a third outcome between them: 1. Edges are missing there, so try a finer grid.
+    """
+  expect_summary("--spin 0 --radius 8 --speed 0.1:0.9:2 -x 90 -y 0", summary)
+}
+
+test "a shadow that only refining meets gets a warning, and no outline" with scenarios {
+  summary = """
+    Mass 1, spin 0.9, horizon at radius 1.43589
+
+    outcome          grid  refining  most orbits
+    captured            0         7            2  reached the horizon
+    escaped             1         0            0  left for infinity
+    unfinished          1         9           59  ran out of steps, fate unknown
+    unreliable          0         0            -  drifted in every attempt
+
+    Tolerance: 1e-8. Paths retried with smaller steps: 0.
+    Worst drift on a reliable path: energy 2.6e-10, angular momentum 9.5e-09, Carter 7e-41.
+    Shadow outline: none found on this grid.
+    Pairs of neighbors with a third outcome between them: 1. Edges are missing there, so try a finer grid.
+    """
+  expect_summary("--spin 0.9 --radius 10 --speed 0.445 -x -90:90:2 -y 0", summary)
+}
+
+test "the warning counts neighbors that are repeats, and comes last" with scenarios {
+  set_time_limit(120s)
+  summary = """
+    Mass 1, spin 0, horizon at radius 2
+
+    outcome          grid  refining  most orbits
+    captured           14       320           14  reached the horizon
+    escaped            12        60            2  left for infinity
+    unfinished          0        68           61  ran out of steps, fate unknown
+    unreliable          0         0            -  drifted in every attempt
+
+    Tolerance: 1e-8. Paths retried with smaller steps: 26.
+    Worst drift on a reliable path: energy 9.9e-11, angular momentum 8.7e-09, Carter 8.3e-09.
+    Shadow outline: 4 points on 1 curve.
+    Repeated directions left out of the grid's counts: 24.
+    Pairs of neighbors with a third outcome between them: 8. Edges are missing there, so try a finer grid.
+    """
+  expect_summary("--spin 0 --radius 8 --speed 0.1:0.9:2 --resolution 5", summary)
+}
+
 test "a run that can't save all of its reports leaves no summary" with scenarios {
   with_tool(() => {
     write_file("o/summary.txt", "from an earlier run")
