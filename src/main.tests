@@ -436,6 +436,25 @@ test "a whole sky's reports are the plain version's, however near its edge the s
   expect_plain_reports(hole, plan, Method { limits, halvings })
 }
 
+test "between two neighbors on any axis, the summary warns just if there's a third outcome" (
+  seed: u64,
+) with scenarios {
+  var rng = random.new(seed)
+  neighbors = [
+    "--radius 6 -x 0:{100 + rng.below(80)}:2 -y 0",
+    "--radius 6 -x 0 -y {100 + rng.below(80)}:0:2",
+    "--radius 8 --speed 0.{5 + rng.below(5)}:0.1:2 -x 90 -y 0",
+    "--radius 6 --inclination 0:90:2 -x -{25 + rng.below(15)} -y 0",
+    "--radius 2.1:{5 + rng.below(20)}:2 -x 90 -y 0",
+  ][rng.below(5)]
+  limits = "--max-steps {40 + rng.below(120)} --refine {rng.below(9)}"
+  with_tool(() => {
+    survey_with("--spin 0.9 {neighbors} {limits}")
+    has_third = Set.of(column("paths.csv", "outcome")).size > 2
+    expect report("summary.txt").contains("a third outcome between them: 1.") == has_third
+  })
+}
+
 test "infinities, NaNs and negative zeros are written as the plain version writes them"
     with scenarios {
   plan = one_view(Source { radius: 1e200, inclination: 90.0, speed: 1.0 }, 1)

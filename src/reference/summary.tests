@@ -17,6 +17,7 @@ pub fn describe(survey: Survey, curves: [Curve]) -> Text {
   heading =
     "Mass {hole.mass}, spin {hole.spin}, horizon at radius {rounded(hole.horizon_radius(), 6)}"
   "{heading}\n\n{outcomes(survey)}\n{conservation(survey)}{shadow(curves)}{repeats(survey)}"
+    + missing_edges(survey)
 }
 
 fn rounded(value: F64, digits: Size) -> Text { printf.format_double(value, 'g', digits) }
@@ -63,7 +64,7 @@ fn conservation(survey: Survey) -> Text {
 
 fn shadow(curves: [Curve]) -> Text {
   if curves.is_empty() {
-    return "Shadow outline: none, as no view has both captured paths and others.\n"
+    return "Shadow outline: none found on this grid.\n"
   }
 
   points = curves.sum(curve => curve.distinct_points().size)
@@ -88,4 +89,19 @@ fn repeats(survey: Survey) -> Text {
   count = survey.grid_paths().count(path => survey.is_repeat(path.launch))
   if count == 0 { return "" }
   "Repeated directions left out of the grid's counts: {count.with_commas()}.\n"
+}
+
+fn missing_edges(survey: Survey) -> Text {
+  var count = 0
+  for index, bracket in survey.brackets {
+    (one, other) = bracket.grid_paths
+    neighbors = [survey.paths[one].fate.outcome, survey.paths[other].fate.outcome]
+    if survey.tried[index].any(path => not neighbors.has(survey.paths[path].fate.outcome)) {
+      count += 1
+    }
+  }
+
+  if count == 0 { return "" }
+  "Pairs of neighbors with a third outcome between them: {count.with_commas()}. "
+    + "Edges are missing there, so try a finer grid.\n"
 }

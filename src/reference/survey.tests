@@ -19,6 +19,7 @@ pub type Survey {
   pub readonly method: Method,
   pub readonly paths: List<Geodesic>,  // By number. The grid's come first, in its own order.
   pub readonly brackets: List<Bracket>,
+  pub readonly tried: List<List<Int>>,  // For each bracket, every path that refined it.
 }
 
 pub fn Survey.run(hole: Hole, plan: Plan, method: Method) -> Survey {
@@ -31,9 +32,10 @@ pub fn Survey.run(hole: Hole, plan: Plan, method: Method) -> Survey {
     }
   })
 
-  for _ in 0..method.halvings { method.halve(hole, edit paths, edit brackets) }
+  var tried = brackets.map(_ => List<Int>())
+  for _ in 0..method.halvings { method.halve(hole, edit paths, edit brackets, edit tried) }
 
-  Survey { hole, plan, grid, method, paths, brackets }
+  Survey { hole, plan, grid, method, paths, brackets, tried }
 }
 
 // Visits each pair of launches that are next to each other along any one axis.
@@ -50,7 +52,7 @@ pub fn each_neighbors(grid: Grid, visit: fn(Int, Int)) {
 
 fn side(paths: [Geodesic], path: Int) -> Side { Side { path, outcome: paths[path].fate.outcome } }
 
-fn Method.halve(self, hole: Hole, edit paths: List<Geodesic>, edit brackets: [Bracket]) {
+fn Method.halve(self, hole: Hole, edit paths: List<Geodesic>, edit brackets: [Bracket], edit tried: [List<Int>]) {
   var halved = List<Int>(), middles = List<Launch>()
   for index, bracket in brackets {
     (inner, outer) = (paths[bracket.inner.path].launch, paths[bracket.outer.path].launch)
@@ -62,7 +64,10 @@ fn Method.halve(self, hole: Hole, edit paths: List<Geodesic>, edit brackets: [Br
 
   first = paths.size
   paths.append(@follow(hole, middles))
-  for offset, index in halved { brackets[index].narrow(side(paths, first + offset)) }
+  for offset, index in halved {
+    brackets[index].narrow(side(paths, first + offset))
+    tried[index].push(first + offset)
+  }
 }
 
 fn Method.follow(self, hole: Hole, launches: [Launch]) -> List<Geodesic> {
