@@ -3,7 +3,6 @@
 ## Open questions
 - **What is an orbit?** The spec doesn't say. Here it's 360 degrees of angle swept around the hole, in whichever plane the path moves. Counting turns of the azimuth alone would be undefined for a path over a pole.
 - **Is a bound particle ever reported as orbiting?** No. It's `unfinished`, like any other path that runs out of steps, since no finite run shows that an orbit is stable.
-- **Should refining follow both edges of a third outcome?** It follows only the inner one. So `--spin 0 --radius 8 --speed 0.1:0.9:2 -x 90 -y 0` finds where capture ends, and not where escape begins. And `--spin 0.9 --radius 10 --speed 0.445 -x -90:90:2 -y 0` meets captured paths while refining, yet reports no outline. Following both would find more, but a ragged edge could double the work at each halving. For now, use a finer grid.
 - **Should drift be measured against a particle's binding energy?** It's measured against its whole energy. So a particle that's bound by less than the tolerance can drift loose with no retry. It's never `escaped`, but it's `unfinished` with too few orbits and a `last_radius` that may be infinite, as with `--spin 0 --radius 1e12 --speed 1e-6 -x 0.001 -y 0`. The stricter measure would mark most such paths `unreliable`.
 
 ## Rules that must always hold
@@ -15,6 +14,7 @@
 6. No path goes missing: each one that I asked for is in the reports once, and each doubtful one is in the error report.
 7. Each path of the grid is counted exactly once in the summary, under its outcome or as a repeat.
 8. No point of the outline is a repeat, and no other point is lost.
+9. Whenever refining meets a third outcome, the summary tells me.
 
 ## Other rules
 - A particle at exactly the escape speed is unbound. So is one whose kinetic energy falls short by under 2 parts in 1e15, which is only rounding.
@@ -24,7 +24,7 @@
 - Energy drift is the relative error in the energy that Carter's observer measures, as the radial velocity implies it. Drift in angular momentum is relative to J, and in Carter's constant to J², where J² is the starting angular momentum's total square plus (mass × launch energy)².
 - An attempt stops as soon as it drifts. A retry starts again with steps about half as long, and with all of `--max-steps`, which counts rejected steps too.
 - If a third outcome turns up inside a boundary, refining keeps to the edge of the inner one. From the inside, the order is captured, unfinished, unreliable and escaped. The third goes on the outer side, even if it's `captured`, and then adds no point to the outline.
-- A feature that fits between two neighbors of the grid is missed.
+- A feature that fits between two neighbors of the grid is missed, and there's only a warning if a refining path has a third outcome there.
 - Without `-x` or `-y`, each position and speed gets a field that takes in its shadow. That's the whole sky near the hole, or for a particle that may be bound.
 - A curve that's cut by the repeats is open, so the summary says that it runs off the side of the grid. Its runs take its place in the order of the curves.
 - Straight outward isn't a repeat, so a whole sky with an odd `--resolution` counts it four times, once at the middle of each side.

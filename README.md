@@ -41,6 +41,8 @@ A path is `captured`, `escaped`, `unfinished` (it ran out of steps) or `unreliab
 | paths.csv | Every path, and how its last attempt went. `stage` is `grid`, `repeat` or `refinement`. `turns` is the angle that it swept around the hole, and `orbits` is the whole part of that. The constants are in units of the hole's mass, and per unit of rest mass, or for light, of its energy at launch. Each drift is the worst relative error along the path. |
 | errors.csv | The rows of paths.csv that were retried, unfinished or unreliable. |
 
+Refining follows one edge between two neighbors. If any of its paths there has an outcome that neither neighbor has, another edge is missing from the reports. The summary then ends with the number of such pairs, on any axis and repeats included, and suggests a finer grid.
+
 ## What's proved, and what's tested
 The numbers are those of the rules in NOTES.md.
 

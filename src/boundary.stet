@@ -15,12 +15,17 @@ pub type Bracket {
   pub readonly inner: Side,
   pub readonly outer: Side,
   pub readonly grid_paths: (Int, Int),  // The inner and outer paths that it started with.
+
+  // Some halving has had an outcome that neither of those has.
+  pub readonly has_met_third: Bool = false,
 }
   claim @inner.outcome != @outer.outcome
 
 // It's just as `between` made it.
 pub fn Bracket.is_fresh(self) -> Bool {
-  depth(@inner.outcome) > depth(@outer.outcome) and @grid_paths == (@inner.path, @outer.path)
+  depth(@inner.outcome) > depth(@outer.outcome)
+    and @grid_paths == (@inner.path, @outer.path)
+    and not @has_met_third
 }
 
 // `outcomes` are by path number.
@@ -57,6 +62,7 @@ pub inline fn Bracket.narrow(edit self, middle: Side) -> ignorable Bool {
   claim (@inner, @outer) == if result { (old @inner, middle) } else { (middle, old @outer) }
 
   is_outer = middle.outcome != @inner.outcome
+  @has_met_third |= is_outer & (middle.outcome != @outer.outcome)
   if is_outer { @outer = middle } else { @inner = middle }
   is_outer
 }

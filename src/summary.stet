@@ -17,6 +17,7 @@ pub fn describe(survey: Survey, curves: [Curve]) -> Text {
   heading =
     "Mass {hole.mass}, spin {hole.spin}, horizon at radius {rounded(hole.horizon_radius(), 6)}"
   "{heading}\n\n{outcomes(survey)}\n{conservation(survey)}{shadow(curves)}{repeats(survey)}"
+    + missing_edges(survey)
 }
 
 fn rounded(value: F64, digits: Size) -> Text { printf.format_double(value, 'g', digits) }
@@ -50,9 +51,7 @@ fn conservation(survey: Survey) -> Text {
 }
 
 fn shadow(curves: [Curve]) -> Text {
-  if curves.is_empty() {
-    return "Shadow outline: none, as no view has both captured paths and others.\n"
-  }
+  if curves.is_empty() { return "Shadow outline: none found on this grid.\n" }
 
   points = curves.sum(curve => curve.distinct_points().size)
   var text = "Shadow outline: {points.with_noun("point", "points")} on {curves.size.with_noun("curve", "curves")}.\n"
@@ -76,4 +75,11 @@ fn repeats(survey: Survey) -> Text {
   count = survey.census.repeats()
   if count == 0 { return "" }
   "Repeated directions left out of the grid's counts: {count.with_commas()}.\n"
+}
+
+fn missing_edges(survey: Survey) -> Text {
+  count = survey.pairs_with_third()
+  if count == 0 { return "" }
+  "Pairs of neighbors with a third outcome between them: {count.with_commas()}. "
+    + "Edges are missing there, so try a finer grid.\n"
 }

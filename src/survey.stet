@@ -205,6 +205,11 @@ pub fn Survey.record(edit self, fates: [Fate]) {
   }
 }
 
+// How many pairs of the grid's neighbors have had a third outcome between them.
+pub fn Survey.pairs_with_third(self) -> Int {
+  @stretches.sum(stretch => stretch.gaps(@grid).count(gap => gap.bracket.has_met_third))
+}
+
 fn add_to_chart(edit chart: Chart, fates: [Fate]) {
   claim chart.outcomes() == (old chart).outcomes() + fates.map(fate => fate.outcome)
 

@@ -23,5 +23,5 @@ diff - sums <<END
 3275339706 356567 particles/outline.csv
 1251118050 104327880 particles/paths.csv
 3478708851 2280433 particles/shadow.svg
-3412150813 706 particles/summary.txt
+3924513901 813 particles/summary.txt
 END

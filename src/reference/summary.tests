@@ -63,9 +63,7 @@ fn conservation(survey: Survey) -> Text {
 }
 
 fn shadow(curves: [Curve]) -> Text {
-  if curves.is_empty() {
-    return "Shadow outline: none found on this grid.\n"
-  }
+  if curves.is_empty() { return "Shadow outline: none found on this grid.\n" }
 
   points = curves.sum(curve => curve.distinct_points().size)
   var text = "Shadow outline: {points.with_noun("point", "points")} on {curves.size.with_noun("curve", "curves")}.\n"

@@ -52,7 +52,13 @@ pub fn each_neighbors(grid: Grid, visit: fn(Int, Int)) {
 
 fn side(paths: [Geodesic], path: Int) -> Side { Side { path, outcome: paths[path].fate.outcome } }
 
-fn Method.halve(self, hole: Hole, edit paths: List<Geodesic>, edit brackets: [Bracket], edit tried: [List<Int>]) {
+fn Method.halve(
+  self,
+  hole: Hole,
+  edit paths: List<Geodesic>,
+  edit brackets: [Bracket],
+  edit tried: [List<Int>],
+) {
   var halved = List<Int>(), middles = List<Launch>()
   for index, bracket in brackets {
     (inner, outer) = (paths[bracket.inner.path].launch, paths[bracket.outer.path].launch)
