@@ -44,6 +44,24 @@ pub spec fn edge_the_shadow(curves: [Curve], ledger: Ledger) -> Bool {
   }
 }
 
+pub spec fn have_no_repeats(curves: [Curve], grid: Grid) -> Bool {
+  every curve in curves {
+    every point in curve.points { not grid.is_repeat(point.middle.aim) }
+  }
+}
+
+spec fn Point.is_among(self, points: [Point]) -> Bool {
+  any other in points { identical(other, self) }
+}
+
+spec fn Point.is_on(self, curves: [Curve]) -> Bool {
+  any curve in curves { @is_among(curve.points) }
+}
+
+spec fn Curve.closes_exactly(self) -> Bool {
+  if @is_closed() { identical(@points.first(), @points.last()) }
+}
+
 fn is_on_outline(grid: Grid, bracket: Bracket) -> Bool {
   (inner, outer) = bracket.grid_paths
   bracket.inner.outcome is :captured and grid.view_of(inner) == grid.view_of(outer)
@@ -65,7 +83,7 @@ pub fn curves(grid: Grid, stretches: [Stretch], ledger: ProofOnly<Ledger>) -> Li
     stretch.starts_on(grid) and ledger.has_all(stretch.pairs)
   }
 
-  claim edge_the_shadow(result, ledger)
+  claim edge_the_shadow(result, ledger) and have_no_repeats(result, grid)
 
   var by_view = Map<Int, List<Point>>()
   for stretch in stretches {
@@ -101,8 +119,14 @@ fn join(
   take points: Map<Crossing, Point>,
   ledger: ProofOnly<Ledger>,
 ) -> List<Curve> {
-  proved require every _, point in points { point.edges_the_shadow(ledger) }
-  claim edge_the_shadow(result, ledger)
+  proved require every crossing, point in points {
+    point.crossing == crossing and point.edges_the_shadow(ledger)
+  }
+
+  claim edge_the_shadow(result, ledger) and have_no_repeats(result, grid)
+
+  // No other point is lost.
+  claim every _, point in old points { grid.is_repeat(point.middle.aim) or point.is_on(result) }
 
   // An open curve has to be walked from its first point, which is one that no other leads to.
   next = successors(grid, points)
@@ -110,8 +134,12 @@ fn join(
   starts = points.keys().sorted_by(crossing => led_to.has(crossing))
 
   var found = List<Curve>()
-  for start in starts {
-    invariant every _, point in points { point.edges_the_shadow(ledger) }
+  for done, start in starts {
+    invariant every passed in starts[..done] { not points.has(passed) }
+    invariant every crossing, point in points { identical((old points).get(crossing), some(point)) }
+    invariant every crossing, point in old points {
+      points.has(crossing) or grid.is_repeat(point.middle.aim) or point.is_on(found)
+    }
 
     if points.has(start) {
       curve = Curve { view, points: walk(start, next, edit points) }
@@ -124,8 +152,21 @@ fn join(
 
 // Each unbroken run of points that aren't repeats is a curve.
 fn Curve.without_repeats(self, grid: Grid) -> List<Curve> {
+  proved require @closes_exactly()
+  claim have_no_repeats(result, grid)
+  claim every curve in result {
+    every point in curve.points { point.is_among(@points) }
+  }
+
+  claim every point in @points { grid.is_repeat(point.middle.aim) or point.is_on(result) }
+
+  points = @opened(grid)
   var runs = List<Curve>(), run = List<Point>()
-  for point in @opened(grid) {
+  for done, point in points {
+    invariant every passed in points[..done] {
+      grid.is_repeat(passed.middle.aim) or passed.is_on(runs) or passed.is_among(run)
+    }
+
     if not grid.is_repeat(point.middle.aim) {
       run.push(point)
     } else if not run.is_empty() {
@@ -139,6 +180,10 @@ fn Curve.without_repeats(self, grid: Grid) -> List<Curve> {
 
 // A closed curve that has a repeat is opened there, so that no run is broken where it began.
 fn Curve.opened(self, grid: Grid) -> List<Point> {
+  proved require @closes_exactly()
+  claim every point in result { point.is_among(@points) }
+  claim every point in @points { point.is_among(result) }
+
   if @is_closed() and @points.find_where(point => grid.is_repeat(point.middle.aim)) is some(cut) {
     return @points[cut + 1..] + @points[1..cut + 1]
   }
@@ -170,6 +215,8 @@ fn walk(
   }
 
   claim every crossing, point in unused { identical((old unused).get(crossing), some(point)) }
+  claim every crossing, point in old unused { unused.has(crossing) or point.is_among(result) }
+  claim not unused.has(start)
 
   var curve = List<Point>(), at = start
   while unused.swap_remove(at) is some(point) {

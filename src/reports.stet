@@ -88,6 +88,7 @@ type Late = boundary | picture | outline | orbits
 
 fn save_late(report: Late, survey: Survey, curves: [Curve], folder: Path) {
   proved require outline.edge_the_shadow(curves, survey.ledger)
+  proved require outline.have_no_repeats(curves, survey.grid)
 
   match report {
     :boundary => io.save_with("{folder}/boundary.csv", add => tables.write_boundary(survey, add))

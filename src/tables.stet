@@ -4,7 +4,7 @@ import ./fate { Fate }
 import ./grid { Grid }
 import ./kerr { Hole }
 import ./launch { Batch, Launch, Source }
-import ./outline { Curve, edge_the_shadow }
+import ./outline { Curve, edge_the_shadow, have_no_repeats }
 import ./sheet { Sheet }
 import ./stretch { Gap }
 import ./survey { Survey }
@@ -159,7 +159,7 @@ pub fn write_boundary(survey: Survey, add: fn([u8]) fails io.Error) {
 }
 
 pub fn write_outline(survey: Survey, curves: [Curve], add: fn([u8]) fails io.Error) {
-  proved require edge_the_shadow(curves, survey.ledger)
+  proved require edge_the_shadow(curves, survey.ledger) and have_no_repeats(curves, survey.grid)
 
   add("radius,inclination,speed,curve,x,y,alpha,beta,gap,outer\n")
   var sheet = Sheet()
