@@ -11,6 +11,9 @@ pub fn Total.paths(self) -> Int { @on_grid + @repeats + @refining }
 // The paths of the grid that share a row of orbits.csv.
 pub data OrbitClass { view: Int, outcome: Outcome, orbits: Int }
 
+// What the census was told of one of the grid's paths.
+pub spec data Entry { outcome: Outcome, is_repeat: Bool }
+
 pub type Census {
   totals: [Total; Outcome.all.size] = [Total {}; Outcome.all.size],
   pub readonly retried: Int = 0,
@@ -20,22 +23,35 @@ pub type Census {
     carter: 0.0,
   },
   class_sizes: Map<OrbitClass, Int> = Map(),
+  pub readonly entries: ProofOnly<List<Entry>> = proof_only([]),
 }
+  // Each is counted exactly once, under its outcome or as a repeat.
+  claim every outcome: Outcome {
+    @totals[Int(outcome)].on_grid
+      == @entries.count(entry => entry.outcome == outcome and not entry.is_repeat)
+  }
+  claim @totals.sum(total => total.repeats) == @entries.count(entry => entry.is_repeat)
 
 pub fn Census.new() -> Census { Census {} }
 
 // The fates are all from one view.
 pub fn Census.add_grid(edit self, grid: Grid, first_path: Int, fates: [Fate]) {
+  proved require first_path == @entries.size
+  claim (old @entries).is_prefix_of(@entries) and @entries.size == first_path + fates.size
+  claim every path in first_path..@entries.size {
+    @entries[path]
+      == Entry { outcome: fates[path - first_path].outcome, is_repeat: grid.repeats_at(path) }
+  }
+
   view = grid.view_of(first_path)
 
   // Neighbors are usually in the same class, so the map is only updated where that changes.
   var class = OrbitClass { view, outcome: :captured, orbits: 0 }, count = 0
   for offset, fate in fates {
     @add(fate)
-    if grid.repeats_at(first_path + offset) {
-      @totals[Int(fate.outcome)].repeats += 1
-      continue
-    }
+    is_repeat = grid.repeats_at(first_path + offset)
+    @count(fate.outcome, is_repeat)
+    if is_repeat { continue }
 
     next = OrbitClass { view, outcome: fate.outcome, orbits: fate.whole_orbits() }
     if next != class {
@@ -44,10 +60,15 @@ pub fn Census.add_grid(edit self, grid: Grid, first_path: Int, fates: [Fate]) {
     }
 
     count += 1
-    @totals[Int(fate.outcome)].on_grid += 1
   }
 
   @add_to_class(class, count)
+}
+
+fn Census.count(edit self, outcome: Outcome, is_repeat: Bool) {
+  edit total = @totals[Int(outcome)]
+  if is_repeat { total.repeats += 1 } else { total.on_grid += 1 }
+  @entries = proof_only(@entries + [Entry { outcome, is_repeat }])
 }
 
 fn Census.add_to_class(edit self, class: OrbitClass, count: Int) {
@@ -55,6 +76,8 @@ fn Census.add_to_class(edit self, class: OrbitClass, count: Int) {
 }
 
 pub fn Census.add_refining(edit self, fates: [Fate]) {
+  claim @entries == old @entries
+
   for fate in fates {
     @totals[Int(fate.outcome)].refining += 1
     @add(fate)
@@ -70,9 +93,17 @@ fn Census.add(edit self, fate: Fate) {
   }
 }
 
-pub fn Census.total(self, outcome: Outcome) -> Total { @totals[Int(outcome)] }
+pub fn Census.total(self, outcome: Outcome) -> Total {
+  claim result.on_grid == @entries.count(entry => entry.outcome == outcome and not entry.is_repeat)
 
-pub fn Census.repeats(self) -> Int { @totals.sum(total => total.repeats) }
+  @totals[Int(outcome)]
+}
+
+pub fn Census.repeats(self) -> Int {
+  claim result == @entries.count(entry => entry.is_repeat)
+
+  @totals.sum(total => total.repeats)
+}
 
 // In order of view, outcome and orbits.
 pub fn Census.orbit_counts(self) -> List<(OrbitClass, Int)> {

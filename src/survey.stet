@@ -1,6 +1,6 @@
 // Decides which paths to follow: those of the grid, and then more along the boundaries between
 // their outcomes. It hands them out in batches, and keeps what the reports need of their fates.
-import ./census { Census }
+import ./census { Census, Entry }
 import ./chart { Chart, Look }
 import ./fate { Fate }
 import ./flight { Limits }
@@ -66,6 +66,12 @@ pub type Survey {
 
   claim @chart.outcomes() == @ledger.outcomes.first_items(@grid.size)
   claim @stretches.is_empty() or @recorded >= @grid.size
+
+  // The census has counted each of the grid's recorded paths once.
+  claim @census.entries.size == min(@recorded, @grid.size)
+  claim every path, entry in @census.entries {
+    entry.outcome == @ledger.outcomes[path] and entry.is_repeat == @grid.repeats_at(path)
+  }
 
   // Each side of each point of the boundary is a path that was followed, with its own launch and
   // outcome.
@@ -183,11 +189,18 @@ pub fn Survey.record(edit self, fates: [Fate]) {
 
   batch = @awaited.pop_front() else panic("only a batch that's out has fates")
   if fates.size != batch.size { panic("a batch has a fate for each launch") }
+  prove every index in 0..@awaited.size { @awaited[index] == (old @awaited)[index + 1] }
 
   if batch.turn is some(turn) {
     @census.add_refining(fates)
     proof {
       turns_go_round(turn, @stretches.size)
+
+      // No other batch that's out belongs to this stretch.
+      prove every other in @awaited {
+        if other.turn is some(later) { later % @stretches.size != turn % @stretches.size }
+      }
+
       before = @stretches[turn % @stretches.size].pairs
       halving_keeps_to_the_ledger(@ledger, Halving { before, first_path: @recorded, outcomes })
     }
@@ -217,8 +230,19 @@ fn add_to_chart(edit chart: Chart, fates: [Fate]) {
 }
 
 fn add_to_census(edit census: Census, grid: Grid, first_path: Int, fates: [Fate]) {
+  proved require first_path == census.entries.size
+  claim (old census.entries).is_prefix_of(census.entries)
+    and census.entries.size == first_path + fates.size
+  claim every path in first_path..census.entries.size {
+    census.entries[path]
+      == Entry { outcome: fates[path - first_path].outcome, is_repeat: grid.repeats_at(path) }
+  }
+
   var start = 0
   while start < fates.size {
+    invariant 0 <= start <= fates.size
+    invariant census.entries.size == first_path + start
+
     view = grid.view_of(first_path + start)
     end = min(fates.size, (view + 1) * grid.view_size() - first_path)
     census.add_grid(grid, first_path + start, fates[start..end])
