@@ -31,10 +31,23 @@ pub spec fn Ledger.has(self, sample: Sample) -> Bool {
 }
 
 // The paths on either side of a point of the boundary.
-pub spec data Pair { inner: Sample, outer: Sample }
+pub spec data Pair {
+  inner: Sample,
+  outer: Sample,
+  neighbors: (Outcome, Outcome),  // Of the inner and outer paths that it started with.
+  met: List<Outcome> = [],        // Of every path that has refined it.
+}
+
+pub spec fn Pair.has_met_third(self) -> Bool {
+  @met.any(outcome => outcome != @neighbors.0 and outcome != @neighbors.1)
+}
 
 pub spec fn Ledger.pair(self, bracket: Bracket) -> Pair {
-  Pair { inner: @sample(bracket.inner), outer: @sample(bracket.outer) }
+  Pair {
+    inner: @sample(bracket.inner),
+    outer: @sample(bracket.outer),
+    neighbors: (bracket.inner.outcome, bracket.outer.outcome),
+  }
 }
 
 spec fn Ledger.sample(self, side: Side) -> Sample {
@@ -58,10 +71,11 @@ pub spec fn Pair.middle(self) -> Launch? {
 }
 
 pub spec fn Pair.narrowed(self, middle: Sample) -> Pair {
+  met = @met + [middle.outcome]
   if middle.outcome == @inner.outcome {
-    Pair { ..self, inner: middle }
+    Pair { ..self, inner: middle, met }
   } else {
-    Pair { ..self, outer: middle }
+    Pair { ..self, outer: middle, met }
   }
 }
 

@@ -17,8 +17,11 @@ pub data Gap { bracket: Bracket, inner: Launch, outer: Launch }
 // The best estimate of where the boundary is.
 pub fn Gap.middle(self) -> Launch { @inner.halfway_to(@outer) }
 
-pub spec fn Gap.pair(self) -> Pair {
-  Pair { inner: Sample.of(@bracket.inner, @inner), outer: Sample.of(@bracket.outer, @outer) }
+pub spec fn Gap.stands_for(self, pair: Pair) -> Bool {
+  identical(pair.inner, Sample.of(@bracket.inner, @inner))
+    and identical(pair.outer, Sample.of(@bracket.outer, @outer))
+    and @bracket.has_met_third == pair.has_met_third()
+    and (@bracket.has_met_third or pair.neighbors == (pair.inner.outcome, pair.outer.outcome))
 }
 
 // A gap, with its launches in an array so that replacing one takes no branch.
@@ -30,14 +33,20 @@ inline fn Ends.gap(self) -> Gap {
 
 // Returns none if no float lies between the two.
 inline fn Ends.middle(self) -> Launch? {
-  claim identical(result, @gap().pair().middle())
+  claim every pair: Pair {
+    if @gap().stands_for(pair) { identical(result, pair.middle()) }
+  }
 
   middle = @launches[0].halfway_to(@launches[1])
   if middle == @launches[0] or middle == @launches[1] { none } else { middle }
 }
 
 inline fn Ends.narrow(edit self, side: Side, launch: Launch) {
-  claim identical(@gap().pair(), (old self).gap().pair().narrowed(Sample.of(side, launch)))
+  claim every pair: Pair {
+    if (old self).gap().stands_for(pair) {
+      @gap().stands_for(pair.narrowed(Sample.of(side, launch)))
+    }
+  }
 
   is_outer = @bracket.narrow(side)
   @launches[Int(is_outer)] = launch
@@ -58,6 +67,8 @@ pub type Stretch {
   claim every index, bracket in @seams.brackets {
     @first_pairs[index].inner.is_at(bracket.inner)
       and @first_pairs[index].outer.is_at(bracket.outer)
+      and @first_pairs[index].neighbors == (bracket.inner.outcome, bracket.outer.outcome)
+      and @first_pairs[index].met.is_empty()
   }
   claim identical(pairs_before(0, @halvings, @pairs), @first_pairs)
   claim @outcomes.items == outcomes_of(@halvings)
@@ -102,7 +113,7 @@ pub fn Stretch.first_brackets(self) -> List<Bracket> { @seams.unpack() }
 
 spec fn stand_for(all_ends: [Ends], pairs: [Pair]) -> Bool {
   all_ends.size == pairs.size
-    and every index, ends in all_ends { identical(ends.gap().pair(), pairs[index]) }
+    and every index, ends in all_ends { ends.gap().stands_for(pairs[index]) }
 }
 
 // Goes through the halvings so far.
@@ -143,10 +154,7 @@ inline fn Stretch.replay_halving(self, edit all_ends: [Ends], round: Size, start
   for index in 0..all_ends.size {
     invariant count == middles_of(halving.before[..index]).size
     invariant every at, ends in all_ends {
-      identical(
-        ends.gap().pair(),
-        if at < index { halving.pair_after(at) } else { halving.before[at] },
-      )
+      ends.gap().stands_for(if at < index { halving.pair_after(at) } else { halving.before[at] })
     }
 
     proof middles_are_in_order(halving.before, index)
@@ -163,7 +171,7 @@ inline fn Stretch.replay_halving(self, edit all_ends: [Ends], round: Size, start
 pub fn Stretch.gaps(self, grid: Grid) -> List<Gap> {
   proved require @starts_on(grid)
   claim result.size == @pairs.size
-  claim every index, gap in result { identical(gap.pair(), @pairs[index]) }
+  claim every index, gap in result { gap.stands_for(@pairs[index]) }
 
   @replay(grid).map(ends => ends.gap())
 }

@@ -220,6 +220,8 @@ pub fn Survey.record(edit self, fates: [Fate]) {
 
 // How many pairs of the grid's neighbors have had a third outcome between them.
 pub fn Survey.pairs_with_third(self) -> Int {
+  claim result == @stretches.sum(stretch => stretch.pairs.count(pair => pair.has_met_third()))
+
   @stretches.sum(stretch => stretch.gaps(@grid).count(gap => gap.bracket.has_met_third))
 }
 
