@@ -31,6 +31,7 @@ pub type Fate {
   pub readonly constants: Constants,
   pub readonly turns: F64,
   pub readonly last_u: F64,
+  pub readonly is_heading_out: Bool,
   pub readonly drift: Drift,
   pub readonly steps: Int,
   pub readonly retries: u8,
@@ -82,6 +83,7 @@ pub fn judge(flight: Flight, limits: Limits, retries: u8) -> Verdict {
     identical(fate.constants, flight.course.constants)
       and identical(fate.turns, flight.progress.state.swept / tau)
       and identical(fate.last_u, u)
+      and fate.is_heading_out == (flight.progress.state.u_rate < 0.0)
       and identical(fate.drift, flight.progress.drift)
       and (fate.steps, fate.retries) == (flight.progress.steps, retries)
   }
@@ -96,6 +98,7 @@ pub fn judge(flight: Flight, limits: Limits, retries: u8) -> Verdict {
     constants: flight.course.constants,
     turns: flight.progress.state.swept / tau,
     last_u: flight.progress.state.u,
+    is_heading_out: flight.progress.state.u_rate < 0.0,
     drift: flight.progress.drift,
     steps: flight.progress.steps,
     retries,

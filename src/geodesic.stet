@@ -71,15 +71,27 @@ pub proof fn fate_keeps_the_rules(path: Geodesic, fate: Fate) {
   spec constants = path.launch.start(path.hole).0
   claim if fate.outcome is :escaped { constants.energy >= constants.rest_mass }
 
-  // And a reliable path that has that energy is escaped if it ends a million times as far out as it
-  // began, outside the horizon. The only others are barely unbound, and 1e10 masses out.
+  // A reliable path that has that energy, and ends outside the horizon, is escaped in just two
+  // cases. It's a million times as far out as it began, or it's barely unbound and is heading out
+  // beyond 1e10 masses times the square of its angular momentum's scale.
   spec is_far = fate.last_u <= path.hole.mass / path.launch.source.radius / 1e6
-  claim if fate.outcome is not :unreliable and fate.last_u < path.hole.horizon_u {
-    if constants.energy >= constants.rest_mass and is_far { fate.outcome is :escaped }
-  }
+  spec per_momentum =
+    1.0 / (1.0 + path.launch.start(path.hole).1.bearing_rate.length_squared()).sqrt()
+  spec is_early = constants.energy - constants.rest_mass <= 1e-10
+    and fate.is_heading_out
+    and fate.last_u <= 1e-10 * (per_momentum * per_momentum)
+  claim (fate.outcome is :escaped)
+    == (fate.outcome is not :unreliable
+      and not fate.last_u >= path.hole.horizon_u
+      and constants.energy >= constants.rest_mass
+      and (is_far or is_early))
 
+  // So nothing escapes early while it's falling in, or within 1e10 masses.
   claim if fate.outcome is :escaped {
-    is_far or (constants.energy - constants.rest_mass <= 1e-10 and fate.last_u <= 1e-10)
+    is_far
+      or (constants.energy - constants.rest_mass <= 1e-10
+        and fate.is_heading_out
+        and fate.last_u <= 1e-10)
   }
 
   square_is_small(path.attempt(fate.retries).course.per_momentum)

@@ -304,6 +304,25 @@ test "the warning counts neighbors that are repeats, and comes last" with scenar
   expect_summary("--spin 0 --radius 8 --speed 0.1:0.9:2 --resolution 5", summary)
 }
 
+test "a barely unbound particle is captured on its way in, and escapes on its way out"
+    with scenarios {
+  summary = """
+    Mass 1, spin 0, horizon at radius 2
+
+    outcome          grid  refining  most orbits
+    captured            1         0            0  reached the horizon
+    escaped             1         0            0  left for infinity
+    unfinished          0         0            -  ran out of steps, fate unknown
+    unreliable          0         0            -  drifted in every attempt
+
+    Tolerance: 1e-8. Paths retried with smaller steps: 0.
+    Worst drift on a reliable path: energy 1.1e-16, angular momentum 0, Carter 0.
+    Shadow outline: 1 point on 1 curve.
+    The outline runs off the side of the grid.
+    """
+  expect_summary("--spin 0 --radius 2e14 --speed 1e-7 -x 0:180:2 -y 0 --refine 0", summary)
+}
+
 test "a run that can't save all of its reports leaves no summary" with scenarios {
   with_tool(() => {
     write_file("o/summary.txt", "from an earlier run")
