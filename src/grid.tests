@@ -50,6 +50,13 @@ test "a fitted field is the whole sky, or has nothing captured on its border" (s
   }
 }
 
+test "a direction is a repeat once it's over 1e-9 degrees past straight outward" {
+  grid = Grid(Hole(0.0), one_view(Source { radius: 2.5, inclination: 90.0, speed: 1.0 }, 3))
+  (x, y) = each((-1.0, 0.0), (0.6, -0.8))
+  (angle, is_repeat) = each((180.0 + 0.9e-9, false), (180.0 + 1.1e-9, true))
+  expect grid.is_repeat(Aim { x: x * angle, y: y * angle }) == is_repeat
+}
+
 test "neighbors are the launches that are one notch apart on just one axis" {
   grid = Grid(Hole(0.5), five_axes)
   var expected = List<(Int, Int)>()
