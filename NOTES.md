@@ -1,9 +1,7 @@
 # Notes
 
 ## Open questions
-- **What is an orbit?** The spec doesn't say. Here it's 360 degrees of angle swept around the hole, in whichever plane the path moves. Counting turns of the azimuth alone would be undefined for a path over a pole.
-- **Is a bound particle ever reported as orbiting?** No. It's `unfinished`, like any other path that runs out of steps, since no finite run shows that an orbit is stable.
-- **Should drift be measured against a particle's binding energy?** It's measured against its whole energy. So a particle that's bound by less than the tolerance can drift loose with no retry. It's never `escaped`, but it's `unfinished` with too few orbits and a `last_radius` that may be infinite, as with `--spin 0 --radius 1e12 --speed 1e-6 -x 0.001 -y 0`. The stricter measure would mark most such paths `unreliable`.
+None.
 
 ## Rules that must always hold
 1. Each path's outcome and whole orbit count match a plain integrator's, whichever paths ran beside it.
@@ -17,8 +15,11 @@
 9. Whenever refining meets a third outcome, the summary tells me.
 
 ## Other rules
+- An orbit is 360 degrees of angle swept around the hole, in whichever plane the path moves.
+- A bound particle that runs out of steps is `unfinished`, like any other path.
+- The integrators don't fuse multiplies with adds, since printed digits would change.
 - A particle at exactly the escape speed is unbound. So is one whose kinetic energy falls short by under 2 parts in 1e15, which is only rounding.
-- A path has escaped once it's unbound and a million times as far out as it started. Its turns are counted up to there. A particle with under 1e-10 of its energy to spare may escape sooner, once it's heading out beyond 1e10 masses with a few millionths of a turn left to make.
+- A path has escaped once it's unbound and a million times as far out as it started. Its turns are counted up to there. A particle with under 1e-10 of its energy to spare may escape sooner, once it's heading out beyond 1e10 masses times J² (below), with a few millionths of a turn left to make.
 - Turns are measured in ingoing Kerr coordinates, since in Boyer-Lindquist ones a captured path winds forever at the horizon.
 - An orbit count is the whole part of the computed turns, even if those are within rounding of a whole number. An unfinished or unreliable path's count is only up to where it stopped.
 - Energy drift is the relative error in the energy that Carter's observer measures, as the radial velocity implies it. Drift in angular momentum is relative to J, and in Carter's constant to J², where J² is the starting angular momentum's total square plus (mass × launch energy)².

@@ -43,6 +43,8 @@ A path is `captured`, `escaped`, `unfinished` (it ran out of steps) or `unreliab
 
 Refining follows one edge between two neighbors. If any of its paths there has an outcome that neither neighbor has, another edge is missing from the reports. The summary then ends with the number of such pairs, on any axis and repeats included, and suggests a finer grid.
 
+Drift is relative to a particle's whole energy, and not to its binding energy. So a particle that's bound by a smaller share of its energy than `--tolerance` can drift loose with no retry. It's never `escaped`, but it may be `unfinished` with too few orbits and an infinite `last_radius`, as with `--spin 0 --radius 1e12 --speed 1e-6 -x 0.001 -y 0`. At the default tolerance, that can affect orbits that reach beyond about 1e8 masses. A smaller tolerance helps, as far as rounding allows.
+
 ## What's proved, and what's tested
 The numbers are those of the rules in NOTES.md.
 
@@ -50,14 +52,18 @@ The numbers are those of the rules in NOTES.md.
 1. **The lanes match the plain integrator.** With either one, each row is made from the fate that the plain integrator gives that launch, to the last bit, whichever paths ran beside it. Loading a lane sets every term that its step depends on, and changes no other lane. A lane's step is the plain one, and a path that has ended is judged before it takes another. (`crew.work`, `lanes.follow`, `plain.fate_is_plain`, and `Bank`'s methods)
 2. **Drift is retried or marked.** Drift is measured at every step, and an attempt forgets none of it. A path is unreliable exactly when its last attempt's drift is beyond the tolerance, or isn't a number, and it has then had every retry. A retry's first step is at most about half as long as the last attempt's, and its allowance for error is at most about a 32nd. That last part is proved for the first 20 retries, a tolerance of at least 1e-20 and an angular momentum of up to 1e20. (`fate_keeps_the_rules`, `judge`, `Flight.advance`, `retry_is_more_careful`)
 3. **Running out of steps isn't capture.** A path is captured exactly when it has reached the horizon with its drift in tolerance, however many steps it took. It's only unfinished if it has used all of its steps. There's no outcome for a stable orbit. (`fate_keeps_the_rules`, `judge`)
-4. **Only an unbound path escapes.** A path whose energy at launch is below its rest mass is never escaped. Any other is escaped if it ends outside the horizon and a million times as far out as it began, with its drift in tolerance. The only paths that escape sooner are barely unbound, and are heading out beyond 1e10 masses. (the same two)
+4. **Only an unbound path escapes.** A path whose energy at launch is below its rest mass is never escaped. Any other is escaped exactly when it ends outside the horizon with its drift in tolerance, and is either a million times as far out as it began, or is barely unbound and heading out beyond 1e10 masses times the square of its angular momentum's scale, which is at least 1. So none escapes early while it's falling in. (the same two)
 5. **The outline lies between a captured path and another.** Each of its points is halfway, to within rounding, between the launches of a path that was recorded as captured and one that wasn't. The arithmetic of that is proved for coordinates of up to 1e50. The two sides of any boundary point have different outcomes, and each has its own path's number, launch and recorded outcome. (`outline.curves`, `Survey`, `Stretch.gaps`, `Launch.halfway_to`)
 6. **No path goes missing.** A survey that completes has handed out each path of the grid once, in order, and has recorded every path that it handed out. The lanes return each batch once. Each path gets a row that starts with its number, and each row is given out for saving once, in order. Saving a batch adds its rows to paths.csv, and adds just those that were retried, unfinished or unreliable to errors.csv. (`Survey`, `lanes.follow`, `tables.path_rows`, `Agenda`, `PathWriters.add`)
+7. **Each path of the grid is counted once.** The count for each outcome is the number of the grid's paths that had it and aren't repeats, and the count of repeats is the number of the rest. (`Survey`, `Census`)
+8. **The outline has no repeats.** No point that's given to outline.csv or the picture is a repeat, and joining a view's points into curves loses no other. Gathering those points from the boundary is only tested. (`outline.curves`, `outline.join`)
+9. **No third outcome is forgotten.** The count for the warning is the number of the boundary's pairs where any refining path had an outcome that neither neighbor has. Printing it is only tested. (`Survey.pairs_with_third`, `Stretch.gaps`)
 
 ### Where the proofs stop
-- They're about runs that finish, so they don't rule out a panic or a stall. They take it that `Flight.advance`, `Bank.flight` and `Grid.launch` return, which they do unless a count overflows or an index is wrong.
+- They're about runs that finish, so they don't rule out a panic or a stall. They take it that `Flight.advance`, `Bank.flight`, `Grid.launch` and `Grid.repeats_at` return, which they do unless a count overflows or an index is wrong.
 - They start from the hole, the limits and the grid's numbered launches, and not from the command line.
 - Both integrators start a path with the same code. Its energy, the equations and the measure of drift are proved to be the same in both, and not to be right.
+- They use the code's own test of whether a direction is a repeat.
 - No one claim follows a batch from the survey to a core and back. The fates are proved to be the batch's, and the survey's account is proved for the outcomes that it's given.
 - Of the reports' text, they only cover the number at the start of a path's row and the newline at its end.
 
@@ -70,8 +76,9 @@ The program panics, before it replaces any report, if a batch comes back with th
 - The equations and the measure of drift. The tests use exact results: Bardeen's shadow, the circular orbits of light, and Einstein's bending.
 - The lanes and the cores always finish, and the built program's vector instructions give the plain integrator's reports.
 - A retry's later steps are shorter too, and the first step halves in all 255 retries.
-- Laying out the grid, finding every pair of neighbors that differ, and joining the outline's points in order, with none left out.
-- Recording each fate against its own path, adding up the counts and writing the reports. Every report is compared, to the byte, with that of a plain version of the whole survey, and is the same on any number of cores. test/rules.sh checks the outcomes, the outline and the error report in the written files, with none of the program's code.
+- Laying out the grid, deciding which directions are repeats and finding every pair of neighbors that differ.
+- Gathering all of the outline's points, putting them in order, and breaking a curve only at its repeats.
+- Recording each fate against its own path, adding up the other counts and writing the reports. Every report is compared, to the byte, with that of a plain version of the whole survey, and is the same on any number of cores. test/rules.sh checks the outcomes, the outline and the error report in the written files, with none of the program's code.
 
 To check it all, run `stet prove --thorough` and `stet test --thorough --scripts`. Without `--thorough`, the scripts get an unoptimized build, on which test/unchanged.sh takes many minutes.
 
