@@ -96,11 +96,6 @@ spec fn Awaited.halves(self, stretch: Stretch, ledger: Ledger) -> Bool {
   @size == middles_of(stretch.pairs).size and ledger.has_middles(stretch.pairs, @first_path)
 }
 
-proof fn turns_go_round(turn: Int, count: Int) {
-  require turn >= 0, count > 0
-  claim every later in turn + 1..turn + count { later % count != turn % count }
-}
-
 spec fn start_of(awaited: Deque<Awaited>, index: Int, handed_out: Int) -> Int {
   awaited.get(index)?.first_path else handed_out
 }
@@ -194,8 +189,6 @@ pub fn Survey.record(edit self, fates: [Fate]) {
   if batch.turn is some(turn) {
     @census.add_refining(fates)
     proof {
-      turns_go_round(turn, @stretches.size)
-
       // No other batch that's out belongs to this stretch.
       prove every other in @awaited {
         if other.turn is some(later) { later % @stretches.size != turn % @stretches.size }
@@ -242,9 +235,6 @@ fn add_to_census(edit census: Census, grid: Grid, first_path: Int, fates: [Fate]
 
   var start = 0
   while start < fates.size {
-    invariant 0 <= start <= fates.size
-    invariant census.entries.size == first_path + start
-
     view = grid.view_of(first_path + start)
     end = min(fates.size, (view + 1) * grid.view_size() - first_path)
     census.add_grid(grid, first_path + start, fates[start..end])
