@@ -11,21 +11,34 @@ table depth(outcome: Outcome) -> Int {
   :escaped    => 0
 }
 
+pub fn is_inside(one: Outcome, other: Outcome) -> Bool { depth(one) > depth(other) }
+
+fn inner_first(one: Side, other: Side) -> (Side, Side) {
+  if is_inside(one.outcome, other.outcome) { (one, other) } else { (other, one) }
+}
+
 pub type Bracket {
   pub readonly inner: Side,
   pub readonly outer: Side,
-  pub readonly grid_paths: (Int, Int),  // The inner and outer paths that it started with.
+  pub readonly grid_paths: (Int, Int),  // The inner and outer neighbors that it lies between.
+  pub readonly is_half: Bool = false,
 
-  // Some halving has had an outcome that neither of those has.
-  pub readonly has_met_third: Bool = false,
+  // Its inner side started at one of those neighbors, which was captured.
+  pub readonly keeps_captured_neighbor: Bool,
+
+  // It's a half, and has met an outcome that neither of its starting ends had.
+  pub readonly has_missed_edge: Bool = false,
 }
   claim @inner.outcome != @outer.outcome
+  claim if @keeps_captured_neighbor { @inner.outcome is :captured }
 
 // It's just as `between` made it.
 pub fn Bracket.is_fresh(self) -> Bool {
-  depth(@inner.outcome) > depth(@outer.outcome)
+  is_inside(@inner.outcome, @outer.outcome)
     and @grid_paths == (@inner.path, @outer.path)
-    and not @has_met_third
+    and @keeps_captured_neighbor == (@inner.outcome is :captured)
+    and not @is_half
+    and not @has_missed_edge
 }
 
 // `outcomes` are by path number.
@@ -44,13 +57,32 @@ pub fn Bracket.between(one: Side, other: Side) -> Bracket? {
   }
 
   if one.outcome == other.outcome { return none }
-  (inner, outer) = if depth(one.outcome) > depth(other.outcome) {
-    (one, other)
-  } else {
-    (other, one)
+  (inner, outer) = inner_first(one, other)
+  Bracket {
+    inner,
+    outer,
+    grid_paths: (inner.path, outer.path),
+    keeps_captured_neighbor: inner.outcome is :captured,
   }
+}
 
-  Bracket { inner, outer, grid_paths: (inner.path, outer.path) }
+// A pair of neighbors splits at its first third outcome, and a half never splits again.
+pub inline fn Bracket.splits_at(self, middle: Side) -> Bool {
+  (not @is_half) & (middle.outcome != @inner.outcome) & (middle.outcome != @outer.outcome)
+}
+
+// The half from one of its sides to the path that it splits at.
+pub fn Bracket.half(self, kept: Side, middle: Side) -> Bracket {
+  require kept.outcome != middle.outcome
+
+  (inner, outer) = inner_first(kept, middle)
+  Bracket {
+    inner,
+    outer,
+    grid_paths: @grid_paths,
+    is_half: true,
+    keeps_captured_neighbor: kept.outcome is :captured,
+  }
 }
 
 // Replaces one side with the path that's halfway between them. A third outcome goes on the outer
@@ -62,7 +94,7 @@ pub inline fn Bracket.narrow(edit self, middle: Side) -> ignorable Bool {
   claim (@inner, @outer) == if result { (old @inner, middle) } else { (middle, old @outer) }
 
   is_outer = middle.outcome != @inner.outcome
-  @has_met_third |= is_outer & (middle.outcome != @outer.outcome)
+  @has_missed_edge |= is_outer & (middle.outcome != @outer.outcome)
   if is_outer { @outer = middle } else { @inner = middle }
   is_outer
 }

@@ -1,6 +1,6 @@
 // The plain account of a survey that its claims refer to, in which every path is remembered. None
 // of it is compiled.
-import ./boundary { Bracket, Side }
+import ./boundary { Bracket, Side, is_inside }
 import ./fate { Outcome }
 import ./grid { Grid }
 import ./launch { Aim, Launch, Source }
@@ -34,19 +34,24 @@ pub spec fn Ledger.has(self, sample: Sample) -> Bool {
 pub spec data Pair {
   inner: Sample,
   outer: Sample,
-  neighbors: (Outcome, Outcome),  // Of the inner and outer paths that it started with.
-  met: List<Outcome> = [],        // Of every path that has refined it.
+  neighbors: (Int, Int),  // The paths of the grid that it lies between.
+  is_half: Bool = false,
+  first_outcomes: (Outcome, Outcome),  // Of the inner and outer paths that it started with.
+  met: List<Outcome> = [],             // Of every path that has narrowed it.
 }
 
-pub spec fn Pair.has_met_third(self) -> Bool {
-  @met.any(outcome => outcome != @neighbors.0 and outcome != @neighbors.1)
+pub spec fn Pair.is_third(self, outcome: Outcome) -> Bool {
+  outcome != @first_outcomes.0 and outcome != @first_outcomes.1
 }
+
+pub spec fn Pair.has_missed_edge(self) -> Bool { @met.any(outcome => @is_third(outcome)) }
 
 pub spec fn Ledger.pair(self, bracket: Bracket) -> Pair {
   Pair {
     inner: @sample(bracket.inner),
     outer: @sample(bracket.outer),
-    neighbors: (bracket.inner.outcome, bracket.outer.outcome),
+    neighbors: (bracket.inner.path, bracket.outer.path),
+    first_outcomes: (bracket.inner.outcome, bracket.outer.outcome),
   }
 }
 
@@ -79,6 +84,26 @@ pub spec fn Pair.narrowed(self, middle: Sample) -> Pair {
   }
 }
 
+pub spec fn Pair.half(self, kept: Sample, middle: Sample) -> Pair {
+  (inner, outer) = if is_inside(kept.outcome, middle.outcome) {
+    (kept, middle)
+  } else {
+    (middle, kept)
+  }
+
+  first_outcomes = (inner.outcome, outer.outcome)
+  Pair { inner, outer, neighbors: @neighbors, is_half: true, first_outcomes }
+}
+
+// What takes its place once its middle has been followed.
+pub spec fn Pair.refined(self, middle: Sample) -> [Pair] {
+  if @is_third(middle.outcome) and not @is_half {
+    [@half(@inner, middle), @half(@outer, middle)]
+  } else {
+    [@narrowed(middle)]
+  }
+}
+
 pub spec fn middles_of(pairs: [Pair]) -> [Launch] {
   pairs.flat_map(pair => if pair.middle() is some(launch) { [launch] } else { [] })
 }
@@ -88,18 +113,24 @@ pub spec data Halving { before: List<Pair>, first_path: Int, outcomes: List<Outc
 
 pub spec fn Halving.is_whole(self) -> Bool { @outcomes.size == middles_of(@before).size }
 
-pub spec fn Halving.pair_after(self, index: Int) -> Pair {
+pub spec fn Halving.pairs_from(self, index: Int) -> [Pair] {
   require 0 <= index < @before.size
 
   (pair, offset) = (@before[index], middles_of(@before[..index]).size)
-  launch = pair.middle() else return pair
-  outcome = @outcomes.get(offset) else return pair
-  pair.narrowed(Sample { path: @first_path + offset, launch, outcome })
+  launch = pair.middle() else return [pair]
+  outcome = @outcomes.get(offset) else return [pair]
+  pair.refined(Sample { path: @first_path + offset, launch, outcome })
 }
 
-pub spec fn Halving.after(self) -> [Pair] {
-  range_list(0, @before.size).map(index => @pair_after(index))
+// What the first `count` pairs become.
+pub spec fn Halving.after_first(self, count: Int) -> [Pair] {
+  require 0 <= count <= @before.size
+  decreases count
+
+  if count == 0 { [] } else { @after_first(count - 1) + @pairs_from(count - 1) }
 }
+
+pub spec fn Halving.after(self) -> [Pair] { @after_first(@before.size) }
 
 pub proof fn middles_are_in_order(pairs: [Pair], index: Int) {
   require 0 <= index < pairs.size
@@ -131,7 +162,5 @@ pub proof fn halving_keeps_to_the_ledger(ledger: Ledger, halving: Halving) {
   spec later = Ledger { ..ledger, outcomes: ledger.outcomes + halving.outcomes }
   claim later.has_all(halving.after())
 
-  prove every index in 0..halving.before.size {
-    later.has(halving.pair_after(index).inner) and later.has(halving.pair_after(index).outer)
-  }
+  prove every index in 0..halving.before.size { later.has_all(halving.pairs_from(index)) }
 }

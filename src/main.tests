@@ -110,6 +110,16 @@ test "the paths that refine a boundary are listed after the grid's" with scenari
   })
 }
 
+test "a pair that splits at its last halving still gets a row for each half" with scenarios {
+  with_tool(() => {
+    survey_with("--spin 0 --radius 10 --speed 0.25:0.5:2 -x 90 -y 0 --refine 1 --max-steps 500")
+    expect report("boundary.csv").lines()[1..] == [
+      "10,90,0.3125,90,0,captured,unfinished,0,2",
+      "10,90,0.4375,90,0,unfinished,escaped,2,1",
+    ]
+  })
+}
+
 test "the outline goes once around the shadow, and says how sure each point is" with scenarios {
   with_tool(() => {
     survey_with("--spin 0 --radius 6 -x -80:80:3 -y -80:80:3 --refine 3")
@@ -248,43 +258,41 @@ test "a field that's given has no repeats" with scenarios {
   expect_summary("--spin 0 --radius 2.5 -x -180:180:65 -y -180:180:65", summary)
 }
 
-test "the summary warns of an edge that refining passed over" with scenarios {
+test "refining follows both edges of a band of orbits" with scenarios {
   summary = """
     Mass 1, spin 0, horizon at radius 2
 
     outcome          grid  refining  most orbits
     captured            1         2           14  reached the horizon
     escaped             1         1            0  left for infinity
-    unfinished          0        13           61  ran out of steps, fate unknown
+    unfinished          0        25           61  ran out of steps, fate unknown
     unreliable          0         0            -  drifted in every attempt
 
     Tolerance: 1e-8. Paths retried with smaller steps: 0.
     Worst drift on a reliable path: energy 8.2e-11, angular momentum 8.7e-09, Carter 6.3e-41.
     Shadow outline: none found on this grid.
-    Pairs of neighbors with a third outcome between them: 1. Edges are missing there, so try a finer grid.
     """
   expect_summary("--spin 0 --radius 8 --speed 0.1:0.9:2 -x 90 -y 0", summary)
 }
 
-test "a shadow that only refining meets gets a warning, and no outline" with scenarios {
+test "a shadow that only refining meets has both edges followed, and no outline" with scenarios {
   summary = """
     Mass 1, spin 0.9, horizon at radius 1.43589
 
     outcome          grid  refining  most orbits
-    captured            0         7            2  reached the horizon
-    escaped             1         0            0  left for infinity
+    captured            0        16            4  reached the horizon
+    escaped             1         6            5  left for infinity
     unfinished          1         9           59  ran out of steps, fate unknown
     unreliable          0         0            -  drifted in every attempt
 
     Tolerance: 1e-8. Paths retried with smaller steps: 0.
     Worst drift on a reliable path: energy 2.6e-10, angular momentum 9.5e-09, Carter 7e-41.
     Shadow outline: none found on this grid.
-    Pairs of neighbors with a third outcome between them: 1. Edges are missing there, so try a finer grid.
     """
   expect_summary("--spin 0.9 --radius 10 --speed 0.445 -x -90:90:2 -y 0", summary)
 }
 
-test "the warning counts neighbors that are repeats, and comes last" with scenarios {
+test "neighbors that are repeats split too" with scenarios {
   set_time_limit(120s)
   summary = """
     Mass 1, spin 0, horizon at radius 2
@@ -292,14 +300,13 @@ test "the warning counts neighbors that are repeats, and comes last" with scenar
     outcome          grid  refining  most orbits
     captured           14       320           14  reached the horizon
     escaped            12        60            2  left for infinity
-    unfinished          0        68           61  ran out of steps, fate unknown
+    unfinished          0       164           61  ran out of steps, fate unknown
     unreliable          0         0            -  drifted in every attempt
 
-    Tolerance: 1e-8. Paths retried with smaller steps: 26.
-    Worst drift on a reliable path: energy 9.9e-11, angular momentum 8.7e-09, Carter 8.3e-09.
+    Tolerance: 1e-8. Paths retried with smaller steps: 50.
+    Worst drift on a reliable path: energy 9.9e-11, angular momentum 8.7e-09, Carter 8.4e-09.
     Shadow outline: 4 points on 1 curve.
     Repeated directions left out of the grid's counts: 24.
-    Pairs of neighbors with a third outcome between them: 8. Edges are missing there, so try a finer grid.
     """
   expect_summary("--spin 0 --radius 8 --speed 0.1:0.9:2 --resolution 5", summary)
 }
@@ -455,7 +462,18 @@ test "a whole sky's reports are the plain version's, however near its edge the s
   expect_plain_reports(hole, plan, Method { limits, halvings })
 }
 
-test "between two neighbors on any axis, the summary warns just if there's a third outcome" (
+// How often the outcome changes along a survey whose paths differ on only one axis.
+fn edges_on_line() -> Int {
+  axes = ["radius", "inclination", "speed", "x", "y"].map(axis => numbers("paths.csv", axis))
+  outcomes = column("paths.csv", "outcome")
+  paths =
+    List.filled_by(outcomes.size, path => path).sorted_by(path => axes.sum(axis => axis[path]))
+  var in_order = paths.map(path => outcomes[path])
+  in_order.dedup()
+  in_order.size - 1
+}
+
+test "between two neighbors on any axis, every edge that's met has a row, or the summary warns" (
   seed: u64,
 ) with scenarios {
   var rng = random.new(seed)
@@ -470,7 +488,9 @@ test "between two neighbors on any axis, the summary warns just if there's a thi
   with_tool(() => {
     survey_with("--spin 0.9 {neighbors} {limits}")
     has_third = Set.of(column("paths.csv", "outcome")).size > 2
-    expect report("summary.txt").contains("a third outcome between them: 1.") == has_third
+    rows = column("boundary.csv", "inner").size
+    expect rows == 1 + Int(has_third)
+    expect report("summary.txt").contains("two edges between them: 1.") == (edges_on_line() > rows)
   })
 }
 

@@ -64,7 +64,7 @@ spec fn Curve.closes_exactly(self) -> Bool {
 
 fn is_on_outline(grid: Grid, bracket: Bracket) -> Bool {
   (inner, outer) = bracket.grid_paths
-  bracket.inner.outcome is :captured and grid.view_of(inner) == grid.view_of(outer)
+  bracket.keeps_captured_neighbor and grid.view_of(inner) == grid.view_of(outer)
 }
 
 fn Point.new(gap: Gap) -> Point {

@@ -20,8 +20,14 @@ pub fn Gap.middle(self) -> Launch { @inner.halfway_to(@outer) }
 pub spec fn Gap.stands_for(self, pair: Pair) -> Bool {
   identical(pair.inner, Sample.of(@bracket.inner, @inner))
     and identical(pair.outer, Sample.of(@bracket.outer, @outer))
-    and @bracket.has_met_third == pair.has_met_third()
-    and (@bracket.has_met_third or pair.neighbors == (pair.inner.outcome, pair.outer.outcome))
+    and @bracket.grid_paths == pair.neighbors
+    and @bracket.is_half == pair.is_half
+    and @bracket.has_missed_edge == pair.has_missed_edge()
+    and if @bracket.has_missed_edge {
+      pair.is_half
+    } else {
+      pair.first_outcomes == (pair.inner.outcome, pair.outer.outcome)
+    }
 }
 
 // A gap, with its launches in an array so that replacing one takes no branch.
@@ -42,6 +48,7 @@ inline fn Ends.middle(self) -> Launch? {
 }
 
 inline fn Ends.narrow(edit self, side: Side, launch: Launch) {
+  proved require not @bracket.splits_at(side)
   claim every pair: Pair {
     if (old self).gap().stands_for(pair) {
       @gap().stands_for(pair.narrowed(Sample.of(side, launch)))
@@ -50,6 +57,18 @@ inline fn Ends.narrow(edit self, side: Side, launch: Launch) {
 
   is_outer = @bracket.narrow(side)
   @launches[Int(is_outer)] = launch
+}
+
+// The halves on either side of a path that has a third outcome.
+fn Ends.split(self, side: Side, launch: Launch) -> (Ends, Ends) {
+  Gap { bracket, inner, outer } = @gap()
+  (@half(bracket.inner, inner, side, launch), @half(bracket.outer, outer, side, launch))
+}
+
+fn Ends.half(self, kept: Side, kept_launch: Launch, side: Side, launch: Launch) -> Ends {
+  bracket = @bracket.half(kept, side)
+  launches = if bracket.inner == kept { [kept_launch, launch] } else { [launch, kept_launch] }
+  Ends { bracket, launches }
 }
 
 pub type Stretch {
@@ -67,7 +86,9 @@ pub type Stretch {
   claim every index, bracket in @seams.brackets {
     @first_pairs[index].inner.is_at(bracket.inner)
       and @first_pairs[index].outer.is_at(bracket.outer)
-      and @first_pairs[index].neighbors == (bracket.inner.outcome, bracket.outer.outcome)
+      and @first_pairs[index].neighbors == (bracket.inner.path, bracket.outer.path)
+      and not @first_pairs[index].is_half
+      and @first_pairs[index].first_outcomes == (bracket.inner.outcome, bracket.outer.outcome)
       and @first_pairs[index].met.is_empty()
   }
   claim identical(pairs_before(0, @halvings, @pairs), @first_pairs)
@@ -140,7 +161,12 @@ fn Stretch.replay(self, grid: Grid) -> List<Ends> {
 }
 
 // `start` is where the halving's outcomes begin. Returns how many it has.
-inline fn Stretch.replay_halving(self, edit all_ends: [Ends], round: Size, start: Size) -> Size {
+inline fn Stretch.replay_halving(
+  self,
+  edit all_ends: List<Ends>,
+  round: Size,
+  start: Size,
+) -> Size {
   spec halving = @halvings[round]
   proved require round < @halvings.size
     and start == outcomes_of(@halvings[..round]).size
@@ -150,24 +176,32 @@ inline fn Stretch.replay_halving(self, edit all_ends: [Ends], round: Size, start
   prove @outcomes.items
     == outcomes_of(@halvings[..round]) + halving.outcomes + outcomes_of(@halvings[round + 1..])
   first_path = @first_paths[round]
-  var count: Size = 0
-  for index in 0..all_ends.size {
+  var count: Size = 0, splits: Size = 0
+  size = all_ends.size
+  for index in 0..size {
     invariant count == middles_of(halving.before[..index]).size
-    invariant every at, ends in all_ends {
-      ends.gap().stands_for(if at < index { halving.pair_after(at) } else { halving.before[at] })
-    }
+    invariant all_ends.size == size + splits
+    invariant stand_for(all_ends, halving.after_first(index) + halving.before[index..])
 
     proof middles_are_in_order(halving.before, index)
-    edit ends = all_ends[index]
+    edit ends = all_ends[index + splits]
     middle = ends.middle() else continue
-    ends.narrow(Side { path: first_path + count, outcome: @outcomes.at(start + count) }, middle)
+    side = Side { path: first_path + count, outcome: @outcomes.at(start + count) }
     count += 1
+    if ends.bracket.splits_at(side) {
+      (first, second) = ends.split(side, middle)
+      ends = first
+      splits += 1
+      all_ends.insert(index + splits, second)
+    } else {
+      ends.narrow(side, middle)
+    }
   }
 
   count
 }
 
-// The brackets as they are now.
+// The brackets as they are now. Two halves take the place of one that has split.
 pub fn Stretch.gaps(self, grid: Grid) -> List<Gap> {
   proved require @starts_on(grid)
   claim result.size == @pairs.size

@@ -78,8 +78,8 @@ fn repeats(survey: Survey) -> Text {
 }
 
 fn missing_edges(survey: Survey) -> Text {
-  count = survey.pairs_with_third()
+  count = survey.neighbors_with_missed_edges().size
   if count == 0 { return "" }
-  "Pairs of neighbors with a third outcome between them: {count.with_commas()}. "
+  "Pairs of neighbors with more than two edges between them: {count.with_commas()}. "
     + "Edges are missing there, so try a finer grid.\n"
 }

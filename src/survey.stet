@@ -8,7 +8,7 @@ import ./grid { Grid }
 import ./kerr { Hole }
 import ./launch { Batch, Launch }
 import ./ledger { Halving, Ledger, halving_keeps_to_the_ledger, middles_of }
-import ./stretch { Stretch }
+import ./stretch { Gap, Stretch }
 import ./boundary { Bracket }
 
 pub type Integrator = lanes | plain
@@ -211,11 +211,22 @@ pub fn Survey.record(edit self, fates: [Fate]) {
   }
 }
 
-// How many pairs of the grid's neighbors have had a third outcome between them.
-pub fn Survey.pairs_with_third(self) -> Int {
-  claim result == @stretches.sum(stretch => stretch.pairs.count(pair => pair.has_met_third()))
+// The pairs of the grid's neighbors that have an edge between them that refining didn't follow.
+pub fn Survey.neighbors_with_missed_edges(self) -> Set<(Int, Int)> {
+  claim every neighbors: (Int, Int) {
+    result.has(neighbors) == any stretch in @stretches {
+      any pair in stretch.pairs { pair.neighbors == neighbors and pair.has_missed_edge() }
+    }
+  }
 
-  @stretches.sum(stretch => stretch.gaps(@grid).count(gap => gap.bracket.has_met_third))
+  var found = Set<(Int, Int)>()
+  for stretch in @stretches {
+    for Gap { bracket, .. } in stretch.gaps(@grid) {
+      if bracket.has_missed_edge { found.add(bracket.grid_paths) }
+    }
+  }
+
+  found
 }
 
 fn add_to_chart(edit chart: Chart, fates: [Fate]) {

@@ -1,8 +1,8 @@
 import random
 import ./grid { Plan, Span }
 import ./plain
+import ./reference/survey as plain_survey
 import ./samples { any_hole, any_launch, equatorial, one_view, surveyed }
-import ./stretch { Gap }
 
 fn Survey.gaps(self) -> List<Gap> { @stretches.flat_map(stretch => stretch.gaps(@grid)) }
 
@@ -51,6 +51,10 @@ test "paths that run out of steps near the edge stay out of the shadow, and the 
   expect survey.gaps()[0].middle().aim.x < 45.0
 }
 
+fn distance(one: Launch, other: Launch) -> F64 {
+  (one.aim.x - other.aim.x).hypot(one.aim.y - other.aim.y)
+}
+
 type FewSteps = Int where 1 <= it <= 200
 
 test "each side of a bracket is a path that really has that outcome" (
@@ -59,11 +63,20 @@ test "each side of a bracket is a path that really has that outcome" (
 ) {
   var rng = random.new(seed)
   hole = any_hole(edit rng)
-  grid = Grid(hole, one_view(any_launch(edit rng, hole).source, 3))
+  plan = one_view(any_launch(edit rng, hole).source, 3)
+  grid = Grid(hole, plan)
   limits = Limits { max_steps }
   (survey, paths) = surveyed(hole, grid, Method { limits, halvings: 3 })
   expect paths[..9].map(path => path.launch) == grid.launches(0, grid.size)
-  expect paths.size == 9 + 3 * survey.gaps().size
+
+  // Every bracket has been halved three times, even if it split on the way.
+  for Gap { bracket, inner, outer } in survey.gaps() {
+    whole = distance(grid.launch(bracket.grid_paths.0), grid.launch(bracket.grid_paths.1))
+    expect distance(inner, outer).is_near(whole / 8.0, 1e-9)
+  }
+
+  expect paths.size
+    == plain_survey.Survey.run(hole, plan, plain_survey.Method { limits, halvings: 3 }).paths.size
   for Gap { bracket, inner, outer } in survey.gaps() {
     for (end, launch) in [(bracket.inner, inner), (bracket.outer, outer)] {
       expect paths[end.path].launch == launch

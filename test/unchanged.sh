@@ -17,11 +17,11 @@ diff - sums <<END
 4141650177 885563514 light/paths.csv
 201744149 10690207 light/shadow.svg
 904793799 556 light/summary.txt
-675442563 2012728 particles/boundary.csv
-1313681141 17629486 particles/errors.csv
+1661424676 2397609 particles/boundary.csv
+4041705905 24009276 particles/errors.csv
 3928026260 6996 particles/orbits.csv
 3275339706 356567 particles/outline.csv
-1251118050 104327880 particles/paths.csv
+3632022131 118583218 particles/paths.csv
 3478708851 2280433 particles/shadow.svg
-3924513901 813 particles/summary.txt
+3841094229 706 particles/summary.txt
 END

@@ -1,7 +1,6 @@
 // Joins the brackets around each view's captured paths into curves, by marching squares.
-import /src/boundary { Bracket }
 import /src/grid { Grid }
-import ./survey { Survey }
+import ./survey { Bracket, Survey }
 
 // A closed curve ends with its first point again.
 pub data Curve { view: Int, points: List<Bracket> }
@@ -16,7 +15,8 @@ pub fn curves(grid: Grid, brackets: [Bracket]) -> List<Curve> {
   var points = Map<Crossing, Bracket>()
   for bracket in brackets {
     (inner, outer) = bracket.grid_paths
-    if bracket.inner.outcome is :captured and grid.view_of(inner) == grid.view_of(outer) {
+    keeps_capture = bracket.kept.any(neighbor => neighbor.outcome is :captured)
+    if keeps_capture and grid.view_of(inner) == grid.view_of(outer) {
       points[(inner, outer)] = bracket
     }
   }

@@ -90,16 +90,9 @@ fn repeats(survey: Survey) -> Text {
 }
 
 fn missing_edges(survey: Survey) -> Text {
-  var count = 0
-  for index, bracket in survey.brackets {
-    (one, other) = bracket.grid_paths
-    neighbors = [survey.paths[one].fate.outcome, survey.paths[other].fate.outcome]
-    if survey.tried[index].any(path => not neighbors.has(survey.paths[path].fate.outcome)) {
-      count += 1
-    }
-  }
-
+  missed = survey.brackets.filter(bracket => bracket.tried.any(path => bracket.is_third(path)))
+  count = Set.of(missed.map(bracket => bracket.grid_paths)).size
   if count == 0 { return "" }
-  "Pairs of neighbors with a third outcome between them: {count.with_commas()}. "
+  "Pairs of neighbors with more than two edges between them: {count.with_commas()}. "
     + "Edges are missing there, so try a finer grid.\n"
 }

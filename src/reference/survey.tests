@@ -1,7 +1,6 @@
 // The modules in this folder are the plain version of the whole survey, which the tests compare
 // with the program's. It keeps every path in memory, and makes each report from that list.
-import /src/boundary { Bracket, Side }
-import /src/fate { Fate }
+import /src/fate { Fate, Outcome }
 import /src/flight { Limits }
 import /src/grid { Grid, Plan }
 import /src/kerr { Hole }
@@ -12,6 +11,51 @@ pub data Method { limits: Limits, halvings: u8 }
 
 pub data Geodesic { launch: Launch, fate: Fate }
 
+pub data Side { path: Int, outcome: Outcome }
+
+// A pair of neighbors, or one of its halves.
+pub data Bracket {
+  inner: Side,
+  outer: Side,
+  grid_paths: (Int, Int),
+  kept: List<Side>,   // The neighbors that it keeps. A half has only one.
+  starts: [Side; 2],  // The ends that it started with.
+  tried: List<Side> = [],
+}
+
+pub fn Bracket.is_third(self, path: Side) -> Bool {
+  @starts.all(start => start.outcome != path.outcome)
+}
+
+const from_the_inside: List<Outcome> = [:captured, :unfinished, :unreliable, :escaped]
+
+fn Bracket.new(one: Side, other: Side) -> Bracket {
+  innermost =
+    from_the_inside.first_where(outcome => outcome == one.outcome or outcome == other.outcome)
+  (inner, outer) = if innermost == one.outcome { (one, other) } else { (other, one) }
+  Bracket {
+    inner,
+    outer,
+    grid_paths: (inner.path, outer.path),
+    kept: [inner, outer],
+    starts: [inner, outer],
+  }
+}
+
+fn Bracket.refined(self, middle: Side) -> List<Bracket> {
+  if @kept is [inner_neighbor, outer_neighbor] and @is_third(middle) {
+    return [
+      Bracket { ..Bracket(@inner, middle), grid_paths: @grid_paths, kept: [inner_neighbor] },
+      Bracket { ..Bracket(middle, @outer), grid_paths: @grid_paths, kept: [outer_neighbor] },
+    ]
+  }
+
+  var next = copy self
+  next.tried.push(middle)
+  if middle.outcome == @inner.outcome { next.inner = middle } else { next.outer = middle }
+  [next]
+}
+
 pub type Survey {
   pub readonly hole: Hole,
   plan: Plan,
@@ -19,7 +63,6 @@ pub type Survey {
   pub readonly method: Method,
   pub readonly paths: List<Geodesic>,  // By number. The grid's come first, in its own order.
   pub readonly brackets: List<Bracket>,
-  pub readonly tried: List<List<Int>>,  // For each bracket, every path that refined it.
 }
 
 pub fn Survey.run(hole: Hole, plan: Plan, method: Method) -> Survey {
@@ -27,15 +70,14 @@ pub fn Survey.run(hole: Hole, plan: Plan, method: Method) -> Survey {
   var paths = method.follow(hole, grid.launches(0, grid.size))
   var brackets = List<Bracket>()
   each_neighbors(grid, (one, other) => {
-    if Bracket.between(side(paths, one), side(paths, other)) is some(bracket) {
-      brackets.push(bracket)
+    if paths[one].fate.outcome != paths[other].fate.outcome {
+      brackets.push(Bracket(side(paths, one), side(paths, other)))
     }
   })
 
-  var tried = brackets.map(_ => List<Int>())
-  for _ in 0..method.halvings { method.halve(hole, edit paths, edit brackets, edit tried) }
+  for _ in 0..method.halvings { brackets = method.halve(hole, edit paths, brackets) }
 
-  Survey { hole, plan, grid, method, paths, brackets, tried }
+  Survey { hole, plan, grid, method, paths, brackets }
 }
 
 // Visits each pair of launches that are next to each other along any one axis.
@@ -56,24 +98,21 @@ fn Method.halve(
   self,
   hole: Hole,
   edit paths: List<Geodesic>,
-  edit brackets: [Bracket],
-  edit tried: [List<Int>],
-) {
-  var halved = List<Int>(), middles = List<Launch>()
-  for index, bracket in brackets {
+  brackets: [Bracket],
+) -> List<Bracket> {
+  var halved = List<Bracket>()
+  for bracket in brackets {
     (inner, outer) = (paths[bracket.inner.path].launch, paths[bracket.outer.path].launch)
     middle = inner.halfway_to(outer)
-    if middle == inner or middle == outer { continue }  // No float lies between them.
-    halved.push(index)
-    middles.push(middle)
+    if middle == inner or middle == outer {
+      halved.push(bracket)  // No float lies between them.
+    } else {
+      paths.append(@follow(hole, [middle]))
+      halved.append(bracket.refined(side(paths, paths.size - 1)))
+    }
   }
 
-  first = paths.size
-  paths.append(@follow(hole, middles))
-  for offset, index in halved {
-    brackets[index].narrow(side(paths, first + offset))
-    tried[index].push(first + offset)
-  }
+  halved
 }
 
 fn Method.follow(self, hole: Hole, launches: [Launch]) -> List<Geodesic> {

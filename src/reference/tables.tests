@@ -1,10 +1,9 @@
 // The survey's CSV files. README.md explains their columns.
 import csv
-import /src/boundary { Bracket }
 import /src/fate { Outcome }
 import /src/launch { Source }
 import ./outline { Curve }
-import ./survey { Survey }
+import ./survey { Bracket, Survey }
 
 fn table_of<Row: csv.Csv + Plain>(count: Size, row: fn(Int) -> Row) -> Text {
   var writer = csv.Writer.for_programs(',', line_ending: :lf)
