@@ -45,6 +45,12 @@ pub inline fn Hole.flattening(self, rest_mass: F64, energy: F64) -> F64 {
   @spin * @spin * (rest_mass * rest_mass - energy * energy)
 }
 
+// How strongly a bearing near the equator is pulled back to it.
+pub fn Hole.polar_stiffness(self, constants: Constants) -> F64 {
+  Constants { rest_mass, energy, angular_momentum, carter } = constants
+  carter + angular_momentum * angular_momentum + @flattening(rest_mass, energy)
+}
+
 // The radial equation is u_rate² = drive(u)² - delta(u) * inertia(u).
 pub data Radial { energy: F64, drive_slope: F64, mass_squared: F64, carter_k: F64 }
 

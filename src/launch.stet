@@ -59,14 +59,14 @@ inline fn Launch.velocity(self) -> Velocity {
 
 // `surplus` is the energy less the rest mass. For a slow particle those two round to about the same
 // number, so it can't be found by subtracting them.
-data Departure { constants: Constants, state: State, surplus: F64 }
+pub data Departure { constants: Constants, state: State, surplus: F64 }
 
 // A surplus that's within this share of the kinetic energy is only rounding, of the launch's own
 // numbers or here. That particle has exactly the escape speed.
 const tie_share = 2e-15
 
 // The path is scaled so that the hovering observer measures its energy as 1.
-inline fn Launch.departure(self, hole: Hole) -> Departure {
+pub inline fn Launch.departure(self, hole: Hole) -> Departure {
   u = hole.mass / @source.radius
   inclination = @source.inclination.to_radians()
   (sine, cosine) = (inclination.sin(), inclination.cos())
@@ -113,7 +113,7 @@ inline fn on_its_side(energy: F64, rest_mass: F64, surplus: F64) -> F64 {
   }
 }
 
-// The energy is below the rest mass just if the path is bound, however little they differ.
+// The energy is below the rest mass just if the path can't get away, however little they differ.
 pub inline fn Launch.start(self, hole: Hole) -> (Constants, State) {
   Departure { constants, state, .. } = @departure(hole)
   (constants, state)

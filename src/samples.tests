@@ -31,6 +31,17 @@ pub fn any_launch(edit rng: random.Rng, hole: Hole) -> Launch {
   Launch { source: Source { radius, inclination, speed }, aim: Aim { x, y } }
 }
 
+// A particle that's sent roughly sideways at roughly an orbit's speed, so it's often trapped.
+pub fn any_orbiter(edit rng: random.Rng) -> Launch {
+  radius = between(edit rng, 1.3, 4.0).exp()
+  inclination = often_special(edit rng, 0.0, 180.0)
+  speed = between(edit rng, 0.8, 1.45) / radius.sqrt()
+  (angle, around) =
+    (often_special(edit rng, 50.0, 130.0), often_special(edit rng, -90.0, 270.0).to_radians())
+  aim = Aim { x: angle * around.cos(), y: angle * around.sin() }
+  Launch { source: Source { radius, inclination, speed }, aim }
+}
+
 // A particle whose speed is `1 + excess` times Newton's escape speed. It's so far from a hole of
 // mass 1 that relativity changes that speed by less than a part in 1e14.
 pub fn any_far_particle(edit rng: random.Rng, excess: F64) -> Launch {

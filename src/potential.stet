@@ -1,0 +1,111 @@
+// Carter's radial potential, which says how near to the hole and how far from it a path can go.
+//
+// Here it's the square of the rate of u = 1/r, which is Carter's R(r) over r⁴. That's a quartic in
+// u, and no path goes where it's negative.
+import arrays
+import ./kerr { Hole, Radial }
+import ./launch { Departure, Launch }
+
+// The potential in powers of the distance from `origin`, lowest first.
+data Expansion { origin: F64, terms: [F64; 5] }
+
+fn Expansion.value(self, u: F64) -> F64 {
+  ([a, b, c, d, e], w) = (@terms, u - @origin)
+  a + w * (b + w * (c + w * (d + w * e)))
+}
+
+fn Expansion.slope(self, u: F64) -> F64 {
+  ([_, b, c, d, e], w) = (@terms, u - @origin)
+  b + w * (2.0 * c + w * (3.0 * d + w * (4.0 * e)))
+}
+
+// The same quartic, three times. Any one of them would lose half of its digits or more, for roots
+// that crowd around the origin of another.
+pub type Potential {
+  at_infinity: Expansion,  // For a particle that's only weakly bound.
+  at_launch: Expansion,    // For an orbit that's nearly circular.
+  at_one_mass: Expansion,  // For an orbit that grazes the horizon of an extreme hole.
+  horizon_u: F64,
+}
+
+pub fn Potential.new(hole: Hole, departure: Departure) -> Potential {
+  Departure { constants, state, surplus } = departure
+  radial = Radial(hole, constants)
+  spin_squared = hole.spin * hole.spin
+  (second, third, fourth) =
+    (-hole.polar_stiffness(constants), 2.0 * radial.carter_k, -spin_squared * constants.carter)
+
+  // `Radial.drive` has a small difference of large terms near an extreme hole, and this doesn't.
+  launch_value = state.u_rate * state.u_rate
+  launch_drive = (launch_value + hole.delta(state.u) * radial.inertia(state.u)).sqrt()
+  inner_drive = launch_drive + radial.drive_slope * (1.0 - state.u) * (1.0 + state.u)
+  known = [
+    (0.0, constants.energy, surplus * (constants.energy + constants.rest_mass)),
+    (state.u, launch_drive, launch_value),
+    (1.0, inner_drive, inner_drive * inner_drive - hole.delta(1.0) * radial.inertia(1.0)),
+  ]
+
+  [at_infinity, at_launch, at_one_mass] = arrays.map(known, ((u, drive, value)) => {
+    half_slope = (2.0 * radial.drive_slope * drive - radial.carter_k * hole.delta(u)) * u
+      + (1.0 - spin_squared * u) * radial.inertia(u)
+    half_bend = second + u * (3.0 * third + u * (6.0 * fourth))
+    Expansion {
+      origin: u,
+      terms: [value, 2.0 * half_slope, half_bend, third + 4.0 * fourth * u, fourth],
+    }
+  })
+
+  Potential { at_infinity, at_launch, at_one_mass, horizon_u: hole.horizon_u }
+}
+
+fn Potential.near(self, u: F64) -> Expansion {
+  launch_u = @at_launch.origin
+  if u < launch_u / 2.0 {
+    @at_infinity
+  } else if u <= (launch_u + 1.0) / 2.0 {
+    @at_launch
+  } else {
+    @at_one_mass
+  }
+}
+
+fn Potential.value(self, u: F64) -> F64 { @near(u).value(u) }
+
+// The last number from `low` to `high` that `is_before` some change, or else `low`.
+inline fn last_where(low: F64, high: F64, is_before: fn(F64) -> Bool) -> F64 {
+  var before = low, after = high
+  loop {
+    middle = (before + after) / 2.0
+    if not before < middle < after { return before }
+    if is_before(middle) { before = middle } else { after = middle }
+  }
+}
+
+// Rounding tilts the potential by less than this. A dip that it could explain isn't a barrier, so a
+// circular orbit is only trapped if it's stable.
+const rounding_slope = 1e-14
+
+// The u at which the potential is lowest between the launch and the horizon, if it's negative
+// there.
+fn Potential.barrier(self) -> F64? {
+  claim if result is some(u) { @at_launch.origin < u < @horizon_u and @value(u) < 0.0 }
+
+  // It isn't negative at either end, so a barrier can only be where it curves upward. If that's
+  // nowhere, `spread` isn't a number.
+  [_, _, second, third, fourth] = @at_infinity.terms
+  spread = 3.0 + (9.0 - 24.0 * (second / third) * (fourth / third)).sqrt()
+  low = max(@at_launch.origin, -2.0 * (second / third) / spread)
+  high = min(@horizon_u, spread / (12.0 * (fourth / third).abs()))
+  if not low < high { return none }
+
+  u = last_where(low, high, at => @near(at).slope(at) < 0.0)
+  doubt = rounding_slope * (u - @at_launch.origin) * (1.0 - u)
+  if @at_launch.origin < u < @horizon_u and @value(u) < -doubt.abs() { u } else { none }
+}
+
+// A trapped particle lacks the energy to get away, and has a barrier between it and the horizon.
+pub fn is_trapped(hole: Hole, launch: Launch) -> Bool {
+  departure = launch.departure(hole)
+  departure.constants.energy < departure.constants.rest_mass
+    and Potential(hole, departure).barrier() is not none
+}
