@@ -9,7 +9,7 @@ part bank_spec, bank_lemmas
 
 import vectors { Vec3 }
 import ./fate { ending }
-import ./flight { Course, Flight, Limits, Progress, Tolerance, horizon_margin }
+import ./flight { Course, Flight, Limits, Progress, horizon_margin }
 import ./kerr { Constants, Drift, Hole, Radial, State }
 import ./launch { Aim, Launch, Source }
 import ./row { Lane, LaneSet, Row, lane_count, only, sum_of_squares }
@@ -17,6 +17,14 @@ import ./stages { Change, Motion, Stage, Stages, slope_error_of, slope_of, stage
 
 // The terms of the radial equation, at one radius.
 data Terms { drive: Row = Row {}, inertia: Row = Row {}, delta: Row = Row {} }
+
+// This is a little under a turn, so no rounding can hide the step that completes an orbit.
+const nearly_a_turn = 6.283
+
+// No flight is bound until it has swept this angle.
+fn least_bound_sweep(limits: Limits) -> F64 {
+  if limits.bound is some(orbits) { F64(orbits) * nearly_a_turn } else { F64.infinity() }
+}
 
 pub type Bank {
   // Each flight's course.
@@ -28,6 +36,7 @@ pub type Bank {
   momentum: Row = Row {},
   per_momentum: Row = Row {},
   per_allowed_error: Row = Row {},
+  can_be_bound: Row = Row {},  // It's 1 or 0.
 
   // What follows from that, and would otherwise be worked out again in each step.
   drive_slope: Row = Row {},
@@ -65,6 +74,7 @@ pub type Bank {
   horizon_u: Row,
   deepest_u: Row,
   tolerance: Row,
+  least_bound_sweep: Row,
   max_steps: Int,
   clock: Int = 0,  // The steps that the bank has settled.
 
@@ -79,6 +89,7 @@ pub type Bank {
       and identical(@horizon_u.at[lane], @hole.horizon_u)
       and identical(@deepest_u.at[lane], @hole.horizon_u + 2.0 * horizon_margin)
       and identical(@tolerance.at[lane], @limits.tolerance)
+      and identical(@least_bound_sweep.at[lane], least_bound_sweep(@limits))
   }
 
 pub fn Bank.new(hole: Hole, limits: Limits) -> Bank {
@@ -89,6 +100,7 @@ pub fn Bank.new(hole: Hole, limits: Limits) -> Bank {
     horizon_u: Row.all(hole.horizon_u),
     deepest_u: Row.all(hole.horizon_u + 2.0 * horizon_margin),
     tolerance: Row.all(limits.tolerance),
+    least_bound_sweep: Row.all(least_bound_sweep(limits)),
     max_steps: limits.max_steps,
     hole: proof_only(hole),
     limits: proof_only(limits),
@@ -110,6 +122,7 @@ pub inline fn Bank.flight(self, hole: Hole, lane: Lane) -> Flight {
     momentum: @momentum.at[lane],
     per_momentum: @per_momentum.at[lane],
     per_allowed_error: @per_allowed_error.at[lane],
+    can_be_bound: @can_be_bound.at[lane] != 0.0,
   }
 
   progress = Progress {
@@ -155,6 +168,7 @@ inline fn Bank.store(edit self, lane: Lane, flight: Flight) {
   @momentum.at[lane] = course.momentum
   @per_momentum.at[lane] = course.per_momentum
   @per_allowed_error.at[lane] = course.per_allowed_error
+  @can_be_bound.at[lane] = if course.can_be_bound { 1.0 } else { 0.0 }
 
   radial = Radial(hole, course.constants)
   flattening = hole.flattening(rest_mass, energy)
@@ -188,13 +202,14 @@ inline fn Bank.store(edit self, lane: Lane, flight: Flight) {
 }
 
 // Loads each lane with the first attempt at a launch, all at once. Any spare lanes repeat the last.
-pub simd fn Bank.load_launches(edit self, hole: Hole, tolerance: Tolerance, launches: [Launch]) {
+pub simd fn Bank.load_launches(edit self, hole: Hole, limits: Limits, launches: [Launch]) {
   require not launches.is_empty()
   claim every lane in 0..min(lane_count, launches.size) {
-    @slot(lane).holds(Flight(hole, launches[lane], tolerance, 0))
+    @slot(lane).holds(Flight(hole, launches[lane], limits, 0))
   }
 
   var radius = Row {}, inclination = Row {}, speed = Row {}, x = Row {}, y = Row {}
+  var can_be_bound = [false; lane_count]
   for lane in 0..lane_count {
     invariant every done in 0..min(lane, launches.size) {
       Launch { source, aim } = launches[done]
@@ -203,6 +218,7 @@ pub simd fn Bank.load_launches(edit self, hole: Hole, tolerance: Tolerance, laun
         and identical(speed.at[done], source.speed)
         and identical(x.at[done], aim.x)
         and identical(y.at[done], aim.y)
+        and can_be_bound[done] == limits.can_bind(hole, launches[done])
     }
 
     Launch { source, aim } = launches[min(lane, launches.size - 1)]
@@ -210,11 +226,12 @@ pub simd fn Bank.load_launches(edit self, hole: Hole, tolerance: Tolerance, laun
     inclination.at[lane] = source.inclination
     speed.at[lane] = source.speed
     (x.at[lane], y.at[lane]) = (aim.x, aim.y)
+    can_be_bound[lane] = limits.can_bind(hole, Launch { source, aim })
   }
 
   for lane in 0..lane_count {
     invariant every done in 0..min(lane, launches.size) {
-      @slot(done).holds(Flight(hole, launches[done], tolerance, 0))
+      @slot(done).holds(Flight(hole, launches[done], limits, 0))
     }
 
     launch = Launch {
@@ -226,7 +243,7 @@ pub simd fn Bank.load_launches(edit self, hole: Hole, tolerance: Tolerance, laun
       aim: Aim { x: x.at[lane], y: y.at[lane] },
     }
 
-    @store(lane, Flight(hole, launch, tolerance, 0))
+    @store(lane, Flight.start(hole, launch, limits.tolerance, 0, can_be_bound[lane]))
   }
 }
 
@@ -502,6 +519,7 @@ inline fn Bank.ended(self) -> LaneSet {
       & (@carter_drift.at[lane] <= @tolerance.at[lane])
       & (@u.value.at[lane] < @horizon_u.at[lane])
       & (@u.value.at[lane] > @farthest_u.at[lane])
+      & ((@swept.at[lane] < @least_bound_sweep.at[lane]) | (@can_be_bound.at[lane] == 0.0))
       & (@started[lane] > too_early)
     going |= if goes_on { only(lane) } else { 0 }
   }

@@ -212,6 +212,7 @@ spec fn Slot.measured_drift(self) -> Drift {
 spec fn Slot.goes_on(self, hole: Hole, limits: Limits) -> Bool {
   @drift.is_within(limits.tolerance)
     and @derived.farthest_u < @state.u < hole.horizon_u
+    and (@state.swept < least_bound_sweep(limits) or not @course.can_be_bound)
     and @steps < limits.max_steps
 }
 

@@ -43,6 +43,7 @@ pub spec fn Bank.slot(self, lane: Lane) -> Slot {
       momentum: @momentum.at[lane],
       per_momentum: @per_momentum.at[lane],
       per_allowed_error: @per_allowed_error.at[lane],
+      can_be_bound: @can_be_bound.at[lane] != 0.0,
     },
     derived: Derived {
       drive_slope: @drive_slope.at[lane],

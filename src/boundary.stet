@@ -5,9 +5,10 @@ pub data Side { path: Int, outcome: Outcome }
 
 // Where two outcomes meet, the bracket follows the edge of the one that's further in.
 table depth(outcome: Outcome) -> Int {
-  :captured   => 3
-  :unfinished => 2
-  :unreliable => 1
+  :captured   => 4
+  :unfinished => 3
+  :unreliable => 2
+  :bound      => 1
   :escaped    => 0
 }
 

@@ -13,7 +13,7 @@ pub data Look { outcome: Outcome, shade: u8 where it <= max_shade }
 pub fn Look.of(fate: Fate) -> Look {
   shade = match fate.outcome {
     :captured | :escaped => (fate.turns * shades_per_turn).to_int_clamped(0, max_shade)
-    :unfinished | :unreliable => 0
+    :bound | :unfinished | :unreliable => 0
   }
 
   Look { outcome: fate.outcome, shade: u8(shade) }

@@ -7,7 +7,7 @@ import ./samples { any_plan }
 fn any_looks(edit rng: random.Rng, count: Size) -> List<Look> {
   var looks = List<Look>()
   while looks.size < count {
-    look = Look { outcome: Outcome.all[rng.below(4)], shade: u8(rng.below(2)) }
+    look = Look { outcome: Outcome.all[rng.below(Outcome.all.size)], shade: u8(rng.below(2)) }
     looks.grow_by([1, 1, 2, 7, 255, 256, 600][rng.below(7)], look)
   }
 

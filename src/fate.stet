@@ -6,8 +6,17 @@ import ./kerr { Constants, Drift }
 pub type Outcome =
   | captured
   | escaped
+  | bound       // It's trapped, and has made the orbits that were asked for.
   | unfinished  // It ran out of steps, so nothing is known about where it ends.
   | unreliable  // It drifted beyond the tolerance in every attempt.
+
+// It leaves a path's real fate in doubt.
+pub inline fn Outcome.is_doubtful(self) -> Bool { self is :unfinished | :unreliable }
+
+// The outcomes that the reports list.
+pub fn possible_outcomes(limits: Limits) -> List<Outcome> {
+  Outcome.all.filter(outcome => outcome is not :bound or limits.bound is not none)
+}
 
 // Returns how an attempt has ended, or none if it has to go on.
 pub inline fn ending(flight: Flight, limits: Limits) -> Outcome? {
@@ -18,6 +27,10 @@ pub inline fn ending(flight: Flight, limits: Limits) -> Outcome? {
     :captured
   } else if course.has_escaped(progress.state) {
     :escaped
+  } else if course.can_be_bound
+      and limits.bound is some(orbits)
+      and progress.state.swept / tau >= F64(orbits) {
+    :bound
   } else if progress.steps >= limits.max_steps {
     :unfinished
   } else {
@@ -36,7 +49,7 @@ pub type Fate {
   pub readonly steps: Int,
   pub readonly retries: u8,
 }
-  // A bound particle never escapes, however far out it goes.
+  // A particle without the energy to get away never escapes, however far out it goes.
   claim @outcome is not :escaped or @constants.energy >= @constants.rest_mass
 
 pub fn Fate.whole_orbits(self) -> Int {
@@ -70,6 +83,15 @@ pub fn judge(flight: Flight, limits: Limits, retries: u8) -> Verdict {
       and course.constants.energy >= course.constants.rest_mass
       and (u <= course.escape_u or is_early)
       and not u >= flight.hole.horizon_u)
+
+  // A trapped path is bound as soon as it has made its orbits, even on its last step.
+  claim ends_as(result, :bound)
+    == (not has_drifted
+      and not u >= flight.hole.horizon_u
+      and not ends_as(result, :escaped)
+      and course.can_be_bound
+      and limits.bound is some(orbits)
+      and flight.progress.state.swept / tau >= F64(orbits))
 
   // A path gets all of its steps, and no more.
   claim if flight.progress.steps < limits.max_steps {

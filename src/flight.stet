@@ -4,14 +4,21 @@
 // line. That's what lets the compiler turn a loop over many flights into vector code.
 import ./kerr { Constants, Drift, Hole, State }
 import ./launch { Launch }
+import ./potential { is_trapped }
 
 pub type Tolerance = F64 where 0.0 < it < 1.0, "has to be above 0 and below 1"
 pub type MaxSteps = Int where it >= 1, "has to be at least 1"
+pub type Orbits = Int where it >= 1, "has to be at least 1"
 
 pub data Limits {
   tolerance: Tolerance = 1e-8,   // The most that a conserved quantity may drift.
   max_steps: MaxSteps = 10_000,  // For each attempt, counting the steps that are rejected.
   retries: u8 = 3,
+  bound: Orbits? = none,  // A trapped particle stops once it has made this many.
+}
+
+pub inline fn Limits.can_bind(self, hole: Hole, launch: Launch) -> Bool {
+  @bound is not none and is_trapped(hole, launch)
 }
 
 // Errors add up along a path, so each step gets only this share of the tolerance.
@@ -37,6 +44,7 @@ pub data Course {
   momentum: F64,  // The scale of this path's angular momentum.
   per_momentum: F64,
   per_allowed_error: F64,
+  can_be_bound: Bool,
 }
 
 inline fn Course.is_unbound(self) -> Bool { @constants.energy >= @constants.rest_mass }
@@ -84,7 +92,18 @@ pub data Progress {
 pub data Flight { hole: Hole, course: Course, progress: Progress }
 
 // `retries` is how many attempts at this path have already failed.
-pub inline fn Flight.new(hole: Hole, launch: Launch, tolerance: Tolerance, retries: u8) -> Flight {
+pub inline fn Flight.new(hole: Hole, launch: Launch, limits: Limits, retries: u8) -> Flight {
+  Flight.start(hole, launch, limits.tolerance, retries, limits.can_bind(hole, launch))
+}
+
+// This is the part that can be vector code, which the search for a barrier can't.
+pub inline fn Flight.start(
+  hole: Hole,
+  launch: Launch,
+  tolerance: Tolerance,
+  retries: u8,
+  can_be_bound: Bool,
+) -> Flight {
   claim result.course.has_scale() and not result.course.per_momentum > 1.0
 
   // Each attempt gets all of its steps, and its drift is measured before the first.
@@ -103,6 +122,7 @@ pub inline fn Flight.new(hole: Hole, launch: Launch, tolerance: Tolerance, retri
     momentum,
     per_momentum: 1.0 / momentum,
     per_allowed_error: retry_tightening.powi(retries) / (tolerance * step_share),
+    can_be_bound,
   }
 
   drift = kerr.drift(hole, constants, state, course.per_momentum)
@@ -202,11 +222,11 @@ pub inline fn Flight.advance(self) -> Progress {
 
 // A retry starts from the same place, with a step that's half as long, and allows each step a 32nd
 // of the error. The prover needs these ranges to follow the rounding.
-pub proof fn retry_is_more_careful(hole: Hole, launch: Launch, tolerance: Tolerance, retries: u8) {
-  spec failed = Flight(hole, launch, tolerance, retries)
-  spec retry = Flight(hole, launch, tolerance, retries + 1)
+pub proof fn retry_is_more_careful(hole: Hole, launch: Launch, limits: Limits, retries: u8) {
+  spec failed = Flight(hole, launch, limits, retries)
+  spec retry = Flight(hole, launch, limits, retries + 1)
 
-  require retries < 20, tolerance >= 1e-20, failed.course.momentum <= 1e20
+  require retries < 20, limits.tolerance >= 1e-20, failed.course.momentum <= 1e20
 
   claim identical(retry.progress.state, failed.progress.state) and retry.progress.steps == 0
   claim 0.0 < retry.progress.step_size < 0.501 * failed.progress.step_size
@@ -215,7 +235,11 @@ pub proof fn retry_is_more_careful(hole: Hole, launch: Launch, tolerance: Tolera
   powers_go_on(retries)
   scale_has_no_sign(failed.progress.state)
   first_step_halves(failed.course.momentum, 0.5.powi(retries), 0.5.powi(retries + 1))
-  allowance_shrinks(tolerance, retry_tightening.powi(retries), retry_tightening.powi(retries + 1))
+  allowance_shrinks(
+    limits.tolerance,
+    retry_tightening.powi(retries),
+    retry_tightening.powi(retries + 1),
+  )
 }
 
 proof fn powers_go_on(count: u8) {

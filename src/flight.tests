@@ -5,8 +5,8 @@ import ./samples { any_hole, any_launch, equatorial }
 test "each of the 255 retries starts with half the step of the one before" {
   launch = equatorial(each(3.0, 1e6, 1e100), 5.0, 5.0)
   for retries in 0..255 {
-    failed = Flight(Hole(0.9), launch, 1e-8, u8(retries))
-    retry = Flight(Hole(0.9), launch, 1e-8, u8(retries + 1))
+    failed = Flight(Hole(0.9), launch, Limits {}, u8(retries))
+    retry = Flight(Hole(0.9), launch, Limits {}, u8(retries + 1))
     expect retry.progress.step_size > 0.0
     expect retry.progress.step_size == failed.progress.step_size / 2.0
     expect retry.course.per_allowed_error == failed.course.per_allowed_error * 32.0
@@ -27,8 +27,8 @@ test "anywhere on a path, a retry would reject at least as much, and take a step
   hole = any_hole(edit rng)
   launch = any_launch(edit rng, hole)
   limits = Limits { tolerance: 0.1.powi(digits), max_steps: 60 }
-  var failed = Flight(hole, launch, limits.tolerance, retries)
-  var retry = Flight(hole, launch, limits.tolerance, retries + 1)
+  var failed = Flight(hole, launch, limits, retries)
+  var retry = Flight(hole, launch, limits, retries + 1)
   while ending(failed, limits) is none {
     retry.progress = failed.progress
     (size, bold, careful) = (failed.next_step_size(), failed.advance(), retry.advance())

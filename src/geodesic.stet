@@ -8,7 +8,7 @@ import ./launch { Launch }
 pub spec data Geodesic { hole: Hole, launch: Launch, limits: Limits }
 
 pub spec fn Geodesic.attempt(self, retries: u8) -> Flight {
-  Flight(@hole, @launch, @limits.tolerance, retries)
+  Flight(@hole, @launch, @limits, retries)
 }
 
 // The flight and the count of retries after some moves, each of which is a step or a retry.

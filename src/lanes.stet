@@ -188,7 +188,7 @@ fn Lanes.start_next(edit self, edit team: Team, lane: Lane) {
   edit entry = @entries[@started - @collected]
   index = entry.fates.size
   if index % lane_count == 0 {
-    @next_up.load_launches(@hole, @limits.tolerance, entry.batch.launches[index..])
+    @next_up.load_launches(@hole, @limits, entry.batch.launches[index..])
   }
 
   spec path = Geodesic { hole: @hole, launch: entry.batch.launches[index], limits: @limits }
@@ -207,7 +207,7 @@ fn Lanes.retry(self, edit team: Team, lane: Lane) {
   edit job = team.jobs[lane]
   job.retries += 1
   launch = @entries[job.batch - @collected].batch.launches[job.index]
-  team.bank.load(lane, Flight(@hole, launch, @limits.tolerance, job.retries))
+  team.bank.load(lane, Flight(@hole, launch, @limits, job.retries))
 }
 
 // Follows the batches that `next` gives, and passes each to `finish` with its fates, in order.

@@ -1,6 +1,6 @@
 import random
-import ./fate { Outcome }
-import ./samples { any_hole, any_launch, equatorial }
+import ./fate { possible_outcomes }
+import ./samples { any_hole, any_launch, any_orbiter, equatorial }
 
 type PathCount = Int where 0 <= it <= 70
 type FewSteps = Int where 1 <= it <= 300
@@ -22,16 +22,26 @@ test "the lanes give exactly the plain integrator's fates" (
     == plain.follow_all(hole, launches, limits)
 }
 
+test "the lanes stop a bound path at the plain integrator's step" (seed: u64, max_steps: FewSteps) {
+  var rng = random.new(seed)
+  hole = any_hole(edit rng)
+  launches = List.filled_by(20, _ => any_orbiter(edit rng))
+  limits = Limits { tolerance: 0.1.powi(1 + rng.below(8)), max_steps, bound: 1 + rng.below(3) }
+  expect follow_all(hole, launches, limits, 1 + rng.below(20))
+    == plain.follow_all(hole, launches, limits)
+}
+
 test "paths of every outcome, and retries, share the lanes without affecting each other" {
   var rng = random.new(1)
   hole = Hole(1.0)
   var launches = List.filled_by(301, _ => any_launch(edit rng, hole))
   launches[100] = equatorial(20.0, -5.438)  // This one grazes the horizon, and drifts twice.
-  launches[200] = equatorial(20.0, -5.42)   // This one needs a second attempt.
-  limits = Limits { max_steps: 600, retries: 1 }
+  launches[200] = equatorial(20.0, -5.42)  // This one needs a second attempt.
+  launches.push(equatorial(20.0, -90.0, speed: 0.25))  // This one has too few steps to be bound.
+  limits = Limits { max_steps: 600, retries: 1, bound: each(none, some(30)) }
   fates = follow_all(hole, launches, limits, 20)
   expect fates == plain.follow_all(hole, launches, limits)
-  expect Outcome.all.all(outcome => fates.any(fate => fate.outcome == outcome))
+  expect possible_outcomes(limits).all(outcome => fates.any(fate => fate.outcome == outcome))
   expect fates.any(fate => fate.retries == 1 and fate.outcome is not :unreliable)
 }
 

@@ -23,7 +23,7 @@ spec fn Entry.has_true_fates(self, hole: Hole, limits: Limits) -> Bool {
 spec fn Entry.is_lined_up(self, next_up: Bank, hole: Hole, limits: Limits) -> Bool {
   first = @fates.size - @fates.size % lane_count
   first == @fates.size or every lane in 0..min(lane_count, @batch.launches.size - first) {
-    next_up.slot(lane).holds(Flight(hole, @batch.launches[first + lane], limits.tolerance, 0))
+    next_up.slot(lane).holds(Flight(hole, @batch.launches[first + lane], limits, 0))
   }
 }
 

@@ -2,7 +2,7 @@
 import cli
 import io
 import ./crew
-import ./flight { Limits, MaxSteps, Tolerance }
+import ./flight { Limits, MaxSteps, Orbits, Tolerance }
 import ./grid { Count, Field, Grid, Plan, Span }
 import ./kerr { Hole, Mass, Spin }
 import ./reports
@@ -25,6 +25,7 @@ data Options {
   tolerance: Tolerance = Limits {}.tolerance,  // the relative drift allowed in a conserved quantity
   max_steps: MaxSteps = Limits {}.max_steps,  // the steps allowed in one attempt at a path
   retries: u8 = Limits {}.retries,  // how many times to retry a path that drifts
+  bound: Orbits?,  // stop a trapped particle as bound once it has made N orbits
   // plain follows one path at a time, as a check on the SIMD lanes
   integrator: Integrator = :lanes,
 }
@@ -33,7 +34,7 @@ Options is cli.Cli {
   out as "-o --out FOLDER"
   radius as "--radius SPAN", inclination as "--inclination SPAN", speed as "--speed SPAN"
   x as "-x SPAN", y as "-y SPAN"
-  integrator as "--integrator"
+  bound as "--bound N", integrator as "--integrator"
 }
 
 fn Options.field(self, span: Span?) -> Field {
@@ -51,7 +52,7 @@ fn Options.plan(self) -> Plan {
 }
 
 fn Options.method(self) -> Method {
-  limits = Limits { tolerance: @tolerance, max_steps: @max_steps, retries: @retries }
+  limits = Limits { tolerance: @tolerance, max_steps: @max_steps, retries: @retries, bound: @bound }
   Method { limits, integrator: @integrator, halvings: @refine }
 }
 

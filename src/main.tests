@@ -4,7 +4,7 @@ import random
 import server/scenarios { check_concurrent, read_file, run_command, write_file }
 import ./reference/reports as reference { plain_reports }
 import ./launch { Source }
-import ./samples { any_hole, any_launch, any_plan, one_view }
+import ./samples { any_hole, any_launch, any_orbiter, any_plan, one_view }
 
 fn with_tool(scene: fn()) {
   scenarios.run(main, autostart: false, files: [("file", "")], scene)
@@ -173,11 +173,13 @@ test "the summary is printed and saved, and its counts are those of the paths" w
   })
 }
 
+fn expect_printed(arguments: Str, summary: Str) {
+  run = run_command("--out o {arguments}")
+  expect (run.exit_code, run.stdout) == (0, "{summary}\n")
+}
+
 fn expect_summary(arguments: Str, summary: Str) {
-  with_tool(() => {
-    run = run_command("--out o {arguments}")
-    expect (run.exit_code, run.stdout) == (0, "{summary}\n")
-  })
+  with_tool(() => expect_printed(arguments, summary))
 }
 
 test "a whole-sky survey finds one round shadow, and counts no repeats" with scenarios {
@@ -330,6 +332,167 @@ test "a barely unbound particle is captured on its way in, and escapes on its wa
   expect_summary("--spin 0 --radius 2e14 --speed 1e-7 -x 0:180:2 -y 0 --refine 0", summary)
 }
 
+test "both edges of a band of bound orbits are found" with scenarios {
+  summary = """
+    Mass 1, spin 0, horizon at radius 2
+
+    outcome          grid  refining  most orbits
+    captured            1         7            3  reached the horizon
+    escaped             1         6            0  left for infinity
+    bound               0        16            2  trapped between two radii
+    unfinished          0         0            -  ran out of steps, fate unknown
+    unreliable          0         0            -  drifted in every attempt
+
+    Tolerance: 1e-8. Paths retried with smaller steps: 0.
+    Worst drift on a reliable path: energy 6.8e-11, angular momentum 5.4e-10, Carter 3.9e-42.
+    Shadow outline: none found on this grid.
+    """
+  with_tool(() => {
+    expect_printed("--spin 0 --radius 10 --speed 0.1:0.9:2 -x 90 -y 0 --bound 2", summary)
+    expect column("boundary.csv", "inner") == ["captured", "bound"]
+    expect column("boundary.csv", "outer") == ["bound", "escaped"]
+    expect numbers("boundary.csv", "speed").map(speed => speed.to_fixed(7))
+      == ["0.3333313", "0.4472107"]
+    expect column("errors.csv", "path").is_empty()
+  })
+}
+
+test "the outline beside bound orbits is gold and undoubted" with scenarios {
+  summary = """
+    Mass 1, spin 0.9, horizon at radius 1.43589
+
+    outcome          grid  refining  most orbits
+    captured           71       170            6  reached the horizon
+    escaped             0         0            -  left for infinity
+    bound              10       182            3  trapped between two radii
+    unfinished          0         0            -  ran out of steps, fate unknown
+    unreliable          0         0            -  drifted in every attempt
+
+    Tolerance: 1e-8. Paths retried with smaller steps: 0.
+    Worst drift on a reliable path: energy 3.5e-10, angular momentum 3.6e-10, Carter 1.1e-09.
+    Shadow outline: 18 points on 1 curve.
+    Repeated directions left out of the grid's counts: 40.
+    """
+  with_tool(() => {
+    expect_printed("--spin 0.9 --radius 10 --speed 0.3 --resolution 11 --bound 3", summary)
+    expect column("outline.csv", "outer").all(outer => outer == "bound")
+    expect report("orbits.csv").ends_with("10,90,0.3,bound,3,10\n")
+    svg = report("shadow.svg")
+    expect svg.contains(">bound<") and svg.contains("stroke='gold'")
+    expect not svg.contains("stroke='white'")
+  })
+}
+
+test "prograde, polar and retrograde orbits are bound" with scenarios {
+  summary = """
+    Mass 2, spin 0.9, horizon at radius 2.87178
+
+    outcome          grid  refining  most orbits
+    captured            0         0            -  reached the horizon
+    escaped             0         0            -  left for infinity
+    bound               3         0            5  trapped between two radii
+    unfinished          0         0            -  ran out of steps, fate unknown
+    unreliable          0         0            -  drifted in every attempt
+
+    Tolerance: 1e-8. Paths retried with smaller steps: 0.
+    Worst drift on a reliable path: energy 8.4e-13, angular momentum 4.2e-10, Carter 1.4e-09.
+    Shadow outline: none found on this grid.
+    """
+  expect_summary(
+    "--mass 2 --spin 0.9 --radius 24 --inclination 60 --speed 0.34 -x -60:60:3 -y 70 --bound 5",
+    summary,
+  )
+}
+
+test "a circular orbit is bound" with scenarios {
+  summary = """
+    Mass 1, spin 0, horizon at radius 2
+
+    outcome          grid  refining  most orbits
+    captured            0         0            -  reached the horizon
+    escaped             0         0            -  left for infinity
+    bound               1         0            1  trapped between two radii
+    unfinished          0         0            -  ran out of steps, fate unknown
+    unreliable          0         0            -  drifted in every attempt
+
+    Tolerance: 1e-8. Paths retried with smaller steps: 0.
+    Worst drift on a reliable path: energy 6.9e-17, angular momentum 1.4e-10, Carter 1e-42.
+    Shadow outline: none found on this grid.
+    """
+  expect_summary("--spin 0 --radius 10 --speed 0.3535533905932738 -x 90 -y 0 --bound 1", summary)
+}
+
+test "a trapped particle with too few steps is unfinished" with scenarios {
+  summary = """
+    Mass 1, spin 0.9, horizon at radius 1.43589
+
+    outcome          grid  refining  most orbits
+    captured            0         0            -  reached the horizon
+    escaped             0         0            -  left for infinity
+    bound               0         0            -  trapped between two radii
+    unfinished          1         0            2  ran out of steps, fate unknown
+    unreliable          0         0            -  drifted in every attempt
+
+    Tolerance: 1e-8. Paths retried with smaller steps: 0.
+    Worst drift on a reliable path: energy 2.7e-14, angular momentum 2.4e-10, Carter 4e-10.
+    Shadow outline: none found on this grid.
+    """
+  expect_summary(
+    "--spin 0.9 --radius 2800 --speed 0.026 -x -60 -y 67 --bound 5 --max-steps 400",
+    summary,
+  )
+}
+
+test "a bound path that was retried is in the error report" with scenarios {
+  summary = """
+    Mass 1, spin 0.9, horizon at radius 1.43589
+
+    outcome          grid  refining  most orbits
+    captured            0         0            -  reached the horizon
+    escaped             0         0            -  left for infinity
+    bound               1         0          100  trapped between two radii
+    unfinished          0         0            -  ran out of steps, fate unknown
+    unreliable          0         0            -  drifted in every attempt
+
+    Tolerance: 1e-8. Paths retried with smaller steps: 1.
+    Worst drift on a reliable path: energy 3.4e-14, angular momentum 3e-10, Carter 5.1e-10.
+    Shadow outline: none found on this grid.
+    """
+  with_tool(() => {
+    expect_printed(
+      "--spin 0.9 --radius 2800 --speed 0.026 -x -60 -y 67 --bound 100 --max-steps 100000",
+      summary,
+    )
+    expect column("errors.csv", "outcome") == ["bound"]
+  })
+}
+
+test "the summary warns when a half meets yet another outcome" with scenarios {
+  summary = """
+    Mass 1, spin 0.9, horizon at radius 1.43589
+
+    outcome          grid  refining  most orbits
+    captured            1        16            2  reached the horizon
+    escaped             0         9            0  left for infinity
+    bound               1         6            2  trapped between two radii
+    unfinished          0         0            -  ran out of steps, fate unknown
+    unreliable          0         0            -  drifted in every attempt
+
+    Tolerance: 1e-8. Paths retried with smaller steps: 0.
+    Worst drift on a reliable path: energy 2.4e-10, angular momentum 4e-10, Carter 4.2e-42.
+    Shadow outline: 1 point on 1 curve.
+    The outline runs off the side of the grid.
+    Pairs of neighbors with more than two edges between them: 1. Edges are missing there, so try a finer grid.
+    """
+  with_tool(() => {
+    expect_printed("--spin 0.9 --radius 10 --speed 0.445 -x -180:90:2 -y 0 --bound 2", summary)
+    expect column("boundary.csv", "inner") == ["captured", "bound"]
+    expect column("boundary.csv", "outer") == ["escaped", "captured"]
+    expect numbers("boundary.csv", "x").map(x => x.to_fixed(5)) == ["-173.34435", "68.22441"]
+    expect column("outline.csv", "x") == column("boundary.csv", "x")[..1]
+  })
+}
+
 test "a run that can't save all of its reports leaves no summary" with scenarios {
   with_tool(() => {
     write_file("o/summary.txt", "from an earlier run")
@@ -352,6 +515,8 @@ table Mistake       | arguments: Str                      | complaint: Str {
   half_a_span       | "--spin 0 -x 1:2"                   | "FIRST:LAST:COUNT"
   no_tolerance      | "--spin 0 --tolerance 0"            | "above 0 and below 1"
   no_steps          | "--spin 0 --max-steps 0"            | "at least 1"
+  no_orbits         | "--spin 0.9 --speed 0.3 --bound 0"  | "--bound"
+  half_an_orbit     | "--spin 0 --bound 1.5"              | "--bound"
   endless_grid      | "--spin 0 --resolution 9000000000"  | "more paths than"
 }
 
@@ -386,7 +551,7 @@ fn field_option(name: Str, field: Field) -> Text {
 
 fn expect_plain_reports(hole: Hole, plan: Plan, method: Method) {
   Method { limits, integrator, halvings } = method
-  options: List<Text> = [
+  var options: List<Text> = [
     "--spin {hole.spin} --mass {hole.mass}",
     "--radius {plan.radius} --inclination {plan.inclination} --speed {plan.speed}",
     "--tolerance {limits.tolerance} --max-steps {limits.max_steps} --retries {limits.retries}",
@@ -395,6 +560,7 @@ fn expect_plain_reports(hole: Hole, plan: Plan, method: Method) {
     field_option("-y", plan.y),
   ]
 
+  if limits.bound is some(orbits) { options.push("--bound {orbits}") }
   with_tool(() => {
     survey_with(Set.of(options).keys().join(" "))
     for (name, contents) in plain_reports(hole, plan, limits, halvings) {
@@ -419,6 +585,30 @@ test "every report of any survey is the plain version's, to the byte" (
   hole = Hole(any_hole(edit rng).spin, mass: [1.0, 3e-9, 7e22][rng.below(3)])
   limits = Limits { tolerance: 0.1.powi(digits), max_steps, retries }
   expect_plain_reports(hole, any_plan(edit rng, hole), Method { limits, integrator, halvings })
+}
+
+test "a survey across a band of bound orbits is the plain version's, to the byte" (
+  seed: u64,
+  integrator: Integrator,
+) with scenarios {
+  var rng = random.new(seed)
+  hole = Hole(any_hole(edit rng).spin, mass: [1.0, 3e-9, 7e22][rng.below(3)])
+  source = any_orbiter(edit rng).source
+  plan = Plan {
+    ..one_view(Source { ..source, radius: source.radius * hole.mass }, 1),
+    speed: Span { first: source.speed, last: rng.float(), count: 2 },
+    x: :given(Span { first: -180.0, last: 90.0, count: 2 + rng.below(3) }),
+  }
+
+  // So few steps leave bands of unfinished paths too, for the halves to meet.
+  limits = Limits {
+    tolerance: 1e-3,
+    max_steps: 10 + rng.below(40),
+    retries: 0,
+    bound: 1 + rng.below(2),
+  }
+
+  expect_plain_reports(hole, plan, Method { limits, integrator, halvings: u8(rng.below(7)) })
 }
 
 type Resolution = Int where 1 <= it <= 14

@@ -1,4 +1,4 @@
-// A list of outcomes, at two bits each.
+// A list of outcomes, at four bits each.
 import ./fate { Outcome }
 
 pub type Outcomes {
@@ -6,21 +6,21 @@ pub type Outcomes {
   size: Size = 0,
   pub readonly items: ProofOnly<List<Outcome>> = proof_only([]),
 }
-  claim @size == @items.size and @bits.size == (@size + 3) / 4
-  claim every index in 0..@bits.size * 4 {
-    code_in(@bits[index / 4], index % 4) == if index < @items.size { Int(@items[index]) } else { 0 }
+  claim @size == @items.size and @bits.size == (@size + 1) / 2
+  claim every index in 0..@bits.size * 2 {
+    code_in(@bits[index / 2], index % 2) == if index < @items.size { Int(@items[index]) } else { 0 }
   }
 
 spec fn code_in(byte: u8, place: Int) -> Int {
-  require 0 <= place < 4
+  require 0 <= place < 2
 
-  (byte >> (place * 2)) & 3
+  (byte >> (place * 4)) & 15
 }
 
 proof fn packing_keeps_other_codes(byte: u8, place: Int, code: u8) {
-  require 0 <= place < 4, code < 4, code_in(byte, place) == 0
-  claim every other in 0..4 {
-    code_in(byte | (code << (place * 2)), other)
+  require 0 <= place < 2, code < 16, code_in(byte, place) == 0
+  claim every other in 0..2 {
+    code_in(byte | (code << (place * 4)), other)
       == if other == place { code } else { code_in(byte, other) }
   }
 }
@@ -29,16 +29,16 @@ pub fn Outcomes.with_room_for(count: Int) -> Outcomes {
   claim result.items.is_empty()
 
   var outcomes = Outcomes {}
-  outcomes.bits.reserve(count.ceil_div(4))
+  outcomes.bits.reserve(count.ceil_div(2))
   outcomes
 }
 
 pub fn Outcomes.push(edit self, outcome: Outcome) {
   claim @items == old @items + [outcome]
 
-  if @size % 4 == 0 { @bits.push(0) }
-  proof packing_keeps_other_codes(@bits[@size / 4], @size % 4, u8(Int(outcome)))
-  @bits[@size / 4] |= u8(Int(outcome)) << (@size % 4 * 2)
+  if @size % 2 == 0 { @bits.push(0) }
+  proof packing_keeps_other_codes(@bits[@size / 2], @size % 2, u8(Int(outcome)))
+  @bits[@size / 2] |= u8(Int(outcome)) << (@size % 2 * 4)
   @size += 1
   @items = proof_only(@items + [outcome])
 }
@@ -46,5 +46,5 @@ pub fn Outcomes.push(edit self, outcome: Outcome) {
 pub inline fn Outcomes.at(self, index: Size) -> Outcome {
   claim if index < @size { result == @items[index] }
 
-  Outcome.all[(@bits[index / 4] >> (index % 4 * 2)) & 3]
+  Outcome.all[(@bits[index / 2] >> (index % 2 * 4)) & 15]
 }

@@ -2,7 +2,7 @@
 import markup
 import printf
 import ./chart { Reader, max_shade }
-import ./fate { Outcome }
+import ./fate { Outcome, possible_outcomes }
 import ./grid { Grid }
 import ./launch { Aim }
 import ./outline { Curve }
@@ -20,6 +20,7 @@ const max_panels_across = 3
 table color(outcome: Outcome, shade: Int) -> Text {
   :captured   | _ => "hsl(270,35%,{shade}%)"
   :escaped    | _ => "hsl(210,60%,{12 + 5 * shade / 2}%)"
+  :bound      | _ => "hsl(320,50%,42%)"
   :unfinished | _ => "hsl(150,40%,45%)"
   :unreliable | _ => "hsl(0,85%,55%)"
 }
@@ -117,7 +118,7 @@ fn Plot.draw_outline<E>(self, curve: Curve, add: fn([u8]) fails E) {
   var from = @point(curve.points[0].middle.aim), last_outer = curve.points[0].outer
   for point in curve.points {
     to = @point(point.middle.aim)
-    stroke = if last_outer is :escaped and point.outer is :escaped { "gold" } else { "white" }
+    stroke = if last_outer.is_doubtful() or point.outer.is_doubtful() { "white" } else { "gold" }
     add("<polyline points='{from} {to}' stroke='{stroke}'/>\n")
     (from, last_outer) = (to, point.outer)
   }
@@ -155,6 +156,8 @@ fn draw_panel<E>(
 }
 
 fn header(survey: Survey) -> List<Html> {
+  outcomes = possible_outcomes(survey.method.limits)
+  sure = if outcomes.has(:bound) { "escape or a bound orbit" } else { "escape" }
   var parts: List<Html> = [
     label(
       margin,
@@ -166,13 +169,13 @@ fn header(survey: Survey) -> List<Html> {
       margin,
       76.0,
       "start",
-      "Lighter paths make more turns. The outline is gold beside escape,",
+      "Lighter paths make more turns. The outline is gold beside {sure},",
     ),
     label(margin, 92.0, "start", "and white beside a path that's unfinished or unreliable."),
   ]
 
-  for outcome in Outcome.all {
-    left = margin + F64(Int(outcome)) * plot_size / 4.0
+  for place, outcome in outcomes {
+    left = margin + F64(place) * plot_size / F64(outcomes.size)
     parts.push(box(left, 42.0, 14.0, 14.0, color(outcome, 12)))
     parts.push(label(left + 20.0, 54.0, "start", outcome.name))
   }

@@ -20,7 +20,7 @@ pub fn follow(hole: Hole, launch: Launch, limits: Limits) -> Fate {
   claim if result.outcome is :unreliable { result.retries == limits.retries }
 
   var retries: u8 = 0
-  var flight = Flight(hole, launch, limits.tolerance, retries)
+  var flight = Flight(hole, launch, limits, retries)
   proof path_starts(Geodesic { hole, launch, limits })
   loop {
     // The lanes keep this same fact about each busy lane.
@@ -31,7 +31,7 @@ pub fn follow(hole: Hole, launch: Launch, limits: Limits) -> Fate {
       :go_on => flight.progress = flight.advance()
       :retry => {
         retries += 1
-        flight = Flight(hole, launch, limits.tolerance, retries)
+        flight = Flight(hole, launch, limits, retries)
       }
       :done(fate) => return fate
     }

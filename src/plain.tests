@@ -1,8 +1,10 @@
 import math { pi, tau }
 import random
+import ./fate { Outcome }
 import ./launch { Aim, Source }
 import ./model
-import ./samples { any_far_particle, any_hole, any_launch, equatorial }
+import ./potential { is_trapped }
+import ./samples { any_far_particle, any_hole, any_launch, any_orbiter, equatorial }
 
 // Synge's formula for the angular radius of the shadow of a hole with no spin, in degrees.
 fn shadow_angle(radius: F64) -> F64 {
@@ -90,6 +92,37 @@ test "a path that's one step short of its end is unfinished" {
   expect whole.outcome is :captured | :escaped
   expect follow(Hole(0.9), launch, Limits { max_steps: whole.steps }) == whole
   expect follow(Hole(0.9), launch, Limits { max_steps: whole.steps - 1 }).outcome is :unfinished
+}
+
+test "a trapped particle is bound at the step that completes its orbits, even its last" {
+  (launch, bound) = (equatorial(12.0, -70.0, 30.0, speed: 0.3), each(1, 4))
+  whole = follow(Hole(0.9), launch, Limits { bound })
+  expect whole.outcome is :bound and whole.whole_orbits() == bound
+  expect follow(Hole(0.9), launch, Limits { bound, max_steps: whole.steps }) == whole
+
+  short = follow(Hole(0.9), launch, Limits { bound, max_steps: whole.steps - 1 })
+  expect short.outcome is :unfinished and short.whole_orbits() == bound - 1
+}
+
+test "a particle that whirls around before it falls in or gets away isn't bound" {
+  (launch, outcome) = each(
+    (equatorial(10.0, 90.0, speed: 0.333_333), Outcome.captured),
+    (equatorial(3.9, 90.0, speed: 0.725_477), Outcome.escaped),
+  )
+  fate = follow(Hole(0.0), launch, Limits { bound: 1 })
+  expect fate.outcome == outcome and fate.whole_orbits() >= 2
+}
+
+test "a path that isn't bound ends as it does without the option" (seed: u64) {
+  var rng = random.new(seed)
+  hole = any_hole(edit rng)
+  launch = if each(false, true) { any_orbiter(edit rng) } else { any_launch(edit rng, hole) }
+  fate = follow(hole, launch, Limits { max_steps: 300, bound: 1 + rng.below(3) })
+  if fate.outcome is :bound {
+    expect is_trapped(hole, launch)
+  } else {
+    expect fate == follow(hole, launch, Limits { max_steps: 300 })
+  }
 }
 
 test "a path that drifts is retried with smaller steps, or else marked unreliable" {

@@ -1,13 +1,14 @@
 // The few lines that tell a person how the survey went, and what in it to doubt.
 import printf
 import ./census { Total }
-import ./fate { Outcome }
+import ./fate { Outcome, possible_outcomes }
 import ./outline { Curve }
 import ./survey { Survey }
 
 table meaning(outcome: Outcome) -> Str {
   :captured   => "reached the horizon"
   :escaped    => "left for infinity"
+  :bound      => "trapped between two radii"
   :unfinished => "ran out of steps, fate unknown"
   :unreliable => "drifted in every attempt"
 }
@@ -24,7 +25,7 @@ fn rounded(value: F64, digits: Size) -> Text { printf.format_double(value, 'g', 
 
 fn outcomes(survey: Survey) -> Text {
   var text = "outcome          grid  refining  most orbits\n"
-  for outcome in Outcome.all {
+  for outcome in possible_outcomes(survey.method.limits) {
     total = survey.census.total(outcome)
     Total { on_grid, repeats: _, refining, most_orbits } = total
     most: Text = if total.paths() > 0 { "{most_orbits}" } else { "-" }
@@ -56,8 +57,7 @@ fn shadow(curves: [Curve]) -> Text {
   points = curves.sum(curve => curve.distinct_points().size)
   var text = "Shadow outline: {points.with_noun("point", "points")} on {curves.size.with_noun("curve", "curves")}.\n"
 
-  doubtful =
-    curves.sum(curve => curve.distinct_points().count(point => point.outer is not :escaped))
+  doubtful = curves.sum(curve => curve.distinct_points().count(point => point.outer.is_doubtful()))
   if doubtful > 0 {
     text.add(
       "The shadow may be larger at {doubtful.with_commas()} of them, where the next path is unfinished or unreliable.\n"

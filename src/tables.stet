@@ -63,8 +63,10 @@ spec fn is_row(bytes: [u8], start: Int, end: Int, path: Int) -> Bool {
     and bytes[end - 1] == '\n'
 }
 
-// A path is only beyond doubt if its first attempt was captured or escaped.
-spec fn is_sure(fate: Fate) -> Bool { fate.retries == 0 and fate.outcome is :captured | :escaped }
+// A path is only beyond doubt if its first attempt was captured, escaped or bound.
+spec fn is_sure(fate: Fate) -> Bool {
+  fate.retries == 0 and fate.outcome is :captured | :escaped | :bound
+}
 
 spec fn doubtful_rows(fates: [Fate], starts: [Size]) -> [(Size, Size)] {
   require fates.size < starts.size
@@ -121,9 +123,7 @@ pub simd fn path_rows(
     path = batch.first_path + row
     add_path(edit sheet, path, Stage.of(grid, path, batch.launches[row]), fate)
     starts = proof_only(starts + [sheet.bytes.size])
-    if fate.retries > 0 or fate.outcome is :unfinished | :unreliable {
-      doubtful.push((start, sheet.bytes.size))
-    }
+    if fate.retries > 0 or fate.outcome.is_doubtful() { doubtful.push((start, sheet.bytes.size)) }
   }
 
   PathRows {

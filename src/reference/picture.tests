@@ -21,6 +21,7 @@ const max_shade = 32
 table color(outcome: Outcome, shade: Int) -> Text {
   :captured   | _ => "hsl(270,35%,{shade}%)"
   :escaped    | _ => "hsl(210,60%,{12 + 5 * shade / 2}%)"
+  :bound      | _ => "hsl(320,50%,42%)"
   :unfinished | _ => "hsl(150,40%,45%)"
   :unreliable | _ => "hsl(0,85%,55%)"
 }
@@ -104,7 +105,7 @@ fn Plot.outline(self, survey: Survey, curve: Curve) -> List<Html> {
   for index, point in curve.points {
     // The first line has no length, so that a curve of one point shows as a dot.
     ends = [curve.points[max(index - 1, 0)], point]
-    stroke = if ends.all(end => end.outer.outcome is :escaped) { "gold" } else { "white" }
+    stroke = if ends.all(end => end.outer.outcome is :escaped | :bound) { "gold" } else { "white" }
     points = ends.map(end => @point(survey.middle_of(end).aim)).join(" ")
     lines.push("<polyline points='{points}' stroke='{stroke}'/>\n")
   }
@@ -139,6 +140,12 @@ fn panel(survey: Survey, view: Int, curves: [Curve]) -> Html {
 }
 
 fn header(survey: Survey) -> List<Html> {
+  (sure, spacing) = if survey.method.limits.bound is none {
+    ("escape", 120.0)
+  } else {
+    ("escape or a bound orbit", 96.0)
+  }
+
   var parts: List<Html> = [
     label(
       margin,
@@ -150,13 +157,13 @@ fn header(survey: Survey) -> List<Html> {
       margin,
       76.0,
       "start",
-      "Lighter paths make more turns. The outline is gold beside escape,",
+      "Lighter paths make more turns. The outline is gold beside {sure},",
     ),
     label(margin, 92.0, "start", "and white beside a path that's unfinished or unreliable."),
   ]
 
-  for outcome in Outcome.all {
-    left = margin + F64(Int(outcome)) * plot_size / 4.0
+  for place, outcome in survey.listed_outcomes() {
+    left = margin + F64(place) * spacing
     parts.push(box(left, 42.0, 14.0, 14.0, color(outcome, 12)))
     parts.push(label(left + 20.0, 54.0, "start", outcome.name))
   }

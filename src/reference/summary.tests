@@ -8,6 +8,7 @@ import ./survey { Survey }
 table meaning(outcome: Outcome) -> Str {
   :captured   => "reached the horizon"
   :escaped    => "left for infinity"
+  :bound      => "trapped between two radii"
   :unfinished => "ran out of steps, fate unknown"
   :unreliable => "drifted in every attempt"
 }
@@ -24,7 +25,7 @@ fn rounded(value: F64, digits: Size) -> Text { printf.format_double(value, 'g', 
 
 fn outcomes(survey: Survey) -> Text {
   var text = "outcome          grid  refining  most orbits\n"
-  for outcome in Outcome.all {
+  for outcome in survey.listed_outcomes() {
     on_grid = survey.grid_paths()
       .count(path => path.fate.outcome == outcome and not survey.is_repeat(path.launch))
     refining = survey.refining_paths().count(path => path.fate.outcome == outcome)
@@ -68,8 +69,9 @@ fn shadow(curves: [Curve]) -> Text {
   points = curves.sum(curve => curve.distinct_points().size)
   var text = "Shadow outline: {points.with_noun("point", "points")} on {curves.size.with_noun("curve", "curves")}.\n"
 
-  doubtful =
-    curves.sum(curve => curve.distinct_points().count(point => point.outer.outcome is not :escaped))
+  doubtful = curves.sum(
+    curve => curve.distinct_points().count(point => point.outer.outcome is not :escaped | :bound)
+  )
   if doubtful > 0 {
     text.add(
       "The shadow may be larger at {doubtful.with_commas()} of them, where the next path is unfinished or unreliable.\n"

@@ -27,7 +27,7 @@ pub fn Bracket.is_third(self, path: Side) -> Bool {
   @starts.all(start => start.outcome != path.outcome)
 }
 
-const from_the_inside: List<Outcome> = [:captured, :unfinished, :unreliable, :escaped]
+const from_the_inside: List<Outcome> = [:captured, :unfinished, :unreliable, :bound, :escaped]
 
 fn Bracket.new(one: Side, other: Side) -> Bracket {
   innermost =
@@ -127,6 +127,11 @@ pub fn Survey.middle_of(self, bracket: Bracket) -> Launch {
 pub fn Survey.is_repeat(self, launch: Launch) -> Bool {
   if @plan.x is :given(_) or @plan.y is :given(_) { return false }
   launch.aim.x.hypot(launch.aim.y) > 180.0 + 1e-9
+}
+
+pub fn Survey.listed_outcomes(self) -> List<Outcome> {
+  if @method.limits.bound is none { return [:captured, :escaped, :unfinished, :unreliable] }
+  [:captured, :escaped, :bound, :unfinished, :unreliable]
 }
 
 pub fn Survey.grid_paths(self) -> [Geodesic] { @paths[..@grid.size] }
