@@ -109,3 +109,15 @@ pub fn is_trapped(hole: Hole, launch: Launch) -> Bool {
   departure.constants.energy < departure.constants.rest_mass
     and Potential(hole, departure).barrier() is not none
 }
+
+// The potential's first three roots in u. A trapped particle moves between the first two.
+pub data Roots { apoapsis: F64, periapsis: F64, past_barrier: F64 }
+
+pub fn Potential.roots(self) -> Roots {
+  barrier = @barrier() else panic("only a trapped particle has these roots")
+  Roots {
+    apoapsis: last_where(0.0, @at_launch.origin, u => @value(u) < 0.0),
+    periapsis: last_where(@at_launch.origin, barrier, u => @value(u) >= 0.0),
+    past_barrier: last_where(barrier, @horizon_u, u => @value(u) < 0.0),
+  }
+}
