@@ -383,6 +383,18 @@ test "the outline beside bound orbits is gold and undoubted" with scenarios {
   })
 }
 
+fn expect_bound_rows(rounded: [Str]) {
+  lines = report("bound.csv").lines().map(line => "{line}")
+  expect lines[0] == "path,periapsis,apoapsis,eccentricity,tilt,period,periapsis_shift,node_shift"
+  expect lines.size == 1 + rounded.size
+  for at, heading in lines[0].split(',').list() {
+    for row, found in numbers("bound.csv", heading) {
+      wanted = rounded[row].split(',').get(at)?.to_float() else panic("the case has a number there")
+      expect found.is_near(wanted, 1e-7 * max(wanted, 1.0))
+    }
+  }
+}
+
 test "prograde, polar and retrograde orbits are bound" with scenarios {
   summary = """
     Mass 2, spin 0.9, horizon at radius 2.87178
@@ -398,10 +410,17 @@ test "prograde, polar and retrograde orbits are bound" with scenarios {
     Worst drift on a reliable path: energy 8.4e-13, angular momentum 4.2e-10, Carter 1.4e-09.
     Shadow outline: none found on this grid.
     """
-  expect_summary(
-    "--mass 2 --spin 0.9 --radius 24 --inclination 60 --speed 0.34 -x -60:60:3 -y 70 --bound 5",
-    summary,
-  )
+  with_tool(() => {
+    expect_printed(
+      "--mass 2 --spin 0.9 --radius 24 --inclination 60 --speed 0.34 -x -60:60:3 -y 70 --bound 5",
+      summary,
+    )
+    expect_bound_rows([
+      "0,23.914435,48.528649,0.3397731,55.620481,1151.2669,67.087269,11.192996",
+      "1,16.772905,47.228194,0.4758557,90,1034.7175,136.12039,21.215618",
+      "2,23.755985,32.873979,0.1610101,124.38309,941.57441,165.93663,19.801114",
+    ])
+  })
 }
 
 test "a circular orbit is bound" with scenarios {
@@ -419,7 +438,10 @@ test "a circular orbit is bound" with scenarios {
     Worst drift on a reliable path: energy 6.9e-17, angular momentum 1.4e-10, Carter 1e-42.
     Shadow outline: none found on this grid.
     """
-  expect_summary("--spin 0 --radius 10 --speed 0.3535533905932738 -x 90 -y 0 --bound 1", summary)
+  with_tool(() => {
+    expect_printed("--spin 0 --radius 10 --speed 0.3535533905932738 -x 90 -y 0 --bound 1", summary)
+    expect_bound_rows(["0,10,10,0,180,314.15927,209.20998,0"])
+  })
 }
 
 test "a trapped particle with too few steps is unfinished" with scenarios {
@@ -437,10 +459,13 @@ test "a trapped particle with too few steps is unfinished" with scenarios {
     Worst drift on a reliable path: energy 2.7e-14, angular momentum 2.4e-10, Carter 4e-10.
     Shadow outline: none found on this grid.
     """
-  expect_summary(
-    "--spin 0.9 --radius 2800 --speed 0.026 -x -60 -y 67 --bound 5 --max-steps 400",
-    summary,
-  )
+  with_tool(() => {
+    expect_printed(
+      "--spin 0.9 --radius 2800 --speed 0.026 -x -60 -y 67 --bound 5 --max-steps 400",
+      summary,
+    )
+    expect_bound_rows([])
+  })
 }
 
 test "a bound path that was retried is in the error report" with scenarios {
@@ -493,6 +518,29 @@ test "the summary warns when a half meets yet another outcome" with scenarios {
   })
 }
 
+test "a run without --bound removes an earlier bound.csv, and never mentions it" with scenarios {
+  with_tool(() => {
+    orbiting = "--spin 0 --radius 10 --speed 0.35 -x 0:90:2 -y 0 --max-steps 300"
+    survey_with("{orbiting} --bound 1")
+    expect column("bound.csv", "path")[0] == "1"
+
+    survey_with(orbiting)
+    expect read_file("o/bound.csv") is none
+    for name in ["summary.txt", "shadow.svg", "orbits.csv", "paths.csv", "outline.csv"] {
+      expect not report(name).contains("bound")
+    }
+  })
+}
+
+test "a run that can't replace or remove bound.csv fails" with scenarios {
+  with_tool(() => {
+    write_file("o/bound.csv/in-the-way", "")
+    run = run_command("-o o --spin 0 -x 0 -y 0 {each("", "--bound 1")}")
+    expect run.exit_code == 1 and run.stderr.contains("bound.csv")
+    expect read_file("o/summary.txt") is none
+  })
+}
+
 test "a run that can't save all of its reports leaves no summary" with scenarios {
   with_tool(() => {
     write_file("o/summary.txt", "from an earlier run")
@@ -537,9 +585,9 @@ test "a folder that can't be made exits with 1" with scenarios {
 }
 
 test "two surveys that share a folder don't mix their reports" with scenarios {
-  with_tool(
-    () => check_concurrent("-o o --spin 0 -x 0 -y 0", "-o o --spin 0 -x 9 -y 0 --max-steps 1")
-  )
+  set_time_limit(120s)
+  other = each("-x 9 --max-steps 1", "--radius 10 --speed 0.35 -x 90 --bound 1")
+  with_tool(() => check_concurrent("-o o --spin 0 -x 0 -y 0", "-o o --spin 0 -y 0 {other}"))
 }
 
 fn field_option(name: Str, field: Field) -> Text {

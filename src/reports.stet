@@ -13,17 +13,20 @@ import ./tables { PathRows }
 
 const sync_interval = 50ms
 
-type PathWriters { paths: Writer, errors: Writer, written: Int = 0 }
+type PathWriters { paths: Writer, errors: Writer, bound: Writer?, written: Int = 0 }
 
 locked port PathFiles = PathWriters { add, release }
 
 fn PathWriters.add(edit self, rows: PathRows) fails io.Error {
   require rows.first_path == @written
+  require @bound is not none or rows.bound.bytes.is_empty()
 
-  // The rows go in paths.csv, each doubtful one goes in errors.csv, and nothing else is written.
+  // The rows go in paths.csv, each doubtful one goes in errors.csv, the bound paths' elements go in
+  // bound.csv, and nothing else is written.
   claim if succeeds {
     was_added(@paths, rows.bytes)
-      and Writer.add.calls.size == 1 + rows.doubtful.size
+      and Writer.add.calls.size == 1 + rows.doubtful.size + Int(@bound is not none)
+      and (if @bound is some(bound) { was_added(bound, rows.bound.bytes) })
       and every (start, end) in rows.doubtful {
         start <= end <= rows.bytes.size and was_added(@errors, rows.bytes[start..end])
       }
@@ -31,6 +34,7 @@ fn PathWriters.add(edit self, rows: PathRows) fails io.Error {
 
   @paths.add(rows.bytes)
   for (start, end) in rows.doubtful { @errors.add(rows.bytes[start..end]) }
+  if edit @bound is some(bound) { bound.add(rows.bound.bytes) }
   @written += rows.count
 }
 
@@ -38,18 +42,19 @@ spec fn was_added(writer: Writer, bytes: [u8]) -> Bool {
   any Writer.add(to, data) returned _ { to.name == writer.name and data == bytes }
 }
 
-fn PathWriters.release(edit self, path_count: Int) -> (Writer, Writer) {
+fn PathWriters.release(edit self, path_count: Int) -> (Writer, Writer, Writer?) {
   require @written == path_count
 
-  (@paths.take(), @errors.take())
+  (@paths.take(), @errors.take(), @bound.take())
 }
 
-fn write_paths(edit survey: Survey, edit paths: Writer, edit errors: Writer) {
+fn write_paths(edit survey: Survey, edit paths: Writer, edit errors: Writer, edit bound: Writer?) {
   paths.add(tables.path_heading)
   errors.add(tables.path_heading)
-  with PathFiles = PathWriters { paths: paths.take(), errors: errors.take() } {
+  if edit bound is some(writer) { writer.add(tables.bound_heading) }
+  with PathFiles = PathWriters { paths: paths.take(), errors: errors.take(), bound: bound.take() } {
     crew.complete(edit survey, cores.count(), rows => PathFiles.add(rows))
-    (paths, errors) = PathFiles.release(survey.handed_out)
+    (paths, errors, bound) = PathFiles.release(survey.handed_out)
   }
 }
 
@@ -83,6 +88,24 @@ fn error_of(work: fn() fails io.Error) -> io.Error? {
   none
 }
 
+// If bound.csv isn't wanted, `fill` gets no writer, and an earlier run's file is removed at the
+// point where it would have been replaced.
+fn save_or_remove_bound(folder: Path, is_wanted: Bool, fill: fn(edit Writer?) fails io.Error) {
+  path: Path = "{folder}/bound.csv"
+  var held: Writer? = none
+  if is_wanted {
+    file_changes.save_by_writer(path, writer => {
+      held = writer.take()
+      fill(edit held)
+      writer = held.take() else panic("the writer is given back")
+    })
+  } else {
+    _ = file_changes.remove_temps(folder)  // A save would have removed a killed run's draft.
+    fill(edit held)
+    io.remove(path)
+  }
+}
+
 // The reports that can only be made once the survey is complete, longest first.
 type Late = boundary | picture | outline | orbits
 
@@ -105,14 +128,20 @@ fn save_late(report: Late, survey: Survey, curves: [Curve], folder: Path) {
 // summary is removed first and saved last, so a folder that has one holds a whole set of reports.
 pub fn save(take survey: Survey, folder: Path) -> Text {
   io.make_folders(folder)
+  has_bound = survey.method.limits.bound is not none
 
   // Runs that share a folder take turns to replace its files, so that they're all from one run.
   var lock: io.Lock? = none
   file_changes.save_by_writer("{folder}/paths.csv", paths => {
     file_changes.save_by_writer("{folder}/errors.csv", errors => {
-      while_syncing_drafts(folder, () => write_paths(edit survey, edit paths, edit errors))
-      lock = io.lock("{folder}/")
-      io.remove("{folder}/summary.txt")
+      save_or_remove_bound(folder, has_bound, bound => {
+        while_syncing_drafts(
+          folder,
+          () => write_paths(edit survey, edit paths, edit errors, edit bound),
+        )
+        lock = io.lock("{folder}/")
+        io.remove("{folder}/summary.txt")
+      })
     })
   })
 

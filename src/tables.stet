@@ -4,6 +4,7 @@ import ./fate { Fate }
 import ./grid { Grid }
 import ./kerr { Hole }
 import ./launch { Batch, Launch, Source }
+import ./orbit { Elements }
 import ./outline { Curve, edge_the_shadow, have_no_repeats }
 import ./sheet { Sheet }
 import ./stretch { Gap }
@@ -48,6 +49,7 @@ pub data PathRows {
   bytes: List<u8>,
   doubtful: List<(Size, Size)>,
   starts: ProofOnly<List<Size>>,  // Of each row, and then where the last one ends.
+  bound: BoundRows,
 }
 
 // The bytes are cut at `starts` into a row for each path, which begins with its number.
@@ -75,6 +77,57 @@ spec fn doubtful_rows(fates: [Fate], starts: [Size]) -> [(Size, Size)] {
   row = fates.size - 1
   earlier = doubtful_rows(fates[..row], starts[..row + 1])
   if is_sure(fate) { earlier } else { earlier + [(starts[row], starts[row + 1])] }
+}
+
+pub const bound_heading =
+  "path,periapsis,apoapsis,eccentricity,tilt,period,periapsis_shift,node_shift\n"
+
+// One batch's part of bound.csv.
+pub data BoundRows { bytes: List<u8>, starts: ProofOnly<List<Size>> }
+
+// The bytes are just a row for each of these paths, in this order.
+spec fn are_rows_of(bytes: [u8], starts: [Size], paths: [Int]) -> Bool {
+  starts.size == paths.size + 1
+    and starts.first() == 0
+    and starts.last() == bytes.size
+    and every row, path in paths { is_row(bytes, starts[row], starts[row + 1], path) }
+}
+
+spec fn bound_paths(fates: [Fate], first_path: Int) -> [Int] {
+  fate = fates.last() else return []
+  earlier = bound_paths(fates[..fates.size - 1], first_path)
+  if fate.outcome is :bound { earlier + [first_path + fates.size - 1] } else { earlier }
+}
+
+fn add_orbit(edit sheet: Sheet, path: Int, elements: Elements) {
+  claim (old sheet.bytes).is_prefix_of(sheet.bytes)
+  claim is_row(sheet.bytes, old sheet.bytes.size, sheet.bytes.size, path)
+
+  sheet.int(path)
+  sheet.float(elements.periapsis)
+  sheet.float(elements.apoapsis)
+  sheet.float(elements.eccentricity)
+  sheet.float(elements.tilt)
+  sheet.float(elements.period)
+  sheet.float(elements.periapsis_shift)
+  sheet.float(elements.node_shift)
+  sheet.end_row()
+}
+
+fn bound_rows(hole: Hole, batch: Batch, fates: [Fate], edit sheet: Sheet) -> BoundRows {
+  proved require sheet.bytes.is_empty()
+  claim are_rows_of(result.bytes, result.starts, bound_paths(fates, batch.first_path))
+
+  var starts: ProofOnly<List<Size>> = proof_only([0])
+  for row, fate in fates {
+    invariant are_rows_of(sheet.bytes, starts, bound_paths(fates[..row], batch.first_path))
+
+    if fate.outcome is not :bound { continue }
+    add_orbit(edit sheet, batch.first_path + row, Elements(hole, batch.launches[row]))
+    starts = proof_only(starts + [sheet.bytes.size])
+  }
+
+  BoundRows { bytes: sheet.take_bytes(), starts }
 }
 
 type Stage = grid | repeat | refinement
@@ -109,6 +162,7 @@ pub simd fn path_rows(
   claim result.starts.size == fates.size + 1
     and are_rows(result.bytes, result.starts, batch.first_path)
   claim result.doubtful == doubtful_rows(fates, result.starts)
+  claim are_rows_of(result.bound.bytes, result.bound.starts, bound_paths(fates, batch.first_path))
 
   buffer.clear()
   buffer.reserve(fates.size * usual_row_bytes)
@@ -126,13 +180,9 @@ pub simd fn path_rows(
     if fate.retries > 0 or fate.outcome.is_doubtful() { doubtful.push((start, sheet.bytes.size)) }
   }
 
-  PathRows {
-    first_path: batch.first_path,
-    count: fates.size,
-    bytes: sheet.take_bytes(),
-    doubtful,
-    starts,
-  }
+  bytes = sheet.take_bytes()
+  bound = bound_rows(hole, batch, fates, edit sheet)
+  PathRows { first_path: batch.first_path, count: fates.size, bytes, doubtful, starts, bound }
 }
 
 fn launch_floats(launch: Launch) -> [F64; 5] {

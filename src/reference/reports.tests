@@ -12,7 +12,7 @@ pub fn plain_reports(hole: Hole, plan: Plan, limits: Limits, halvings: u8) -> Li
   survey = Survey.run(hole, plan, Method { limits, halvings })
   curves = outline.curves(survey.grid, survey.brackets)
     .flat_map(curve => outline.without_repeats(survey, curve))
-  [
+  var reports: List<(Text, Text)> = [
     ("paths.csv", tables.format_paths(survey)),
     ("errors.csv", tables.format_errors(survey)),
     ("boundary.csv", tables.format_boundary(survey)),
@@ -21,4 +21,7 @@ pub fn plain_reports(hole: Hole, plan: Plan, limits: Limits, halvings: u8) -> Li
     ("shadow.svg", picture.draw(survey, curves).text()),
     ("summary.txt", summary.describe(survey, curves)),
   ]
+
+  if limits.bound is not none { reports.push(("bound.csv", tables.format_bound(survey))) }
+  reports
 }

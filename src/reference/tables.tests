@@ -2,6 +2,7 @@
 import csv
 import /src/fate { Outcome }
 import /src/launch { Source }
+import /src/orbit { Elements }
 import ./outline { Curve }
 import ./survey { Bracket, Survey }
 
@@ -89,6 +90,40 @@ pub fn format_errors(survey: Survey) -> Text {
   }
 
   table_of(doubtful.size, index => path_row(survey, doubtful[index]))
+}
+
+data BoundRow {
+  path: Int,
+  periapsis: F64,
+  apoapsis: F64,
+  eccentricity: F64,
+  tilt: F64,
+  period: F64,
+  periapsis_shift: F64,
+  node_shift: F64,
+}
+
+BoundRow is csv.Csv
+
+pub fn format_bound(survey: Survey) -> Text {
+  var rows = List<BoundRow>()
+  for path, geodesic in survey.paths {
+    if geodesic.fate.outcome is not :bound { continue }
+    Elements { periapsis, apoapsis, eccentricity, tilt, period, periapsis_shift, node_shift } =
+      Elements(survey.hole, geodesic.launch)
+    rows.push(BoundRow {
+      path,
+      periapsis,
+      apoapsis,
+      eccentricity,
+      tilt,
+      period,
+      periapsis_shift,
+      node_shift,
+    })
+  }
+
+  table_of(rows.size, index => rows[index])
 }
 
 data BoundaryRow {
