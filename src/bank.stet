@@ -201,6 +201,19 @@ inline fn Bank.store(edit self, lane: Lane, flight: Flight) {
   @terms.delta.at[lane] = hole.delta(u)
 }
 
+fn which_can_be_bound(hole: Hole, limits: Limits, launches: [Launch]) -> Row {
+  claim every lane in 0..min(lane_count, launches.size) {
+    (result.at[lane] != 0.0) == limits.can_bind(hole, launches[lane])
+  }
+
+  var flags = Row {}
+  for lane in 0..min(lane_count, launches.size) {
+    if limits.can_bind(hole, launches[lane]) { flags.at[lane] = 1.0 }
+  }
+
+  flags
+}
+
 // Loads each lane with the first attempt at a launch, all at once. Any spare lanes repeat the last.
 pub simd fn Bank.load_launches(edit self, hole: Hole, limits: Limits, launches: [Launch]) {
   require not launches.is_empty()
@@ -208,8 +221,8 @@ pub simd fn Bank.load_launches(edit self, hole: Hole, limits: Limits, launches: 
     @slot(lane).holds(Flight(hole, launches[lane], limits, 0))
   }
 
+  can_be_bound = which_can_be_bound(hole, limits, launches)
   var radius = Row {}, inclination = Row {}, speed = Row {}, x = Row {}, y = Row {}
-  var can_be_bound = [false; lane_count]
   for lane in 0..lane_count {
     invariant every done in 0..min(lane, launches.size) {
       Launch { source, aim } = launches[done]
@@ -218,7 +231,6 @@ pub simd fn Bank.load_launches(edit self, hole: Hole, limits: Limits, launches: 
         and identical(speed.at[done], source.speed)
         and identical(x.at[done], aim.x)
         and identical(y.at[done], aim.y)
-        and can_be_bound[done] == limits.can_bind(hole, launches[done])
     }
 
     Launch { source, aim } = launches[min(lane, launches.size - 1)]
@@ -226,7 +238,6 @@ pub simd fn Bank.load_launches(edit self, hole: Hole, limits: Limits, launches: 
     inclination.at[lane] = source.inclination
     speed.at[lane] = source.speed
     (x.at[lane], y.at[lane]) = (aim.x, aim.y)
-    can_be_bound[lane] = limits.can_bind(hole, Launch { source, aim })
   }
 
   for lane in 0..lane_count {
@@ -243,7 +254,7 @@ pub simd fn Bank.load_launches(edit self, hole: Hole, limits: Limits, launches: 
       aim: Aim { x: x.at[lane], y: y.at[lane] },
     }
 
-    @store(lane, Flight.start(hole, launch, limits.tolerance, 0, can_be_bound[lane]))
+    @store(lane, Flight.start(hole, launch, limits.tolerance, 0, can_be_bound.at[lane] != 0.0))
   }
 }
 

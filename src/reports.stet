@@ -102,7 +102,7 @@ fn save_or_remove_bound(folder: Path, is_wanted: Bool, fill: fn(edit Writer?) fa
   } else {
     _ = file_changes.remove_temps(folder)  // A save would have removed a killed run's draft.
     fill(edit held)
-    io.remove(path)
+    io.remove(path, durable: false)  // The saves that follow sync the folder.
   }
 }
 
