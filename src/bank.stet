@@ -7,6 +7,7 @@
 // divisions. So banks work in pairs, and each tries a step while the other settles one.
 part bank_spec, bank_lemmas
 
+import math { tau }
 import vectors { Vec3 }
 import ./fate { ending }
 import ./flight { Course, Flight, Limits, Progress, horizon_margin }

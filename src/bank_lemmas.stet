@@ -279,6 +279,12 @@ spec fn roots_of(number: F64, count: Int) -> F64 {
   }
 }
 
+proof fn short_sweep_makes_too_few_orbits(limits: Limits, swept: F64) {
+  claim if limits.bound is some(orbits) and swept < least_bound_sweep(limits) {
+    not swept / tau >= F64(orbits)
+  }
+}
+
 proof fn settling_is_plain(before: Bank, bank: Bank, ended: LaneSet) {
   require identical(bank.hole, before.hole)
   require every lane in 0..lane_count {
@@ -293,6 +299,15 @@ proof fn settling_is_plain(before: Bank, bank: Bank, ended: LaneSet) {
   }
 
   claim bank.has_settled(before, ended)
+
+  prove every lane in 0..lane_count {
+    swept = bank.slot(lane).state.swept
+    if bank.limits.bound is some(orbits) and swept < least_bound_sweep(bank.limits) {
+      not swept / tau >= F64(orbits)
+    }
+  } by {
+    short_sweep_makes_too_few_orbits(bank.limits, bank.slot(lane).state.swept)
+  }
 
   prove every lane in 0..lane_count {
     every flight: Flight {

@@ -4,6 +4,7 @@ import ./fate { Fate, judge }
 import ./flight { Flight, Limits }
 import ./kerr { Hole }
 import ./launch { Launch }
+import ./potential { is_trapped }
 
 pub spec data Geodesic { hole: Hole, launch: Launch, limits: Limits }
 
@@ -93,6 +94,18 @@ pub proof fn fate_keeps_the_rules(path: Geodesic, fate: Fate) {
         and fate.is_heading_out
         and fate.last_u <= 1e-10)
   }
+
+  // A reliable path that ends outside the horizon is bound just if it's trapped, and has made the
+  // orbits that were asked for. Its steps don't come into it.
+  claim (fate.outcome is :bound)
+    == (fate.outcome is not :unreliable
+      and not fate.last_u >= path.hole.horizon_u
+      and path.limits.bound is some(orbits)
+      and fate.turns >= F64(orbits)
+      and is_trapped(path.hole, path.launch))
+
+  // Nothing that could get away is called bound.
+  claim if fate.outcome is :bound { constants.energy < constants.rest_mass }
 
   square_is_small(path.attempt(fate.retries).course.per_momentum)
 }

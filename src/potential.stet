@@ -71,14 +71,19 @@ fn Potential.near(self, u: F64) -> Expansion {
 
 fn Potential.value(self, u: F64) -> F64 { @near(u).value(u) }
 
+// This is enough to bring any two floats together. Most searches take about 55.
+const max_halvings = 2100
+
 // The last number from `low` to `high` that `is_before` some change, or else `low`.
 inline fn last_where(low: F64, high: F64, is_before: fn(F64) -> Bool) -> F64 {
   var before = low, after = high
-  loop {
+  for _ in 0..max_halvings {
     middle = (before + after) / 2.0
-    if not before < middle < after { return before }
+    if not before < middle < after { break }
     if is_before(middle) { before = middle } else { after = middle }
   }
+
+  before
 }
 
 // Rounding tilts the potential by less than this. A dip that it could explain isn't a barrier, so a
@@ -105,6 +110,8 @@ fn Potential.barrier(self) -> F64? {
 
 // A trapped particle lacks the energy to get away, and has a barrier between it and the horizon.
 pub fn is_trapped(hole: Hole, launch: Launch) -> Bool {
+  claim if result { launch.start(hole).0.energy < launch.start(hole).0.rest_mass }
+
   departure = launch.departure(hole)
   departure.constants.energy < departure.constants.rest_mass
     and Potential(hole, departure).barrier() is not none
