@@ -40,6 +40,10 @@ pub spec data Pair {
   met: List<Outcome> = [],             // Of every path that has narrowed it.
 }
 
+pub spec fn Pair.joins(self, one: Sample, other: Sample) -> Bool {
+  identical((@inner, @outer), (one, other)) or identical((@inner, @outer), (other, one))
+}
+
 pub spec fn Pair.is_third(self, outcome: Outcome) -> Bool {
   outcome != @first_outcomes.0 and outcome != @first_outcomes.1
 }

@@ -30,6 +30,23 @@ pub spec fn Gap.stands_for(self, pair: Pair) -> Bool {
     }
 }
 
+pub proof fn each_edge_is_followed_or_told(gap: Gap, pair: Pair, middle: Sample) {
+  require gap.stands_for(pair)
+
+  // If the middle differs from either side, some pair goes on between those two, or is warned of.
+  spec after = pair.refined(middle)
+  claim every side in [pair.inner, pair.outer] {
+    side.outcome == middle.outcome
+      or any next in after { next.joins(side, middle) or next.has_missed_edge() }
+  }
+
+  // No later halving loses that warning, or gives it to other neighbors.
+  claim not after.is_empty()
+  claim every next in after {
+    next.neighbors == pair.neighbors and (next.has_missed_edge() or not pair.has_missed_edge())
+  }
+}
+
 // A gap, with its launches in an array so that replacing one takes no branch.
 data Ends { bracket: Bracket, launches: [Launch; 2] }
 

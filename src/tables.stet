@@ -94,6 +94,11 @@ spec fn are_rows_of(bytes: [u8], starts: [Size], paths: [Int]) -> Bool {
 }
 
 spec fn bound_paths(fates: [Fate], first_path: Int) -> [Int] {
+  // Every bound path is there once, and no other is.
+  claim every path: Int {
+    result.count(each => each == path) == Int(fates.get(path - first_path)?.outcome == :bound)
+  }
+
   fate = fates.last() else return []
   earlier = bound_paths(fates[..fates.size - 1], first_path)
   if fate.outcome is :bound { earlier + [first_path + fates.size - 1] } else { earlier }
