@@ -79,3 +79,47 @@ test "the integrator's path fills the radii and latitudes of any orbit, and stay
   ]
   for shortfall in shortfalls { expect -1e-7 < shortfall < 1e-3 }
 }
+
+// These come from the textbook's integrals in r, worked to 60 digits by another program.
+fn expect_exact(spin: F64, launch: [F64; 5], exact: [F64; 7]) {
+  [radius, inclination, speed, x, y] = launch
+  Elements { periapsis, apoapsis, eccentricity, tilt, period, periapsis_shift, node_shift } =
+    Elements(Hole(spin), Launch {
+      source: Source { radius, inclination, speed },
+      aim: Aim { x, y },
+    })
+
+  for at, found in [periapsis, apoapsis, eccentricity, tilt, period, periapsis_shift, node_shift] {
+    expect_near(found, exact[at])
+  }
+}
+
+test "an orbit that whirls at the edge of capture has its exact elements" {
+  exact = [5.00150045, 10.0, 0.3331999733, 180.0, 613.6041009, 2073.72132, 0.0]
+  expect_exact(0.0, [10.0, 90.0, 0.33333334, 90.0, 0.0], exact)
+}
+
+test "an orbit that nearly gets away has its exact elements" {
+  exact = [10.0, 1.154102648e8, 0.9999998267, 180.0, 2.754238932e12, 71.94743349, 0.0]
+  expect_exact(0.0, [10.0, 90.0, 0.44721358, 90.0, 0.0], exact)
+}
+
+test "an orbit that starts beside an extreme hole's horizon has its exact elements" {
+  exact = [1.00000999, 2.557244966, 0.43776311, 0.89317878, 1331686.303, 2794.336955, 38144178.59]
+  expect_exact(1.0, [1.00001, 90.0, 0.6, -88.0, 3.0], exact)
+}
+
+test "an orbit that falls to graze an extreme hole's horizon has its exact elements" {
+  exact = [1.000000275, 5.0, 0.6666665902, 3.231917639e-19, 40763933.24, 3020.718099, 1167793668.0]
+  expect_exact(1.0, [5.0, 90.0, 0.31250002, -90.0, 0.0], exact)
+}
+
+test "an orbit from the pole of a hole that spins backward has its exact elements" {
+  exact = [11.02593128, 28.61016608, 0.4436419316, 90.0, 669.8436005, 94.93369595, -10.25850387]
+  expect_exact(-0.7, [15.0, 0.0, 0.3, 50.0, 50.0], exact)
+}
+
+test "an orbit that dives from far away has its exact elements" {
+  exact = [46.87112602, 1e12, 0.9999999999, 41.24297727, 2.221441469e18, 10.44409916, 0.7081775632]
+  expect_exact(0.9, [1e12, 60.0, 1e-11, -70.0, 40.0], exact)
+}
