@@ -18,9 +18,7 @@ None.
 
 ## Other rules
 - An orbit is 360 degrees of angle swept around the hole, in whichever plane the path moves.
-- A particle is trapped if, at launch, its energy is below its rest mass and Carter's radial potential is negative somewhere between it and the horizon. With `--bound N` it stops as `bound` at the step that completes N orbits, even its last. Drift and capture come first.
 - A trapped particle that runs out of steps is `unfinished`, like any other path.
-- bound.csv describes the exact orbit of each launch, whatever N is. A run without `--bound` removes an earlier one when it replaces the other reports.
 - The integrators don't fuse multiplies with adds, since printed digits would change.
 - A particle at exactly the escape speed is unbound. So is one whose kinetic energy falls short by under 2 parts in 1e15, which is only rounding.
 - A path has escaped once it's unbound and a million times as far out as it started. Its turns are counted up to there. A particle with under 1e-10 of its energy to spare may escape sooner, once it's heading out beyond 1e10 masses times J² (below), with a few millionths of a turn left to make.
@@ -28,8 +26,8 @@ None.
 - An orbit count is the whole part of the computed turns, even if those are within rounding of a whole number. An unfinished or unreliable path's count is only up to where it stopped.
 - Energy drift is the relative error in the energy that Carter's observer measures, as the radial velocity implies it. Drift in angular momentum is relative to J, and in Carter's constant to J², where J² is the starting angular momentum's total square plus (mass × launch energy)².
 - An attempt stops as soon as it drifts. A retry starts again with steps about half as long, and with all of `--max-steps`, which counts rejected steps too.
-- A pair of neighbors splits at the first path that has a third outcome, and each half gets all the halvings that were left. From the inside, the order is captured, unfinished, unreliable, bound and escaped.
-- A half never splits. An outcome that neither of its starting ends had goes on its outer side, even if it's `captured`, and the warning counts that pair of neighbors once. Only a half that keeps a captured neighbor adds a point to the outline.
+- An outcome that's new to a half goes on its outer side even if it's `captured`, so boundary.csv can have that as `outer`.
+- In boundary.csv, the half that keeps the inner neighbor comes first.
 - A feature that fits between two neighbors of the grid is missed with no warning, unless a refining path has a third outcome there.
 - Without `-x` or `-y`, each position and speed gets a field that takes in its shadow. That's the whole sky near the hole, or for a particle that may be bound.
 - A curve that's cut by the repeats is open, so the summary says that it runs off the side of the grid. Its runs take its place in the order of the curves.

@@ -1,6 +1,6 @@
 # Black Hole Geodesic Survey
 
-`geodesics` follows a grid of light rays and particles around a spinning (Kerr) black hole, one in each SIMD lane. It finds which are captured and which escape, refines the boundary between them, and writes the shadow's outline, orbit counts and an error report.
+`geodesics` follows a grid of light rays and particles around a spinning (Kerr) black hole, one in each SIMD lane. It finds which are captured and which escape, refines the boundary between them, and writes the shadow's outline, orbit counts and an error report. With `--bound`, it also finds and describes the particles that stay in orbit.
 
     stet build -o tmp/geodesics
 
@@ -13,9 +13,12 @@
     # One direction from many radii. boundary.csv gives light's circular orbit, at 1.557854627.
     tmp/geodesics --spin 0.9 --radius 1.5:5:8 -x -90 -y 0 --refine 30 --out tmp/survey
 
+    # The band of speeds that stay in orbit. boundary.csv gives both edges, and bound.csv each orbit.
+    tmp/geodesics --spin 0 --radius 10 --speed 0.1:0.9:17 -x 90 -y 0 --bound 2 --out tmp/survey
+
 `--help` lists the options. It exits with 2 for a wrong option, and with 1 if it can't write a report. Doubtful paths don't change the exit code.
 
-On four cores with AVX-512, the first example's 6,753 paths take 0.03 s. A million take 1.1 s and 7 MB, or 6 s with `--integrator plain`, which follows one path at a time on each core. test/unchanged.sh has two larger surveys: 3.5 million rays take about 5 s, and 430,000 particles, a sixth of which run out of steps, take about 7.5 s. Each needs about 10 MB.
+On four cores with AVX-512, the first example's 6,753 paths take 0.03 s. A million take 1.1 s and 7 MB, or 6 s with `--integrator plain`, which follows one path at a time on each core. test/unchanged.sh has two larger surveys: 3.5 million rays take about 5 s, and 490,000 particles, a fifth of which run out of steps, take about 7 s, or 1 s with `--bound 2`. Each needs about 10 MB.
 
 ## The grid
 The grid is every combination of five options, each of which is a number or `FIRST:LAST:COUNT`. Angles are in degrees, and G = c = 1, so the mass is a length.
@@ -29,21 +32,45 @@ Speeds and directions are as measured by an observer who hovers at the start wit
 If both `-x` and `-y` are left out, the field may be the whole sky, from -180 to 180. Its corners then go past straight outward, and a direction that's more than 180 + 1e-9 degrees from the hole is a *repeat*. Repeats are followed and refined like any other path. They're left out of orbits.csv, the summary's `grid` column, the picture and the outline, which may cut a curve into open ones. The summary says how many of the grid's paths are repeats. If you give either option, nothing is a repeat.
 
 ## The reports
-A path is `captured`, `escaped`, `unfinished` (it ran out of steps) or `unreliable` (it drifted in every attempt).
+A path is `captured`, `escaped`, `unfinished` (it ran out of steps) or `unreliable` (it drifted in every attempt). With `--bound`, it may also be `bound`.
 
 | File | What it holds |
 |-|-|
 | summary.txt | The totals, which are also printed. It's only there if the other files are complete. |
 | shadow.svg | A map of the outcomes and the outline, for each position and speed. |
-| outline.csv | The shadow's curves, a point at a time. `alpha` and `beta` are Bardeen's impact parameters, and are empty for a particle that isn't above the escape speed. `gap` is the distance in x and y between the paths on either side, and `outer` is the outcome of the one that wasn't captured. Unless that's `escaped`, the shadow may be larger there. `gap` leaves out the paths' own error, so after 30 halvings or so, only a smaller `--tolerance` makes a point more exact. |
-| boundary.csv | For each two neighbors on any axis of the grid whose outcomes differ, one place between them where the outcome changes, and the two paths that it lies between. |
+| outline.csv | The shadow's curves, a point at a time. `alpha` and `beta` are Bardeen's impact parameters, and are empty for a particle that isn't above the escape speed. `gap` is the distance in x and y between the paths on either side, and `outer` is the outcome of the one that wasn't captured. Unless that's `escaped` or `bound`, the shadow may be larger there. `gap` leaves out the paths' own error, so after 30 halvings or so, only a smaller `--tolerance` makes a point more exact. |
+| boundary.csv | For each two neighbors on any axis of the grid whose outcomes differ, one place between them where the outcome changes, and the two paths that it lies between. A pair that splits has two rows, one after the other. |
 | orbits.csv | How many of the grid's paths, other than repeats, made each number of whole orbits. |
 | paths.csv | Every path, and how its last attempt went. `stage` is `grid`, `repeat` or `refinement`. `turns` is the angle that it swept around the hole, and `orbits` is the whole part of that. The constants are in units of the hole's mass, and per unit of rest mass, or for light, of its energy at launch. Each drift is the worst relative error along the path. |
 | errors.csv | The rows of paths.csv that were retried, unfinished or unreliable. |
+| bound.csv | With `--bound`, the orbit of each bound path of any stage, in path order. A run without the option removes an earlier one. |
 
-Refining follows one edge between two neighbors. If any of its paths there has an outcome that neither neighbor has, another edge is missing from the reports. The summary then ends with the number of such pairs, on any axis and repeats included, and suggests a finer grid.
+The first time that refining two neighbors meets a third outcome, the pair splits at that path, and each half goes on with the halvings that were left. From the inside, the order is captured, unfinished, unreliable, bound and escaped. Only a half that keeps a captured neighbor gives a point of the outline.
+
+A half never splits again. An outcome that neither of its starting ends had goes on its outer side, and another edge is then missing from the reports. The summary ends with the number of pairs of neighbors where that happened, on any axis and repeats included, and suggests a finer grid.
 
 Drift is relative to a particle's whole energy, and not to its binding energy. So a particle that's bound by a smaller share of its energy than `--tolerance` can drift loose with no retry. It's never `escaped`, but it may be `unfinished` with too few orbits and an infinite `last_radius`, as with `--spin 0 --radius 1e12 --speed 1e-6 -x 0.001 -y 0`. At the default tolerance, that can affect orbits that reach beyond about 1e8 masses. A smaller tolerance helps, as far as rounding allows.
+
+## Bound orbits
+A particle is *trapped* if, at launch, its energy is below its rest mass, and Carter's radial potential is negative somewhere between it and the horizon. With `--bound N`, it stops as `bound` at the step that completes N orbits, unless it has drifted or been captured. With too few steps it's `unfinished`, and so is one that drifts loose as above. A bound path isn't doubtful.
+
+bound.csv describes the exact orbit of each launch, so its numbers don't depend on N or the tolerance. Radii and time are Boyer-Lindquist, in the unit of `--mass`, and angles are in degrees. Ωr, Ωθ and Ωφ are the long-run mean angular frequencies, and s is the sign of the angular momentum. Circular, equatorial and polar orbits get the limiting values.
+
+| Column | What it is |
+|-|-|
+| `periapsis`, `apoapsis` | The least and greatest radius. |
+| `eccentricity` | (apoapsis − periapsis) / (apoapsis + periapsis) |
+| `tilt` | The greatest latitude, or 180 less that if s is negative. |
+| `period` | 2π/Ωr |
+| `periapsis_shift` | 360(Ωθ/Ωr − 1) |
+| `node_shift` | 360(Ωφ − sΩθ)/Ωr |
+
+Each is within 1e-6, which is relative for the radii, the period and anything above 1. Rounding can prevent that in three cases, whose limits were measured against 60-digit arithmetic:
+- The launch is within about a part in 1e8 of one that isn't trapped. That takes in the refining paths after 22 halvings or so, orbits that go about 1e8 times as far out as they start, and circular orbits within about 1e-4 masses of the innermost stable one.
+- It starts within about 1e-9 masses of the horizon.
+- It's aimed within about 1e-7 degrees of straight outward.
+
+Within about a part in 1e12 of that edge, rounding can decide whether a particle is trapped at all. For a circular orbit, that's within about 1e-6 masses of the innermost stable one. A barrier that's too shallow to tell from rounding doesn't count, so that orbit itself and the unstable circular ones aren't trapped.
 
 ## What's proved, and what's tested
 The numbers are those of the rules in NOTES.md.
@@ -51,19 +78,21 @@ The numbers are those of the rules in NOTES.md.
 ### Proved
 1. **The lanes match the plain integrator.** With either one, each row is made from the fate that the plain integrator gives that launch, to the last bit, whichever paths ran beside it. Loading a lane sets every term that its step depends on, and changes no other lane. A lane's step is the plain one, and a path that has ended is judged before it takes another. (`crew.work`, `lanes.follow`, `plain.fate_is_plain`, and `Bank`'s methods)
 2. **Drift is retried or marked.** Drift is measured at every step, and an attempt forgets none of it. A path is unreliable exactly when its last attempt's drift is beyond the tolerance, or isn't a number, and it has then had every retry. A retry's first step is at most about half as long as the last attempt's, and its allowance for error is at most about a 32nd. That last part is proved for the first 20 retries, a tolerance of at least 1e-20 and an angular momentum of up to 1e20. (`fate_keeps_the_rules`, `judge`, `Flight.advance`, `retry_is_more_careful`)
-3. **Running out of steps isn't capture.** A path is captured exactly when it has reached the horizon with its drift in tolerance, however many steps it took. It's only unfinished if it has used all of its steps. There's no outcome for a stable orbit. (`fate_keeps_the_rules`, `judge`)
+3. **Running out of steps isn't capture.** A path is captured exactly when it has reached the horizon with its drift in tolerance, however many steps it took. It's only unfinished if it has used all of its steps. Steps have no part in whether it's bound, as 10 says. (`fate_keeps_the_rules`, `judge`)
 4. **Only an unbound path escapes.** A path whose energy at launch is below its rest mass is never escaped. Any other is escaped exactly when it ends outside the horizon with its drift in tolerance, and is either a million times as far out as it began, or is barely unbound and heading out beyond 1e10 masses times the square of its angular momentum's scale, which is at least 1. So none escapes early while it's falling in. (the same two)
 5. **The outline lies between a captured path and another.** Each of its points is halfway, to within rounding, between the launches of a path that was recorded as captured and one that wasn't. The arithmetic of that is proved for coordinates of up to 1e50. The two sides of any boundary point have different outcomes, and each has its own path's number, launch and recorded outcome. (`outline.curves`, `Survey`, `Stretch.gaps`, `Launch.halfway_to`)
 6. **No path goes missing.** A survey that completes has handed out each path of the grid once, in order, and has recorded every path that it handed out. The lanes return each batch once. Each path gets a row that starts with its number, and each row is given out for saving once, in order. Saving a batch adds its rows to paths.csv, and adds just those that were retried, unfinished or unreliable to errors.csv. (`Survey`, `lanes.follow`, `tables.path_rows`, `Agenda`, `PathWriters.add`)
 7. **Each path of the grid is counted once.** The count for each outcome is the number of the grid's paths that had it and aren't repeats, and the count of repeats is the number of the rest. (`Survey`, `Census`)
 8. **The outline has no repeats.** No point that's given to outline.csv or the picture is a repeat, and joining a view's points into curves loses no other. Gathering those points from the boundary is only tested. (`outline.curves`, `outline.join`)
-9. **No third outcome is forgotten.** The count for the warning is the number of the boundary's pairs where any refining path had an outcome that neither neighbor has. Printing it is only tested. (`Survey.pairs_with_third`, `Stretch.gaps`)
+9. **Both edges are followed, or the pair is counted.** If a refining path's outcome differs from either side's, a pair goes on between those two paths, or else its neighbors are among those that the warning counts. Those are just the neighbors where a half met an outcome that neither of its starting ends had, once each. Printing the count is only tested. (`each_edge_is_followed_or_told`, `Stretch.gaps`, `Survey.neighbors_with_missed_edges`)
+10. **Only a trapped path is bound.** A path is bound exactly when `--bound N` is given, it's found to be trapped, and it ends outside the horizon with at least N turns and its drift in tolerance. It stops at the first such step, even its last. Its energy at launch is then below its rest mass. Finding the barrier is only tested. (`fate_keeps_the_rules`, `judge`)
+11. **bound.csv has each bound path once.** A batch's rows for it are one for each bound path, in order, each starting with that path's number, and no others. Saving the batch adds just those to the file. (`tables.path_rows`, `tables.bound_paths`, `PathWriters.add`)
 
 ### Where the proofs stop
 - They're about runs that finish, so they don't rule out a panic or a stall. They take it that `Flight.advance`, `Bank.flight`, `Grid.launch` and `Grid.repeats_at` return, which they do unless a count overflows or an index is wrong.
 - They start from the hole, the limits and the grid's numbered launches, and not from the command line.
 - Both integrators start a path with the same code. Its energy, the equations and the measure of drift are proved to be the same in both, and not to be right.
-- They use the code's own test of whether a direction is a repeat.
+- They use the code's own tests of whether a direction is a repeat and whether the potential has a barrier, and its own order of the outcomes.
 - No one claim follows a batch from the survey to a core and back. The fates are proved to be the batch's, and the survey's account is proved for the outcomes that it's given.
 - Of the reports' text, they only cover the number at the start of a path's row and the newline at its end.
 
@@ -72,21 +101,25 @@ The program panics, before it replaces any report, if a batch comes back with th
 
 ### Only tested
 - The plain integrator's outcomes match those of an independent one in Kerr-Schild coordinates, and its turns agree to 0.0001, for paths from within 60 masses. A path that's very near the shadow's edge has less exact turns, even with its drift in tolerance.
-- Whether a particle is bound. From 1e10 to 1e40 masses, that, its impact parameters and its turns are compared with Newton's.
+- Whether a particle has a barrier, against the textbook's potential, exact edges and the integrator.
+- The numbers in bound.csv. They're compared with the epicyclic frequencies, Kepler's orbits, the integrator's paths and 60-digit values for six hard orbits.
+- Replacing and removing bound.csv, and that each half gets all the halvings that were left.
+- Whether a particle has the energy to get away. From 1e10 to 1e40 masses, that, its impact parameters and its turns are compared with Newton's.
 - The equations and the measure of drift. The tests use exact results: Bardeen's shadow, the circular orbits of light, and Einstein's bending.
 - The lanes and the cores always finish, and the built program's vector instructions give the plain integrator's reports.
 - A retry's later steps are shorter too, and the first step halves in all 255 retries.
 - Laying out the grid, deciding which directions are repeats and finding every pair of neighbors that differ.
 - Gathering all of the outline's points, putting them in order, and breaking a curve only at its repeats.
-- Recording each fate against its own path, adding up the other counts and writing the reports. Every report is compared, to the byte, with that of a plain version of the whole survey, and is the same on any number of cores. test/rules.sh checks the outcomes, the outline and the error report in the written files, with none of the program's code.
+- Recording each fate against its own path, adding up the other counts and writing the reports. Every report is compared, to the byte, with that of a plain version of the whole survey, and is the same on any number of cores. test/rules.sh checks the outcomes, the outline and the error report in the written files, and test/bound.sh checks bound.csv, with none of the program's code.
 
 To check it all, run `stet prove --thorough` and `stet test --thorough --scripts`. Without `--thorough`, the scripts get an unoptimized build, on which test/unchanged.sh takes many minutes.
 
 ## The code
 In src/:
 - kerr and launch have the physics, flight takes a step, and fate decides how a path ends.
+- potential tells whether a particle is trapped, and orbit works out its elements.
 - plain and lanes are the two integrators. The lanes' step is in bank, stages and row.
-- survey hands out batches of paths, first from the grid and then from each stretch of the boundary. It keeps only a chart, a census and two bits for each refining path.
+- survey hands out batches of paths, first from the grid and then from each stretch of the boundary. It keeps only a chart, a census and four bits for each refining path.
 - stretch halves the boundary's brackets, and packs them with seams and outcomes.
 - crew runs the batches on all cores, and reports saves their rows as they come.
 - outline, tables, summary and picture make the reports. sheet and decimals format the CSV.
