@@ -17,14 +17,6 @@ spec fn code_in(byte: u8, place: Int) -> Int {
   (byte >> (place * 4)) & 15
 }
 
-proof fn packing_keeps_other_codes(byte: u8, place: Int, code: u8) {
-  require 0 <= place < 2, code < 16, code_in(byte, place) == 0
-  claim every other in 0..2 {
-    code_in(byte | (code << (place * 4)), other)
-      == if other == place { code } else { code_in(byte, other) }
-  }
-}
-
 pub fn Outcomes.with_room_for(count: Int) -> Outcomes {
   claim result.items.is_empty()
 
@@ -37,7 +29,6 @@ pub fn Outcomes.push(edit self, outcome: Outcome) {
   claim @items == old @items + [outcome]
 
   if @size % 2 == 0 { @bits.push(0) }
-  proof packing_keeps_other_codes(@bits[@size / 2], @size % 2, u8(Int(outcome)))
   @bits[@size / 2] |= u8(Int(outcome)) << (@size % 2 * 4)
   @size += 1
   @items = proof_only(@items + [outcome])
