@@ -725,9 +725,9 @@ test "between two neighbors on any axis, every edge that's met has a row, or the
   limits = "--max-steps {40 + rng.below(120)} --refine {rng.below(9)}"
   with_tool(() => {
     survey_with("--spin 0.9 {neighbors} {limits}")
-    has_third = Set.of(column("paths.csv", "outcome")).size > 2
+    outcomes = Set.of(column("paths.csv", "outcome")).size
     rows = column("boundary.csv", "inner").size
-    expect rows == 1 + Int(has_third)
+    expect rows == min(outcomes - 1, 2)
     expect report("summary.txt").contains("two edges between them: 1.") == (edges_on_line() > rows)
   })
 }
