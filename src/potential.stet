@@ -2,12 +2,22 @@
 //
 // Here it's the square of the rate of u = 1/r, which is Carter's R(r) over r⁴. That's a quartic in
 // u, and no path goes where it's negative.
-import arrays
-import ./kerr { Hole, Radial }
+import ./kerr { Constants, Hole, Radial }
 import ./launch { Departure, Launch }
 
 // The potential in powers of the distance from `origin`, lowest first.
 data Expansion { origin: F64, terms: [F64; 5] }
+
+// `drive` and `value` are the radial equation's drive and the potential, both at `u`.
+fn Expansion.new(hole: Hole, constants: Constants, u: F64, drive: F64, value: F64) -> Expansion {
+  (radial, spin_squared) = (Radial(hole, constants), hole.spin * hole.spin)
+  (third, fourth) = (2.0 * radial.carter_k, -spin_squared * constants.carter)
+  half_slope = (2.0 * radial.drive_slope * drive - radial.carter_k * hole.delta(u)) * u
+    + (1.0 - spin_squared * u) * radial.inertia(u)
+  half_bend = u * (3.0 * third + u * (6.0 * fourth)) - hole.polar_stiffness(constants)
+  terms = [value, 2.0 * half_slope, half_bend, third + 4.0 * fourth * u, fourth]
+  Expansion { origin: u, terms }
+}
 
 fn Expansion.value(self, u: F64) -> F64 {
   ([a, b, c, d, e], w) = (@terms, u - @origin)
@@ -31,31 +41,19 @@ pub type Potential {
 pub fn Potential.new(hole: Hole, departure: Departure) -> Potential {
   Departure { constants, state, surplus } = departure
   radial = Radial(hole, constants)
-  spin_squared = hole.spin * hole.spin
-  (second, third, fourth) =
-    (-hole.polar_stiffness(constants), 2.0 * radial.carter_k, -spin_squared * constants.carter)
 
   // `Radial.drive` has a small difference of large terms near an extreme hole, and this doesn't.
   launch_value = state.u_rate * state.u_rate
   launch_drive = (launch_value + hole.delta(state.u) * radial.inertia(state.u)).sqrt()
   inner_drive = launch_drive + radial.drive_slope * (1.0 - state.u) * (1.0 + state.u)
-  known = [
-    (0.0, constants.energy, surplus * (constants.energy + constants.rest_mass)),
-    (state.u, launch_drive, launch_value),
-    (1.0, inner_drive, inner_drive * inner_drive - hole.delta(1.0) * radial.inertia(1.0)),
-  ]
-
-  [at_infinity, at_launch, at_one_mass] = arrays.map(known, ((u, drive, value)) => {
-    half_slope = (2.0 * radial.drive_slope * drive - radial.carter_k * hole.delta(u)) * u
-      + (1.0 - spin_squared * u) * radial.inertia(u)
-    half_bend = second + u * (3.0 * third + u * (6.0 * fourth))
-    Expansion {
-      origin: u,
-      terms: [value, 2.0 * half_slope, half_bend, third + 4.0 * fourth * u, fourth],
-    }
-  })
-
-  Potential { at_infinity, at_launch, at_one_mass, horizon_u: hole.horizon_u }
+  inner_value = inner_drive * inner_drive - hole.delta(1.0) * radial.inertia(1.0)
+  outer_value = surplus * (constants.energy + constants.rest_mass)
+  Potential {
+    at_infinity: Expansion(hole, constants, 0.0, constants.energy, outer_value),
+    at_launch: Expansion(hole, constants, state.u, launch_drive, launch_value),
+    at_one_mass: Expansion(hole, constants, 1.0, inner_drive, inner_value),
+    horizon_u: hole.horizon_u,
+  }
 }
 
 fn Potential.near(self, u: F64) -> Expansion {
