@@ -1,7 +1,7 @@
 # Notes
 
 ## Open questions
-None.
+- Should `--escape-radius` also stop a particle that lacks the energy to get away? The ticket says that a path escapes once it's at or beyond R and heading outward, but such a particle turns back, and rule 4 forbids calling it escaped. So it's followed as it is without the option. Stopping it would need another outcome, or a change to rule 4.
 
 ## Rules that must always hold
 1. Each path's outcome and whole orbit count match a plain integrator's, whichever paths ran beside it.
@@ -15,13 +15,18 @@ None.
 9. Whenever refining meets a third outcome, it follows both edges or the summary tells me.
 10. A path is bound only if it's trapped and has made N orbits within tolerance, never because it ran out of steps.
 11. Every bound path is in bound.csv once, and no other is.
+12. `--escape-radius` only cuts a path short: up to where it stops, it takes the same steps as without it.
+13. Without `--escape-radius`, the option changes no byte of any report, and slows no survey.
 
 ## Other rules
 - An orbit is 360 degrees of angle swept around the hole, in whichever plane the path moves.
 - A trapped particle that runs out of steps is `unfinished`, like any other path.
 - The integrators don't fuse multiplies with adds, since printed digits would change.
 - A particle at exactly the escape speed is unbound. So is one whose kinetic energy falls short by under 2 parts in 1e15, which is only rounding.
-- A path has escaped once it's unbound and a million times as far out as it started. Its turns are counted up to there. A particle with under 1e-10 of its energy to spare may escape sooner, once it's heading out beyond 1e10 masses times J² (below), with a few millionths of a turn left to make.
+- A path has escaped once it's unbound and a million times as far out as it started. Its turns are counted up to there. A particle with under 1e-10 of its energy to spare may escape sooner, once it's heading out beyond 1e10 masses times J² (below), with a few millionths of a turn left to make. `--escape-radius` can stop any unbound path sooner still.
+- A launch at exactly 90 degrees from the hole isn't heading outward yet, so it takes a step even from beyond `--escape-radius`.
+- A path that would only have drifted after `--escape-radius` stopped it isn't retried.
+- The least `--escape-radius` is ten times the mass in decimal, so 0.7 is allowed for a mass of 0.07.
 - Turns are measured in ingoing Kerr coordinates, since in Boyer-Lindquist ones a captured path winds forever at the horizon.
 - An orbit count is the whole part of the computed turns, even if those are within rounding of a whole number. An unfinished or unreliable path's count is only up to where it stopped.
 - Energy drift is the relative error in the energy that Carter's observer measures, as the radial velocity implies it. Drift in angular momentum is relative to J, and in Carter's constant to J², where J² is the starting angular momentum's total square plus (mass × launch energy)².
