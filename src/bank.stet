@@ -27,6 +27,11 @@ fn least_bound_sweep(limits: Limits) -> F64 {
   if limits.bound is some(orbits) { F64(orbits) * nearly_a_turn } else { F64.infinity() }
 }
 
+// No flight is cut short by the escape radius while its u is above this.
+fn cutoff_u(hole: Hole, limits: Limits) -> F64 {
+  if limits.escape_radius is some(radius) { hole.mass / radius } else { -F64.infinity() }
+}
+
 pub type Bank {
   // Each flight's course.
   rest_mass: Row = Row {},
@@ -76,6 +81,7 @@ pub type Bank {
   deepest_u: Row,
   tolerance: Row,
   least_bound_sweep: Row,
+  cutoff_u: Row,
   max_steps: Int,
   clock: Int = 0,  // The steps that the bank has settled.
 
@@ -91,6 +97,7 @@ pub type Bank {
       and identical(@deepest_u.at[lane], @hole.horizon_u + 2.0 * horizon_margin)
       and identical(@tolerance.at[lane], @limits.tolerance)
       and identical(@least_bound_sweep.at[lane], least_bound_sweep(@limits))
+      and identical(@cutoff_u.at[lane], cutoff_u(@hole, @limits))
   }
 
 pub fn Bank.new(hole: Hole, limits: Limits) -> Bank {
@@ -102,6 +109,7 @@ pub fn Bank.new(hole: Hole, limits: Limits) -> Bank {
     deepest_u: Row.all(hole.horizon_u + 2.0 * horizon_margin),
     tolerance: Row.all(limits.tolerance),
     least_bound_sweep: Row.all(least_bound_sweep(limits)),
+    cutoff_u: Row.all(cutoff_u(hole, limits)),
     max_steps: limits.max_steps,
     hole: proof_only(hole),
     limits: proof_only(limits),
@@ -526,11 +534,15 @@ inline fn Bank.ended(self) -> LaneSet {
       has_bit(going, other) == (other < lane and @slot(other).goes_on(@hole, @limits))
     }
 
+    is_cut_short = (@u.value.at[lane] <= @cutoff_u.at[lane])
+      & (@u.rate.at[lane] < 0.0)
+      & (@energy.at[lane] >= @rest_mass.at[lane])
     goes_on = (@energy_drift.at[lane] <= @tolerance.at[lane])
       & (@angular_momentum_drift.at[lane] <= @tolerance.at[lane])
       & (@carter_drift.at[lane] <= @tolerance.at[lane])
       & (@u.value.at[lane] < @horizon_u.at[lane])
       & (@u.value.at[lane] > @farthest_u.at[lane])
+      & (not is_cut_short)
       & ((@swept.at[lane] < @least_bound_sweep.at[lane]) | (@can_be_bound.at[lane] == 0.0))
       & (@started[lane] > too_early)
     going |= if goes_on { only(lane) } else { 0 }

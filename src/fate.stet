@@ -27,6 +27,9 @@ pub inline fn ending(flight: Flight, limits: Limits) -> Outcome? {
     :captured
   } else if course.has_escaped(progress.state) {
     :escaped
+  } else if limits.escape_radius is some(radius)
+      and course.is_leaving_beyond(hole.mass / radius, progress.state) {
+    :escaped
   } else if course.can_be_bound
       and limits.bound is some(orbits)
       and progress.state.swept / tau >= F64(orbits) {

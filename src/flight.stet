@@ -14,7 +14,8 @@ pub data Limits {
   tolerance: Tolerance = 1e-8,   // The most that a conserved quantity may drift.
   max_steps: MaxSteps = 10_000,  // For each attempt, counting the steps that are rejected.
   retries: u8 = 3,
-  bound: Orbits? = none,  // A trapped particle stops once it has made this many.
+  bound: Orbits? = none,       // A trapped particle stops once it has made this many.
+  escape_radius: F64? = none,  // In the unit of the hole's mass.
 }
 
 pub inline fn Limits.can_bind(self, hole: Hole, launch: Launch) -> Bool {
@@ -62,7 +63,12 @@ pub inline fn Course.has_escaped(self, state: State) -> Bool {
   @is_unbound() and (state.u <= @escape_u or is_early)
 }
 
-// No path escapes while its u is above this.
+// A particle without the energy to get away isn't leaving, since it will turn back.
+pub inline fn Course.is_leaving_beyond(self, u: F64, state: State) -> Bool {
+  @is_unbound() and state.u_rate < 0.0 and state.u <= u
+}
+
+// Without an escape radius, no path escapes while its u is above this.
 pub inline fn Course.farthest_u(self) -> F64 {
   if not @is_unbound() { return -F64.infinity() }
   if @has_scant_energy() { max(@escape_u, @early_escape_u()) } else { @escape_u }

@@ -31,6 +31,20 @@ test "the lanes stop a bound path at the plain integrator's step" (seed: u64, ma
     == plain.follow_all(hole, launches, limits)
 }
 
+test "the lanes stop at the escape radius at the plain integrator's step" (
+  seed: u64,
+  digits: Digits,
+  max_steps: FewSteps,
+) {
+  var rng = random.new(seed)
+  hole = any_hole(edit rng)
+  launches = List.filled_by(30, _ => any_launch(edit rng, hole))
+  escape_radius = 10.0 + 30.0 * rng.float()
+  limits = Limits { tolerance: 0.1.powi(digits), max_steps, escape_radius }
+  expect follow_all(hole, launches, limits, 1 + rng.below(30))
+    == plain.follow_all(hole, launches, limits)
+}
+
 test "paths of every outcome, and retries, share the lanes without affecting each other" {
   var rng = random.new(1)
   hole = Hole(1.0)

@@ -97,7 +97,12 @@ fn flow(spin: F64, phase: Phase) -> Phase {
 }
 
 // Returns the outcome and the number of turns, giving up after `max_turns`.
-pub fn follow(spin: F64, launch: Launch, max_turns: F64) -> (Outcome, F64) {
+pub fn follow(
+  spin: F64,
+  launch: Launch,
+  max_turns: F64,
+  escape_radius: F64 = F64.infinity(),
+) -> (Outcome, F64) {
   horizon = 1.0 + (1.0 - spin * spin).sqrt()
   var phase = first_phase(spin, launch), turns = 0.0
   is_unbound = phase.momentum.energy >= (1.0 - launch.source.speed.powi(2)).sqrt()
@@ -112,8 +117,9 @@ pub fn follow(spin: F64, launch: Launch, max_turns: F64) -> (Outcome, F64) {
     speed = k1.position.length() + 1.0 / here.radius.sqrt()
     nudge = 1e-4 * stride / speed
     climb = (Metric(spin, phase.position + k1.position * nudge).radius - here.radius) / nudge
-    size = min(stride / speed, 0.5 * (here.radius - horizon) / climb.abs())
+    if is_unbound and here.radius >= escape_radius and climb > 0.0 { return (:escaped, turns) }
 
+    size = min(stride / speed, 0.5 * (here.radius - horizon) / climb.abs())
     k2 = flow(spin, phase + k1 * (size / 2.0))
     k3 = flow(spin, phase + k2 * (size / 2.0))
     k4 = flow(spin, phase + k3 * size)

@@ -1,6 +1,7 @@
 import math { pi, tau }
 import random
 import ./fate { Outcome }
+import ./flight { Orbits }
 import ./launch { Aim, Source }
 import ./model
 import ./potential { is_trapped }
@@ -125,6 +126,46 @@ test "a path that isn't bound ends as it does without the option" (seed: u64) {
   }
 }
 
+test "a path stops at the first step that's beyond the escape radius and heading out, even its last" {
+  // The first comes within the radius, and the second never does.
+  (launch, escape_radius) = (equatorial(50.0, each(10.0, 60.0), 5.0), 20.0)
+  whole = follow(Hole(0.9), launch, Limits { escape_radius })
+  expect whole.outcome is :escaped and whole.is_heading_out and 20.0 <= 1.0 / whole.last_u < 50.0
+  expect follow(Hole(0.9), launch, Limits { escape_radius, max_steps: whole.steps }) == whole
+
+  short = follow(Hole(0.9), launch, Limits { escape_radius, max_steps: whole.steps - 1 })
+  expect short.outcome is :unfinished and (1.0 / short.last_u < 20.0 or not short.is_heading_out)
+}
+
+test "a path escapes at launch only from the escape radius out, and only if it's aimed outward" {
+  (radius, x, steps) =
+    each((30.0, 90.001, 0), (31.0, 180.0, 0), (30.0, 90.0, 1), (29.999, 150.0, 1))
+  fate = follow(Hole(0.9, mass: 3.0), equatorial(radius, x), Limits { escape_radius: 30.0 })
+  expect fate.outcome is :escaped and fate.steps == steps and (fate.turns == 0.0) == (steps == 0)
+}
+
+test "a particle that can't get away goes on past the escape radius, to the same end" {
+  (launch, bound, outcome) = each<(Launch, Orbits?, Outcome)>(
+    (equatorial(8.0, 180.0, speed: 0.49), none, :captured),
+    (equatorial(30.0, 100.0, speed: 0.2), none, :unfinished),
+    (equatorial(30.0, 100.0, speed: 0.2), some(2), :bound),
+  )
+  limits = Limits { max_steps: 1000, bound }
+  fate = follow(Hole(0.0), launch, Limits { ..limits, escape_radius: 10.0 })
+  expect fate.outcome == outcome and fate == follow(Hole(0.0), launch, limits)
+}
+
+test "a path that escapes before it reaches the escape radius ends as it does without one" {
+  launch = each(equatorial(20.0, 40.0), equatorial(2e8, 180.0, speed: 1e-4))
+  fate = follow(Hole(0.0), launch, Limits { escape_radius: each(1e13, F64.max_value()) })
+  expect fate.outcome is :escaped and fate == follow(Hole(0.0), launch, Limits {})
+}
+
+test "a path that has drifted doesn't escape, even from beyond the escape radius" {
+  fate = follow(Hole(0.9), equatorial(1e200, 150.0, 5.0), Limits { escape_radius: 10.0 })
+  expect fate.outcome is :unreliable and fate.is_heading_out and fate.retries == 3
+}
+
 test "a path that drifts is retried with smaller steps, or else marked unreliable" {
   launch = equatorial(12.0, -70.0, 30.0, speed: 0.3)
   once = follow(Hole(0.9), launch, Limits { max_steps: 20_000, retries: 0 })
@@ -162,6 +203,22 @@ test "any path's outcome and orbits match an independent model's" (seed: u64) {
   var rng = random.new(seed)
   hole = any_hole(edit rng)
   expect_as_in_model(hole, any_launch(edit rng, hole))
+}
+
+test "with an escape radius, any path's outcome is the model's, and it stops about where that does" (
+  seed: u64,
+) {
+  var rng = random.new(seed)
+  hole = any_hole(edit rng)
+  (launch, escape_radius) = (any_launch(edit rng, hole), 10.0 + 30.0 * rng.float())
+  fate = follow(hole, launch, Limits { max_steps: 800, escape_radius })
+
+  // Neither lands on the radius, so they may differ by a step.
+  slack = 0.02
+  max_turns = fate.turns + if fate.outcome is :unfinished { -slack } else { slack }
+  (outcome, turns) = model.follow(hole.spin, launch, max_turns, escape_radius)
+  expect fate.outcome == outcome
+  if outcome is :escaped { expect fate.turns.is_near(turns, slack) }
 }
 
 test "paths that wind around the hole at the shadow's edge match the model's" {
