@@ -26,15 +26,31 @@ data Options {
   max_steps: MaxSteps = Limits {}.max_steps,  // the steps allowed in one attempt at a path
   retries: u8 = Limits {}.retries,  // how many times to retry a path that drifts
   bound: Orbits?,  // stop a trapped particle as bound once it has made N orbits
+  // stop an unbound path as escaped once it's heading out at or beyond R (10 masses or more)
+  escape_radius: F64?,
   // plain follows one path at a time, as a check on the SIMD lanes
   integrator: Integrator = :lanes,
+}
+  where can_escape_at(escape_radius, mass),
+    "--escape-radius has to be finite and at least 10 times --mass"
+
+fn can_escape_at(radius: F64?, mass: Mass) -> Bool {
+  given = radius else return true
+  given.is_finite() and ten_times(mass) is some(least) and given >= least
+}
+
+// Moves the decimal point, since 10.0 * 0.07 rounds to more than 0.7. Returns none if it overflows.
+fn ten_times(mass: Mass) -> F64? {
+  (digits, exponent) = "{mass}".cut('e')
+  power = if exponent is some(text) { try text.to_int() } else { 0 }
+  "{digits}e{power + 1}".to_float()
 }
 
 Options is cli.Cli {
   out as "-o --out FOLDER"
   radius as "--radius SPAN", inclination as "--inclination SPAN", speed as "--speed SPAN"
   x as "-x SPAN", y as "-y SPAN"
-  bound as "--bound N", integrator as "--integrator"
+  bound as "--bound N", escape_radius as "--escape-radius R", integrator as "--integrator"
 }
 
 fn Options.field(self, span: Span?) -> Field {
@@ -52,7 +68,14 @@ fn Options.plan(self) -> Plan {
 }
 
 fn Options.method(self) -> Method {
-  limits = Limits { tolerance: @tolerance, max_steps: @max_steps, retries: @retries, bound: @bound }
+  limits = Limits {
+    tolerance: @tolerance,
+    max_steps: @max_steps,
+    retries: @retries,
+    bound: @bound,
+    escape_radius: @escape_radius,
+  }
+
   Method { limits, integrator: @integrator, halvings: @refine }
 }
 

@@ -518,6 +518,164 @@ test "the summary warns when a half meets yet another outcome" with scenarios {
   })
 }
 
+test "an escape radius applies to refining paths too" with scenarios {
+  summary = """
+    Mass 1, spin 0.9, horizon at radius 1.43589
+    Escape radius 50
+
+    outcome          grid  refining  most orbits
+    captured            6        13            1  reached the horizon
+    escaped            19        27            1  left for infinity
+    unfinished          0         0            -  ran out of steps, fate unknown
+    unreliable          0         0            -  drifted in every attempt
+
+    Tolerance: 1e-8. Paths retried with smaller steps: 0.
+    Worst drift on a reliable path: energy 1.7e-10, angular momentum 1.6e-10, Carter 2.8e-10.
+    Shadow outline: 10 points on 1 curve.
+    """
+  expect_summary("--spin 0.9 --resolution 5 --refine 4 --escape-radius 50", summary)
+}
+
+test "a path that never comes within the escape radius stops after its closest approach"
+    with scenarios {
+  summary = """
+    Mass 1, spin 0, horizon at radius 2
+    Escape radius 10
+
+    outcome          grid  refining  most orbits
+    captured            0         0            -  reached the horizon
+    escaped             1         0            0  left for infinity
+    unfinished          0         0            -  ran out of steps, fate unknown
+    unreliable          0         0            -  drifted in every attempt
+
+    Tolerance: 1e-8. Paths retried with smaller steps: 0.
+    Worst drift on a reliable path: energy 6.9e-12, angular momentum 3e-11, Carter 2.3e-43.
+    Shadow outline: none found on this grid.
+    """
+  with_tool(() => {
+    expect_printed("--spin 0 -x 20 -y 0 --escape-radius 10", summary)
+    expect column("paths.csv", "steps") == ["37"]
+    expect numbers("paths.csv", "turns")[0].to_fixed(6) == "0.216160"
+    expect numbers("paths.csv", "last_radius")[0].to_fixed(5) == "16.35157"
+  })
+}
+
+test "a particle that's launched outward beyond the escape radius takes no steps" with scenarios {
+  summary = """
+    Mass 2, spin 0.9, horizon at radius 2.87178
+    Escape radius 25.5
+
+    outcome          grid  refining  most orbits
+    captured            2         6            1  reached the horizon
+    escaped             4         6            0  left for infinity
+    unfinished          0         0            -  ran out of steps, fate unknown
+    unreliable          0         0            -  drifted in every attempt
+
+    Tolerance: 1e-8. Paths retried with smaller steps: 0.
+    Worst drift on a reliable path: energy 1.3e-10, angular momentum 1.6e-10, Carter 8.6e-11.
+    Shadow outline: 2 points on 2 curves.
+    The outline runs off the side of the grid.
+    """
+  arguments = "--mass 2 --spin 0.9 --radius 60 --inclination 60 --speed 0.7:0.9:2 "
+    + "-x 0:150:3 -y 0 --refine 6 --escape-radius 25.5"
+  with_tool(() => {
+    expect_printed(arguments, summary)
+    for path in [2, 5] {
+      cells = ["x", "steps", "turns", "last_radius"].map(name => column("paths.csv", name)[path])
+      expect cells == ["150", "0", "0", "60"]
+    }
+  })
+}
+
+test "a path may pass the escape radius on its last step" with scenarios {
+  summary = """
+    Mass 1, spin 0, horizon at radius 2
+    Escape radius 20
+
+    outcome          grid  refining  most orbits
+    captured            0         0            -  reached the horizon
+    escaped             1         0            0  left for infinity
+    unfinished          0         0            -  ran out of steps, fate unknown
+    unreliable          0         0            -  drifted in every attempt
+
+    Tolerance: 1e-8. Paths retried with smaller steps: 0.
+    Worst drift on a reliable path: energy 6.4e-12, angular momentum 8.4e-11, Carter 6.2e-43.
+    Shadow outline: none found on this grid.
+    """
+  with_tool(() => {
+    expect_printed("--spin 0 -x 8 -y 0 --max-steps 99 --escape-radius 20", summary)
+    expect numbers("paths.csv", "last_radius")[0].to_fixed(5) == "20.14923"
+  })
+}
+
+test "a path that's a step short of the escape radius is unfinished" with scenarios {
+  summary = """
+    Mass 1, spin 0, horizon at radius 2
+    Escape radius 20
+
+    outcome          grid  refining  most orbits
+    captured            0         0            -  reached the horizon
+    escaped             0         0            -  left for infinity
+    unfinished          1         0            0  ran out of steps, fate unknown
+    unreliable          0         0            -  drifted in every attempt
+
+    Tolerance: 1e-8. Paths retried with smaller steps: 0.
+    Worst drift on a reliable path: energy 6.4e-12, angular momentum 8.3e-11, Carter 6.2e-43.
+    Shadow outline: none found on this grid.
+    """
+  expect_summary("--spin 0 -x 8 -y 0 --max-steps 98 --escape-radius 20", summary)
+}
+
+test "a whole sky from within the escape radius still has its repeats" with scenarios {
+  summary = """
+    Mass 1, spin 0.9, horizon at radius 1.43589
+    Escape radius 10
+
+    outcome          grid  refining  most orbits
+    captured            6         0            0  reached the horizon
+    escaped            43         0            0  left for infinity
+    unfinished          0         0            -  ran out of steps, fate unknown
+    unreliable          0         0            -  drifted in every attempt
+
+    Tolerance: 1e-8. Paths retried with smaller steps: 0.
+    Worst drift on a reliable path: energy 1.4e-10, angular momentum 7.6e-11, Carter 1.3e-10.
+    Shadow outline: 10 points on 1 curve.
+    Repeated directions left out of the grid's counts: 32.
+    """
+  expect_summary("--spin 0.9 --radius 5 --resolution 9 --refine 0 --escape-radius 10", summary)
+}
+
+test "a distant shadow is found with the least escape radius" with scenarios {
+  summary = """
+    Mass 1, spin 0.94, horizon at radius 1.34117
+    Escape radius 10
+
+    outcome          grid  refining  most orbits
+    captured           36         0            1  reached the horizon
+    escaped           108         0            0  left for infinity
+    unfinished          0         0            -  ran out of steps, fate unknown
+    unreliable          0         0            -  drifted in every attempt
+
+    Tolerance: 1e-8. Paths retried with smaller steps: 0.
+    Worst drift on a reliable path: energy 3.8e-11, angular momentum 3.5e-11, Carter 2.2e-10.
+    Shadow outline: 26 points on 1 curve.
+    """
+  arguments =
+    "--spin 0.94 --radius 1000 --inclination 17 --resolution 12 --refine 0 --escape-radius 10"
+  expect_summary(arguments, summary)
+}
+
+test "an escape radius of exactly 10 masses is allowed, and is written as a mass is"
+    with scenarios {
+  (mass, radius) = each(("0.07", "0.7"), ("0.7", "7"), ("1.1e-11", "1.1e-10"), ("2e30", "2e31"))
+  with_tool(() => {
+    survey_with("--spin 0 --resolution 1 --mass {radius}")
+    written = report("summary.txt").cut(',').0.replace("Mass", "Escape radius")
+    survey_with("--spin 0 --resolution 1 --mass {mass} --escape-radius {radius}")
+    expect report("summary.txt").lines()[1] == written
+  })
+}
+
 test "a run without --bound removes an earlier bound.csv, and never mentions it" with scenarios {
   with_tool(() => {
     orbiting = "--spin 0 --radius 10 --speed 0.35 -x 0:90:2 -y 0 --max-steps 300"
@@ -580,6 +738,17 @@ test "a mistake in the options exits with 2, and writes nothing" with scenarios 
   })
 }
 
+test "an escape radius that's under 10 masses or isn't finite exits with 2" with scenarios {
+  with_tool(() => {
+    for radius in ["19.5", "19.999999999999996", "0", "-20", "inf", "nan", "1e999", "far"] {
+      run = run_command("--mass 2 --spin 0.9 --escape-radius {radius} --out o")
+      expect (run.exit_code, run.stdout) == (2, "") and run.stderr.contains("--escape-radius")
+    }
+
+    expect read_file("o/paths.csv") is none
+  })
+}
+
 test "a folder that can't be made exits with 1" with scenarios {
   with_tool(() => { expect run_command("--spin 0 --out file/o").exit_code == 1 })
 }
@@ -609,6 +778,7 @@ fn expect_plain_reports(hole: Hole, plan: Plan, method: Method) {
   ]
 
   if limits.bound is some(orbits) { options.push("--bound {orbits}") }
+  if limits.escape_radius is some(radius) { options.push("--escape-radius {radius}") }
   with_tool(() => {
     survey_with(Set.of(options).keys().join(" "))
     for (name, contents) in plain_reports(hole, plan, limits, halvings) {
@@ -632,6 +802,19 @@ test "every report of any survey is the plain version's, to the byte" (
   var rng = random.new(seed)
   hole = Hole(any_hole(edit rng).spin, mass: [1.0, 3e-9, 7e22][rng.below(3)])
   limits = Limits { tolerance: 0.1.powi(digits), max_steps, retries }
+  expect_plain_reports(hole, any_plan(edit rng, hole), Method { limits, integrator, halvings })
+}
+
+test "a survey with an escape radius is the plain version's, to the byte" (
+  seed: u64,
+  digits: Digits,
+  halvings: Few,
+  integrator: Integrator,
+) with scenarios {
+  var rng = random.new(seed)
+  hole = Hole(any_hole(edit rng).spin, mass: [1.0, 3e-9, 7e22][rng.below(3)])
+  escape_radius = (10.0 + 4.0 * rng.float()) * hole.mass
+  limits = Limits { tolerance: 0.1.powi(digits), max_steps: 60, retries: 1, escape_radius }
   expect_plain_reports(hole, any_plan(edit rng, hole), Method { limits, integrator, halvings })
 }
 

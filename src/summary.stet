@@ -15,8 +15,9 @@ table meaning(outcome: Outcome) -> Str {
 
 pub fn describe(survey: Survey, curves: [Curve]) -> Text {
   hole = survey.hole
-  heading =
+  var heading =
     "Mass {hole.mass}, spin {hole.spin}, horizon at radius {rounded(hole.horizon_radius(), 6)}"
+  if survey.method.limits.escape_radius is some(radius) { heading.add("\nEscape radius {radius}") }
   "{heading}\n\n{outcomes(survey)}\n{conservation(survey)}{shadow(curves)}{repeats(survey)}"
     + missing_edges(survey)
 }

@@ -17,7 +17,13 @@ pub fn describe(survey: Survey, curves: [Curve]) -> Text {
   hole = survey.hole
   heading =
     "Mass {hole.mass}, spin {hole.spin}, horizon at radius {rounded(hole.horizon_radius(), 6)}"
-  "{heading}\n\n{outcomes(survey)}\n{conservation(survey)}{shadow(curves)}{repeats(survey)}"
+  second_line: Text = match survey.method.limits.escape_radius {
+    some(radius) => "Escape radius {radius}\n"
+    none => ""
+  }
+
+  "{heading}\n{second_line}\n{outcomes(survey)}\n{conservation(survey)}{shadow(curves)}"
+    + repeats(survey)
     + missing_edges(survey)
 }
 
