@@ -27,10 +27,8 @@ fn least_bound_sweep(limits: Limits) -> F64 {
   if limits.bound is some(orbits) { F64(orbits) * nearly_a_turn } else { F64.infinity() }
 }
 
-// No flight is cut short by the escape radius while its u is above this.
-fn cutoff_u(hole: Hole, limits: Limits) -> F64 {
-  if limits.escape_radius is some(radius) { hole.mass / radius } else { -F64.infinity() }
-}
+// The escape radius, as a value of u.
+fn cutoff_u(hole: Hole, limits: Limits) -> F64? { hole.mass / try limits.escape_radius }
 
 pub type Bank {
   // Each flight's course.
@@ -81,7 +79,7 @@ pub type Bank {
   deepest_u: Row,
   tolerance: Row,
   least_bound_sweep: Row,
-  cutoff_u: Row,
+  cutoff_u: F64?,
   max_steps: Int,
   clock: Int = 0,  // The steps that the bank has settled.
 
@@ -89,6 +87,7 @@ pub type Bank {
   pub readonly limits: ProofOnly<Limits>,
 }
   claim @max_steps == @limits.max_steps
+  claim identical(@cutoff_u, cutoff_u(@hole, @limits))
   claim every lane in 0..lane_count {
     identical(@spin.at[lane], @hole.spin)
       and identical(@spin_squared.at[lane], @hole.spin * @hole.spin)
@@ -97,7 +96,6 @@ pub type Bank {
       and identical(@deepest_u.at[lane], @hole.horizon_u + 2.0 * horizon_margin)
       and identical(@tolerance.at[lane], @limits.tolerance)
       and identical(@least_bound_sweep.at[lane], least_bound_sweep(@limits))
-      and identical(@cutoff_u.at[lane], cutoff_u(@hole, @limits))
   }
 
 pub fn Bank.new(hole: Hole, limits: Limits) -> Bank {
@@ -109,7 +107,7 @@ pub fn Bank.new(hole: Hole, limits: Limits) -> Bank {
     deepest_u: Row.all(hole.horizon_u + 2.0 * horizon_margin),
     tolerance: Row.all(limits.tolerance),
     least_bound_sweep: Row.all(least_bound_sweep(limits)),
-    cutoff_u: Row.all(cutoff_u(hole, limits)),
+    cutoff_u: cutoff_u(hole, limits),
     max_steps: limits.max_steps,
     hole: proof_only(hole),
     limits: proof_only(limits),
@@ -534,19 +532,28 @@ inline fn Bank.ended(self) -> LaneSet {
       has_bit(going, other) == (other < lane and @slot(other).goes_on(@hole, @limits))
     }
 
-    is_cut_short = (@u.value.at[lane] <= @cutoff_u.at[lane])
-      & (@u.rate.at[lane] < 0.0)
-      & (@energy.at[lane] >= @rest_mass.at[lane])
     goes_on = (@energy_drift.at[lane] <= @tolerance.at[lane])
       & (@angular_momentum_drift.at[lane] <= @tolerance.at[lane])
       & (@carter_drift.at[lane] <= @tolerance.at[lane])
       & (@u.value.at[lane] < @horizon_u.at[lane])
       & (@u.value.at[lane] > @farthest_u.at[lane])
-      & (not is_cut_short)
       & ((@swept.at[lane] < @least_bound_sweep.at[lane]) | (@can_be_bound.at[lane] == 0.0))
       & (@started[lane] > too_early)
     going |= if goes_on { only(lane) } else { 0 }
   }
 
-  ~going
+  // In the loop above, this would slow a survey that has no escape radius by 2%.
+  if @cutoff_u is some(cutoff) { ~going | @leaving_beyond(cutoff) } else { ~going }
+}
+
+inline fn Bank.leaving_beyond(self, u: F64) -> LaneSet {
+  var leaving: LaneSet = 0
+  for lane in 0..lane_count {
+    is_leaving = (@energy.at[lane] >= @rest_mass.at[lane])
+      & (@u.rate.at[lane] < 0.0)
+      & (@u.value.at[lane] <= u)
+    leaving |= if is_leaving { only(lane) } else { 0 }
+  }
+
+  leaving
 }
