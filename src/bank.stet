@@ -523,7 +523,9 @@ inline fn Bank.measure_drift(edit self) {
 // This only picks out the lanes for `fate.judge` to look at, and has to include all that it would
 // end.
 inline fn Bank.ended(self) -> LaneSet {
-  claim every lane in 0..lane_count { has_bit(result, lane) != @slot(lane).goes_on(@hole, @limits) }
+  claim every lane in 0..lane_count {
+    has_bit(result, lane) == @slot(lane).may_have_ended(@hole, @limits)
+  }
 
   too_early = @clock - @max_steps
   var going: LaneSet = 0
@@ -547,8 +549,14 @@ inline fn Bank.ended(self) -> LaneSet {
 }
 
 inline fn Bank.leaving_beyond(self, u: F64) -> LaneSet {
+  claim every lane in 0..lane_count { has_bit(result, lane) == @slot(lane).is_leaving_beyond(u) }
+
   var leaving: LaneSet = 0
   for lane in 0..lane_count {
+    invariant every other in 0..lane_count {
+      has_bit(leaving, other) == (other < lane and @slot(other).is_leaving_beyond(u))
+    }
+
     is_leaving = (@energy.at[lane] >= @rest_mass.at[lane])
       & (@u.rate.at[lane] < 0.0)
       & (@u.value.at[lane] <= u)

@@ -216,6 +216,12 @@ spec fn Slot.goes_on(self, hole: Hole, limits: Limits) -> Bool {
     and @steps < limits.max_steps
 }
 
+spec fn Slot.may_have_ended(self, hole: Hole, limits: Limits) -> Bool {
+  not @goes_on(hole, limits) or (cutoff_u(hole, limits) is some(u) and @is_leaving_beyond(u))
+}
+
+spec fn Slot.is_leaving_beyond(self, u: F64) -> Bool { @course.is_leaving_beyond(u, @state) }
+
 spec fn smaller(a: F64, b: F64) -> F64 {
   if a < b { a } else { b }
 }
@@ -295,7 +301,7 @@ proof fn settling_is_plain(before: Bank, bank: Bank, ended: LaneSet) {
   }
 
   require every lane in 0..lane_count {
-    has_bit(ended, lane) != bank.slot(lane).goes_on(bank.hole, bank.limits)
+    has_bit(ended, lane) == bank.slot(lane).may_have_ended(bank.hole, bank.limits)
   }
 
   claim bank.has_settled(before, ended)

@@ -74,17 +74,21 @@ pub fn judge(flight: Flight, limits: Limits, retries: u8) -> Verdict {
   claim ends_as(result, :captured)
     == (not has_drifted and flight.progress.state.u >= flight.hole.horizon_u)
 
-  // An unbound path escapes as soon as it's beyond the escape radius, even on its last step. One
-  // that's barely unbound may do so sooner, but only on its way out. No other path does.
+  // An unbound path escapes as soon as it's beyond `escape_u`, even on its last step. One that's
+  // barely unbound, or is at or beyond the user's escape radius, may do so sooner, but only on its
+  // way out. No other path does.
   spec u = flight.progress.state.u
   spec course = flight.course
   spec is_early = course.constants.energy - course.constants.rest_mass <= 1e-10
     and flight.progress.state.u_rate < 0.0
     and u <= 1e-10 * (course.per_momentum * course.per_momentum)
+  spec is_cut_short = limits.escape_radius is some(radius)
+    and flight.progress.state.u_rate < 0.0
+    and u <= flight.hole.mass / radius
   claim ends_as(result, :escaped)
     == (not has_drifted
       and course.constants.energy >= course.constants.rest_mass
-      and (u <= course.escape_u or is_early)
+      and (u <= course.escape_u or is_early or is_cut_short)
       and not u >= flight.hole.horizon_u)
 
   // A trapped path is bound as soon as it has made its orbits, even on its last step.
