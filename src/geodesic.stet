@@ -120,6 +120,56 @@ proof fn square_is_small(scale: F64) {
   claim not 1e-10 * (scale * scale) > 1e-10
 }
 
+spec fn Geodesic.without_escape_radius(self) -> Geodesic {
+  Geodesic { ..self, limits: Limits { ..@limits, escape_radius: none } }
+}
+
+spec fn Geodesic.has_ended(self, moves: Int) -> Bool {
+  (flight, retries) = @after(moves)
+  moves >= 0 and judge(flight, @limits, retries) is :done(_)
+}
+
+// Up to where a path stops, its steps and retries are those that it has with no escape radius.
+pub proof fn escape_radius_keeps_the_steps(path: Geodesic, moves: Int) {
+  require moves >= 0, not path.has_ended(moves - 1)
+  decreases moves
+  claim identical(path.after(moves), path.without_escape_radius().after(moves))
+
+  if moves > 0 { escape_radius_keeps_the_steps(path, moves - 1) }
+}
+
+spec fn Geodesic.escapes_beyond_radius(self, fate: Fate) -> Bool {
+  fate.outcome is :escaped
+    and @limits.escape_radius is some(radius)
+    and fate.last_u <= @hole.mass / radius
+}
+
+// Unless a path escapes at or beyond that radius, it ends just as it does with none.
+pub proof fn escape_radius_keeps_other_fates(path: Geodesic, fate: Fate) {
+  require path.ends_in(fate), not path.escapes_beyond_radius(fate)
+
+  spec whole = path.without_escape_radius()
+  claim whole.ends_in(fate)
+
+  prove every moves: Moves {
+    if path.has_ended_in(fate, moves.count) { whole.has_ended_in(fate, moves.count) }
+  } by {
+    ends_alike(path, fate, moves.count)
+  }
+}
+
+proof fn ends_alike(path: Geodesic, fate: Fate, moves: Int) {
+  require path.has_ended_in(fate, moves), not path.escapes_beyond_radius(fate)
+  decreases moves
+  claim path.without_escape_radius().has_ended_in(fate, moves)
+
+  if path.has_ended(moves - 1) {
+    ends_alike(path, fate, moves - 1)
+  } else {
+    escape_radius_keeps_the_steps(path, moves)
+  }
+}
+
 pub proof fn has_one_fate(path: Geodesic, one: Fate, other: Fate) {
   require path.ends_in(one), path.ends_in(other)
   claim identical(one, other)
