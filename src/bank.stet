@@ -488,6 +488,8 @@ inline fn Bank.settle_with(edit self, root: Row) -> LaneSet {
   @step_size = @next_step_size * ideal_growth.larger(Row.all(0.2)).smaller(Row.all(4.0))
   @next_step_size = longest.smaller(@step_size)
   @clock += 1
+
+  // This ties the rows above to the one-lane version, which the lemmas are about.
   prove every lane in 0..lane_count {
     if (old self).has_derived_terms(lane) {
       identical(@slot(lane), (old self).slot(lane).settled(@hole, root.at[lane]))
