@@ -24,7 +24,7 @@
 - The integrators don't fuse multiplies with adds, since printed digits would change.
 - A particle at exactly the escape speed is unbound. So is one whose kinetic energy falls short by under 2 parts in 1e15, which is only rounding.
 - A path has escaped once it's unbound and a million times as far out as it started. Its turns are counted up to there. A particle with under 1e-10 of its energy to spare may escape sooner, once it's heading out beyond 1e10 masses times J² (below), with a few millionths of a turn left to make. `--escape-radius` can stop any unbound path sooner still.
-- A launch at exactly 90 degrees from the hole isn't heading outward yet, so it takes a step even from beyond `--escape-radius`.
+- A launch at exactly 90 degrees from the hole isn't heading outward yet, so it takes a step even from beyond `--escape-radius`. For another sideways aim, such as `-x 270 -y 0`, rounding decides.
 - A path that would only have drifted after `--escape-radius` stopped it isn't retried.
 - The least `--escape-radius` is ten times the mass in decimal, so 0.7 is allowed for a mass of 0.07.
 - Turns are measured in ingoing Kerr coordinates, since in Boyer-Lindquist ones a captured path winds forever at the horizon.

@@ -16,6 +16,9 @@
     # The band of speeds that stay in orbit. boundary.csv gives both edges, and bound.csv each orbit.
     tmp/geodesics --spin 0 --radius 10 --speed 0.1:0.9:17 -x 90 -y 0 --bound 2 --out tmp/survey
 
+    # A map of capture from far away, which doesn't follow the paths that are leaving.
+    tmp/geodesics --spin 0.94 --radius 1000 --escape-radius 10 --out tmp/survey
+
 `--help` lists the options. It exits with 2 for a wrong option, and with 1 if it can't write a report. Doubtful paths don't change the exit code.
 
 On four cores with AVX-512, the first example's 6,753 paths take 0.03 s. A million take 1.1 s and 7 MB, or 6 s with `--integrator plain`, which follows one path at a time on each core. test/unchanged.sh has two larger surveys: 3.5 million rays take about 5 s, and 490,000 particles, a fifth of which run out of steps, take about 7 s, or 1 s with `--bound 2`. Each needs about 10 MB.
@@ -51,6 +54,13 @@ A half never splits again. An outcome that neither of its starting ends had goes
 
 Drift is relative to a particle's whole energy, and not to its binding energy. So a particle that's bound by a smaller share of its energy than `--tolerance` can drift loose with no retry. It's never `escaped`, but it may be `unfinished` with too few orbits and an infinite `last_radius`, as with `--spin 0 --radius 1e12 --speed 1e-6 -x 0.001 -y 0`. At the default tolerance, that can affect orbits that reach beyond about 1e8 masses. A smaller tolerance helps, as far as rounding allows.
 
+## The escape radius
+A path is normally followed out to a million times its starting radius. With `--escape-radius R`, it stops as `escaped` as soon as it's at or beyond R and heading outward, unless it has drifted. That's checked at launch and after each step, even its last. R is a Boyer-Lindquist radius in the unit of `--mass`. It has to be at least 10 masses, and may be less than `--radius`. The summary's second line gives it.
+
+**The option cuts turns and orbit counts short.** A path's turns, orbits, last radius, drift and steps are as of where it stopped, and so are orbits.csv and the picture's shades. One that stops at launch has no steps and no turns. No step is shortened to land on R, so the last radius may be well beyond it. A path that never comes as close as R stops at the first step after its closest approach.
+
+A particle without the energy to get away doesn't stop at R, since it will turn back. It ends as it does without the option.
+
 ## Bound orbits
 A particle is *trapped* if, at launch, its energy is below its rest mass, and Carter's radial potential is negative somewhere between it and the horizon. With `--bound N`, it stops as `bound` at the step that completes N orbits, unless it has drifted or been captured. With too few steps it's `unfinished`, and so is one that drifts loose as above. A bound path isn't doubtful.
 
@@ -79,7 +89,7 @@ The numbers are those of the rules in NOTES.md.
 1. **The lanes match the plain integrator.** With either one, each row is made from the fate that the plain integrator gives that launch, to the last bit, whichever paths ran beside it. Loading a lane sets every term that its step depends on, and changes no other lane. A lane's step is the plain one, and a path that has ended is judged before it takes another. (`crew.work`, `lanes.follow`, `plain.fate_is_plain`, and `Bank`'s methods)
 2. **Drift is retried or marked.** Drift is measured at every step, and an attempt forgets none of it. A path is unreliable exactly when its last attempt's drift is beyond the tolerance, or isn't a number, and it has then had every retry. A retry's first step is at most about half as long as the last attempt's, and its allowance for error is at most about a 32nd. That last part is proved for the first 20 retries, a tolerance of at least 1e-20 and an angular momentum of up to 1e20. (`fate_keeps_the_rules`, `judge`, `Flight.advance`, `retry_is_more_careful`)
 3. **Running out of steps isn't capture.** A path is captured exactly when it has reached the horizon with its drift in tolerance, however many steps it took. It's only unfinished if it has used all of its steps. Steps have no part in whether it's bound, as 10 says. (`fate_keeps_the_rules`, `judge`)
-4. **Only an unbound path escapes.** A path whose energy at launch is below its rest mass is never escaped. Any other is escaped exactly when it ends outside the horizon with its drift in tolerance, and is either a million times as far out as it began, or is barely unbound and heading out beyond 1e10 masses times the square of its angular momentum's scale, which is at least 1. So none escapes early while it's falling in. (the same two)
+4. **Only an unbound path escapes.** A path whose energy at launch is below its rest mass is never escaped. Any other is escaped exactly when it ends outside the horizon with its drift in tolerance, and is a million times as far out as it began, or is heading out at or beyond `--escape-radius`, or is barely unbound and heading out beyond 1e10 masses times the square of its angular momentum's scale, which is at least 1. So none escapes early while it's falling in. (the same two)
 5. **The outline lies between a captured path and another.** Each of its points is halfway, to within rounding, between the launches of a path that was recorded as captured and one that wasn't. The arithmetic of that is proved for coordinates of up to 1e50. The two sides of any boundary point have different outcomes, and each has its own path's number, launch and recorded outcome. (`outline.curves`, `Survey`, `Stretch.gaps`, `Launch.halfway_to`)
 6. **No path goes missing.** A survey that completes has handed out each path of the grid once, in order, and has recorded every path that it handed out. The lanes return each batch once. Each path gets a row that starts with its number, and each row is given out for saving once, in order. Saving a batch adds its rows to paths.csv, and adds just those that were retried, unfinished or unreliable to errors.csv. (`Survey`, `lanes.follow`, `tables.path_rows`, `Agenda`, `PathWriters.add`)
 7. **Each path of the grid is counted once.** The count for each outcome is the number of the grid's paths that had it and aren't repeats, and the count of repeats is the number of the rest. (`Survey`, `Census`)
@@ -87,12 +97,14 @@ The numbers are those of the rules in NOTES.md.
 9. **Both edges are followed, or the pair is counted.** If a refining path's outcome differs from either side's, a pair goes on between those two paths, or else its neighbors are among those that the warning counts. Those are just the neighbors where a half met an outcome that neither of its starting ends had, once each. Printing the count is only tested. (`each_edge_is_followed_or_told`, `Stretch.gaps`, `Survey.neighbors_with_missed_edges`)
 10. **Only a trapped path is bound.** A path is bound exactly when `--bound N` is given, it's found to be trapped, and it ends outside the horizon with at least N turns and its drift in tolerance. It stops at the first such step, even its last. Its energy at launch is then below its rest mass. Finding the barrier is only tested. (`fate_keeps_the_rules`, `judge`)
 11. **bound.csv has each bound path once.** A batch's rows for it are one for each bound path, in order, each starting with that path's number, and no others. Saving the batch adds just those to the file. (`tables.path_rows`, `tables.bound_paths`, `PathWriters.add`)
+12. **`--escape-radius` only cuts a path short.** Up to where a path stops, its steps and retries are those that it has without the option, to the last bit. It stops at the first point that 4 calls escaped, even at launch or on its last step. Unless it escapes at or beyond R, its whole fate is the same as without the option. (`escape_radius_keeps_the_steps`, `escape_radius_keeps_other_fates`, `judge`)
 
 ### Where the proofs stop
 - They're about runs that finish, so they don't rule out a panic or a stall. They take it that `Flight.advance`, `Bank.flight`, `Grid.launch` and `Grid.repeats_at` return, which they do unless a count overflows or an index is wrong.
 - They start from the hole, the limits and the grid's numbered launches, and not from the command line.
 - Both integrators start a path with the same code. Its energy, the equations and the measure of drift are proved to be the same in both, and not to be right.
 - They use the code's own tests of whether a direction is a repeat and whether the potential has a barrier, and its own order of the outcomes.
+- They compare radii as the mass over the radius, so one that's within rounding of `--escape-radius` counts as at it.
 - No one claim follows a batch from the survey to a core and back. The fates are proved to be the batch's, and the survey's account is proved for the outcomes that it's given.
 - Of the reports' text, they only cover the number at the start of a path's row and the newline at its end.
 
@@ -104,6 +116,7 @@ The program panics, before it replaces any report, if a batch comes back with th
 - Whether a particle has a barrier, against the textbook's potential, exact edges and the integrator.
 - The numbers in bound.csv. They're compared with the epicyclic frequencies, Kepler's orbits, the integrator's paths and 60-digit values for six hard orbits.
 - Replacing and removing bound.csv, and that each half gets all the halvings that were left.
+- Refusing a wrong `--escape-radius`, and that a path which it stops would have gone on to escape. test/escape.sh compares each row of a survey with and without the option. test/unchanged.sh checks that two surveys without it keep their bytes, and their speed was only measured by hand.
 - Whether a particle has the energy to get away. From 1e10 to 1e40 masses, that, its impact parameters and its turns are compared with Newton's.
 - The equations and the measure of drift. The tests use exact results: Bardeen's shadow, the circular orbits of light, and Einstein's bending.
 - The lanes and the cores always finish, and the built program's vector instructions give the plain integrator's reports.
