@@ -83,30 +83,33 @@ Each is within 1e-6, which is relative for the radii, the period and anything ab
 Within about a part in 1e12 of that edge, rounding can decide whether a particle is trapped at all. For a circular orbit, that's within about 1e-6 masses of the innermost stable one. A barrier that's too shallow to tell from rounding doesn't count, so that orbit itself and the unstable circular ones aren't trapped.
 
 ## What's proved, and what's tested
-The numbers are those of the rules in NOTES.md.
+The numbers are those of the rules in NOTES.md, whose rule 13 is only tested. R is `--escape-radius`, and a path is *reliable* if its drift is within the tolerance.
 
 ### Proved
-1. **The lanes match the plain integrator.** With either one, each row is made from the fate that the plain integrator gives that launch, to the last bit, whichever paths ran beside it. Loading a lane sets every term that its step depends on, and changes no other lane. A lane's step is the plain one, and a path that has ended is judged before it takes another. (`crew.work`, `lanes.follow`, `plain.fate_is_plain`, and `Bank`'s methods)
-2. **Drift is retried or marked.** Drift is measured at every step, and an attempt forgets none of it. A path is unreliable exactly when its last attempt's drift is beyond the tolerance, or isn't a number, and it has then had every retry. A retry's first step is at most about half as long as the last attempt's, and its allowance for error is at most about a 32nd. That last part is proved for the first 20 retries, a tolerance of at least 1e-20 and an angular momentum of up to 1e20. (`fate_keeps_the_rules`, `judge`, `Flight.advance`, `retry_is_more_careful`)
-3. **Running out of steps isn't capture.** A path is captured exactly when it has reached the horizon with its drift in tolerance, however many steps it took. It's only unfinished if it has used all of its steps. Steps have no part in whether it's bound, as 10 says. (`fate_keeps_the_rules`, `judge`)
-4. **Only an unbound path escapes.** A path whose energy at launch is below its rest mass is never escaped. Any other is escaped exactly when it ends outside the horizon with its drift in tolerance, and is a million times as far out as it began, or is heading out at or beyond `--escape-radius`, or is barely unbound and heading out beyond 1e10 masses times the square of its angular momentum's scale, which is at least 1. So none escapes early while it's falling in. (the same two)
-5. **The outline lies between a captured path and another.** Each of its points is halfway, to within rounding, between the launches of a path that was recorded as captured and one that wasn't. The arithmetic of that is proved for coordinates of up to 1e50. The two sides of any boundary point have different outcomes, and each has its own path's number, launch and recorded outcome. (`outline.curves`, `Survey`, `Stretch.gaps`, `Launch.halfway_to`)
-6. **No path goes missing.** A survey that completes has handed out each path of the grid once, in order, and has recorded every path that it handed out. The lanes return each batch once. Each path gets a row that starts with its number, and each row is given out for saving once, in order. Saving a batch adds its rows to paths.csv, and adds just those that were retried, unfinished or unreliable to errors.csv. (`Survey`, `lanes.follow`, `tables.path_rows`, `Agenda`, `PathWriters.add`)
-7. **Each path of the grid is counted once.** The count for each outcome is the number of the grid's paths that had it and aren't repeats, and the count of repeats is the number of the rest. (`Survey`, `Census`)
-8. **The outline has no repeats.** No point that's given to outline.csv or the picture is a repeat, and joining a view's points into curves loses no other. Gathering those points from the boundary is only tested. (`outline.curves`, `outline.join`)
-9. **Both edges are followed, or the pair is counted.** If a refining path's outcome differs from either side's, a pair goes on between those two paths, or else its neighbors are among those that the warning counts. Those are just the neighbors where a half met an outcome that neither of its starting ends had, once each. Printing the count is only tested. (`each_edge_is_followed_or_told`, `Stretch.gaps`, `Survey.neighbors_with_missed_edges`)
-10. **Only a trapped path is bound.** A path is bound exactly when `--bound N` is given, it's found to be trapped, and it ends outside the horizon with at least N turns and its drift in tolerance. It stops at the first such step, even its last. Its energy at launch is then below its rest mass. Finding the barrier is only tested. (`fate_keeps_the_rules`, `judge`)
-11. **bound.csv has each bound path once.** A batch's rows for it are one for each bound path, in order, each starting with that path's number, and no others. Saving the batch adds just those to the file. (`tables.path_rows`, `tables.bound_paths`, `PathWriters.add`)
-12. **`--escape-radius` only cuts a path short.** Up to where a path stops, its steps and retries are those that it has without the option, to the last bit. It stops at the first point that 4 calls escaped, even at launch or on its last step. Unless it escapes at or beyond R, its whole fate is the same as without the option. (`escape_radius_keeps_the_steps`, `escape_radius_keeps_other_fates`, `judge`)
+1. **The lanes match the plain integrator.** With either one, each row is made from the result that the plain integrator gives that launch, to the last bit, whichever paths ran beside it. (`crew.work`, `lanes.follow`, `plain.fate_is_plain`, and `Bank`'s methods)
+2. **Drift is retried or marked.** Drift is measured at every step, and an attempt forgets none of it. A path is unreliable exactly when its last attempt's drift is beyond the tolerance, or isn't a number, and it has then had every retry. A retry allows each step about a 32nd of the error or less, and starts with about half the step size or less. A step that would pass the horizon or infinity is shortened, so the first one taken may be the same in both attempts. Those two ratios are proved for the first 20 retries, a tolerance of at least 1e-20 and an angular momentum of up to 1e20. (`fate_keeps_the_rules`, `judge`, `Flight.advance`, `retry_is_more_careful`)
+3. **Running out of steps isn't capture.** A path is captured exactly when it's reliable and has reached the horizon, however many steps it took. It's only unfinished if it has used all of its steps, and using them up never makes it bound. (`fate_keeps_the_rules`, `judge`)
+4. **Only an unbound path escapes.** A path whose energy at launch is below its rest mass is never escaped. Any other reliable path outside the horizon is escaped in just three cases (`fate_keeps_the_rules`, `judge`):
+   - It's a million times as far out as it began.
+   - It's heading out, at or beyond R.
+   - It's barely unbound, and is heading out beyond a limit that's at least 1e10 masses. NOTES.md gives that limit.
+5. **The outline lies between a captured path and another.** Each of its points is halfway between the launches of a path that was captured and one that wasn't, to within rounding, for coordinates of up to 1e50. That those two are as close together as `gap` says is only tested. The two sides of any boundary point have different outcomes, and each has its own path's number, launch and outcome. (`outline.curves`, `Survey`, `Stretch.gaps`, `Launch.halfway_to`)
+6. **No path goes missing.** A survey that completes has started each path of the grid once, in order, and has a result for every path that it started. Each path gets a row that begins with its number, and each row is passed on for saving once, in order. Saving adds the rows to paths.csv, and adds just those that were retried, unfinished or unreliable to errors.csv. (`Survey`, `lanes.follow`, `tables.path_rows`, `Agenda`, `PathWriters.add`)
+7. **Each path of the grid is counted once,** as a repeat if it is one, and otherwise under its outcome. (`Survey`, `Census`)
+8. **The outline has no repeats.** No point that's given to outline.csv or the picture is a repeat, and joining the points into curves loses no other. Gathering those points from the boundary is only tested. (`outline.curves`, `outline.join`)
+9. **Both edges are followed, or the pair is counted.** When refining meets a third outcome, it keeps the edges on both sides of that path, or else counts that pair of neighbors for the summary's warning. A pair is counted once, and only if one of its halves met an outcome that neither of the half's starting ends had. (`each_edge_is_followed_or_told`, `Stretch.gaps`, `Survey.neighbors_with_missed_edges`)
+10. **Only a trapped path is bound.** With `--bound N`, a path is bound exactly when it's found to be trapped, is reliable, and ends outside the horizon with at least N turns. It stops at the first such step, even its last. Its energy at launch is then below its rest mass. Without the option, no path is bound. (`fate_keeps_the_rules`, `judge`)
+11. **bound.csv has each bound path once.** The rows that are made for it are one for each bound path, in order, each beginning with that path's number. Saving adds just those to the file. (`tables.path_rows`, `tables.bound_paths`, `PathWriters.add`)
+12. **`--escape-radius` only cuts a path short.** Up to where a path stops, its steps and retries are those that it has without the option, to the last bit. It stops as soon as rule 4 calls it escaped, even at launch or on its last step. Unless it escapes at or beyond R, its whole result is the same as without the option. That a path which stops there would never have turned back is only tested. Without the option it might have been retried, unfinished or unreliable, so the counts, the refining paths and errors.csv can change too. (`escape_radius_keeps_the_steps`, `escape_radius_keeps_other_fates`, `judge`)
 
 ### Where the proofs stop
 - They're about runs that finish, so they don't rule out a panic or a stall. They take it that `Flight.advance`, `Bank.flight`, `Grid.launch` and `Grid.repeats_at` return, which they do unless a count overflows or an index is wrong.
-- They start from the hole, the limits and the grid's numbered launches, and not from the command line.
-- Both integrators start a path with the same code. Its energy, the equations and the measure of drift are proved to be the same in both, and not to be right.
-- They use the code's own tests of whether a direction is a repeat and whether the potential has a barrier, and its own order of the outcomes.
-- They compare radii as the mass over the radius, so one that's within rounding of `--escape-radius` counts as at it.
-- No one claim follows a batch from the survey to a core and back. The fates are proved to be the batch's, and the survey's account is proved for the outcomes that it's given.
-- Of the reports' text, they only cover the number at the start of a path's row and the newline at its end.
+- They start once the options have been read and the grid has been laid out.
+- They don't cover the physics. A path's starting energy and direction, the equations and the measure of drift are proved to be the same in both integrators, and not to be right.
+- They trust the code to say whether a direction is a repeat, whether the potential has a barrier, and which of two outcomes is the inner one.
+- They compare radii as the mass over the radius, so one that's within rounding of R counts as at it.
+- Paths go to the cores in batches. Each batch's results are proved, and so is what the survey does with the results that it gets. That each result gets back to its own path is only tested.
+- Of the reports' text, they only cover the number at the start of a path's row and the newline at its end. Printing the outcomes, the counts and every other number is only tested.
 
 ### Checked as it runs
 The program panics, before it replaces any report, if a batch comes back with the wrong number of fates, if rows reach the writer out of order, or if any are missing at the end.
@@ -116,11 +119,11 @@ The program panics, before it replaces any report, if a batch comes back with th
 - Whether a particle has a barrier, against the textbook's potential, exact edges and the integrator.
 - The numbers in bound.csv. They're compared with the epicyclic frequencies, Kepler's orbits, the integrator's paths and 60-digit values for six hard orbits.
 - Replacing and removing bound.csv, and that each half gets all the halvings that were left.
-- Refusing a wrong `--escape-radius`, and that a path which it stops would have gone on to escape. test/escape.sh compares each row of a survey with and without the option. test/unchanged.sh checks that two surveys without it keep their bytes, and their speed was only measured by hand.
+- Refusing a wrong `--escape-radius`, and that a path which it stops would never have turned back. test/escape.sh compares each row of a survey with and without the option. test/unchanged.sh checks that two surveys without it keep their bytes, and their speed was only measured by hand.
 - Whether a particle has the energy to get away. From 1e10 to 1e40 masses, that, its impact parameters and its turns are compared with Newton's.
 - The equations and the measure of drift. The tests use exact results: Bardeen's shadow, the circular orbits of light, and Einstein's bending.
 - The lanes and the cores always finish, and the built program's vector instructions give the plain integrator's reports.
-- A retry's later steps are shorter too, and the first step halves in all 255 retries.
+- A retry's later steps are shorter too, and the starting step size halves in all 255 retries.
 - Laying out the grid, deciding which directions are repeats and finding every pair of neighbors that differ.
 - Gathering all of the outline's points, putting them in order, and breaking a curve only at its repeats.
 - Recording each fate against its own path, adding up the other counts and writing the reports. Every report is compared, to the byte, with that of a plain version of the whole survey, and is the same on any number of cores. test/rules.sh checks the outcomes, the outline and the error report in the written files, and test/bound.sh checks bound.csv, with none of the program's code.
