@@ -1,7 +1,7 @@
 # Notes
 
 ## Open questions
-- Should `--escape-radius` also stop a particle that lacks the energy to get away? The ticket says that a path escapes once it's at or beyond R and heading outward, but such a particle turns back, and rule 4 forbids calling it escaped. So it's followed as it is without the option. Stopping it would need another outcome, or a change to rule 4.
+- Should a path count as having drifted loose when its `last_radius` is finite only because the mass is tiny? The ticket asks for an infinite one, so that's what is counted. With a `--mass` under about 1e-15, a loose path's is huge but finite, and the summary doesn't count it. With one near 1e308, an ordinary orbit's can overflow, and it's counted.
 
 ## Rules that must always hold
 1. Each path's outcome and whole orbit count match a plain integrator's, whichever paths ran beside it.
@@ -17,6 +17,8 @@
 11. Every bound path is in bound.csv once, and no other is.
 12. `--escape-radius` only cuts a path short: up to where it stops, it takes the same steps as without it.
 13. Without `--escape-radius`, the option changes no byte of any report, and slows no survey.
+14. A folder with a summary.txt holds one run's whole set of reports, and a run only changes reports in the folder that it started in.
+15. The summary counts each unfinished path that drifted loose, once.
 
 ## Other rules
 - An orbit is 360 degrees of angle swept around the hole, in whichever plane the path moves.
