@@ -1,5 +1,6 @@
 // Reads the command line, runs the survey and saves its reports.
 import cli
+import file_changes
 import io
 import ./crew
 import ./flight { Limits, MaxSteps, Orbits, Tolerance }
@@ -82,6 +83,24 @@ fn Options.method(self) -> Method {
 fn main() -> u8 {
   // No row is made except where the crew's claims cover it.
   claim never uses tables.path_rows except [crew.work]
+
+  // A name can come to mean another folder. So the folder is opened once, and every report is
+  // changed through that handle. Only drafts that killed runs left are removed by its name.
+  claim io.Folder.open_or_create.calls.size <= 1
+  claim never uses files except [
+    files.read,
+    io.Folder.open_or_create,
+    io.Folder.lock,
+    io.Folder.remove,
+    io.Folder.save,
+    io.Folder.save_with,
+    io.Folder.sync,
+    file_changes.with_uncommitted_file_in,
+    file_changes.PendingFile.commit,
+    file_changes.write_from,
+    file_changes.Writer.add,
+    file_changes.remove_temps,
+  ]
 
   options = cli.read<Options>("geodesics") catch e { return cli.report(e) }
   hole = Hole(options.spin, options.mass)
