@@ -42,4 +42,6 @@
 - The grid's size has no limit. A path takes about 250 bytes of disk, and a survey that fills the disk stops with an error. Each position and speed takes at least 150 bytes of memory, and one that runs out exits with 102.
 - Paths that overtake a long one wait for it in memory. That can take about 80 bytes on each core for each of `--max-steps`.
 - A run replaces the reports in its folder once its last path has ended. Runs that share a folder take turns to do that.
+- A run whose folder is moved after that goes on in the moved folder. One that's moved and put back before then isn't affected.
+- A report may be a link to a file in the folder or below it, by a relative name without `..`, and that file is then saved. A run fails at any other link, since it could lead to another folder once this one has moved. A link called summary.txt is replaced.
 - A run that's killed leaves hidden drafts in its folder, which may be large. The next run there removes them.

@@ -21,6 +21,8 @@
 
 `--help` lists the options. It exits with 2 for a wrong option, and with 1 if it can't write a report. Doubtful paths don't change the exit code.
 
+A run only changes reports in the folder that it started in. If `--out` no longer leads there when its last path has ended, it exits with 1 and leaves every report as it was.
+
 On four cores with AVX-512, the first example's 6,753 paths take 0.03 s. A million take 1.1 s and 7 MB, or 6 s with `--integrator plain`, which follows one path at a time on each core. test/unchanged.sh has two larger surveys: 3.5 million rays take about 5 s, and 490,000 particles, a fifth of which run out of steps, take about 7 s, or 1 s with `--bound 2`. Each needs about 10 MB.
 
 ## The grid

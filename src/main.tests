@@ -853,6 +853,27 @@ test "whenever its folder is replaced, a run changes only one folder, and mixes 
   })
 }
 
+fn link_reports(_command: Str) -> u8 {
+  {
+    file_details.make_symlink("kept/all.csv", "o/paths.csv")
+    file_details.make_symlink("./counts.csv", "o/orbits.csv")
+  } catch _ {
+    return 1
+  }
+
+  0
+}
+
+test "a report that's a link to a file in the folder is saved in that file" with scenarios {
+  scenarios.run(main, autostart: false, other_programs: link_reports, () => {
+    write_file("o/kept/all.csv", "from an earlier run")
+    expect run_command("", program: "link").exit_code == 0
+    survey_with("--spin 0 -x 0 -y 0")
+    expect column("kept/all.csv", "outcome") == ["captured"]
+    expect column("counts.csv", "paths") == ["1"]
+  })
+}
+
 fn field_option(name: Str, field: Field) -> Text {
   match field {
     :given(span) => "{name} {span}"

@@ -1,8 +1,10 @@
 // Saves a survey's reports in a folder.
 import cores
-import file_changes { Writer }
+import file_changes { SaveOptions, Writer }
+import file_details
 import file_trees
-import io
+import io { Folder }
+import system
 import tasks
 import ./crew
 import ./outline { Curve }
@@ -60,16 +62,16 @@ fn write_paths(edit survey: Survey, edit paths: Writer, edit errors: Writer, edi
 
 // The disk would otherwise sit idle during the survey, and then get all of paths.csv at once. This
 // doesn't replace the sync that ends each save.
-fn sync_drafts_until_canceled(folder: Path) {
+fn sync_drafts_until_canceled(folder: Folder) {
   while tasks.sleep(sync_interval) is :woke {
-    for name in io.list_names(folder) {
+    for name in folder.list_names() {
       if not file_trees.is_unfinished(name) { continue }
-      io.sync("{folder}/{name}") catch io.Error { reason: :denied, .. } {}  // It's another user's.
+      folder.sync(name) catch io.Error { reason: :denied, .. } {}  // It's another user's.
     }
   }
 }
 
-fn while_syncing_drafts(folder: Path, work: fn() fails io.Error) {
+fn while_syncing_drafts(folder: Folder, work: fn() fails io.Error) {
   (work_error, sync_error) = tasks.race(
     () => error_of(work),
     () => {
@@ -88,37 +90,72 @@ fn error_of(work: fn() fails io.Error) -> io.Error? {
   none
 }
 
+// An open folder follows no links itself. If a report is a link to a file in the folder, that file
+// is saved. Saving refuses any other link.
+fn target_of(folder: Folder, name: Str) -> Text {
+  if file_details.metadata_in(folder, name)?.kind != :link { return name }
+
+  link = system.decode_file_name(file_details.link_target_in(folder, name))
+  target = link.trim_prefix("./")
+  if target.split('/').any(part => part is "" | "." | "..") { name } else { target }
+}
+
+// This is `file_changes.save_by_writer`, for an open folder.
+fn save_by_writer(folder: Folder, name: Str, fill: fn(edit Writer) fails io.Error) {
+  target = target_of(folder, name)
+  file_changes.with_uncommitted_file_in(folder, target, SaveOptions { mode: 0o666 }, draft => {
+    // A writer needs a File, which has to be given up again, since the draft closes itself.
+    file = io.File.of(draft.file.into_owner(), folder.name_of(name))
+    failure = error_of(() => file_changes.write_from(file, 0, fill))
+    _ = file.into_handle().into_id()
+    if failure is some(error) { fail error }
+    draft.commit()
+  })
+}
+
 // If bound.csv isn't wanted, `fill` gets no writer, and an earlier run's file is removed at the
 // point where it would have been replaced.
-fn save_or_remove_bound(folder: Path, is_wanted: Bool, fill: fn(edit Writer?) fails io.Error) {
-  path: Path = "{folder}/bound.csv"
+fn save_or_remove_bound(folder: Folder, is_wanted: Bool, fill: fn(edit Writer?) fails io.Error) {
   var held: Writer? = none
   if is_wanted {
-    file_changes.save_by_writer(path, writer => {
+    save_by_writer(folder, "bound.csv", writer => {
       held = writer.take()
       fill(edit held)
       writer = held.take() else panic("the writer is given back")
     })
   } else {
-    _ = file_changes.remove_temps(folder)  // A save would have removed a killed run's draft.
     fill(edit held)
-    io.remove(path, durable: false)  // The saves that follow sync the folder.
+    folder.remove("bound.csv", durable: false)  // The saves that follow sync the folder.
   }
 }
 
 // The reports that can only be made once the survey is complete, longest first.
-type Late = boundary | picture | outline | orbits
+table Late | file_name: Str {
+  boundary | "boundary.csv"
+  picture  | "shadow.svg"
+  outline  | "outline.csv"
+  orbits   | "orbits.csv"
+}
 
-fn save_late(report: Late, survey: Survey, curves: [Curve], folder: Path) {
+fn save_late(report: Late, survey: Survey, curves: [Curve], folder: Folder) {
   proved require outline.edge_the_shadow(curves, survey.ledger)
   proved require outline.have_no_repeats(curves, survey.grid)
 
-  match report {
-    :boundary => io.save_with("{folder}/boundary.csv", add => tables.write_boundary(survey, add))
-    :picture => io.save_with("{folder}/shadow.svg", add => picture.draw(survey, curves, add))
-    :outline =>
-      io.save_with("{folder}/outline.csv", add => tables.write_outline(survey, curves, add))
-    :orbits => io.save_with("{folder}/orbits.csv", add => tables.write_orbits(survey, add))
+  folder.save_with(target_of(folder, report.file_name), add => match report {
+    :boundary => tables.write_boundary(survey, add)
+    :picture => picture.draw(survey, curves, add)
+    :outline => tables.write_outline(survey, curves, add)
+    :orbits => tables.write_orbits(survey, add)
+  })
+}
+
+fn fail_if_moved(folder: Folder, path: Path) {
+  found = file_details.metadata(path, follow: true)
+  if found is some(there) and there.is_same_file(file_details.metadata_of(folder)) { return }
+
+  fail io.Error {
+    path: "{folder.name} (it was moved or replaced during the run)",
+    reason: :changed,
   }
 }
 
@@ -126,21 +163,23 @@ fn save_late(report: Late, survey: Survey, curves: [Curve], folder: Path) {
 //
 // Paths are written to drafts as they end, so the old reports stay until the last one has. Then the
 // summary is removed first and saved last, so a folder that has one holds a whole set of reports.
-pub fn save(take survey: Survey, folder: Path) -> Text {
-  io.make_folders(folder)
+pub fn save(take survey: Survey, path: Path) -> Text {
+  folder = Folder.open_or_create(path)
   has_bound = survey.method.limits.bound is not none
+  if not has_bound { _ = file_changes.remove_temps(path) }  // No save will remove its stale draft.
 
   // Runs that share a folder take turns to replace its files, so that they're all from one run.
   var lock: io.Lock? = none
-  file_changes.save_by_writer("{folder}/paths.csv", paths => {
-    file_changes.save_by_writer("{folder}/errors.csv", errors => {
+  save_by_writer(folder, "paths.csv", paths => {
+    save_by_writer(folder, "errors.csv", errors => {
       save_or_remove_bound(folder, has_bound, bound => {
         while_syncing_drafts(
           folder,
           () => write_paths(edit survey, edit paths, edit errors, edit bound),
         )
-        lock = io.lock("{folder}/")
-        io.remove("{folder}/summary.txt")
+        fail_if_moved(folder, path)
+        lock = folder.lock()
+        folder.remove("summary.txt")
       })
     })
   })
@@ -148,7 +187,7 @@ pub fn save(take survey: Survey, folder: Path) -> Text {
   curves = outline.curves(survey.grid, survey.stretches, survey.ledger)
   summary = describe(survey, curves)
   _ = cores.map(Late.all, report => save_late(report, survey, curves, folder))
-  io.save("{folder}/summary.txt", summary)
+  folder.save("summary.txt", summary)
   _ = take lock
   summary
 }
