@@ -1,6 +1,7 @@
 import random
 import ./fate { possible_outcomes }
-import ./samples { any_hole, any_launch, any_orbiter, equatorial }
+import ./flight { Progress }
+import ./samples { any_far_particle, any_hole, any_launch, any_orbiter, equatorial }
 
 type PathCount = Int where 0 <= it <= 70
 type FewSteps = Int where 1 <= it <= 300
@@ -91,4 +92,51 @@ test "the lanes finish every batch, even if work runs dry while some are busy" (
   )
 
   expect fates == plain.follow_all(hole, launches, limits)
+}
+
+// Takes every step of a first attempt, with no shortcut.
+fn stepped_to_end(hole: Hole, launch: Launch, limits: Limits) -> Flight {
+  var flight = Flight(hole, launch, limits, 0)
+  while ending(flight, limits) is none { flight.progress = flight.advance() }
+  flight
+}
+
+// Draws barely bound particles until one has stopped moving within its steps.
+fn any_stalled(edit rng: random.Rng, hole: Hole, limits: Limits) -> (Launch, Flight) {
+  loop {
+    launch = any_far_particle(edit rng, -(0.1.pow(1.0 + 12.0 * rng.float())))
+    last = stepped_to_end(hole, launch, limits)
+    var later = copy last
+    for _ in 0..30 { later.progress = later.advance() }
+    if ending(last, limits) == :unfinished and later.progress.state == last.progress.state {
+      return (launch, last)
+    }
+  }
+}
+
+test "a path that has stopped moving ends at once, however many steps it has left" (seed: u64) {
+  var rng = random.new(seed)
+  hole = any_hole(edit rng)
+  few = Limits { tolerance: 0.9 * 0.1.powi(rng.below(7)), max_steps: 400, retries: 0 }
+  (launch, stalled) = any_stalled(edit rng, hole, few)
+
+  limits = Limits { ..few, max_steps: Int.max_value() - rng.below(20) }
+  last = Flight { ..stalled, progress: Progress { ..stalled.progress, steps: limits.max_steps } }
+  expect judge(last, limits, 0) == :done(plain.follow(hole, launch, limits))
+  expect judge(last, limits, 0) == :done(follow_all(hole, [launch], limits, 1)[0])
+}
+
+test "a path that comes to a stop ends as if it had taken every step, wherever they run out" (
+  seed: u64,
+) {
+  var rng = random.new(seed)
+  hole = any_hole(edit rng)
+  few = Limits { tolerance: 0.9 * 0.1.powi(rng.below(7)), max_steps: 400, retries: 0 }
+  (launch, _) = any_stalled(edit rng, hole, few)
+  launches = [any_launch(edit rng, hole), launch, any_orbiter(edit rng)]
+
+  limits = Limits { ..few, max_steps: 170 + rng.below(130) }
+  fates = follow_all(hole, launches, limits, 3)
+  expect fates == plain.follow_all(hole, launches, limits)
+  expect judge(stepped_to_end(hole, launch, limits), limits, 0) == :done(fates[1])
 }
