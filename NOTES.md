@@ -32,6 +32,7 @@
 - Turns are measured in ingoing Kerr coordinates, since in Boyer-Lindquist ones a captured path winds forever at the horizon.
 - An orbit count is the whole part of the computed turns, even if those are within rounding of a whole number. An unfinished or unreliable path's count is only up to where it stopped.
 - Energy drift is the relative error in the energy that Carter's observer measures, as the radial velocity implies it. Drift in angular momentum is relative to J, and in Carter's constant to J², where J² is the starting angular momentum's total square plus (mass × launch energy)².
+- A path that has drifted loose and stopped moving takes no more time, but its `steps` is still all of `--max-steps`.
 - An attempt stops as soon as it drifts. A retry starts again with steps about half as long, and with all of `--max-steps`, which counts rejected steps too.
 - An outcome that's new to a half goes on its outer side even if it's `captured`, so boundary.csv can have that as `outer`.
 - In boundary.csv, the half that keeps the inner neighbor comes first.

@@ -52,7 +52,7 @@ pub type Bank {
   total_momentum_squared: Row = Row {},
   per_momentum_squared: Row = Row {},
   per_allowed_error_squared: Row = Row {},
-  farthest_u: Row = Row {},  // It's below any u for a path that can't escape.
+  farthest_u: Row = Row {},
 
   // Each flight's progress. x, y and z are its bearing.
   u: Motion = Motion {},
@@ -523,7 +523,7 @@ inline fn Bank.measure_drift(edit self) {
 }
 
 // This only picks out the lanes for `fate.judge` to look at, and has to include all that it would
-// end.
+// end. It also picks a path that's stalling.
 inline fn Bank.ended(self) -> LaneSet {
   claim every lane in 0..lane_count {
     has_bit(result, lane) == @slot(lane).may_have_ended(@hole, @limits)

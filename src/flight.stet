@@ -38,6 +38,9 @@ const scant_energy = 1e-10
 // How far past the horizon a path's last step aims, in u.
 pub const horizon_margin = 1e-9
 
+// A path that's this far out is within a step or two of the least u that a float can hold.
+const stalling_u = 1e-321
+
 // What stays the same for a whole attempt.
 pub data Course {
   constants: Constants,
@@ -68,9 +71,9 @@ pub inline fn Course.is_leaving_beyond(self, u: F64, state: State) -> Bool {
   @is_unbound() and state.u_rate < 0.0 and state.u <= u
 }
 
-// Without an escape radius, no path escapes while its u is above this.
+// Without an escape radius, no path escapes or stalls while its u is above this.
 pub inline fn Course.farthest_u(self) -> F64 {
-  if not @is_unbound() { return -F64.infinity() }
+  if not @is_unbound() { return stalling_u }
   if @has_scant_energy() { max(@escape_u, @early_escape_u()) } else { @escape_u }
 }
 
@@ -134,6 +137,12 @@ pub inline fn Flight.start(
   drift = kerr.drift(hole, constants, state, course.per_momentum)
   step_size = 0.02 * course.per_momentum * 0.5.powi(retries)
   Flight { hole, course, progress: Progress { state, step_size, steps: 0, drift } }
+}
+
+pub inline fn Flight.is_stalling(self) -> Bool { @progress.state.u <= stalling_u }
+
+pub fn Flight.with_steps(self, steps: Int) -> Flight {
+  Flight { ..self, progress: Progress { ..@progress, steps } }
 }
 
 // The state's derivative at each stage of Cash and Karp's step.

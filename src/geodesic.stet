@@ -1,7 +1,7 @@
 // What it means to follow a path, and the rules that its fate then keeps. Both integrators are
 // proved against this. None of it is compiled.
-import ./fate { Fate, judge }
-import ./flight { Flight, Limits }
+import ./fate { Fate, ending, judge }
+import ./flight { Flight, Limits, Progress }
 import ./kerr { Hole }
 import ./launch { Launch }
 import ./potential { is_trapped }
@@ -17,7 +17,7 @@ spec fn Geodesic.after(self, moves: Int) -> (Flight, u8) {
   decreases moves
   claim identical(result.0.hole, @hole) and result.0.course.has_scale()
   claim identical(result.0.course, @attempt(result.1).course)
-  claim result.0.progress.steps <= @limits.max_steps and result.1 <= @limits.retries
+  claim 0 <= result.0.progress.steps <= @limits.max_steps and result.1 <= @limits.retries
 
   if moves <= 0 { return (@attempt(0), 0) }
   (flight, retries) = @after(moves - 1)
@@ -228,4 +228,96 @@ proof fn reaches_after(path: Geodesic, moves: Moves) {
   spec (flight, retries) = (path.after(moves.count).0, path.after(moves.count).1)
   claim path.reaches(flight, retries)
   claim if judge(flight, path.limits, retries) is :done(fate) { path.ends_in(fate) }
+}
+
+// An attempt that has come back to where it was goes round again, for as long as it has the steps.
+pub proof fn cycles_repeat(path: Geodesic, retries: u8, mark: Flight, now: Flight, cycles: Int) {
+  spec period = now.progress.steps - mark.progress.steps
+  spec steps = now.progress.steps + cycles * period
+
+  require path.reaches(mark, retries), path.reaches(now, retries), period > 0
+  require identical(now.progress, Progress { ..mark.progress, steps: now.progress.steps })
+  require cycles >= 0, steps <= path.limits.max_steps
+  decreases cycles
+
+  claim path.reaches(now.with_steps(steps), retries)
+
+  reached_by_steps(path, retries, mark)
+  reached_by_steps(path, retries, now)
+  if cycles > 0 {
+    cycles_repeat(path, retries, mark, now, cycles - 1)
+    earlier = now.with_steps(steps - period)
+    reached_by_steps(path, retries, earlier)
+    steps_repeat(path, retries, mark.progress.steps, earlier, period)
+  }
+}
+
+// An attempt's flight after some steps, whether or not it would have ended before then.
+spec fn Geodesic.stepped(self, retries: u8, steps: Int) -> Flight {
+  decreases steps
+
+  if steps <= 0 { return @attempt(retries) }
+  flight = @stepped(retries, steps - 1)
+  Flight { ..flight, progress: flight.advance() }
+}
+
+spec fn Geodesic.has_stepped_to(self, flight: Flight, retries: u8) -> Bool {
+  flight.progress.steps >= 0
+    and identical(flight, @stepped(retries, flight.progress.steps))
+    and every steps in 0..flight.progress.steps {
+      ending(@stepped(retries, steps), @limits) is none
+    }
+}
+
+proof fn moves_are_steps(path: Geodesic, moves: Int) {
+  decreases moves
+  claim path.has_stepped_to(path.after(moves).0, path.after(moves).1)
+
+  if moves > 0 { moves_are_steps(path, moves - 1) }
+}
+
+proof fn reached_by_steps(path: Geodesic, retries: u8, flight: Flight) {
+  require path.reaches(flight, retries)
+  claim path.has_stepped_to(flight, retries)
+  claim identical(flight.hole, path.hole) and identical(flight.course, path.attempt(retries).course)
+
+  unfold path.reaches(flight, retries)
+  prove every moves: Moves {
+    path.has_stepped_to(path.after(moves.count).0, path.after(moves.count).1)
+  } by {
+    moves_are_steps(path, moves.count)
+  }
+}
+
+// A flight that's where its attempt was after `first` steps goes on as it did from there.
+proof fn steps_repeat(path: Geodesic, retries: u8, first: Int, flight: Flight, count: Int) {
+  spec steps = flight.progress.steps
+
+  require path.reaches(flight, retries),
+    first >= 0,
+    steps >= 0,
+    count >= 0,
+    steps + count <= path.limits.max_steps
+  require identical(flight, path.stepped(retries, first).with_steps(steps))
+  require every each in first..first + count {
+    ending(path.stepped(retries, each), path.limits) is none
+  }
+
+  decreases count
+
+  claim path.reaches(path.stepped(retries, first + count).with_steps(steps + count), retries)
+
+  if count > 0 {
+    steps_repeat(path, retries, first, flight, count - 1)
+    before = path.stepped(retries, first + count - 1)
+    step_repeats(path, retries, before, steps + count - 1)
+  }
+}
+
+proof fn step_repeats(path: Geodesic, retries: u8, flight: Flight, steps: Int) {
+  require 0 <= steps < path.limits.max_steps, ending(flight, path.limits) is none
+  require path.reaches(flight.with_steps(steps), retries)
+  claim path.reaches(Flight { ..flight, progress: flight.advance() }.with_steps(steps + 1), retries)
+
+  path_moves(path, flight.with_steps(steps), retries)
 }

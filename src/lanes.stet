@@ -11,6 +11,7 @@ import ./kerr { Hole }
 import ./launch { Batch, Launch }
 import ./plain
 import ./row { Lane, LaneSet, all_lanes, lane_count, only }
+import ./stall { Watch }
 
 // How many steps each lane may take before the caller gets to collect fates and look for more work.
 const steps_per_call = 512
@@ -25,6 +26,7 @@ type Entry {
   batch: Batch,
   fates: List<Fate?> = [],  // One for each launch that has started, which is none until it ends.
   ended: Int = 0,
+  watches: Map<(Int, u8), Watch> = Map(),  // For the attempts that stall, by index and retries.
 }
 
 // One core's lanes, and the batches that are on their way through them.
@@ -55,6 +57,7 @@ type Lanes {
   }
   // Each fate so far is right, and each busy lane is on its way to another.
   claim every entry in @entries { entry.has_true_fates(@hole, @limits) }
+  claim every entry in @entries { entry.has_true_watches(@hole, @limits) }
   claim Work { hole: @hole, limits: @limits, added: @added }.is_settled(@settled)
   claim Work { hole: @hole, limits: @limits, added: @added }.is_unsettled(@unsettled)
 
@@ -152,6 +155,8 @@ fn Lanes.serve(edit self, edit team: Team, lane: Lane) {
   claim @work().is_ready(team.seat(lane)) and team.differs_only_in(lane, old team)
 
   loop {
+    invariant identical(@work(), (old self).work()) and @work().is_on_course(team.seat(lane))
+
     if (team.busy & only(lane)) == 0 {
       if not @has_waiting() { break }
       @start_next(edit team, lane)
@@ -161,7 +166,11 @@ fn Lanes.serve(edit self, edit team: Team, lane: Lane) {
     flight = team.bank.flight(@hole, lane)
     proof seat_moves(@work(), team.seat(lane), flight)
     match judge(flight, @limits, job.retries) {
-      :go_on => return
+      :go_on => {
+        if not flight.is_stalling() { return }
+        later = @skip_cycles(job, flight) else return
+        team.bank.load(lane, later)
+      }
       :retry => @retry(edit team, lane)
       :done(fate) => {
         @record(job, fate)
@@ -171,6 +180,18 @@ fn Lanes.serve(edit self, edit team: Team, lane: Lane) {
   }
 
   team.bank.park(lane)
+}
+
+// A stalling flight stays in its lane, where it shares its slow steps with any others.
+fn Lanes.skip_cycles(edit self, job: Job, flight: Flight) -> Flight? {
+  proved require @work().reaches(job, flight)
+  claim if result is some(later) { @work().reaches(job, later) and identical(later.hole, @hole) }
+  claim identical(@work(), (old self).work())
+
+  edit entry = @entries[job.batch - @collected]
+  spec path = Geodesic { hole: @hole, launch: entry.batch.launches[job.index], limits: @limits }
+  edit watch = entry.watches.get_or_insert((job.index, job.retries), Watch())
+  watch.skip_cycles(flight, @limits, proof_only(path), proof_only(job.retries))
 }
 
 fn Lanes.record(edit self, job: Job, fate: Fate) {

@@ -19,6 +19,14 @@ spec fn Entry.has_true_fates(self, hole: Hole, limits: Limits) -> Bool {
   }
 }
 
+spec fn Entry.has_true_watches(self, hole: Hole, limits: Limits) -> Bool {
+  every (index, retries), watch in @watches {
+    if @batch.launches.get(index) is some(launch) {
+      watch.is_of(Geodesic { hole, launch, limits }, retries)
+    }
+  }
+}
+
 // If a row of launches has been partly started, `next_up` holds that row's first attempts.
 spec fn Entry.is_lined_up(self, next_up: Bank, hole: Hole, limits: Limits) -> Bool {
   first = @fates.size - @fates.size % lane_count
