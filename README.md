@@ -52,9 +52,9 @@ A path is `captured`, `escaped`, `unfinished` (it ran out of steps) or `unreliab
 
 The first time that refining two neighbors meets a third outcome, the pair splits at that path, and each half goes on with the halvings that were left. From the inside, the order is captured, unfinished, unreliable, bound and escaped. Only a half that keeps a captured neighbor gives a point of the outline.
 
-A half never splits again. An outcome that neither of its starting ends had goes on its outer side, and another edge is then missing from the reports. The summary ends with the number of pairs of neighbors where that happened, on any axis and repeats included, and suggests a finer grid.
+A half never splits again. An outcome that neither of its starting ends had goes on its outer side, and another edge is then missing from the reports. The summary gives the number of pairs of neighbors where that happened, on any axis and repeats included, and suggests a finer grid.
 
-Drift is relative to a particle's whole energy, and not to its binding energy. So a particle that's bound by a smaller share of its energy than `--tolerance` can drift loose with no retry. It's never `escaped`, but it may be `unfinished` with too few orbits and an infinite `last_radius`, as with `--spin 0 --radius 1e12 --speed 1e-6 -x 0.001 -y 0`. At the default tolerance, that can affect orbits that reach beyond about 1e8 masses. A smaller tolerance helps, as far as rounding allows.
+Drift is relative to a particle's whole energy, and not to its binding energy. So a particle that's bound by a smaller share of its energy than `--tolerance` can drift loose with no retry. It's never `escaped`, but it may be `unfinished` with too few orbits and an infinite `last_radius`, as with `--spin 0 --radius 1e12 --speed 1e-6 -x 0.001 -y 0`. At the default tolerance, that can affect orbits that reach beyond about 1e8 masses. The summary counts the unfinished paths that can't get away and have an infinite `last_radius`, of every stage and repeats included. More steps won't help them, but a smaller tolerance does, as far as rounding allows.
 
 ## The escape radius
 A path is normally followed out to a million times its starting radius. With `--escape-radius R`, it stops as `escaped` as soon as it's at or beyond R and heading outward, unless it has drifted. That's checked at launch and after each step, even its last. R is a Boyer-Lindquist radius in the unit of `--mass`. It has to be at least 10 masses, and may be less than `--radius`. The summary's second line gives it.

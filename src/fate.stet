@@ -1,7 +1,7 @@
 // When a path ends, and what may be said about it. Only this module can make a Fate.
 import math { tau }
 import ./flight { Flight, Limits }
-import ./kerr { Constants, Drift }
+import ./kerr { Constants, Drift, Hole }
 
 pub type Outcome =
   | captured
@@ -57,6 +57,15 @@ pub type Fate {
 
 pub fn Fate.whole_orbits(self) -> Int {
   @turns.floor().to_int() else panic("a step that's accepted sweeps a finite angle")
+}
+
+pub inline fn Fate.last_radius(self, hole: Hole) -> F64 { hole.mass / @last_u }
+
+// It can't get away, but the error in its energy has taken it to infinity.
+pub fn Fate.has_drifted_loose(self, hole: Hole) -> Bool {
+  @outcome is :unfinished
+    and @constants.energy < @constants.rest_mass
+    and @last_radius(hole) == F64.infinity()
 }
 
 pub type Verdict = go_on | retry | done(Fate)

@@ -6,7 +6,7 @@ import sim
 import server/scenarios { check_concurrent, main_host, read_file, run_command, write_file }
 import ./reference/reports as reference { plain_reports }
 import ./launch { Source }
-import ./samples { any_hole, any_launch, any_orbiter, any_plan, one_view }
+import ./samples { any_far_particle, any_hole, any_launch, any_orbiter, any_plan, one_view }
 
 fn with_tool(scene: fn()) {
   scenarios.run(main, autostart: false, files: [("file", "")], scene)
@@ -678,6 +678,45 @@ test "an escape radius of exactly 10 masses is allowed, and is written as a mass
   })
 }
 
+test "the summary says that more steps won't help a path that drifted loose" with scenarios {
+  summary = """
+    Mass 1, spin 0.9, horizon at radius 1.43589
+
+    outcome          grid  refining  most orbits
+    captured            0         0            -  reached the horizon
+    escaped             0         0            -  left for infinity
+    unfinished          1         0            9  ran out of steps, fate unknown
+    unreliable          0         0            -  drifted in every attempt
+
+    Tolerance: 1e-8. Paths retried with smaller steps: 0.
+    Worst drift on a reliable path: energy 3.9e-16, angular momentum 1.4e-09, Carter 1.1e-41.
+    Shadow outline: none found on this grid.
+    Unfinished paths that drifted loose: 1. More steps won't help, but a smaller --tolerance may.
+    """
+  expect_summary("--spin 0.9 --radius 2e6 --speed 0.001 -x 45 -y 0 --max-steps 2000000", summary)
+}
+
+test "a smaller tolerance keeps that path from drifting loose" with scenarios {
+  summary = """
+    Mass 1, spin 0.9, horizon at radius 1.43589
+
+    outcome          grid  refining  most orbits
+    captured            0         0            -  reached the horizon
+    escaped             0         0            -  left for infinity
+    bound               1         0           12  trapped between two radii
+    unfinished          0         0            -  ran out of steps, fate unknown
+    unreliable          0         0            -  drifted in every attempt
+
+    Tolerance: 1e-11. Paths retried with smaller steps: 0.
+    Worst drift on a reliable path: energy 2.8e-16, angular momentum 1.8e-12, Carter 1.3e-44.
+    Shadow outline: none found on this grid.
+    """
+  expect_summary(
+    "--spin 0.9 --radius 2e6 --speed 0.001 -x 45 -y 0 --bound 12 --tolerance 1e-11",
+    summary,
+  )
+}
+
 test "a run without --bound removes an earlier bound.csv, and never mentions it" with scenarios {
   with_tool(() => {
     orbiting = "--spin 0 --radius 10 --speed 0.35 -x 0:90:2 -y 0 --max-steps 300"
@@ -955,6 +994,18 @@ test "a survey across a band of bound orbits is the plain version's, to the byte
   }
 
   expect_plain_reports(hole, plan, Method { limits, integrator, halvings: u8(rng.below(7)) })
+}
+
+test "a survey near the escape speed is the plain version's, to the byte" (
+  seed: u64,
+  integrator: Integrator,
+) with scenarios {
+  var rng = random.new(seed)
+  hole = Hole(any_hole(edit rng).spin, mass: [1.0, 3e-20, 7e250][rng.below(3)])
+  source = any_far_particle(edit rng, -(0.1.pow(14.0 * rng.float()))).source
+  plan = one_view(Source { ..source, radius: source.radius * hole.mass }, 2 + rng.below(2))
+  limits = Limits { tolerance: 1e-3, max_steps: 150 + rng.below(150), retries: 0 }
+  expect_plain_reports(hole, plan, Method { limits, integrator, halvings: 1 })
 }
 
 type Resolution = Int where 1 <= it <= 14

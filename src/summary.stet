@@ -20,6 +20,7 @@ pub fn describe(survey: Survey, curves: [Curve]) -> Text {
   if survey.method.limits.escape_radius is some(radius) { heading.add("\nEscape radius {radius}") }
   "{heading}\n\n{outcomes(survey)}\n{conservation(survey)}{shadow(curves)}{repeats(survey)}"
     + missing_edges(survey)
+    + loose_paths(survey)
 }
 
 fn rounded(value: F64, digits: Size) -> Text { printf.format_double(value, 'g', digits) }
@@ -83,4 +84,11 @@ fn missing_edges(survey: Survey) -> Text {
   if count == 0 { return "" }
   "Pairs of neighbors with more than two edges between them: {count.with_commas()}. "
     + "Edges are missing there, so try a finer grid.\n"
+}
+
+fn loose_paths(survey: Survey) -> Text {
+  count = survey.drifted_loose
+  if count == 0 { return "" }
+  "Unfinished paths that drifted loose: {count.with_commas()}. "
+    + "More steps won't help, but a smaller --tolerance may.\n"
 }

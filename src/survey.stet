@@ -34,8 +34,9 @@ pub type Survey {
   pub readonly stretches: List<Stretch> = [],  // There are none until the whole grid is recorded.
   pub readonly handed_out: Int = 0,            // In paths.
   pub readonly recorded: Int = 0,
-  turns: Int = 0,                     // The stretches take turns to be halved.
-  awaited: Deque<Awaited> = Deque(),  // Oldest first.
+  pub readonly drifted_loose: Int = 0,  // In paths, of every stage.
+  turns: Int = 0,                       // The stretches take turns to be halved.
+  awaited: Deque<Awaited> = Deque(),    // Oldest first.
   pub readonly ledger: ProofOnly<Ledger> = proof_only(Ledger {}),
 }
   claim @ledger.launches.size == @handed_out and @ledger.outcomes.size == @recorded
@@ -73,6 +74,9 @@ pub type Survey {
     entry.outcome == @ledger.outcomes[path] and entry.is_repeat == @grid.repeats_at(path)
   }
 
+  // Only recording a batch counts paths as loose.
+  claim every method except [record] { @drifted_loose == old @drifted_loose }
+
   // Each side of each point of the boundary is a path that was followed, with its own launch and
   // outcome.
   claim every stretch in @stretches { stretch.starts_on(@grid) and @ledger.has_all(stretch.pairs) }
@@ -101,6 +105,8 @@ spec fn start_of(awaited: Deque<Awaited>, index: Int, handed_out: Int) -> Int {
 }
 
 pub fn Survey.new(hole: Hole, take grid: Grid, method: Method) -> Survey {
+  claim result.drifted_loose == 0
+
   Survey { hole, grid, method }
 }
 
@@ -182,6 +188,15 @@ pub fn Survey.record(edit self, fates: [Fate]) {
   claim @ledger.outcomes == old @ledger.outcomes + outcomes
   claim identical(@ledger.launches, old @ledger.launches)
 
+  // Whatever the batch's stage, each of its unfinished paths that lacks the energy to get away and
+  // has an infinite last radius is counted once, and no other is.
+  claim @drifted_loose
+    == old @drifted_loose + fates.count(
+      fate => fate.outcome is :unfinished
+        and fate.constants.energy < fate.constants.rest_mass
+        and @hole.mass / fate.last_u == F64.infinity()
+    )
+
   batch = @awaited.pop_front() else panic("only a batch that's out has fates")
   if fates.size != batch.size { panic("a batch has a fate for each launch") }
   prove every index in 0..@awaited.size { @awaited[index] == (old @awaited)[index + 1] }
@@ -204,6 +219,7 @@ pub fn Survey.record(edit self, fates: [Fate]) {
     add_to_census(edit @census, @grid, @recorded, fates)
   }
 
+  @drifted_loose += fates.count(fate => fate.has_drifted_loose(@hole))
   @recorded += fates.size
   @ledger = proof_only(Ledger { ..@ledger, outcomes: @ledger.outcomes + outcomes })
   if @recorded == @grid.size {

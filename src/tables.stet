@@ -30,7 +30,7 @@ fn path_floats(hole: Hole, launch: Launch, fate: Fate) -> [F64; 13] {
     launch.aim.x,
     launch.aim.y,
     fate.turns,
-    hole.mass / fate.last_u,
+    fate.last_radius(hole),
     fate.constants.energy / unit,
     fate.constants.angular_momentum / unit,
     fate.constants.carter / (unit * unit),

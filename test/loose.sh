@@ -1,5 +1,5 @@
 #!/bin/sh
-# Thousands of particles that drift loose don't slow a survey, and their reports keep their bytes.
+# Thousands of particles that drift loose don't slow a survey, and the summary counts them.
 set -e
 
 # Prints the processor time, which other scripts that are running hardly affect.
@@ -19,6 +19,22 @@ done
 
 diff -rq lanes plain
 cd lanes
+diff - summary.txt <<'END'
+Mass 1, spin 0.9, horizon at radius 1.43589
+
+outcome          grid  refining  most orbits
+captured            1      2936            3  reached the horizon
+escaped          1637      2142            4  left for infinity
+unfinished       1571      3060           25  ran out of steps, fate unknown
+unreliable          0         0            -  drifted in every attempt
+
+Tolerance: 1e-8. Paths retried with smaller steps: 0.
+Worst drift on a reliable path: energy 3.2e-10, angular momentum 3.7e-09, Carter 2.9e-09.
+Shadow outline: 4 points on 1 curve.
+The shadow may be larger at 1 of them, where the next path is unfinished or unreliable.
+Repeated directions left out of the grid's counts: 1,016.
+Unfinished paths that drifted loose: 5,127. More steps won't help, but a smaller --tolerance may.
+END
 cksum *.csv *.svg > ../sums
 diff - ../sums <<END
 2152927305 42052 boundary.csv

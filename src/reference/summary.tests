@@ -25,6 +25,7 @@ pub fn describe(survey: Survey, curves: [Curve]) -> Text {
   "{heading}\n{second_line}\n{outcomes(survey)}\n{conservation(survey)}{shadow(curves)}"
     + repeats(survey)
     + missing_edges(survey)
+    + loose_paths(survey)
 }
 
 fn rounded(value: F64, digits: Size) -> Text { printf.format_double(value, 'g', digits) }
@@ -103,4 +104,14 @@ fn missing_edges(survey: Survey) -> Text {
   if count == 0 { return "" }
   "Pairs of neighbors with more than two edges between them: {count.with_commas()}. "
     + "Edges are missing there, so try a finer grid.\n"
+}
+
+fn loose_paths(survey: Survey) -> Text {
+  count = survey.paths
+    .filter(path => path.fate.outcome is :unfinished)
+    .filter(path => not path.fate.constants.energy >= path.fate.constants.rest_mass)
+    .count(path => "{survey.hole.mass / path.fate.last_u}" == "Infinity")
+  if count == 0 { return "" }
+  "Unfinished paths that drifted loose: {count.with_commas()}. "
+    + "More steps won't help, but a smaller --tolerance may.\n"
 }
