@@ -156,6 +156,15 @@ pub fn Grid.columns_on_sky(self, view: Int, row: Int) -> (Int, Int) {
   (start, end)
 }
 
+// The four launches around the hole's direction, in order. Returns none unless both sides of the
+// field are fitted and even, and so have no launch that's aimed at the hole.
+pub fn Grid.around_hole(self, view: Int) -> [Int; 4]? {
+  if not @is_fitted or @columns % 2 == 1 or @rows % 2 == 1 { return none }
+
+  first = view * @view_size() + (@rows / 2 - 1) * @columns + @columns / 2 - 1
+  [first, first + 1, first + @columns, first + @columns + 1]
+}
+
 // A launch's neighbor along an axis comes `stride` launches after it.
 pub data Axis { stride: Count, count: Count }
 

@@ -717,6 +717,75 @@ test "a smaller tolerance keeps that path from drifting loose" with scenarios {
   )
 }
 
+test "each position and speed with no capture in the middle is counted" with scenarios {
+  set_time_limit(120s)
+  summary = """
+    Mass 1, spin 0.9, horizon at radius 1.43589
+
+    outcome          grid  refining  most orbits
+    captured           74        90            1  reached the horizon
+    escaped           150       380            1  left for infinity
+    bound              64       194            1  trapped between two radii
+    unfinished          0         0            -  ran out of steps, fate unknown
+    unreliable          0         0            -  drifted in every attempt
+
+    Tolerance: 1e-8. Paths retried with smaller steps: 0.
+    Worst drift on a reliable path: energy 3.2e-10, angular momentum 1.7e-10, Carter 3.2e-10.
+    Shadow outline: 62 points on 10 curves.
+    The outline runs off the side of the grid.
+    Repeated directions left out of the grid's counts: 96.
+    Positions and speeds with no capture next to the hole's direction: 2. Try an odd --resolution, or -x and -y.
+    """
+  expect_summary(
+    "--spin 0.9 --radius 20:20000:3 --speed 0.009:1:2 --bound 1 --resolution 8 --refine 2",
+    summary,
+  )
+}
+
+test "the summary gives the loose paths before the missed middles" with scenarios {
+  set_time_limit(120s)
+  summary = """
+    Mass 1, spin 0.9, horizon at radius 1.43589
+
+    outcome          grid  refining  most orbits
+    captured            0         0            -  reached the horizon
+    escaped             8        26            0  left for infinity
+    bound               8        18            2  trapped between two radii
+    unfinished          0        48            1  ran out of steps, fate unknown
+    unreliable          0         0            -  drifted in every attempt
+
+    Tolerance: 1e-8. Paths retried with smaller steps: 0.
+    Worst drift on a reliable path: energy 9.3e-13, angular momentum 2.8e-10, Carter 5.8e-10.
+    Shadow outline: none found on this grid.
+    Repeated directions left out of the grid's counts: 20.
+    Unfinished paths that drifted loose: 52. More steps won't help, but a smaller --tolerance may.
+    Positions and speeds with no capture next to the hole's direction: 1. Try an odd --resolution, or -x and -y.
+    """
+  expect_summary(
+    "--spin 0.9 --radius 2e6 --speed 0.001 --bound 2 --resolution 6 --refine 3 --integrator plain",
+    summary,
+  )
+}
+
+test "the middle isn't checked if either direction is given" with scenarios {
+  summary = """
+    Mass 1, spin 0.9, horizon at radius 1.43589
+
+    outcome          grid  refining  most orbits
+    captured            2        11            3  reached the horizon
+    escaped             0         0            -  left for infinity
+    bound               6        21            1  trapped between two radii
+    unfinished          0         0            -  ran out of steps, fate unknown
+    unreliable          0         0            -  drifted in every attempt
+
+    Tolerance: 1e-8. Paths retried with smaller steps: 0.
+    Worst drift on a reliable path: energy 3.3e-10, angular momentum 3.5e-10, Carter 6.6e-42.
+    Shadow outline: 2 points on 2 curves.
+    The outline runs off the side of the grid.
+    """
+  expect_summary("--spin 0.9 --radius 20000 --speed 0.009 --bound 1 --resolution 8 -y 0", summary)
+}
+
 test "a run without --bound removes an earlier bound.csv, and never mentions it" with scenarios {
   with_tool(() => {
     orbiting = "--spin 0 --radius 10 --speed 0.35 -x 0:90:2 -y 0 --max-steps 300"
@@ -1006,6 +1075,21 @@ test "a survey near the escape speed is the plain version's, to the byte" (
   plan = one_view(Source { ..source, radius: source.radius * hole.mass }, 2 + rng.below(2))
   limits = Limits { tolerance: 1e-3, max_steps: 150 + rng.below(150), retries: 0 }
   expect_plain_reports(hole, plan, Method { limits, integrator, halvings: 1 })
+}
+
+test "a survey of slow particles with an even resolution is the plain version's, to the byte" (
+  seed: u64,
+) with scenarios {
+  var rng = random.new(seed)
+  source = any_orbiter(edit rng).source
+  plan = Plan {
+    ..one_view(source, 2 + 2 * rng.below(3)),
+    radius: Span { first: source.radius, last: 3.0, count: 2 },
+    speed: Span { first: source.speed, last: 0.5 * rng.float(), count: 2 },
+  }
+
+  limits = Limits { tolerance: 0.01, max_steps: 25, retries: 0 }
+  expect_plain_reports(any_hole(edit rng), plan, Method { limits, halvings: 0 })
 }
 
 type Resolution = Int where 1 <= it <= 14

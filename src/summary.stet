@@ -21,6 +21,7 @@ pub fn describe(survey: Survey, curves: [Curve]) -> Text {
   "{heading}\n\n{outcomes(survey)}\n{conservation(survey)}{shadow(curves)}{repeats(survey)}"
     + missing_edges(survey)
     + loose_paths(survey)
+    + missed_middles(survey)
 }
 
 fn rounded(value: F64, digits: Size) -> Text { printf.format_double(value, 'g', digits) }
@@ -91,4 +92,11 @@ fn loose_paths(survey: Survey) -> Text {
   if count == 0 { return "" }
   "Unfinished paths that drifted loose: {count.with_commas()}. "
     + "More steps won't help, but a smaller --tolerance may.\n"
+}
+
+fn missed_middles(survey: Survey) -> Text {
+  count = survey.chart.missed_middles(survey.grid)
+  if count == 0 { return "" }
+  "Positions and speeds with no capture next to the hole's direction: {count.with_commas()}. "
+    + "Try an odd --resolution, or -x and -y.\n"
 }

@@ -26,6 +26,7 @@ pub fn describe(survey: Survey, curves: [Curve]) -> Text {
     + repeats(survey)
     + missing_edges(survey)
     + loose_paths(survey)
+    + missed_middles(survey)
 }
 
 fn rounded(value: F64, digits: Size) -> Text { printf.format_double(value, 'g', digits) }
@@ -114,4 +115,18 @@ fn loose_paths(survey: Survey) -> Text {
   if count == 0 { return "" }
   "Unfinished paths that drifted loose: {count.with_commas()}. "
     + "More steps won't help, but a smaller --tolerance may.\n"
+}
+
+fn missed_middles(survey: Survey) -> Text {
+  if not survey.is_fitted_and_even() { return "" }
+
+  var count = 0
+  for view in 0..survey.grid.views.size {
+    by_angle = survey.view(view).sorted_by(path => path.launch.aim.x.hypot(path.launch.aim.y))
+    if by_angle[..4].all(path => path.fate.outcome is not :captured) { count += 1 }
+  }
+
+  if count == 0 { return "" }
+  "Positions and speeds with no capture next to the hole's direction: {count.with_commas()}. "
+    + "Try an odd --resolution, or -x and -y.\n"
 }

@@ -129,6 +129,10 @@ pub fn Survey.is_repeat(self, launch: Launch) -> Bool {
   launch.aim.x.hypot(launch.aim.y) > 180.0 + 1e-9
 }
 
+pub fn Survey.is_fitted_and_even(self) -> Bool {
+  @plan.x is :fitted(resolution) and @plan.y is :fitted(_) and resolution % 2 == 0
+}
+
 pub fn Survey.listed_outcomes(self) -> List<Outcome> {
   if @method.limits.bound is none { return [:captured, :escaped, :unfinished, :unreliable] }
   [:captured, :escaped, :bound, :unfinished, :unreliable]
