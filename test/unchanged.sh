@@ -23,5 +23,5 @@ diff - sums <<END
 3275339706 356567 particles/outline.csv
 3632022131 118583218 particles/paths.csv
 3478708851 2280433 particles/shadow.svg
-3841094229 706 particles/summary.txt
+1024664454 801 particles/summary.txt
 END
