@@ -58,6 +58,11 @@ A half never splits again. An outcome that neither of its starting ends had goes
 
 Drift is relative to a particle's whole energy, and not to its binding energy. So a particle that's bound by a smaller share of its energy than `--tolerance` can drift loose with no retry. It's never `escaped`, but it may be `unfinished` with too few orbits and an infinite `last_radius`, as with `--spin 0 --radius 1e12 --speed 1e-6 -x 0.001 -y 0`. At the default tolerance, that can affect orbits that reach beyond about 1e8 masses. The summary counts the unfinished paths that can't get away and have an infinite `last_radius`, of every stage and repeats included. More steps won't help them, but a smaller tolerance does, as far as rounding allows.
 
+## Limits at a spin of ±1
+At a spin of 1 or -1, a path that starts very near the horizon can make thousands of orbits before it's captured. **Its orbit count can then be off by several, or by dozens, with no retry and no row in errors.csv,** since its drift stays within the tolerance. That has been seen on paths of over 6,000 orbits that start within 0.001 masses of the horizon. For example, `--spin 1 --radius 1.0003 -x -30.52734375 -y 20` reports 19,759 orbits, and the right count is 19,755.
+
+Such a path can also run out of steps, and a smaller tolerance or a retry only makes it need more. **A looser `--tolerance` can finish it,** though with a count that's less exact. With `-x -30.5786`, that launch is `unfinished` after a million steps. `--tolerance 1e-7` captures it in 756, with 28,488 orbits for a true 28,464.
+
 ## The escape radius
 A path is normally followed out to a million times its starting radius. With `--escape-radius R`, it stops as `escaped` as soon as it's at or beyond R and heading outward, unless it has drifted. That's checked at launch and after each step, even its last. R is a Boyer-Lindquist radius in the unit of `--mass`. It has to be at least 10 masses, and may be less than `--radius`. The summary's second line gives it.
 

@@ -786,6 +786,16 @@ test "the middle isn't checked if either direction is given" with scenarios {
   expect_summary("--spin 0.9 --radius 20000 --speed 0.009 --bound 1 --resolution 8 -y 0", summary)
 }
 
+test "the counts at a spin of 1 are off by what README.md says" with scenarios {
+  (options, orbits) = each(("-x -30.52734375", "19759"), ("-x -30.5786 --tolerance 1e-7", "28488"))
+  with_tool(() => {
+    survey_with("--spin 1 --radius 1.0003 -y 20 {options}")
+    expect column("paths.csv", "outcome") == ["captured"]
+    expect column("paths.csv", "orbits") == [orbits]
+    expect column("errors.csv", "path").is_empty()
+  })
+}
+
 test "a run without --bound removes an earlier bound.csv, and never mentions it" with scenarios {
   with_tool(() => {
     orbiting = "--spin 0 --radius 10 --speed 0.35 -x 0:90:2 -y 0 --max-steps 300"
