@@ -97,7 +97,7 @@ The numbers are those of the rules in NOTES.md, whose rule 13 is only tested. R 
 ### Proved
 1. **The lanes match the plain integrator.** With either one, each row is made from the result that the plain integrator gives that launch, to the last bit, whichever paths ran beside it. (`crew.work`, `lanes.follow`, `plain.fate_is_plain`, and `Bank`'s methods)
 2. **Drift is retried or marked.** Drift is measured at every step, and an attempt forgets none of it. A path is unreliable exactly when its last attempt's drift is beyond the tolerance, or isn't a number, and it has then had every retry. A retry allows each step about a 32nd of the error or less, and starts with about half the step size or less. A step that would pass the horizon or infinity is shortened, so the first one taken may be the same in both attempts. Those two ratios are proved for the first 20 retries, a tolerance of at least 1e-20 and an angular momentum of up to 1e20. (`fate_keeps_the_rules`, `judge`, `Flight.advance`, `retry_is_more_careful`)
-3. **Running out of steps isn't capture.** A path is captured exactly when it's reliable and has reached the horizon, however many steps it took. It's only unfinished if it has used all of its steps, and using them up never makes it bound. (`fate_keeps_the_rules`, `judge`)
+3. **Running out of steps isn't capture.** A path is captured exactly when it's reliable and has reached the horizon, however many steps it took. It's only unfinished if it has used all of its steps, and using them up never makes it bound. A path that has stopped moving skips the steps that only repeat, and its result is the one that taking them all gives, to the last bit. (`fate_keeps_the_rules`, `judge`, `Watch.skip_cycles`)
 4. **Only an unbound path escapes.** A path whose energy at launch is below its rest mass is never escaped. Any other reliable path outside the horizon is escaped in just three cases (`fate_keeps_the_rules`, `judge`):
    - It's a million times as far out as it began.
    - It's heading out, at or beyond R.
@@ -111,8 +111,12 @@ The numbers are those of the rules in NOTES.md, whose rule 13 is only tested. R 
 11. **bound.csv has each bound path once.** The rows that are made for it are one for each bound path, in order, each beginning with that path's number. Saving adds just those to the file. (`tables.path_rows`, `tables.bound_paths`, `PathWriters.add`)
 12. **`--escape-radius` only cuts a path short.** Up to where a path stops, its steps and retries are those that it has without the option, to the last bit. It stops as soon as rule 4 calls it escaped, even at launch or on its last step. Unless it escapes at or beyond R, its whole result is the same as without the option. That a path which stops there would never have turned back is only tested. Without the option it might have been retried, unfinished or unreliable, so the counts, the refining paths and errors.csv can change too. (`escape_radius_keeps_the_steps`, `escape_radius_keeps_other_fates`, `judge`)
 
+Rule 14 is partly proved. **A run changes reports in only one folder.** It opens a folder at most once, and the compiler checks that it only saves and removes reports through an open folder. That a summary comes with one run's whole set, and that a run fails if its folder was replaced, are only tested. (`main`)
+
+Rule 15: **Each path that drifted loose is counted once.** Recording a batch of any stage adds just its unfinished paths that lack the energy to get away and have an infinite last radius, and nothing else changes that count. (`Survey.record`, `Survey`)
+
 ### Where the proofs stop
-- They're about runs that finish, so they don't rule out a panic or a stall. They take it that `Flight.advance`, `Bank.flight`, `Grid.launch` and `Grid.repeats_at` return, which they do unless a count overflows or an index is wrong.
+- They're about runs that finish, so they don't rule out a panic or a run that never ends, except in the plain integrator's work on one path. They take it that `Flight.advance`, `Bank.flight`, `Grid.launch` and `Grid.repeats_at` return, which they do unless a count overflows or an index is wrong.
 - They start once the options have been read and the grid has been laid out.
 - They don't cover the physics. A path's starting energy and direction, the equations and the measure of drift are proved to be the same in both integrators, and not to be right.
 - They trust the code to say whether a direction is a repeat, whether the potential has a barrier, and which of two outcomes is the inner one.
@@ -127,6 +131,9 @@ The program panics, before it replaces any report, if a batch comes back with th
 - The plain integrator's outcomes match those of an independent one in Kerr-Schild coordinates, and its turns agree to 0.0001, for paths from within 60 masses. A path that's very near the shadow's edge has less exact turns, even with its drift in tolerance.
 - Whether a particle has a barrier, against the textbook's potential, exact edges and the integrator.
 - The numbers in bound.csv. They're compared with the epicyclic frequencies, Kepler's orbits, the integrator's paths and 60-digit values for six hard orbits.
+- Moving, replacing, removing or relinking the folder before each of a run's file operations. test/moved.sh does that to the built program.
+- That a path which has stopped moving takes no more time. test/loose.sh times a survey that has thousands of them.
+- Counting the positions and speeds with no capture next to the hole's direction.
 - Replacing and removing bound.csv, and that each half gets all the halvings that were left.
 - Refusing a wrong `--escape-radius`, and that a path which it stops would never have turned back. test/escape.sh compares each row of a survey with and without the option. test/unchanged.sh checks that two surveys without it keep their bytes, and their speed was only measured by hand.
 - Whether a particle has the energy to get away. From 1e10 to 1e40 masses, that, its impact parameters and its turns are compared with Newton's.
@@ -143,7 +150,7 @@ To check it all, run `stet prove --thorough` and `stet test --thorough --scripts
 In src/:
 - kerr and launch have the physics, flight takes a step, and fate decides how a path ends.
 - potential tells whether a particle is trapped, and orbit works out its elements.
-- plain and lanes are the two integrators. The lanes' step is in bank, stages and row.
+- plain and lanes are the two integrators, and stall lets both skip the steps of a path that has stopped moving. The lanes' step is in bank, stages and row.
 - survey hands out batches of paths, first from the grid and then from each stretch of the boundary. It keeps only a chart, a census and four bits for each refining path.
 - stretch halves the boundary's brackets, and packs them with seams and outcomes.
 - crew runs the batches on all cores, and reports saves their rows as they come.

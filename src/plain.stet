@@ -20,6 +20,7 @@ pub fn follow(hole: Hole, launch: Launch, limits: Limits) -> Fate {
       and result.drift.carter <= limits.tolerance)
   claim if result.outcome is :unreliable { result.retries == limits.retries }
 
+  // `fate_is_plain` relies on these.
   claim terminates
   claim never panics
 
