@@ -247,7 +247,6 @@ pub proof fn cycles_repeat(path: Geodesic, retries: u8, mark: Flight, now: Fligh
   if cycles > 0 {
     cycles_repeat(path, retries, mark, now, cycles - 1)
     earlier = now.with_steps(steps - period)
-    reached_by_steps(path, retries, earlier)
     steps_repeat(path, retries, mark.progress.steps, earlier, period)
   }
 }
@@ -281,7 +280,6 @@ proof fn reached_by_steps(path: Geodesic, retries: u8, flight: Flight) {
   claim path.has_stepped_to(flight, retries)
   claim identical(flight.hole, path.hole) and identical(flight.course, path.attempt(retries).course)
 
-  unfold path.reaches(flight, retries)
   prove every moves: Moves {
     path.has_stepped_to(path.after(moves.count).0, path.after(moves.count).1)
   } by {

@@ -31,7 +31,6 @@ pub fn follow(hole: Hole, launch: Launch, limits: Limits) -> Fate {
   loop {
     // The lanes keep this same fact about each busy lane.
     invariant path.reaches(flight, retries)
-    invariant retries <= limits.retries and flight.progress.steps <= limits.max_steps
     decreases (limits.retries - retries, limits.max_steps - flight.progress.steps)
 
     spec first_step = flight.progress.steps
