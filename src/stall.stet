@@ -3,10 +3,9 @@
 // A particle that has drifted loose closes in on infinity until its u is the least that a float can
 // hold. It then stays put, while its step size goes round a short cycle of subnormal numbers, which
 // make a step about 50 times as slow. Skipping whole cycles changes nothing but the count of steps.
-import arrays
+import vectors { Vec3 }
 import ./flight { Flight, Limits, Progress }
 import ./geodesic { Geodesic, cycles_repeat }
-import ./kerr { Drift, State }
 
 // Brent's search for a cycle, in one attempt. Each mark is kept twice as long as the last.
 pub type Watch { mark: Flight? = none, last_kept: Int = 0 }
@@ -59,27 +58,21 @@ pub fn Watch.skip_cycles(
 fn is_back_at(now: Progress, mark: Progress) -> Bool {
   claim if result { identical(now, Progress { ..mark, steps: now.steps }) }
 
-  bits_of(now) == bits_of(mark)
+  (state, drift) = (now.state, now.drift)
+  is_same(now.step_size, mark.step_size)
+    and is_same(state.u, mark.state.u)
+    and is_same(state.u_rate, mark.state.u_rate)
+    and are_same(state.bearing, mark.state.bearing)
+    and are_same(state.bearing_rate, mark.state.bearing_rate)
+    and is_same(state.swept, mark.state.swept)
+    and is_same(drift.energy, mark.drift.energy)
+    and is_same(drift.angular_momentum, mark.drift.angular_momentum)
+    and is_same(drift.carter, mark.drift.carter)
 }
 
-fn bits_of(progress: Progress) -> [u64; 13] {
-  State { u, u_rate, bearing, bearing_rate, swept } = progress.state
-  Drift { energy, angular_momentum, carter } = progress.drift
-  numbers = [
-    progress.step_size,
-    u,
-    u_rate,
-    swept,
-    bearing.x,
-    bearing.y,
-    bearing.z,
-    bearing_rate.x,
-    bearing_rate.y,
-    bearing_rate.z,
-    energy,
-    angular_momentum,
-    carter,
-  ]
+// Unlike `==`, this tells 0 from -0.
+fn is_same(one: F64, other: F64) -> Bool { one.bits() == other.bits() }
 
-  arrays.map(numbers, number => number.bits())
+fn are_same(one: Vec3<F64>, other: Vec3<F64>) -> Bool {
+  is_same(one.x, other.x) and is_same(one.y, other.y) and is_same(one.z, other.z)
 }
