@@ -4,7 +4,8 @@ set -e
 
 # Holds a long run in `survey` while the commands in $1 are carried out.
 interrupt() {
-  "$PROGRAM" --spin 0.9 --resolution 1000 --out survey > printed 2> complaint &
+  "$PROGRAM" --spin 0.9 --radius 2e6 --speed 0.00099 -x 45 -y 0 --max-steps 5000000 --out survey \
+    > printed 2> complaint &
   until ls -A survey/ | grep -q '^\.errors\.csv'; do
     kill -0 $!
     sleep 0.01
