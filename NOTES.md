@@ -1,28 +1,19 @@
 # Notes
 
-## Open questions
-- Should a path count as having drifted loose when its `last_radius` is finite only because the mass is tiny? The ticket asks for an infinite one, so that's what is counted. With a `--mass` under about 1e-15, a loose path's is huge but finite, and the summary doesn't count it. With one near 1e308, an ordinary orbit's can overflow, and it's counted.
-
 ## Rules that must always hold
-1. Each path's outcome and whole orbit count match a plain integrator's, whichever paths ran beside it.
-2. A path whose conserved quantities drift beyond my tolerance is retried with smaller steps, or marked unreliable.
-3. Running out of steps is never reported as capture or as a stable orbit. A captured path has reached the horizon.
-4. A particle without the energy to get away is never reported as escaped.
-5. Each point of the shadow's outline lies between a path that was captured and one that wasn't.
-6. No path goes missing: each one that I asked for is in the reports once, and each doubtful one is in the error report.
-7. Each path of the grid is counted exactly once in the summary, under its outcome or as a repeat.
-8. No point of the outline is a repeat, and no other point is lost.
-9. Whenever refining meets a third outcome, it follows both edges or the summary tells me.
-10. A path is bound only if it's trapped and has made N orbits within tolerance, never because it ran out of steps.
-11. Every bound path is in bound.csv once, and no other is.
-12. `--escape-radius` only cuts a path short: up to where it stops, it takes the same steps as without it.
-13. Without `--escape-radius`, the option changes no byte of any report, and slows no survey.
-14. A folder with a summary.txt holds one run's whole set of reports, and a run only changes reports in the folder that it started in.
-15. The summary counts each unfinished path that drifted loose, once.
+- Each path's outcome and whole orbit count match a plain integrator's, whichever paths ran beside it.
+- A path whose conserved quantities drift beyond the tolerance is retried with smaller steps, or marked unreliable.
+- Running out of steps only makes a path `unfinished`, even if it's trapped, and is never reported as capture or as a stable orbit. A captured path has reached the horizon, and a bound one is trapped and has made N orbits within tolerance.
+- A particle without the energy to get away is never reported as escaped.
+- `--escape-radius` only cuts a path short: up to where it stops, it takes the same steps as without it.
+- Each point of the shadow's outline lies between a path that was captured and one that wasn't. No point of it is a repeat, and no other point is lost.
+- Whenever refining meets a third outcome, it follows both edges or the summary says so.
+- No path goes missing. Each is in paths.csv once, and in errors.csv if it was retried, unfinished or unreliable. Every bound path is in bound.csv once, and no other is.
+- The summary counts each path of the grid exactly once, under its outcome or as a repeat. It also counts each unfinished path that drifted loose, once.
+- A folder with a summary.txt holds one run's whole set of reports, and a run only changes reports in the folder that it started in.
 
 ## Other rules
 - An orbit is 360 degrees of angle swept around the hole, in whichever plane the path moves.
-- A trapped particle that runs out of steps is `unfinished`, like any other path.
 - The integrators don't fuse multiplies with adds, since printed digits would change.
 - A particle at exactly the escape speed is unbound. So is one whose kinetic energy falls short by under 2 parts in 1e15, which is only rounding.
 - A path has escaped once it's unbound and a million times as far out as it started. Its turns are counted up to there. A particle with under 1e-10 of its energy to spare may escape sooner, once it's heading out beyond 1e10 masses times J² (below), with a few millionths of a turn left to make. `--escape-radius` can stop any unbound path sooner still.

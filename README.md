@@ -56,7 +56,7 @@ The first time that refining two neighbors meets a third outcome, the pair split
 
 A half never splits again. An outcome that neither of its starting ends had goes on its outer side, and another edge is then missing from the reports. The summary gives the number of pairs of neighbors where that happened, on any axis and repeats included, and suggests a finer grid.
 
-Drift is relative to a particle's whole energy, and not to its binding energy. So a particle that's bound by a smaller share of its energy than `--tolerance` can drift loose with no retry. It's never `escaped`, but it may be `unfinished` with too few orbits and an infinite `last_radius`, as with `--spin 0 --radius 1e12 --speed 1e-6 -x 0.001 -y 0`. At the default tolerance, that can affect orbits that reach beyond about 1e8 masses. The summary counts the unfinished paths that can't get away and have an infinite `last_radius`, of every stage and repeats included. More steps won't help them, but a smaller tolerance does, as far as rounding allows.
+Drift is relative to a particle's whole energy, and not to its binding energy. So a particle that's bound by a smaller share of its energy than `--tolerance` can drift loose with no retry. It's never `escaped`, but it may be `unfinished` with too few orbits and an infinite `last_radius`, as with `--spin 0 --radius 1e12 --speed 1e-6 -x 0.001 -y 0`. At the default tolerance, that can affect orbits that reach beyond about 1e8 masses. The summary counts the unfinished paths that can't get away and have an infinite `last_radius`, of every stage and repeats included. More steps won't help them, but a smaller tolerance does, as far as rounding allows. The count goes by that infinite radius whatever the mass. So with a `--mass` under about 1e-15, a loose path's radius is huge but finite, and it isn't counted. With one near 1e308, an ordinary orbit's can overflow, and it is.
 
 ## Limits at a spin of ±1
 At a spin of 1 or -1, a path that starts very near the horizon can make thousands of orbits before it's captured. **Its orbit count can then be off by several, or by dozens, with no retry and no row in errors.csv,** since its drift stays within the tolerance. That has been seen on paths of over 6,000 orbits that start within 0.001 masses of the horizon. For example, `--spin 1 --radius 1.0003 -x -30.52734375 -y 20` reports 19,759 orbits, and the right count is 19,755.
@@ -92,7 +92,7 @@ Each is within 1e-6, which is relative for the radii, the period and anything ab
 Within about a part in 1e12 of that edge, rounding can decide whether a particle is trapped at all. For a circular orbit, that's within about 1e-6 masses of the innermost stable one. A barrier that's too shallow to tell from rounding doesn't count, so that orbit itself and the unstable circular ones aren't trapped.
 
 ## What's proved, and what's tested
-The numbers are those of the rules in NOTES.md, whose rule 13 is only tested. R is `--escape-radius`, and a path is *reliable* if its drift is within the tolerance.
+R is `--escape-radius`, and a path is *reliable* if its drift is within the tolerance.
 
 ### Proved
 1. **The lanes match the plain integrator.** With either one, each row is made from the result that the plain integrator gives that launch, to the last bit, whichever paths ran beside it. (`crew.work`, `lanes.follow`, `plain.fate_is_plain`, and `Bank`'s methods)
@@ -111,9 +111,9 @@ The numbers are those of the rules in NOTES.md, whose rule 13 is only tested. R 
 11. **bound.csv has each bound path once.** The rows that are made for it are one for each bound path, in order, each beginning with that path's number. Saving adds just those to the file. (`tables.path_rows`, `tables.bound_paths`, `PathWriters.add`)
 12. **`--escape-radius` only cuts a path short.** Up to where a path stops, its steps and retries are those that it has without the option, to the last bit. It stops as soon as rule 4 calls it escaped, even at launch or on its last step. Unless it escapes at or beyond R, its whole result is the same as without the option. That a path which stops there would never have turned back is only tested. Without the option it might have been retried, unfinished or unreliable, so the counts, the refining paths and errors.csv can change too. (`escape_radius_keeps_the_steps`, `escape_radius_keeps_other_fates`, `judge`)
 
-Rule 14 is partly proved. **A run changes reports in only one folder.** It opens a folder at most once, and the compiler checks that it only saves and removes reports through an open folder. That a summary comes with one run's whole set, and that a run fails if its folder was replaced, are only tested. (`main`)
+**A run changes reports in only one folder.** It opens a folder at most once, and the compiler checks that it only saves and removes reports through an open folder. That a summary comes with one run's whole set, and that a run fails if its folder was replaced, are only tested. (`main`)
 
-Rule 15: **Each path that drifted loose is counted once.** Recording a batch of any stage adds just its unfinished paths that lack the energy to get away and have an infinite last radius, and nothing else changes that count. (`Survey.record`, `Survey`)
+**Each path that drifted loose is counted once.** Recording a batch of any stage adds just its unfinished paths that lack the energy to get away and have an infinite last radius, and nothing else changes that count. (`Survey.record`, `Survey`)
 
 ### Where the proofs stop
 - They're about runs that finish, so they don't rule out a panic or a run that never ends, except in the plain integrator's work on one path. They take it that `Flight.advance`, `Bank.flight`, `Grid.launch` and `Grid.repeats_at` return, which they do unless a count overflows or an index is wrong.
