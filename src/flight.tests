@@ -1,6 +1,6 @@
 import random
 import ./fate { ending }
-import ./samples { any_hole, any_launch, equatorial }
+import ./samples { OneTo, ZeroTo, any_hole, any_launch, equatorial }
 
 test "each of the 255 retries starts with half the step of the one before" {
   launch = equatorial(each(3.0, 1e6, 1e100), 5.0, 5.0)
@@ -13,15 +13,12 @@ test "each of the 255 retries starts with half the step of the one before" {
   }
 }
 
-type Digits = Int where 1 <= it <= 14
-type FewRetries = u8 where it <= 3
-
 // Two whole attempts can't be compared step by step, since they reach a hard place at different
 // steps.
 test "anywhere on a path, a retry would reject at least as much, and take a step that's no longer" (
   seed: u64,
-  digits: Digits,
-  retries: FewRetries,
+  digits: OneTo<14>,
+  retries: ZeroTo<3>,
 ) {
   var rng = random.new(seed)
   hole = any_hole(edit rng)

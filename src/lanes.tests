@@ -1,19 +1,16 @@
 import random
 import ./fate { possible_outcomes }
 import ./flight { Progress }
-import ./samples { any_far_particle, any_hole, any_launch, any_orbiter, equatorial }
+import ./samples { OneTo, ZeroTo, any_far_particle, any_hole, any_launch, any_orbiter, equatorial }
 
 type PathCount = Int where 0 <= it <= 70
-type FewSteps = Int where 1 <= it <= 300
-type Digits = Int where 1 <= it <= 17
-type FewRetries = u8 where it <= 3
 
 test "the lanes give exactly the plain integrator's fates" (
   seed: u64,
   count: PathCount,
-  digits: Digits,
-  max_steps: FewSteps,
-  retries: FewRetries,
+  digits: OneTo<17>,
+  max_steps: OneTo<300>,
+  retries: ZeroTo<3>,
 ) {
   var rng = random.new(seed)
   hole = any_hole(edit rng)
@@ -23,7 +20,10 @@ test "the lanes give exactly the plain integrator's fates" (
     == plain.follow_all(hole, launches, limits)
 }
 
-test "the lanes stop a bound path at the plain integrator's step" (seed: u64, max_steps: FewSteps) {
+test "the lanes stop a bound path at the plain integrator's step" (
+  seed: u64,
+  max_steps: OneTo<300>,
+) {
   var rng = random.new(seed)
   hole = any_hole(edit rng)
   launches = List.filled_by(20, _ => any_orbiter(edit rng))
@@ -34,8 +34,8 @@ test "the lanes stop a bound path at the plain integrator's step" (seed: u64, ma
 
 test "the lanes stop at the escape radius at the plain integrator's step" (
   seed: u64,
-  digits: Digits,
-  max_steps: FewSteps,
+  digits: OneTo<17>,
+  max_steps: OneTo<300>,
 ) {
   var rng = random.new(seed)
   hole = any_hole(edit rng)

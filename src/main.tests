@@ -6,7 +6,10 @@ import sim
 import server/scenarios { check_concurrent, main_host, read_file, run_command, write_file }
 import ./reference/reports as reference { plain_reports }
 import ./launch { Source }
-import ./samples { any_far_particle, any_hole, any_launch, any_orbiter, any_plan, one_view }
+import ./samples {
+  OneTo, ZeroTo, any_far_particle, any_hole, any_launch, any_orbiter, any_plan, any_scaled_hole,
+  one_view,
+}
 
 fn with_tool(scene: fn()) {
   scenarios.run(main, autostart: false, files: [("file", "")], scene)
@@ -1020,32 +1023,28 @@ fn expect_plain_reports(hole: Hole, plan: Plan, method: Method) {
   })
 }
 
-type FewSteps = Int where 1 <= it <= 150
-type Digits = Int where 1 <= it <= 9
-type Few = u8 where it <= 3
-
 test "every report of any survey is the plain version's, to the byte" (
   seed: u64,
-  max_steps: FewSteps,
-  digits: Digits,
-  retries: Few,
-  halvings: Few,
+  max_steps: OneTo<150>,
+  digits: OneTo<9>,
+  retries: ZeroTo<3>,
+  halvings: ZeroTo<3>,
   integrator: Integrator,
 ) with scenarios {
   var rng = random.new(seed)
-  hole = Hole(any_hole(edit rng).spin, mass: [1.0, 3e-9, 7e22][rng.below(3)])
+  hole = any_scaled_hole(edit rng)
   limits = Limits { tolerance: 0.1.powi(digits), max_steps, retries }
   expect_plain_reports(hole, any_plan(edit rng, hole), Method { limits, integrator, halvings })
 }
 
 test "a survey with an escape radius is the plain version's, to the byte" (
   seed: u64,
-  digits: Digits,
-  halvings: Few,
+  digits: OneTo<9>,
+  halvings: ZeroTo<3>,
   integrator: Integrator,
 ) with scenarios {
   var rng = random.new(seed)
-  hole = Hole(any_hole(edit rng).spin, mass: [1.0, 3e-9, 7e22][rng.below(3)])
+  hole = any_scaled_hole(edit rng)
   escape_radius = (10.0 + 4.0 * rng.float()) * hole.mass
   limits = Limits { tolerance: 0.1.powi(digits), max_steps: 60, retries: 1, escape_radius }
   expect_plain_reports(hole, any_plan(edit rng, hole), Method { limits, integrator, halvings })
@@ -1056,7 +1055,7 @@ test "a survey across a band of bound orbits is the plain version's, to the byte
   integrator: Integrator,
 ) with scenarios {
   var rng = random.new(seed)
-  hole = Hole(any_hole(edit rng).spin, mass: [1.0, 3e-9, 7e22][rng.below(3)])
+  hole = any_scaled_hole(edit rng)
   source = any_orbiter(edit rng).source
   plan = Plan {
     ..one_view(Source { ..source, radius: source.radius * hole.mass }, 1),
@@ -1080,7 +1079,7 @@ test "a survey near the escape speed is the plain version's, to the byte" (
   integrator: Integrator,
 ) with scenarios {
   var rng = random.new(seed)
-  hole = Hole(any_hole(edit rng).spin, mass: [1.0, 3e-20, 7e250][rng.below(3)])
+  hole = any_scaled_hole(edit rng, tiny: 3e-20, huge: 7e250)
   source = any_far_particle(edit rng, -(0.1.pow(14.0 * rng.float()))).source
   plan = one_view(Source { ..source, radius: source.radius * hole.mass }, 2 + rng.below(2))
   limits = Limits { tolerance: 1e-3, max_steps: 150 + rng.below(150), retries: 0 }
@@ -1102,11 +1101,9 @@ test "a survey of slow particles with an even resolution is the plain version's,
   expect_plain_reports(any_hole(edit rng), plan, Method { limits, halvings: 0 })
 }
 
-type Resolution = Int where 1 <= it <= 14
-
 test "from any distance, the grid counts each direction once and says how many it left out" (
   seed: u64,
-  resolution: Resolution,
+  resolution: OneTo<14>,
 ) with scenarios {
   var rng = random.new(seed)
   Source { radius, speed, .. } = any_launch(edit rng, Hole(0.0)).source
@@ -1133,7 +1130,7 @@ test "from any distance, the grid counts each direction once and says how many i
 
 test "a whole sky's reports are the plain version's, however near its edge the shadow comes" (
   seed: u64,
-  halvings: Few,
+  halvings: ZeroTo<3>,
 ) with scenarios {
   var rng = random.new(seed)
   hole = any_hole(edit rng)

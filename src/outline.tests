@@ -5,14 +5,30 @@ import ./kerr { Hole }
 import ./launch { Impact, Source }
 import ./ledger { Ledger }
 import ./reference/survey as plain_survey { each_neighbors }
-import ./samples { one_view, surveyed }
+import ./samples { OneTo, one_view, surveyed }
 import ./survey { Method, Survey }
 
-type Few = Int where 1 <= it <= 5
+// The curves of a grid whose paths have these outcomes, with no refining.
+fn curves_around(grid: Grid, outcomes: [Outcome]) -> List<Curve> {
+  sides = List.filled_by(grid.size, path => Side { path, outcome: outcomes[path] })
+  var brackets = List<Bracket>()
+  each_neighbors(grid, (one, other) => {
+    if Bracket.between(sides[one], sides[other]) is some(bracket) { brackets.push(bracket) }
+  })
+
+  ledger: ProofOnly<Ledger> = proof_only(Ledger {})
+  curves(grid, [Stretch(brackets, 0, ledger)], ledger)
+}
+
+fn Curve.crossings(self) -> List<Crossing> { @distinct_points().map(point => point.crossing) }
+
+fn Curve.links(self) -> List<(Crossing, Crossing)> {
+  List.filled_by(@points.size - 1, at => (@points[at].crossing, @points[at + 1].crossing))
+}
 
 test "for any pattern of capture, the curves pass each edge of it once, in order" (
-  columns: Few,
-  rows: Few,
+  columns: OneTo<5>,
+  rows: OneTo<5>,
   pattern: [Bool; 50],
 ) {
   light = one_view(Source { radius: 50.0, inclination: 90.0, speed: 1.0 }, columns)
@@ -22,22 +38,23 @@ test "for any pattern of capture, the curves pass each edge of it once, in order
     radius: Span { first: 50.0, last: 60.0, count: 2 },
   })
 
-  sides = List.filled_by(50, path => Side {
-    path,
-    outcome: if pattern[path] { :captured } else if path % 3 == 0 { :unfinished } else { :escaped },
+  outcomes: List<Outcome> = List.filled_by(50, path => if pattern[path] {
+    :captured
+  } else if path % 3 == 0 {
+    :unfinished
+  } else {
+    :escaped
   })
 
-  var brackets = List<Bracket>(), edges = List<Crossing>()
+  var edges = List<Crossing>()
   each_neighbors(grid, (one, other) => {
-    if Bracket.between(sides[one], sides[other]) is some(bracket) { brackets.push(bracket) }
     if pattern[one] != pattern[other] and grid.launch(one).source == grid.launch(other).source {
       edges.push(if pattern[one] { (one, other) } else { (other, one) })
     }
   })
 
   var passed = List<Crossing>()
-  ledger: ProofOnly<Ledger> = proof_only(Ledger {})
-  for curve in curves(grid, [Stretch(brackets, 0, ledger)], ledger) {
+  for curve in curves_around(grid, outcomes) {
     crossings = curve.points.map(point => point.crossing)
     is_closed = crossings.size > 1 and crossings.first() == crossings.last()
     passed.extend(crossings[Int(is_closed)..])
@@ -58,40 +75,19 @@ test "for any pattern of capture, the curves pass each edge of it once, in order
   expect passed.sorted() == edges.sorted()
 }
 
-fn curves_around(pattern: [Bool], plan: Plan) -> List<Curve> {
-  grid = Grid(Hole(0.0), plan)
-  sides = List.filled_by(grid.size, path => Side {
-    path,
-    outcome: if pattern[path] { :captured } else { :escaped },
-  })
-
-  var brackets = List<Bracket>()
-  each_neighbors(grid, (one, other) => {
-    if Bracket.between(sides[one], sides[other]) is some(bracket) { brackets.push(bracket) }
-  })
-
-  ledger: ProofOnly<Ledger> = proof_only(Ledger {})
-  curves(grid, [Stretch(brackets, 0, ledger)], ledger)
-}
-
-fn Curve.crossings(self) -> List<Crossing> { @distinct_points().map(point => point.crossing) }
-
-fn Curve.links(self) -> List<(Crossing, Crossing)> {
-  List.filled_by(@points.size - 1, at => (@points[at].crossing, @points[at + 1].crossing))
-}
-
 test "for any pattern on a whole sky, the curves lose just the repeats and their links" (
   seed: u64,
 ) {
   var rng = random.new(seed)
   count = 2 + rng.below(9)
-  pattern = List.filled_by(count * count, _ => rng.below(2) == 0)
+  outcomes = List.filled_by(count * count, _ => [Outcome.captured, :escaped][rng.below(2)])
   sky = one_view(Source { radius: 2.5, inclination: 90.0, speed: 1.0 }, count)
-  found = curves_around(pattern, sky)
+  found = curves_around(Grid(Hole(0.0), sky), outcomes)
 
   // Giving either side makes the same grid, with no repeats.
   side = Field.given(Span { first: -180.0, last: 180.0, count })
-  square = curves_around(pattern, each(Plan { ..sky, x: side }, Plan { ..sky, y: side }))
+  given = each(Plan { ..sky, x: side }, Plan { ..sky, y: side })
+  square = curves_around(Grid(Hole(0.0), given), outcomes)
   kept = square.flat_map(
     curve => curve.distinct_points()
       .filter(point => point.middle.aim.x.hypot(point.middle.aim.y) < 180.001)

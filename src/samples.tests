@@ -1,11 +1,15 @@
-// Generated holes and launches, for the tests of several modules.
+// Generated holes, launches and limits, for the tests of several modules.
 import random
 import ./fate { Fate }
 import ./grid { Count, Field, Grid, Plan, Span }
-import ./kerr { Hole }
+import ./kerr { Hole, Mass }
 import ./lanes
 import ./launch { Aim, Batch, Launch, Source }
 import ./survey { Method, Survey }
+
+// For a test's parameters. Each test gives the largest value that it can afford.
+pub type OneTo<most> = Int where 1 <= it <= most
+pub type ZeroTo<most> = u8 where it <= most
 
 fn between(edit rng: random.Rng, low: F64, high: F64) -> F64 { low + (high - low) * rng.float() }
 
@@ -20,6 +24,11 @@ fn often_special(edit rng: random.Rng, low: F64, high: F64) -> F64 {
 }
 
 pub fn any_hole(edit rng: random.Rng) -> Hole { Hole(often_special(edit rng, -1.0, 1.0)) }
+
+// The same, with a mass of 1, or one that's far smaller or larger.
+pub fn any_scaled_hole(edit rng: random.Rng, tiny: Mass = 3e-9, huge: Mass = 7e22) -> Hole {
+  Hole(any_hole(edit rng).spin, mass: [1.0, tiny, huge][rng.below(3)])
+}
 
 // Light or a particle, from anywhere between the depths of the ergosphere and 50 masses away.
 pub fn any_launch(edit rng: random.Rng, hole: Hole) -> Launch {
@@ -91,11 +100,11 @@ pub fn any_plan(edit rng: random.Rng, hole: Hole) -> Plan {
   }
 }
 
-pub data Geodesic { launch: Launch, fate: Fate }
+pub data FollowedPath { launch: Launch, fate: Fate }
 
 // Carries out a survey, with as many batches out at once as it allows. Returns its paths too.
-pub fn surveyed(hole: Hole, take grid: Grid, method: Method) -> (Survey, List<Geodesic>) {
-  var survey = Survey(hole, grid, method), paths = List<Geodesic>()
+pub fn surveyed(hole: Hole, take grid: Grid, method: Method) -> (Survey, List<FollowedPath>) {
+  var survey = Survey(hole, grid, method), paths = List<FollowedPath>()
   while not survey.is_complete() {
     var batches = List<Batch>()
     while survey.next_batch() is some(batch) { batches.push(batch) }
@@ -104,7 +113,7 @@ pub fn surveyed(hole: Hole, take grid: Grid, method: Method) -> (Survey, List<Ge
       expect first_path == paths.size
       fates = lanes.follow_all(hole, launches, method.limits, launches.size)
       survey.record(fates)
-      for index, fate in fates { paths.push(Geodesic { launch: launches[index], fate }) }
+      for index, fate in fates { paths.push(FollowedPath { launch: launches[index], fate }) }
     }
   }
 

@@ -2,7 +2,7 @@ import random
 import ./grid { Plan, Span }
 import ./plain
 import ./reference/survey as plain_survey
-import ./samples { any_hole, any_launch, equatorial, one_view, surveyed }
+import ./samples { OneTo, any_hole, any_launch, equatorial, one_view, surveyed }
 
 fn Survey.gaps(self) -> List<Gap> { @stretches.flat_map(stretch => stretch.gaps(@grid)) }
 
@@ -55,11 +55,9 @@ fn distance(one: Launch, other: Launch) -> F64 {
   (one.aim.x - other.aim.x).hypot(one.aim.y - other.aim.y)
 }
 
-type FewSteps = Int where 1 <= it <= 200
-
 test "each side of a bracket is a path that really has that outcome" (
   seed: u64,
-  max_steps: FewSteps,
+  max_steps: OneTo<200>,
 ) {
   var rng = random.new(seed)
   hole = any_hole(edit rng)

@@ -4,7 +4,7 @@ import printf
 import /src/fate { Fate, Outcome }
 import /src/launch { Aim }
 import ./outline { Curve }
-import ./survey { Geodesic, Survey }
+import ./survey { FollowedPath, Survey }
 
 // In pixels.
 const plot_size = 480.0
@@ -59,7 +59,7 @@ fn Axis.overhang(self) -> F64 { F64(@count) / F64(@count - 1) }
 
 data Plot { across: Axis, up: Axis }
 
-fn Plot.new(paths: [Geodesic], columns: Int) -> Plot {
+fn Plot.new(paths: [FollowedPath], columns: Int) -> Plot {
   (first, last) = (paths[0].launch.aim, paths[paths.size - 1].launch.aim)
   var across = Axis { first: first.x, last: last.x, count: columns }
   var up = Axis { first: first.y, last: last.y, count: paths.size / columns }
@@ -78,7 +78,7 @@ fn Plot.point(self, aim: Aim) -> Text {
 }
 
 // A run of cells with the same color is drawn as one box.
-fn Plot.cells(self, survey: Survey, paths: [Geodesic]) -> List<Html> {
+fn Plot.cells(self, survey: Survey, paths: [FollowedPath]) -> List<Html> {
   var boxes = List<Html>()
   for row in 0..@up.count {
     (top, bottom) = (@up.edge(@up.count - row - 1), @up.edge(@up.count - row))

@@ -9,7 +9,7 @@ import /src/plain
 
 pub data Method { limits: Limits, halvings: u8 }
 
-pub data Geodesic { launch: Launch, fate: Fate }
+pub data FollowedPath { launch: Launch, fate: Fate }
 
 pub data Side { path: Int, outcome: Outcome }
 
@@ -61,7 +61,7 @@ pub type Survey {
   plan: Plan,
   pub readonly grid: Grid,
   pub readonly method: Method,
-  pub readonly paths: List<Geodesic>,  // By number. The grid's come first, in its own order.
+  pub readonly paths: List<FollowedPath>,  // By number. The grid's come first, in its own order.
   pub readonly brackets: List<Bracket>,
 }
 
@@ -92,12 +92,14 @@ pub fn each_neighbors(grid: Grid, visit: fn(Int, Int)) {
   }
 }
 
-fn side(paths: [Geodesic], path: Int) -> Side { Side { path, outcome: paths[path].fate.outcome } }
+fn side(paths: [FollowedPath], path: Int) -> Side {
+  Side { path, outcome: paths[path].fate.outcome }
+}
 
 fn Method.halve(
   self,
   hole: Hole,
-  edit paths: List<Geodesic>,
+  edit paths: List<FollowedPath>,
   brackets: [Bracket],
 ) -> List<Bracket> {
   var halved = List<Bracket>()
@@ -115,8 +117,8 @@ fn Method.halve(
   halved
 }
 
-fn Method.follow(self, hole: Hole, launches: [Launch]) -> List<Geodesic> {
-  launches.map(launch => Geodesic { launch, fate: plain.follow(hole, launch, @limits) })
+fn Method.follow(self, hole: Hole, launches: [Launch]) -> List<FollowedPath> {
+  launches.map(launch => FollowedPath { launch, fate: plain.follow(hole, launch, @limits) })
 }
 
 // The best estimate of where the boundary is.
@@ -138,10 +140,10 @@ pub fn Survey.listed_outcomes(self) -> List<Outcome> {
   [:captured, :escaped, :bound, :unfinished, :unreliable]
 }
 
-pub fn Survey.grid_paths(self) -> [Geodesic] { @paths[..@grid.size] }
-pub fn Survey.refining_paths(self) -> [Geodesic] { @paths[@grid.size..] }
+pub fn Survey.grid_paths(self) -> [FollowedPath] { @paths[..@grid.size] }
+pub fn Survey.refining_paths(self) -> [FollowedPath] { @paths[@grid.size..] }
 
 // The grid's paths from one source.
-pub fn Survey.view(self, view: Int) -> [Geodesic] {
+pub fn Survey.view(self, view: Int) -> [FollowedPath] {
   @paths[view * @grid.view_size()..(view + 1) * @grid.view_size()]
 }

@@ -107,10 +107,10 @@ BoundRow is csv.Csv
 
 pub fn format_bound(survey: Survey) -> Text {
   var rows = List<BoundRow>()
-  for path, geodesic in survey.paths {
-    if geodesic.fate.outcome is not :bound { continue }
+  for path, followed in survey.paths {
+    if followed.fate.outcome is not :bound { continue }
     Elements { periapsis, apoapsis, eccentricity, tilt, period, periapsis_shift, node_shift } =
-      Elements(survey.hole, geodesic.launch)
+      Elements(survey.hole, followed.launch)
     rows.push(BoundRow {
       path,
       periapsis,
