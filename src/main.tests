@@ -178,182 +178,99 @@ test "the summary is printed and saved, and its counts are those of the paths" w
   })
 }
 
-fn expect_printed(arguments: Str, summary: Str) {
+const recorded_summaries: Str = embed "command/summaries.txt"
+
+// Runs a survey, and expects all that it prints to be as in summaries.txt. The test can then go on
+// to the part that it's about.
+fn survey_as_recorded(arguments: Str) {
+  (_, some(rest)) =
+    recorded_summaries.cut_text("\n$ {arguments}\n") else panic("summaries.txt has no such survey")
   run = run_command("--out o {arguments}")
-  expect (run.exit_code, run.stdout) == (0, "{summary}\n")
+  expect (run.exit_code, run.stdout) == (0, rest.cut_text("\n$ ").0)
 }
 
-fn expect_summary(arguments: Str, summary: Str) {
-  with_tool(() => expect_printed(arguments, summary))
+fn summary_says(words: Str) -> Bool { report("summary.txt").contains(words) }
+
+data Counts { grid: Int, refining: Int }
+
+// An outcome's line of the summary's table.
+fn counted(outcome: Str) -> Counts {
+  summary = report("summary.txt")
+  line =
+    summary.lines().first_where(each => each.starts_with(outcome)) else panic("it's not listed")
+  counts = line.words().filter_map(word => word.to_int())
+  Counts { grid: counts[0], refining: counts[1] }
 }
 
 test "a whole-sky survey finds one round shadow, and counts no repeats" with scenarios {
   set_time_limit(120s)
-  summary = """
-    Mass 1, spin 0, horizon at radius 2
-
-    outcome          grid  refining  most orbits
-    captured         1229      1352            2  reached the horizon
-    escaped          1980      1400            2  left for infinity
-    unfinished          0         0            -  ran out of steps, fate unknown
-    unreliable          0         0            -  drifted in every attempt
-
-    Tolerance: 1e-8. Paths retried with smaller steps: 0.
-    Worst drift on a reliable path: energy 4.6e-11, angular momentum 3.8e-10, Carter 6.6e-10.
-    Shadow outline: 156 points on 1 curve.
-    Repeated directions left out of the grid's counts: 1,016.
-    """
-  expect_summary("--spin 0 --radius 2.5", summary)
+  with_tool(() => {
+    survey_as_recorded("--spin 0 --radius 2.5")
+    expect summary_says("156 points on 1 curve.")
+    expect summary_says("left out of the grid's counts: 1,016.")
+  })
 }
 
 test "retries and drifts still cover the repeats" with scenarios {
   set_time_limit(120s)
-  summary = """
-    Mass 1, spin 0.9, horizon at radius 1.43589
-
-    outcome          grid  refining  most orbits
-    captured           71       170            6  reached the horizon
-    escaped             0         0            -  left for infinity
-    unfinished         10       182           93  ran out of steps, fate unknown
-    unreliable          0         0            -  drifted in every attempt
-
-    Tolerance: 1e-8. Paths retried with smaller steps: 66.
-    Worst drift on a reliable path: energy 3.5e-10, angular momentum 7.9e-09, Carter 1e-08.
-    Shadow outline: 18 points on 1 curve.
-    The shadow may be larger at 18 of them, where the next path is unfinished or unreliable.
-    Repeated directions left out of the grid's counts: 40.
-    """
-  expect_summary("--spin 0.9 --radius 10 --speed 0.3 --resolution 11", summary)
+  with_tool(() => {
+    survey_as_recorded("--spin 0.9 --radius 10 --speed 0.3 --resolution 11")
+    expect summary_says("Paths retried with smaller steps: 66.")
+    expect summary_says("left out of the grid's counts: 40.")
+  })
 }
 
 test "an outline that crosses into the repeats is cut there" with scenarios {
   set_time_limit(120s)
-  summary = """
-    Mass 1, spin 0, horizon at radius 2
-
-    outcome          grid  refining  most orbits
-    captured         3133      3420            2  reached the horizon
-    escaped            76      3812            2  left for infinity
-    unfinished          0         0            -  ran out of steps, fate unknown
-    unreliable          0         0            -  drifted in every attempt
-
-    Tolerance: 1e-8. Paths retried with smaller steps: 0.
-    Worst drift on a reliable path: energy 4.9e-10, angular momentum 3.5e-11, Carter 5.6e-12.
-    Shadow outline: 244 points on 8 curves.
-    The outline runs off the side of the grid.
-    Repeated directions left out of the grid's counts: 1,016.
-    """
-  expect_summary("--spin 0 --radius 2.0005", summary)
+  with_tool(() => {
+    survey_as_recorded("--spin 0 --radius 2.0005")
+    expect summary_says("244 points on 8 curves.") and summary_says("runs off the side")
+  })
 }
 
 test "a field that's given has no repeats" with scenarios {
   set_time_limit(120s)
-  summary = """
-    Mass 1, spin 0, horizon at radius 2
-
-    outcome          grid  refining  most orbits
-    captured         1241      1352            2  reached the horizon
-    escaped          2984      1400            2  left for infinity
-    unfinished          0         0            -  ran out of steps, fate unknown
-    unreliable          0         0            -  drifted in every attempt
-
-    Tolerance: 1e-8. Paths retried with smaller steps: 0.
-    Worst drift on a reliable path: energy 4.6e-11, angular momentum 3.8e-10, Carter 6.6e-10.
-    Shadow outline: 172 points on 5 curves.
-    The outline runs off the side of the grid.
-    """
-  expect_summary("--spin 0 --radius 2.5 -x -180:180:65 -y -180:180:65", summary)
+  with_tool(() => {
+    survey_as_recorded("--spin 0 --radius 2.5 -x -180:180:65 -y -180:180:65")
+    expect not summary_says("Repeated directions")
+  })
 }
 
 test "refining follows both edges of a band of orbits" with scenarios {
-  summary = """
-    Mass 1, spin 0, horizon at radius 2
-
-    outcome          grid  refining  most orbits
-    captured            1         2           14  reached the horizon
-    escaped             1         1            0  left for infinity
-    unfinished          0        25           61  ran out of steps, fate unknown
-    unreliable          0         0            -  drifted in every attempt
-
-    Tolerance: 1e-8. Paths retried with smaller steps: 0.
-    Worst drift on a reliable path: energy 8.2e-11, angular momentum 8.7e-09, Carter 6.3e-41.
-    Shadow outline: none found on this grid.
-    """
-  expect_summary("--spin 0 --radius 8 --speed 0.1:0.9:2 -x 90 -y 0", summary)
+  with_tool(() => {
+    survey_as_recorded("--spin 0 --radius 8 --speed 0.1:0.9:2 -x 90 -y 0")
+    expect column("boundary.csv", "inner") == ["captured", "unfinished"]
+    expect column("boundary.csv", "outer") == ["unfinished", "escaped"]
+  })
 }
 
 test "a shadow that only refining meets has both edges followed, and no outline" with scenarios {
-  summary = """
-    Mass 1, spin 0.9, horizon at radius 1.43589
-
-    outcome          grid  refining  most orbits
-    captured            0        16            4  reached the horizon
-    escaped             1         6            5  left for infinity
-    unfinished          1         9           59  ran out of steps, fate unknown
-    unreliable          0         0            -  drifted in every attempt
-
-    Tolerance: 1e-8. Paths retried with smaller steps: 0.
-    Worst drift on a reliable path: energy 2.6e-10, angular momentum 9.5e-09, Carter 7e-41.
-    Shadow outline: none found on this grid.
-    """
-  expect_summary("--spin 0.9 --radius 10 --speed 0.445 -x -90:90:2 -y 0", summary)
+  with_tool(() => {
+    survey_as_recorded("--spin 0.9 --radius 10 --speed 0.445 -x -90:90:2 -y 0")
+    expect column("boundary.csv", "inner") == ["captured", "captured"]
+    expect summary_says("Shadow outline: none found")
+  })
 }
 
 test "neighbors that are repeats split too" with scenarios {
   set_time_limit(120s)
-  summary = """
-    Mass 1, spin 0, horizon at radius 2
-
-    outcome          grid  refining  most orbits
-    captured           14       320           14  reached the horizon
-    escaped            12        60            2  left for infinity
-    unfinished          0       164           61  ran out of steps, fate unknown
-    unreliable          0         0            -  drifted in every attempt
-
-    Tolerance: 1e-8. Paths retried with smaller steps: 50.
-    Worst drift on a reliable path: energy 9.9e-11, angular momentum 8.7e-09, Carter 8.4e-09.
-    Shadow outline: 4 points on 1 curve.
-    Repeated directions left out of the grid's counts: 24.
-    """
-  expect_summary("--spin 0 --radius 8 --speed 0.1:0.9:2 --resolution 5", summary)
+  with_tool(() => {
+    survey_as_recorded("--spin 0 --radius 8 --speed 0.1:0.9:2 --resolution 5")
+    expect counted("unfinished") == Counts { grid: 0, refining: 164 }
+  })
 }
 
 test "a barely unbound particle is captured on its way in, and escapes on its way out"
     with scenarios {
-  summary = """
-    Mass 1, spin 0, horizon at radius 2
-
-    outcome          grid  refining  most orbits
-    captured            1         0            0  reached the horizon
-    escaped             1         0            0  left for infinity
-    unfinished          0         0            -  ran out of steps, fate unknown
-    unreliable          0         0            -  drifted in every attempt
-
-    Tolerance: 1e-8. Paths retried with smaller steps: 0.
-    Worst drift on a reliable path: energy 1.1e-16, angular momentum 0, Carter 0.
-    Shadow outline: 1 point on 1 curve.
-    The outline runs off the side of the grid.
-    """
-  expect_summary("--spin 0 --radius 2e14 --speed 1e-7 -x 0:180:2 -y 0 --refine 0", summary)
+  with_tool(() => {
+    survey_as_recorded("--spin 0 --radius 2e14 --speed 1e-7 -x 0:180:2 -y 0 --refine 0")
+    expect column("paths.csv", "outcome") == ["captured", "escaped"]
+  })
 }
 
 test "both edges of a band of bound orbits are found" with scenarios {
-  summary = """
-    Mass 1, spin 0, horizon at radius 2
-
-    outcome          grid  refining  most orbits
-    captured            1         7            3  reached the horizon
-    escaped             1         6            0  left for infinity
-    bound               0        16            2  trapped between two radii
-    unfinished          0         0            -  ran out of steps, fate unknown
-    unreliable          0         0            -  drifted in every attempt
-
-    Tolerance: 1e-8. Paths retried with smaller steps: 0.
-    Worst drift on a reliable path: energy 6.8e-11, angular momentum 5.4e-10, Carter 3.9e-42.
-    Shadow outline: none found on this grid.
-    """
   with_tool(() => {
-    expect_printed("--spin 0 --radius 10 --speed 0.1:0.9:2 -x 90 -y 0 --bound 2", summary)
+    survey_as_recorded("--spin 0 --radius 10 --speed 0.1:0.9:2 -x 90 -y 0 --bound 2")
     expect column("boundary.csv", "inner") == ["captured", "bound"]
     expect column("boundary.csv", "outer") == ["bound", "escaped"]
     expect numbers("boundary.csv", "speed").map(speed => speed.to_fixed(7))
@@ -363,23 +280,9 @@ test "both edges of a band of bound orbits are found" with scenarios {
 }
 
 test "the outline beside bound orbits is gold and undoubted" with scenarios {
-  summary = """
-    Mass 1, spin 0.9, horizon at radius 1.43589
-
-    outcome          grid  refining  most orbits
-    captured           71       170            6  reached the horizon
-    escaped             0         0            -  left for infinity
-    bound              10       182            3  trapped between two radii
-    unfinished          0         0            -  ran out of steps, fate unknown
-    unreliable          0         0            -  drifted in every attempt
-
-    Tolerance: 1e-8. Paths retried with smaller steps: 0.
-    Worst drift on a reliable path: energy 3.5e-10, angular momentum 3.6e-10, Carter 1.1e-09.
-    Shadow outline: 18 points on 1 curve.
-    Repeated directions left out of the grid's counts: 40.
-    """
   with_tool(() => {
-    expect_printed("--spin 0.9 --radius 10 --speed 0.3 --resolution 11 --bound 3", summary)
+    survey_as_recorded("--spin 0.9 --radius 10 --speed 0.3 --resolution 11 --bound 3")
+    expect not summary_says("may be larger")
     expect column("outline.csv", "outer").all(outer => outer == "bound")
     expect report("orbits.csv").ends_with("10,90,0.3,bound,3,10\n")
     svg = report("shadow.svg")
@@ -401,24 +304,9 @@ fn expect_bound_rows(rounded: [Str]) {
 }
 
 test "prograde, polar and retrograde orbits are bound" with scenarios {
-  summary = """
-    Mass 2, spin 0.9, horizon at radius 2.87178
-
-    outcome          grid  refining  most orbits
-    captured            0         0            -  reached the horizon
-    escaped             0         0            -  left for infinity
-    bound               3         0            5  trapped between two radii
-    unfinished          0         0            -  ran out of steps, fate unknown
-    unreliable          0         0            -  drifted in every attempt
-
-    Tolerance: 1e-8. Paths retried with smaller steps: 0.
-    Worst drift on a reliable path: energy 8.4e-13, angular momentum 4.2e-10, Carter 1.4e-09.
-    Shadow outline: none found on this grid.
-    """
   with_tool(() => {
-    expect_printed(
-      "--mass 2 --spin 0.9 --radius 24 --inclination 60 --speed 0.34 -x -60:60:3 -y 70 --bound 5",
-      summary,
+    survey_as_recorded(
+      "--mass 2 --spin 0.9 --radius 24 --inclination 60 --speed 0.34 -x -60:60:3 -y 70 --bound 5"
     )
     expect_bound_rows([
       "0,23.914435,48.528649,0.3397731,55.620481,1151.2669,67.087269,11.192996",
@@ -429,93 +317,35 @@ test "prograde, polar and retrograde orbits are bound" with scenarios {
 }
 
 test "a circular orbit is bound" with scenarios {
-  summary = """
-    Mass 1, spin 0, horizon at radius 2
-
-    outcome          grid  refining  most orbits
-    captured            0         0            -  reached the horizon
-    escaped             0         0            -  left for infinity
-    bound               1         0            1  trapped between two radii
-    unfinished          0         0            -  ran out of steps, fate unknown
-    unreliable          0         0            -  drifted in every attempt
-
-    Tolerance: 1e-8. Paths retried with smaller steps: 0.
-    Worst drift on a reliable path: energy 6.9e-17, angular momentum 1.4e-10, Carter 1e-42.
-    Shadow outline: none found on this grid.
-    """
   with_tool(() => {
-    expect_printed("--spin 0 --radius 10 --speed 0.3535533905932738 -x 90 -y 0 --bound 1", summary)
+    survey_as_recorded("--spin 0 --radius 10 --speed 0.3535533905932738 -x 90 -y 0 --bound 1")
     expect_bound_rows(["0,10,10,0,180,314.15927,209.20998,0"])
   })
 }
 
 test "a trapped particle with too few steps is unfinished" with scenarios {
-  summary = """
-    Mass 1, spin 0.9, horizon at radius 1.43589
-
-    outcome          grid  refining  most orbits
-    captured            0         0            -  reached the horizon
-    escaped             0         0            -  left for infinity
-    bound               0         0            -  trapped between two radii
-    unfinished          1         0            2  ran out of steps, fate unknown
-    unreliable          0         0            -  drifted in every attempt
-
-    Tolerance: 1e-8. Paths retried with smaller steps: 0.
-    Worst drift on a reliable path: energy 2.7e-14, angular momentum 2.4e-10, Carter 4e-10.
-    Shadow outline: none found on this grid.
-    """
   with_tool(() => {
-    expect_printed(
-      "--spin 0.9 --radius 2800 --speed 0.026 -x -60 -y 67 --bound 5 --max-steps 400",
-      summary,
+    survey_as_recorded(
+      "--spin 0.9 --radius 2800 --speed 0.026 -x -60 -y 67 --bound 5 --max-steps 400"
     )
+    expect column("paths.csv", "outcome") == ["unfinished"]
     expect_bound_rows([])
   })
 }
 
 test "a bound path that was retried is in the error report" with scenarios {
-  summary = """
-    Mass 1, spin 0.9, horizon at radius 1.43589
-
-    outcome          grid  refining  most orbits
-    captured            0         0            -  reached the horizon
-    escaped             0         0            -  left for infinity
-    bound               1         0          100  trapped between two radii
-    unfinished          0         0            -  ran out of steps, fate unknown
-    unreliable          0         0            -  drifted in every attempt
-
-    Tolerance: 1e-8. Paths retried with smaller steps: 1.
-    Worst drift on a reliable path: energy 3.4e-14, angular momentum 3e-10, Carter 5.1e-10.
-    Shadow outline: none found on this grid.
-    """
   with_tool(() => {
-    expect_printed(
-      "--spin 0.9 --radius 2800 --speed 0.026 -x -60 -y 67 --bound 100 --max-steps 100000",
-      summary,
+    survey_as_recorded(
+      "--spin 0.9 --radius 2800 --speed 0.026 -x -60 -y 67 --bound 100 --max-steps 100000"
     )
     expect column("errors.csv", "outcome") == ["bound"]
   })
 }
 
 test "the summary warns when a half meets yet another outcome" with scenarios {
-  summary = """
-    Mass 1, spin 0.9, horizon at radius 1.43589
-
-    outcome          grid  refining  most orbits
-    captured            1        16            2  reached the horizon
-    escaped             0         9            0  left for infinity
-    bound               1         6            2  trapped between two radii
-    unfinished          0         0            -  ran out of steps, fate unknown
-    unreliable          0         0            -  drifted in every attempt
-
-    Tolerance: 1e-8. Paths retried with smaller steps: 0.
-    Worst drift on a reliable path: energy 2.4e-10, angular momentum 4e-10, Carter 4.2e-42.
-    Shadow outline: 1 point on 1 curve.
-    The outline runs off the side of the grid.
-    Pairs of neighbors with more than two edges between them: 1. Edges are missing there, so try a finer grid.
-    """
   with_tool(() => {
-    expect_printed("--spin 0.9 --radius 10 --speed 0.445 -x -180:90:2 -y 0 --bound 2", summary)
+    survey_as_recorded("--spin 0.9 --radius 10 --speed 0.445 -x -180:90:2 -y 0 --bound 2")
+    expect summary_says("more than two edges between them: 1.")
     expect column("boundary.csv", "inner") == ["captured", "bound"]
     expect column("boundary.csv", "outer") == ["escaped", "captured"]
     expect numbers("boundary.csv", "x").map(x => x.to_fixed(5)) == ["-173.34435", "68.22441"]
@@ -524,41 +354,16 @@ test "the summary warns when a half meets yet another outcome" with scenarios {
 }
 
 test "an escape radius applies to refining paths too" with scenarios {
-  summary = """
-    Mass 1, spin 0.9, horizon at radius 1.43589
-    Escape radius 50
-
-    outcome          grid  refining  most orbits
-    captured            6        13            1  reached the horizon
-    escaped            19        27            1  left for infinity
-    unfinished          0         0            -  ran out of steps, fate unknown
-    unreliable          0         0            -  drifted in every attempt
-
-    Tolerance: 1e-8. Paths retried with smaller steps: 0.
-    Worst drift on a reliable path: energy 1.7e-10, angular momentum 1.6e-10, Carter 2.8e-10.
-    Shadow outline: 10 points on 1 curve.
-    """
-  expect_summary("--spin 0.9 --resolution 5 --refine 4 --escape-radius 50", summary)
+  with_tool(() => {
+    survey_as_recorded("--spin 0.9 --resolution 5 --refine 4 --escape-radius 50")
+    expect summary_says("Escape radius 50") and counted("escaped").refining == 27
+  })
 }
 
 test "a path that never comes within the escape radius stops after its closest approach"
     with scenarios {
-  summary = """
-    Mass 1, spin 0, horizon at radius 2
-    Escape radius 10
-
-    outcome          grid  refining  most orbits
-    captured            0         0            -  reached the horizon
-    escaped             1         0            0  left for infinity
-    unfinished          0         0            -  ran out of steps, fate unknown
-    unreliable          0         0            -  drifted in every attempt
-
-    Tolerance: 1e-8. Paths retried with smaller steps: 0.
-    Worst drift on a reliable path: energy 6.9e-12, angular momentum 3e-11, Carter 2.3e-43.
-    Shadow outline: none found on this grid.
-    """
   with_tool(() => {
-    expect_printed("--spin 0 -x 20 -y 0 --escape-radius 10", summary)
+    survey_as_recorded("--spin 0 -x 20 -y 0 --escape-radius 10")
     expect column("paths.csv", "steps") == ["37"]
     expect numbers("paths.csv", "turns")[0].to_fixed(6) == "0.216160"
     expect numbers("paths.csv", "last_radius")[0].to_fixed(5) == "16.35157"
@@ -566,25 +371,11 @@ test "a path that never comes within the escape radius stops after its closest a
 }
 
 test "a particle that's launched outward beyond the escape radius takes no steps" with scenarios {
-  summary = """
-    Mass 2, spin 0.9, horizon at radius 2.87178
-    Escape radius 25.5
-
-    outcome          grid  refining  most orbits
-    captured            2         6            1  reached the horizon
-    escaped             4         6            0  left for infinity
-    unfinished          0         0            -  ran out of steps, fate unknown
-    unreliable          0         0            -  drifted in every attempt
-
-    Tolerance: 1e-8. Paths retried with smaller steps: 0.
-    Worst drift on a reliable path: energy 1.3e-10, angular momentum 1.6e-10, Carter 8.6e-11.
-    Shadow outline: 2 points on 2 curves.
-    The outline runs off the side of the grid.
-    """
-  arguments = "--mass 2 --spin 0.9 --radius 60 --inclination 60 --speed 0.7:0.9:2 "
-    + "-x 0:150:3 -y 0 --refine 6 --escape-radius 25.5"
   with_tool(() => {
-    expect_printed(arguments, summary)
+    survey_as_recorded(
+      "--mass 2 --spin 0.9 --radius 60 --inclination 60 --speed 0.7:0.9:2 "
+        + "-x 0:150:3 -y 0 --refine 6 --escape-radius 25.5"
+    )
     for path in [2, 5] {
       cells = ["x", "steps", "turns", "last_radius"].map(name => column("paths.csv", name)[path])
       expect cells == ["150", "0", "0", "60"]
@@ -593,81 +384,34 @@ test "a particle that's launched outward beyond the escape radius takes no steps
 }
 
 test "a path may pass the escape radius on its last step" with scenarios {
-  summary = """
-    Mass 1, spin 0, horizon at radius 2
-    Escape radius 20
-
-    outcome          grid  refining  most orbits
-    captured            0         0            -  reached the horizon
-    escaped             1         0            0  left for infinity
-    unfinished          0         0            -  ran out of steps, fate unknown
-    unreliable          0         0            -  drifted in every attempt
-
-    Tolerance: 1e-8. Paths retried with smaller steps: 0.
-    Worst drift on a reliable path: energy 6.4e-12, angular momentum 8.4e-11, Carter 6.2e-43.
-    Shadow outline: none found on this grid.
-    """
   with_tool(() => {
-    expect_printed("--spin 0 -x 8 -y 0 --max-steps 99 --escape-radius 20", summary)
+    survey_as_recorded("--spin 0 -x 8 -y 0 --max-steps 99 --escape-radius 20")
+    expect column("paths.csv", "outcome") == ["escaped"]
     expect numbers("paths.csv", "last_radius")[0].to_fixed(5) == "20.14923"
   })
 }
 
 test "a path that's a step short of the escape radius is unfinished" with scenarios {
-  summary = """
-    Mass 1, spin 0, horizon at radius 2
-    Escape radius 20
-
-    outcome          grid  refining  most orbits
-    captured            0         0            -  reached the horizon
-    escaped             0         0            -  left for infinity
-    unfinished          1         0            0  ran out of steps, fate unknown
-    unreliable          0         0            -  drifted in every attempt
-
-    Tolerance: 1e-8. Paths retried with smaller steps: 0.
-    Worst drift on a reliable path: energy 6.4e-12, angular momentum 8.3e-11, Carter 6.2e-43.
-    Shadow outline: none found on this grid.
-    """
-  expect_summary("--spin 0 -x 8 -y 0 --max-steps 98 --escape-radius 20", summary)
+  with_tool(() => {
+    survey_as_recorded("--spin 0 -x 8 -y 0 --max-steps 98 --escape-radius 20")
+    expect column("paths.csv", "outcome") == ["unfinished"]
+  })
 }
 
 test "a whole sky from within the escape radius still has its repeats" with scenarios {
-  summary = """
-    Mass 1, spin 0.9, horizon at radius 1.43589
-    Escape radius 10
-
-    outcome          grid  refining  most orbits
-    captured            6         0            0  reached the horizon
-    escaped            43         0            0  left for infinity
-    unfinished          0         0            -  ran out of steps, fate unknown
-    unreliable          0         0            -  drifted in every attempt
-
-    Tolerance: 1e-8. Paths retried with smaller steps: 0.
-    Worst drift on a reliable path: energy 1.4e-10, angular momentum 7.6e-11, Carter 1.3e-10.
-    Shadow outline: 10 points on 1 curve.
-    Repeated directions left out of the grid's counts: 32.
-    """
-  expect_summary("--spin 0.9 --radius 5 --resolution 9 --refine 0 --escape-radius 10", summary)
+  with_tool(() => {
+    survey_as_recorded("--spin 0.9 --radius 5 --resolution 9 --refine 0 --escape-radius 10")
+    expect summary_says("left out of the grid's counts: 32.")
+  })
 }
 
 test "a distant shadow is found with the least escape radius" with scenarios {
-  summary = """
-    Mass 1, spin 0.94, horizon at radius 1.34117
-    Escape radius 10
-
-    outcome          grid  refining  most orbits
-    captured           36         0            1  reached the horizon
-    escaped           108         0            0  left for infinity
-    unfinished          0         0            -  ran out of steps, fate unknown
-    unreliable          0         0            -  drifted in every attempt
-
-    Tolerance: 1e-8. Paths retried with smaller steps: 0.
-    Worst drift on a reliable path: energy 3.8e-11, angular momentum 3.5e-11, Carter 2.2e-10.
-    Shadow outline: 26 points on 1 curve.
-    """
-  arguments =
-    "--spin 0.94 --radius 1000 --inclination 17 --resolution 12 --refine 0 --escape-radius 10"
-  expect_summary(arguments, summary)
+  with_tool(() => {
+    survey_as_recorded(
+      "--spin 0.94 --radius 1000 --inclination 17 --resolution 12 --refine 0 --escape-radius 10"
+    )
+    expect summary_says("26 points on 1 curve.")
+  })
 }
 
 test "an escape radius of exactly 10 masses is allowed, and is written as a mass is"
@@ -682,111 +426,47 @@ test "an escape radius of exactly 10 masses is allowed, and is written as a mass
 }
 
 test "the summary says that more steps won't help a path that drifted loose" with scenarios {
-  summary = """
-    Mass 1, spin 0.9, horizon at radius 1.43589
-
-    outcome          grid  refining  most orbits
-    captured            0         0            -  reached the horizon
-    escaped             0         0            -  left for infinity
-    unfinished          1         0            9  ran out of steps, fate unknown
-    unreliable          0         0            -  drifted in every attempt
-
-    Tolerance: 1e-8. Paths retried with smaller steps: 0.
-    Worst drift on a reliable path: energy 3.9e-16, angular momentum 1.4e-09, Carter 1.1e-41.
-    Shadow outline: none found on this grid.
-    Unfinished paths that drifted loose: 1. More steps won't help, but a smaller --tolerance may.
-    """
-  expect_summary("--spin 0.9 --radius 2e6 --speed 0.001 -x 45 -y 0 --max-steps 2000000", summary)
+  with_tool(() => {
+    survey_as_recorded("--spin 0.9 --radius 2e6 --speed 0.001 -x 45 -y 0 --max-steps 2000000")
+    expect summary_says("drifted loose: 1. More steps won't help")
+  })
 }
 
 test "a smaller tolerance keeps that path from drifting loose" with scenarios {
-  summary = """
-    Mass 1, spin 0.9, horizon at radius 1.43589
-
-    outcome          grid  refining  most orbits
-    captured            0         0            -  reached the horizon
-    escaped             0         0            -  left for infinity
-    bound               1         0           12  trapped between two radii
-    unfinished          0         0            -  ran out of steps, fate unknown
-    unreliable          0         0            -  drifted in every attempt
-
-    Tolerance: 1e-11. Paths retried with smaller steps: 0.
-    Worst drift on a reliable path: energy 2.8e-16, angular momentum 1.8e-12, Carter 1.3e-44.
-    Shadow outline: none found on this grid.
-    """
-  expect_summary(
-    "--spin 0.9 --radius 2e6 --speed 0.001 -x 45 -y 0 --bound 12 --tolerance 1e-11",
-    summary,
-  )
+  with_tool(() => {
+    survey_as_recorded(
+      "--spin 0.9 --radius 2e6 --speed 0.001 -x 45 -y 0 --bound 12 --tolerance 1e-11"
+    )
+    expect column("paths.csv", "outcome") == ["bound"] and not summary_says("drifted loose")
+  })
 }
 
 test "each position and speed with no capture in the middle is counted" with scenarios {
   set_time_limit(120s)
-  summary = """
-    Mass 1, spin 0.9, horizon at radius 1.43589
-
-    outcome          grid  refining  most orbits
-    captured           74        90            1  reached the horizon
-    escaped           150       380            1  left for infinity
-    bound              64       194            1  trapped between two radii
-    unfinished          0         0            -  ran out of steps, fate unknown
-    unreliable          0         0            -  drifted in every attempt
-
-    Tolerance: 1e-8. Paths retried with smaller steps: 0.
-    Worst drift on a reliable path: energy 3.2e-10, angular momentum 1.7e-10, Carter 3.2e-10.
-    Shadow outline: 62 points on 10 curves.
-    The outline runs off the side of the grid.
-    Repeated directions left out of the grid's counts: 96.
-    Positions and speeds with no capture next to the hole's direction: 2. Try an odd --resolution, or -x and -y.
-    """
-  expect_summary(
-    "--spin 0.9 --radius 20:20000:3 --speed 0.009:1:2 --bound 1 --resolution 8 --refine 2",
-    summary,
-  )
+  with_tool(() => {
+    survey_as_recorded(
+      "--spin 0.9 --radius 20:20000:3 --speed 0.009:1:2 --bound 1 --resolution 8 --refine 2"
+    )
+    expect summary_says("no capture next to the hole's direction: 2.")
+  })
 }
 
 test "the summary gives the loose paths before the missed middles" with scenarios {
   set_time_limit(120s)
-  summary = """
-    Mass 1, spin 0.9, horizon at radius 1.43589
-
-    outcome          grid  refining  most orbits
-    captured            0         0            -  reached the horizon
-    escaped             8        26            0  left for infinity
-    bound               8        18            2  trapped between two radii
-    unfinished          0        48            1  ran out of steps, fate unknown
-    unreliable          0         0            -  drifted in every attempt
-
-    Tolerance: 1e-8. Paths retried with smaller steps: 0.
-    Worst drift on a reliable path: energy 9.3e-13, angular momentum 2.8e-10, Carter 5.8e-10.
-    Shadow outline: none found on this grid.
-    Repeated directions left out of the grid's counts: 20.
-    Unfinished paths that drifted loose: 52. More steps won't help, but a smaller --tolerance may.
-    Positions and speeds with no capture next to the hole's direction: 1. Try an odd --resolution, or -x and -y.
-    """
-  expect_summary(
-    "--spin 0.9 --radius 2e6 --speed 0.001 --bound 2 --resolution 6 --refine 3 --integrator plain",
-    summary,
-  )
+  with_tool(() => {
+    survey_as_recorded(
+      "--spin 0.9 --radius 2e6 --speed 0.001 --bound 2 --resolution 6 --refine 3 --integrator plain"
+    )
+    expect summary_says("--tolerance may.\nPositions and speeds with no capture")
+    expect summary_says("drifted loose: 52.")
+  })
 }
 
 test "the middle isn't checked if either direction is given" with scenarios {
-  summary = """
-    Mass 1, spin 0.9, horizon at radius 1.43589
-
-    outcome          grid  refining  most orbits
-    captured            2        11            3  reached the horizon
-    escaped             0         0            -  left for infinity
-    bound               6        21            1  trapped between two radii
-    unfinished          0         0            -  ran out of steps, fate unknown
-    unreliable          0         0            -  drifted in every attempt
-
-    Tolerance: 1e-8. Paths retried with smaller steps: 0.
-    Worst drift on a reliable path: energy 3.3e-10, angular momentum 3.5e-10, Carter 6.6e-42.
-    Shadow outline: 2 points on 2 curves.
-    The outline runs off the side of the grid.
-    """
-  expect_summary("--spin 0.9 --radius 20000 --speed 0.009 --bound 1 --resolution 8 -y 0", summary)
+  with_tool(() => {
+    survey_as_recorded("--spin 0.9 --radius 20000 --speed 0.009 --bound 1 --resolution 8 -y 0")
+    expect not summary_says("next to the hole's direction")
+  })
 }
 
 test "the counts at a spin of 1 are off by what README.md says" with scenarios {
