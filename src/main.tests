@@ -1,6 +1,8 @@
 // What any survey reports. The whole command's other tests are in command/, by subject.
 import server/scenarios { run_command }
-import ./command/harness { column, report, survey_with, with_tool }
+import ./command/harness {
+  column, recorded_summary, report, summary_says, survey_as_recorded, survey_with, with_tool,
+}
 
 with scenarios
 
@@ -10,6 +12,16 @@ test "each path of the grid gets a row" {
     expect column("paths.csv", "x") == ["-10", "0", "10", "20"]
     expect column("paths.csv", "outcome") == ["escaped", "captured", "captured", "escaped"]
     expect column("errors.csv", "path").is_empty()
+  })
+}
+
+test "spans may run backward, and reach the poles and a speed of 0" {
+  with_tool(() => {
+    survey_as_recorded(
+      "--mass 3 --spin -0.7 --radius 90:30:2 --inclination 180:0:3 --speed 1:0:2 "
+        + "--resolution 3 --refine 3 --bound 1"
+    )
+    expect summary_says("24 points on 6 curves.")
   })
 }
 
@@ -29,8 +41,9 @@ test "orbits are counted for each source and outcome" {
 
 test "the summary is printed and saved, and its counts are those of the paths" {
   with_tool(() => {
-    printed = run_command("-o o --spin 1 --radius 20 -x -20:20:3 -y 0 --retries 0").stdout
-    expect printed == report("summary.txt")
+    arguments = "--spin 1 --radius 20 -x -20:20:3 -y 0 --retries 0"
+    printed = run_command("-o o {arguments}").stdout
+    expect printed == recorded_summary(arguments) and printed == report("summary.txt")
     expect printed.contains("Shadow outline: 2 points")
     expect printed.contains("may be larger at 1 of them") and printed.contains("runs off the side")
 

@@ -38,6 +38,13 @@ test "a very slow particle's shadow has an impact parameter of 4 over its speed"
   })
 }
 
+test "refining between radii finds light's circular orbit to ten digits" {
+  with_tool(() => {
+    survey_as_recorded("--spin 0.9 --radius 1.5:5:8 -x -90 -y 0 --refine 30")
+    expect numbers("boundary.csv", "radius").map(radius => radius.to_fixed(9)) == ["1.557854627"]
+  })
+}
+
 test "with too few steps for any path, there's no shadow" {
   with_tool(() => {
     survey_with("--spin 0.9 --resolution 3 --max-steps 1")

@@ -63,3 +63,13 @@ test "a distant shadow is found with the least escape radius" {
     expect summary_says("26 points on 1 curve.")
   })
 }
+
+test "an orbit that reaches beyond the escape radius is still bound" {
+  with_tool(() => {
+    survey_as_recorded(
+      "--spin 0 --radius 10 --speed 0.43:0.47:2 -x 90 -y 0 --refine 4 --bound 2 --escape-radius 20"
+    )
+    expect column("paths.csv", "outcome")[..2] == ["bound", "escaped"]
+    expect numbers("bound.csv", "apoapsis").all(apoapsis => apoapsis > 20.0)
+  })
+}

@@ -2,9 +2,10 @@
 import file_details
 import io
 import sim
-import server/scenarios { check_concurrent, main_host, read_file, run_command, write_file }
+import system
+import server/scenarios { check_concurrent, read_file, run_command, write_file }
 import /src/main
-import ./harness { column, report, survey_with, with_tool }
+import ./harness { column, files_in, report, report, survey_with, with_tool }
 
 with scenarios
 
@@ -45,24 +46,51 @@ test "a run that can't replace or remove bound.csv fails" {
   })
 }
 
-fn link_reports(_command: Str) -> u8 {
-  {
-    file_details.make_symlink("kept/all.csv", "o/paths.csv")
-    file_details.make_symlink("./counts.csv", "o/orbits.csv")
-  } catch _ {
-    return 1
-  }
-
+// The command is a link's path, and then what it leads to.
+fn make_link(command: Str) -> u8 {
+  (link, some(target)) = command.cut('>') else return 2
+  file_details.make_symlink(system.any_path(target), system.any_path(link)) catch _ { return 1 }
   0
 }
 
-test "a report that's a link to a file in the folder is saved in that file" {
-  scenarios.run(main.main, autostart: false, other_programs: link_reports, () => {
+fn link(name: Str, target: Str) {
+  expect run_command("", program: "o/{name}>{target}").exit_code == 0
+}
+
+fn with_links(scene: fn()) {
+  scenarios.run(main.main, autostart: false, other_programs: make_link, () => {
     write_file("o/kept/all.csv", "from an earlier run")
-    expect run_command("", program: "link").exit_code == 0
+    scene()
+  })
+}
+
+test "a report that's a link to a file in the folder is saved in that file" {
+  with_links(() => {
+    link("paths.csv", "kept/all.csv")
+    link("orbits.csv", "./counts.csv")
     survey_with("--spin 0 -x 0 -y 0")
     expect column("kept/all.csv", "outcome") == ["captured"]
     expect column("counts.csv", "paths") == ["1"]
+  })
+}
+
+test "a run fails at a link that goes through .. or another link" {
+  (name, target) = (each("paths.csv", "orbits.csv"), each("../o/kept/all.csv", "next"))
+  with_links(() => {
+    link("next", "kept/all.csv")
+    link(name, target)
+    expect run_command("-o o --spin 0 -x 0 -y 0").exit_code == 1
+    expect report("kept/all.csv") == "from an earlier run"
+  })
+}
+
+test "a link is replaced if it's summary.txt, and removed if it's an unwanted bound.csv" {
+  with_links(() => {
+    link("summary.txt", "kept/all.csv")
+    link("bound.csv", "../o/kept/all.csv")
+    survey_with("--spin 0 -x 0 -y 0")
+    expect report("summary.txt").starts_with("Mass 1") and read_file("o/bound.csv") is none
+    expect report("kept/all.csv") == "from an earlier run"
   })
 }
 
@@ -97,16 +125,6 @@ fn meddle(command: Str) -> u8 {
   }
 
   0
-}
-
-// The name and contents of each file in a folder, drafts included.
-fn files_in(folder: Str) -> Map<Text, Text> {
-  var files = Map<Text, Text>()
-  for path, contents in main_host().edit_disk(disk => copy disk.files) {
-    if path.strip_prefix("{folder}/") is some(name) { files[name] = contents.utf8_lossy() }
-  }
-
-  files
 }
 
 fn plant_survey(folder: Str) -> Map<Text, Text> {

@@ -1,6 +1,6 @@
 // Runs the real main on a simulated machine, and reads back the reports that it saves in `o`.
 import csv
-import server/scenarios { read_file, run_command }
+import server/scenarios { main_host, read_file, run_command }
 import /src/main
 
 pub fn with_tool(scene: fn()) {
@@ -14,13 +14,16 @@ pub fn survey_with(arguments: Str) {
 
 const recorded_summaries: Str = embed "summaries.txt"
 
+pub fn recorded_summary(arguments: Str) -> Text {
+  after = recorded_summaries.cut_text("\n$ {arguments}\n").1
+  (after else panic("summaries.txt has no such survey")).cut_text("\n$ ").0
+}
+
 // Runs a survey, and expects all that it prints to be as in summaries.txt. The test can then go on
 // to the part that it's about.
 pub fn survey_as_recorded(arguments: Str) {
-  (_, some(rest)) =
-    recorded_summaries.cut_text("\n$ {arguments}\n") else panic("summaries.txt has no such survey")
   run = run_command("--out o {arguments}")
-  expect (run.exit_code, run.stdout) == (0, rest.cut_text("\n$ ").0)
+  expect (run.exit_code, run.stdout) == (0, recorded_summary(arguments))
 }
 
 pub fn report(name: Str) -> Text { read_file("o/{name}") else panic("the report is missing") }
@@ -46,4 +49,14 @@ pub fn counted(outcome: Str) -> Counts {
     summary.lines().first_where(each => each.starts_with(outcome)) else panic("it's not listed")
   counts = line.words().filter_map(word => word.to_int())
   Counts { grid: counts[0], refining: counts[1] }
+}
+
+// The name and contents of each file in a folder, drafts included.
+pub fn files_in(folder: Str) -> Map<Text, Text> {
+  var files = Map<Text, Text>()
+  for path, contents in main_host().edit_disk(disk => copy disk.files) {
+    if path.strip_prefix("{folder}/") is some(name) { files[name] = contents.utf8_lossy() }
+  }
+
+  files
 }

@@ -1,6 +1,6 @@
 // Which options are refused, and how.
-import server/scenarios { read_file, run_command }
-import ./harness { report, survey_with, with_tool }
+import server/scenarios { run_command }
+import ./harness { files_in, report, survey_with, with_tool }
 
 with scenarios
 
@@ -29,7 +29,7 @@ test "a mistake in the options exits with 2, and writes nothing" {
       expect run.stderr.contains(mistake.complaint)
     }
 
-    expect read_file("o/paths.csv") is none
+    expect files_in("o").is_empty()
   })
 }
 
@@ -40,7 +40,7 @@ test "an escape radius that's under 10 masses or isn't finite exits with 2" {
       expect (run.exit_code, run.stdout) == (2, "") and run.stderr.contains("--escape-radius")
     }
 
-    expect read_file("o/paths.csv") is none
+    expect files_in("o").is_empty()
   })
 }
 

@@ -63,7 +63,8 @@ test "a path that drifts is in the error report, whether or not a retry saves it
 
 test "a path whose numbers overflow is reported as unreliable" {
   with_tool(() => {
-    survey_with("--spin 0.5 --radius 1e200 -x 5 -y 5")
+    survey_as_recorded("--spin 0.5 --radius 1e200 -x 5 -y 5")
+    expect not summary_says("Worst drift")
     expect column("errors.csv", "outcome") == ["unreliable"]
   })
 }
@@ -91,5 +92,12 @@ test "a smaller tolerance keeps that path from drifting loose" {
       "--spin 0.9 --radius 2e6 --speed 0.001 -x 45 -y 0 --bound 12 --tolerance 1e-11"
     )
     expect column("paths.csv", "outcome") == ["bound"] and not summary_says("drifted loose")
+  })
+}
+
+test "with a tiny mass, that path's last radius is finite, so it isn't counted as loose" {
+  with_tool(() => {
+    survey_as_recorded("--mass 1e-20 --spin 0.9 --radius 2e-14 --speed 0.001 -x 45 -y 0")
+    expect numbers("paths.csv", "last_radius")[0].is_finite() and not summary_says("drifted loose")
   })
 }

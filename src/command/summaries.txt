@@ -1,4 +1,4 @@
-What each of these surveys prints. The tests look them up by their options, in `survey_as_recorded`.
+What each of these surveys prints. The tests look them up by their options, in `recorded_summary`.
 
 $ --spin 0 --radius 2.5
 Mass 1, spin 0, horizon at radius 2
@@ -389,3 +389,86 @@ Tolerance: 1e-8. Paths retried with smaller steps: 0.
 Worst drift on a reliable path: energy 3.3e-10, angular momentum 3.5e-10, Carter 6.6e-42.
 Shadow outline: 2 points on 2 curves.
 The outline runs off the side of the grid.
+
+$ --spin 0.9 --radius 1.5:5:8 -x -90 -y 0 --refine 30
+Mass 1, spin 0.9, horizon at radius 1.43589
+
+outcome          grid  refining  most orbits
+captured            1        17            8  reached the horizon
+escaped             7        13            9  left for infinity
+unfinished          0         0            -  ran out of steps, fate unknown
+unreliable          0         0            -  drifted in every attempt
+
+Tolerance: 1e-8. Paths retried with smaller steps: 0.
+Worst drift on a reliable path: energy 3.9e-12, angular momentum 2.5e-10, Carter 4.8e-42.
+Shadow outline: none found on this grid.
+
+$ --mass 3 --spin -0.7 --radius 90:30:2 --inclination 180:0:3 --speed 1:0:2 --resolution 3 --refine 3 --bound 1
+Mass 3, spin -0.7, horizon at radius 5.14243
+
+outcome          grid  refining  most orbits
+captured           36       108            0  reached the horizon
+escaped            48       107            1  left for infinity
+bound               0        13            1  trapped between two radii
+unfinished          0         0            -  ran out of steps, fate unknown
+unreliable          0         0            -  drifted in every attempt
+
+Tolerance: 1e-8. Paths retried with smaller steps: 0.
+Worst drift on a reliable path: energy 2.8e-10, angular momentum 1.5e-10, Carter 3.4e-10.
+Shadow outline: 24 points on 6 curves.
+Repeated directions left out of the grid's counts: 24.
+
+$ --spin 1 --radius 20 -x -20:20:3 -y 0 --retries 0
+Mass 1, spin 1, horizon at radius 1
+
+outcome          grid  refining  most orbits
+captured            1        17            2  reached the horizon
+escaped             2        14           32  left for infinity
+unfinished          0         0            -  ran out of steps, fate unknown
+unreliable          0        10            6  drifted in every attempt
+
+Tolerance: 1e-8. Paths retried with smaller steps: 0.
+Worst drift on a reliable path: energy 1e-08, angular momentum 4.3e-10, Carter 4.3e-42.
+Shadow outline: 2 points on 2 curves.
+The shadow may be larger at 1 of them, where the next path is unfinished or unreliable.
+The outline runs off the side of the grid.
+
+$ --spin 0.5 --radius 1e200 -x 5 -y 5
+Mass 1, spin 0.5, horizon at radius 1.86603
+
+outcome          grid  refining  most orbits
+captured            0         0            -  reached the horizon
+escaped             0         0            -  left for infinity
+unfinished          0         0            -  ran out of steps, fate unknown
+unreliable          1         0            0  drifted in every attempt
+
+Tolerance: 1e-8. Paths retried with smaller steps: 1.
+Shadow outline: none found on this grid.
+
+$ --spin 0 --radius 10 --speed 0.43:0.47:2 -x 90 -y 0 --refine 4 --bound 2 --escape-radius 20
+Mass 1, spin 0, horizon at radius 2
+Escape radius 20
+
+outcome          grid  refining  most orbits
+captured            0         0            -  reached the horizon
+escaped             1         2            0  left for infinity
+bound               1         2            2  trapped between two radii
+unfinished          0         0            -  ran out of steps, fate unknown
+unreliable          0         0            -  drifted in every attempt
+
+Tolerance: 1e-8. Paths retried with smaller steps: 0.
+Worst drift on a reliable path: energy 2.8e-12, angular momentum 2.9e-10, Carter 2.1e-42.
+Shadow outline: none found on this grid.
+
+$ --mass 1e-20 --spin 0.9 --radius 2e-14 --speed 0.001 -x 45 -y 0
+Mass 1e-20, spin 0.9, horizon at radius 1.43589e-20
+
+outcome          grid  refining  most orbits
+captured            0         0            -  reached the horizon
+escaped             0         0            -  left for infinity
+unfinished          1         0            9  ran out of steps, fate unknown
+unreliable          0         0            -  drifted in every attempt
+
+Tolerance: 1e-8. Paths retried with smaller steps: 0.
+Worst drift on a reliable path: energy 3.9e-16, angular momentum 1.4e-09, Carter 1.1e-41.
+Shadow outline: none found on this grid.
