@@ -131,7 +131,7 @@ The program panics, before it replaces any report, if a batch comes back with th
 - The plain integrator's outcomes match those of an independent one in Kerr-Schild coordinates, and its turns agree to 0.0001, for paths from within 60 masses. A path that's very near the shadow's edge has less exact turns, even with its drift in tolerance.
 - Whether a particle has a barrier, against the textbook's potential, exact edges and the integrator.
 - The numbers in bound.csv. They're compared with the epicyclic frequencies, Kepler's orbits, the integrator's paths and 60-digit values for six hard orbits.
-- Moving, replacing, removing or relinking the folder before each of a run's file operations. test/moved.sh does that to the built program.
+- Moving, replacing, removing or relinking the folder before each of a run's file operations. test/replaced_folder.sh does that to the built program.
 - That a path which has stopped moving takes no more time. test/loose.sh times a survey that has thousands of them.
 - Counting the positions and speeds with no capture next to the hole's direction.
 - Replacing and removing bound.csv, and that each half gets all the halvings that were left.

@@ -2,6 +2,7 @@
 # Checks the rules for bound paths on the files of a full-size survey. It shares no code with the
 # program.
 set -e
+. "$(dirname "$0")/check_rows.inc"
 
 survey="--spin 0.9 --radius 6:30:4 --inclination 30:90:3 --speed 0.3:0.9:4 --resolution 33 --bound 2"
 "$PROGRAM" $survey --out lanes > /dev/null
@@ -10,17 +11,14 @@ diff -rq lanes plain
 rm -r plain
 cd lanes
 
-awk -F, -v a=0.9 '
-  function refuse(why) { print FILENAME ": " why ": " $0 > "/dev/stderr"; exit 1 }
-  function cell(name) { return $(column[name]) }
+check_rows '
+  BEGIN { a = 0.9 }
   function potential(path, r,  e, l) {
     e = energy[path]
     l = momentum[path]
     return (e * (r * r + a * a) - a * l) ^ 2 - \
       (r * r - 2 * r + a * a) * (r * r + (l - a * e) ^ 2 + carter[path])
   }
-
-  FNR == 1 { for (at = 1; at <= NF; at++) column[$at] = at; next }
 
   FILENAME == "paths.csv" && cell("outcome") == "bound" {
     path = bound[++bound_count] = cell("path")
@@ -31,8 +29,7 @@ awk -F, -v a=0.9 '
     seen[cell("stage")]++
     if (cell("energy") >= 1) refuse("it could get away")
     if (cell("orbits") != 2) refuse("wrong number of orbits")
-    if (cell("energy_drift") > 1e-8 || cell("angular_momentum_drift") > 1e-8 ||
-      cell("carter_drift") > 1e-8) refuse("it drifted")
+    if (has_drifted()) refuse("it drifted")
   }
 
   FILENAME == "errors.csv" && cell("outcome") == "bound" && cell("retries") == 0 {

@@ -2,6 +2,7 @@
 # Compares each row of a full-size survey with and without an escape radius. It shares no code with
 # the program. Paths start inside the radius, on it and beyond it.
 set -e
+. "$(dirname "$0")/check_rows.inc"
 
 survey="--mass 2 --spin 0.9 --radius 10:70:4 --inclination 30:90:2 --speed 0.25:1:4 --resolution 33
   --bound 2 --refine 8"
@@ -11,13 +12,11 @@ survey="--mass 2 --spin 0.9 --radius 10:70:4 --inclination 30:90:2 --speed 0.25:
 diff -rq lanes plain
 for report in boundary.csv outline.csv bound.csv; do cmp whole/$report lanes/$report; done
 
-awk -F, '
-  function refuse(why) { print why ": " $0 > "/dev/stderr"; exit 1 }
-  function cell(name) { return $(column[name]) }
+check_rows '
   function was(name) { return whole[column[name]] }
 
+  BEGIN { getline heading < "whole/paths.csv" }
   { getline whole_row < "whole/paths.csv"; split(whole_row, whole) }
-  NR == 1 { for (at = 1; at <= NF; at++) column[$at] = at; next }
   { seen[was("outcome")]++ }
   was("outcome") != "escaped" { if ($0 != whole_row) refuse("it has changed"); next }
 

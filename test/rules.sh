@@ -2,13 +2,12 @@
 # Checks the rules on the files that the program writes, which is where the proofs stop. It shares no
 # code with the program. The survey has light and particles, every outcome and all five axes.
 set -e
+. "$(dirname "$0")/check_rows.inc"
 
 "$PROGRAM" --spin 1 --radius 3:30:3 --inclination 20:90:2 --speed 0.2:1:3 --resolution 15 \
   --max-steps 2000 --retries 1 --refine 8 --out . > /dev/null
 
-awk -F, '
-  function refuse(why) { print FILENAME ": " why ": " $0 > "/dev/stderr"; exit 1 }
-  function cell(name) { return $(column[name]) }
+check_rows '
   function is_between(middle, one, other) {
     return one == other ? middle == one : (middle - one) * (other - middle) > 0
   }
@@ -19,7 +18,6 @@ awk -F, '
   }
 
   BEGIN { split("radius inclination speed x y", axes, " ") }
-  FNR == 1 { for (at = 1; at <= NF; at++) column[$at] = at; next }
 
   FILENAME == "paths.csv" {
     path = cell("path")
@@ -35,13 +33,11 @@ awk -F, '
 
     if (cell("orbits") != int(cell("turns"))) refuse("orbits and turns disagree")
 
-    drifted = cell("energy_drift") > 1e-8 || cell("angular_momentum_drift") > 1e-8 ||
-      cell("carter_drift") > 1e-8
-    is_bound = cell("speed") < 1 && cell("energy") < 1
+    must_turn_back = cell("speed") < 1 && cell("energy") < 1
     is_far = cell("last_radius") >= 1e6 * cell("radius")
-    if (drifted) due = "unreliable"
+    if (has_drifted()) due = "unreliable"
     else if (cell("last_radius") <= 1) due = "captured"
-    else due = is_far && !is_bound ? "escaped" : "unfinished"
+    else due = is_far && !must_turn_back ? "escaped" : "unfinished"
     if (outcome != due) refuse("should be " due)
     if (outcome == "unfinished" && cell("steps") != 2000) refuse("stopped early")
     if (outcome == "unreliable" && cell("retries") != 1) refuse("not retried")

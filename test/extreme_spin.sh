@@ -1,33 +1,28 @@
 #!/bin/sh
 # A survey of 90,000 rays around an extreme hole, which spans many batches and blocks of rows.
 set -e
+. "$(dirname "$0")/check_rows.inc"
 
 "$PROGRAM" --spin 1 --resolution 300 --out lanes > /dev/null
 "$PROGRAM" --spin 1 --resolution 300 --out plain --integrator plain > /dev/null
 diff -rq lanes plain
 
 # Checks the rules on every row, and prints the rows that belong in the error report.
-awk -F, '
-  function refuse(why) { print why ": " $0 > "/dev/stderr"; exit 1 }
-  function cell(name) { return $(column[name]) }
-  NR == 1 { for (at = 1; at <= NF; at++) column[$at] = at; print; next }
+head -n 1 lanes/paths.csv > doubtful.csv
+check_rows '
   { outcome = cell("outcome"); seen[outcome]++; seen[cell("stage")]++ }
   cell("path") != NR - 2 { refuse("out of order") }
   (outcome == "captured") != (cell("last_radius") <= 1) && outcome != "unreliable" {
     refuse("capture and the horizon disagree")
   }
   outcome == "unfinished" && cell("steps") != 10000 { refuse("stopped early") }
-  {
-    drifted = cell("energy_drift") > 1e-8 || cell("angular_momentum_drift") > 1e-8 ||
-      cell("carter_drift") > 1e-8
-    if (drifted != (outcome == "unreliable")) refuse("drift and outcome disagree")
-  }
+  has_drifted() != (outcome == "unreliable") { refuse("drift and outcome disagree") }
   outcome == "unfinished" || outcome == "unreliable" || cell("retries") > 0 { print }
   END {
     if (seen["grid"] != 90000) refuse("paths are missing")
     if (!seen["unfinished"] || !seen["unreliable"]) refuse("an outcome was never tried")
   }
-' lanes/paths.csv > doubtful.csv
+' lanes/paths.csv >> doubtful.csv
 cmp doubtful.csv lanes/errors.csv
 
 # The reports don't depend on how many cores share the work.
@@ -35,10 +30,3 @@ for cores in 1 13; do
   STET_CORES=$cores "$PROGRAM" --spin 1 --resolution 300 --out lanes > /dev/null
   diff -rq lanes plain
 done
-
-# A survey that runs out of room partway stops, and leaves the earlier reports as they were.
-status=0
-(trap '' XFSZ; ulimit -f 4000; "$PROGRAM" --spin 0 --resolution 300 --out lanes) 2> complaint || status=$?
-test "$status" = 1
-grep -q paths.csv complaint
-diff -rq lanes plain

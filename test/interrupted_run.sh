@@ -1,7 +1,18 @@
 #!/bin/sh
-# bound.csv is only replaced or removed along with the other reports.
+# A run that fills the disk or is killed leaves the earlier reports as they were.
 set -e
 
+# This one runs out of room after it has written many batches.
+"$PROGRAM" --spin 1 --resolution 300 --out survey > /dev/null
+cp -r survey earlier
+status=0
+(trap '' XFSZ; ulimit -f 4000; "$PROGRAM" --spin 0 --resolution 300 --out survey) 2> complaint || status=$?
+test "$status" = 1
+grep -q paths.csv complaint
+diff -rq earlier survey
+rm -r earlier survey
+
+# bound.csv is only replaced or removed along with the other reports.
 orbiting="--spin 0.9 --radius 20 --speed 0.25"
 "$PROGRAM" $orbiting --resolution 5 --bound 1 --out survey > /dev/null
 cp -r survey earlier
