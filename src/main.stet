@@ -92,13 +92,13 @@ fn main() -> u8 {
     io.Folder.open_or_create,
     io.Folder.lock,
     io.Folder.remove,
-    io.Folder.save,
     io.Folder.save_with,
     io.Folder.sync,
     file_changes.with_uncommitted_file_in,
     file_changes.PendingFile.commit,
     file_changes.write_from,
     file_changes.Writer.add,
+    file_changes.Writer.flush,
     file_changes.remove_temps,
   ]
 
