@@ -9,12 +9,13 @@ part bank_spec, bank_lemmas
 
 import math { tau }
 import vectors { Vec3 }
-import ./fate { ending }
+import ./fate { ending, escape_radius_u, greatest_far_u, is_leaving_beyond }
 import ./flight { Course, Flight, Limits, Progress, horizon_margin }
 import ./kerr { Constants, Drift, Hole, Radial, State }
 import ./launch { Aim, Launch, Source }
 import ./row { Lane, LaneSet, Row, lane_count, only, sum_of_squares }
 import ./stages { Change, Motion, Stage, Stages, slope_error_of, slope_of, stage_count, value_at }
+import ./stall { stalling_u }
 
 // The terms of the radial equation, at one radius.
 data Terms { drive: Row = Row {}, inertia: Row = Row {}, delta: Row = Row {} }
@@ -27,8 +28,11 @@ fn least_bound_sweep(limits: Limits) -> F64 {
   if limits.bound is some(orbits) { F64(orbits) * nearly_a_turn } else { F64.infinity() }
 }
 
-// The escape radius, as a value of u.
-fn cutoff_u(hole: Hole, limits: Limits) -> F64? { hole.mass / try limits.escape_radius }
+// A lane is judged whenever its u is this or less. Only a path that can get away may have escaped
+// there, and only one that can't is left to stall, so one comparison serves for both.
+inline fn outer_alarm_u(course: Course) -> F64 {
+  if course.constants.can_get_away() { greatest_far_u(course) } else { stalling_u }
+}
 
 pub type Bank {
   // Each flight's course.
@@ -36,7 +40,7 @@ pub type Bank {
   energy: Row = Row {},
   angular_momentum: Row = Row {},
   carter: Row = Row {},
-  escape_u: Row = Row {},
+  start_u: Row = Row {},
   momentum: Row = Row {},
   per_momentum: Row = Row {},
   per_allowed_error: Row = Row {},
@@ -52,7 +56,7 @@ pub type Bank {
   total_momentum_squared: Row = Row {},
   per_momentum_squared: Row = Row {},
   per_allowed_error_squared: Row = Row {},
-  farthest_u: Row = Row {},
+  outer_alarm_u: Row = Row {},
 
   // Each flight's progress. x, y and z are its bearing.
   u: Motion = Motion {},
@@ -79,7 +83,7 @@ pub type Bank {
   deepest_u: Row,
   tolerance: Row,
   least_bound_sweep: Row,
-  cutoff_u: F64?,
+  escape_radius_u: F64?,
   max_steps: Int,
   clock: Int = 0,  // The steps that the bank has settled.
 
@@ -87,7 +91,7 @@ pub type Bank {
   pub readonly limits: ProofOnly<Limits>,
 }
   claim @max_steps == @limits.max_steps
-  claim identical(@cutoff_u, cutoff_u(@hole, @limits))
+  claim identical(@escape_radius_u, escape_radius_u(@hole, @limits))
   claim every lane in 0..lane_count {
     identical(@spin.at[lane], @hole.spin)
       and identical(@spin_squared.at[lane], @hole.spin * @hole.spin)
@@ -107,7 +111,7 @@ pub fn Bank.new(hole: Hole, limits: Limits) -> Bank {
     deepest_u: Row.all(hole.horizon_u + 2.0 * horizon_margin),
     tolerance: Row.all(limits.tolerance),
     least_bound_sweep: Row.all(least_bound_sweep(limits)),
-    cutoff_u: cutoff_u(hole, limits),
+    escape_radius_u: escape_radius_u(hole, limits),
     max_steps: limits.max_steps,
     hole: proof_only(hole),
     limits: proof_only(limits),
@@ -125,7 +129,7 @@ pub inline fn Bank.flight(self, hole: Hole, lane: Lane) -> Flight {
       angular_momentum: @angular_momentum.at[lane],
       carter: @carter.at[lane],
     },
-    escape_u: @escape_u.at[lane],
+    start_u: @start_u.at[lane],
     momentum: @momentum.at[lane],
     per_momentum: @per_momentum.at[lane],
     per_allowed_error: @per_allowed_error.at[lane],
@@ -171,7 +175,7 @@ inline fn Bank.store(edit self, lane: Lane, flight: Flight) {
   @energy.at[lane] = energy
   @angular_momentum.at[lane] = angular_momentum
   @carter.at[lane] = carter
-  @escape_u.at[lane] = course.escape_u
+  @start_u.at[lane] = course.start_u
   @momentum.at[lane] = course.momentum
   @per_momentum.at[lane] = course.per_momentum
   @per_allowed_error.at[lane] = course.per_allowed_error
@@ -188,7 +192,7 @@ inline fn Bank.store(edit self, lane: Lane, flight: Flight) {
   @total_momentum_squared.at[lane] = carter + angular_momentum * angular_momentum
   @per_momentum_squared.at[lane] = course.per_momentum * course.per_momentum
   @per_allowed_error_squared.at[lane] = course.per_allowed_error * course.per_allowed_error
-  @farthest_u.at[lane] = course.farthest_u()
+  @outer_alarm_u.at[lane] = outer_alarm_u(course)
 
   State { u, u_rate, bearing, bearing_rate, swept } = progress.state
   @u.set(lane, u, u_rate)
@@ -327,7 +331,7 @@ inline fn Bank.sweep(self, fraction: Row, x: Motion, y: Motion, z_rate: Row) -> 
 }
 
 // Tries a step in each of this bank's lanes, and settles the one that `partner` has tried. Returns
-// the partner's lanes whose flights may have ended.
+// the partner's lanes that are due to be judged.
 //
 // The order is chosen for speed. u and z depend on nothing else, so they go first, which leaves
 // fewer rows to hold in registers. Each root and division comes well before its first use.
@@ -417,7 +421,7 @@ pub simd fn Bank.step(edit self, edit partner: Bank) -> LaneSet {
     }
   }
 
-  ended = partner.settle_with(root)
+  due = partner.settle_with(root)
 
   (next_u, scaled) = (@u.value + du.amount, total * @per_allowed_error_squared)
   error = Row.of(lane => {
@@ -449,7 +453,7 @@ pub simd fn Bank.step(edit self, edit partner: Bank) -> LaneSet {
     unfold step_of((old self).flight_in(lane))
   }
 
-  ended
+  due
 }
 
 inline fn accept(edit row: Row, change: Change, squared_error: Row) {
@@ -496,9 +500,9 @@ inline fn Bank.settle_with(edit self, root: Row) -> LaneSet {
     }
   }
 
-  ended = @ended()
-  proof settling_is_plain(old self, self, ended)
-  ended
+  due = @due_lanes()
+  proof settling_is_plain(old self, self, due)
+  due
 }
 
 // A flight ends as soon as a drift isn't a number, so only the new drift can be one that isn't.
@@ -522,32 +526,30 @@ inline fn Bank.measure_drift(edit self) {
   @energy_drift = @energy_drift.larger(energy_drift)
 }
 
-// This only picks out the lanes for `fate.judge` to look at, and has to include all that it would
-// end. It also picks a path that's stalling.
-inline fn Bank.ended(self) -> LaneSet {
-  claim every lane in 0..lane_count {
-    has_bit(result, lane) == @slot(lane).may_have_ended(@hole, @limits)
-  }
+// The lanes that are due to be judged. This ends no path, but has to include every one that
+// `fate.judge` would end, and should include those that are stalling. It may have others too.
+inline fn Bank.due_lanes(self) -> LaneSet {
+  claim every lane in 0..lane_count { has_bit(result, lane) == @slot(lane).is_due(@hole, @limits) }
 
   too_early = @clock - @max_steps
-  var going: LaneSet = 0
+  var clear: LaneSet = 0
   for lane in 0..lane_count {
     invariant every other in 0..lane_count {
-      has_bit(going, other) == (other < lane and @slot(other).goes_on(@hole, @limits))
+      has_bit(clear, other) == (other < lane and @slot(other).is_clear(@hole, @limits))
     }
 
-    goes_on = (@energy_drift.at[lane] <= @tolerance.at[lane])
+    is_clear = (@energy_drift.at[lane] <= @tolerance.at[lane])
       & (@angular_momentum_drift.at[lane] <= @tolerance.at[lane])
       & (@carter_drift.at[lane] <= @tolerance.at[lane])
       & (@u.value.at[lane] < @horizon_u.at[lane])
-      & (@u.value.at[lane] > @farthest_u.at[lane])
+      & (@u.value.at[lane] > @outer_alarm_u.at[lane])
       & ((@swept.at[lane] < @least_bound_sweep.at[lane]) | (@can_be_bound.at[lane] == 0.0))
       & (@started[lane] > too_early)
-    going |= if goes_on { only(lane) } else { 0 }
+    clear |= if is_clear { only(lane) } else { 0 }
   }
 
   // In the loop above, this would slow a survey that has no escape radius by 2%.
-  if @cutoff_u is some(cutoff) { ~going | @leaving_beyond(cutoff) } else { ~going }
+  if @escape_radius_u is some(u) { ~clear | @leaving_beyond(u) } else { ~clear }
 }
 
 inline fn Bank.leaving_beyond(self, u: F64) -> LaneSet {

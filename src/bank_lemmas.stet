@@ -209,18 +209,19 @@ spec fn Slot.measured_drift(self) -> Drift {
   }
 }
 
-spec fn Slot.goes_on(self, hole: Hole, limits: Limits) -> Bool {
+spec fn Slot.is_clear(self, hole: Hole, limits: Limits) -> Bool {
   @drift.is_within(limits.tolerance)
-    and @derived.farthest_u < @state.u < hole.horizon_u
+    and @derived.outer_alarm_u < @state.u < hole.horizon_u
     and (@state.swept < least_bound_sweep(limits) or not @course.can_be_bound)
     and @steps < limits.max_steps
 }
 
-spec fn Slot.may_have_ended(self, hole: Hole, limits: Limits) -> Bool {
-  not @goes_on(hole, limits) or (cutoff_u(hole, limits) is some(u) and @is_leaving_beyond(u))
+spec fn Slot.is_due(self, hole: Hole, limits: Limits) -> Bool {
+  not @is_clear(hole, limits)
+    or (escape_radius_u(hole, limits) is some(u) and @is_leaving_beyond(u))
 }
 
-spec fn Slot.is_leaving_beyond(self, u: F64) -> Bool { @course.is_leaving_beyond(u, @state) }
+spec fn Slot.is_leaving_beyond(self, u: F64) -> Bool { is_leaving_beyond(@course, @state, u) }
 
 spec fn smaller(a: F64, b: F64) -> F64 {
   if a < b { a } else { b }
@@ -291,7 +292,7 @@ proof fn short_sweep_makes_too_few_orbits(limits: Limits, swept: F64) {
   }
 }
 
-proof fn settling_is_plain(before: Bank, bank: Bank, ended: LaneSet) {
+proof fn settling_is_plain(before: Bank, bank: Bank, due: LaneSet) {
   require identical(bank.hole, before.hole)
   require every lane in 0..lane_count {
     slot = before.slot(lane)
@@ -301,10 +302,10 @@ proof fn settling_is_plain(before: Bank, bank: Bank, ended: LaneSet) {
   }
 
   require every lane in 0..lane_count {
-    has_bit(ended, lane) == bank.slot(lane).may_have_ended(bank.hole, bank.limits)
+    has_bit(due, lane) == bank.slot(lane).is_due(bank.hole, bank.limits)
   }
 
-  claim bank.has_settled(before, ended)
+  claim bank.has_settled(before, due)
 
   prove every lane in 0..lane_count {
     swept = bank.slot(lane).state.swept

@@ -27,7 +27,7 @@ pub spec data Derived {
   total_momentum_squared: F64,
   per_momentum_squared: F64,
   per_allowed_error_squared: F64,
-  farthest_u: F64,
+  outer_alarm_u: F64,
 }
 
 pub spec fn Bank.slot(self, lane: Lane) -> Slot {
@@ -39,7 +39,7 @@ pub spec fn Bank.slot(self, lane: Lane) -> Slot {
         angular_momentum: @angular_momentum.at[lane],
         carter: @carter.at[lane],
       },
-      escape_u: @escape_u.at[lane],
+      start_u: @start_u.at[lane],
       momentum: @momentum.at[lane],
       per_momentum: @per_momentum.at[lane],
       per_allowed_error: @per_allowed_error.at[lane],
@@ -55,7 +55,7 @@ pub spec fn Bank.slot(self, lane: Lane) -> Slot {
       total_momentum_squared: @total_momentum_squared.at[lane],
       per_momentum_squared: @per_momentum_squared.at[lane],
       per_allowed_error_squared: @per_allowed_error_squared.at[lane],
-      farthest_u: @farthest_u.at[lane],
+      outer_alarm_u: @outer_alarm_u.at[lane],
     },
     state: State {
       u: @u.value.at[lane],
@@ -96,7 +96,7 @@ spec fn derived_from(hole: Hole, course: Course) -> Derived {
     total_momentum_squared: carter + angular_momentum * angular_momentum,
     per_momentum_squared: course.per_momentum * course.per_momentum,
     per_allowed_error_squared: course.per_allowed_error * course.per_allowed_error,
-    farthest_u: course.farthest_u(),
+    outer_alarm_u: outer_alarm_u(course),
   }
 }
 
@@ -151,13 +151,13 @@ pub spec fn Slot.flight(self, hole: Hole) -> Flight {
 pub spec fn Bank.is_settled(self, lane: Lane) -> Bool { @slot(lane).holds(@flight_in(lane)) }
 
 // Each lane that was halfway through a flight's step in `before` now holds what the plain step
-// makes of that flight. If the flight has ended, its lane is in `ended`.
-pub spec fn Bank.has_settled(self, before: Bank, ended: LaneSet) -> Bool {
+// makes of that flight. If the flight has ended, its lane is in `due`.
+pub spec fn Bank.has_settled(self, before: Bank, due: LaneSet) -> Bool {
   every lane in 0..lane_count {
     every flight: Flight {
       if before.slot(lane).has_tried(flight) and is_under_way(flight, @hole, @limits) {
         next = Flight { ..flight, progress: flight.advance() }
-        @slot(lane).holds(next) and (has_bit(ended, lane) or ending(next, @limits) is none)
+        @slot(lane).holds(next) and (has_bit(due, lane) or ending(next, @limits) is none)
       }
     }
   }

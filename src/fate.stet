@@ -1,7 +1,8 @@
-// When a path ends, and what may be said about it. Only this module can make a Fate.
+// Every reason why a path stops, and what may then be said about it. Both integrators ask `judge`,
+// and only this module can make a Fate.
 import math { tau }
-import ./flight { Flight, Limits }
-import ./kerr { Constants, Drift, Hole }
+import ./flight { Course, Flight, Limits }
+import ./kerr { Constants, Drift, Hole, State }
 
 pub type Outcome =
   | captured
@@ -25,10 +26,10 @@ pub inline fn ending(flight: Flight, limits: Limits) -> Outcome? {
     :unreliable
   } else if progress.state.u >= hole.horizon_u {
     :captured
-  } else if course.has_escaped(progress.state) {
+  } else if has_gone_far(course, progress.state) {
     :escaped
-  } else if limits.escape_radius is some(radius)
-      and course.is_leaving_beyond(hole.mass / radius, progress.state) {
+  } else if escape_radius_u(hole, limits) is some(u)
+      and is_leaving_beyond(course, progress.state, u) {
     :escaped
   } else if course.can_be_bound
       and limits.bound is some(orbits)
@@ -39,6 +40,45 @@ pub inline fn ending(flight: Flight, limits: Limits) -> Outcome? {
   } else {
     none
   }
+}
+
+// A path that can get away has escaped once it's this many times as far out as it started.
+const escape_factor = 1e6
+
+// Rounding near the hole leaves an error of about 1e-15 / momentum² in a path's energy. A particle
+// needs far more than that to spare, or the error could turn it back before it's that far away.
+const scant_energy = 1e-10
+
+inline fn far_u(course: Course) -> F64 { course.start_u / escape_factor }
+
+inline fn has_scant_energy(course: Course) -> Bool {
+  course.constants.energy - course.constants.rest_mass <= scant_energy
+}
+
+// A particle with scant energy to spare is only followed out to here. Nothing can really turn it
+// back from there, and it has about 2e-6 of a turn left to make.
+inline fn early_u(course: Course) -> F64 {
+  scant_energy * (course.per_momentum * course.per_momentum)
+}
+
+// Whether it has escaped, with or without an escape radius.
+inline fn has_gone_far(course: Course, state: State) -> Bool {
+  is_early = has_scant_energy(course) and state.u_rate < 0.0 and state.u <= early_u(course)
+  course.constants.can_get_away() and (state.u <= far_u(course) or is_early)
+}
+
+// `has_gone_far` is false while a path's u is above this.
+pub inline fn greatest_far_u(course: Course) -> F64 {
+  if has_scant_energy(course) { max(far_u(course), early_u(course)) } else { far_u(course) }
+}
+
+pub inline fn escape_radius_u(hole: Hole, limits: Limits) -> F64? {
+  hole.mass / try limits.escape_radius
+}
+
+// A particle without the energy to get away isn't leaving, since it will turn back.
+pub inline fn is_leaving_beyond(course: Course, state: State, u: F64) -> Bool {
+  course.constants.can_get_away() and state.u_rate < 0.0 and state.u <= u
 }
 
 // What became of a path, in its last attempt.
@@ -63,9 +103,7 @@ pub inline fn Fate.last_radius(self, hole: Hole) -> F64 { hole.mass / @last_u }
 
 // It can't get away, but the error in its energy has taken it to infinity.
 pub fn Fate.has_drifted_loose(self, hole: Hole) -> Bool {
-  @outcome is :unfinished
-    and @constants.energy < @constants.rest_mass
-    and @last_radius(hole) == F64.infinity()
+  @outcome is :unfinished and @constants.must_turn_back() and @last_radius(hole) == F64.infinity()
 }
 
 pub type Verdict = go_on | retry | done(Fate)
@@ -83,21 +121,21 @@ pub fn judge(flight: Flight, limits: Limits, retries: u8) -> Verdict {
   claim ends_as(result, :captured)
     == (not has_drifted and flight.progress.state.u >= flight.hole.horizon_u)
 
-  // An unbound path escapes as soon as it's beyond `escape_u`, even on its last step. One that's
-  // barely unbound, or is at or beyond the user's escape radius, may do so sooner, but only on its
-  // way out. No other path does.
+  // A path that can get away escapes as soon as it's a million times as far out as it started, even
+  // on its last step. One that has scant energy to spare, or is at or beyond the user's escape
+  // radius, may do so sooner, but only on its way out. No other path does.
   spec u = flight.progress.state.u
   spec course = flight.course
   spec is_early = course.constants.energy - course.constants.rest_mass <= 1e-10
     and flight.progress.state.u_rate < 0.0
     and u <= 1e-10 * (course.per_momentum * course.per_momentum)
-  spec is_cut_short = limits.escape_radius is some(radius)
+  spec is_beyond_escape_radius = limits.escape_radius is some(radius)
     and flight.progress.state.u_rate < 0.0
     and u <= flight.hole.mass / radius
   claim ends_as(result, :escaped)
     == (not has_drifted
       and course.constants.energy >= course.constants.rest_mass
-      and (u <= course.escape_u or is_early or is_cut_short)
+      and (u <= course.start_u / 1e6 or is_early or is_beyond_escape_radius)
       and not u >= flight.hole.horizon_u)
 
   // A trapped path is bound as soon as it has made its orbits, even on its last step.

@@ -28,53 +28,17 @@ const step_share = 0.01
 // A step's error goes as the fifth power of its size, so this halves the steps of each retry.
 const retry_tightening = 32.0
 
-// An unbound path has escaped once it's this many times as far away as it started.
-const escape_factor = 1e6
-
-// Rounding near the hole leaves an error of about 1e-15 / momentum² in a path's energy. A particle
-// needs far more than that to spare, or the error could turn it back before it's that far away.
-const scant_energy = 1e-10
-
 // How far past the horizon a path's last step aims, in u.
 pub const horizon_margin = 1e-9
-
-// A path that's this far out is within a step or two of the least u that a float can hold.
-const stalling_u = 1e-321
 
 // What stays the same for a whole attempt.
 pub data Course {
   constants: Constants,
-  escape_u: F64,
+  start_u: F64,
   momentum: F64,  // The scale of this path's angular momentum.
   per_momentum: F64,
   per_allowed_error: F64,
   can_be_bound: Bool,
-}
-
-inline fn Course.is_unbound(self) -> Bool { @constants.energy >= @constants.rest_mass }
-
-inline fn Course.has_scant_energy(self) -> Bool {
-  @constants.energy - @constants.rest_mass <= scant_energy
-}
-
-// A particle with scant energy to spare is only followed out to here. Nothing can really turn it
-// back from there, and it has about 2e-6 of a turn left to make.
-inline fn Course.early_escape_u(self) -> F64 { scant_energy * (@per_momentum * @per_momentum) }
-
-pub inline fn Course.has_escaped(self, state: State) -> Bool {
-  is_early = @has_scant_energy() and state.u_rate < 0.0 and state.u <= @early_escape_u()
-  @is_unbound() and (state.u <= @escape_u or is_early)
-}
-
-// A particle without the energy to get away isn't leaving, since it will turn back.
-pub inline fn Course.is_leaving_beyond(self, u: F64, state: State) -> Bool {
-  @is_unbound() and state.u_rate < 0.0 and state.u <= u
-}
-
-// Without an escape radius, no path escapes or stalls while its u is above this.
-pub inline fn Course.farthest_u(self) -> F64 {
-  if not @is_unbound() { return stalling_u }
-  if @has_scant_energy() { max(@escape_u, @early_escape_u()) } else { @escape_u }
 }
 
 // The scale has no minus sign, even if it has overflowed. So neither has a drift.
@@ -127,7 +91,7 @@ pub inline fn Flight.start(
   proof scale_has_no_sign(state)
   course = Course {
     constants,
-    escape_u: state.u / escape_factor,
+    start_u: state.u,
     momentum,
     per_momentum: 1.0 / momentum,
     per_allowed_error: retry_tightening.powi(retries) / (tolerance * step_share),
@@ -138,8 +102,6 @@ pub inline fn Flight.start(
   step_size = 0.02 * course.per_momentum * 0.5.powi(retries)
   Flight { hole, course, progress: Progress { state, step_size, steps: 0, drift } }
 }
-
-pub inline fn Flight.is_stalling(self) -> Bool { @progress.state.u <= stalling_u }
 
 pub fn Flight.with_steps(self, steps: Int) -> Flight {
   Flight { ..self, progress: Progress { ..@progress, steps } }

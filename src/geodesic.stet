@@ -73,28 +73,28 @@ pub proof fn fate_keeps_the_rules(path: Geodesic, fate: Fate) {
   claim if fate.outcome is :escaped { constants.energy >= constants.rest_mass }
 
   // A reliable path that has that energy, and ends outside the horizon, is escaped in just three
-  // cases. It's a million times as far out as it began, or it's barely unbound and is heading out
-  // beyond 1e10 masses times the square of its angular momentum's scale, or it's heading out at or
-  // beyond the user's escape radius.
+  // cases. It's a million times as far out as it began, or it has scant energy to spare and is
+  // heading out beyond 1e10 masses times the square of its angular momentum's scale, or it's
+  // heading out at or beyond the user's escape radius.
   spec is_far = fate.last_u <= path.hole.mass / path.launch.source.radius / 1e6
   spec per_momentum =
     1.0 / (1.0 + path.launch.start(path.hole).1.bearing_rate.length_squared()).sqrt()
   spec is_early = constants.energy - constants.rest_mass <= 1e-10
     and fate.is_heading_out
     and fate.last_u <= 1e-10 * (per_momentum * per_momentum)
-  spec is_cut_short = path.limits.escape_radius is some(radius)
+  spec is_beyond_escape_radius = path.limits.escape_radius is some(radius)
     and fate.is_heading_out
     and fate.last_u <= path.hole.mass / radius
   claim (fate.outcome is :escaped)
     == (fate.outcome is not :unreliable
       and not fate.last_u >= path.hole.horizon_u
       and constants.energy >= constants.rest_mass
-      and (is_far or is_early or is_cut_short))
+      and (is_far or is_early or is_beyond_escape_radius))
 
   // So nothing escapes early while it's falling in, or within both 1e10 masses and that radius.
   claim if fate.outcome is :escaped {
     is_far
-      or is_cut_short
+      or is_beyond_escape_radius
       or (constants.energy - constants.rest_mass <= 1e-10
         and fate.is_heading_out
         and fate.last_u <= 1e-10)

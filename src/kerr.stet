@@ -29,6 +29,10 @@ pub inline fn Hole.delta(self, u: F64) -> F64 {
 // What a free path conserves.
 pub data Constants { rest_mass: F64, energy: F64, angular_momentum: F64, carter: F64 }
 
+// Whether it has the energy to get away. If that energy isn't a number, both of these are false.
+pub inline fn Constants.can_get_away(self) -> Bool { @energy >= @rest_mass }
+pub inline fn Constants.must_turn_back(self) -> Bool { @energy < @rest_mass }
+
 // Where a path is, and how fast that changes with Mino time.
 pub data State {
   u: F64,

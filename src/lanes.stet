@@ -11,7 +11,7 @@ import ./kerr { Hole }
 import ./launch { Batch, Launch }
 import ./plain
 import ./row { Lane, LaneSet, all_lanes, lane_count, only }
-import ./stall { Watch }
+import ./stall { Watch, is_stalling }
 
 // How many steps each lane may take before the caller gets to collect fates and look for more work.
 const steps_per_call = 512
@@ -128,7 +128,7 @@ inline fn Lanes.take_turn(edit self, edit trying: Team, edit settling: Team) {
   proved require @work().is_settled(trying) and @work().is_unsettled(settling)
   claim @work().is_unsettled(trying) and @work().is_settled(settling)
 
-  ended = if trying.busy == 0 {
+  picked = if trying.busy == 0 {
     settling.bank.settle()
   } else {
     trying.bank.step(edit settling.bank)
@@ -136,10 +136,10 @@ inline fn Lanes.take_turn(edit self, edit trying: Team, edit settling: Team) {
 
   proof {
     trying_unsettles(@work(), old trying, trying)
-    settling_moves_on(@work(), old settling, settling, ended)
+    settling_moves_on(@work(), old settling, settling, picked)
   }
 
-  var due = (ended & settling.busy) | if @has_waiting() { all_lanes & ~settling.busy } else { 0 }
+  var due = (picked & settling.busy) | if @has_waiting() { all_lanes & ~settling.busy } else { 0 }
   while due != 0 {
     invariant @work().is_settled_but_for(settling, due)
 
@@ -167,7 +167,7 @@ fn Lanes.serve(edit self, edit team: Team, lane: Lane) {
     proof seat_moves(@work(), team.seat(lane), flight)
     match judge(flight, @limits, job.retries) {
       :go_on => {
-        if not flight.is_stalling() { return }
+        if not is_stalling(flight) { return }
         later = @skip_cycles(job, flight) else return
         team.bank.load(lane, later)
       }

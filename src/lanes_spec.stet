@@ -128,13 +128,13 @@ proof fn trying_unsettles(work: Work, before: Team, team: Team) {
   claim work.is_unsettled(team)
 }
 
-proof fn settling_moves_on(work: Work, before: Team, team: Team, ended: LaneSet) {
+proof fn settling_moves_on(work: Work, before: Team, team: Team, due: LaneSet) {
   require work.is_unsettled(before),
     work.suits(team.bank),
     team.jobs == before.jobs,
     team.busy == before.busy
-  require team.bank.has_settled(before.bank, ended)
-  claim work.is_settled_but_for(team, ended & team.busy)
+  require team.bank.has_settled(before.bank, due)
+  claim work.is_settled_but_for(team, due & team.busy)
 
   prove every lane in 0..lane_count {
     every flight: Flight {
@@ -142,7 +142,7 @@ proof fn settling_moves_on(work: Work, before: Team, team: Team, ended: LaneSet)
           and work.reaches(team.jobs[lane], flight)
           and ending(flight, work.limits) is none {
         work.is_on_course(team.seat(lane))
-          and (has_bit(ended, lane) or work.is_ready(team.seat(lane)))
+          and (has_bit(due, lane) or work.is_ready(team.seat(lane)))
       }
     }
   } by {

@@ -4,21 +4,11 @@ import ./flight { Flight, Limits }
 import ./kerr { Hole }
 import ./launch { Launch }
 import ./geodesic { Geodesic, are_fates_of, has_one_fate, path_moves, path_starts }
-import ./stall { Watch }
+import ./stall { Watch, is_stalling }
 
 pub fn follow(hole: Hole, launch: Launch, limits: Limits) -> Fate {
+  // `geodesic.fate_keeps_the_rules` says what follows from this for each outcome.
   claim Geodesic { hole, launch, limits }.ends_in(result)
-
-  // Whatever is reported as captured has reached the horizon.
-  claim if result.outcome is :captured { result.last_u >= hole.horizon_u }
-  claim if result.outcome is :unfinished { result.steps == limits.max_steps }
-
-  // Any answer that isn't marked unreliable has its drift within the tolerance.
-  claim result.outcome is :unreliable
-    or (result.drift.energy <= limits.tolerance
-      and result.drift.angular_momentum <= limits.tolerance
-      and result.drift.carter <= limits.tolerance)
-  claim if result.outcome is :unreliable { result.retries == limits.retries }
 
   // `fate_is_plain` relies on these.
   claim terminates
@@ -33,20 +23,9 @@ pub fn follow(hole: Hole, launch: Launch, limits: Limits) -> Fate {
     invariant path.reaches(flight, retries)
     decreases (limits.retries - retries, limits.max_steps - flight.progress.steps)
 
-    spec first_step = flight.progress.steps
-
-    // Watching for a cycle in this loop would slow every path by 2%, so `run_out` has its own.
-    while not flight.is_stalling() and ending(flight, limits) is none {
-      invariant path.reaches(flight, retries) and flight.progress.steps >= first_step
-      decreases limits.max_steps - flight.progress.steps
-
-      proof path_moves(path, flight, retries)
-      flight.progress = flight.advance()
-    }
-
     proof path_moves(path, flight, retries)
     match judge(flight, limits, retries) {
-      :go_on => flight = run_out(flight, limits, proof_only(path), proof_only(retries))
+      :go_on => flight = finish_attempt(flight, limits, proof_only(path), proof_only(retries))
       :retry => {
         retries += 1
         flight = Flight(hole, launch, limits, retries)
@@ -56,8 +35,8 @@ pub fn follow(hole: Hole, launch: Launch, limits: Limits) -> Fate {
   }
 }
 
-// Takes a stalling flight to the end of its attempt.
-fn run_out(
+// Takes steps until the attempt has ended.
+fn finish_attempt(
   take flight: Flight,
   limits: Limits,
   path: ProofOnly<Geodesic>,
@@ -71,6 +50,15 @@ fn run_out(
 
   claim terminates
   claim never panics
+
+  // Watching for a cycle would slow every path by 2%, so that waits until the path is stalling.
+  while not is_stalling(flight) and ending(flight, limits) is none {
+    invariant path.reaches(flight, retries)
+    decreases limits.max_steps - flight.progress.steps
+
+    proof path_moves(path, flight, retries)
+    flight.progress = flight.advance()
+  }
 
   var watch = Watch()
   while ending(flight, limits) is none {

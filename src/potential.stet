@@ -107,12 +107,12 @@ fn Potential.barrier(self) -> F64? {
 }
 
 // A trapped particle lacks the energy to get away, and has a barrier between it and the horizon.
+// Only such a particle can have the outcome `bound`.
 pub fn is_trapped(hole: Hole, launch: Launch) -> Bool {
   claim if result { launch.start(hole).0.energy < launch.start(hole).0.rest_mass }
 
   departure = launch.departure(hole)
-  departure.constants.energy < departure.constants.rest_mass
-    and Potential(hole, departure).barrier() is not none
+  departure.constants.must_turn_back() and Potential(hole, departure).barrier() is not none
 }
 
 // The potential's first three roots in u. A trapped particle moves between the first two.

@@ -7,6 +7,12 @@ import vectors { Vec3 }
 import ./flight { Flight, Limits, Progress }
 import ./geodesic { Geodesic, cycles_repeat }
 
+// A path that's this far out is within a step or two of the least u that a float can hold.
+pub const stalling_u = 1e-321
+
+// This doesn't end a path. It only means that the path is worth watching for a cycle.
+pub inline fn is_stalling(flight: Flight) -> Bool { flight.progress.state.u <= stalling_u }
+
 // Brent's search for a cycle, in one attempt. Each mark is kept twice as long as the last.
 pub type Watch { mark: Flight? = none, last_kept: Int = 0 }
 
