@@ -103,12 +103,12 @@ R is `--escape-radius`, and a path is *reliable* if its drift is within the tole
    - It's heading out, at or beyond R.
    - It's barely unbound, and is heading out beyond a limit that's at least 1e10 masses. NOTES.md gives that limit.
 5. **The outline lies between a captured path and another.** Each of its points is halfway between the launches of a path that was captured and one that wasn't, to within rounding, for coordinates of up to 1e50. That those two are as close together as `gap` says is only tested. The two sides of any boundary point have different outcomes, and each has its own path's number, launch and outcome. (`outline.curves`, `Survey`, `Stretch.gaps`, `Launch.halfway_to`)
-6. **No path goes missing.** A survey that completes has started each path of the grid once, in order, and has a result for every path that it started. Each path gets a row that begins with its number, and each row is passed on for saving once, in order. Saving adds the rows to paths.csv, and adds just those that were retried, unfinished or unreliable to errors.csv. (`Survey`, `lanes.follow`, `tables.path_rows`, `Agenda`, `PathWriters.add`)
+6. **No path goes missing.** A survey that completes has started each path of the grid once, in order, and has a result for every path that it started. Each path gets a row that begins with its number, and each row is passed on for saving once, in order. Saving adds the rows to paths.csv, and adds just those that were retried, unfinished or unreliable to errors.csv. (`Survey`, `lanes.follow`, `PathRows.new`, `Agenda`, `PathWriters.add`)
 7. **Each path of the grid is counted once,** as a repeat if it is one, and otherwise under its outcome. (`Survey`, `Census`)
 8. **The outline has no repeats.** No point that's given to outline.csv or the picture is a repeat, and joining the points into curves loses no other. Gathering those points from the boundary is only tested. (`outline.curves`, `outline.join`)
 9. **Both edges are followed, or the pair is counted.** When refining meets a third outcome, it keeps the edges on both sides of that path, or else counts that pair of neighbors for the summary's warning. A pair is counted once, and only if one of its halves met an outcome that neither of the half's starting ends had. (`each_edge_is_followed_or_told`, `Stretch.gaps`, `Survey.neighbors_with_missed_edges`)
 10. **Only a trapped path is bound.** With `--bound N`, a path is bound exactly when it's found to be trapped, is reliable, and ends outside the horizon with at least N turns. It stops at the first such step, even its last. Its energy at launch is then below its rest mass. Without the option, no path is bound. (`fate_keeps_the_rules`, `judge`)
-11. **bound.csv has each bound path once.** The rows that are made for it are one for each bound path, in order, each beginning with that path's number. Saving adds just those to the file. (`tables.path_rows`, `tables.bound_paths`, `PathWriters.add`)
+11. **bound.csv has each bound path once.** The rows that are made for it are one for each bound path, in order, each beginning with that path's number. Saving adds just those to the file. (`PathRows.new`, `bound_paths`, `PathWriters.add`)
 12. **`--escape-radius` only cuts a path short.** Up to where a path stops, its steps and retries are those that it has without the option, to the last bit. It stops as soon as rule 4 calls it escaped, even at launch or on its last step. Unless it escapes at or beyond R, its whole result is the same as without the option. That a path which stops there would never have turned back is only tested. Without the option it might have been retried, unfinished or unreliable, so the counts, the refining paths and errors.csv can change too. (`escape_radius_keeps_the_steps`, `escape_radius_keeps_other_fates`, `judge`)
 
 **A run changes reports in only one folder.** It opens a folder at most once, and the compiler checks that it only saves and removes reports through an open folder. That a summary comes with one run's whole set, and that a run fails if its folder was replaced, are only tested. (`main`)
@@ -155,6 +155,6 @@ In src/:
 - stretch halves the boundary's brackets, and packs them with seams and outcomes.
 - crew runs the batches on all cores, and path_reports writes their rows as they come.
 - reports replaces the files in the folder, with the help of drafts and syncing.
-- outline, tables, summary and picture make the reports. sheet and decimals format the CSV.
+- outline, path_rows, tables, summary and picture make the reports. sheet and decimals format the CSV.
 - geodesic, ledger, bank_spec and lanes_spec define the words that the claims use, and bank_lemmas guides the prover. None of them is compiled.
 - reference/ is the plain version of the whole survey, for the tests.

@@ -9,10 +9,10 @@ import ./grid { Grid }
 import ./kerr { Hole }
 import ./lanes
 import ./launch { Batch }
+import ./path_rows { PathRows }
 import ./plain
 import ./row { lane_count }
 import ./survey { Method, Survey }
-import ./tables { PathRows }
 
 // How many paths may wait for the disk, for each core.
 const default_backlog_per_core = 2048
@@ -70,7 +70,7 @@ fn Agenda.next_batch(edit self) -> Batch? {
 fn Agenda.is_complete(self) -> Bool { @survey.is_complete() }
 
 fn Agenda.spare_buffer(edit self) -> List<u8> { @spare_buffers.pop() else [] }
-fn Agenda.recycle(edit self, take rows: PathRows) { @spare_buffers.push(take rows.bytes) }
+fn Agenda.recycle(edit self, take rows: PathRows) { @spare_buffers.push(take rows.paths.bytes) }
 
 // Returns true if it's now the caller's turn to save. Only one core saves at a time, and the others
 // leave their rows for it and carry on.
@@ -142,12 +142,12 @@ fn follow_batches<E>(hole: Hole, method: Method, finish: fn(Batch, take List<Fat
 fn work<E>(hole: Hole, method: Method, grid: Grid, save: fn(PathRows) fails E) {
   // With either integrator, each row is made from its own launch's fate, as `plain.follow` gives
   // it.
-  claim before tables.path_rows(_, _, batch, fates, _) {
+  claim before PathRows.new(_, _, batch, fates, _) {
     are_fates_of(fates, hole, batch.launches, method.limits)
   }
 
   follow_batches(hole, method, (batch, take fates) => {
-    rows = tables.path_rows(hole, grid, batch, fates, Board.spare_buffer())
+    rows = PathRows(hole, grid, batch, fates, Board.spare_buffer())
     if Board.hand_in(Finished { fates, rows }) {
       while Board.next_to_save() is some(next) {
         save(next)

@@ -4,7 +4,7 @@ import ./launch { Source }
 import ./reference/reports { plain_reports }
 import ./samples { one_view }
 
-type Tape { text: Text = tables.path_heading, room: Int = Int.max_value() }
+type Tape { text: Text = path_rows.path_heading, room: Int = Int.max_value() }
 type TapeFull {}
 
 locked port Saved = Tape { add, contents }
@@ -14,7 +14,7 @@ fn Tape.contents(self) -> Text { @text }
 fn Tape.add(edit self, rows: PathRows) fails TapeFull {
   if @room == 0 { fail TapeFull {} }
   @room -= 1
-  @text.add(rows.bytes.utf8_lossy())
+  @text.add(rows.paths.bytes.utf8_lossy())
 }
 
 // The grid and each round of refining take several batches.

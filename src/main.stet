@@ -6,9 +6,9 @@ import ./crew
 import ./flight { Limits, MaxSteps, Orbits, Tolerance }
 import ./grid { Count, Field, Grid, Plan, Span }
 import ./kerr { Hole, Mass, Spin }
+import ./path_rows { PathRows }
 import ./reports
 import ./survey { Integrator, Method, Survey }
-import ./tables
 
 // Follows light rays and particles around a spinning black hole, and maps which are captured.
 // A SPAN is one number, or FIRST:LAST:COUNT. Angles are in degrees, and G = c = 1.
@@ -82,7 +82,7 @@ fn Options.method(self) -> Method {
 
 fn main() -> u8 {
   // No row is made except where the crew's claims cover it.
-  claim never uses tables.path_rows except [crew.work]
+  claim never uses PathRows.new except [crew.work]
 
   // A name can come to mean another folder. So the folder is opened once, and every report is
   // changed through that handle. Only drafts that killed runs left are removed by its name.

@@ -5,13 +5,13 @@ import io
 import ./crew
 import ./drafts { Draft }
 import ./flight { Limits }
+import ./path_rows { PathRows }
 import ./survey { Survey }
-import ./tables { PathRows }
 
 pub table PathReport | file_name: Str | heading: Str {
-  paths              | "paths.csv"    | tables.path_heading
-  errors             | "errors.csv"   | tables.path_heading
-  bound              | "bound.csv"    | tables.bound_heading
+  paths              | "paths.csv"    | path_rows.path_heading
+  errors             | "errors.csv"   | path_rows.path_heading
+  bound              | "bound.csv"    | path_rows.bound_heading
 }
 
 // The ones that a survey makes.
@@ -42,13 +42,13 @@ fn PathWriters.add(edit self, rows: PathRows) fails io.Error {
 
   // Each report gets its part of the rows, and nothing else is written.
   claim if succeeds {
-    Writer.add.calls.size == 1 + rows.doubtful.size + Int(@reports.has(:bound))
+    Writer.add.calls.size == 1 + rows.errors.size + Int(@reports.has(:bound))
       and every index, report in @reports { has_part(@drafts[index].writer, report, rows) }
   }
 
   for done, report in @reports {
     invariant Writer.add.calls.size
-      == Int(done > 0) + (if done > 1 { rows.doubtful.size } else { 0 }) + Int(done > 2)
+      == Int(done > 0) + (if done > 1 { rows.errors.size } else { 0 }) + Int(done > 2)
     invariant every index in 0..done { has_part(@drafts[index].writer, @reports[index], rows) }
 
     add_part(edit @drafts[done].writer, report, rows)
@@ -60,12 +60,12 @@ fn PathWriters.add(edit self, rows: PathRows) fails io.Error {
 fn add_part(edit writer: Writer, report: PathReport, rows: PathRows) {
   claim if succeeds {
     has_part(writer, report, rows)
-      and Writer.add.calls.size == if report is :errors { rows.doubtful.size } else { 1 }
+      and Writer.add.calls.size == if report is :errors { rows.errors.size } else { 1 }
   }
 
   match report {
-    :paths => writer.add(rows.bytes)
-    :errors => for (start, end) in rows.doubtful { writer.add(rows.bytes[start..end]) }
+    :paths => writer.add(rows.paths.bytes)
+    :errors => for (start, end) in rows.errors { writer.add(rows.paths.bytes[start..end]) }
     :bound => writer.add(rows.bound.bytes)
   }
 }
@@ -78,9 +78,9 @@ fn PathWriters.release(edit self, path_count: Int) -> List<Draft> {
 
 spec fn has_part(writer: Writer, report: PathReport, rows: PathRows) -> Bool {
   match report {
-    :paths => was_added(writer, rows.bytes)
-    :errors => every (start, end) in rows.doubtful {
-      start <= end <= rows.bytes.size and was_added(writer, rows.bytes[start..end])
+    :paths => was_added(writer, rows.paths.bytes)
+    :errors => every (start, end) in rows.errors {
+      start <= end <= rows.paths.bytes.size and was_added(writer, rows.paths.bytes[start..end])
     }
     :bound => was_added(writer, rows.bound.bytes)
   }
