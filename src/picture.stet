@@ -101,6 +101,9 @@ fn Plot.draw_cells<E>(self, grid: Grid, view: Int, edit chart: Reader, add: fn([
       (look, count) = chart.next_alike(end - column)
       column += count
       width = @across.edge(column) - left
+
+      // These write out `hundredths`, since a call would allocate a Text for each box, and be
+      // slower.
       boxes.add("<rect x='{whole_pixels[left / 100]}{fractions[left % 100]}{after_x}")
       boxes.add("{whole_pixels[width / 100]}{fractions[width % 100]}{after_width}")
       boxes.add("{colors[Int(look.outcome)][look.shade]}'/>\n")
