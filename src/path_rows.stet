@@ -24,7 +24,7 @@ pub data PathRows {
   bound: Rows,
 }
 
-pub fn PathRows.new(
+pub simd fn PathRows.new(
   hole: Hole,
   grid: Grid,
   batch: Batch,
@@ -47,7 +47,8 @@ pub fn PathRows.new(
 
 const usual_row_bytes = 288
 
-simd fn format_paths(
+// This is only fast if the sheet is a variable of the `simd fn` that it ends up in.
+inline fn format_paths(
   hole: Hole,
   grid: Grid,
   batch: Batch,
@@ -102,26 +103,27 @@ inline fn add_path(edit sheet: Sheet, path: Int, stage: Stage, fate: Fate) {
 pub const launch_float_count = 5
 const fate_float_count = 8
 
-// A row's floats are spelled together, for speed, though other cells come between these two groups.
+pub fn launch_floats(launch: Launch) -> [F64; launch_float_count] {
+  [launch.source.radius, launch.source.inclination, launch.source.speed, launch.aim.x, launch.aim.y]
+}
+
+// A row's floats are spelled together, for speed: its launch's, and then its fate's. `add_path`
+// puts other cells between the two groups.
 fn path_floats(
   hole: Hole,
   launch: Launch,
   fate: Fate,
 ) -> [F64; launch_float_count + fate_float_count] {
-  var floats = [0.0; launch_float_count + fate_float_count]
-  for at, float in launch_floats(launch) { floats[at] = float }
-  for at, float in fate_floats(hole, fate) { floats[launch_float_count + at] = float }
-  floats
-}
+  [radius, inclination, speed, x, y] = launch_floats(launch)
 
-pub fn launch_floats(launch: Launch) -> [F64; launch_float_count] {
-  [launch.source.radius, launch.source.inclination, launch.source.speed, launch.aim.x, launch.aim.y]
-}
-
-fn fate_floats(hole: Hole, fate: Fate) -> [F64; fate_float_count] {
   // By convention, a particle's constants are given per unit of its rest mass.
   unit = if fate.constants.rest_mass > 0.0 { fate.constants.rest_mass } else { 1.0 }
   [
+    radius,
+    inclination,
+    speed,
+    x,
+    y,
     fate.turns,
     fate.last_radius(hole),
     fate.constants.energy / unit,
