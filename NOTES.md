@@ -27,8 +27,8 @@
 - An attempt stops as soon as it drifts. A retry starts again with steps about half as long, and with all of `--max-steps`, which counts rejected steps too.
 - An outcome that's new to a half goes on its outer side even if it's `captured`, so boundary.csv can have that as `outer`.
 - In boundary.csv, the half that keeps the inner neighbor comes first.
-- A feature that fits between two neighbors of the grid is missed with no warning, unless a refining path has a third outcome there, or it's the shadow in the middle of a fitted field.
-- With `--resolution 2`, the four middle directions are the field's corners, and a capture there counts even if it's a repeat.
+- A feature that fits between two neighbors of the grid is missed with no warning, unless a refining path has a third outcome there, or it's the shadow around the hole's direction in a fitted field.
+- With `--resolution 2`, the four directions around the hole are the field's corners, and a capture there counts even if it's a repeat.
 - Without `-x` or `-y`, each position and speed gets a field that takes in its shadow. That's the whole sky near the hole, or for a particle that may be bound.
 - A curve that's cut by the repeats is open, so the summary says that it runs off the side of the grid. Its runs take its place in the order of the curves.
 - Straight outward isn't a repeat, so a whole sky with an odd `--resolution` counts it four times, once at the middle of each side.

@@ -36,7 +36,7 @@ Speeds and directions are as measured by an observer who hovers at the start wit
 
 If both `-x` and `-y` are left out, the field may be the whole sky, from -180 to 180. Its corners then go past straight outward, and a direction that's more than 180 + 1e-9 degrees from the hole is a *repeat*. Repeats are followed and refined like any other path. They're left out of orbits.csv, the summary's `grid` column, the picture and the outline, which may cut a curve into open ones. The summary says how many of the grid's paths are repeats. If you give either option, nothing is a repeat.
 
-An even `--resolution` aims no path straight at the hole, so the shadow's main part can fall between the four middle directions. If neither `-x` nor `-y` is given, the summary then ends with the number of combinations of radius, inclination and speed for which none of those four was captured. An odd resolution, or a narrower `-x` and `-y`, can find it.
+An even `--resolution` aims no path straight at the hole, so the shadow's main part can fall between the four directions around it. If neither `-x` nor `-y` is given, the summary then ends with the number of combinations of radius, inclination and speed for which none of those four was captured. An odd resolution, or a narrower `-x` and `-y`, can find it.
 
 ## The reports
 A path is `captured`, `escaped`, `unfinished` (it ran out of steps) or `unreliable` (it drifted in every attempt). With `--bound`, it may also be `bound`.

@@ -96,24 +96,6 @@ pub fn Reader.next_alike(edit self, limit: Int) -> (Look, Int) {
   (look, count)
 }
 
-// How many views have no capture around the hole's direction, and so may have missed the shadow.
-pub fn Chart.missed_middles(self, grid: Grid) -> Int {
-  var reader = @reader(), passed = 0, missed = 0
-  for view in 0..grid.views.size {
-    paths = grid.around_hole(view) else return 0
-    var has_capture = false
-    for path in paths {
-      reader.skip(path - passed)
-      passed = path
-      if reader.runs[0].look.outcome is :captured { has_capture = true }
-    }
-
-    missed += Int(not has_capture)
-  }
-
-  missed
-}
-
 // Visits each pair of paths that are next to each other along any one axis, and differ in outcome.
 pub fn Chart.each_bracket(self, grid: Grid, visit: fn(Bracket)) {
   claim before pass_on(bracket, _) { bracket.agrees_with(@outcomes()) }

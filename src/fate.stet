@@ -102,7 +102,7 @@ pub fn Fate.whole_orbits(self) -> Int {
 pub inline fn Fate.last_radius(self, hole: Hole) -> F64 { hole.mass / @last_u }
 
 // It can't get away, but the error in its energy has taken it to infinity.
-pub fn Fate.has_drifted_loose(self, hole: Hole) -> Bool {
+pub inline fn Fate.has_drifted_loose(self, hole: Hole) -> Bool {
   @outcome is :unfinished and @constants.must_turn_back() and @last_radius(hole) == F64.infinity()
 }
 

@@ -21,7 +21,7 @@ pub fn describe(survey: Survey, curves: [Curve]) -> Text {
   "{heading}\n\n{outcomes(survey)}\n{conservation(survey)}{shadow(curves)}{repeats(survey)}"
     + missing_edges(survey)
     + loose_paths(survey)
-    + missed_middles(survey)
+    + views_missing_hole(survey)
 }
 
 fn rounded(value: F64, digits: Size) -> Text { printf.format_double(value, 'g', digits) }
@@ -88,14 +88,14 @@ fn missing_edges(survey: Survey) -> Text {
 }
 
 fn loose_paths(survey: Survey) -> Text {
-  count = survey.drifted_loose
+  count = survey.census.drifted_loose
   if count == 0 { return "" }
   "Unfinished paths that drifted loose: {count.with_commas()}. "
     + "More steps won't help, but a smaller --tolerance may.\n"
 }
 
-fn missed_middles(survey: Survey) -> Text {
-  count = survey.chart.missed_middles(survey.grid)
+fn views_missing_hole(survey: Survey) -> Text {
+  count = survey.census.views_missing_hole
   if count == 0 { return "" }
   "Positions and speeds with no capture next to the hole's direction: {count.with_commas()}. "
     + "Try an odd --resolution, or -x and -y.\n"

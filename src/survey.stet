@@ -1,6 +1,6 @@
 // Decides which paths to follow: those of the grid, and then more along the boundaries between
 // their outcomes. It hands them out in batches, and keeps what the reports need of their fates.
-import ./census { Census, Entry }
+import ./census { Census }
 import ./chart { Chart, Look }
 import ./fate { Fate }
 import ./flight { Limits }
@@ -34,9 +34,8 @@ pub type Survey {
   pub readonly stretches: List<Stretch> = [],  // There are none until the whole grid is recorded.
   pub readonly handed_out: Int = 0,            // In paths.
   pub readonly recorded: Int = 0,
-  pub readonly drifted_loose: Int = 0,  // In paths, of every stage.
-  turns: Int = 0,                       // The stretches take turns to be halved.
-  awaited: Deque<Awaited> = Deque(),    // Oldest first.
+  turns: Int = 0,                     // The stretches take turns to be halved.
+  awaited: Deque<Awaited> = Deque(),  // Oldest first.
   pub readonly ledger: ProofOnly<Ledger> = proof_only(Ledger {}),
 }
   claim @ledger.launches.size == @handed_out and @ledger.outcomes.size == @recorded
@@ -75,7 +74,7 @@ pub type Survey {
   }
 
   // Only recording a batch counts paths as loose.
-  claim every method except [record] { @drifted_loose == old @drifted_loose }
+  claim every method except [record] { @census.drifted_loose == old @census.drifted_loose }
 
   // Each side of each point of the boundary is a path that was followed, with its own launch and
   // outcome.
@@ -105,7 +104,7 @@ spec fn start_of(awaited: Deque<Awaited>, index: Int, handed_out: Int) -> Int {
 }
 
 pub fn Survey.new(hole: Hole, take grid: Grid, method: Method) -> Survey {
-  claim result.drifted_loose == 0
+  claim result.census.drifted_loose == 0
 
   Survey { hole, grid, method }
 }
@@ -190,8 +189,8 @@ pub fn Survey.record(edit self, fates: [Fate]) {
 
   // Whatever the batch's stage, each of its unfinished paths that lacks the energy to get away and
   // has an infinite last radius is counted once, and no other is.
-  claim @drifted_loose
-    == old @drifted_loose + fates.count(
+  claim @census.drifted_loose
+    == old @census.drifted_loose + fates.count(
       fate => fate.outcome is :unfinished
         and fate.constants.energy < fate.constants.rest_mass
         and @hole.mass / fate.last_u == F64.infinity()
@@ -202,7 +201,7 @@ pub fn Survey.record(edit self, fates: [Fate]) {
   prove every index in 0..@awaited.size { @awaited[index] == (old @awaited)[index + 1] }
 
   if batch.turn is some(turn) {
-    @census.add_refining(fates)
+    @census.add_refining(@hole, fates)
     proof {
       // No other batch that's out belongs to this stretch.
       prove every other in @awaited {
@@ -216,10 +215,9 @@ pub fn Survey.record(edit self, fates: [Fate]) {
     @stretches[turn % @stretches.size].halve(@recorded, fates)
   } else {
     add_to_chart(edit @chart, fates)
-    add_to_census(edit @census, @grid, @recorded, fates)
+    @census.add_grid(@hole, @grid, @recorded, fates)
   }
 
-  @drifted_loose += fates.count(fate => fate.has_drifted_loose(@hole))
   @recorded += fates.size
   @ledger = proof_only(Ledger { ..@ledger, outcomes: @ledger.outcomes + outcomes })
   if @recorded == @grid.size {
@@ -249,24 +247,6 @@ fn add_to_chart(edit chart: Chart, fates: [Fate]) {
   claim chart.outcomes() == (old chart).outcomes() + fates.map(fate => fate.outcome)
 
   for fate in fates { chart.push(Look.of(fate)) }
-}
-
-fn add_to_census(edit census: Census, grid: Grid, first_path: Int, fates: [Fate]) {
-  proved require first_path == census.entries.size
-  claim (old census.entries).is_prefix_of(census.entries)
-    and census.entries.size == first_path + fates.size
-  claim every path in first_path..census.entries.size {
-    census.entries[path]
-      == Entry { outcome: fates[path - first_path].outcome, is_repeat: grid.repeats_at(path) }
-  }
-
-  var start = 0
-  while start < fates.size {
-    view = grid.view_of(first_path + start)
-    end = min(fates.size, (view + 1) * grid.view_size() - first_path)
-    census.add_grid(grid, first_path + start, fates[start..end])
-    start = end
-  }
 }
 
 fn find_stretches(

@@ -80,7 +80,7 @@ test "from any distance, the grid counts each direction once and says how many i
   })
 }
 
-test "each position and speed with no capture in the middle is counted" {
+test "each position and speed with no capture around the hole is counted" {
   set_time_limit(120s)
   with_tool(() => {
     survey_as_recorded(
@@ -90,7 +90,7 @@ test "each position and speed with no capture in the middle is counted" {
   })
 }
 
-test "the summary gives the loose paths before the missed middles" {
+test "the summary gives the loose paths before the views that miss the hole" {
   set_time_limit(120s)
   with_tool(() => {
     survey_as_recorded(
@@ -101,7 +101,7 @@ test "the summary gives the loose paths before the missed middles" {
   })
 }
 
-test "the middle isn't checked if either direction is given" {
+test "the paths around the hole aren't checked if either direction is given" {
   with_tool(() => {
     survey_as_recorded("--spin 0.9 --radius 20000 --speed 0.009 --bound 1 --resolution 8 -y 0")
     expect not summary_says("next to the hole's direction")

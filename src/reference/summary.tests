@@ -26,7 +26,7 @@ pub fn describe(survey: Survey, curves: [Curve]) -> Text {
     + repeats(survey)
     + missing_edges(survey)
     + loose_paths(survey)
-    + missed_middles(survey)
+    + views_missing_hole(survey)
 }
 
 fn rounded(value: F64, digits: Size) -> Text { printf.format_double(value, 'g', digits) }
@@ -117,7 +117,7 @@ fn loose_paths(survey: Survey) -> Text {
     + "More steps won't help, but a smaller --tolerance may.\n"
 }
 
-fn missed_middles(survey: Survey) -> Text {
+fn views_missing_hole(survey: Survey) -> Text {
   if not survey.is_fitted_and_even() { return "" }
 
   var count = 0
