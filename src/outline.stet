@@ -1,9 +1,10 @@
 // Joins the brackets around each view's captured paths into curves, by marching squares.
 import ./fate { Outcome }
+import ./gap { Gap }
 import ./grid { Grid }
 import ./launch { Launch }
 import ./ledger { Ledger }
-import ./stretch { Gap, Stretch }
+import ./stretch { Stretch }
 import ./boundary { Bracket }
 
 // An edge of the grid, from a captured path to one that isn't.
@@ -68,7 +69,7 @@ fn is_on_outline(grid: Grid, bracket: Bracket) -> Bool {
 }
 
 fn Point.new(gap: Gap) -> Point {
-  Gap { bracket, inner, outer } = gap
+  (bracket, inner, outer) = (gap.bracket, gap.inner(), gap.outer())
   Point {
     crossing: bracket.grid_paths,
     middle: gap.middle(),

@@ -4,11 +4,12 @@ import ./census { Census }
 import ./chart { Chart, Look }
 import ./fate { Fate }
 import ./flight { Limits }
+import ./gap { Gap }
 import ./grid { Grid }
 import ./kerr { Hole }
 import ./launch { Batch, Launch }
 import ./ledger { Halving, Ledger, halving_keeps_to_the_ledger, middles_of }
-import ./stretch { Gap, Stretch }
+import ./stretch { Stretch }
 import ./boundary { Bracket }
 
 pub type Integrator = lanes | plain

@@ -68,15 +68,15 @@ test "each side of a bracket is a path that really has that outcome" (
   expect paths[..9].map(path => path.launch) == grid.launches(0, grid.size)
 
   // Every bracket has been halved three times, even if it split on the way.
-  for Gap { bracket, inner, outer } in survey.gaps() {
-    whole = distance(grid.launch(bracket.grid_paths.0), grid.launch(bracket.grid_paths.1))
-    expect distance(inner, outer).is_near(whole / 8.0, 1e-9)
+  for gap in survey.gaps() {
+    whole = distance(grid.launch(gap.bracket.grid_paths.0), grid.launch(gap.bracket.grid_paths.1))
+    expect distance(gap.inner(), gap.outer()).is_near(whole / 8.0, 1e-9)
   }
 
   expect paths.size
     == plain_survey.Survey.run(hole, plan, plain_survey.Method { limits, halvings: 3 }).paths.size
-  for Gap { bracket, inner, outer } in survey.gaps() {
-    for (end, launch) in [(bracket.inner, inner), (bracket.outer, outer)] {
+  for gap in survey.gaps() {
+    for (end, launch) in [(gap.bracket.inner, gap.inner()), (gap.bracket.outer, gap.outer())] {
       expect paths[end.path].launch == launch
       expect plain.follow(hole, paths[end.path].launch, limits).outcome == end.outcome
     }

@@ -1,10 +1,10 @@
 // The CSV files that are made once a survey is complete. README.md explains their columns.
 import io
+import ./gap { Gap }
 import ./launch { Source }
 import ./outline { Curve, edge_the_shadow, have_no_repeats }
 import ./path_rows { launch_float_count, launch_floats }
 import ./sheet { Sheet }
-import ./stretch { Gap }
 import ./survey { Survey }
 
 fn add_source(edit sheet: Sheet, source: Source) {
