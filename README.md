@@ -152,9 +152,9 @@ In src/:
 - potential tells whether a particle is trapped, and orbit works out its elements.
 - plain and lanes are the two integrators, and stall lets both skip the steps of a path that has stopped moving. The lanes' step is in bank, stages and row.
 - survey hands out batches of paths, first from the grid and then from each stretch of the boundary. It keeps only a chart, a census and four bits for each refining path.
-- stretch halves the boundary's brackets, and packs them with seams and outcomes.
+- gap and stretch halve the boundary's brackets, and pack them with seams and outcomes.
 - crew runs the batches on all cores, and path_reports writes their rows as they come.
 - reports replaces the files in the folder, with the help of drafts and syncing.
 - outline, path_rows, tables, summary and picture make the reports. sheet and decimals format the CSV.
-- geodesic, ledger, bank_spec and lanes_spec define the words that the claims use, and bank_lemmas guides the prover. None of them is compiled.
+- geodesic, ledger, bank_spec, lanes_spec and stretch_spec define the words that the claims use, and bank_lemmas guides the prover. None of them is compiled.
 - reference/ is the plain version of the whole survey, for the tests.

@@ -81,7 +81,7 @@ fn Point.new(gap: Gap) -> Point {
 // In order of their views.
 pub fn curves(grid: Grid, stretches: [Stretch], ledger: ProofOnly<Ledger>) -> List<Curve> {
   proved require every stretch in stretches {
-    stretch.starts_on(grid) and ledger.has_all(stretch.pairs)
+    stretch.starts_on(grid) and ledger.has_all(stretch.pairs())
   }
 
   claim edge_the_shadow(result, ledger) and have_no_repeats(result, grid)

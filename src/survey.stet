@@ -79,7 +79,9 @@ pub type Survey {
 
   // Each side of each point of the boundary is a path that was followed, with its own launch and
   // outcome.
-  claim every stretch in @stretches { stretch.starts_on(@grid) and @ledger.has_all(stretch.pairs) }
+  claim every stretch in @stretches {
+    stretch.starts_on(@grid) and @ledger.has_all(stretch.pairs())
+  }
 
   // A refining batch has one stretch's middles, and no stretch has two batches out.
   claim @turns >= 0
@@ -97,7 +99,7 @@ pub type Survey {
   }
 
 spec fn Awaited.halves(self, stretch: Stretch, ledger: Ledger) -> Bool {
-  @size == middles_of(stretch.pairs).size and ledger.has_middles(stretch.pairs, @first_path)
+  @size == middles_of(stretch.pairs()).size and ledger.has_middles(stretch.pairs(), @first_path)
 }
 
 spec fn start_of(awaited: Deque<Awaited>, index: Int, handed_out: Int) -> Int {
@@ -166,7 +168,7 @@ spec fn Survey.are_next(self, launches: [Launch], turn: Int?) -> Bool {
     some(next) => next == @turns
       and not @stretches.is_empty()
       and not @is_waiting()
-      and identical(launches, middles_of(@stretches[next % @stretches.size].pairs))
+      and identical(launches, middles_of(@stretches[next % @stretches.size].pairs()))
   }
 }
 
@@ -209,7 +211,7 @@ pub fn Survey.record(edit self, fates: [Fate]) {
         if other.turn is some(later) { later % @stretches.size != turn % @stretches.size }
       }
 
-      before = @stretches[turn % @stretches.size].pairs
+      before = @stretches[turn % @stretches.size].pairs()
       halving_keeps_to_the_ledger(@ledger, Halving { before, first_path: @recorded, outcomes })
     }
 
@@ -230,7 +232,7 @@ pub fn Survey.record(edit self, fates: [Fate]) {
 pub fn Survey.neighbors_with_missed_edges(self) -> Set<(Int, Int)> {
   claim every neighbors: (Int, Int) {
     result.has(neighbors) == any stretch in @stretches {
-      any pair in stretch.pairs { pair.neighbors == neighbors and pair.has_missed_edge() }
+      any pair in stretch.pairs() { pair.neighbors == neighbors and pair.has_missed_edge() }
     }
   }
 
@@ -260,7 +262,7 @@ fn find_stretches(
     and ledger.outcomes.size == grid.size
     and grid.size <= ledger.launches.size
   proved require every path in 0..grid.size { identical(ledger.launches[path], grid.launch(path)) }
-  claim every stretch in result { stretch.starts_on(grid) and ledger.has_all(stretch.pairs) }
+  claim every stretch in result { stretch.starts_on(grid) and ledger.has_all(stretch.pairs()) }
 
   var count = 0
   chart.each_bracket(grid, _ => { count += 1 })
@@ -271,7 +273,7 @@ fn find_stretches(
   chart.each_bracket(grid, bracket => {
     invariant every each in brackets { each.agrees_with(ledger.outcomes) }
     invariant every stretch in stretches {
-      stretch.starts_on(grid) and ledger.has_all(stretch.pairs)
+      stretch.starts_on(grid) and ledger.has_all(stretch.pairs())
     }
 
     brackets.push(bracket)
