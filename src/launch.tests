@@ -19,7 +19,7 @@ test "light that's sent against the spin has negative energy only inside the erg
   expect equatorial(2.01, 90.0).start(Hole(0.9)).0.energy > 0.0
 }
 
-test "at any distance, a particle is unbound just if it's above the escape speed" (seed: u64) {
+test "at any distance, a particle can get away just if it's above the escape speed" (seed: u64) {
   var rng = random.new(seed)
   hole = any_hole(edit rng)
   excess = each(-1.0, 1.0) * 0.1.powi(1 + rng.below(13))
@@ -27,7 +27,7 @@ test "at any distance, a particle is unbound just if it's above the escape speed
   expect (constants.energy >= constants.rest_mass) == (excess > 0.0)
 }
 
-test "at any distance, a particle at exactly the escape speed is unbound, with no impact parameter" {
+test "at any distance, a particle at just the escape speed can get away, with no impact parameter" {
   scale = each(1.0, 0.1, 1e-5, 1e-12)
   for divisor in 2..2000 {
     launch = equatorial(2.0 * (F64(divisor) / scale).powi(2), 30.0, speed: scale / F64(divisor))

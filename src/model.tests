@@ -105,11 +105,11 @@ pub fn follow(
 ) -> (Outcome, F64) {
   horizon = 1.0 + (1.0 - spin * spin).sqrt()
   var phase = first_phase(spin, launch), turns = 0.0
-  is_unbound = phase.momentum.energy >= (1.0 - launch.source.speed.powi(2)).sqrt()
+  can_get_away = phase.momentum.energy >= (1.0 - launch.source.speed.powi(2)).sqrt()
   loop {
     here = Metric(spin, phase.position)
     if here.radius < horizon + 1e-9 { return (:captured, turns) }
-    if is_unbound and here.radius > 1e6 * launch.source.radius { return (:escaped, turns) }
+    if can_get_away and here.radius > 1e6 * launch.source.radius { return (:escaped, turns) }
     if not turns <= max_turns { return (:unfinished, turns) }
 
     k1 = flow(spin, phase)
@@ -117,7 +117,7 @@ pub fn follow(
     speed = k1.position.length() + 1.0 / here.radius.sqrt()
     nudge = 1e-4 * stride / speed
     climb = (Metric(spin, phase.position + k1.position * nudge).radius - here.radius) / nudge
-    if is_unbound and here.radius >= escape_radius and climb > 0.0 { return (:escaped, turns) }
+    if can_get_away and here.radius >= escape_radius and climb > 0.0 { return (:escaped, turns) }
 
     size = min(stride / speed, 0.5 * (here.radius - horizon) / climb.abs())
     k2 = flow(spin, phase + k1 * (size / 2.0))

@@ -104,7 +104,7 @@ fn shadow(hole: Hole, inclination: F64) -> List<Impact> {
   found = curves(survey.grid, survey.stretches, survey.ledger)
   expect found.size == 1 and found[0].points.size > 10
   expect found[0].points.first() == found[0].points.last()
-  found[0].points.map(point => point.middle.impact(hole) else panic("light is unbound"))
+  found[0].points.map(point => point.middle.impact(hole) else panic("light can get away"))
 }
 
 test "with no spin, the shadow is a circle of √27 masses" {

@@ -52,7 +52,7 @@ test "a particle that's thrown straight up escapes only from the escape speed up
     is :captured
 }
 
-test "from any distance and at any tolerance, an unbound particle sweeps Kepler's angle" (
+test "from any distance and at any tolerance, an escaping particle sweeps Kepler's angle" (
   seed: u64,
 ) {
   var rng = random.new(seed)
@@ -74,7 +74,7 @@ test "from any distance and at any tolerance, an unbound particle sweeps Kepler'
   expect fate.turns.is_near((falling + leaving) / tau, 1e-3)
 }
 
-test "however far out a barely unbound particle starts, it only escapes on its way out" {
+test "however far out a particle at the escape speed starts, it only escapes on its way out" {
   radius = each(2e8, 2e14, 2e30)
   speed = (2.0 / radius).sqrt()
   expect follow(Hole(0.0), equatorial(radius, 0.0, speed: speed), Limits {}).outcome is :captured

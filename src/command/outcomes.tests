@@ -40,7 +40,7 @@ test "a distant particle that barely escapes passes the hole only once" {
   })
 }
 
-test "a barely unbound particle is captured on its way in, and escapes on its way out" {
+test "a particle at the escape speed is captured on its way in, and escapes on its way out" {
   with_tool(() => {
     survey_as_recorded("--spin 0 --radius 2e14 --speed 1e-7 -x 0:180:2 -y 0 --refine 0")
     expect column("paths.csv", "outcome") == ["captured", "escaped"]
