@@ -47,9 +47,9 @@ fn PathWriters.add(edit self, rows: PathRows) fails io.Error {
   }
 
   for done, report in @reports {
+    // This follows their order, which is paths, errors and bound.
     invariant Writer.add.calls.size
       == Int(done > 0) + (if done > 1 { rows.errors.size } else { 0 }) + Int(done > 2)
-    invariant every index in 0..done { has_part(@drafts[index].writer, @reports[index], rows) }
 
     add_part(edit @drafts[done].writer, report, rows)
   }

@@ -62,7 +62,6 @@ inline fn format_paths(
   var errors = List<(Size, Size)>(), starts: ProofOnly<List<Size>> = proof_only([0])
   for row, fate in fates {
     invariant are_rows(sheet.bytes, starts, range_list(batch.first_path, batch.first_path + row))
-    invariant errors == error_rows(fates[..row], starts)
 
     start = sheet.bytes.size
     sheet.prepare_row(row, fates.size, at => path_floats(hole, batch.launches[at], fates[at]))

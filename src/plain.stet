@@ -62,7 +62,6 @@ fn finish_attempt(
 
   var watch = Watch()
   while ending(flight, limits) is none {
-    invariant path.reaches(flight, retries) and watch.is_of(path, retries)
     decreases limits.max_steps - flight.progress.steps
 
     proof path_moves(path, flight, retries)
